@@ -1,0 +1,189 @@
+// One card statement, as a bank exports it.
+import time { Date }
+import ./dates
+import ./money { Amount, Money }
+import ./sheet { Mistake, Row, Sheet }
+
+// A charge or a credit.
+pub data Entry {
+  date: Date,
+  description: Text,
+  amount: Amount,
+  card: Text? = none,
+  file: Text,
+  line: Int,
+}
+
+pub data Statement {
+  file: Text,
+  charges: List<Entry> = [],
+  credits: List<Entry> = [],
+  currency_codes: Set<Text> = Set(),
+  currency_symbols: Set<Text> = Set(),
+}
+
+// How charges are written in a column that holds credits too.
+pub type Sign = positive | negative
+
+// What the user says of the statements that don't make it plain.
+pub data Hints { order: dates.Order? = none, sign: Sign? = none }
+
+// The day of the transaction comes first, since a charge from before a cancellation may be posted
+// after it.
+const date_headings: List<Str> = [
+  "transaction date", "trans date", "trans. date", "date", "posted date", "post date",
+  "posting date",
+]
+
+const description_headings: List<Str> = [
+  "description",
+  "transaction description",
+  "merchant",
+  "payee",
+  "name",
+  "details",
+  "memo",
+]
+
+const amount_headings: List<Str> = ["amount", "transaction amount"]
+const debit_headings: List<Str> = ["debit", "debit amount", "paid out", "money out", "withdrawals"]
+const credit_headings: List<Str> = ["credit", "credit amount", "paid in", "money in", "deposits"]
+const card_headings: List<Str> = ["card", "card no", "card no.", "card number", "account number"]
+
+// A closed card's last statement may hold only a few refunds, which mustn't pass for charges.
+const fewest_amounts_to_show_sign = 10
+
+pub fn parse(file: Str, bytes: [u8], hints: Hints) -> Statement {
+  source = sheet.parse(file, bytes, date_headings)
+  description_column = source.required_column(description_headings)
+  card_column = source.column(card_headings)
+  currency_column = source.column(["currency"])
+  row_dates = read_dates(source, hints.order)
+  outflows = read_outflows(source, hints.sign)
+
+  var statement = Statement { file, currency_symbols: currency_symbols(source) }
+  for at, row in source.rows {
+    if outflows[at] == 0 { continue }
+    entry = Entry {
+      date: row_dates[at],
+      description: row.cell(description_column).words().list().join(" "),
+      amount: Amount.of(outflows[at].abs()) else panic("read_money checked the range"),
+      card: card_label(row.cell(card_column)),
+      file,
+      line: row.line,
+    }
+
+    if outflows[at] > 0 { statement.charges.push(entry) } else { statement.credits.push(entry) }
+    currency = row.cell(currency_column)
+    if currency != "" { statement.currency_codes.add(currency.upper_ascii()) }
+  }
+
+  statement
+}
+
+fn read_dates(source: Sheet, hint: dates.Order?) -> List<Date> {
+  column = source.required_column(date_headings)
+  order = dates.evident_order(source.rows.map(row => copy row.cell(column))) else hint
+  source.rows.map(row => {
+    text = row.cell(column)
+    if dates.parse(text, order) is some(date) { return date }
+    if order is none and dates.parse(text, :dmy) is not none {
+      fail source.mistake(row, "{text} can be read two ways; add --dates dmy or --dates mdy")
+    }
+
+    fail source.mistake(row, "\"{text}\" isn't a date")
+  })
+}
+
+// Returns the money that left the card on each row, which is negative for a credit.
+fn read_outflows(source: Sheet, hint: Sign?) -> List<Money> {
+  (debit, credit) = (source.column(debit_headings), source.column(credit_headings))
+  if debit is not none and credit is not none {
+    return source.rows.map(row => {
+      if row.cell(debit) == "" { return -read_money(source, row, credit).abs() }
+      if row.cell(credit) == "" { return read_money(source, row, debit).abs() }
+      read_money(source, row, debit).abs() - read_money(source, row, credit).abs()
+    })
+  }
+
+  if debit is not none {
+    return source.rows.map(row => read_money(source, row, debit))
+  }
+
+  if credit is not none {
+    return source.rows.map(row => -read_money(source, row, credit))
+  }
+
+  column = source.required_column(amount_headings)
+  if direction_column(source) is some(direction) {
+    return source.rows.map(row => {
+      amount = read_money(source, row, column).abs()
+      if row.cell(direction).lower_ascii() is "debit" | "dr" { amount } else { -amount }
+    })
+  }
+
+  amounts = source.rows.map(row => read_money(source, row, column))
+  if amounts.is_empty() { return amounts }
+  match sign_of_charges(source.file, amounts, hint) {
+    :positive => amounts
+    :negative => amounts.map(amount => -amount)
+  }
+}
+
+// Finds a column that calls every row a debit or a credit.
+fn direction_column(source: Sheet) -> Size? {
+  for column in 0..source.headings.size {
+    if source.rows.all(row => row.cell(column).lower_ascii() is "debit" | "dr" | "credit" | "cr") {
+      return column
+    }
+  }
+
+  none
+}
+
+fn sign_of_charges(file: Str, amounts: [Money], hint: Sign?) -> Sign {
+  evident = evident_sign(amounts)
+  if evident is some(sign) and hint is not none and hint != evident {
+    remedy = "head their column Debit if charges are positive, or Credit if they're negative"
+    fail Mistake { file, problem: "most amounts are {sign.name}, despite --charges; {remedy}" }
+  }
+
+  (evident else hint) else fail Mistake {
+    file,
+    problem: "can't tell charges from credits; add --charges positive or --charges negative",
+  }
+}
+
+fn evident_sign(amounts: [Money]) -> Sign? {
+  (positive, negative) = (amounts.count(amount => amount > 0), amounts.count(amount => amount < 0))
+  if positive + negative < fewest_amounts_to_show_sign { return none }
+  if positive >= 3 * negative {
+    :positive
+  } else if negative >= 3 * positive {
+    :negative
+  } else {
+    none
+  }
+}
+
+fn read_money(source: Sheet, row: Row, column: Size?) -> Money {
+  text = row.cell(column)
+  amount = money.parse(text) else fail source.mistake(row, "\"{text}\" isn't an amount")
+  if amount != 0 and Amount.of(amount.abs()) is none {
+    fail source.mistake(row, "{text} is too large")
+  }
+
+  amount
+}
+
+fn currency_symbols(source: Sheet) -> Set<Text> {
+  column = source.column(debit_headings + credit_headings + amount_headings)
+  Set.of(source.rows.filter_map(row => money.currency_symbol(row.cell(column))))
+}
+
+// Keeps only the last four digits of a number, since the report may be passed around.
+fn card_label(cell: Str) -> Text? {
+  if cell == "" { return none }
+  digits = cell.bytes.filter(byte => byte.is_digit())
+  if digits.size >= 4 { digits.last_items(4).utf8_lossy() } else { cell }
+}

@@ -1,0 +1,53 @@
+// Lists the charges and then the credits, or says what's wrong.
+fn outcome(text: Str, hints: Hints = Hints {}) -> Text {
+  statement = parse("a.csv", text, hints) catch e { return e.message() }
+  "{statement.charges.map(entry => entry.amount)} {statement.credits.map(entry => entry.amount)}"
+}
+
+const plain = "Date,Description,Amount\n"
+
+test "a row becomes an entry, dated by its transaction, without the card's full number" {
+  text = "Post Date,Transaction Date,Card No.,Description,Debit\n03/26/2026,03/24/2026,4111 1111 1111 4417,HULU   LLC,7.99\n"
+  [entry] = parse("a.csv", text, Hints {}).charges else panic("there's one charge")
+  expect entry.date == Date.of(2026, 3, 24)
+  expect entry.description == "HULU LLC" and entry.card == "4417" and entry.line == 2
+}
+
+test "headings or a column can say which rows are charges" {
+  text = each(
+    "Date,Payee,Debit,Credit\n2026-01-01,A,5,\n2026-01-02,A,,2\n2026-01-03,A,0,0",
+    "Date,Payee,Paid out,Paid in\n2026-01-01,A,-5,0\n2026-01-02,A,,-2",
+    "Date,Payee,Debit\n2026-01-01,A,5\n2026-01-02,A,-2",
+    "Date,Payee,Credit\n2026-01-01,A,-5\n2026-01-02,A,2",
+    "Date,Payee,Amount,Type\n2026-01-01,A,5,Debit\n2026-01-02,A,2,Credit",
+  )
+
+  expect outcome(text) == "[5.00] [2.00]"
+}
+
+test "in a long statement, the charges have the usual sign" {
+  (charge, credit) = each(("5", "-2"), ("-5", "2"))
+  text = plain + "2026-01-01,A,{charge}\n".repeat(9) + "2026-01-02,A,{credit}"
+  expect outcome(text).ends_with("5.00] [2.00]")
+}
+
+test "a few refunds aren't taken for charges" {
+  text = plain + "2026-01-01,A,-5\n"
+  expect outcome(text).contains("add --charges")
+  expect outcome(text, Hints { sign: :positive }) == "[] [5.00]"
+  expect outcome(plain + "2026-01-01,A,-5\n".repeat(10), Hints { sign: :positive })
+    .contains("most amounts are negative, despite --charges")
+}
+
+test "a row that can't be read is refused" {
+  expect outcome(plain + "03/04/2026,A,5")
+    == "a.csv, line 2: 03/04/2026 can be read two ways; add --dates dmy or --dates mdy"
+  expect outcome(plain + "13/04/2026,A,5\n04/13/2026,A,5")
+    == `a.csv, line 3: "04/13/2026" isn't a date`
+  expect outcome(plain + "2026-01-01,A") == `a.csv, line 2: "" isn't an amount`
+  expect outcome("Date,Payee,Debit,Credit\n2026-01-01,A,,") == `a.csv, line 2: "" isn't an amount`
+  expect outcome(plain + "2026-01-01,A,10000000000") == "a.csv, line 2: 10000000000 is too large"
+  expect outcome("Date,Amount\n") == `a.csv: no column is headed "description"`
+}
+
+expect outcome(plain) == "[] []"
