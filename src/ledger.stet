@@ -1,0 +1,108 @@
+// All of the statements together, with their overlaps removed.
+import time { Date }
+import ./money { Amount }
+import ./sheet { Mistake }
+import ./statement { Entry, Statement }
+
+pub data Span { first: Date, last: Date }
+
+// The charges and the credits are in order of date.
+pub type Ledger {
+  pub readonly charges: List<Entry>,
+  pub readonly credits: List<Entry>,
+  pub readonly span: Span?,
+  card_ends: Map<Text, Date>,
+}
+
+pub fn merge(statements: [Statement], today: Date) -> Ledger {
+  check_one_currency(statements)
+  entries = statements.flat_map(each => each.charges + each.credits)
+
+  // One mistyped year would make every subscription look as if it had stopped long ago.
+  if entries.first_where(entry => entry.date > today) is some(entry) {
+    fail Mistake {
+      file: entry.file,
+      line: entry.line,
+      problem: "{entry.date} is after today, {today}",
+    }
+  }
+
+  Ledger {
+    charges: without_overlaps(statements.map(each => each.charges)),
+    credits: without_overlaps(statements.map(each => each.credits)),
+    span: span_of(entries),
+    card_ends: card_ends(statements),
+  }
+}
+
+// Returns the last day that's covered by a statement of the card that paid this charge.
+pub fn Ledger.covered_until(self, charge: Entry) -> Date {
+  @card_ends.get(card_key(charge)) else panic("the charge came from this ledger")
+}
+
+pub fn span_of(entries: [Entry]) -> Span? {
+  days = entries.map(entry => entry.date)
+  Span { first: try days.min(), last: try days.max() }
+}
+
+// Statements that name no card are all taken to be of the same one.
+fn card_key(entry: Entry) -> Text { entry.card else "" }
+
+fn card_ends(statements: [Statement]) -> Map<Text, Date> {
+  var ends = Map<Text, Date>()
+  for each in statements {
+    entries = each.charges + each.credits
+    span = span_of(entries) else continue
+    for entry in entries {
+      edit end = ends.get_or_insert(card_key(entry), span.last)
+      if span.last > end { end = span.last }
+    }
+  }
+
+  ends
+}
+
+data Identity { date: Date, description: Text, amount: Amount, card: Text }
+Identity is Ordered
+
+fn identity(entry: Entry) -> Identity {
+  Identity {
+    date: entry.date,
+    description: entry.description.upper_ascii(),
+    amount: entry.amount,
+    card: card_key(entry),
+  }
+}
+
+// Identical lines in one statement are separate charges, so each is kept as many times as any one
+// statement has it.
+fn without_overlaps(lists: [List<Entry>]) -> List<Entry> {
+  var merged = List<Entry>(), kept = Map<Identity, Int>()
+  for entries in lists {
+    var seen = Map<Identity, Int>()
+    for entry in entries {
+      edit times_seen = seen.get_or_insert(identity(entry), 0)
+      edit times_kept = kept.get_or_insert(identity(entry), 0)
+      times_seen += 1
+      if times_seen > times_kept {
+        times_kept += 1
+        merged.push(entry)
+      }
+    }
+  }
+
+  merged.sorted_by(identity)
+}
+
+fn check_one_currency(statements: [Statement]) {
+  var codes = Set<Text>(), symbols = Set<Text>()
+  for each in statements {
+    codes.add_all(each.currency_codes)
+    symbols.add_all(each.currency_symbols)
+    found = if codes.size > 1 { codes.keys() } else { symbols.keys() }
+    if found.size > 1 {
+      problem = "can't add up {found.join(" and ")}; give each currency its own run"
+      fail Mistake { file: each.file, problem }
+    }
+  }
+}

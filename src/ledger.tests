@@ -1,0 +1,44 @@
+import ./fixtures { day, entry }
+
+fn holding(charges: [Entry]) -> Statement { Statement { file: "card.csv", charges } }
+fn merged(statements: [Statement]) -> Ledger { merge(statements, day("2027-01-07")) }
+
+type Day = Int where 1 <= it <= 6
+
+test "statements that overlap give the same charges as one that covers it all" (
+  days: List<Day>,
+  a: Day,
+  b: Day,
+) {
+  all = days.map(number => entry("2026-01-0{number}", "HULU", 7.99))
+  early = all.filter(charge => charge.date.day <= max(a, b))
+  late = all.filter(charge => charge.date.day >= min(a, b))
+  expect merged([holding(late), holding(early), holding(late)]).charges
+    == all.sorted_by(charge => charge.date)
+}
+
+test "the same charge on two cards is two charges, and each card has its own end" {
+  (visa, amex) =
+    (entry("2026-01-01", "HULU", 7.99, "visa"), entry("2026-01-01", "HULU", 7.99, "amex"))
+  ledger = merged([holding([visa]), holding([amex, entry("2026-05-01", "SHOP", 1, "new amex")])])
+  expect ledger.charges.size == 3
+  expect ledger.covered_until(visa) == day("2026-01-01")
+  expect ledger.covered_until(amex) == day("2026-05-01")
+}
+
+test "a date in the future is refused" {
+  expect merged([holding([entry("2027-01-07", "A", 1)])]).charges.size == 1
+  expect merged([holding([entry("2027-01-08", "A", 1)])]) fails Mistake {
+    problem: "2027-01-08 is after today, 2027-01-07",
+    ..,
+  }
+}
+
+test "two currencies are refused" {
+  (first, second) = each(("$5,", "£5,"), ("5,USD", "5,CAD"))
+  statements = [first, second].map(cells => {
+    statement.parse("a.csv", "Date,Payee,Debit,Currency\n2026-01-01,A,{cells}", statement.Hints {})
+  })
+
+  expect merged(statements) fails Mistake { .. }
+}
