@@ -1,0 +1,156 @@
+// What a statement's description says about who was paid.
+import text_search
+import time
+import unicode
+
+// A storefront bills for other people's services. Its brands are the words that people know it by,
+// and those of its own services, which share its login.
+pub table Storefront | brands: Str {
+  apple              | "apple itunes icloud"
+  google             | "google gmail youtube"
+  amazon             | "amazon prime kindle audible"
+  microsoft          | "microsoft onedrive outlook hotmail xbox"
+  paypal             | "paypal"
+  roku               | "roku"
+}
+
+// How a storefront's descriptions begin. The first that fits applies.
+table Prefix         | text: Str              | storefront: Storefront | hides_service: Bool {
+  apple_bill         | "apple bill"           | :apple                 | true
+  apple_itunes       | "apple itunes"         | :apple                 | true
+  itunes             | "itunes"               | :apple                 | true
+  google_play        | "google play"          | :google                | true
+  google_google_play | "google google play"   | :google                | true
+  google             | "google"               | :google                | false
+  amazon_digital     | "amazon digital"       | :amazon                | true
+  prime_channels     | "prime video channels" | :amazon                | true
+  microsoft_store    | "microsoft store"      | :microsoft             | true
+  paypal_transfer    | "paypal inst xfer"     | :paypal                | false
+  paypal_payment     | "paypal payment"       | :paypal                | true
+  paypal             | "paypal"               | :paypal                | false
+  roku_for           | "roku for"             | :roku                  | false
+  roku               | "roku"                 | :roku                  | true
+}
+
+const filler: List<Str> = ["the", "and", "www", "com", "co", "inc", "llc", "ltd"]
+const bank_words = "ach authorized card checkcard credit dd debit direct from on payment pos purchase recurring refund return sq to tst visa"
+
+pub type Wording {
+  // The words that stay the same from one charge to the next, after any storefront's.
+  pub readonly words: List<Text>,
+  pub readonly storefront: Storefront?,
+  // True if it names only a storefront, so that different services look alike.
+  pub readonly is_anonymous: Bool,
+  tokens: List<Text>,
+  prefix_size: Size,
+}
+
+pub fn Wording.new(description: Str) -> Wording {
+  all = tokens_of(description)
+  start = all.find_where(
+    token => lasting_part(token) is not none and not bank_words.words().has(token)
+  )
+    else return Wording {
+      words: all,
+      storefront: none,
+      is_anonymous: false,
+      tokens: all,
+      prefix_size: 0,
+    }
+
+  // One storefront may pay another, as in PAYPAL *GOOGLE YOUTUBE.
+  tokens = all[start..]
+  var prefix: Prefix? = none, prefix_size: Size = 0
+  while prefix_of(tokens[prefix_size..]) is some(found) {
+    prefix = found
+    prefix_size += found.text.words().count()
+  }
+
+  var words = List<Text>()
+  for token in tokens[prefix_size..] {
+    word = lasting_part(token) else continue
+    if words.is_empty() or not (has_digit(word) or word.size <= 2 or is_month(word)) {
+      words.push(word)
+    }
+  }
+
+  is_anonymous = prefix is some(found) and (found.hides_service or words.is_empty())
+  Wording { words, storefront: prefix?.storefront, is_anonymous, tokens, prefix_size }
+}
+
+// Only charges with the same merchant can form a series.
+pub fn Wording.merchant(self) -> Text {
+  if @is_anonymous and @storefront is some(storefront) { return "{storefront.name} store" }
+  @words.first() else ""
+}
+
+// True if one only adds to the other, as a bank does with a town.
+pub fn Wording.resembles(self, other: Wording) -> Bool {
+  common = min(@words.size, other.words.size)
+  @words[..common] == other.words[..common]
+}
+
+// A name this long is still recognized with letters stuck to its end, as in SPOTIFYUSA.
+const distinctive_name_size = 6
+
+// True if the description has this name, however it's spaced. A storefront's own name doesn't
+// count, or an account called PayPal would hide every service that's paid through it.
+pub fn Wording.mentions(self, name: [Text]) -> Bool {
+  wanted = name.join("")
+  if wanted == "" { return false }
+  for start in 0..@tokens.size {
+    var spelled = ""
+    for end in start..@tokens.size {
+      spelled += @tokens[end]
+      if spelled.strip_prefix(wanted) is some(extra) and end >= @prefix_size {
+        if wanted.size >= distinctive_name_size or extra.bytes.all(byte => byte.is_digit()) {
+          return true
+        }
+      }
+
+      if spelled.size >= wanted.size { break }
+    }
+  }
+
+  false
+}
+
+// Returns the words of a name or a description, without case, accents, punctuation or filler.
+pub fn tokens_of(text: Str) -> List<Text> {
+  folded = text_search.fold(text).replace("'", "").replace("’", "")
+  unicode
+    .split_where(folded, c => not unicode.is_letter(c) and not c.is_digit())
+    .filter(token => token != "" and not filler.has(token))
+    .map(token => copy spelled_out(token))
+}
+
+fn spelled_out(token: Str) -> Str {
+  match token {
+    "amzn" => "amazon"
+    "apl" => "apple"
+    "msft" => "microsoft"
+    "pp" => "paypal"
+    else => token
+  }
+}
+
+fn prefix_of(tokens: [Text]) -> Prefix? {
+  text = "{tokens.join(" ")} "
+  Prefix.all.first_where(prefix => text.starts_with("{prefix.text} "))
+}
+
+// Drops a reference or a phone number, but keeps a name such as 1password, or the hulu of hulu877.
+fn lasting_part(token: Str) -> Str? {
+  digits = token.bytes.count(byte => byte.is_digit())
+  if digits <= 2 and digits < token.size { return token }
+  (letters, _) = unicode.split_suffix_where(token, c => c.is_digit())
+  if letters.size >= 4 and not has_digit(letters) { letters } else { none }
+}
+
+fn has_digit(word: Str) -> Bool { word.bytes.any(byte => byte.is_digit()) }
+
+fn is_month(word: Str) -> Bool {
+  time.month_names.any(
+    name => name.equals_no_case_ascii(word) or name.first_bytes(3).equals_no_case_ascii(word)
+  )
+}
