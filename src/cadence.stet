@@ -1,0 +1,35 @@
+// How often a subscription renews, and how far its dates may stray.
+import time { Date }
+
+// `slack` is how many days a charge may be early or late, and `most_periods` is the longest gap
+// that a series survives, as when a payment fails or a month's statement is missing.
+pub table Cadence | days: Int | per_year: Int | slack: Int | most_periods: Int {
+  weekly          | 7         | 52            | 2          | 6
+  monthly         | 30        | 12            | 5          | 3
+  yearly          | 365       | 1             | 10         | 2
+}
+
+// The distance between two dates, to the nearest whole period.
+pub data Step { periods: Int, days_off: Int }
+
+// Returns none beyond the ends of the calendar.
+pub fn Cadence.after(self, date: Date, periods: Int) -> Date? {
+  match self {
+    :weekly => date.plus_days(7 * periods)
+    :monthly => date.plus_months(periods)
+    :yearly => date.plus_months(12 * periods)
+  }
+}
+
+pub fn Cadence.step(self, from: Date, to: Date) -> Step {
+  days = time.days_between(from, to)
+  periods = (days + @days / 2).floor_div(@days)
+  (some(forward), some(backward)) = (@after(from, periods), @after(to, -periods))
+    else return Step { periods, days_off: (days - periods * @days).abs() }
+
+  // Counting backward too makes 28 February to 31 March exactly a month.
+  Step {
+    periods,
+    days_off: min(time.days_between(forward, to).abs(), time.days_between(backward, from).abs()),
+  }
+}

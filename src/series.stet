@@ -1,0 +1,57 @@
+// A series of charges, and the one place where charges are dealt out to series.
+import ./cadence { Cadence }
+import ./statement { Entry }
+
+// The charges are in order of date.
+pub type Series { pub readonly cadence: Cadence, pub readonly charges: List<Entry> }
+  // A single charge never proves a subscription.
+  claim @charges.size >= 2
+
+pub fn Series.first(self) -> read Entry { @charges[0] }
+pub fn Series.last(self) -> read Entry { @charges[@charges.size - 1] }
+
+pub data Grouping { series: List<Series>, loose: List<Entry> }
+
+pub spec fn times_in(charges: [Entry], charge: Entry) -> Int {
+  charges.count(other => other == charge)
+}
+
+pub spec fn times_placed(grouping: Grouping, charge: Entry) -> Int {
+  grouping.series.sum(each => times_in(each.charges, charge)) + times_in(grouping.loose, charge)
+}
+
+// Each charge's label is the position in `cadences` of the series that's proposed for it.
+pub fn gather(charges: [Entry], labels: [Size?], cadences: [Cadence]) -> Grouping {
+  require labels.size == charges.size
+
+  // Whatever is proposed, no charge is counted twice, lost or made up.
+  claim every charge: Entry { times_placed(result, charge) == times_in(charges, charge) }
+
+  var groups = List.filled(cadences.size, List<Entry>()), loose = List<Entry>()
+  for at, charge in charges {
+    invariant every entry: Entry {
+      groups.sum(group => times_in(group, entry)) + times_in(loose, entry)
+        == times_in(charges[..at], entry)
+    }
+
+    if labels[at] is some(label) { groups[label].push(charge) } else { loose.push(charge) }
+  }
+
+  var series = List<Series>()
+  for at, group in groups {
+    invariant every entry: Entry {
+      series.sum(each => times_in(each.charges, entry))
+          + groups[at..].sum(left => times_in(left, entry))
+          + times_in(loose, entry)
+        == times_in(charges, entry)
+    }
+
+    if group.size >= 2 {
+      series.push(Series { cadence: cadences[at], charges: group })
+    } else {
+      loose.extend(group)
+    }
+  }
+
+  Grouping { series, loose }
+}
