@@ -1,5 +1,6 @@
 // Helpers that the tests share.
 import time { Date }
+import ./cadence { Cadence }
 import ./money { Amount }
 import ./statement { Entry }
 
@@ -8,3 +9,19 @@ pub fn day(text: Str) -> Date { Date.parse(text) else panic("tests use real date
 pub fn entry(date: Str, description: Str, amount: Amount, card: Text? = none) -> Entry {
   Entry { date: day(date), description, amount, card, file: "card.csv", line: 2 }
 }
+
+pub fn repeated(
+  cadence: Cadence,
+  count: Size,
+  from: Str,
+  description: Str,
+  amount: Amount,
+  card: Text? = none,
+) -> List<Entry> {
+  List.filled_by(count, periods => {
+    date = cadence.after(day(from), periods) else panic("tests stay within the calendar")
+    Entry { ..entry(from, description, amount, card), date }
+  })
+}
+
+pub const apple = "APPLE.COM/BILL 866-712-7753 CA"

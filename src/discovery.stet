@@ -1,0 +1,57 @@
+// Discovers the series among a ledger's charges.
+import ./cadence { Cadence }
+import ./payment { Payment }
+import ./runs { Run }
+import ./series { Grouping }
+import ./statement { Entry }
+import ./wording { Wording }
+
+// The charges have to be in order of date.
+pub fn discover(charges: [Entry]) -> Grouping {
+  // Each charge is in one series or is loose.
+  claim every charge: Entry {
+    series.times_placed(result, charge) == series.times_in(charges, charge)
+  }
+
+  (labels, cadences) = propose(charges)
+  series.gather(charges, labels, cadences)
+}
+
+fn propose(charges: [Entry]) -> (List<Size?>, List<Cadence>) {
+  var labels: List<Size?> = List.filled(charges.size, none), cadences = List<Cadence>()
+  for _, payments in payments_by_merchant(charges) {
+    for run in merchant_runs(payments) {
+      for each in run.payments { labels[each.position] = cadences.size }
+      cadences.push(run.cadence)
+    }
+  }
+
+  (labels, cadences)
+}
+
+fn payments_by_merchant(charges: [Entry]) -> Map<Text, List<Payment>> {
+  var merchants = Map<Text, List<Payment>>()
+  for position, charge in charges {
+    described = Frozen.of(Wording(charge.description))
+    merchants.get_or_insert(described.merchant(), []).push(Payment {
+      position,
+      date: charge.date,
+      amount: charge.amount,
+      card: charge.card,
+      wording: described,
+    })
+  }
+
+  merchants
+}
+
+// Yearly comes last, since any two charges of a monthly series can be a year apart.
+fn merchant_runs(take loose: List<Payment>) -> List<Run> {
+  frequent = take_runs(edit loose, [:weekly, :monthly])
+  frequent + take_runs(edit loose, [:yearly])
+}
+
+fn take_runs(edit loose: List<Payment>, cadences: [Cadence]) -> List<Run> {
+  found = runs.extract(edit loose, cadences)
+  found.filter(run => not run.is_coincidence(loose))
+}

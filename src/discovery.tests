@@ -1,0 +1,90 @@
+import random
+import ./fixtures { apple, day, entry, repeated }
+import ./money { Amount, Money }
+
+// Gives each series' cadence, number of charges and latest price.
+fn summary(charges: [Entry]) -> Text {
+  discover(charges.sorted_by(charge => charge.date)).series
+    .map(each => "{each.cadence.name} {each.charges.size} {each.last().amount}")
+    .sorted()
+    .join(", ")
+}
+
+fn later(charge: Entry, days: Int) -> Entry {
+  Entry { ..charge, date: charge.date.plus_days(days) else panic("that's within the calendar") }
+}
+
+test "a steady series is found at each cadence, whatever day it starts on" {
+  cadence = each(Cadence.all)
+  start = each("2024-01-01", "2024-01-31", "2024-02-29")
+  expect summary(repeated(cadence, 26, start, "HULU", 7.99)) == "{cadence.name} 26 7.99"
+}
+
+test "one charge is no series, and nor are two on one day or off the beat" {
+  charge = entry("2026-01-05", "HULU", 7.99)
+  expect summary([]) == "" and summary([charge]) == ""
+  expect summary([charge, later(charge, each(0, 7, 25, 37, 354, 376))]) == ""
+  expect summary([charge, later(charge, each(26, 36))]) == "monthly 2 7.99"
+}
+
+type Delay = Int where 0 <= it <= 2
+
+test "charges may be posted late" (cadence: Cadence, delays: [Delay; 14]) {
+  due = repeated(cadence, 14, "2010-01-15", "HULU", 7.99)
+  expect summary(List.filled_by(14, at => later(due[at], delays[at]))) == "{cadence.name} 14 7.99"
+}
+
+test "a series follows price rises and a replacement card" {
+  charges = repeated(:monthly, 6, "2026-01-05", "NETFLIX.COM", 15.49, "4417")
+    + repeated(:monthly, 5, "2026-07-06", "NETFLIX.COM", 17.99, "9023")
+    + [entry("2026-12-06", "NETFLIX.COM", 19.99, "9023")]
+  expect summary(charges) == "monthly 12 19.99"
+  expect summary([
+    entry("2025-03-01", "DROPBOX*1A2B3", 99),
+    entry("2026-03-03", "DROPBOX*9Z8Y7", 119.88),
+  ]) == "yearly 2 119.88"
+}
+
+test "a bill in a foreign currency is one series" {
+  due = repeated(:monthly, 24, "2025-01-09", "LE MONDE", 8)
+  charges =
+    due.map(charge => Entry { ..charge, amount: Money.units(800 + charge.date.month % 3 / 2) })
+  expect summary(charges) == "monthly 24 8.00"
+}
+
+test "a storefront's series are told apart, among one-off purchases" {
+  charges = repeated(:monthly, 24, "2025-01-03", apple, 2.99)
+    + repeated(:monthly, 20, "2025-01-17", apple, 2.99)
+    + repeated(:monthly, 12, "2025-01-03", apple, 10.99)
+    + repeated(:weekly, 30, "2025-06-01", apple, 4.99)
+    + repeated(:yearly, 2, "2025-05-03", apple, 69.99)
+    + [entry("2025-04-10", apple, 2.99), entry("2025-08-04", apple, 3.99)]
+  expect summary(charges)
+    == "monthly 12 10.99, monthly 20 2.99, monthly 24 2.99, weekly 30 4.99, yearly 2 69.99"
+}
+
+test "four monthly series a week apart aren't a weekly one" {
+  charges = each(["01", "08", "15", "22"], ["01", "09", "16", "24"])
+    .flat_map(start => repeated(:monthly, 12, "2026-01-{start}", apple, 0.99))
+  expect summary(charges) == List.filled(4, "monthly 12 0.99").join(", ")
+}
+
+test "a service that bills two cards at once is two series" {
+  charges =
+    ["4417", "9023"].flat_map(card => repeated(:monthly, 3, "2026-01-05", "HULU", 7.99, card))
+  expect summary(charges) == "monthly 3 7.99, monthly 3 7.99"
+}
+
+test "a habit at one price isn't a subscription" {
+  var rng = random.new(each(1, 2, 3))
+  percent_of_days = each(5, 10, 20, 50, 100)
+  coffees = List.filled_by(730, days => later(entry("2025-01-01", "CAFE", 4.50), days))
+  expect summary(coffees.filter(_ => rng.below(100) < percent_of_days)) == ""
+}
+
+test "groceries every Saturday aren't a subscription" {
+  var rng = random.new(each(1, 2, 3))
+  trips = repeated(:weekly, 104, "2025-01-04", "GROCER", 1)
+  expect summary(trips.map(trip => Entry { ..trip, amount: Money.units(4000 + rng.below(6000)) }))
+    == ""
+}
