@@ -1,5 +1,6 @@
 // Discovers the series among a ledger's charges.
 import ./cadence { Cadence }
+import ./joins
 import ./payment { Payment }
 import ./runs { Run }
 import ./series { Grouping }
@@ -53,5 +54,10 @@ fn merchant_runs(take loose: List<Payment>) -> List<Run> {
 
 fn take_runs(edit loose: List<Payment>, cadences: [Cadence]) -> List<Run> {
   found = runs.extract(edit loose, cadences)
-  found.filter(run => not run.is_coincidence(loose))
+  var joined = List<Run>()
+  for cadence in cadences {
+    joined.append(joins.join(found.filter(run => run.cadence == cadence), edit loose, cadence))
+  }
+
+  joined.filter(run => not run.is_coincidence(loose))
 }

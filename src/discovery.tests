@@ -88,3 +88,67 @@ test "groceries every Saturday aren't a subscription" {
   expect summary(trips.map(trip => Entry { ..trip, amount: Money.units(4000 + rng.below(6000)) }))
     == ""
 }
+
+test "a series survives a missing statement" {
+  (cadence, count) = each((Cadence.weekly, 52), (Cadence.monthly, 12))
+  missing = each(1..=12)
+  charges = repeated(cadence, count, "2026-01-05", "HULU", 7.99)
+    .filter(charge => charge.date.month != missing)
+  expect summary(charges) == "{cadence.name} {charges.size} 7.99"
+}
+
+test "a series follows a new card that brings a new day, wording and price" {
+  charges = repeated(:monthly, 5, "2026-01-05", "NETFLIX.COM", 15.49, "4417")
+    + repeated(:monthly, 5, "2026-07-19", "NETFLIX LOS GATOS", 17.99, "9023")
+  expect summary(charges) == "monthly 10 17.99"
+}
+
+test "a payment that was retried late stays in its series" {
+  var charges = repeated(:monthly, 12, "2026-01-05", "HULU", 7.99)
+  late = each(0..12)
+  charges[late] = later(charges[late], 10)
+  expect summary(charges) == "monthly 12 7.99"
+}
+
+test "the end of an introductory price is followed, but not at a storefront" {
+  (description, expected) =
+    each(("NYTIMES", "monthly 12 17.00"), (apple, "monthly 6 17.00, monthly 6 4.00"))
+  charges = repeated(:monthly, 6, "2026-01-05", description, 4)
+    + repeated(:monthly, 6, "2026-07-05", description, 17)
+  expect summary(charges) == expected
+}
+
+test "a storefront's latest price rise is followed" {
+  charges = repeated(:monthly, 12, "2026-01-20", apple, 9.99)
+    + repeated(:monthly, 11, "2026-01-05", apple, 9.99)
+    + [entry("2026-12-05", apple, 10.99), entry("2026-02-11", apple, 7.99)]
+  expect summary(charges) == "monthly 12 10.99, monthly 12 9.99"
+}
+
+test "shopping doesn't prolong a series that has ended" {
+  var rng = random.new(each(1, 2, 3))
+  shopping = List.filled_by(60, _ => {
+    later(entry("2026-01-01", "AMAZON.COM", Money.units(800 + rng.below(2000))), rng.below(365))
+  })
+
+  expect summary(repeated(:monthly, 6, "2026-01-05", "AMAZON.COM", 14.99) + shopping)
+    == "monthly 6 14.99"
+}
+
+data Purchase { day: Int, merchant: Delay, price: Delay } where 0 <= day <= 120
+
+test "any series has one merchant and rising dates" (purchases: List<Purchase>) {
+  charges = purchases.map(each => {
+    later(
+      entry("2026-01-01", ["HULU", "GYM", apple][each.merchant], Money(4 + each.price)),
+      each.day,
+    )
+  })
+
+  for found in discover(charges.sorted_by(charge => charge.date)).series {
+    for at in 1..found.charges.size {
+      expect found.charges[at].description == found.first().description
+      expect found.charges[at].date > found.charges[at - 1].date
+    }
+  }
+}

@@ -42,6 +42,9 @@ pub fn between(payments: [Payment], first: Date, last: Date, margin: Int) -> [Pa
   payments[start..end]
 }
 
+// With this many lookalikes around, a matching price says little.
+pub const lookalikes_in_a_crowd = 6
+
 // Counts the other payments around this one that are like it in wording and size.
 pub fn Payment.lookalikes(self, payments: [Payment]) -> Int {
   between(payments, @date, @date, nearby_days).count(other => {

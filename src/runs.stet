@@ -148,11 +148,9 @@ fn Run.stands_out(self, group: [Payment], pass: Pass, has_strays: Bool) -> Bool 
   pass.same_price and @odds_against_chance(rate) >= required_odds * F64(rivals)
 }
 
-const purchases_that_explain_a_pair = 6
-
 // Among many purchases of about the same size, some two will match by chance.
 pub fn Run.is_coincidence(self, loose: [Payment]) -> Bool {
-  @payments.size == 2 and @last().lookalikes(loose) >= purchases_that_explain_a_pair
+  @payments.size == 2 and @last().lookalikes(loose) >= payment.lookalikes_in_a_crowd
 }
 
 // Counts the other payments around the run that are like its own in size.

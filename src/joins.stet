@@ -1,0 +1,99 @@
+// Joins runs across the breaks in a subscription's life: a missed payment, a new billing day, a new
+// price, or the new wording that comes with a new card.
+import ./cadence { Cadence, Step }
+import ./links { Link }
+import ./payment { Payment, PriceChange, price_change }
+import ./runs { Run }
+
+// What changes from the end of one piece to the start of the next.
+data Break {
+  step: Step,
+  price: PriceChange,
+  is_on_beat: Bool,
+  is_worded_alike: Bool,
+  is_new_card: Bool,
+  is_anonymous: Bool,
+}
+
+// A billing day may move by this much, as when a payment fails and is tried again.
+const longest_shift_days = 31
+
+// Joins runs of one cadence to each other, and to the loose payments that continue them.
+pub fn join(take joined: List<Run>, edit loose: List<Payment>, cadence: Cadence) -> List<Run> {
+  while not joined.is_empty() {
+    pieces = joined + loose.map(each => Run { cadence, payments: [each] })
+    candidates = possible_links(pieces, joined.size, loose)
+    if candidates.is_empty() { break }
+    joined = links.chains(pieces.size, candidates)
+      .map(chain => Run { cadence, payments: chain.flat_map(at => pieces[at].payments) })
+      .filter(run => run.payments.size > 1)
+    runs.remove(edit loose, joined)
+  }
+
+  joined
+}
+
+// The pieces begin with `run_count` runs, and the rest are single payments. Two single payments
+// are never linked here, since across a break they show no beat.
+fn possible_links(pieces: [Run], run_count: Size, loose: [Payment]) -> List<Link> {
+  var candidates = List<Link>()
+  for from, earlier in pieces {
+    for to, later in pieces[..if from < run_count { pieces.size } else { run_count }] {
+      gap = break_between(earlier.last(), later.first(), earlier.cadence) else continue
+      fits = if max(from, to) < run_count {
+        gap.joins_runs()
+      } else {
+        gap.adds_payment(pieces[max(from, to)].first().lookalikes(loose))
+      }
+
+      if fits {
+        candidates.push(Link {
+          from,
+          to,
+          rank: (gap.step.periods, Int(gap.price), gap.step.days_off),
+        })
+      }
+    }
+  }
+
+  candidates
+}
+
+fn break_between(earlier: Payment, later: Payment, cadence: Cadence) -> Break? {
+  if later.date <= earlier.date { return none }
+  step = cadence.step(earlier.date, later.date)
+  if not 1 <= step.periods <= cadence.most_periods or step.days_off > longest_shift_days {
+    return none
+  }
+
+  Break {
+    step,
+    price: price_change(earlier.amount, later.amount),
+    is_on_beat: step.days_off <= cadence.slack,
+    is_worded_alike: earlier.wording.resembles(later.wording),
+    is_new_card: earlier.card != later.card,
+    is_anonymous: earlier.wording.is_anonymous,
+  }
+}
+
+fn Break.is_next_beat(self) -> Bool { @is_on_beat and @step.periods == 1 }
+
+// At a storefront that hides the service, what follows one subscription may well be another.
+fn Break.joins_runs(self) -> Bool {
+  if @price == :same and (@is_on_beat or @is_new_card) { return true }
+  if @price.is_modest() and @is_next_beat() { return true }
+  @is_worded_alike and not @is_anonymous
+}
+
+// A single payment may be an ordinary purchase, above all if there are others like it around.
+fn Break.adds_payment(self, lookalikes: Int) -> Bool {
+  is_alone = lookalikes <= 1
+  if @price == :same and @is_next_beat() { return @is_worded_alike or is_alone }
+  if not @is_worded_alike { return false }
+  match @price {
+    :same => lookalikes < payment.lookalikes_in_a_crowd and not @is_anonymous
+    :drift | :adjusted => is_alone and (@is_next_beat() or (@is_on_beat and not @is_anonymous))
+    :different => is_alone and @is_next_beat() and not @is_anonymous
+    :unrelated => false
+  }
+}
