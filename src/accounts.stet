@@ -1,0 +1,137 @@
+// The executor's list of accounts.
+import time { Date }
+import unicode
+import ./cadence { Cadence }
+import ./dates
+import ./money { Amount }
+import ./sheet { Mistake, Row, Sheet }
+
+pub type FamilyFiles = absent | unsaved | saved
+
+pub data Account {
+  name: Text,
+  billed_as: Text = "",
+  via: Text = "",
+  price: Amount? = none,
+  cadence: Cadence? = none,
+  paid_on: Date? = none,
+  // The day on which a cancellation took effect, or will.
+  ends: Date? = none,
+  family_files: FamilyFiles = :absent,
+}
+
+table Column   | heading: Str {
+  account      | "name"
+  billed_as    | "billed as"
+  via          | "via"
+  price        | "price"
+  cadence      | "every"
+  paid_on      | "paid on"
+  cancelled    | "cancelled"
+  effective    | "effective"
+  family_files | "family files"
+  saved        | "saved"
+  notes        | "notes"
+}
+
+pub fn parse(file: Str, bytes: [u8], today: Date) -> List<Account> {
+  source = sheet.parse(file, bytes, [Column.account.heading])
+  check_headings(source)
+  var names = Set<Text>(), accounts = List<Account>()
+  for row in source.rows {
+    account = read_account(Cells { source, row }, today)
+
+    // Advice to close one of two namesakes could be followed for the other.
+    if not names.add(unicode.name_key(account.name)) {
+      fail source.mistake(
+        row,
+        "{account.name} is listed twice; tell them apart, as in \"{account.name} (work)\"",
+      )
+    }
+
+    accounts.push(account)
+  }
+
+  accounts
+}
+
+// A misspelled or missing heading would hide that an account has family files.
+fn check_headings(source: Sheet) {
+  known = Column.all.map(column => column.heading)
+  for at, heading in source.headings {
+    if known.has(heading) or source.rows.all(row => row.cell(at) == "") { continue }
+    fail Mistake {
+      file: source.file,
+      problem: "the heading \"{heading}\" isn't one of: {known.join(", ")}",
+    }
+  }
+}
+
+fn read_account(cells: Cells, today: Date) -> Account {
+  if cells.text(:account) == "" { fail cells.mistake(:account, "the account's name") }
+  cancelled = cells.date(:cancelled)
+  Account {
+    name: cells.text(:account),
+    billed_as: cells.text(:billed_as),
+    via: cells.text(:via),
+    price: cells.value(:price, "an amount above 0", text => Amount.of(try money.parse(text))),
+    cadence: cells.value(
+      :cadence,
+      "week, month or year",
+      text => cadence_named(text.lower_ascii()),
+    ),
+    paid_on: cells.date(:paid_on),
+    ends: cells.date(:effective) else cancelled,
+    family_files: family_files(
+      is_marked: cells.value(:family_files, "yes or no", text => yes_or_no(text.lower_ascii())),
+      is_saved: cells.value(
+        :saved,
+        "yes, no or a date such as 2026-03-31",
+        text => was_saved(text, today),
+      ),
+    ),
+  }
+}
+
+fn family_files(is_marked: Bool?, is_saved: Bool?) -> FamilyFiles {
+  claim if is_marked == true and is_saved != true { result == :unsaved }
+
+  if is_marked != true { :absent } else if is_saved == true { :saved } else { :unsaved }
+}
+
+// A date that's still to come is a plan, and not a record.
+fn was_saved(text: Str, today: Date) -> Bool? {
+  yes_or_no(text.lower_ascii()) else dates.parse(text).map(date => date <= today)
+}
+
+table yes_or_no(word: Str) -> Bool? {
+  "yes" or "y" => true
+  "no" or "n"  => false
+  else         => none
+}
+
+table cadence_named(word: Str) -> Cadence? {
+  "week" or "weekly"             => :weekly
+  "month" or "monthly"           => :monthly
+  "year" or "yearly" or "annual" => :yearly
+  else                           => none
+}
+
+type Cells { source: read Sheet, row: read Row }
+
+fn Cells.text(self, column: Column) -> Text { @row.cell(@source.column([column.heading])) }
+
+fn Cells.mistake(self, column: Column, expected: Str) -> Mistake {
+  @source.mistake(@row, "under \"{column.heading}\", expected {expected}, not \"{@text(column)}\"")
+}
+
+// Returns none for a blank cell, and fails for one that can't be read.
+fn Cells.value<T: Plain>(self, column: Column, expected: Str, convert: fn(Str) -> T?) -> T? {
+  if @text(column) == "" { return none }
+  value = convert(@text(column)) else fail @mistake(column, expected)
+  value
+}
+
+fn Cells.date(self, column: Column) -> Date? {
+  @value(column, "a date such as 2026-03-31", text => dates.parse(text))
+}
