@@ -2,6 +2,7 @@
 import time { Date }
 import ./cadence { Cadence }
 import ./money { Amount }
+import ./series { Series }
 import ./statement { Entry }
 
 pub fn day(text: Str) -> Date { Date.parse(text) else panic("tests use real dates") }
@@ -25,3 +26,8 @@ pub fn repeated(
 }
 
 pub const apple = "APPLE.COM/BILL 866-712-7753 CA"
+
+pub fn series_of(cadence: Cadence, charges: [Entry]) -> Series {
+  labels: List<Size?> = List.filled(charges.size, 0)
+  series.gather(charges, labels, [cadence]).series[0]
+}

@@ -1,0 +1,130 @@
+// What a listed account says about how its charges would look, and how well some charges fit that.
+import ./accounts { Account }
+import ./cadence { Cadence }
+import ./statement { Entry }
+import ./wording { Storefront, Wording }
+
+// A series, or a single entry, that might belong to an account.
+pub type Sighting { entries: List<Entry>, cadence: Cadence?, wordings: List<Wording> }
+
+pub fn Sighting.new(entries: [Entry], cadence: Cadence?) -> Sighting {
+  descriptions = Set.of(entries.map(entry => entry.description))
+  Sighting { entries, cadence, wordings: descriptions.map(description => Wording(description)) }
+}
+
+pub type Clues {
+  account: Account,
+  names: List<List<Text>>,
+  via: List<Text>,
+  own_brands: Set<Text>,
+  via_brands: Set<Text>,
+}
+
+pub fn Clues.new(account: Account) -> Clues {
+  // People copy APPLE.COM/BILL into "billed as", though it only says which storefront bills it.
+  is_storefront = Wording(account.billed_as).is_anonymous
+  via = if is_storefront { account.billed_as } else { account.via }
+  (name, _) = account.name.cut('(')
+  var names: List<List<Text>> = [wording.tokens_of(name)]
+  if not is_storefront { names.push(wording.tokens_of(account.billed_as)) }
+  Clues {
+    account,
+    names,
+    via: wording.tokens_of(via),
+    own_brands: brands(name),
+    via_brands: brands(via),
+  }
+}
+
+// Returns a name's first word, and the storefront behind any brand in it.
+pub fn brands(name: Str) -> Set<Text> {
+  tokens = wording.tokens_of(name)
+  var found = Set.of(tokens.first_items(1))
+  for storefront in Storefront.all {
+    if tokens.any(token => storefront.brands.words().has(token)) { found.add(storefront.name) }
+  }
+
+  found
+}
+
+// A longer name is a stronger fit, and then more agreement with the account's other columns.
+// A fit that isn't conclusive is only suggested to the executor.
+pub data Fit { strength: (Int, Int), is_conclusive: Bool }
+
+pub fn Fit.is_by_name(self) -> Bool { @strength.0 > 0 }
+
+pub fn Clues.fit(self, seen: Sighting) -> Fit? {
+  has_date = @account.paid_on.map(date => seen.entries.any(entry => entry.date == date))
+  has_price = @account.price.map(price => seen.entries.any(entry => entry.amount == price))
+  is_other_cadence =
+    @account.cadence is some(listed) and seen.cadence is some(found) and listed != found
+
+  // Nearly everything is monthly, so a cadence can only count against a fit.
+  agreement = 4 * vote(has_date) + 2 * vote(has_price) - if is_other_cadence { 1 } else { 0 }
+  if @longest_name_in(seen) is some(size) {
+    return Fit { strength: (size, agreement), is_conclusive: true }
+  }
+
+  is_contradicted = has_date == false or has_price == false or is_other_cadence
+  is_confirmed = agreement > 0 and not is_contradicted
+  route = try seen.wordings.filter_map(each => @route(each, is_confirmed)).min_by(each => Int(each))
+
+  // A refund would rest on this fit, so it has to be of something that ran before the cancellation.
+  is_safe = if @account.ends is some(end) {
+    is_confirmed and seen.entries.any(entry => entry.date <= end)
+  } else {
+    true
+  }
+
+  Fit {
+    strength: (0, agreement),
+    is_conclusive: not is_contradicted
+      and (has_date == true or (route == :hidden_by_storefront and is_safe)),
+  }
+}
+
+// True if a charge or a credit that's in no series names the account, or is at its price and from
+// its storefront.
+pub fn Clues.recognizes(self, seen: Sighting) -> Bool {
+  @longest_name_in(seen) is not none
+    or (seen.entries.any(entry => entry.amount == @account.price)
+      and seen.wordings.any(each => @route(each, is_confirmed: true) == :hidden_by_storefront))
+}
+
+fn vote(agrees: Bool?) -> Int {
+  match agrees {
+    some(true) => 1
+    some(false) => -1
+    none => 0
+  }
+}
+
+fn Clues.longest_name_in(self, seen: Sighting) -> Int? {
+  @names
+    .filter_map(name => if seen.wordings.any(each => each.mentions(name)) {
+      name.sum(word => word.size)
+    } else {
+      none
+    })
+    .max()
+}
+
+// The ways that a charge could be an account's without naming it, from the likeliest.
+type Route = hidden_by_storefront | under_another_name
+
+// iCloud is presumably billed by Apple, but then so is a free Apple ID. So a storefront that's only
+// implied needs a price or a date to confirm it.
+fn Clues.route(self, seen: Wording, is_confirmed: Bool) -> Route? {
+  if seen.storefront is some(storefront) {
+    is_route =
+      @via_brands.has(storefront.name) or (is_confirmed and @own_brands.has(storefront.name))
+    if is_route and seen.is_anonymous { return :hidden_by_storefront }
+    if is_route and is_confirmed { return :under_another_name }
+  } else if seen.mentions(@via) {
+    // AMAZON PRIME is Amazon's own service, and not one that it bills for.
+    is_known = Storefront.all.any(storefront => @via_brands.has(storefront.name))
+    return if is_known { :under_another_name } else { :hidden_by_storefront }
+  }
+
+  if @own_brands.has(seen.merchant()) { :under_another_name } else { none }
+}

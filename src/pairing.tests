@@ -1,0 +1,97 @@
+import ./fixtures { apple, day, repeated, series_of }
+import ./money { Amount }
+
+fn monthly(description: Str, amount: Amount, from: Str = "2026-01-05") -> Series {
+  series_of(:monthly, repeated(:monthly, 4, from, description, amount))
+}
+
+fn owners_of(listed: [Account], found: [Series]) -> Text {
+  names = pair(listed, found).map(owner => match owner {
+    :listed(at) => listed[at].name
+    :perhaps(candidates) => candidates.map(at => listed[at].name).sorted().join("/") + "?"
+    :unknown => "-"
+  })
+
+  names.join(", ")
+}
+
+fn via_apple(name: Str, price: Amount? = none) -> Account {
+  Account { name, via: "App Store (Apple)", price }
+}
+
+test "the longest name that fits wins, and other series are unknown" {
+  listed = [
+    Account { name: "Amazon" },
+    Account { name: "Amazon Prime" },
+    Account { name: "Paper", billed_as: "NYTIMES" },
+    Account { name: "PayPal" },
+  ]
+  found = [monthly("Amazon Prime*2K4L9", 14.99), monthly("NYTIMES", 17), monthly("PAYPAL *HULU", 8)]
+  expect owners_of(listed, found) == "Amazon Prime, Paper, -"
+}
+
+test "a storefront's series are paired by price, and the last by elimination" {
+  listed = [
+    via_apple("Calm"),
+    Account { name: "iCloud", price: 2.99 },
+    Account { name: "Chess", billed_as: apple, price: 4.99 },
+  ]
+  expect owners_of(listed, [monthly(apple, 2.99), monthly(apple, 14.99), monthly(apple, 4.99)])
+    == "iCloud, Calm, Chess"
+}
+
+test "a tie is left open until a date settles it" {
+  found = [monthly(apple, 9.99), monthly(apple, 9.99, "2026-01-20")]
+  (calm, chess) = (via_apple("Calm", 9.99), via_apple("Chess", 9.99))
+  expect owners_of([calm], found) == "Calm?, Calm?"
+  expect owners_of([calm, Account { ..chess, cadence: :monthly }], found)
+    == "Calm/Chess?, Calm/Chess?"
+  expect owners_of([calm, Account { ..chess, paid_on: day("2026-02-05") }], found) == "Chess, Calm"
+}
+
+test "any merchant can be a storefront" {
+  listed = [Account { name: "Podcast", via: "Patreon", price: 5 }]
+  expect owners_of(listed, [monthly("PATREON* MEMBERSHIP", 3), monthly("PATREON* MEMBERSHIP", 5)])
+    == "-, Podcast"
+}
+
+test "weak evidence is only suggested" {
+  expect owners_of([via_apple("Calm", 12.99)], [monthly(apple, 14.99)]) == "Calm?"
+  expect owners_of([Account { name: "Netflix 4K" }], [monthly("NETFLIX.COM", 20)]) == "Netflix 4K?"
+  expect owners_of(
+    [Account { name: "Paper", via: "PayPal", price: 17 }],
+    [monthly("PAYPAL *NYT", 17)],
+  ) == "Paper?"
+  expect owners_of(
+    [Account { name: "Apple ID" }, Account { name: "Hulu", price: 3 }],
+    [monthly(apple, 3)],
+  ) == "-"
+}
+
+test "a cancelled account isn't blamed for a storefront's other series" {
+  ends = day("2026-02-01")
+  expect owners_of([Account { ..via_apple("Calm", 5), ends }], [monthly(apple, 5)]) == "Calm"
+  expect owners_of([Account { ..via_apple("Calm"), ends }], [monthly(apple, 5)]) == "Calm?"
+  expect owners_of([Account { ..via_apple("Calm", 5), ends }], [monthly(apple, 5, "2026-08-01")])
+    == "Calm?"
+}
+
+test "a second series of one name is a new plan, unless both run at once" {
+  listed = [Account { name: "Hulu (Dad)", price: 8 }]
+  expect owners_of(listed, [monthly("HULU", 8), monthly("HULU", 18, "2026-09-01")])
+    == "Hulu (Dad), Hulu (Dad)"
+  expect owners_of(listed, [monthly("HULU", 8), monthly("HULU", 18)]) == "Hulu (Dad), Hulu (Dad)?"
+}
+
+table Price | amount: Amount {
+  low       | 1
+  middle    | 2
+  high      | 3
+}
+
+test "the order of the list decides nothing" (prices: [Price?; 3], billed: [Price; 3]) {
+  listed = List.filled_by(3, at => via_apple("App {at}", prices[at]?.amount))
+  found = billed.map(price => monthly(apple, price.amount))
+  expect owners_of(listed, found) == owners_of(listed.reversed(), found)
+  expect pair(listed, found) == pair(listed, found.reversed()).reversed()
+}
