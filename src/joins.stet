@@ -21,8 +21,9 @@ const longest_shift_days = 31
 // Joins runs of one cadence to each other, and to the loose payments that continue them.
 pub fn join(take joined: List<Run>, edit loose: List<Payment>, cadence: Cadence) -> List<Run> {
   while not joined.is_empty() {
+    run_count = joined.size
     pieces = joined + loose.map(each => Run { cadence, payments: [each] })
-    candidates = possible_links(pieces, joined.size, loose)
+    candidates = possible_links(pieces, run_count, loose)
     if candidates.is_empty() { break }
     joined = links.chains(pieces.size, candidates)
       .map(chain => Run { cadence, payments: chain.flat_map(at => pieces[at].payments) })
