@@ -37,7 +37,7 @@ pub fn Clues.new(account: Account) -> Clues {
 }
 
 // Returns a name's first word, and the storefront behind any brand in it.
-pub fn brands(name: Str) -> Set<Text> {
+fn brands(name: Str) -> Set<Text> {
   tokens = wording.tokens_of(name)
   var found = Set.of(tokens.first_items(1))
   for storefront in Storefront.all {
@@ -83,9 +83,13 @@ pub fn Clues.fit(self, seen: Sighting) -> Fit? {
   }
 }
 
+pub fn Clues.recognized(self, singles: [Sighting]) -> List<Entry> {
+  singles.filter(seen => @recognizes(seen)).flat_map(seen => seen.entries)
+}
+
 // True if a charge or a credit that's in no series names the account, or is at its price and from
 // its storefront.
-pub fn Clues.recognizes(self, seen: Sighting) -> Bool {
+fn Clues.recognizes(self, seen: Sighting) -> Bool {
   @longest_name_in(seen) is not none
     or (seen.entries.any(entry => entry.amount == @account.price)
       and seen.wordings.any(each => @route(each, is_confirmed: true) == :hidden_by_storefront))
@@ -127,4 +131,14 @@ fn Clues.route(self, seen: Wording, is_confirmed: Bool) -> Route? {
   }
 
   if @own_brands.has(seen.merchant()) { :under_another_name } else { none }
+}
+
+// True if closing this account could close the other too, or stop the charges that pay for it.
+pub fn Clues.underlies(self, other: Clues, its_charges: Sighting) -> Bool {
+  @own_brands.has_any(other.own_brands)
+    or @own_brands.has_any(other.via_brands)
+    or its_charges.wordings.any(each => {
+      @own_brands.has(each.merchant())
+        or (each.storefront is some(storefront) and @own_brands.has(storefront.name))
+    })
 }

@@ -1,0 +1,155 @@
+// Sets the statements against the account list. The report only puts these findings into words.
+import time { Date }
+import ./accounts { Account }
+import ./advice { Advice }
+import ./clues { Clues, Sighting }
+import ./discovery
+import ./ledger { Ledger }
+import ./money { Money }
+import ./pairing { Owner }
+import ./refunds { Refund }
+import ./renewals { Renewal }
+import ./series { Series }
+import ./statement { Entry }
+
+// A subscription with no renewal has stopped, or was cancelled in time.
+pub data Subscription { series: Series, owner: Owner, renewal: Renewal? }
+
+pub type Finding {
+  pub readonly account: Account,
+  pub readonly advice: Advice,
+  pub readonly refund: Refund?,
+  // Entries that look like the account's, but are in no series and repay no charge of its refund.
+  pub readonly other_charges: List<Entry>,
+  pub readonly other_credits: List<Entry>,
+  // What to expect of an account that's listed as yearly, when the statements show no series.
+  pub readonly listed_renewal: Renewal?,
+}
+  // Nothing is advised for an account with unsaved family files, except to save them.
+  claim (@account.family_files == :unsaved) == (@advice == :save_files)
+  // A refund counts from the day that this account's cancellation took effect.
+  claim @refund?.ended == @account.ends
+
+// The findings are in the order of the list.
+pub data Audit { subscriptions: List<Subscription>, findings: List<Finding> }
+
+pub fn Audit.refund_total(self) -> Money {
+  @findings.filter_map(finding => finding.refund?.total).sum()
+}
+
+// All that's known once the series are paired.
+type Estate {
+  listed: List<Account>,
+  book: read Ledger,
+  today: Date,
+  subscriptions: List<Subscription>,
+  loose_charges: List<Sighting>,
+  credits: List<Sighting>,
+}
+
+pub fn conduct(listed: [Account], book: Ledger, today: Date) -> Audit {
+  grouping = discovery.discover(book.charges)
+  owners = pairing.pair(listed, grouping.series)
+  var subscriptions = List<Subscription>()
+  for at, found in grouping.series {
+    var renewal =
+      renewals.next(found.cadence, found.charges, book.covered_until(found.last()), today)
+    if owners[at] is :listed(account) {
+      renewal = unless_cancelled(renewal, listed[account], found.last())
+    }
+
+    subscriptions.push(Subscription { series: found, owner: owners[at], renewal })
+  }
+
+  estate = Estate {
+    listed,
+    book,
+    today,
+    subscriptions,
+    loose_charges: grouping.loose.map(charge => Sighting([charge], none)),
+    credits: book.credits.map(credit => Sighting([credit], none)),
+  }
+
+  Audit { subscriptions, findings: estate.findings() }
+}
+
+fn Estate.findings(self) -> List<Finding> {
+  var unused_credits = copy @book.credits, findings = List<Finding>()
+  at_risk = @accounts_at_risk()
+  for at, account in @listed {
+    known = Clues(account)
+    charges = @charges_where(owner => owner == :listed(at))
+    refund: Refund? = if account.ends is some(end) {
+      refunds.work_out(end, charges, edit unused_credits)
+    } else {
+      none
+    }
+
+    other_charges = known.recognized(@loose_charges)
+    dependent = at_risk.first_where(other => known.underlies(other.clues, other.charges))?.name
+    findings.push(Finding {
+      account,
+      advice: advice.advise(account, dependent, @is_still_billed(at)),
+      refund,
+      other_charges,
+      other_credits: known.recognized(@credits).filter(credit => unused_credits.has(credit)),
+      listed_renewal: if charges.is_empty() {
+        @listed_renewal(account, other_charges)
+      } else {
+        none
+      },
+    })
+  }
+
+  findings
+}
+
+fn Estate.charges_where(self, is_wanted: fn(Owner) -> Bool) -> List<Entry> {
+  @subscriptions
+    .filter(each => is_wanted(each.owner))
+    .flat_map(each => each.series.charges)
+    .sorted_by(charge => charge.date)
+}
+
+// An account with unsaved files, and every charge that may be paying for it.
+data AtRisk { name: Text, clues: Clues, charges: Sighting }
+
+fn Estate.accounts_at_risk(self) -> List<AtRisk> {
+  var found = List<AtRisk>()
+  for at, account in @listed {
+    if account.family_files != :unsaved { continue }
+    charges = Sighting(@charges_where(owner => owner.may_be(at)), none)
+    found.push(AtRisk { name: account.name, clues: Clues(account), charges })
+  }
+
+  found
+}
+
+// True if a series has charged since the account's cancellation, and hasn't stopped.
+fn Estate.is_still_billed(self, account: Size) -> Bool {
+  end = @listed[account].ends else return false
+  @subscriptions.any(
+    each => each.owner == :listed(account)
+      and each.renewal is not none
+      and each.series.last().date > end
+  )
+}
+
+fn Estate.listed_renewal(self, account: Account, charges: [Entry]) -> Renewal? {
+  [charge] = charges else return none
+  if account.cadence != :yearly { return none }
+  unless_cancelled(
+    renewals.next(:yearly, charges, @book.covered_until(charge), @today),
+    account,
+    charge,
+  )
+}
+
+// A cancellation is trusted to prevent later renewals, until a charge shows that it was ignored.
+fn unless_cancelled(renewal: Renewal?, account: Account, last_charge: Entry) -> Renewal? {
+  if account.ends is some(end) and last_charge.date <= end <= (try renewal).date {
+    none
+  } else {
+    renewal
+  }
+}

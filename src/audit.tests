@@ -1,0 +1,70 @@
+import ./fixtures { apple, day, entry, repeated }
+import ./statement { Statement }
+
+fn audited(listed: [Account], charges: [Entry], credits: [Entry] = []) -> Audit {
+  today = day("2026-12-31")
+  conduct(listed, ledger.merge([Statement { file: "card.csv", charges, credits }], today), today)
+}
+
+fn all_year(description: Str) -> List<Entry> {
+  repeated(:monthly, 12, "2026-01-05", description, 10)
+}
+
+test "unsaved files come before closing, even if billing goes on after cancellation" {
+  account = Account { name: "Dropbox", family_files: :unsaved }
+  cancelled = Account { ..account, ends: day("2026-10-05") }
+  advised = [
+    account,
+    cancelled,
+    Account { ..account, family_files: :saved },
+    Account { ..cancelled, family_files: :saved },
+  ].map(each => audited([each], all_year("DROPBOX")).findings[0].advice)
+  expect advised == [:save_files, :save_files, :close, :stop_billing]
+}
+
+test "an account waits if unsaved files share its login or are billed through it" {
+  (name, holder, description) = each(
+    ("Apple ID", "iCloud", apple),
+    ("Gmail", "Google Photos", "SHOP"),
+    ("PayPal", "Flickr", "PAYPAL *FLICKR"),
+    ("Adobe Acrobat", "Adobe Lightroom", "SHOP"),
+  )
+
+  listed = [
+    Account { name },
+    Account { name: "Calm", via: "Apple" },
+    Account { name: holder, family_files: :unsaved },
+  ]
+  expect audited(listed, all_year(description)).findings.map(each => each.advice)
+    == [:wait_for(holder), :close, :save_files]
+}
+
+test "a refund leaves out purchases, and series that aren't surely the account's" {
+  ends = day("2026-10-05")
+  listed = [Account { name: "Amazon", ends }, Account { name: "Calm", via: "Apple", ends }]
+  purchase = entry("2026-11-20", "AMAZON MKTP", 63)
+  found = audited(listed, all_year("AMAZON PRIME") + all_year(apple) + [purchase])
+  expect found.refund_total() == 20
+  expect found.findings[0].other_charges == [purchase]
+}
+
+test "one credit isn't set against two accounts" {
+  calm = Account { name: "Calm", via: "Apple", price: 10, ends: day("2026-11-30") }
+  chess = Account { ..calm, name: "Chess", paid_on: day("2026-01-05") }
+  charges = all_year(apple) + repeated(:monthly, 12, "2026-01-20", apple, 10)
+  expect audited([calm, chess], charges, [entry("2026-12-28", apple, 10)]).refund_total() == 10
+}
+
+test "a renewal is expected until a cancellation takes effect, or if it's ignored" {
+  (ends, renews) =
+    each(("2026-12-04", true), ("2026-12-05", false), ("2027-01-05", false), ("2027-01-06", true))
+  found = audited([Account { name: "Hulu", ends: day(ends) }], all_year("HULU"))
+  expect (found.subscriptions[0].renewal is not none) == renews
+}
+
+test "one charge of a yearly account gives a date to watch, but no subscription" {
+  found =
+    audited([Account { name: "Norton", cadence: :yearly }], [entry("2026-03-01", "NORTON", 90)])
+  expect found.subscriptions.is_empty()
+  expect found.findings[0].listed_renewal?.date == day("2027-03-01")
+}
