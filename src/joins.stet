@@ -20,18 +20,17 @@ const longest_shift_days = 31
 
 // Joins runs of one cadence to each other, and to the loose payments that continue them.
 pub fn join(take joined: List<Run>, edit loose: List<Payment>, cadence: Cadence) -> List<Run> {
-  while not joined.is_empty() {
+  if joined.is_empty() { return joined }
+  loop {
     run_count = joined.size
     pieces = joined + loose.map(each => Run { cadence, payments: [each] })
     candidates = possible_links(pieces, run_count, loose)
-    if candidates.is_empty() { break }
+    if candidates.is_empty() { return pieces[..run_count] }
     joined = links.chains(pieces.size, candidates)
       .map(chain => Run { cadence, payments: chain.flat_map(at => pieces[at].payments) })
       .filter(run => run.payments.size > 1)
     runs.remove(edit loose, joined)
   }
-
-  joined
 }
 
 // The pieces begin with `run_count` runs, and the rest are single payments. Two single payments
