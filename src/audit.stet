@@ -33,6 +33,10 @@ pub type Finding {
 // The findings are in the order of the list.
 pub data Audit { subscriptions: List<Subscription>, findings: List<Finding> }
 
+pub fn Audit.subscriptions_of(self, account: Size) -> List<Subscription> {
+  @subscriptions.filter(each => each.owner == :listed(account))
+}
+
 pub fn Audit.refund_total(self) -> Money {
   @findings.filter_map(finding => finding.refund?.total).sum()
 }

@@ -1,5 +1,6 @@
 // A series of charges, and the one place where charges are dealt out to series.
 import ./cadence { Cadence }
+import ./money { Money }
 import ./statement { Entry }
 
 // The charges are in order of date.
@@ -9,6 +10,7 @@ pub type Series { pub readonly cadence: Cadence, pub readonly charges: List<Entr
 
 pub fn Series.first(self) -> read Entry { @charges[0] }
 pub fn Series.last(self) -> read Entry { @charges[@charges.size - 1] }
+pub fn Series.yearly_cost(self) -> Money { @last().amount * @cadence.per_year }
 
 pub data Grouping { series: List<Series>, loose: List<Entry> }
 
