@@ -19,9 +19,8 @@ pub type Finding {
   pub readonly account: Account,
   pub readonly advice: Advice,
   pub readonly refund: Refund?,
-  // Entries that look like the account's, but are in no series and repay no charge of its refund.
+  // Charges that look like the account's, but are in no series.
   pub readonly other_charges: List<Entry>,
-  pub readonly other_credits: List<Entry>,
   // What to expect of an account that's listed as yearly, when the statements show no series.
   pub readonly listed_renewal: Renewal?,
 }
@@ -31,7 +30,11 @@ pub type Finding {
   claim @refund?.ended == @account.ends
 
 // The findings are in the order of the list.
-pub data Audit { subscriptions: List<Subscription>, findings: List<Finding> }
+pub data Audit {
+  subscriptions: List<Subscription>,
+  findings: List<Finding>,
+  unused_credits: List<Entry>,
+}
 
 pub fn Audit.subscriptions_of(self, account: Size) -> List<Subscription> {
   @subscriptions.filter(each => each.owner == :listed(account))
@@ -41,6 +44,35 @@ pub fn Audit.refund_total(self) -> Money {
   @findings.filter_map(finding => finding.refund?.total).sum()
 }
 
+// Why an entry that bears on a cancellation is left out of its refund.
+pub type Doubt = on_the_day | in_no_series | unsure_owner | unmatched_credit
+
+pub fn Audit.doubts(self, account: Size) -> List<(Entry, Doubt)> {
+  finding = @findings[account]
+  refund = finding.refund else return []
+  var doubts = finding.other_charges.map(charge => (charge, Doubt.in_no_series))
+  for each in @subscriptions {
+    if not each.owner.may_be(account) { continue }
+    for charge in each.series.charges {
+      if each.owner is :perhaps(_) {
+        doubts.push((charge, :unsure_owner))
+      } else if charge.date == refund.ended {
+        doubts.push((charge, :on_the_day))
+      }
+    }
+  }
+
+  doubts.retain(((charge, _)) => charge.date >= refund.ended)
+  merchants = Set.of((refund.owed + doubts.map(doubt => doubt.0)).map(refunds.merchant))
+  for credit in @unused_credits {
+    if credit.date >= refund.ended and merchants.has(refunds.merchant(credit)) {
+      doubts.push((credit, :unmatched_credit))
+    }
+  }
+
+  doubts.sorted_by(((entry, _)) => entry.date)
+}
+
 // All that's known once the series are paired.
 type Estate {
   listed: List<Account>,
@@ -48,7 +80,6 @@ type Estate {
   today: Date,
   subscriptions: List<Subscription>,
   loose_charges: List<Sighting>,
-  credits: List<Sighting>,
 }
 
 pub fn conduct(listed: [Account], book: Ledger, today: Date) -> Audit {
@@ -71,14 +102,15 @@ pub fn conduct(listed: [Account], book: Ledger, today: Date) -> Audit {
     today,
     subscriptions,
     loose_charges: grouping.loose.map(charge => Sighting([charge], none)),
-    credits: book.credits.map(credit => Sighting([credit], none)),
   }
 
-  Audit { subscriptions, findings: estate.findings() }
+  var unused_credits = copy book.credits
+  findings = estate.findings(edit unused_credits)
+  Audit { subscriptions, findings, unused_credits }
 }
 
-fn Estate.findings(self) -> List<Finding> {
-  var unused_credits = copy @book.credits, findings = List<Finding>()
+fn Estate.findings(self, edit unused_credits: List<Entry>) -> List<Finding> {
+  var findings = List<Finding>()
   at_risk = @accounts_at_risk()
   for at, account in @listed {
     known = Clues(account)
@@ -96,7 +128,6 @@ fn Estate.findings(self) -> List<Finding> {
       advice: advice.advise(account, dependent, @is_still_billed(at)),
       refund,
       other_charges,
-      other_credits: known.recognized(@credits).filter(credit => unused_credits.has(credit)),
       listed_renewal: if charges.is_empty() {
         @listed_renewal(account, other_charges)
       } else {

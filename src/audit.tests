@@ -68,3 +68,15 @@ test "one charge of a yearly account gives a date to watch, but no subscription"
   expect found.subscriptions.is_empty()
   expect found.findings[0].listed_renewal?.date == day("2027-03-01")
 }
+
+test "what's left out of a refund is given as a doubt" {
+  ends = day("2026-11-05")
+  listed = [Account { name: "Hulu", ends }, Account { name: "Calm", via: "Apple", ends }]
+  charges = all_year("HULU")
+    + all_year(apple)
+    + [entry("2026-11-20", "HULU", 63), entry("2026-02-20", "HULU", 70)]
+  found = audited(listed, charges, [entry("2026-12-20", "HULU", 4), entry("2026-12-20", "SHOP", 4)])
+  expect found.doubts(0).map(doubt => doubt.1) == [:on_the_day, :in_no_series, :unmatched_credit]
+  expect found.doubts(1).map(doubt => doubt.1) == [:unsure_owner, :unsure_owner]
+  expect found.refund_total() == 10
+}

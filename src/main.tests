@@ -54,3 +54,17 @@ test "each kind of failure has its exit code, and prints no report" with scenari
     expect run_command("list.csv").exit_code == 2
   })
 }
+
+const example_accounts: [u8] = embed "../example/accounts.csv"
+const example_statement: [u8] = embed "../example/visa.csv"
+const example_report: [u8] = embed "../example/report.txt"
+
+test "the example gives its report, even if its statement is named twice" with scenarios {
+  files = [("accounts.csv", example_accounts), ("visa.csv", example_statement)]
+  scenarios.run(main, autostart: false, files: files, () => {
+    for statements in ["visa.csv", "visa.csv visa.csv"] {
+      expect run_command("accounts.csv {statements} --today 2027-01-02")
+        == CommandResult { stdout: example_report.utf8_lossy() }
+    }
+  })
+}

@@ -45,9 +45,9 @@ pub fn work_out(ended: Date, charges: [Entry], edit credits: List<Entry>) -> Ref
 fn repays(credit: Entry, charge: Entry) -> Bool {
   claim if result { credit.amount == charge.amount }
 
-  credit.amount == charge.amount and credit.date >= charge.date and is_same_merchant(credit, charge)
+  credit.amount == charge.amount
+    and credit.date >= charge.date
+    and merchant(credit) == merchant(charge)
 }
 
-pub fn is_same_merchant(a: Entry, b: Entry) -> Bool {
-  Wording(a.description).merchant() == Wording(b.description).merchant()
-}
+pub fn merchant(entry: Entry) -> Text { Wording(entry.description).merchant() }

@@ -2,14 +2,16 @@
 import printf
 import time { Date }
 import unicode
-import ./audit { Audit, Finding, Subscription }
+import ./audit { Audit, Doubt, Finding, Subscription }
 import ./ledger { Ledger }
-import ./money
+import ./money { Money }
+import ./renewals { Renewal, Standing }
 import ./series { Series }
 import ./statement { Entry }
 
 pub fn write(found: Audit, book: Ledger, today: Date, details: Bool) -> Text {
   lines = opening(book, today)
+    + section("CHARGES AFTER CANCELLATION", after_cancellation(found))
     + section("UNKNOWN SUBSCRIPTIONS", unpaired(found, details, each => each.owner is :unknown))
     + section(
       "SUBSCRIPTIONS THAT MAY BE ON THE LIST",
@@ -18,6 +20,7 @@ pub fn write(found: Audit, book: Ledger, today: Date, details: Bool) -> Text {
     + section("SUBSCRIPTIONS ON THE LIST", paired(found, details))
     + section("ACCOUNTS WITH CHARGES BUT NO SERIES", charged_without_series(found, details))
     + section("ACCOUNTS WITH NO VISIBLE PAYMENT", unpaid(found))
+    + section("NEXT RENEWALS", next_renewals(found))
     + section("WHAT TO DO WITH EACH ACCOUNT", columns(found.findings.map(each => [
       each.account.name,
       instruction(each),
@@ -52,6 +55,34 @@ fn opening(book: Ledger, today: Date) -> List<Text> {
   }
 
   lines
+}
+
+fn after_cancellation(found: Audit) -> List<Text> {
+  var lines = List<Text>()
+  for account, finding in found.findings {
+    refund = finding.refund else continue
+    rows = refund.owed.map(charge => entry_row(charge, "claim"))
+      + refund.repaid.map(each => entry_row(each.charge, "repaid on {each.credit.date}"))
+      + found.doubts(account).map(((entry, doubt)) => entry_row(entry, "check: {explain(doubt)}"))
+    if rows.is_empty() { continue }
+    lines.push(
+      "{finding.account.name}, cancelled as of {refund.ended}: claim {money.show(refund.total)}"
+    )
+    lines.append(indented(columns(rows.sorted_by(row => row[0]), [:left, :right])))
+  }
+
+  if not lines.is_empty() {
+    lines.push("Total to claim: {money.show(found.refund_total())}")
+  }
+
+  lines
+}
+
+table explain(doubt: Doubt) -> Str {
+  :on_the_day       => "on the day itself"
+  :in_no_series     => "not part of a series"
+  :unsure_owner     => "may be another account's"
+  :unmatched_credit => "a credit, not deducted"
 }
 
 fn unpaired(found: Audit, details: Bool, is_wanted: fn(Subscription) -> Bool) -> List<Text> {
@@ -134,13 +165,11 @@ fn changes(found: Series, value: fn(Entry) -> Text) -> List<Text> {
 }
 
 fn entry_table(entries: [Entry]) -> List<Text> {
-  rows: List<List<Text>> = entries.map(entry => [
-    "{entry.date}",
-    money.show(entry.amount),
-    entry.description,
-    "{entry.file}:{entry.line}",
-  ])
-  columns(rows, [:left, :right])
+  columns(entries.map(entry => entry_row(entry, "")), [:left, :right])
+}
+
+fn entry_row(entry: Entry, remark: Str) -> List<Text> {
+  ["{entry.date}", money.show(entry.amount), entry.description, "{entry.file}:{entry.line}", remark]
 }
 
 fn charged_without_series(found: Audit, details: Bool) -> List<Text> {
@@ -177,6 +206,45 @@ fn unpaid(found: Audit) -> List<Text> {
   }
 
   columns(rows)
+}
+
+fn next_renewals(found: Audit) -> List<Text> {
+  var rows = List<List<Text>>(), yearly_cost: Money = 0
+  for each in found.subscriptions {
+    renewal = each.renewal else continue
+    rows.push(
+      renewal_row(renewal, each.series.last(), each.series.cadence.name, label(found, each))
+    )
+    yearly_cost += each.series.yearly_cost()
+  }
+
+  for finding in found.findings {
+    renewal = finding.listed_renewal else continue
+    charge = finding.other_charges[0]
+    rows.push(
+      renewal_row(
+        renewal,
+        charge,
+        "yearly",
+        "{finding.account.name} (by the list; one charge seen)",
+      )
+    )
+    yearly_cost += charge.amount
+  }
+
+  if rows.is_empty() { return [] }
+  columns(rows.sorted_by(row => row[0]), [:left, :right])
+    + ["Left running, these would cost {money.show(yearly_cost)} a year."]
+}
+
+fn renewal_row(renewal: Renewal, last: Entry, cadence: Str, name: Str) -> List<Text> {
+  ["{renewal.date}", money.show(last.amount), cadence, name + caveat(renewal.standing)]
+}
+
+table caveat(standing: Standing) -> Str {
+  :running => ""
+  :missed  => " (missed its last renewal)"
+  :unseen  => " (the statements end before its last renewal)"
 }
 
 fn instruction(finding: Finding) -> Text {
