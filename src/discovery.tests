@@ -152,3 +152,9 @@ test "any series has one merchant and rising dates" (purchases: List<Purchase>) 
     }
   }
 }
+
+test "a weekly series with many missed weeks isn't four monthly ones" {
+  charges =
+    repeated(:weekly, 100, "2025-01-06", "MEAL KIT", 60).filter(charge => charge.date.day > 2)
+  expect summary(charges) == "weekly {charges.size} 60.00"
+}

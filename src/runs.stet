@@ -45,10 +45,10 @@ fn Pass.key(self, each: Payment) -> (Text, Int) {
 }
 
 // Every fourth weekly charge looks monthly, and four monthly ones can look weekly, so the cadence
-// that explains the group in the fewest pieces chooses first.
+// that explains the group's dates best chooses first.
 fn runs_in(take group: List<Payment>, cadences: [Cadence], pass: Pass) -> List<Run> {
   var found = List<Run>()
-  for cadence in cadences.sorted_by(each => pieces_needed(group, each)) {
+  for cadence in cadences.sorted_by(each => -total_evidence(group, each)) {
     proposed = propose(group, cadence)
     has_strays = proposed.any(run => not run.is_regular())
     accepted = proposed.filter(run => run.is_regular() and run.stands_out(group, pass, has_strays))
@@ -59,8 +59,9 @@ fn runs_in(take group: List<Payment>, cadences: [Cadence], pass: Pass) -> List<R
   found
 }
 
-fn pieces_needed(group: [Payment], cadence: Cadence) -> Int {
-  propose(group, cadence).sum(run => if run.is_regular() { 1 } else { run.payments.size })
+fn total_evidence(group: [Payment], cadence: Cadence) -> F64 {
+  once_a_year = 1.0 / 365.0
+  propose(group, cadence).filter(run => run.is_regular()).sum(run => run.evidence(once_a_year))
 }
 
 // Links each payment to its likeliest renewal.
@@ -145,7 +146,7 @@ fn Run.stands_out(self, group: [Payment], pass: Pass, has_strays: Bool) -> Bool 
   rate = max(F64(@rivals(group, 0)) / F64(days), F64(rivals) / F64(days + 2 * payment.nearby_days))
   if rate > everyday_rate { return false }
   if not has_strays and @price_changes().all(change => change.is_modest()) { return true }
-  pass.same_price and @odds_against_chance(rate) >= required_odds * F64(rivals)
+  pass.same_price and @evidence(rate) >= (required_odds * F64(rivals)).ln()
 }
 
 // Among many purchases of about the same size, some two will match by chance.
@@ -161,16 +162,16 @@ fn Run.rivals(self, group: [Payment], margin: Int) -> Int {
     - @payments.size
 }
 
-// Compares the chance of these dates under a subscription with that under random purchases, at
-// `rate` a day.
-fn Run.odds_against_chance(self, rate: F64) -> F64 {
-  var odds = 1.0
+// Returns the logarithm of how much likelier these dates are under a subscription than under random
+// purchases, at `rate` a day.
+fn Run.evidence(self, rate: F64) -> F64 {
+  var total = 0.0
   for at in 1..@payments.size {
-    odds *= share_of_renewals(@cadence.step(@payments[at - 1].date, @payments[at].date).days_off)
-      / rate
+    step = @cadence.step(@payments[at - 1].date, @payments[at].date)
+    total += (share_of_renewals(step.days_off) / rate).ln()
   }
 
-  odds
+  total
 }
 
 // Roughly how many renewals land on one day that's this far from when they're due, given that banks
