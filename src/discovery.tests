@@ -158,3 +158,10 @@ test "a weekly series with many missed weeks isn't four monthly ones" {
     repeated(:weekly, 100, "2025-01-06", "MEAL KIT", 60).filter(charge => charge.date.day > 2)
   expect summary(charges) == "weekly {charges.size} 60.00"
 }
+
+test "a storefront's series crosses a gap only if it keeps its day" {
+  before = repeated(:monthly, 6, "2026-01-05", apple, 9.99)
+  expect summary(before + [entry("2026-08-06", apple, 9.99)]) == "monthly 7 9.99"
+  expect summary(before + [entry("2026-08-09", apple, 9.99)]) == "monthly 6 9.99"
+  expect summary(before + repeated(:monthly, 4, "2026-08-05", apple, 11.99)) == "monthly 10 11.99"
+}

@@ -10,6 +10,7 @@ data Break {
   step: Step,
   price: PriceChange,
   is_on_beat: Bool,
+  keeps_its_day: Bool,
   is_worded_alike: Bool,
   is_new_card: Bool,
   is_anonymous: Bool,
@@ -70,6 +71,7 @@ fn break_between(earlier: Payment, later: Payment, cadence: Cadence) -> Break? {
     step,
     price: price_change(earlier.amount, later.amount),
     is_on_beat: step.days_off <= cadence.slack,
+    keeps_its_day: step.days_off <= cadence.slack / 2,
     is_worded_alike: earlier.wording.resembles(later.wording),
     is_new_card: earlier.card != later.card,
     is_anonymous: earlier.wording.is_anonymous,
@@ -78,10 +80,13 @@ fn break_between(earlier: Payment, later: Payment, cadence: Cadence) -> Break? {
 
 fn Break.is_next_beat(self) -> Bool { @is_on_beat and @step.periods == 1 }
 
+// Across a missed payment, only the usual billing day is much of a sign.
+fn Break.is_punctual(self) -> Bool { @is_next_beat() or @keeps_its_day }
+
 // At a storefront that hides the service, what follows one subscription may well be another.
 fn Break.joins_runs(self) -> Bool {
   if @price == :same and (@is_on_beat or @is_new_card) { return true }
-  if @price.is_modest() and @is_next_beat() { return true }
+  if @price.is_modest() and @is_punctual() { return true }
   @is_worded_alike and not @is_anonymous
 }
 
@@ -91,7 +96,7 @@ fn Break.adds_payment(self, lookalikes: Int) -> Bool {
   if @price == :same and @is_next_beat() { return @is_worded_alike or is_alone }
   if not @is_worded_alike { return false }
   match @price {
-    :same => lookalikes < payment.lookalikes_in_a_crowd and not @is_anonymous
+    :same => lookalikes < payment.lookalikes_in_a_crowd and (@is_punctual() or not @is_anonymous)
     :drift | :adjusted => is_alone and (@is_next_beat() or (@is_on_beat and not @is_anonymous))
     :different => is_alone and @is_next_beat() and not @is_anonymous
     :unrelated => false
