@@ -165,3 +165,9 @@ test "a storefront's series crosses a gap only if it keeps its day" {
   expect summary(before + [entry("2026-08-09", apple, 9.99)]) == "monthly 6 9.99"
   expect summary(before + repeated(:monthly, 4, "2026-08-05", apple, 11.99)) == "monthly 10 11.99"
 }
+
+test "two visits a month apart aren't a series if there are other such visits" {
+  pair = repeated(:monthly, 2, "2026-01-05", "BARBER", 25)
+  expect summary(pair + [entry("2026-07-19", "BARBER", 25), entry("2026-10-02", "BARBER", 28)])
+    == ""
+}

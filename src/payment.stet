@@ -45,13 +45,14 @@ pub fn between(payments: [Payment], first: Date, last: Date, margin: Int) -> [Pa
 // With this many lookalikes around, a matching price says little.
 pub const lookalikes_in_a_crowd = 6
 
-// Counts the other payments around this one that are like it in wording and size.
+pub fn Payment.looks_like(self, other: Payment) -> Bool {
+  is_comparable(@amount, other.amount) and @wording.resembles(other.wording)
+}
+
+// Counts the other payments around this one that look like it.
 pub fn Payment.lookalikes(self, payments: [Payment]) -> Int {
-  between(payments, @date, @date, nearby_days).count(other => {
-    other.position != @position
-      and is_comparable(other.amount, @amount)
-      and other.wording.resembles(@wording)
-  })
+  between(payments, @date, @date, nearby_days)
+    .count(other => other.position != @position and other.looks_like(self))
 }
 
 expect price_change(10, each(9.50, 10.50)) == :drift

@@ -149,9 +149,18 @@ fn Run.stands_out(self, group: [Payment], pass: Pass, has_strays: Bool) -> Bool 
   pass.same_price and @evidence(rate) >= (required_odds * F64(rivals)).ln()
 }
 
-// Among many purchases of about the same size, some two will match by chance.
+const longest_coincidence = 4
+
+// Among many purchases of about the same size, a few will line up by chance. A storefront's
+// purchases count only if they're close by, since most of what it bills does renew.
 pub fn Run.is_coincidence(self, loose: [Payment]) -> Bool {
-  @payments.size == 2 and @last().lookalikes(loose) >= payment.lookalikes_in_a_crowd
+  size = @payments.size
+  if size > longest_coincidence { return false }
+  if @last().wording.is_anonymous {
+    return size == 2 and @last().lookalikes(loose) >= payment.lookalikes_in_a_crowd
+  }
+
+  loose.count(other => other.looks_like(@last())) >= 2 * (size - 1)
 }
 
 // Counts the other payments around the run that are like its own in size.
