@@ -171,3 +171,9 @@ test "two visits a month apart aren't a series if there are other such visits" {
   expect summary(pair + [entry("2026-07-19", "BARBER", 25), entry("2026-10-02", "BARBER", 28)])
     == ""
 }
+
+test "a weekly series stays whole when missed weeks leave a scrap between them" {
+  var charges = repeated(:weekly, 40, "2025-01-06", "MEAL KIT", 60)
+  for week in [each(20..26), 18] { _ = charges.remove(week) }
+  expect summary(charges) == "weekly 38 60.00"
+}

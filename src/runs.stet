@@ -35,8 +35,12 @@ pub fn extract(edit loose: List<Payment>, cadences: [Cadence]) -> List<Run> {
 }
 
 pub fn remove(edit loose: List<Payment>, runs: [Run]) {
-  taken = Set.of(runs.flat_map(run => run.payments.map(each => each.position)))
+  taken = positions(runs)
   loose.retain(each => not taken.has(each.position))
+}
+
+fn positions(runs: [Run]) -> Set<Size> {
+  Set.of(runs.flat_map(run => run.payments.map(each => each.position)))
 }
 
 fn Pass.key(self, each: Payment) -> (Text, Int) {
@@ -45,18 +49,25 @@ fn Pass.key(self, each: Payment) -> (Text, Int) {
 }
 
 // Every fourth weekly charge looks monthly, and four monthly ones can look weekly, so the cadence
-// that explains the group's dates best chooses first.
+// that explains the group's dates best chooses first. What it explains but can't accept yet is kept
+// for a later pass.
 fn runs_in(take group: List<Payment>, cadences: [Cadence], pass: Pass) -> List<Run> {
-  var found = List<Run>()
+  var found = List<Run>(), explained = Set<Size>()
   for cadence in cadences.sorted_by(each => -total_evidence(group, each)) {
     proposed = propose(group, cadence)
-    has_strays = proposed.any(run => not run.is_regular())
-    accepted = proposed.filter(run => run.is_regular() and run.stands_out(group, pass, has_strays))
+    regular = proposed.filter(run => run.is_regular() and not run.is_mostly_in(explained))
+    accepted =
+      regular.filter(run => run.stands_out(group, pass, has_strays: regular.size < proposed.size))
+    explained.add_all(positions(regular))
     remove(edit group, accepted)
     found.append(accepted)
   }
 
   found
+}
+
+fn Run.is_mostly_in(self, taken: Set<Size>) -> Bool {
+  2 * @payments.count(each => taken.has(each.position)) > @payments.size
 }
 
 fn total_evidence(group: [Payment], cadence: Cadence) -> F64 {
