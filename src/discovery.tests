@@ -177,3 +177,10 @@ test "a weekly series stays whole when missed weeks leave a scrap between them" 
   for week in [each(20..26), 18] { _ = charges.remove(week) }
   expect summary(charges) == "weekly 38 60.00"
 }
+
+test "a weekly bill in a foreign currency is found despite missed weeks" {
+  var charges = repeated(:weekly, 40, "2025-01-06", "LE MONDE", 8)
+    .map(charge => Entry { ..charge, amount: Money.units(800 + charge.date.day) })
+  for week in [20, 18] { _ = charges.remove(week) }
+  expect summary(charges) == "weekly 38 8.06"
+}

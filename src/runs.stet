@@ -157,7 +157,12 @@ fn Run.stands_out(self, group: [Payment], pass: Pass, has_strays: Bool) -> Bool 
   rate = max(F64(@rivals(group, 0)) / F64(days), F64(rivals) / F64(days + 2 * payment.nearby_days))
   if rate > everyday_rate { return false }
   if not has_strays and @price_changes().all(change => change.is_modest()) { return true }
-  pass.same_price and @evidence(rate) >= (required_odds * F64(rivals)).ln()
+  (pass.same_price or @follows_exchange_rate())
+    and @evidence(rate) >= (required_odds * F64(rivals)).ln()
+}
+
+fn Run.follows_exchange_rate(self) -> Bool {
+  2 * @price_changes().count(change => change == :drift) >= @payments.size
 }
 
 const longest_coincidence = 4
