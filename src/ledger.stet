@@ -11,7 +11,7 @@ pub type Ledger {
   pub readonly charges: List<Entry>,
   pub readonly credits: List<Entry>,
   pub readonly span: Span?,
-  card_ends: Map<Text, Date>,
+  card_ends: Map<Card, Date>,
 }
 
 pub fn merge(statements: [Statement], today: Date) -> Ledger {
@@ -37,29 +37,56 @@ pub fn merge(statements: [Statement], today: Date) -> Ledger {
 
 // Returns the last day that's covered by a statement of the card that paid this charge.
 pub fn Ledger.covered_until(self, charge: Entry) -> Date {
-  @card_ends.get(card_key(charge)) else panic("the charge came from this ledger")
+  @card_ends.get(card_of(charge)) else panic("the charge came from this ledger")
 }
 
-pub fn span_of(entries: [Entry]) -> Span? {
+fn span_of(entries: [Entry]) -> Span? {
   days = entries.map(entry => entry.date)
   Span { first: try days.min(), last: try days.max() }
 }
 
-// Statements that name no card are all taken to be of the same one.
-fn card_key(entry: Entry) -> Text { entry.card else "" }
+// A card that isn't named is known only by the file that it's in.
+type Card = named(Text) | in_file(Text)
 
-fn card_ends(statements: [Statement]) -> Map<Text, Date> {
-  var ends = Map<Text, Date>()
+fn card_of(entry: Entry) -> Card {
+  if entry.card is some(name) { :named(name) } else { :in_file(entry.file) }
+}
+
+fn card_ends(statements: [Statement]) -> Map<Card, Date> {
+  periods = statements.filter_map(period_of).sorted_by(period => period.span.first)
+  var ends = Map<Card, Date>()
   for each in statements {
-    entries = each.charges + each.credits
-    span = span_of(entries) else continue
-    for entry in entries {
-      edit end = ends.get_or_insert(card_key(entry), span.last)
-      if span.last > end { end = span.last }
+    period = period_of(each) else continue
+    continued = period.continued_until(periods)
+    for entry in each.charges + each.credits {
+      last = if entry.card is none { continued } else { period.span.last }
+      edit end = ends.get_or_insert(card_of(entry), last)
+      if last > end { end = last }
     }
   }
 
   ends
+}
+
+data Period { headings: List<Text>, span: Span }
+
+fn period_of(each: Statement) -> Period? {
+  Period { headings: each.headings, span: try span_of(each.charges + each.credits) }
+}
+
+// A statement is taken to be the same card's next if it has the same headings, and starts in the
+// second half of this one or later. `periods` is in order of first date.
+fn Period.continued_until(self, periods: [Period]) -> Date {
+  var span = @span
+  for next in periods {
+    starts_late =
+      time.days_between(span.first, next.span.first) > time.days_between(next.span.first, span.last)
+    if next.headings == @headings and starts_late and next.span.last > span.last {
+      span = next.span
+    }
+  }
+
+  span.last
 }
 
 data Identity { date: Date, description: Text, amount: Amount, card: Text }
@@ -70,7 +97,7 @@ fn identity(entry: Entry) -> Identity {
     date: entry.date,
     description: entry.description.upper_ascii(),
     amount: entry.amount,
-    card: card_key(entry),
+    card: entry.card else "",
   }
 }
 

@@ -42,3 +42,16 @@ test "two currencies are refused" {
 
   expect merged(statements) fails Mistake { .. }
 }
+
+test "an unnamed card is covered by the statements that follow its own, and not those beside it" {
+  statements = [
+    ("spring", "03-01", "05-31"),
+    ("summer", "06-01", "08-31"),
+    ("other", "03-10", "12-31"),
+  ].map(((file, first, last)) => holding([first, last].map(date => Entry {
+    ..entry("2026-{date}", "A", 1),
+    file,
+  })))
+
+  expect merged(statements).covered_until(statements[0].charges[0]) == day("2026-08-31")
+}

@@ -16,6 +16,7 @@ pub data Entry {
 
 pub data Statement {
   file: Text,
+  headings: List<Text> = [],
   charges: List<Entry> = [],
   credits: List<Entry> = [],
   currency_codes: Set<Text> = Set(),
@@ -61,7 +62,12 @@ pub fn parse(file: Str, bytes: [u8], hints: Hints) -> Statement {
   row_dates = read_dates(source, hints.order)
   outflows = read_outflows(source, hints.sign)
 
-  var statement = Statement { file, currency_symbols: currency_symbols(source) }
+  var statement = Statement {
+    file,
+    headings: source.headings,
+    currency_symbols: currency_symbols(source),
+  }
+
   for at, row in source.rows {
     if outflows[at] == 0 { continue }
     entry = Entry {
