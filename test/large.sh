@@ -1,0 +1,25 @@
+#!/bin/sh
+# Runs the built program on far more than one estate's charges: 300 subscriptions, of which 200 are
+# listed and cancelled, among 100,000 purchases.
+set -eu
+
+awk 'function name(n) { return sprintf("%c%c%c", 65 + n % 26, 65 + int(n / 26) % 26, 65 + int(n / 676)) }
+function draw(below) { seed = seed * 16807 % 2147483647; return seed % below }
+BEGIN {
+  seed = 1
+  print "name,cancelled" > "accounts.csv"
+  print "Date,Payee,Debit"
+  for (n = 0; n < 300; n++) {
+    if (n < 200) print "Club" name(n) ",2026-10-31" > "accounts.csv"
+    for (m = 0; m < 24; m++)
+      printf "%d-%02d-%02d,CLUB%s,10.00\n", 2025 + int(m / 12), 1 + m % 12, 1 + n % 28, name(n)
+  }
+  for (n = 0; n < 100000; n++)
+    printf "%d-%02d-%02d,SHOP%s,%d.%02d\n", 2025 + draw(2), 1 + draw(12), 1 + draw(28),
+      name(draw(500)), 1 + draw(90), draw(100)
+}' > card.csv
+
+"$PROGRAM" accounts.csv card.csv --today 2027-01-01 > report
+grep -qF 'Total to claim: 4,000.00' report
+[ "$(grep -c '^  Club...: 10.00 monthly$' report)" = 200 ]
+[ "$(grep -c '^  CLUB...: 10.00 monthly$' report)" = 100 ]
