@@ -3,6 +3,10 @@
 ## Open questions
 - Is a charge on the very day that a cancellation took effect "after" it? Statements have no times,
   so it's taken as not after. It's shown for the executor to check, and left out of the total.
+- Should a lone charge from a cancelled service be in the refund total? It may be a yearly renewal
+  or an ordinary purchase, so it too is shown to check, and left out.
+- The spec names three cadences. So a fortnightly bill shows as two monthly series, and a quarterly
+  one as up to four yearly ones. Should they have their own?
 
 ## Rules that must always hold
 1. No charge is counted in two subscriptions, and none is lost or made up.
@@ -10,5 +14,35 @@
 3. I'm never told to close an account that holds family files until I've recorded them as saved.
 4. A refund total has only charges from after the cancellation took effect.
 5. Statements that overlap don't make a charge count twice.
-6. When a subscription could belong to either of two accounts, I'm told so, and it isn't guessed.
+6. When two accounts fit a subscription equally well, I'm told so, and it isn't guessed.
 7. A line that can't be read stops the run, and is never skipped.
+
+## Other rules
+- A charge is dated by its transaction and not its posting, if the statement has both.
+- A statement shows its charges' sign if it has ten amounts, and three quarters have one sign.
+- A date after today, an amount of ten billion or more, and a mix of currencies are refused.
+- Lines in two statements are one charge if their date, description, amount and card all match. So
+  identical charges on two cards count once if neither statement names its card.
+- A statement that names no card is continued by later ones with the same headings.
+- Only a card's last four digits are shown.
+- The list is refused if it repeats a name, or has anything under an unknown heading.
+- A `saved` date in the future counts as not saved.
+- A charge may be 2, 5 or 10 days off a weekly, monthly or yearly beat. An established series
+  survives 5 missed weeks, 2 months or a year, and a new billing day.
+- A weekly series needs three charges and a mostly steady price. A monthly one needs two at one
+  price, three if the price moves a little, and five if it moves a lot. A yearly one needs two, or
+  three if the price rises by over a half or falls by over a tenth.
+- A short series is dropped if similar purchases from that merchant could explain it.
+- A weekly or monthly series has ended once its card's statements lack two renewals, and a yearly
+  one once they lack one. Statements that merely stop don't end it.
+- A cancelled account isn't expected to renew, unless it has already charged since.
+- A renewal that was due in the last few days and hasn't shown up is still listed as next.
+- One charge of an account that's listed as yearly gives a renewal date, but isn't a subscription.
+- The longest name that's in a description wins it. A storefront's own name wins none of the
+  services that it bills.
+- A storefront's series goes to a cancelled account only by `paid on`, or by `price` if it was
+  running by the cancellation.
+- A credit repays one charge of the same amount and merchant, on or before its own date. Other
+  credits are shown, and not deducted.
+- An account isn't recommended for closure while one with unsaved family files shares its brand or
+  is billed through it.
