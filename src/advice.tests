@@ -53,3 +53,68 @@ test "one charge shows what unsaved files depend on" {
     "2026-03-06,DROPBOX,119.88\n",
   ) == [keep_it, wait_for("Family photos")]
 }
+
+// Those who may bill for a service: how each is listed, and what it adds to a description.
+table Biller | row: Str        | mark: Str {
+  paypal     | "PayPal,"       | "PAYPAL *"
+  google     | "Gmail,"        | "GOOGLE *"
+  paddle     | "Paddle,"       | "PADDLE.NET* "
+  patreon    | "Patreon,"      | "PATREON* "
+  klarna     | "Wallet,Klarna" | "KLARNA*"
+}
+
+// The ways that a list can give a charge to the account with the files.
+table Holder   | title: Str      | row: Str                 | description: Str {
+  by_name      | "Flickr"        | "Flickr,"                | "FLICKR"
+  by_billed_as | "Family photos" | "Family photos,Zenfolio" | "ZENFOLIO"
+}
+
+// Returns statement lines for a charge in each of these months of 2026.
+fn monthly(description: Str, months: [Int], amount: Str = "9.99") -> Text {
+  months.map(month => "2026-{month.zero_pad(2)}-08,{description},{amount}\n").join("")
+}
+
+type Month = Int where 1 <= it <= 12
+type Months = Set<Month> where it.size > 0
+type Billers = Set<Biller> where it.size <= 2
+
+test "exactly those who bill for unsaved files wait, however often they charge" (
+  holder: Holder,
+  billers: Billers,
+  months: Months,
+) {
+  description = billers.map(biller => copy biller.mark).join("") + holder.description
+  list = "name,billed as,family files\n{holder.row},yes\n"
+    + Biller.all.map(biller => "{biller.row},\n").join("")
+  printed = report_on(list, monthly(description, months.keys().sorted()))
+  expected = Biller.all.map(biller => if billers.has(biller) {
+    wait_for(holder.title)
+  } else {
+    copy close_it
+  })
+
+  expect instructions(printed)[1..] == expected
+}
+
+test "a storefront that pays another waits too, but their other services don't" (months: Months) {
+  list =
+    "name,via,price,family files\niCloud,,2.99,yes\nApple ID,,,\nPayPal,,,\nCalm,Apple,14.99,\n"
+  lines =
+    ["2.99", "14.99"].map(price => monthly("PAYPAL *APPLE.COM/BILL", months.keys().sorted(), price))
+  expect told(list, lines.join("")) == [keep_it, wait_for("iCloud"), wait_for("iCloud"), close_it]
+}
+
+test "a service doesn't wait for the files of the storefront that bills it" (months: Months) {
+  (storefront, via) = each(("Patreon", "Patreon"), ("Amazon", "Amazon"), ("Amazon", ""))
+  service = each("Calm", "Headspace")
+  expect told(
+    "name,via,family files\n{storefront},,yes\n{service},{via},\n",
+    monthly("{storefront} *{service}", months.keys().sorted()),
+  ) == [keep_it, close_it]
+}
+
+test "a namesake's series doesn't pay for the files" {
+  list = "name,price,family files\nDropbox (home),9.99,yes\nDropbox (work),30,\nPayPal,,\n"
+  lines = monthly("DROPBOX", [10, 11, 12]) + monthly("PAYPAL *DROPBOX", [10, 11, 12], "30.00")
+  expect told(list, lines) == [keep_it, wait_for("Dropbox (home)"), close_it]
+}
