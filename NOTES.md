@@ -12,10 +12,12 @@
 1. No charge is counted in two subscriptions, and none is lost or made up.
 2. One charge alone is never called a subscription.
 3. I'm never told to close an account that holds family files until I've recorded them as saved.
-4. A refund total has only charges from after the cancellation took effect.
-5. Statements that overlap don't make a charge count twice.
-6. When two accounts fit a subscription equally well, I'm told so, and it isn't guessed.
-7. A line that can't be read stops the run, and is never skipped.
+4. I'm never told to close or stop an account while the report shows that it bills or pays for one
+   with unsaved family files, even by a single charge.
+5. A refund total has only charges from after the cancellation took effect.
+6. Statements that overlap don't make a charge count twice.
+7. When two accounts fit a subscription equally well, I'm told so, and it isn't guessed.
+8. A line that can't be read stops the run, and is never skipped.
 
 ## Other rules
 - A charge is dated by its transaction and not its posting, if the statement has both.
@@ -46,3 +48,6 @@
   credits are shown, and not deducted.
 - An account isn't recommended for closure while one with unsaved family files shares its brand or
   is billed through it.
+- Every charge that's given to an account with unsaved files, in a series or not, shows what it
+  depends on: the merchant, each storefront, and any account that's named, except a service that it
+  bills for as a storefront. So does a series that names it, but went to an account of another brand.

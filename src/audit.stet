@@ -79,7 +79,8 @@ type Estate {
   book: read Ledger,
   today: Date,
   subscriptions: List<Subscription>,
-  loose_charges: List<Sighting>,
+  // Each account's charges that are in no series.
+  other_charges: List<List<Entry>>,
 }
 
 pub fn conduct(listed: [Account], book: Ledger, today: Date) -> Audit {
@@ -96,12 +97,13 @@ pub fn conduct(listed: [Account], book: Ledger, today: Date) -> Audit {
     subscriptions.push(Subscription { series: found, owner: owners[at], renewal })
   }
 
+  loose = grouping.loose.map(charge => Sighting([charge], none))
   estate = Estate {
     listed,
     book,
     today,
     subscriptions,
-    loose_charges: grouping.loose.map(charge => Sighting([charge], none)),
+    other_charges: listed.map(account => Clues(account).recognized(loose)),
   }
 
   var unused_credits = copy book.credits
@@ -114,14 +116,14 @@ fn Estate.findings(self, edit unused_credits: List<Entry>) -> List<Finding> {
   at_risk = @accounts_at_risk()
   for at, account in @listed {
     known = Clues(account)
-    charges = @charges_where(owner => owner == :listed(at))
+    charges = @charges_of(at)
     refund: Refund? = if account.ends is some(end) {
       refunds.work_out(end, charges, edit unused_credits)
     } else {
       none
     }
 
-    other_charges = known.recognized(@loose_charges)
+    other_charges = @other_charges[at]
     dependent = at_risk.first_where(other => known.underlies(other.clues, other.charges))?.name
     findings.push(Finding {
       account,
@@ -139,9 +141,9 @@ fn Estate.findings(self, edit unused_credits: List<Entry>) -> List<Finding> {
   findings
 }
 
-fn Estate.charges_where(self, is_wanted: fn(Owner) -> Bool) -> List<Entry> {
+fn Estate.charges_of(self, account: Size) -> List<Entry> {
   @subscriptions
-    .filter(each => is_wanted(each.owner))
+    .filter(each => each.owner == :listed(account))
     .flat_map(each => each.series.charges)
     .sorted_by(charge => charge.date)
 }
@@ -150,14 +152,26 @@ fn Estate.charges_where(self, is_wanted: fn(Owner) -> Bool) -> List<Entry> {
 data AtRisk { name: Text, clues: Clues, charges: Sighting }
 
 fn Estate.accounts_at_risk(self) -> List<AtRisk> {
+  sightings = @subscriptions.map(each => Sighting(each.series.charges, none))
   var found = List<AtRisk>()
   for at, account in @listed {
     if account.family_files != :unsaved { continue }
-    charges = Sighting(@charges_where(owner => owner.may_be(at)), none)
-    found.push(AtRisk { name: account.name, clues: Clues(account), charges })
+    known = Clues(account)
+    var charges = copy @other_charges[at]
+    for position, each in @subscriptions {
+      // A longer name may have won a series that pays for it, as Patreon wins PATREON* FLICKR.
+      is_outbid = known.is_named_in(sightings[position]) and not @is_namesake(each.owner, known)
+      if each.owner.may_be(at) or is_outbid { charges.extend(each.series.charges) }
+    }
+
+    found.push(AtRisk { name: account.name, clues: known, charges: Sighting(charges, none) })
   }
 
   found
+}
+
+fn Estate.is_namesake(self, owner: Owner, known: Clues) -> Bool {
+  owner is :listed(account) and known.shares_brand(Clues(@listed[account]))
 }
 
 // True if a series has charged since the account's cancellation, and hasn't stopped.

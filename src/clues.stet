@@ -41,7 +41,7 @@ fn brands(name: Str) -> Set<Text> {
   tokens = wording.tokens_of(name)
   var found = Set.of(tokens.first_items(1))
   for storefront in Storefront.all {
-    if tokens.any(token => storefront.brands.words().has(token)) { found.add(storefront.name) }
+    if storefront.is_among(tokens) { found.add(storefront.name) }
   }
 
   found
@@ -90,7 +90,7 @@ pub fn Clues.recognized(self, singles: [Sighting]) -> List<Entry> {
 // True if a charge or a credit that's in no series names the account, or is at its price and from
 // its storefront.
 fn Clues.recognizes(self, seen: Sighting) -> Bool {
-  @longest_name_in(seen) is not none
+  @is_named_in(seen)
     or (seen.entries.any(entry => entry.amount == @account.price)
       and seen.wordings.any(each => @route(each, is_confirmed: true) == :hidden_by_storefront))
 }
@@ -133,12 +133,31 @@ fn Clues.route(self, seen: Wording, is_confirmed: Bool) -> Route? {
   if @own_brands.has(seen.merchant()) { :under_another_name } else { none }
 }
 
+pub fn Clues.is_named_in(self, seen: Sighting) -> Bool { @longest_name_in(seen) is not none }
+
+pub fn Clues.shares_brand(self, other: Clues) -> Bool { @own_brands.has_any(other.own_brands) }
+
 // True if closing this account could close the other too, or stop the charges that pay for it.
 pub fn Clues.underlies(self, other: Clues, its_charges: Sighting) -> Bool {
-  @own_brands.has_any(other.own_brands)
+  @shares_brand(other)
     or @own_brands.has_any(other.via_brands)
-    or its_charges.wordings.any(each => {
-      @own_brands.has(each.merchant())
-        or (each.storefront is some(storefront) and @own_brands.has(storefront.name))
-    })
+    or its_charges.wordings.any(charge => @helps_pay(other, charge))
+}
+
+// True if one of the other account's charges goes to this account, or through it.
+fn Clues.helps_pay(self, other: Clues, charge: Wording) -> Bool {
+  merchant = charge.merchant()
+  if @own_brands.has(merchant) { return true }
+  if Storefront.all.any(each => @own_brands.has(each.name) and charge.involves(each)) {
+    return true
+  }
+
+  // AMAZON *CALM names both, but Calm is only a service that Amazon bills for.
+  @names.any(name => charge.mentions(name))
+    and not (other.own_brands.has(merchant) and other.is_storefront_for(self))
+}
+
+fn Clues.is_storefront_for(self, service: Clues) -> Bool {
+  name = @names[0]
+  name == service.via or Storefront.from_name(name.join("")) is not none
 }

@@ -14,6 +14,10 @@ pub table Storefront | brands: Str {
   roku               | "roku"
 }
 
+pub fn Storefront.is_among(self, tokens: [Text]) -> Bool {
+  tokens.any(token => @brands.words().has(token))
+}
+
 // How a storefront's descriptions begin. The first that fits applies.
 table Prefix         | text: Str              | storefront: Storefront | hides_service: Bool {
   apple_bill         | "apple bill"           | :apple                 | true
@@ -83,6 +87,9 @@ pub fn Wording.merchant(self) -> Text {
   if @is_anonymous and @storefront is some(storefront) { return "{storefront.name} store" }
   @words.first() else ""
 }
+
+// Unlike `storefront`, this finds each one in a description such as PAYPAL *APPLE.COM/BILL.
+pub fn Wording.involves(self, storefront: Storefront) -> Bool { storefront.is_among(@tokens) }
 
 // True if one only adds to the other, as a bank does with a town.
 pub fn Wording.resembles(self, other: Wording) -> Bool {
