@@ -118,3 +118,12 @@ test "a namesake's series doesn't pay for the files" {
   lines = monthly("DROPBOX", [10, 11, 12]) + monthly("PAYPAL *DROPBOX", [10, 11, 12], "30.00")
   expect told(list, lines) == [keep_it, wait_for("Dropbox (home)"), close_it]
 }
+
+test "Office 365 waits for OneDrive, and a service that Apple merely bills doesn't wait for iCloud" {
+  list = "name,via,price,family files\nOneDrive,,,yes\nOffice 365,,,\niCloud,Apple,2.99,yes\nCalm,Apple,14.99,\n"
+  months: List<Int> = [9, 10, 11, 12]
+  lines = monthly("MSFT *OFFICE 365", months)
+    + monthly("APPLE.COM/BILL", months, "2.99")
+    + monthly("APPLE.COM/BILL", months, "14.99")
+  expect told(list, lines) == [keep_it, wait_for("OneDrive"), keep_it, close_it]
+}
