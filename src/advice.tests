@@ -127,3 +127,54 @@ test "Office 365 waits for OneDrive, and a service that Apple merely bills doesn
     + monthly("APPLE.COM/BILL", months, "14.99")
   expect told(list, lines) == [keep_it, wait_for("OneDrive"), keep_it, close_it]
 }
+
+// Names as an executor would write them, by whose login they share.
+const families: List<List<Str>> = [
+  ["Apple ID", "iTunes", "iCloud"],
+  ["Google Photos", "Gmail", "YouTube"],
+  ["Amazon", "Prime Video", "Kindle", "Audible"],
+  [
+    "Microsoft 365", "OneDrive", "Outlook", "Hotmail", "Xbox", "Office", "Office (work)",
+    "Office 365", "Office365 Family", "Dad's Office 365",
+  ],
+  ["Adobe Acrobat", "Adobe Lightroom"],
+  ["PayPal"],
+  ["Roku"],
+  ["Post Office"],
+]
+
+test "exactly the accounts of the same brand wait for unsaved files" {
+  names = families.join([])
+  for family in families {
+    for holder in family {
+      rows = names.map(name => if name == holder { "{name},yes\n" } else { "{name},\n" })
+      expected = names.map(name => if name == holder {
+        copy keep_it
+      } else if family.has(name) {
+        wait_for(holder)
+      } else {
+        copy close_it
+      })
+
+      expect told("name,family files\n{rows.join("")}", "") == expected
+    }
+  }
+}
+
+test "a dependence that the list records counts, with no charge to show it" {
+  name = each("Creative Cloud", "Dropbox (work)", "Office 365", "PayPal")
+  via_and_billed_as = each("{name},", ",{name}", "{name},APPLE.COM/BILL", "Apple,{name}")
+  list = "name,via,billed as,family files\nFamily photos,{via_and_billed_as},yes\n{name},,,\nCalm,{name},,\n"
+  expect told(list, "") == [keep_it, wait_for("Family photos"), close_it]
+}
+
+expect told("name,family files\nOneDrive,yes\nOffice Depot,\n", "") == [keep_it, close_it]
+
+test "Office's brand doesn't make a Microsoft Store series its own" {
+  printed = report_on(
+    "name,price,cancelled\nOffice 365,9.99,2026-10-20\n",
+    monthly("MICROSOFT STORE", [10, 11, 12]),
+  )
+  expect section(printed, "UNKNOWN SUBSCRIPTIONS")[0] == "MICROSOFT STORE: 9.99 monthly"
+  expect section(printed, "CHARGES AFTER CANCELLATION") == ["None."]
+}
