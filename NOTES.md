@@ -47,7 +47,9 @@
 - A credit repays one charge of the same amount and merchant, on or before its own date. Other
   credits are shown, and not deducted.
 - An account isn't recommended for closure while one with unsaved family files shares its brand or
-  is billed through it.
+  is billed through it. Naming it under `via` or `billed as` is enough, even with no charges.
+- Office's link to Microsoft decides only which accounts wait, and not whose a series is.
 - Every charge that's given to an account with unsaved files, in a series or not, shows what it
   depends on: the merchant, each storefront, and any account that's named, except a service that it
-  bills for as a storefront. So does a series that names it, but went to an account of another brand.
+  bills for as a storefront. So does a series that names it but went to another account, unless the
+  two names begin with the same word.

@@ -178,3 +178,9 @@ test "Office's brand doesn't make a Microsoft Store series its own" {
   expect section(printed, "UNKNOWN SUBSCRIPTIONS")[0] == "MICROSOFT STORE: 9.99 monthly"
   expect section(printed, "CHARGES AFTER CANCELLATION") == ["None."]
 }
+
+test "`via` can name an account, and the storefront that pays for that" {
+  list = "name,via,family files\nLightroom,Creative Cloud through PayPal,yes\nCreative Cloud,,\nPayPal,,\n"
+  expect told(list, monthly("PAYPAL *CREATIVE CLOUD", [10, 11, 12]))
+    == [keep_it, wait_for("Lightroom"), wait_for("Lightroom")]
+}

@@ -160,7 +160,8 @@ fn Estate.accounts_at_risk(self) -> List<AtRisk> {
     var charges = copy @other_charges[at]
     for position, each in @subscriptions {
       // A longer name may have won a series that pays for it, as Patreon wins PATREON* FLICKR.
-      is_outbid = known.is_named_in(sightings[position]) and not @is_namesake(each.owner, known)
+      is_outbid = known.is_named_in(sightings[position])
+        and not (each.owner is :listed(owner) and known.is_namesake(Clues(@listed[owner])))
       if each.owner.may_be(at) or is_outbid { charges.extend(each.series.charges) }
     }
 
@@ -168,10 +169,6 @@ fn Estate.accounts_at_risk(self) -> List<AtRisk> {
   }
 
   found
-}
-
-fn Estate.is_namesake(self, owner: Owner, known: Clues) -> Bool {
-  owner is :listed(account) and known.shares_brand(Clues(@listed[account]))
 }
 
 // True if a series has charged since the account's cancellation, and hasn't stopped.

@@ -18,6 +18,9 @@ pub type Clues {
   via: List<Text>,
   own_brands: Set<Text>,
   via_brands: Set<Text>,
+  // The brands whose services closing this account could stop, and those that it needs itself.
+  supports: Set<Text>,
+  relies_on: Set<Text>,
 }
 
 pub fn Clues.new(account: Account) -> Clues {
@@ -33,6 +36,10 @@ pub fn Clues.new(account: Account) -> Clues {
     via: wording.tokens_of(via),
     own_brands: brands(name),
     via_brands: brands(via),
+    supports: linked_brands(name),
+    relies_on: linked_brands(name)
+      .union(linked_brands(account.via))
+      .union(linked_brands(account.billed_as)),
   }
 }
 
@@ -44,6 +51,15 @@ fn brands(name: Str) -> Set<Text> {
     if storefront.is_among(tokens) { found.add(storefront.name) }
   }
 
+  found
+}
+
+// Office is Microsoft's, but Post Office and Office Depot aren't. It isn't one of the storefront's
+// brands, since those also decide which series an account is given.
+fn linked_brands(name: Str) -> Set<Text> {
+  var found = brands(name)
+  spelled = wording.tokens_of(name).join("")
+  if spelled == "office" or spelled.contains("office365") { found.add(Storefront.microsoft.name) }
   found
 }
 
@@ -135,22 +151,19 @@ fn Clues.route(self, seen: Wording, is_confirmed: Bool) -> Route? {
 
 pub fn Clues.is_named_in(self, seen: Sighting) -> Bool { @longest_name_in(seen) is not none }
 
-pub fn Clues.shares_brand(self, other: Clues) -> Bool { @own_brands.has_any(other.own_brands) }
+pub fn Clues.is_namesake(self, other: Clues) -> Bool { @names[0].first() == other.names[0].first() }
 
 // True if closing this account could close the other too, or stop the charges that pay for it.
 pub fn Clues.underlies(self, other: Clues, its_charges: Sighting) -> Bool {
-  @shares_brand(other)
-    or @own_brands.has_any(other.via_brands)
+  @supports.has_any(other.relies_on)
     or its_charges.wordings.any(charge => @helps_pay(other, charge))
 }
 
 // True if one of the other account's charges goes to this account, or through it.
 fn Clues.helps_pay(self, other: Clues, charge: Wording) -> Bool {
   merchant = charge.merchant()
-  if @own_brands.has(merchant) { return true }
-  if Storefront.all.any(each => @own_brands.has(each.name) and charge.involves(each)) {
-    return true
-  }
+  if @supports.has(merchant) { return true }
+  if Storefront.all.any(each => @supports.has(each.name) and charge.involves(each)) { return true }
 
   // AMAZON *CALM names both, but Calm is only a service that Amazon bills for.
   @names.any(name => charge.mentions(name))
