@@ -184,3 +184,23 @@ test "`via` can name an account, and the storefront that pays for that" {
   expect told(list, monthly("PAYPAL *CREATIVE CLOUD", [10, 11, 12]))
     == [keep_it, wait_for("Lightroom"), wait_for("Lightroom")]
 }
+
+const already_cancelled = "Already cancelled."
+const check_it = "It's cancelled, but may still be billing. Check its later charges."
+
+test "a later charge to check isn't passed over as already cancelled" {
+  norton = "2026-03-09,NORTON *AP1234567,94.99\n"
+  expect told("name,every,cancelled\nNorton,year,2026-02-01\n", norton) == [check_it]
+  expect told(
+    "name,every,cancelled\nNorton,year,2026-03-09\n",
+    norton + "2026-03-20,NORTON REFUND,-40.00\n",
+  ) == [already_cancelled]
+  expect told(
+    "name,via,cancelled\nCalm,Apple,2026-10-01\n",
+    monthly("APPLE.COM/BILL", [9, 10, 11, 12], "14.99"),
+  ) == [check_it]
+  expect told(
+    "name,cancelled,family files\nAdobe Acrobat,2026-02-01,\nAdobe Lightroom,,yes\n",
+    "2026-03-09,ADOBE ACROBAT PRO,239.88\n",
+  ) == [wait_for("Adobe Lightroom"), keep_it]
+}
