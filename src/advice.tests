@@ -204,3 +204,43 @@ test "a later charge to check isn't passed over as already cancelled" {
     "2026-03-09,ADOBE ACROBAT PRO,239.88\n",
   ) == [wait_for("Adobe Lightroom"), keep_it]
 }
+
+// The kinds of line that a statement may have for Calm, which Apple may bill.
+table Line | description: Str  | amount: Str {
+  named    | "CALM.COM"        | "14.99"
+  purchase | "CALM.COM"        | "200.00"
+  hidden   | "APPLE.COM/BILL"  | "14.99"
+  credit   | "CALM.COM REFUND" | "-14.99"
+}
+
+test "a cancelled account's instruction agrees with its refund and its renewals" (
+  billed: Map<Line, Months>,
+  last_month: Month,
+  is_yearly: Bool,
+  has_price: Bool,
+) {
+  ends = "2026-{last_month.zero_pad(2)}-08"
+  (cadence, price) = (if is_yearly { "year" } else { "" }, if has_price { "14.99" } else { "" })
+  list = "name,via,cancelled,every,price,family files\nCalm,Apple,{ends},{cadence},{price},"
+  lines =
+    billed.map((line, months) => monthly(line.description, months.keys(), line.amount)).join("")
+  printed = report_on(list, lines)
+
+  has_later_check = section(printed, "CHARGES AFTER CANCELLATION").any(
+    row => row.contains("check:") and not row.contains("a credit") and not row.starts_with(ends)
+  )
+  renewals = section(printed, "NEXT RENEWALS").filter(row => row.contains("  Calm"))
+  expected = if renewals.any(row => not row.contains("one charge seen")) {
+    "It's cancelled but still billing. Tell the service to stop."
+  } else if has_later_check or not renewals.is_empty() {
+    check_it
+  } else {
+    already_cancelled
+  }
+
+  expect instructions(printed) == [expected]
+  expect told(list + "\nDiary,Calm,,,,yes", lines)[0]
+    == if expected == already_cancelled { already_cancelled } else { wait_for("Diary") }
+  expect told(list + "yes", lines)
+    == ["Save its family files now: it's cancelled, so they may be deleted."]
+}

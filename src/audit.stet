@@ -48,6 +48,11 @@ pub fn Audit.refund_total(self) -> Money {
 pub type Doubt = on_the_day | in_no_series | unsure_owner | unmatched_credit
 
 pub fn Audit.doubts(self, account: Size) -> List<(Entry, Doubt)> {
+  // An account isn't just "already cancelled" while it has a later charge to check.
+  claim if @findings[account].advice == :already_cancelled and @findings[account].account.ends is some(end) {
+    every each in result { each.1 == :unmatched_credit or each.0.date <= end }
+  }
+
   finding = @findings[account]
   refund = finding.refund else return []
   var doubts = finding.other_charges.map(charge => (charge, Doubt.in_no_series))
