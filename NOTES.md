@@ -14,10 +14,12 @@
 3. I'm never told to close an account that holds family files until I've recorded them as saved.
 4. I'm never told to close or stop an account while the report shows that it bills or pays for one
    with unsaved family files, even by a single charge.
-5. A refund total has only charges from after the cancellation took effect.
-6. Statements that overlap don't make a charge count twice.
-7. When two accounts fit a subscription equally well, I'm told so, and it isn't guessed.
-8. A line that can't be read stops the run, and is never skipped.
+5. I'm never told just "Already cancelled." about an account that's listed under the next renewals
+   because it has charged since, or that has a later charge to check.
+6. A refund total has only charges from after the cancellation took effect.
+7. Statements that overlap don't make a charge count twice.
+8. When two accounts fit a subscription equally well, I'm told so, and it isn't guessed.
+9. A line that can't be read stops the run, and is never skipped.
 
 ## Other rules
 - A charge is dated by its transaction and not its posting, if the statement has both.
@@ -38,6 +40,9 @@
 - A weekly or monthly series has ended once its card's statements lack two renewals, and a yearly
   one once they lack one. Statements that merely stop don't end it.
 - A cancelled account isn't expected to renew, unless it has already charged since.
+- A cancelled account is "still billing" if a series that's surely its own has charged since and
+  hasn't ended. Otherwise it "may still be billing" if it has a charge to check from after that day,
+  which a credit isn't. In both cases it waits instead if unsaved files may depend on it.
 - A renewal that was due in the last few days and hasn't shown up is still listed as next.
 - One charge of an account that's listed as yearly gives a renewal date, but isn't a subscription.
 - The longest name that's in a description wins it. A storefront's own name wins none of the

@@ -6,20 +6,26 @@ pub type Advice =
   | wait_for(Text)  // the name of another account, whose files closing this one could lose
   | close
   | stop_billing
+  | check_charges
   | already_cancelled
+
+// What the statements show of an account since its cancellation took effect.
+pub type Billing = stopped | doubtful | running
 
 // `dependent` is an account with unsaved files that shares this one's login or is billed through
 // it.
-pub fn advise(account: Account, dependent: Text?, is_still_billed: Bool) -> Advice {
+pub fn advise(account: Account, dependent: Text?, billing: Billing) -> Advice {
   claim if account.family_files == :unsaved or dependent is not none {
-    result is not :close | :stop_billing
+    result is not :close | :stop_billing | :check_charges
   }
 
   claim (result == :close)
     == (account.family_files != :unsaved and dependent is none and account.ends is none)
+  claim if result == :already_cancelled { billing == :stopped }
 
   if account.family_files == :unsaved { return :save_files }
-  if account.ends is not none and not is_still_billed { return :already_cancelled }
+  if account.ends is not none and billing == :stopped { return :already_cancelled }
   if dependent is some(name) { return :wait_for(name) }
-  if account.ends is none { :close } else { :stop_billing }
+  if account.ends is none { return :close }
+  if billing == :running { :stop_billing } else { :check_charges }
 }

@@ -1,7 +1,7 @@
 // Sets the statements against the account list. The report only puts these findings into words.
 import time { Date }
 import ./accounts { Account }
-import ./advice { Advice }
+import ./advice { Advice, Billing }
 import ./clues { Clues, Sighting }
 import ./discovery
 import ./ledger { Ledger }
@@ -21,6 +21,8 @@ pub type Finding {
   pub readonly refund: Refund?,
   // Charges that look like the account's, but are in no series.
   pub readonly other_charges: List<Entry>,
+  // Charges from the day of its cancellation or later that are left out of its refund.
+  pub readonly doubted_charges: List<(Entry, Doubt)>,
   // What to expect of an account that's listed as yearly, when the statements show no series.
   pub readonly listed_renewal: Renewal?,
 }
@@ -28,6 +30,9 @@ pub type Finding {
   claim (@account.family_files == :unsaved) == (@advice == :save_files)
   // A refund counts from the day that this account's cancellation took effect.
   claim @refund?.ended == @account.ends
+  claim if @advice == :already_cancelled and @account.ends is some(end) {
+    every each in @doubted_charges { each.0.date <= end }
+  }
 
 // The findings are in the order of the list.
 pub data Audit {
@@ -49,25 +54,14 @@ pub type Doubt = on_the_day | in_no_series | unsure_owner | unmatched_credit
 
 pub fn Audit.doubts(self, account: Size) -> List<(Entry, Doubt)> {
   // An account isn't just "already cancelled" while it has a later charge to check.
-  claim if @findings[account].advice == :already_cancelled and @findings[account].account.ends is some(end) {
+  claim if @findings[account].advice == :already_cancelled
+      and @findings[account].account.ends is some(end) {
     every each in result { each.1 == :unmatched_credit or each.0.date <= end }
   }
 
   finding = @findings[account]
   refund = finding.refund else return []
-  var doubts = finding.other_charges.map(charge => (charge, Doubt.in_no_series))
-  for each in @subscriptions {
-    if not each.owner.may_be(account) { continue }
-    for charge in each.series.charges {
-      if each.owner is :perhaps(_) {
-        doubts.push((charge, :unsure_owner))
-      } else if charge.date == refund.ended {
-        doubts.push((charge, :on_the_day))
-      }
-    }
-  }
-
-  doubts.retain(((charge, _)) => charge.date >= refund.ended)
+  var doubts = copy finding.doubted_charges
   merchants = Set.of((refund.owed + doubts.map(doubt => doubt.0)).map(refunds.merchant))
   for credit in @unused_credits {
     if credit.date >= refund.ended and merchants.has(refunds.merchant(credit)) {
@@ -129,12 +123,14 @@ fn Estate.findings(self, edit unused_credits: List<Entry>) -> List<Finding> {
     }
 
     other_charges = @other_charges[at]
+    doubted_charges = @doubted_charges(at)
     dependent = at_risk.first_where(other => known.underlies(other.clues, other.charges))?.name
     findings.push(Finding {
       account,
-      advice: advice.advise(account, dependent, @is_still_billed(at)),
+      advice: advice.advise(account, dependent, @billing(at, doubted_charges)),
       refund,
       other_charges,
+      doubted_charges,
       listed_renewal: if charges.is_empty() {
         @listed_renewal(account, other_charges)
       } else {
@@ -176,14 +172,35 @@ fn Estate.accounts_at_risk(self) -> List<AtRisk> {
   found
 }
 
-// True if a series has charged since the account's cancellation, and hasn't stopped.
-fn Estate.is_still_billed(self, account: Size) -> Bool {
-  end = @listed[account].ends else return false
-  @subscriptions.any(
+fn Estate.doubted_charges(self, account: Size) -> List<(Entry, Doubt)> {
+  end = @listed[account].ends else return []
+  var doubts = @other_charges[account].map(charge => (charge, Doubt.in_no_series))
+  for each in @subscriptions {
+    if not each.owner.may_be(account) { continue }
+    for charge in each.series.charges {
+      if each.owner is :perhaps(_) {
+        doubts.push((charge, :unsure_owner))
+      } else if charge.date == end {
+        doubts.push((charge, :on_the_day))
+      }
+    }
+  }
+
+  doubts.retain(((charge, _)) => charge.date >= end)
+  doubts
+}
+
+// Billing is running if a series has charged since the account's cancellation, and hasn't stopped.
+fn Estate.billing(self, account: Size, doubted_charges: [(Entry, Doubt)]) -> Billing {
+  end = @listed[account].ends else return :stopped
+  is_running = @subscriptions.any(
     each => each.owner == :listed(account)
       and each.renewal is not none
       and each.series.last().date > end
   )
+
+  if is_running { return :running }
+  if doubted_charges.any(((charge, _)) => charge.date > end) { :doubtful } else { :stopped }
 }
 
 fn Estate.listed_renewal(self, account: Account, charges: [Entry]) -> Renewal? {

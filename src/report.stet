@@ -253,6 +253,8 @@ fn instruction(finding: Finding) -> Text {
       or result == "Save its family files now: it's cancelled, so they may be deleted."
   }
 
+  claim (result == "Already cancelled.") == (finding.advice == :already_cancelled)
+
   match finding.advice {
     :save_files if finding.account.ends is none =>
       "Keep it open and paid until its family files are saved."
@@ -260,6 +262,7 @@ fn instruction(finding: Finding) -> Text {
     :wait_for(name) => "Wait: {name} has unsaved family files, and may depend on it."
     :close => "Close it."
     :stop_billing => "It's cancelled but still billing. Tell the service to stop."
+    :check_charges => "It's cancelled, but may still be billing. Check its later charges."
     :already_cancelled => "Already cancelled."
   }
 }
