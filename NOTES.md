@@ -1,12 +1,9 @@
 # Notes
 
 ## Open questions
-- Is a charge on the very day that a cancellation took effect "after" it? Statements have no times,
-  so it's taken as not after. It's shown for the executor to check, and left out of the total.
-- Should a lone charge from a cancelled service be in the refund total? It may be a yearly renewal
-  or an ordinary purchase, so it too is shown to check, and left out.
-- The spec names three cadences. So a fortnightly bill shows as two monthly series, and a quarterly
-  one as up to four yearly ones. Should they have their own?
+- Should waiting pass along a chain? If PayPal pays for Office 365, which waits for OneDrive's files,
+  PayPal is still closed, since no charge of OneDrive's shows it. Following every link would also hold
+  up accounts that only pay for another of the same brand. README.md shows how to record it by `via`.
 
 ## Rules that must always hold
 1. No charge is counted in two subscriptions, and none is lost or made up.
@@ -49,6 +46,8 @@
   services that it bills.
 - A storefront's series goes to a cancelled account only by `paid on`, or by `price` if it was
   running by the cancellation.
+- A charge on the day that a cancellation took effect isn't after it. It's shown to check, and left
+  out of the refund total, as is a lone charge from a cancelled service.
 - A credit repays one charge of the same amount and merchant, on or before its own date. Other
   credits are shown, and not deducted.
 - An account isn't recommended for closure while one with unsaved family files shares its brand or
@@ -56,5 +55,5 @@
 - Office's link to Microsoft decides only which accounts wait, and not whose a series is.
 - Every charge that's given to an account with unsaved files, in a series or not, shows what it
   depends on: the merchant, each storefront, and any account that's named, except a service that it
-  bills for as a storefront. So does a series that names it but went to another account, unless the
-  two names begin with the same word.
+  bills for as a storefront (a known one, or that service's `via`). So does a series that names it
+  but went to another account, unless the two names begin with the same word.
