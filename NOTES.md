@@ -27,6 +27,8 @@
 - A statement that names no card is continued by later ones with the same headings.
 - Only a card's last four digits are shown.
 - The list is refused if it repeats a name, or has anything under an unknown heading.
+- A line above the headings is a title, but it's refused if it has a date and an amount in a
+  statement's columns for those, or more than one cell in the list.
 - A `saved` date in the future counts as not saved.
 - A charge may be 2, 5 or 10 days off a weekly, monthly or yearly beat. An established series
   survives 5 missed weeks, 2 months or a year, and a new billing day.

@@ -36,6 +36,7 @@ table Column   | heading: Str {
 
 pub fn parse(file: Str, bytes: [u8], today: Date) -> List<Account> {
   source = sheet.parse(file, bytes, [Column.account.heading])
+  source.check_titles(row => row.filled_cells() > 1)
   check_headings(source)
   var names = Set<Text>(), accounts = List<Account>()
   for row in source.rows {

@@ -47,3 +47,9 @@ test "a doubtful list is refused" {
   expect problem("name,price\n,1").contains("expected the account's name")
   expect problem("name\nHulu\nHULU").contains("listed twice")
 }
+
+test "an account that was sorted above the headings isn't skipped" {
+  expect problem("Flickr,yes\nname,family files\nPayPal,\n")
+    == "this is above the headings; move them to the top"
+  expect listed("Dad's accounts,\nname,family files\nPayPal,\n") == [Account { name: "PayPal" }]
+}

@@ -13,6 +13,8 @@ pub type Row { pub readonly line: Int, cells: List<Text> }
 
 pub type Sheet {
   pub readonly file: Text,
+  // The rows above the headings.
+  pub readonly titles: List<Row>,
   pub readonly headings: List<Text>,
   pub readonly rows: List<Row>,
 }
@@ -26,7 +28,13 @@ pub fn parse(file: Str, bytes: [u8], landmarks: [Str]) -> Sheet {
   at = rows.find_where(row => row.cells.any(cell => landmarks.has(as_heading(cell))))
     else fail missing_column(file, landmarks)
   body = rows.split_off(at + 1)
-  sheet = Sheet { file, headings: rows[at].cells.map(cell => as_heading(cell)), rows: body }
+  sheet = Sheet {
+    file,
+    titles: rows[..at],
+    headings: rows[at].cells.map(cell => as_heading(cell)),
+    rows: body,
+  }
+
   for heading in sheet.headings {
     if heading != "" and sheet.headings.count(other => other == heading) > 1 {
       fail Mistake { file, line: rows[at].line, problem: "two columns are headed \"{heading}\"" }
@@ -78,6 +86,14 @@ pub fn Sheet.required_column(self, names: [Str]) -> Size {
   @column(names) else fail missing_column(@file, names)
 }
 
+// Sorting a spreadsheet can move its headings down, and the rows above them mustn't pass for
+// titles.
+pub fn Sheet.check_titles(self, is_data: fn(Row) -> Bool) {
+  if @titles.first_where(is_data) is some(row) {
+    fail @mistake(row, "this is above the headings; move them to the top")
+  }
+}
+
 pub fn Sheet.mistake(self, row: Row, problem: Str) -> Mistake {
   Mistake { file: @file, line: row.line, problem }
 }
@@ -86,3 +102,5 @@ pub fn Sheet.mistake(self, row: Row, problem: Str) -> Mistake {
 pub fn Row.cell(self, column: Size?) -> Str {
   if column is some(at) and at < @cells.size { @cells[at] } else { "" }
 }
+
+pub fn Row.filled_cells(self) -> Int { @cells.count(cell => cell != "") }

@@ -56,6 +56,7 @@ const fewest_amounts_to_show_sign = 10
 
 pub fn parse(file: Str, bytes: [u8], hints: Hints) -> Statement {
   source = sheet.parse(file, bytes, date_headings)
+  source.check_titles(row => is_transaction(source, row))
   description_column = source.required_column(description_headings)
   card_column = source.column(card_headings)
   currency_column = source.column(["currency"])
@@ -85,6 +86,17 @@ pub fn parse(file: Str, bytes: [u8], hints: Hints) -> Statement {
   }
 
   statement
+}
+
+fn is_transaction(source: Sheet, row: Row) -> Bool {
+  date = row.cell(source.column(date_headings))
+  amounts = [
+    source.column(amount_headings),
+    source.column(debit_headings),
+    source.column(credit_headings),
+  ]
+  dates.Order.all.any(order => dates.parse(date, order) is not none)
+    and amounts.any(column => money.parse(row.cell(column)) is not none)
 }
 
 fn read_dates(source: Sheet, hint: dates.Order?) -> List<Date> {

@@ -51,3 +51,18 @@ test "a row that can't be read is refused" {
 }
 
 expect outcome(plain) == "[] []"
+
+test "a charge that was sorted above the headings isn't skipped" {
+  text = each(
+    "2026-01-06,HULU,7.99\n{plain}",
+    "03/04/2026,HULU,-7.99\n{plain}2026-05-01,A,5",
+    "2026-01-06,HULU,,7.99\nDate,Payee,Debit,Credit\n",
+  )
+
+  expect outcome(text) == "a.csv, line 1: this is above the headings; move them to the top"
+}
+
+test "a bank's summary above the headings isn't taken for a charge" {
+  summary = each("Balance as of 01/01/2026,,100.00", "2026-01-31,12345678", "Printed,2026-01-31")
+  expect outcome("{summary}\nDate,Payee,Debit\n2026-01-01,A,5") == "[5.00] []"
+}
