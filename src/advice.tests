@@ -54,6 +54,19 @@ test "one charge shows what unsaved files depend on" {
   ) == [keep_it, wait_for("Family photos")]
 }
 
+test "a biller waits, however its name is written" {
+  (name, mark) = each(
+    ("Pay Pal", "PAYPAL *"),
+    ("Pay Pal", "PP*"),
+    ("Wallet (PayPal)", "PAYPAL *"),
+    ("Direct Pay", "DIRECT PAY*"),
+    ("123Pay", "123PAY*"),
+  )
+
+  expect told("name,family files\nFlickr,yes\n{name},\n", "2026-03-06,{mark}FLICKR,71.99\n")
+    == [keep_it, wait_for("Flickr")]
+}
+
 // Those who may bill for a service: how each is listed, and what it adds to a description.
 table Biller | row: Str        | mark: Str {
   paypal     | "PayPal,"       | "PAYPAL *"
@@ -61,6 +74,8 @@ table Biller | row: Str        | mark: Str {
   paddle     | "Paddle,"       | "PADDLE.NET* "
   patreon    | "Patreon,"      | "PATREON* "
   klarna     | "Wallet,Klarna" | "KLARNA*"
+  direct_pay | "Direct Pay,"   | "DIRECT PAY*"
+  numbered   | "123Pay,"       | "123PAY*"
 }
 
 // The ways that a list can give a charge to the account with the files.
@@ -130,15 +145,15 @@ test "Office 365 waits for OneDrive, and a service that Apple merely bills doesn
 
 // Names as an executor would write them, by whose login they share.
 const families: List<List<Str>> = [
-  ["Apple ID", "iTunes", "iCloud"],
-  ["Google Photos", "Gmail", "YouTube"],
+  ["Apple ID", "iTunes", "iCloud", "i Cloud", "Photos (iCloud)"],
+  ["Google Photos", "Gmail", "YouTube", "You Tube", "Email (Gmail)"],
   ["Amazon", "Prime Video", "Kindle", "Audible"],
   [
     "Microsoft 365", "OneDrive", "Outlook", "Hotmail", "Xbox", "Office", "Office (work)",
-    "Office 365", "Office365 Family", "Dad's Office 365",
+    "Office 365", "Office365 Family", "Dad's Office 365", "One Drive", "X-Box",
   ],
   ["Adobe Acrobat", "Adobe Lightroom"],
-  ["PayPal"],
+  ["PayPal", "Pay Pal"],
   ["Roku"],
   ["Post Office"],
 ]

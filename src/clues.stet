@@ -36,8 +36,8 @@ pub fn Clues.new(account: Account) -> Clues {
     via: wording.tokens_of(via),
     own_brands: brands(name),
     via_brands: brands(via),
-    supports: linked_brands(name),
-    relies_on: linked_brands(name)
+    supports: linked_brands(account.name),
+    relies_on: linked_brands(account.name)
       .union(linked_brands(account.via))
       .union(linked_brands(account.billed_as)),
   }
@@ -54,13 +54,24 @@ fn brands(name: Str) -> Set<Text> {
   found
 }
 
-// Office is Microsoft's, but Post Office and Office Depot aren't. It isn't one of the storefront's
-// brands, since those also decide which series an account is given.
+// These decide only which accounts wait, so they take a brand from parentheses, as in Photos
+// (iCloud), or from two words, as in Pay Pal. `brands` doesn't, since it decides whose a series is.
 fn linked_brands(name: Str) -> Set<Text> {
   var found = brands(name)
-  spelled = wording.tokens_of(name).join("")
-  if spelled == "office" or spelled.contains("office365") { found.add(Storefront.microsoft.name) }
+  tokens = wording.tokens_of(name)
+  pairs = List.filled_by(max(tokens.size - 1, 0), at => tokens[at] + tokens[at + 1])
+  for storefront in Storefront.all {
+    if storefront.is_among(pairs) { found.add(storefront.name) }
+  }
+
+  if is_office(name) { found.add(Storefront.microsoft.name) }
   found
+}
+
+// Office is Microsoft's, but Post Office and Office Depot aren't.
+fn is_office(name: Str) -> Bool {
+  wording.tokens_of(name.cut('(').0) == ["office"]
+    or wording.tokens_of(name).join("").contains("office365")
 }
 
 // A longer name is a stronger fit, and then more agreement with the account's other columns.
@@ -166,7 +177,7 @@ fn Clues.helps_pay(self, other: Clues, charge: Wording) -> Bool {
   if Storefront.all.any(each => @supports.has(each.name) and charge.involves(each)) { return true }
 
   // AMAZON *CALM names both, but Calm is only a service that Amazon bills for.
-  @names.any(name => charge.mentions(name))
+  @names.any(name => charge.spells(name))
     and not (other.own_brands.has(merchant) and other.is_storefront_for(self))
 }
 

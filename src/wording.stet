@@ -45,8 +45,10 @@ pub type Wording {
   pub readonly storefront: Storefront?,
   // True if it names only a storefront, so that different services look alike.
   pub readonly is_anonymous: Bool,
+  // Every word, and where the bank's own and then the storefronts' end.
   tokens: List<Text>,
-  prefix_size: Size,
+  start: Size,
+  prefix_end: Size,
 }
 
 pub fn Wording.new(description: Str) -> Wording {
@@ -59,19 +61,19 @@ pub fn Wording.new(description: Str) -> Wording {
       storefront: none,
       is_anonymous: false,
       tokens: all,
-      prefix_size: 0,
+      start: 0,
+      prefix_end: 0,
     }
 
   // One storefront may pay another, as in PAYPAL *GOOGLE YOUTUBE.
-  tokens = all[start..]
-  var prefix: Prefix? = none, prefix_size: Size = 0
-  while prefix_of(tokens[prefix_size..]) is some(found) {
+  var prefix: Prefix? = none, prefix_end: Size = start
+  while prefix_of(all[prefix_end..]) is some(found) {
     prefix = found
-    prefix_size += found.text.words().count()
+    prefix_end += found.text.words().count()
   }
 
   var words = List<Text>()
-  for token in tokens[prefix_size..] {
+  for token in all[prefix_end..] {
     word = lasting_part(token) else continue
     if words.is_empty() or not (has_digit(word) or word.size <= 2 or is_month(word)) {
       words.push(word)
@@ -79,7 +81,7 @@ pub fn Wording.new(description: Str) -> Wording {
   }
 
   is_anonymous = prefix is some(found) and (found.hides_service or words.is_empty())
-  Wording { words, storefront: prefix?.storefront, is_anonymous, tokens, prefix_size }
+  Wording { words, storefront: prefix?.storefront, is_anonymous, tokens: all, start, prefix_end }
 }
 
 // Only charges with the same merchant can form a series.
@@ -102,14 +104,20 @@ const distinctive_name_size = 6
 
 // True if the description has this name, however it's spaced. A storefront's own name doesn't
 // count, or an account called PayPal would hide every service that's paid through it.
-pub fn Wording.mentions(self, name: [Text]) -> Bool {
+pub fn Wording.mentions(self, name: [Text]) -> Bool { @has_name(name, @start, @prefix_end) }
+
+// Unlike `mentions`, this also finds a storefront, or a name that begins like the bank's own words,
+// as in DIRECT PAY*FLICKR.
+pub fn Wording.spells(self, name: [Text]) -> Bool { @has_name(name, 0, 0) }
+
+fn Wording.has_name(self, name: [Text], earliest_start: Size, earliest_end: Size) -> Bool {
   wanted = name.join("")
   if wanted == "" { return false }
-  for start in 0..@tokens.size {
+  for start in earliest_start..@tokens.size {
     var spelled = ""
     for end in start..@tokens.size {
       spelled += @tokens[end]
-      if spelled.strip_prefix(wanted) is some(extra) and end >= @prefix_size {
+      if spelled.strip_prefix(wanted) is some(extra) and end >= earliest_end {
         if wanted.size >= distinctive_name_size or extra.bytes.all(byte => byte.is_digit()) {
           return true
         }
