@@ -46,6 +46,8 @@
 - One charge of an account that's listed as yearly gives a renewal date, but isn't a subscription.
 - The longest name that's in a description wins it. A storefront's own name wins none of the
   services that it bills.
+- An account that fits a series without being named in it is ruled out once a series that fits it
+  better is surely its own. A "perhaps" doesn't rule it out of a tie.
 - A storefront's series goes to a cancelled account only by `paid on`, or by `price` if it was
   running by the cancellation.
 - A charge on the day that a cancellation took effect isn't after it. It's shown to check, and left

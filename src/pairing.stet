@@ -13,16 +13,19 @@ data Offer { account: Size, series: Size, fit: Fit }
 // broken.
 pub fn pair(listed: [Account], found: [Series]) -> List<Owner> {
   var owners = List.filled(found.size, Owner.unknown)
-  offers =
-    all_offers(listed, found).sorted_by(offer => (-offer.fit.strength.0, -offer.fit.strength.1))
-  for equals in offers.chunks_by(offer => offer.fit.strength) {
-    open = equals.filter_map(offer => offer.still_open(owners, found))
-    counts = open.group_by(offer => offer.account)
-    for at, rivals in open.group_by(offer => offer.series) {
-      owners[at] = if rivals is [only] and only.is_decisive(counts[only.account].size) {
-        :listed(only.account)
+  offers = offers_by_series(listed, found)
+  ranked =
+    offers.flat_map(each => each).sorted_by(offer => (-offer.fit.strength.0, -offer.fit.strength.1))
+  for equals in ranked.chunks_by(offer => offer.fit.strength) {
+    settled = copy owners
+    open = equals.filter_map(offer => offer.still_open(settled, found))
+    for offer in open {
+      if owners[offer.series] != :unknown { continue }
+      rivals = offers[offer.series].filter(other => other.rivals(offer, settled))
+      owners[offer.series] = if rivals.size == 1 and offer.is_decisive(open) {
+        :listed(offer.account)
       } else {
-        :perhaps(rivals.map(offer => offer.account))
+        :perhaps(rivals.map(rival => rival.account))
       }
     }
   }
@@ -30,22 +33,28 @@ pub fn pair(listed: [Account], found: [Series]) -> List<Owner> {
   owners
 }
 
-fn all_offers(listed: [Account], found: [Series]) -> List<Offer> {
+fn offers_by_series(listed: [Account], found: [Series]) -> List<List<Offer>> {
   sightings = found.map(each => Sighting(each.charges, each.cadence))
-  var offers = List<Offer>()
+  var offers = List.filled(found.size, List<Offer>())
   for account, details in listed {
     known = Clues(details)
     for at, seen in sightings {
-      if known.fit(seen) is some(fit) { offers.push(Offer { account, series: at, fit }) }
+      if known.fit(seen) is some(fit) { offers[at].push(Offer { account, series: at, fit }) }
     }
   }
 
   offers
 }
 
+// True if this fits the series at least as well as the other. An account that the series doesn't
+// name is ruled out by a stronger series that's surely its own, but not by a "perhaps".
+fn Offer.rivals(self, other: Offer, settled: [Owner]) -> Bool {
+  @fit.strength >= other.fit.strength and (@fit.is_by_name() or not settled.has(:listed(@account)))
+}
+
 // An account may have several series that name it, but only one that doesn't.
-fn Offer.is_decisive(self, equal_fits_of_account: Int) -> Bool {
-  @fit.is_conclusive and (@fit.is_by_name() or equal_fits_of_account == 1)
+fn Offer.is_decisive(self, equals: [Offer]) -> Bool {
+  @fit.is_conclusive and (@fit.is_by_name() or equals.count(each => each.account == @account) == 1)
 }
 
 // Returns what's left of an offer once the stronger ones are settled. A weaker series with the

@@ -95,3 +95,33 @@ test "the order of the list decides nothing" (prices: [Price?; 3], billed: [Pric
   expect owners_of(listed, found) == owners_of(listed.reversed(), found)
   expect pair(listed, found) == pair(listed, found.reversed()).reversed()
 }
+
+test "an account that only may have another series isn't ruled out" {
+  found = [monthly("CALM.COM", 9.99), monthly(apple, 9.99)]
+  (dad, mum) = (via_apple("Calm (Dad)", 9.99), via_apple("Calm (Mum)", 9.99))
+  chess = via_apple("Chess", each(9.99, none))
+  expect owners_of([dad, mum, chess], found)
+    == "Calm (Dad)/Calm (Mum)?, Calm (Dad)/Calm (Mum)/Chess?"
+  expect owners_of([dad, chess], found) == "Calm (Dad), Chess"
+}
+
+test "a storefront's series isn't given to one of two accounts at the same price" (
+  prices: [Price?; 3],
+  billed: [(Bool, Price); 3],
+) {
+  listed = List.filled_by(
+    3,
+    at => via_apple(["Calm (Dad)", "Calm (Mum)", "Chess"][at], prices[at]?.amount),
+  )
+  found = billed.map(
+    ((is_named, price)) => monthly(if is_named { "CALM.COM" } else { apple }, price.amount)
+  )
+  owners = pair(listed, found)
+  for at, owner in owners {
+    :listed(winner) = owner else continue
+    for rival, price in prices {
+      if rival == winner or price != prices[winner] or billed[at].0 { continue }
+      expect owners.has(:listed(rival))
+    }
+  }
+}
