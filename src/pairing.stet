@@ -1,4 +1,6 @@
 // Decides which listed account each series pays for.
+part proofs/pairing
+
 import ./accounts { Account }
 import ./clues { Clues, Fit, Sighting }
 import ./series { Series }
@@ -9,41 +11,205 @@ pub type Owner = listed(Size) | perhaps(List<Size>) | unknown
 
 data Offer { account: Size, series: Size, fit: Fit }
 
-// Returns the owner of each series. The strongest fits are settled first, and a tie is never
-// broken.
+// How well an account fits a series. The claims ask this, and the code works it out in bulk.
+pub fn fit_of(account: Account, paid: Series) -> Fit? {
+  Clues(account).fit(Sighting(paid.charges, paid.cadence))
+}
+
+// Returns the owner of each series.
 pub fn pair(listed: [Account], found: [Series]) -> List<Owner> {
+  claim result.size == found.size
+
+  // A tie is never broken. An account that fits as well as a series' owner, or as one of its
+  // "perhaps", is named with it, unless it's surely another series' and this one doesn't name it.
+  claim every at, owner in result {
+    every a in 0..listed.size {
+      every b in 0..listed.size {
+        if owner.may_be(a)
+            and fit_of(listed[a], found[at]) returns some(fit)
+            and fit_of(listed[b], found[at]) returns some(other)
+            and other.strength >= fit.strength {
+          owner.may_be(b) or (not other.is_by_name() and result.has(:listed(b)))
+        }
+      }
+    }
+  }
+
+  // Nor is a tie passed off as an unknown subscription.
+  claim every at, owner in result {
+    every a in 0..listed.size {
+      if owner == :unknown and fit_of(listed[a], found[at]) returns some(fit) {
+        not fit.is_by_name() and result.any(other => other.may_be(a))
+      }
+    }
+  }
+
+  // A series is surely an account's only on a conclusive fit.
+  claim every at, owner in result {
+    if owner is :listed(a) {
+      a < listed.size and fit_of(listed[a], found[at]) is some(fit) and fit.is_conclusive
+    }
+  }
+
+  known = listed.map(account => Clues(account))
+  var offers = List<List<Offer>>()
+  for at, each in found {
+    invariant offers.size == at and is_by_series(offers)
+    invariant every done, made in offers {
+      every offer in made {
+        offer.account < listed.size and fit_of(listed[offer.account], found[done]) == offer.fit
+      }
+    }
+
+    invariant every done, made in offers {
+      every account, details in listed {
+        if fit_of(details, found[done]) returns some(fit) {
+          made.has(Offer { account, series: done, fit })
+        }
+      }
+    }
+
+    offers.push(offers_for(at, Sighting(each.charges, each.cadence), known))
+  }
+
+  settle(offers, found)
+}
+
+fn offers_for(series: Size, seen: Sighting, known: [Clues]) -> List<Offer> {
+  claim every offer in result {
+    offer.series == series
+      and offer.account < known.size
+      and known[offer.account].fit(seen) == offer.fit
+  }
+
+  claim every account, each in known {
+    if each.fit(seen) returns some(fit) { result.has(Offer { account, series, fit }) }
+  }
+
+  var offers = List<Offer>()
+  for account, each in known {
+    invariant every earlier in 0..account {
+      if known[earlier].fit(seen) returns some(fit) {
+        offers.has(Offer { account: earlier, series, fit })
+      }
+    }
+
+    if each.fit(seen) is some(fit) { offers.push(Offer { account, series, fit }) }
+  }
+
+  offers
+}
+
+// The strongest fits are settled first.
+fn settle(offers: [List<Offer>], found: [Series]) -> List<Owner> {
+  proved require offers.size == found.size and is_by_series(offers)
+  claim result.size == found.size
+  claim every at, owner in result {
+    is_fair(owner, offers[at], result) and is_founded(owner, offers[at])
+  }
+
+  claim every each in offers {
+    every offer in each { is_heard(offer, result) }
+  }
+
   var owners = List.filled(found.size, Owner.unknown)
-  offers = offers_by_series(listed, found)
   ranked =
     offers.flat_map(each => each).sorted_by(offer => (-offer.fit.strength.0, -offer.fit.strength.1))
-  for equals in ranked.chunks_by(offer => offer.fit.strength) {
-    settled = copy owners
-    open = equals.filter_map(offer => offer.still_open(settled, found))
-    for offer in open {
-      if owners[offer.series] != :unknown { continue }
-      rivals = offers[offer.series].filter(other => other.rivals(offer, settled))
-      owners[offer.series] = if rivals.size == 1 and offer.is_decisive(open) {
-        :listed(offer.account)
-      } else {
-        :perhaps(rivals.map(rival => rival.account))
-      }
+  prove every offer in ranked {
+    offer.series < offers.size and offers[offer.series].has(offer)
+  }
+
+  prove every each in offers {
+    every offer in each { ranked.has(offer) }
+  }
+
+  levels = ranked.chunks_by(offer => offer.fit.strength)
+  prove every offer in ranked {
+    any equals in levels { equals.has(offer) }
+  }
+
+  for level, equals in levels {
+    invariant owners.size == found.size
+    invariant every at, owner in owners {
+      is_fair(owner, offers[at], owners) and is_founded(owner, offers[at])
+    }
+
+    invariant every done in levels[..level] {
+      every offer in done { is_heard(offer, owners) }
+    }
+
+    spec before = owners
+    owners = settle_equals(equals, offers, found, owners)
+    prove every at, owner in owners { is_fair(owner, offers[at], owners) } by {
+      stays_fair(owner, offers[at], before, owners)
+    }
+
+    prove every done in levels[..level] {
+      every offer in done { is_heard(offer, owners) }
+    } by {
+      stays_heard(offer, before, owners)
     }
   }
 
   owners
 }
 
-fn offers_by_series(listed: [Account], found: [Series]) -> List<List<Offer>> {
-  sightings = found.map(each => Sighting(each.charges, each.cadence))
-  var offers = List.filled(found.size, List<Offer>())
-  for account, details in listed {
-    known = Clues(details)
-    for at, seen in sightings {
-      if known.fit(seen) is some(fit) { offers[at].push(Offer { account, series: at, fit }) }
-    }
+// Offers of one strength all see the same `settled`, so that their order decides nothing.
+fn settle_equals(
+  equals: [Offer],
+  offers: [List<Offer>],
+  found: [Series],
+  settled: [Owner],
+) -> List<Owner> {
+  proved require offers.size == settled.size and is_by_series(offers)
+  proved require every offer in equals {
+    offer.series < offers.size and offers[offer.series].has(offer)
   }
 
-  offers
+  claim only_adds(settled, result)
+  claim every at, owner in result {
+    owner == settled[at] or (is_fair(owner, offers[at], settled) and is_founded(owner, offers[at]))
+  }
+
+  claim every offer in equals { is_heard(offer, result) }
+
+  var owners = copy settled
+  open = equals.filter_map(offer => offer.still_open(settled, found))
+  prove every offer in open {
+    offer.series < offers.size and is_among(offer, offers[offer.series])
+  }
+
+  prove every offer in equals {
+    is_heard(offer, settled) or any each in open { each.series == offer.series }
+  }
+
+  for done, offer in open {
+    invariant only_adds(settled, owners)
+    invariant every at, owner in owners {
+      owner == settled[at]
+        or (is_fair(owner, offers[at], settled) and is_founded(owner, offers[at]))
+    }
+
+    invariant every each in open[..done] { owners[each.series] != :unknown }
+
+    if owners[offer.series] != :unknown { continue }
+    owners[offer.series] = offer.outcome(offers[offer.series], open, settled)
+  }
+
+  prove every offer in equals { is_heard(offer, owners) } by { stays_heard(offer, settled, owners) }
+  owners
+}
+
+fn Offer.outcome(self, offers: [Offer], equals: [Offer], settled: [Owner]) -> Owner {
+  proved require every a in offers {
+    every b in offers { a.account != b.account or a == b }
+  }
+
+  proved require is_among(self, offers)
+  claim result != :unknown and is_fair(result, offers, settled) and is_founded(result, offers)
+
+  rivals = offers.filter(other => other.rivals(self, settled)).map(rival => rival.account)
+  if rivals == [@account] and @is_decisive(equals) { :listed(@account) } else { :perhaps(rivals) }
 }
 
 // True if this fits the series at least as well as the other. An account that the series doesn't
@@ -61,6 +227,18 @@ fn Offer.is_decisive(self, equals: [Offer]) -> Bool {
 // account's name is a change of plan if it takes turns with the others, and otherwise may be a
 // second account.
 fn Offer.still_open(self, owners: [Owner], found: [Series]) -> Offer? {
+  claim if result is some(open) {
+    open.account == @account
+      and open.series == @series
+      and open.fit.strength == @fit.strength
+      and (@fit.is_conclusive or not open.fit.is_conclusive)
+  }
+
+  claim if result is none {
+    owners[@series] != :unknown
+      or (not @fit.is_by_name() and owners.any(owner => owner.may_be(@account)))
+  }
+
   if owners[@series] != :unknown { return none }
   var offer = self
   for at, owner in owners {
