@@ -14,7 +14,40 @@ pub type Ledger {
   card_ends: Map<Card, Date>,
 }
 
+// Counts the entries that match this one in date, description, amount and card.
+pub spec fn times_matched(entries: [Entry], entry: Entry) -> Int {
+  entries.count(other => is_match(other, entry))
+}
+
+pub spec fn is_match(a: Entry, b: Entry) -> Bool {
+  a.date == b.date
+    and a.description.upper_ascii() == b.description.upper_ascii()
+    and a.amount == b.amount
+    and (a.card else "") == (b.card else "")
+}
+
+// Nothing is made up or lost, and nothing counts more often than some one list has it.
+pub spec fn is_merger(merged: [Entry], lists: [List<Entry>]) -> Bool {
+  (every entry in merged {
+    any each in lists { each.has(entry) }
+  })
+    and (every entry: Entry {
+      every each in lists { times_matched(each, entry) <= times_matched(merged, entry) }
+    })
+    and (every entry in merged {
+      any each in lists { times_matched(each, entry) == times_matched(merged, entry) }
+    })
+}
+
 pub fn merge(statements: [Statement], today: Date) -> Ledger {
+  claim if succeeds {
+    is_merger(result.charges, statements.map(each => each.charges))
+  }
+
+  claim if succeeds {
+    is_merger(result.credits, statements.map(each => each.credits))
+  }
+
   check_one_currency(statements)
   entries = statements.flat_map(each => each.charges + each.credits)
 
@@ -104,21 +137,60 @@ fn identity(entry: Entry) -> Identity {
 // Identical lines in one statement are separate charges, so each is kept as many times as any one
 // statement has it.
 fn without_overlaps(lists: [List<Entry>]) -> List<Entry> {
+  claim is_merger(result, lists)
+
   var merged = List<Entry>(), kept = Map<Identity, Int>()
-  for entries in lists {
-    var seen = Map<Identity, Int>()
-    for entry in entries {
-      edit times_seen = seen.get_or_insert(identity(entry), 0)
-      edit times_kept = kept.get_or_insert(identity(entry), 0)
-      times_seen += 1
-      if times_seen > times_kept {
-        times_kept += 1
-        merged.push(entry)
-      }
-    }
+  for done, entries in lists {
+    invariant is_tally(kept, merged)
+    invariant is_merger(merged, lists[..done])
+
+    add_unseen(entries, edit merged, edit kept)
   }
 
   merged.sorted_by(identity)
+}
+
+spec fn is_identity_of(key: Identity, entry: Entry) -> Bool {
+  key.date == entry.date
+    and key.description == entry.description.upper_ascii()
+    and key.amount == entry.amount
+    and key.card == (entry.card else "")
+}
+
+spec fn is_tally(counts: Map<Identity, Int>, entries: [Entry]) -> Bool {
+  every key: Identity {
+    every entry: Entry {
+      if is_identity_of(key, entry) { (counts.get(key) else 0) == times_matched(entries, entry) }
+    }
+  }
+}
+
+fn add_unseen(entries: [Entry], edit merged: List<Entry>, edit kept: Map<Identity, Int>) {
+  proved require is_tally(kept, merged)
+  claim is_tally(kept, merged)
+  claim every entry in merged { (old merged).has(entry) or entries.has(entry) }
+  claim every entry: Entry {
+    times_matched(merged, entry)
+      == max(times_matched(old merged, entry), times_matched(entries, entry))
+  }
+
+  var seen = Map<Identity, Int>()
+  for at, entry in entries {
+    invariant is_tally(kept, merged)
+    invariant is_tally(seen, entries[..at])
+    invariant every each: Entry {
+      times_matched(merged, each)
+        == max(times_matched(old merged, each), times_matched(entries[..at], each))
+    }
+
+    edit times_seen = seen.get_or_insert(identity(entry), 0)
+    edit times_kept = kept.get_or_insert(identity(entry), 0)
+    times_seen += 1
+    if times_seen > times_kept {
+      times_kept += 1
+      merged.push(entry)
+    }
+  }
 }
 
 fn check_one_currency(statements: [Statement]) {
