@@ -1,4 +1,6 @@
 // Sets the statements against the account list. The report only puts these findings into words.
+part proofs/audit
+
 import time { Date }
 import ./accounts { Account }
 import ./advice { Advice, Billing }
@@ -7,9 +9,9 @@ import ./discovery
 import ./ledger { Ledger }
 import ./money { Money }
 import ./pairing { Owner }
-import ./refunds { Refund }
+import ./refunds { Refund, times_deducted, times_refunded }
 import ./renewals { Renewal }
-import ./series { Series }
+import ./series { Series, times_in }
 import ./statement { Entry }
 
 // A subscription with no renewal has stopped, or was cancelled in time.
@@ -35,18 +37,47 @@ pub type Finding {
   }
 
 // The findings are in the order of the list.
-pub data Audit {
-  subscriptions: List<Subscription>,
-  findings: List<Finding>,
-  unused_credits: List<Entry>,
+pub type Audit {
+  pub readonly subscriptions: List<Subscription>,
+  pub readonly findings: List<Finding>,
+  pub readonly unused_credits: List<Entry>,
+}
+  claim every at, finding in @findings { refunds_its_own(finding, at, @subscriptions) }
+
+// Counts a charge in the series that are surely this account's.
+pub spec fn times_owned(subscriptions: [Subscription], account: Int, charge: Entry) -> Int {
+  subscriptions.sum(each => if each.owner is :listed(owner) and owner == account {
+    times_in(each.series.charges, charge)
+  } else {
+    0
+  })
+}
+
+// A refund has every charge of the account's own from after its cancellation, and no other.
+pub spec fn refunds_its_own(finding: Finding, account: Int, subscriptions: [Subscription]) -> Bool {
+  every charge: Entry {
+    times_refunded(finding.refund, charge)
+      == if finding.account.ends is some(end) and charge.date > end {
+        times_owned(subscriptions, account, charge)
+      } else {
+        0
+      }
+  }
 }
 
 pub fn Audit.subscriptions_of(self, account: Size) -> List<Subscription> {
   @subscriptions.filter(each => each.owner == :listed(account))
 }
 
+pub spec fn amount_owed(finding: Finding) -> Money {
+  refund = finding.refund else return 0
+  refund.owed.sum(charge => charge.amount)
+}
+
 pub fn Audit.refund_total(self) -> Money {
-  @findings.filter_map(finding => finding.refund?.total).sum()
+  claim result == @findings.sum(finding => amount_owed(finding))
+
+  @findings.sum(finding => finding.refund?.total else 0)
 }
 
 // Why an entry that bears on a cancellation is left out of its refund.
@@ -83,19 +114,31 @@ type Estate {
 }
 
 pub fn conduct(listed: [Account], book: Ledger, today: Date) -> Audit {
-  grouping = discovery.discover(book.charges)
-  owners = pairing.pair(listed, grouping.series)
-  var subscriptions = List<Subscription>()
-  for at, found in grouping.series {
-    var renewal =
-      renewals.next(found.cadence, found.charges, book.covered_until(found.last()), today)
-    if owners[at] is :listed(account) {
-      renewal = unless_cancelled(renewal, listed[account], found.last())
-    }
+  claim result.findings.map(finding => finding.account) == listed
 
-    subscriptions.push(Subscription { series: found, owner: owners[at], renewal })
+  // Between them, the subscriptions have no charge more often than the ledger does. Nor do the
+  // refunds.
+  claim every charge: Entry {
+    result.subscriptions.sum(each => times_in(each.series.charges, charge))
+      <= times_in(book.charges, charge)
   }
 
+  claim every charge: Entry {
+    result.findings.sum(each => times_refunded(each.refund, charge))
+      <= times_in(book.charges, charge)
+  } by {
+    refunds_are_apart(result.findings, result.subscriptions, charge)
+  }
+
+  // Each credit is deducted from one refund, or from none.
+  claim every credit: Entry {
+    result.findings.sum(each => times_deducted(each.refund, credit))
+        + times_in(result.unused_credits, credit)
+      == times_in(book.credits, credit)
+  }
+
+  grouping = discovery.discover(book.charges)
+  subscriptions = subscriptions_in(grouping.series, listed, book, today)
   loose = grouping.loose.map(charge => Sighting([charge], none))
   estate = Estate {
     listed,
@@ -105,48 +148,102 @@ pub fn conduct(listed: [Account], book: Ledger, today: Date) -> Audit {
     other_charges: listed.map(account => Clues(account).recognized(loose)),
   }
 
-  var unused_credits = copy book.credits
-  findings = estate.findings(edit unused_credits)
-  Audit { subscriptions, findings, unused_credits }
+  estate.audit()
 }
 
-fn Estate.findings(self, edit unused_credits: List<Entry>) -> List<Finding> {
-  var findings = List<Finding>()
-  at_risk = @accounts_at_risk()
-  for at, account in @listed {
-    known = Clues(account)
-    charges = @charges_of(at)
-    refund: Refund? = if account.ends is some(end) {
-      refunds.work_out(end, charges, edit unused_credits)
-    } else {
-      none
+fn subscriptions_in(
+  found: [Series],
+  listed: [Account],
+  book: Ledger,
+  today: Date,
+) -> List<Subscription> {
+  claim result.map(each => each.series) == found
+
+  owners = pairing.pair(listed, found)
+  var subscriptions = List<Subscription>()
+  for at, each in found {
+    var renewal = renewals.next(each.cadence, each.charges, book.covered_until(each.last()), today)
+    if owners[at] is :listed(account) {
+      renewal = unless_cancelled(renewal, listed[account], each.last())
     }
 
-    other_charges = @other_charges[at]
-    doubted_charges = @doubted_charges(at)
-    dependent = at_risk.first_where(other => known.underlies(other.clues, other.charges))?.name
-    findings.push(Finding {
-      account,
-      advice: advice.advise(account, dependent, @billing(at, doubted_charges)),
-      refund,
-      other_charges,
-      doubted_charges,
-      listed_renewal: if charges.is_empty() {
-        @listed_renewal(account, other_charges)
-      } else {
-        none
-      },
-    })
+    subscriptions.push(Subscription { series: each, owner: owners[at], renewal })
   }
 
-  findings
+  subscriptions
+}
+
+fn Estate.audit(self) -> Audit {
+  claim result.subscriptions == @subscriptions
+  claim result.findings.map(finding => finding.account) == @listed
+  claim every credit: Entry {
+    result.findings.sum(each => times_deducted(each.refund, credit))
+        + times_in(result.unused_credits, credit)
+      == times_in(@book.credits, credit)
+  }
+
+  var findings = List<Finding>(), unused_credits = copy @book.credits
+  at_risk = @accounts_at_risk()
+  for at in 0..@listed.size {
+    invariant findings.map(finding => finding.account) == @listed[..at]
+    invariant every done, finding in findings { refunds_its_own(finding, done, @subscriptions) }
+    invariant every credit: Entry {
+      findings.sum(each => times_deducted(each.refund, credit)) + times_in(unused_credits, credit)
+        == times_in(@book.credits, credit)
+    }
+
+    findings.push(@finding(at, at_risk, edit unused_credits))
+  }
+
+  Audit { subscriptions: @subscriptions, findings, unused_credits }
+}
+
+fn Estate.finding(self, at: Size, at_risk: [AtRisk], edit unused_credits: List<Entry>) -> Finding {
+  require at < @listed.size
+  claim result.account == @listed[at]
+  claim refunds_its_own(result, at, @subscriptions)
+  claim every credit: Entry {
+    times_deducted(result.refund, credit) + times_in(unused_credits, credit)
+      == times_in(old unused_credits, credit)
+  }
+
+  account = @listed[at]
+  known = Clues(account)
+  charges = @charges_of(at)
+  refund: Refund? = if account.ends is some(end) {
+    refunds.work_out(end, charges, edit unused_credits)
+  } else {
+    none
+  }
+
+  other_charges = @other_charges[at]
+  doubted_charges = @doubted_charges(at)
+  dependent = at_risk.first_where(other => known.underlies(other.clues, other.charges))?.name
+  Finding {
+    account,
+    advice: advice.advise(account, dependent, @billing(at, doubted_charges)),
+    refund,
+    other_charges,
+    doubted_charges,
+    listed_renewal: if charges.is_empty() { @listed_renewal(account, other_charges) } else { none },
+  }
 }
 
 fn Estate.charges_of(self, account: Size) -> List<Entry> {
-  @subscriptions
-    .filter(each => each.owner == :listed(account))
-    .flat_map(each => each.series.charges)
-    .sorted_by(charge => charge.date)
+  claim every charge: Entry {
+    times_in(result, charge) == times_owned(@subscriptions, account, charge)
+  }
+
+  var charges = List<Entry>()
+  for at, each in @subscriptions {
+    invariant every charge: Entry {
+      times_in(charges, charge) == times_owned(@subscriptions[..at], account, charge)
+    }
+
+    if each.owner == :listed(account) { charges.extend(each.series.charges) }
+  }
+
+  charges.sorted_by(charge => charge.date)
 }
 
 // An account with unsaved files, and every charge that may be paying for it.

@@ -1,6 +1,7 @@
 // What a service owes for billing after it was cancelled.
 import time { Date }
 import ./money { Money }
+import ./series { times_in }
 import ./statement { Entry }
 import ./wording { Wording }
 
@@ -15,6 +16,20 @@ pub type Refund {
   // The total has only charges from after the cancellation took effect.
   claim @total == @owed.sum(charge => charge.amount)
   claim every charge in @owed { charge.date > @ended }
+  claim every each in @repaid {
+    each.credit.amount == each.charge.amount and each.credit.date >= each.charge.date
+  }
+
+// Counts a charge among those that are owed or were repaid.
+pub spec fn times_refunded(refund: Refund?, charge: Entry) -> Int {
+  found = refund else return 0
+  times_in(found.owed, charge) + found.repaid.count(each => each.charge == charge)
+}
+
+pub spec fn times_deducted(refund: Refund?, credit: Entry) -> Int {
+  found = refund else return 0
+  found.repaid.count(each => each.credit == credit)
+}
 
 // Takes the credits that repaid a charge out of `credits`, so that each is used once.
 pub fn work_out(ended: Date, charges: [Entry], edit credits: List<Entry>) -> Refund {
@@ -25,12 +40,29 @@ pub fn work_out(ended: Date, charges: [Entry], edit credits: List<Entry>) -> Ref
   claim result.total + result.repaid.sum(each => each.credit.amount)
     == charges.filter(charge => charge.date > ended).sum(charge => charge.amount)
   claim credits.size + result.repaid.size == old credits.size
+  claim every charge: Entry {
+    times_refunded(result, charge)
+      == if charge.date > ended { times_in(charges, charge) } else { 0 }
+  }
+
+  claim every credit: Entry {
+    times_deducted(result, credit) + times_in(credits, credit) == times_in(old credits, credit)
+  }
 
   var owed = List<Entry>(), repaid = List<Repayment>()
   late = charges.filter(charge => charge.date > ended)
   for at, charge in late {
     invariant owed.sum(each => each.amount) + repaid.sum(each => each.credit.amount)
       == late[..at].sum(each => each.amount)
+    invariant every entry: Entry {
+      times_in(owed, entry) + repaid.count(each => each.charge == entry)
+        == times_in(late[..at], entry)
+    }
+
+    invariant every entry: Entry {
+      repaid.count(each => each.credit == entry) + times_in(credits, entry)
+        == times_in(old credits, entry)
+    }
 
     if credits.find_where(credit => repays(credit, charge)) is some(found) {
       repaid.push(Repayment { charge, credit: credits.remove(found) })
@@ -43,7 +75,9 @@ pub fn work_out(ended: Date, charges: [Entry], edit credits: List<Entry>) -> Ref
 }
 
 fn repays(credit: Entry, charge: Entry) -> Bool {
-  claim if result { credit.amount == charge.amount }
+  claim if result {
+    credit.amount == charge.amount and credit.date >= charge.date
+  }
 
   credit.amount == charge.amount
     and credit.date >= charge.date
