@@ -21,7 +21,7 @@ pub fn advise(account: Account, dependent: Text?, billing: Billing) -> Advice {
 
   claim (result == :close)
     == (account.family_files != :unsaved and dependent is none and account.ends is none)
-  claim if result == :already_cancelled { billing == :stopped }
+  claim if result == :already_cancelled { account.ends is not none and billing == :stopped }
 
   if account.family_files == :unsaved { return :save_files }
   if account.ends is not none and billing == :stopped { return :already_cancelled }

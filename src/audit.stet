@@ -43,6 +43,9 @@ pub type Audit {
   pub readonly unused_credits: List<Entry>,
 }
   claim every at, finding in @findings { refunds_its_own(finding, at, @subscriptions) }
+  claim every at, finding in @findings {
+    if finding.advice == :already_cancelled { is_over(finding, at, @subscriptions) }
+  }
 
 // Counts a charge in the series that are surely this account's.
 pub spec fn times_owned(subscriptions: [Subscription], account: Int, charge: Entry) -> Int {
@@ -63,6 +66,29 @@ pub spec fn refunds_its_own(finding: Finding, account: Int, subscriptions: [Subs
         0
       }
   }
+}
+
+// The account is cancelled, and no renewal of its own is expected from that day on. It has no later
+// charge in a series that's still running, in a series that's only perhaps its own, or in no
+// series.
+pub spec fn is_over(finding: Finding, account: Size, subscriptions: [Subscription]) -> Bool {
+  end = finding.account.ends else return false
+  is_due_before(finding.listed_renewal, end)
+    and (every charge in finding.other_charges { charge.date <= end })
+    and every each in subscriptions {
+      match each.owner {
+        :listed(owner) => owner != account
+          or each.renewal is none
+          or (is_due_before(each.renewal, end) and each.series.last().date <= end)
+        :perhaps(candidates) => not candidates.has(account)
+          or every charge in each.series.charges { charge.date <= end }
+        :unknown => true
+      }
+    }
+}
+
+pub spec fn is_due_before(renewal: Renewal?, end: Date) -> Bool {
+  if renewal is some(next) { next.date < end } else { true }
 }
 
 pub fn Audit.subscriptions_of(self, account: Size) -> List<Subscription> {
@@ -112,6 +138,13 @@ type Estate {
   // Each account's charges that are in no series.
   other_charges: List<List<Entry>>,
 }
+  claim every each in @subscriptions { heeds_cancellation(each, @listed) }
+
+spec fn heeds_cancellation(each: Subscription, listed: [Account]) -> Bool {
+  :listed(account) = each.owner else return true
+  end = listed.get(account)?.ends else return true
+  each.series.last().date > end or is_due_before(each.renewal, end)
+}
 
 pub fn conduct(listed: [Account], book: Ledger, today: Date) -> Audit {
   claim result.findings.map(finding => finding.account) == listed
@@ -158,6 +191,7 @@ fn subscriptions_in(
   today: Date,
 ) -> List<Subscription> {
   claim result.map(each => each.series) == found
+  claim every each in result { heeds_cancellation(each, listed) }
 
   owners = pairing.pair(listed, found)
   var subscriptions = List<Subscription>()
@@ -187,6 +221,10 @@ fn Estate.audit(self) -> Audit {
   for at in 0..@listed.size {
     invariant findings.map(finding => finding.account) == @listed[..at]
     invariant every done, finding in findings { refunds_its_own(finding, done, @subscriptions) }
+    invariant every done, finding in findings {
+      if finding.advice == :already_cancelled { is_over(finding, done, @subscriptions) }
+    }
+
     invariant every credit: Entry {
       findings.sum(each => times_deducted(each.refund, credit)) + times_in(unused_credits, credit)
         == times_in(@book.credits, credit)
@@ -202,6 +240,7 @@ fn Estate.finding(self, at: Size, at_risk: [AtRisk], edit unused_credits: List<E
   require at < @listed.size
   claim result.account == @listed[at]
   claim refunds_its_own(result, at, @subscriptions)
+  claim if result.advice == :already_cancelled { is_over(result, at, @subscriptions) }
   claim every credit: Entry {
     times_deducted(result.refund, credit) + times_in(unused_credits, credit)
       == times_in(old unused_credits, credit)
@@ -270,6 +309,22 @@ fn Estate.accounts_at_risk(self) -> List<AtRisk> {
 }
 
 fn Estate.doubted_charges(self, account: Size) -> List<(Entry, Doubt)> {
+  claim if @listed[account].ends is some(end) {
+    every charge in @other_charges[account] {
+      charge.date < end or result.has((charge, :in_no_series))
+    }
+  }
+
+  claim if @listed[account].ends is some(end) {
+    every each in @subscriptions {
+      if each.owner is :perhaps(candidates) and candidates.has(account) {
+        every charge in each.series.charges {
+          charge.date < end or result.has((charge, :unsure_owner))
+        }
+      }
+    }
+  }
+
   end = @listed[account].ends else return []
   var doubts = @other_charges[account].map(charge => (charge, Doubt.in_no_series))
   for each in @subscriptions {
