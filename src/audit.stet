@@ -91,6 +91,52 @@ pub spec fn is_due_before(renewal: Renewal?, end: Date) -> Bool {
   if renewal is some(next) { next.date < end } else { true }
 }
 
+// No account is to be closed or stopped while one with unsaved files may depend on it, and an
+// account only waits for one that has such files.
+pub spec fn spares_unsaved_files(found: Audit) -> Bool {
+  every finding in found.findings {
+    match finding.advice {
+      :close | :stop_billing | :check_charges => every at, holder in found.findings {
+        can_spare(holder.account, at, holder.other_charges, found.subscriptions, finding.account)
+      }
+      :wait_for(name) => any holder in found.findings {
+        holder.account.name == name and holder.account.family_files == :unsaved
+      }
+      :save_files | :already_cancelled => true
+    }
+  }
+}
+
+// The holder has no unsaved files, or neither the list nor any of its charges ties it to `account`.
+pub spec fn can_spare(
+  holder: Account,
+  at: Size,
+  other_charges: [Entry],
+  subscriptions: [Subscription],
+  account: Account,
+) -> Bool {
+  if holder.family_files != :unsaved { return true }
+  (if clues.is_linked(account, holder) returns is_linked { not is_linked })
+    and every charge: Entry {
+      if is_shown_for(at, other_charges, subscriptions, charge)
+          and clues.helps_pay(account, holder, charge) returns pays {
+        not pays
+      }
+    }
+}
+
+// The report gives this charge to the account, alone or in a series, surely or perhaps.
+pub spec fn is_shown_for(
+  account: Size,
+  other_charges: [Entry],
+  subscriptions: [Subscription],
+  charge: Entry,
+) -> Bool {
+  other_charges.has(charge) or any each in subscriptions {
+    each.owner.may_be(account) and each.series.charges.has(charge)
+  }
+}
+
 pub fn Audit.subscriptions_of(self, account: Size) -> List<Subscription> {
   @subscriptions.filter(each => each.owner == :listed(account))
 }
@@ -138,6 +184,7 @@ type Estate {
   // Each account's charges that are in no series.
   other_charges: List<List<Entry>>,
 }
+  claim @other_charges.size == @listed.size
   claim every each in @subscriptions { heeds_cancellation(each, @listed) }
 
 spec fn heeds_cancellation(each: Subscription, listed: [Account]) -> Bool {
@@ -148,6 +195,7 @@ spec fn heeds_cancellation(each: Subscription, listed: [Account]) -> Bool {
 
 pub fn conduct(listed: [Account], book: Ledger, today: Date) -> Audit {
   claim result.findings.map(finding => finding.account) == listed
+  claim spares_unsaved_files(result)
 
   // Between them, the subscriptions have no charge more often than the ledger does. Nor do the
   // refunds.
@@ -209,6 +257,7 @@ fn subscriptions_in(
 
 fn Estate.audit(self) -> Audit {
   claim result.subscriptions == @subscriptions
+  claim spares_unsaved_files(result)
   claim result.findings.map(finding => finding.account) == @listed
   claim every credit: Entry {
     result.findings.sum(each => times_deducted(each.refund, credit))
@@ -217,9 +266,17 @@ fn Estate.audit(self) -> Audit {
   }
 
   var findings = List<Finding>(), unused_credits = copy @book.credits
-  at_risk = @accounts_at_risk()
+  dependents = @dependents()
   for at in 0..@listed.size {
     invariant findings.map(finding => finding.account) == @listed[..at]
+    invariant every done, finding in findings {
+      finding.other_charges == @other_charges[done]
+        and (if finding.advice is :close | :stop_billing | :check_charges {
+          dependents[done] is none
+        })
+        and (if finding.advice is :wait_for(name) { dependents[done] == name })
+    }
+
     invariant every done, finding in findings { refunds_its_own(finding, done, @subscriptions) }
     invariant every done, finding in findings {
       if finding.advice == :already_cancelled { is_over(finding, done, @subscriptions) }
@@ -230,15 +287,17 @@ fn Estate.audit(self) -> Audit {
         == times_in(@book.credits, credit)
     }
 
-    findings.push(@finding(at, at_risk, edit unused_credits))
+    findings.push(@finding(at, dependents[at], edit unused_credits))
   }
 
   Audit { subscriptions: @subscriptions, findings, unused_credits }
 }
 
-fn Estate.finding(self, at: Size, at_risk: [AtRisk], edit unused_credits: List<Entry>) -> Finding {
+fn Estate.finding(self, at: Size, dependent: Text?, edit unused_credits: List<Entry>) -> Finding {
   require at < @listed.size
-  claim result.account == @listed[at]
+  claim result.account == @listed[at] and result.other_charges == @other_charges[at]
+  claim if result.advice is :close | :stop_billing | :check_charges { dependent is none }
+  claim if result.advice is :wait_for(name) { dependent == name }
   claim refunds_its_own(result, at, @subscriptions)
   claim if result.advice == :already_cancelled { is_over(result, at, @subscriptions) }
   claim every credit: Entry {
@@ -247,7 +306,6 @@ fn Estate.finding(self, at: Size, at_risk: [AtRisk], edit unused_credits: List<E
   }
 
   account = @listed[at]
-  known = Clues(account)
   charges = @charges_of(at)
   refund: Refund? = if account.ends is some(end) {
     refunds.work_out(end, charges, edit unused_credits)
@@ -257,7 +315,6 @@ fn Estate.finding(self, at: Size, at_risk: [AtRisk], edit unused_credits: List<E
 
   other_charges = @other_charges[at]
   doubted_charges = @doubted_charges(at)
-  dependent = at_risk.first_where(other => known.underlies(other.clues, other.charges))?.name
   Finding {
     account,
     advice: advice.advise(account, dependent, @billing(at, doubted_charges)),
@@ -285,27 +342,83 @@ fn Estate.charges_of(self, account: Size) -> List<Entry> {
   charges.sorted_by(charge => charge.date)
 }
 
-// An account with unsaved files, and every charge that may be paying for it.
-data AtRisk { name: Text, clues: Clues, charges: Sighting }
-
-fn Estate.accounts_at_risk(self) -> List<AtRisk> {
-  sightings = @subscriptions.map(each => Sighting(each.series.charges, none))
-  var found = List<AtRisk>()
-  for at, account in @listed {
-    if account.family_files != :unsaved { continue }
-    known = Clues(account)
-    var charges = copy @other_charges[at]
-    for position, each in @subscriptions {
-      // A longer name may have won a series that pays for it, as Patreon wins PATREON* FLICKR.
-      is_outbid = known.is_named_in(sightings[position])
-        and not (each.owner is :listed(owner) and known.is_namesake(Clues(@listed[owner])))
-      if each.owner.may_be(at) or is_outbid { charges.extend(each.series.charges) }
+// Names, for each account, the first one with unsaved files that may depend on it.
+fn Estate.dependents(self) -> List<Text?> {
+  claim result.size == @listed.size
+  claim every at, holder in @listed {
+    every other, account in @listed {
+      result[other] is not none
+        or can_spare(holder, at, @other_charges[at], @subscriptions, account)
     }
-
-    found.push(AtRisk { name: account.name, clues: known, charges: Sighting(charges, none) })
   }
 
-  found
+  claim every dependent in result {
+    if dependent is some(name) {
+      any holder in @listed { holder.name == name and holder.family_files == :unsaved }
+    }
+  }
+
+  known = @listed.map(account => Clues(account))
+  sightings = @subscriptions.map(each => Sighting(each.series.charges, none))
+  var dependents: List<Text?> = List.filled(@listed.size, none)
+  for at, holder in @listed {
+    invariant dependents.size == @listed.size
+    invariant every done in 0..at {
+      every other, account in @listed {
+        dependents[other] is not none
+          or can_spare(@listed[done], done, @other_charges[done], @subscriptions, account)
+      }
+    }
+
+    if holder.family_files != :unsaved { continue }
+    charges = Sighting(@possible_charges(at, known, sightings), none)
+    spec before = dependents
+    for other in 0..@listed.size {
+      invariant dependents.size == @listed.size
+      invariant every each in 0..@listed.size {
+        before[each] is none or dependents[each] is not none
+      }
+
+      invariant every done in 0..other {
+        dependents[done] is not none
+          or can_spare(holder, at, @other_charges[at], @subscriptions, @listed[done])
+      }
+
+      if dependents[other] is none and known[other].underlies(known[at], charges) {
+        dependents[other] = holder.name
+      }
+    }
+  }
+
+  dependents
+}
+
+// Returns every charge that may be paying for an account.
+fn Estate.possible_charges(
+  self,
+  account: Size,
+  known: [Clues],
+  sightings: [Sighting],
+) -> List<Entry> {
+  claim every charge: Entry {
+    if is_shown_for(account, @other_charges[account], @subscriptions, charge) { result.has(charge) }
+  }
+
+  var charges = copy @other_charges[account]
+  for at, each in @subscriptions {
+    invariant every charge: Entry {
+      if is_shown_for(account, @other_charges[account], @subscriptions[..at], charge) {
+        charges.has(charge)
+      }
+    }
+
+    // A longer name may have won a series that pays for it, as Patreon wins PATREON* FLICKR.
+    is_outbid = known[account].is_named_in(sightings[at])
+      and not (each.owner is :listed(owner) and known[account].is_namesake(known[owner]))
+    if each.owner.may_be(account) or is_outbid { charges.extend(each.series.charges) }
+  }
+
+  charges
 }
 
 fn Estate.doubted_charges(self, account: Size) -> List<(Entry, Doubt)> {

@@ -1,13 +1,19 @@
 // What a listed account says about how its charges would look, and how well some charges fit that.
+part proofs/clues
+
 import ./accounts { Account }
 import ./cadence { Cadence }
 import ./statement { Entry }
 import ./wording { Storefront, Wording }
 
 // A series, or a single entry, that might belong to an account.
-pub type Sighting { entries: List<Entry>, cadence: Cadence?, wordings: List<Wording> }
+pub type Sighting { entries: List<Entry>, cadence: Cadence?, pub readonly wordings: List<Wording> }
 
 pub fn Sighting.new(entries: [Entry], cadence: Cadence?) -> Sighting {
+  claim every entry in entries {
+    if Wording(entry.description) returns described { result.wordings.has(described) }
+  }
+
   descriptions = Set.of(entries.map(entry => entry.description))
   Sighting { entries, cadence, wordings: descriptions.map(description => Wording(description)) }
 }
@@ -45,6 +51,10 @@ pub fn Clues.new(account: Account) -> Clues {
 
 // Returns a name's first word, and the storefront behind any brand in it.
 fn brands(name: Str) -> Set<Text> {
+  claim every brand: Text {
+    result.has(brand) == has_brand(wording.tokens_of(name), brand)
+  }
+
   tokens = wording.tokens_of(name)
   var found = Set.of(tokens.first_items(1))
   for storefront in Storefront.all {
@@ -57,6 +67,8 @@ fn brands(name: Str) -> Set<Text> {
 // These decide only which accounts wait, so they take a brand from parentheses, as in Photos
 // (iCloud), or from two words, as in Pay Pal. `brands` doesn't, since it decides whose a series is.
 fn linked_brands(name: Str) -> Set<Text> {
+  claim has_brands_of(result, wording.tokens_of(name))
+
   var found = brands(name)
   tokens = wording.tokens_of(name)
   pairs = List.filled_by(max(tokens.size - 1, 0), at => tokens[at] + tokens[at + 1])
@@ -166,9 +178,59 @@ pub fn Clues.is_namesake(self, other: Clues) -> Bool { @names[0].first() == othe
 
 // True if closing this account could close the other too, or stop the charges that pay for it.
 pub fn Clues.underlies(self, other: Clues, its_charges: Sighting) -> Bool {
-  @supports.has_any(other.relies_on)
-    or its_charges.wordings.any(charge => @helps_pay(other, charge))
+  @is_linked(other) or its_charges.wordings.any(charge => @helps_pay(other, charge))
 }
+
+// True if the list alone shows that the holder of some files may depend on this account.
+pub fn is_linked(account: Account, holder: Account) -> Bool {
+  spec name = wording.tokens_of(account.name)
+  claim if shares_brand(name, wording.tokens_of(holder.name)) { result }
+  claim if shares_brand(name, wording.tokens_of(holder.via)) { result }
+  claim if shares_brand(name, wording.tokens_of(holder.billed_as)) { result }
+
+  (known, other) = (Clues(account), Clues(holder))
+  proof {
+    brand_is_common(known.supports, name, other.relies_on, wording.tokens_of(holder.name))
+    brand_is_common(known.supports, name, other.relies_on, wording.tokens_of(holder.via))
+    brand_is_common(known.supports, name, other.relies_on, wording.tokens_of(holder.billed_as))
+  }
+
+  known.is_linked(other)
+}
+
+// The names begin with the same word, or have words of one storefront.
+pub spec fn shares_brand(a: [Text], b: [Text]) -> Bool {
+  (a.first() is some(word) and b.first() == word) or shares_storefront(a, b)
+}
+
+pub spec fn shares_storefront(a: [Text], b: [Text]) -> Bool {
+  any storefront: Storefront { storefront.is_among(a) and storefront.is_among(b) }
+}
+
+// True if one of the holder's charges shows that it may depend on this account.
+pub fn helps_pay(account: Account, holder: Account, charge: Entry) -> Bool {
+  spec name = wording.tokens_of(account.name)
+  spec described = Wording(charge.description)
+  claim if name.first() == described.merchant() { result }
+  claim if shares_storefront(name, wording.tokens_of(charge.description)) { result }
+
+  // Any other name in the description counts too, unless the holder may be what bills for it.
+  claim if described.spells(wording.tokens_of(account.name.cut('(').0))
+      or (described.spells(wording.tokens_of(account.billed_as))
+        and not Wording(account.billed_as).is_anonymous) {
+    result or has_brand(wording.tokens_of(holder.name.cut('(').0), described.merchant())
+  }
+
+  Clues(account).helps_pay(Clues(holder), Wording(charge.description))
+}
+
+// A name's brands are its first word, and each storefront that it has a word of.
+pub spec fn has_brand(name: [Text], brand: Str) -> Bool {
+  name.first() == brand
+    or any storefront: Storefront { storefront.name == brand and storefront.is_among(name) }
+}
+
+fn Clues.is_linked(self, other: Clues) -> Bool { @supports.has_any(other.relies_on) }
 
 // True if one of the other account's charges goes to this account, or through it.
 fn Clues.helps_pay(self, other: Clues, charge: Wording) -> Bool {

@@ -52,6 +52,10 @@ pub type Wording {
 }
 
 pub fn Wording.new(description: Str) -> Wording {
+  claim every storefront: Storefront {
+    result.involves(storefront) == storefront.is_among(tokens_of(description))
+  }
+
   all = tokens_of(description)
   start = all.find_where(
     token => lasting_part(token) is not none and not bank_words.words().has(token)

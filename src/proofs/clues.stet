@@ -1,0 +1,23 @@
+// The lemma for proving that accounts of one brand are linked.
+part of clues
+
+spec fn has_brands_of(found: Set<Text>, name: [Text]) -> Bool {
+  every brand: Text {
+    if has_brand(name, brand) { found.has(brand) }
+  }
+}
+
+proof fn brand_is_common(a_brands: Set<Text>, a: [Text], b_brands: Set<Text>, b: [Text]) {
+  require has_brands_of(a_brands, a), has_brands_of(b_brands, b)
+  claim if shares_brand(a, b) { a_brands.has_any(b_brands) }
+
+  prove if a.first() is some(word) and b.first() == word {
+    a_brands.has(word) and b_brands.has(word)
+  }
+
+  prove every storefront: Storefront {
+    if storefront.is_among(a) and storefront.is_among(b) {
+      a_brands.has(storefront.name) and b_brands.has(storefront.name)
+    }
+  }
+}
