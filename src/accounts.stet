@@ -34,12 +34,77 @@ table Column   | heading: Str {
   notes        | "notes"
 }
 
+// The account is what these cells say, as far as its files and its cancellation go.
+pub spec fn is_read_from(account: Account, headings: [Text], cells: [Text], today: Date) -> Bool {
+  files = cell_under("family files", headings, cells).lower_ascii()
+  effective = cell_under("effective", headings, cells)
+  ends = if effective == "" { cell_under("cancelled", headings, cells) } else { effective }
+  account.name == cell_under("name", headings, cells)
+    and account.via == cell_under("via", headings, cells)
+    and account.billed_as == cell_under("billed as", headings, cells)
+    and (if ends == "" {
+      account.ends is none
+    } else {
+      account.ends is not none and account.ends == dates.parse(ends)
+    })
+    and (account.family_files == :unsaved)
+      == (files != ""
+        and files != "no"
+        and files != "n"
+        and not is_recorded(cell_under("saved", headings, cells), today))
+}
+
+pub spec fn is_recorded(saved: Str, today: Date) -> Bool {
+  word = saved.lower_ascii()
+  word == "yes"
+    or word == "y"
+    or (word != ""
+      and word != "no"
+      and word != "n"
+      and dates.parse(saved) is some(date)
+      and date <= today)
+}
+
+pub spec fn cell_under(heading: Str, headings: [Text], cells: [Text]) -> Str {
+  at = headings.find_where(each => each == heading) else return ""
+  if at < cells.size { cells[at] } else { "" }
+}
+
+// Nothing that was typed is passed over: each filled cell is the only one under a known heading.
+pub spec fn is_all_known(headings: [Text], cells: [Text]) -> Bool {
+  every at, cell in cells {
+    cell == ""
+      or (at < headings.size
+        and (any column: Column { column.heading == headings[at] })
+        and cell_under(headings[at], headings, cells) == cell)
+  }
+}
+
+// The table has any titles, of one cell each, then the headings, and then a line for each account.
+pub spec fn is_list_of(accounts: [Account], table: [List<Text>], today: Date) -> Bool {
+  top = table.size - accounts.size - 1
+  if top < 0 { return false }
+  headings = sheet.as_headings(table[top])
+  (every title in table[..top] { title.count(cell => cell != "") <= 1 })
+    and every at, account in accounts {
+      is_all_known(headings, table[top + 1 + at])
+        and is_read_from(account, headings, table[top + 1 + at], today)
+    }
+}
+
 pub fn parse(file: Str, bytes: [u8], today: Date) -> List<Account> {
+  claim if succeeds and sheet.table_in(bytes) returns table { is_list_of(result, table, today) }
+
   source = sheet.parse(file, bytes, [Column.account.heading])
   source.check_titles(row => row.filled_cells() > 1)
   check_headings(source)
   var names = Set<Text>(), accounts = List<Account>()
-  for row in source.rows {
+  for at, row in source.rows {
+    invariant accounts.size == at
+    invariant every done, each in accounts {
+      is_read_from(each, source.headings, source.rows[done].cells, today)
+    }
+
     account = read_account(Cells { source, row }, today)
 
     // Advice to close one of two namesakes could be followed for the other.
@@ -58,6 +123,10 @@ pub fn parse(file: Str, bytes: [u8], today: Date) -> List<Account> {
 
 // A misspelled or missing heading would hide that an account has family files.
 fn check_headings(source: Sheet) {
+  claim if succeeds {
+    every row in source.rows { is_all_known(source.headings, row.cells) }
+  }
+
   known = Column.all.map(column => column.heading)
   for at, heading in source.headings {
     if known.has(heading) or source.rows.all(row => row.cell(at) == "") { continue }
@@ -69,6 +138,10 @@ fn check_headings(source: Sheet) {
 }
 
 fn read_account(cells: Cells, today: Date) -> Account {
+  claim if succeeds {
+    is_read_from(result, cells.source.headings, cells.row.cells, today)
+  }
+
   if cells.text(:account) == "" { fail cells.mistake(:account, "the account's name") }
   cancelled = cells.date(:cancelled)
   Account {
@@ -120,7 +193,11 @@ table cadence_named(word: Str) -> Cadence? {
 
 type Cells { source: read Sheet, row: read Row }
 
-fn Cells.text(self, column: Column) -> Text { @row.cell(@source.column([column.heading])) }
+fn Cells.text(self, column: Column) -> Text {
+  claim result == cell_under(column.heading, @source.headings, @row.cells)
+
+  @row.cell(@source.column([column.heading]))
+}
 
 fn Cells.mistake(self, column: Column, expected: Str) -> Mistake {
   @source.mistake(@row, "under \"{column.heading}\", expected {expected}, not \"{@text(column)}\"")

@@ -9,7 +9,7 @@ pub fn Mistake.message(self) -> Text {
   if @line is some(line) { "{@file}, line {line}: {@problem}" } else { "{@file}: {@problem}" }
 }
 
-pub type Row { pub readonly line: Int, cells: List<Text> }
+pub type Row { pub readonly line: Int, pub readonly cells: List<Text> }
 
 pub type Sheet {
   pub readonly file: Text,
@@ -18,9 +18,30 @@ pub type Sheet {
   pub readonly headings: List<Text>,
   pub readonly rows: List<Row>,
 }
+  claim are_distinct(@headings)
+  claim every row in @rows {
+    every at, cell in row.cells { cell == "" or at < @headings.size }
+  }
+
+pub spec fn are_distinct(headings: [Text]) -> Bool {
+  every at, heading in headings {
+    heading == "" or every earlier in 0..at { headings[earlier] != heading }
+  }
+}
+
+// Each line of the table is a title, the headings or a row, in that order.
+pub spec fn Sheet.is_all_of(self, table: [List<Text>]) -> Bool {
+  top = @titles.size
+  table.size == top + 1 + @rows.size
+    and (every at, title in @titles { title.cells == table[at] })
+    and @headings == as_headings(table[top])
+    and every at, row in @rows { row.cells == table[top + 1 + at] }
+}
 
 // The headings are the first row that has one of `landmarks`, since banks put titles above them.
 pub fn parse(file: Str, bytes: [u8], landmarks: [Str]) -> Sheet {
+  claim if succeeds and table_in(bytes) returns table { result.is_all_of(table) }
+
   var rows = filled_rows(bytes) catch e {
     fail Mistake { file, line: e.line, problem: "{e.kind.message()}" }
   }
@@ -28,42 +49,90 @@ pub fn parse(file: Str, bytes: [u8], landmarks: [Str]) -> Sheet {
   at = rows.find_where(row => row.cells.any(cell => landmarks.has(as_heading(cell))))
     else fail missing_column(file, landmarks)
   body = rows.split_off(at + 1)
-  sheet = Sheet {
-    file,
-    titles: rows[..at],
-    headings: rows[at].cells.map(cell => as_heading(cell)),
-    rows: body,
-  }
+  headings = as_headings(rows[at].cells)
+  for column, heading in headings {
+    invariant are_distinct(headings[..column])
 
-  for heading in sheet.headings {
-    if heading != "" and sheet.headings.count(other => other == heading) > 1 {
+    if heading != "" and headings[..column].has(heading) {
       fail Mistake { file, line: rows[at].line, problem: "two columns are headed \"{heading}\"" }
     }
   }
 
   // An unquoted comma shifts the cells after it, which could pass for other values.
-  for row in sheet.rows {
-    if row.cells.find_last_where(cell => cell != "") is some(last) and last >= sheet.headings.size {
-      fail sheet.mistake(row, "there are more cells than headings")
+  for row in body {
+    if row.cells.find_last_where(cell => cell != "") is some(last) and last >= headings.size {
+      fail Mistake { file, line: row.line, problem: "there are more cells than headings" }
     }
   }
 
-  sheet
+  Sheet { file, titles: rows[..at], headings, rows: body }
+}
+
+// A plain version of `filled_rows`, without line numbers. The claims about a file start here.
+pub fn table_in(bytes: [u8]) -> List<List<Text>> {
+  (text, separator) = as_csv(bytes)
+  tidied(csv.rows(text, separator))
+}
+
+fn tidied(table: [List<Text>]) -> List<List<Text>> {
+  claim result == table.map(trimmed).filter(is_filled)
+
+  var filled = List<List<Text>>()
+  for at, cells in table {
+    invariant filled == table[..at].map(trimmed).filter(is_filled)
+
+    if is_filled(trimmed(cells)) { filled.push(trimmed(cells)) }
+  }
+
+  filled
 }
 
 fn filled_rows(bytes: [u8]) -> List<Row> {
+  claim if succeeds and table_in(bytes) returns table { result.map(row => row.cells) == table }
+
+  (text, separator) = as_csv(bytes)
+  var reader = csv.reader(text, separator), rows = List<Row>()
+  spec whole = csv.table_of(reader.remaining(), separator)
+  spec var read = List<List<Text>>()
+  while reader.next() {
+    invariant read.size <= whole.size and csv.has_same_cells(read, whole[..read.size])
+    invariant whole[read.size..] == csv.table_of(reader.remaining(), separator)
+    invariant rows.map(row => row.cells) == read.map(trimmed).filter(is_filled)
+
+    spec read += [reader.row]
+    cells = trimmed(reader.row)
+    if is_filled(cells) { rows.push(Row { line: reader.line, cells }) }
+  }
+
+  prove csv.has_same_cells(read, whole)
+  prove if csv.rows(text, separator) returns table { table == read } by {
+    same_table(csv.rows(text, separator), read, whole)
+  }
+
+  prove if table_in(bytes) returns table {
+    csv.rows(text, separator) returns all and table == tidied(all)
+  }
+
+  prove if table_in(bytes) returns table { table == read.map(trimmed).filter(is_filled) }
+  rows
+}
+
+proof fn same_table(a: [List<Text>], b: [List<Text>], cells: [List<List<u8>>]) {
+  claim if csv.has_same_cells(a, cells) and csv.has_same_cells(b, cells) { a == b }
+}
+
+// Decodes a file, and mends the stray quotes and line endings that strict CSV doesn't allow.
+fn as_csv(bytes: [u8]) -> (Text, csv.Separator) {
   text: Text = if bytes.utf8() is some(utf8) { utf8 } else { Text.from_latin1(bytes) }
   separator = csv.guess_separator(text)
   leniency = csv.Leniency { quotes: :allow_bare, trim_around_quotes: true, allow_lone_cr: true }
-  repaired = csv.repair(text, separator, leniency)
-  var reader = csv.reader(repaired, separator), rows = List<Row>()
-  while reader.next() {
-    cells = reader.row.map(cell => copy unicode.trim(cell))
-    if cells.any(cell => cell != "") { rows.push(Row { line: reader.line, cells }) }
-  }
-
-  rows
+  (csv.repair(text, separator, leniency), separator)
 }
+
+fn is_filled(cells: [Text]) -> Bool { cells.any(cell => cell != "") }
+fn trimmed(cells: [Text]) -> List<Text> { cells.map(cell => copy unicode.trim(cell)) }
+
+pub fn as_headings(cells: [Text]) -> List<Text> { cells.map(cell => as_heading(cell)) }
 
 fn as_heading(cell: Str) -> Text {
   unicode.words(cell.lower_ascii().replace("_", " ")).join(" ")
