@@ -55,7 +55,42 @@ const card_headings: List<Str> = ["card", "card no", "card no.", "card number", 
 const fewest_amounts_to_show_sign = 10
 
 pub fn parse(file: Str, bytes: [u8], hints: Hints) -> Statement {
-  source = sheet.parse(file, bytes, date_headings)
+  claim if succeeds and as_sheet(file, bytes) returns source { skips_nothing(result, source) }
+
+  read_sheet(as_sheet(file, bytes), hints)
+}
+
+pub fn as_sheet(file: Str, bytes: [u8]) -> Sheet { sheet.parse(file, bytes, date_headings) }
+
+// Each row gives one charge or one credit, unless it was read and moves no money.
+pub spec fn skips_nothing(statement: Statement, source: Sheet) -> Bool {
+  every line: Int {
+    (statement.charges + statement.credits).count(entry => entry.line == line)
+      == source.rows.count(row => row.line == line and not moves_nothing(source, row))
+  }
+}
+
+pub spec fn moves_nothing(source: Sheet, row: Row) -> Bool {
+  (debit, credit) = (source.column(debit_headings), source.column(credit_headings))
+  if row.cell(debit) != "" and row.cell(credit) != "" {
+    return money.parse(row.cell(debit)) is some(out)
+      and money.parse(row.cell(credit)) is some(back)
+      and (out == back or out == -back)
+  }
+
+  column = if row.cell(debit) != "" {
+    debit
+  } else {
+    credit else debit else source.column(amount_headings)
+  }
+
+  money.parse(row.cell(column)) == 0
+}
+
+fn read_sheet(source: Sheet, hints: Hints) -> Statement {
+  claim if succeeds { skips_nothing(result, source) }
+
+  file = source.file
   source.check_titles(row => is_transaction(source, row))
   description_column = source.required_column(description_headings)
   card_column = source.column(card_headings)
@@ -70,6 +105,12 @@ pub fn parse(file: Str, bytes: [u8], hints: Hints) -> Statement {
   }
 
   for at, row in source.rows {
+    invariant every line: Int {
+      statement.charges.count(entry => entry.line == line)
+          + statement.credits.count(entry => entry.line == line)
+        == source.rows[..at].count(each => each.line == line and not moves_nothing(source, each))
+    }
+
     if outflows[at] == 0 { continue }
     entry = Entry {
       date: row_dates[at],
@@ -115,37 +156,56 @@ fn read_dates(source: Sheet, hint: dates.Order?) -> List<Date> {
 
 // Returns the money that left the card on each row, which is negative for a credit.
 fn read_outflows(source: Sheet, hint: Sign?) -> List<Money> {
+  claim if succeeds {
+    result.size == source.rows.size
+      and every at, row in source.rows { (result[at] == 0) == moves_nothing(source, row) }
+  }
+
   (debit, credit) = (source.column(debit_headings), source.column(credit_headings))
-  if debit is not none and credit is not none {
-    return source.rows.map(row => {
-      if row.cell(debit) == "" { return -read_money(source, row, credit).abs() }
-      if row.cell(credit) == "" { return read_money(source, row, debit).abs() }
-      read_money(source, row, debit).abs() - read_money(source, row, credit).abs()
-    })
+  is_signed = debit is none and credit is none
+  column: Size? = if is_signed {
+    source.required_column(amount_headings)
+  } else {
+    debit else credit
   }
 
-  if debit is not none {
-    return source.rows.map(row => read_money(source, row, debit))
+  direction = if is_signed { direction_column(source) } else { none }
+  var amounts = List<Money>()
+  for at, row in source.rows {
+    invariant amounts.size == at
+    invariant every done, amount in amounts {
+      (amount == 0) == moves_nothing(source, source.rows[done])
+    }
+
+    amounts.push(
+      if debit is not none and credit is not none {
+        read_difference(source, row, debit, credit)
+      } else if direction is not none {
+        amount = read_money(source, row, column).abs()
+        if row.cell(direction).lower_ascii() is "debit" | "dr" { amount } else { -amount }
+      } else {
+        read_money(source, row, column)
+      }
+    )
   }
 
-  if credit is not none {
-    return source.rows.map(row => -read_money(source, row, credit))
+  if debit is not none or direction is not none or amounts.is_empty() { return amounts }
+  sign: Sign = if credit is not none {
+    :negative
+  } else {
+    sign_of_charges(source.file, amounts, hint)
   }
 
-  column = source.required_column(amount_headings)
-  if direction_column(source) is some(direction) {
-    return source.rows.map(row => {
-      amount = read_money(source, row, column).abs()
-      if row.cell(direction).lower_ascii() is "debit" | "dr" { amount } else { -amount }
-    })
-  }
-
-  amounts = source.rows.map(row => read_money(source, row, column))
-  if amounts.is_empty() { return amounts }
-  match sign_of_charges(source.file, amounts, hint) {
+  match sign {
     :positive => amounts
     :negative => amounts.map(amount => -amount)
   }
+}
+
+fn read_difference(source: Sheet, row: Row, debit: Size?, credit: Size?) -> Money {
+  if row.cell(debit) == "" { return -read_money(source, row, credit).abs() }
+  if row.cell(credit) == "" { return read_money(source, row, debit).abs() }
+  read_money(source, row, debit).abs() - read_money(source, row, credit).abs()
 }
 
 // Finds a column that calls every row a debit or a credit.
@@ -185,6 +245,8 @@ fn evident_sign(amounts: [Money]) -> Sign? {
 }
 
 fn read_money(source: Sheet, row: Row, column: Size?) -> Money {
+  claim if succeeds { money.parse(row.cell(column)) == result }
+
   text = row.cell(column)
   amount = money.parse(text) else fail source.mistake(row, "\"{text}\" isn't an amount")
   if amount != 0 and Amount.of(amount.abs()) is none {
