@@ -197,6 +197,13 @@ pub fn conduct(listed: [Account], book: Ledger, today: Date) -> Audit {
   claim result.findings.map(finding => finding.account) == listed
   claim spares_unsaved_files(result)
 
+  // So what's claimed of `pair` holds of the subscriptions.
+  claim any pairing.pair(accounts, found) returned owners {
+    accounts == listed
+      and found == result.subscriptions.map(each => each.series)
+      and owners == result.subscriptions.map(each => each.owner)
+  }
+
   // Between them, the subscriptions have no charge more often than the ledger does. Nor do the
   // refunds.
   claim every charge: Entry {
@@ -219,7 +226,8 @@ pub fn conduct(listed: [Account], book: Ledger, today: Date) -> Audit {
   }
 
   grouping = discovery.discover(book.charges)
-  subscriptions = subscriptions_in(grouping.series, listed, book, today)
+  owners = pairing.pair(listed, grouping.series)
+  subscriptions = subscriptions_in(grouping.series, owners, listed, book, today)
   loose = grouping.loose.map(charge => Sighting([charge], none))
   estate = Estate {
     listed,
@@ -234,14 +242,15 @@ pub fn conduct(listed: [Account], book: Ledger, today: Date) -> Audit {
 
 fn subscriptions_in(
   found: [Series],
+  owners: [Owner],
   listed: [Account],
   book: Ledger,
   today: Date,
 ) -> List<Subscription> {
-  claim result.map(each => each.series) == found
+  require owners.size == found.size
+  claim result.map(each => each.series) == found and result.map(each => each.owner) == owners
   claim every each in result { heeds_cancellation(each, listed) }
 
-  owners = pairing.pair(listed, found)
   var subscriptions = List<Subscription>()
   for at, each in found {
     var renewal = renewals.next(each.cadence, each.charges, book.covered_until(each.last()), today)

@@ -35,6 +35,34 @@ Options is cli.Cli {
 fn local_date() -> Date { zone.local(system.time_zone()).to_local(Clock.now()).date }
 
 fn run(options: Options) -> Text {
+  // Each step gets what the one before it returned, so that their claims join up.
+  claim before accounts.parse(_, bytes, _) {
+    any io.read(path, _) returned contents { path == options.accounts.path() and contents == bytes }
+  }
+
+  claim before ledger.merge(merged, _) {
+    merged.size == options.statements.size and every at, each in merged {
+      any statement.parse(_, bytes, _) returned parsed {
+        identical(parsed, each) and any io.read(path, _) returned contents {
+          path == options.statements[at].path() and contents == bytes
+        }
+      }
+    }
+  }
+
+  claim before audit.conduct(conducted, merged, date) {
+    (any accounts.parse(_, _, as_of) returned parsed { parsed == conducted and as_of == date })
+      and any ledger.merge(_, _) returned whole { identical(whole, merged) }
+  }
+
+  claim before report.write(written, _, _, _) {
+    any audit.conduct(_, _, _) returned found { found == written }
+  }
+
+  claim if succeeds {
+    any report.write(_, _, _, _) returned text { text == result }
+  }
+
   today = options.today else local_date()
   hints = statement.Hints { order: options.dates, sign: options.charges }
   listed = accounts.parse(options.accounts.text(), io.read(options.accounts.path()), today)

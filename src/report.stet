@@ -10,7 +10,20 @@ import ./series { Series }
 import ./statement { Entry }
 
 pub fn write(found: Audit, book: Ledger, today: Date, details: Bool) -> Text {
-  lines = opening(book, today)
+  // Descriptions come from merchants, and mustn't be able to steer the terminal.
+  lines_of(found, book, today, details)
+    .map(line => "{printf.replace_control_chars(line)}\n")
+    .join("")
+}
+
+fn lines_of(found: Audit, book: Ledger, today: Date, details: Bool) -> List<Text> {
+  claim if found.findings.any(each => each.refund is some(refund) and refund.owed.size > 0) {
+    result.has("  Total to claim: {money.show(found.refund_total())}")
+  }
+
+  claim every line in columns(instructions(found)) { result.has("  {line}") }
+
+  opening(book, today)
     + section("CHARGES AFTER CANCELLATION", after_cancellation(found))
     + section("UNKNOWN SUBSCRIPTIONS", unpaired(found, details, each => each.owner is :unknown))
     + section(
@@ -21,16 +34,12 @@ pub fn write(found: Audit, book: Ledger, today: Date, details: Bool) -> Text {
     + section("ACCOUNTS WITH CHARGES BUT NO SERIES", charged_without_series(found, details))
     + section("ACCOUNTS WITH NO VISIBLE PAYMENT", unpaid(found))
     + section("NEXT RENEWALS", next_renewals(found))
-    + section("WHAT TO DO WITH EACH ACCOUNT", columns(found.findings.map(each => [
-      each.account.name,
-      instruction(each),
-    ])))
-
-  // Descriptions come from merchants, and mustn't be able to steer the terminal.
-  lines.map(line => "{printf.replace_control_chars(line)}\n").join("")
+    + section("WHAT TO DO WITH EACH ACCOUNT", columns(instructions(found)))
 }
 
 fn section(title: Str, lines: [Text]) -> List<Text> {
+  claim every line in lines { result.has("  {line}") }
+
   heading: List<Text> = ["", title]
   heading + if lines.is_empty() { indented(["None."]) } else { indented(lines) }
 }
@@ -58,6 +67,15 @@ fn opening(book: Ledger, today: Date) -> List<Text> {
 }
 
 fn after_cancellation(found: Audit) -> List<Text> {
+  claim result.is_empty() or result.last() == "Total to claim: {money.show(found.refund_total())}"
+  claim every finding in found.findings {
+    if finding.refund is some(refund) and refund.owed.size > 0 {
+      result.has(
+        "{finding.account.name}, cancelled as of {refund.ended}: claim {money.show(refund.total)}"
+      )
+    }
+  }
+
   var lines = List<Text>()
   for account, finding in found.findings {
     refund = finding.refund else continue
@@ -247,6 +265,15 @@ table caveat(standing: Standing) -> Str {
   :unseen  => " (the statements end before its last renewal)"
 }
 
+fn instructions(found: Audit) -> List<List<Text>> {
+  claim result.size == found.findings.size
+  claim every at, finding in found.findings {
+    result[at] == [finding.account.name, instruction(finding)]
+  }
+
+  found.findings.map(each => [each.account.name, instruction(each)])
+}
+
 fn instruction(finding: Finding) -> Text {
   claim if finding.account.family_files == :unsaved {
     result == "Keep it open and paid until its family files are saved."
@@ -254,6 +281,7 @@ fn instruction(finding: Finding) -> Text {
   }
 
   claim (result == "Already cancelled.") == (finding.advice == :already_cancelled)
+  claim if finding.advice is :wait_for(name) { result.starts_with("Wait: {name} ") }
 
   match finding.advice {
     :save_files if finding.account.ends is none =>
