@@ -53,3 +53,17 @@ test "an account that was sorted above the headings isn't skipped" {
     == "this is above the headings; move them to the top"
   expect listed("Dad's accounts,\nname,family files\nPayPal,\n") == [Account { name: "PayPal" }]
 }
+
+test "family files are found however the list was saved" {
+  separator = each(",", ";", "\t")
+  (start, line_end) = each(("", "\n"), ("\u{feff}", "\r\n"), ("Dad's accounts\n", "\n"), ("", "\r"))
+  mark = each("yes", "Y", " YES ", `"yes"`, "yes\u{a0}")
+  lines = [
+    ["Name", "Notes", "Family_Files"],
+    ["Hulu", `"a, b; c"`, ""],
+    ["Flickr", `6" prints`, mark],
+  ]
+  text = start + lines.map(cells => cells.join(separator)).join(line_end)
+  expect listed(text)
+    == [Account { name: "Hulu" }, Account { name: "Flickr", family_files: :unsaved }]
+}

@@ -68,3 +68,25 @@ test "the example gives its report, even if its statement is named twice" with s
     }
   })
 }
+
+test "a refund counts each charge and credit once, whichever statements have it" with scenarios {
+  files: [(Str, [u8]); 3] = [
+    ("list.csv", "name,cancelled\nHulu,2025-12-31\n"),
+    (
+      "early.csv",
+      "Date,Payee,Debit\n2026-01-05,HULU,7.99\n2026-02-05,HULU,7.99\n2026-02-09,HULU,-7.99\n",
+    ),
+    (
+      "late.csv",
+      "Date,Payee,Debit\n2026-02-05,Hulu,7.99\n2026-02-09,Hulu,-7.99\n2026-03-05,HULU,7.99\n",
+    ),
+  ]
+
+  scenarios.run(main, autostart: false, files: files, () => {
+    for statements in ["early.csv late.csv", "late.csv early.csv late.csv"] {
+      printed = run_command("list.csv {statements} --today 2026-03-06").stdout
+      expect printed.contains("have 3 charges and 1 credit,")
+      expect printed.contains("\n  Total to claim: 15.98\n")
+    }
+  })
+}
