@@ -172,6 +172,11 @@ pub fn Audit.doubts(self, account: Size) -> List<(Entry, Doubt)> {
     }
   }
 
+  // This step saves the prover a long search.
+  prove every each in doubts {
+    each.1 == :unmatched_credit or finding.doubted_charges.has(each)
+  }
+
   doubts.sorted_by(((entry, _)) => entry.date)
 }
 
@@ -286,16 +291,6 @@ fn Estate.audit(self) -> Audit {
         and (if finding.advice is :wait_for(name) { dependents[done] == name })
     }
 
-    invariant every done, finding in findings { refunds_its_own(finding, done, @subscriptions) }
-    invariant every done, finding in findings {
-      if finding.advice == :already_cancelled { is_over(finding, done, @subscriptions) }
-    }
-
-    invariant every credit: Entry {
-      findings.sum(each => times_deducted(each.refund, credit)) + times_in(unused_credits, credit)
-        == times_in(@book.credits, credit)
-    }
-
     findings.push(@finding(at, dependents[at], edit unused_credits))
   }
 
@@ -340,11 +335,7 @@ fn Estate.charges_of(self, account: Size) -> List<Entry> {
   }
 
   var charges = List<Entry>()
-  for at, each in @subscriptions {
-    invariant every charge: Entry {
-      times_in(charges, charge) == times_owned(@subscriptions[..at], account, charge)
-    }
-
+  for each in @subscriptions {
     if each.owner == :listed(account) { charges.extend(each.series.charges) }
   }
 
@@ -381,13 +372,7 @@ fn Estate.dependents(self) -> List<Text?> {
 
     if holder.family_files != :unsaved { continue }
     charges = Sighting(@possible_charges(at, known, sightings), none)
-    spec before = dependents
     for other in 0..@listed.size {
-      invariant dependents.size == @listed.size
-      invariant every each in 0..@listed.size {
-        before[each] is none or dependents[each] is not none
-      }
-
       invariant every done in 0..other {
         dependents[done] is not none
           or can_spare(holder, at, @other_charges[at], @subscriptions, @listed[done])
@@ -415,12 +400,6 @@ fn Estate.possible_charges(
 
   var charges = copy @other_charges[account]
   for at, each in @subscriptions {
-    invariant every charge: Entry {
-      if is_shown_for(account, @other_charges[account], @subscriptions[..at], charge) {
-        charges.has(charge)
-      }
-    }
-
     // A longer name may have won a series that pays for it, as Patreon wins PATREON* FLICKR.
     is_outbid = known[account].is_named_in(sightings[at])
       and not (each.owner is :listed(owner) and known[account].is_namesake(known[owner]))

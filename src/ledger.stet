@@ -141,7 +141,6 @@ fn without_overlaps(lists: [List<Entry>]) -> List<Entry> {
 
   var merged = List<Entry>(), kept = Map<Identity, Int>()
   for done, entries in lists {
-    invariant is_tally(kept, merged)
     invariant is_merger(merged, lists[..done])
 
     add_unseen(entries, edit merged, edit kept)

@@ -88,12 +88,6 @@ fn offers_for(series: Size, seen: Sighting, known: [Clues]) -> List<Offer> {
 
   var offers = List<Offer>()
   for account, each in known {
-    invariant every earlier in 0..account {
-      if known[earlier].fit(seen) returns some(fit) {
-        offers.has(Offer { account: earlier, series, fit })
-      }
-    }
-
     if each.fit(seen) is some(fit) { offers.push(Offer { account, series, fit }) }
   }
 
@@ -129,7 +123,6 @@ fn settle(offers: [List<Offer>], found: [Series]) -> List<Owner> {
   }
 
   for level, equals in levels {
-    invariant owners.size == found.size
     invariant every at, owner in owners {
       is_fair(owner, offers[at], owners) and is_founded(owner, offers[at])
     }
@@ -142,12 +135,6 @@ fn settle(offers: [List<Offer>], found: [Series]) -> List<Owner> {
     owners = settle_equals(equals, offers, found, owners)
     prove every at, owner in owners { is_fair(owner, offers[at], owners) } by {
       stays_fair(owner, offers[at], before, owners)
-    }
-
-    prove every done in levels[..level] {
-      every offer in done { is_heard(offer, owners) }
-    } by {
-      stays_heard(offer, before, owners)
     }
   }
 
@@ -175,28 +162,14 @@ fn settle_equals(
 
   var owners = copy settled
   open = equals.filter_map(offer => offer.still_open(settled, found))
-  prove every offer in open {
-    offer.series < offers.size and is_among(offer, offers[offer.series])
-  }
-
-  prove every offer in equals {
-    is_heard(offer, settled) or any each in open { each.series == offer.series }
-  }
 
   for done, offer in open {
-    invariant only_adds(settled, owners)
-    invariant every at, owner in owners {
-      owner == settled[at]
-        or (is_fair(owner, offers[at], settled) and is_founded(owner, offers[at]))
-    }
-
     invariant every each in open[..done] { owners[each.series] != :unknown }
 
     if owners[offer.series] != :unknown { continue }
     owners[offer.series] = offer.outcome(offers[offer.series], open, settled)
   }
 
-  prove every offer in equals { is_heard(offer, owners) } by { stays_heard(offer, settled, owners) }
   owners
 }
 

@@ -78,9 +78,7 @@ fn tidied(table: [List<Text>]) -> List<List<Text>> {
   claim result == table.map(trimmed).filter(is_filled)
 
   var filled = List<List<Text>>()
-  for at, cells in table {
-    invariant filled == table[..at].map(trimmed).filter(is_filled)
-
+  for cells in table {
     if is_filled(trimmed(cells)) { filled.push(trimmed(cells)) }
   }
 
@@ -95,7 +93,6 @@ fn filled_rows(bytes: [u8]) -> List<Row> {
   spec whole = csv.table_of(reader.remaining(), separator)
   spec var read = List<List<Text>>()
   while reader.next() {
-    invariant read.size <= whole.size and csv.has_same_cells(read, whole[..read.size])
     invariant whole[read.size..] == csv.table_of(reader.remaining(), separator)
     invariant rows.map(row => row.cells) == read.map(trimmed).filter(is_filled)
 
@@ -109,11 +106,6 @@ fn filled_rows(bytes: [u8]) -> List<Row> {
     same_table(csv.rows(text, separator), read, whole)
   }
 
-  prove if table_in(bytes) returns table {
-    csv.rows(text, separator) returns all and table == tidied(all)
-  }
-
-  prove if table_in(bytes) returns table { table == read.map(trimmed).filter(is_filled) }
   rows
 }
 

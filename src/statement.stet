@@ -171,8 +171,7 @@ fn read_outflows(source: Sheet, hint: Sign?) -> List<Money> {
 
   direction = if is_signed { direction_column(source) } else { none }
   var amounts = List<Money>()
-  for at, row in source.rows {
-    invariant amounts.size == at
+  for row in source.rows {
     invariant every done, amount in amounts {
       (amount == 0) == moves_nothing(source, source.rows[done])
     }

@@ -10,13 +10,6 @@ spec fn times_owned_by_first(subscriptions: [Subscription], count: Int, charge: 
   })
 }
 
-proof fn one_more_owner(subscriptions: [Subscription], account: Int, charge: Entry) {
-  claim times_owned(subscriptions, account, charge) >= 0
-  claim times_owned_by_first(subscriptions, account + 1, charge)
-    == times_owned_by_first(subscriptions, account, charge)
-      + times_owned(subscriptions, account, charge)
-}
-
 proof fn refunds_are_apart(findings: [Finding], subscriptions: [Subscription], charge: Entry) {
   require every at, finding in findings { refunds_its_own(finding, at, subscriptions) }
   claim findings.sum(each => times_refunded(each.refund, charge))
@@ -26,6 +19,5 @@ proof fn refunds_are_apart(findings: [Finding], subscriptions: [Subscription], c
 
   if findings.size > 0 {
     refunds_are_apart(findings[..findings.size - 1], subscriptions, charge)
-    one_more_owner(subscriptions, findings.size - 1, charge)
   }
 }

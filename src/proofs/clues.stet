@@ -11,10 +11,6 @@ proof fn brand_is_common(a_brands: Set<Text>, a: [Text], b_brands: Set<Text>, b:
   require has_brands_of(a_brands, a), has_brands_of(b_brands, b)
   claim if shares_brand(a, b) { a_brands.has_any(b_brands) }
 
-  prove if a.first() is some(word) and b.first() == word {
-    a_brands.has(word) and b_brands.has(word)
-  }
-
   prove every storefront: Storefront {
     if storefront.is_among(a) and storefront.is_among(b) {
       a_brands.has(storefront.name) and b_brands.has(storefront.name)

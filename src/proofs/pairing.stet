@@ -56,7 +56,3 @@ proof fn stays_fair(owner: Owner, offers: [Offer], before: [Owner], after: [Owne
     is_fair(owner, offers, after)
   }
 }
-
-proof fn stays_heard(offer: Offer, before: [Owner], after: [Owner]) {
-  claim if only_adds(before, after) and is_heard(offer, before) { is_heard(offer, after) }
-}
