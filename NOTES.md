@@ -4,6 +4,12 @@
 - Should waiting pass along a chain? If PayPal pays for Office 365, which waits for OneDrive's files,
   PayPal is still closed, since no charge of OneDrive's shows it. Following every link would also hold
   up accounts that only pay for another of the same brand. README.md shows how to record it by `via`.
+- Should the list be allowed a title? A lone cell above its headings is taken for one, so an account
+  with only a name is skipped if it's sorted up there, despite rule 9. It can't have family files.
+- Are two lines one charge if only one of their statements names the card? They count as two, since
+  they may be two cards'. If they're two exports of one card, that breaks rule 7.
+- Whose is a lone charge that two yearly accounts recognize? Each gets a renewal from it, so the
+  yearly cost has it twice. No refund is affected.
 
 ## Rules that must always hold
 1. No charge is counted in two subscriptions, and none is lost or made up.
@@ -13,7 +19,8 @@
    with unsaved family files, even by a single charge.
 5. I'm never told just "Already cancelled." about an account that's listed under the next renewals
    because it has charged since, or that has a later charge to check.
-6. A refund total has only charges from after the cancellation took effect.
+6. A refund total has only the account's own charges from after the cancellation took effect, and
+   none that's in another refund.
 7. Statements that overlap don't make a charge count twice.
 8. When two accounts fit a subscription equally well, I'm told so, and it isn't guessed.
 9. A line that can't be read stops the run, and is never skipped.
