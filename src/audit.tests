@@ -80,3 +80,10 @@ test "what's left out of a refund is given as a doubt" {
   expect found.doubts(1).map(doubt => doubt.1) == [:unsure_owner, :unsure_owner]
   expect found.refund_total() == 10
 }
+
+test "a service that follows a cancelled one isn't in its refund" {
+  listed = [Account { name: "Adobe Photoshop", ends: day("2026-09-30") }]
+  charges = repeated(:monthly, 5, "2026-05-08", "ADOBE PHOTOSHOP", 22.99)
+    + repeated(:monthly, 3, "2026-10-10", "ADOBE STOCK", 29.99)
+  expect audited(listed, charges).refund_total() == 0
+}
