@@ -87,3 +87,41 @@ test "a service that follows a cancelled one isn't in its refund" {
     + repeated(:monthly, 3, "2026-10-10", "ADOBE STOCK", 29.99)
   expect audited(listed, charges).refund_total() == 0
 }
+
+type Month = Int where 2 <= it <= 10
+type Shift = Int where 0 <= it <= 9
+
+test "each of two services with one first word is owed only its own charges" (
+  months: Month,
+  days_later: Shift,
+  rise: Shift,
+) {
+  names = each(
+    ["Adobe Photoshop", "Adobe Stock"],
+    ["New Leaf", "New York Times"],
+    ["Patreon Alice", "Patreon Bob"],
+  )
+
+  listed = names.map(name => Account { name, ends: day("2026-01-31") })
+  start = "2026-{(months + 1).zero_pad(2)}-1{days_later}"
+  found = audited(
+    listed[..each(1, 2)],
+    repeated(:monthly, months, "2026-01-10", names[0], 20)
+      + repeated(:monthly, 12 - months, start, names[1], Money(20 + rise)),
+  )
+
+  for at, finding in found.findings {
+    owed = finding.refund?.owed else panic("it's cancelled")
+    expect owed.all(charge => charge.description == names[at])
+    shown = owed + found.doubts(at).map(doubt => doubt.0)
+    expect shown.count(charge => charge.description == names[at]) == [months - 1, 12 - months][at]
+  }
+}
+
+test "a refund follows a name that's cut short, or that `billed as` gives" {
+  (reworded, billed_as) = each(("PLANET", ""), ("PLANET FIT", ""), ("PLANET CLUB", "Planet Club"))
+  charges = repeated(:monthly, 9, "2026-01-05", "PLANET FITNESS", 10)
+    + repeated(:monthly, 3, "2026-10-05", reworded, 10)
+  listed = [Account { name: "Planet Fitness", billed_as, ends: day("2026-08-31") }]
+  expect audited(listed, charges).refund_total() == 40
+}
