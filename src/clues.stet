@@ -101,6 +101,11 @@ pub fn Clues.fit(self, seen: Sighting) -> Fit? {
   // Nearly everything is monthly, so a cadence can only count against a fit.
   agreement = 4 * vote(has_date) + 2 * vote(has_price) - if is_other_cadence { 1 } else { 0 }
   if @longest_name_in(seen) is some(size) {
+    // A series may run on into another service's, and then its parts share only their merchant.
+    if @other_service_in(seen) is some(other) {
+      return Fit { strength: (other.merchant().size, agreement), is_conclusive: false }
+    }
+
     return Fit { strength: (size, agreement), is_conclusive: true }
   }
 
@@ -150,6 +155,12 @@ fn Clues.longest_name_in(self, seen: Sighting) -> Int? {
       none
     })
     .max()
+}
+
+// Finds a description that's at odds with all of those that name the account.
+fn Clues.other_service_in(self, seen: Sighting) -> Wording? {
+  naming = seen.wordings.filter(each => @names.any(name => each.mentions(name)))
+  seen.wordings.first_where(each => not naming.any(own => own.could_be(each)))
 }
 
 // The ways that a charge could be an account's without naming it, from the likeliest.

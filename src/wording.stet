@@ -103,6 +103,12 @@ pub fn Wording.resembles(self, other: Wording) -> Bool {
   @words[..common] == other.words[..common]
 }
 
+// Unlike `resembles`, this allows other spacing, and a word that's cut short, as in PLANET FIT.
+pub fn Wording.could_be(self, other: Wording) -> Bool {
+  (own, others) = (@words.join(""), other.words.join(""))
+  own.starts_with(others) or others.starts_with(own)
+}
+
 // A name this long is still recognized with letters stuck to its end, as in SPOTIFYUSA.
 const distinctive_name_size = 6
 
