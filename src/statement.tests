@@ -66,3 +66,16 @@ test "a bank's summary above the headings isn't taken for a charge" {
   summary = each("Balance as of 01/01/2026,,100.00", "2026-01-31,12345678", "Printed,2026-01-31")
   expect outcome("{summary}\nDate,Payee,Debit\n2026-01-01,A,5") == "[5.00] []"
 }
+
+test "a refund that the statement marks isn't read as a charge" {
+  expect outcome("Date,Payee,Debit,Credit\n2026-01-01,A,5,\n2026-01-02,A,-5,")
+    == "a.csv, line 3: -5 has the other sign than 5 above it; put a reversal in the other column"
+  text = "Date,Payee,Amount,Type\n" + "2026-01-01,A,5,Debit\n".repeat(9)
+  expect outcome(text + "2026-01-02,A,5,Credit\n2026-01-03,B,1,Fee")
+    == `a.csv, line 11: "Credit" has the sign of a charge; mark every row Debit or Credit there`
+}
+
+test "a credit card's charges aren't read as credits" {
+  text = "Date,Payee,Amount,Card type\n2026-01-01,A,5,Credit"
+  expect outcome(text, Hints { sign: :positive }) == "[5.00] []"
+}
