@@ -79,3 +79,32 @@ test "a credit card's charges aren't read as credits" {
   text = "Date,Payee,Amount,Card type\n2026-01-01,A,5,Credit"
   expect outcome(text, Hints { sign: :positive }) == "[5.00] []"
 }
+
+// The ways that banks tell a charge of 5 from a credit of 2, and whether each has to be read.
+table Layout    | headings: Str           | charge: Str      | credit: Str       | is_read: Bool {
+  two_columns   | "Debit,Credit"          | "5,"             | ",2"              | true
+  signed_debit  | "Debit,Credit"          | "-5,0"           | "0,2"             | true
+  signed_credit | "Debit,Credit"          | "5,"             | ",-2"             | true
+  reversal      | "Debit,Credit"          | "5,"             | "-2,"             | false
+  typed         | "Amount,Type"           | "5,DR"           | "2,CR"            | true
+  initialed     | "Amount,D/C"            | "5,D"            | "2,C"             | true
+  cleared       | "Amount,Status"         | "5,C"            | "-2,C"            | true
+  credit_card   | "Amount,Type"           | "5,Credit"       | "-2,Credit"       | true
+  debit_card    | "Amount,Card type"      | "-5,Debit"       | "2,Debit"         | true
+  typed_card    | "Amount,Card type,Type" | "5,Credit,Debit" | "2,Credit,Credit" | true
+  marked        | "Amount,"               | "5,"             | "2,CR"            | false
+  worded        | "Amount,Type"           | "5,Sale"         | "2,Refund"        | false
+  worded_signed | "Amount,Type"           | "-5,Sale"        | "2,Return"        | true
+}
+
+test "in any layout, charges and credits are told apart or the statement is refused" {
+  layout = each(Layout.all)
+  var rows = List.filled(10, "2026-01-01,A,{layout.charge}")
+  rows.insert(each(0, 5, 10), "2026-01-01,A,{layout.credit}")
+  text = "Date,Payee,{layout.headings}\n{rows.join("\n")}"
+  if layout.is_read {
+    expect outcome(text) == "{List.filled(10, Money(5))} [2.00]"
+  } else {
+    expect parse("a.csv", text, Hints {}) fails Mistake { .. }
+  }
+}
