@@ -97,6 +97,8 @@ fn read_sheet(source: Sheet, hints: Hints) -> Statement {
   currency_column = source.column(["currency"])
   row_dates = read_dates(source, hints.order)
   outflows = read_outflows(source, hints.sign)
+  check_reversals(source)
+  check_marked_credits(source, outflows)
 
   var statement = Statement {
     file,
@@ -181,7 +183,7 @@ fn read_outflows(source: Sheet, hint: Sign?) -> List<Money> {
         read_difference(source, row, debit, credit)
       } else if direction is not none {
         amount = read_money(source, row, column).abs()
-        if row.cell(direction).lower_ascii() is "debit" | "dr" { amount } else { -amount }
+        if direction_in(row, direction) == :debit { amount } else { -amount }
       } else {
         read_money(source, row, column)
       }
@@ -207,15 +209,78 @@ fn read_difference(source: Sheet, row: Row, debit: Size?, credit: Size?) -> Mone
   read_money(source, row, debit).abs() - read_money(source, row, credit).abs()
 }
 
+// With both a Debit and a Credit, banks write either with either sign, so the sign is ignored. That
+// would turn a reversal into a second charge.
+fn check_reversals(source: Sheet) {
+  (some(debit), some(credit)) =
+    (source.column(debit_headings), source.column(credit_headings)) else return
+  for column in [debit, credit] {
+    (first, other) = opposite_signs(source, column) else continue
+    problem = "{other.cell(column)} has the other sign than {first.cell(column)} above it"
+    fail source.mistake(other, "{problem}; put a reversal in the other column")
+  }
+}
+
+// Returns the first row of each sign, in order, if a column has both.
+fn opposite_signs(source: Sheet, column: Size?) -> (Row, Row)? {
+  plus = try source.rows.first_where(row => money.parse(row.cell(column)) is some(x) and x > 0)
+  minus = try source.rows.first_where(row => money.parse(row.cell(column)) is some(x) and x < 0)
+  if plus.line < minus.line { (plus, minus) } else { (minus, plus) }
+}
+
+type Direction = debit | credit
+
+fn direction_in(row: Row, column: Size?) -> Direction? {
+  match row.cell(column).lower_ascii() {
+    "debit" | "dr" | "d" => :debit
+    "credit" | "cr" | "c" => :credit
+    else => none
+  }
+}
+
+// Returns the columns in which Credit or CR would mean a refund, and not a credit card or Costa
+// Rica.
+fn marking_columns(source: Sheet) -> List<Size> {
+  var columns = List<Size>()
+  for column, heading in source.headings {
+    if not heading.words().any(word => word is "card" | "account" | "method" | "country") {
+      columns.push(column)
+    }
+  }
+
+  columns
+}
+
 // Finds a column that calls every row a debit or a credit.
 fn direction_column(source: Sheet) -> Size? {
-  for column in 0..source.headings.size {
-    if source.rows.all(row => row.cell(column).lower_ascii() is "debit" | "dr" | "credit" | "cr") {
+  for column in marking_columns(source) {
+    directions = source.rows.map(row => direction_in(row, column))
+    if directions.has(none) { continue }
+    if directions.has(:debit) and directions.has(:credit) { return column }
+
+    // One mark throughout means something else if the signs differ, or if it's C for cleared.
+    is_spelled_out = source.rows.all(row => row.cell(column).size > 1)
+    if is_spelled_out and opposite_signs(source, source.column(amount_headings)) is none {
       return column
     }
   }
 
   none
+}
+
+// A statement with one Amount may mark its credits only by a word, which the signs then overlook.
+fn check_marked_credits(source: Sheet, outflows: [Money]) {
+  if source.column(debit_headings + credit_headings) is not none { return }
+  if outflows.any(outflow => outflow < 0) { return }
+  for column in marking_columns(source) {
+    for at, row in source.rows {
+      mark = row.cell(column)
+      if outflows[at] > 0 and mark.lower_ascii() is "credit" | "cr" | "refund" | "return" {
+        remedy = "mark every row Debit or Credit there"
+        fail source.mistake(row, "\"{mark}\" has the sign of a charge; {remedy}")
+      }
+    }
+  }
 }
 
 fn sign_of_charges(file: Str, amounts: [Money], hint: Sign?) -> Sign {
