@@ -55,3 +55,8 @@ test "an unnamed card is covered by the statements that follow its own, and not 
 
   expect merged(statements).covered_until(statements[0].charges[0]) == day("2026-08-31")
 }
+
+test "a charge counts once if only one of two exports names its card" {
+  named = entry("2026-01-01", "HULU", 7.99, "4417")
+  expect merged([holding([Entry { ..named, card: none }]), holding([named])]).charges == [named]
+}
