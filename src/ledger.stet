@@ -14,16 +14,17 @@ pub type Ledger {
   card_ends: Map<Card, Date>,
 }
 
-// Counts the entries that match this one in date, description, amount and card.
+// Counts the entries that match this one in date, description and amount, and in its card if it
+// names one.
 pub spec fn times_matched(entries: [Entry], entry: Entry) -> Int {
-  entries.count(other => is_match(other, entry))
+  entries.count(other => is_match(other, entry, by_card: entry.card is not none))
 }
 
-pub spec fn is_match(a: Entry, b: Entry) -> Bool {
+pub spec fn is_match(a: Entry, b: Entry, by_card: Bool) -> Bool {
   a.date == b.date
     and a.description.upper_ascii() == b.description.upper_ascii()
     and a.amount == b.amount
-    and (a.card else "") == (b.card else "")
+    and (not by_card or a.card == b.card)
 }
 
 // Nothing is made up or lost, and nothing counts more often than some one list has it.

@@ -60,3 +60,22 @@ test "a charge counts once if only one of two exports names its card" {
   named = entry("2026-01-01", "HULU", 7.99, "4417")
   expect merged([holding([Entry { ..named, card: none }]), holding([named])]).charges == [named]
 }
+
+test "leaving cards out of a second export adds no charge, and loses none" (
+  lines: List<(Day, Bool, Bool)>,
+  last: Day,
+) {
+  var named = List<Entry>(), second = List<Entry>()
+  for (number, is_visa, is_left_out) in lines {
+    charge = entry("2026-01-0{number}", "HULU", 7.99, if is_visa { "visa" } else { "amex" })
+    if number <= last { named.push(charge) }
+    second.push(if is_left_out { Entry { ..charge, card: none } } else { charge })
+  }
+
+  statements = [holding(named), holding(second)]
+  for order in [statements[..], statements.reversed()] {
+    charges = merged(order).charges
+    expect charges.map(charge => charge.date) == second.map(charge => charge.date).sorted()
+    expect named.all(charge => charges.has(charge))
+  }
+}
