@@ -1,4 +1,6 @@
 // All of the statements together, with their overlaps removed.
+part proofs/ledger
+
 import time { Date }
 import ./money { Amount }
 import ./sheet { Mistake }
@@ -123,7 +125,8 @@ fn Period.continued_until(self, periods: [Period]) -> Date {
   span.last
 }
 
-data Identity { date: Date, description: Text, amount: Amount, card: Text }
+// Without a card, it stands for these lines on any card.
+data Identity { date: Date, description: Text, amount: Amount, has_card: Bool, card: Text }
 Identity is Ordered
 
 fn identity(entry: Entry) -> Identity {
@@ -131,66 +134,99 @@ fn identity(entry: Entry) -> Identity {
     date: entry.date,
     description: entry.description.upper_ascii(),
     amount: entry.amount,
+    has_card: entry.card is not none,
     card: entry.card else "",
   }
 }
 
 // Identical lines in one statement are separate charges, so each is kept as many times as any one
-// statement has it.
+// statement has it. Those that name their card go first, since the rest may be copies of them.
 fn without_overlaps(lists: [List<Entry>]) -> List<Entry> {
   claim is_merger(result, lists)
 
   var merged = List<Entry>(), kept = Map<Identity, Int>()
   for done, entries in lists {
-    invariant is_merger(merged, lists[..done])
+    invariant is_tally(kept, merged) and is_drawn_from(merged, lists)
+    invariant every entry in merged { entry.card is not none }
+    invariant every each in lists[..done] { covers(merged, each, has_card: true) }
 
-    add_unseen(entries, edit merged, edit kept)
+    add_unseen(entries, edit merged, edit kept, has_card: true)
+  }
+
+  for done, entries in lists {
+    invariant is_tally(kept, merged) and is_drawn_from(merged, lists)
+    invariant every each in lists { covers(merged, each, has_card: true) }
+    invariant every each in lists[..done] { covers(merged, each, has_card: false) }
+
+    add_unseen(entries, edit merged, edit kept, has_card: false)
   }
 
   merged.sorted_by(identity)
 }
 
-spec fn is_identity_of(key: Identity, entry: Entry) -> Bool {
-  key.date == entry.date
-    and key.description == entry.description.upper_ascii()
-    and key.amount == entry.amount
-    and key.card == (entry.card else "")
-}
-
-spec fn is_tally(counts: Map<Identity, Int>, entries: [Entry]) -> Bool {
-  every key: Identity {
-    every entry: Entry {
-      if is_identity_of(key, entry) { (counts.get(key) else 0) == times_matched(entries, entry) }
-    }
-  }
-}
-
-fn add_unseen(entries: [Entry], edit merged: List<Entry>, edit kept: Map<Identity, Int>) {
+// Adds those of a statement's entries that name a card, or those that don't.
+fn add_unseen(
+  entries: [Entry],
+  edit merged: List<Entry>,
+  edit kept: Map<Identity, Int>,
+  has_card: Bool,
+) {
   proved require is_tally(kept, merged)
+  proved require has_card or covers(merged, entries, has_card: true)
   claim is_tally(kept, merged)
-  claim every entry in merged { (old merged).has(entry) or entries.has(entry) }
-  claim every entry: Entry {
-    times_matched(merged, entry)
-      == max(times_matched(old merged, entry), times_matched(entries, entry))
+  claim every entry in merged {
+    (old merged).has(entry) or (entries.has(entry) and (entry.card is not none) == has_card)
   }
 
-  var seen = Map<Identity, Int>()
+  claim every entry: Entry {
+    if (entry.card is not none) == has_card {
+      times_matched(merged, entry)
+        == max(times_matched(old merged, entry), times_matched(entries, entry))
+    } else {
+      has_card or times_matched(merged, entry) == times_matched(old merged, entry)
+    }
+  } by {
+    covers_any_card(old merged, entries, entry)
+  }
+
+  wanted = tally(entries)
   for at, entry in entries {
     invariant is_tally(kept, merged)
-    invariant is_tally(seen, entries[..at])
     invariant every each: Entry {
-      times_matched(merged, each)
-        == max(times_matched(old merged, each), times_matched(entries[..at], each))
+      if (each.card is not none) == has_card {
+        times_matched(merged, each) == min(
+          max(times_matched(old merged, each), times_matched(entries, each)),
+          times_matched(old merged, each) + times_repeated(entries[..at], each),
+        )
+      } else {
+        has_card or times_matched(merged, each) == times_matched(old merged, each)
+      }
     }
 
-    edit times_seen = seen.get_or_insert(identity(entry), 0)
-    edit times_kept = kept.get_or_insert(identity(entry), 0)
-    times_seen += 1
-    if times_seen > times_kept {
-      times_kept += 1
+    key = identity(entry)
+    if key.has_card == has_card and (kept.get(key) else 0) < (wanted.get(key) else 0) {
+      count(entry, edit kept)
       merged.push(entry)
     }
   }
+}
+
+fn tally(entries: [Entry]) -> Map<Identity, Int> {
+  claim is_tally(result, entries)
+
+  var counts = Map<Identity, Int>()
+  for at, entry in entries {
+    invariant is_tally(counts, entries[..at])
+
+    count(entry, edit counts)
+  }
+
+  counts
+}
+
+fn count(entry: Entry, edit counts: Map<Identity, Int>) {
+  counts.increment(identity(entry))
+  if entry.card is not none { counts.increment(identity(Entry { ..entry, card: none })) }
 }
 
 fn check_one_currency(statements: [Statement]) {
