@@ -125,3 +125,8 @@ test "a storefront's series isn't given to one of two accounts at the same price
     }
   }
 }
+
+test "a name may begin with a number, or with one of the bank's own words" {
+  name = each("24 Hour Fitness", "Direct Line")
+  expect owners_of([Account { name }], [monthly(name.upper_ascii(), 30)]) == name
+}
