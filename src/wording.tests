@@ -39,3 +39,14 @@ test "part of another word isn't a name, and nor is the storefront" {
   expect not has(each("DROPBOX", "BOXING GYM"), "Box")
   expect not has("PAYPAL *SPOTIFY", each("PayPal", ""))
 }
+
+test "a name is found whatever it begins with, and whatever comes before it" {
+  name =
+    each(["500px", "1-800 Contacts", "123 Reg"] + bank_words.words().map(word => "{word} Club"))
+  before = each("", "DIRECT DEBIT ", "POS 4417 ", "PAYPAL *")
+  expect has("{before}{name} TORONTO", name)
+}
+
+test "the bank's own words name no account" {
+  expect not has("VISA 4417 DIRECT DEBIT HULU", each("Visa", "Visa 4417", "Direct Debit"))
+}
