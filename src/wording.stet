@@ -114,20 +114,27 @@ const distinctive_name_size = 6
 
 // True if the description has this name, however it's spaced. A storefront's own name doesn't
 // count, or an account called PayPal would hide every service that's paid through it.
-pub fn Wording.mentions(self, name: [Text]) -> Bool { @has_name(name, @start, @prefix_end) }
+pub fn Wording.mentions(self, name: [Text]) -> Bool {
+  @has_name(name, at => @is_merchants_word(at))
+}
 
-// Unlike `mentions`, this also finds a storefront, or a name that begins like the bank's own words,
-// as in DIRECT PAY*FLICKR.
-pub fn Wording.spells(self, name: [Text]) -> Bool { @has_name(name, 0, 0) }
+// Unlike `mentions`, this also finds a storefront, or a name that's all in the bank's own words.
+pub fn Wording.spells(self, name: [Text]) -> Bool { @has_name(name, _ => true) }
 
-fn Wording.has_name(self, name: [Text], earliest_start: Size, earliest_end: Size) -> Bool {
+// What looked like the bank's reference may be a name too, as 500PX is.
+fn Wording.is_merchants_word(self, at: Size) -> Bool {
+  if at >= @start { return at >= @prefix_end }
+  not is_number(@tokens[at]) and not bank_words.words().has(@tokens[at])
+}
+
+fn Wording.has_name(self, name: [Text], may_end_at: fn(Size) -> Bool) -> Bool {
   wanted = name.join("")
   if wanted == "" { return false }
-  for start in earliest_start..@tokens.size {
+  for start in 0..@tokens.size {
     var spelled = ""
     for end in start..@tokens.size {
       spelled += @tokens[end]
-      if spelled.strip_prefix(wanted) is some(extra) and end >= earliest_end {
+      if spelled.strip_prefix(wanted) is some(extra) and may_end_at(end) {
         if wanted.size >= distinctive_name_size or extra.bytes.all(byte => byte.is_digit()) {
           return true
         }
@@ -172,6 +179,7 @@ fn lasting_part(token: Str) -> Str? {
   if letters.size >= 4 and not has_digit(letters) { letters } else { none }
 }
 
+fn is_number(word: Str) -> Bool { word.bytes.all(byte => byte.is_digit()) }
 fn has_digit(word: Str) -> Bool { word.bytes.any(byte => byte.is_digit()) }
 
 fn is_month(word: Str) -> Bool {
