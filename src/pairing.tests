@@ -130,3 +130,8 @@ test "a name may begin with a number, or with one of the bank's own words" {
   name = each("24 Hour Fitness", "Direct Line")
   expect owners_of([Account { name }], [monthly(name.upper_ascii(), 30)]) == name
 }
+
+test "a storefront doesn't win a service with a shorter name" {
+  listed = [Account { name: "Microsoft" }, Account { name: "Xbox" }]
+  expect owners_of(listed, [monthly("MICROSOFT*XBOX", 10)]) == "Xbox"
+}
