@@ -135,3 +135,27 @@ test "a storefront doesn't win a service with a shorter name" {
   listed = [Account { name: "Microsoft" }, Account { name: "Xbox" }]
   expect owners_of(listed, [monthly("MICROSOFT*XBOX", 10)]) == "Xbox"
 }
+
+test "a service has the same owner whether or not its biller is on the list" {
+  (biller, mark, via) = each(
+    ("PayPal", "PAYPAL *", ""),
+    ("Google", "GOOGLE *", ""),
+    ("Amazon", "AMZN ", ""),
+    ("Microsoft", "MICROSOFT*", ""),
+    ("Patreon", "PATREON* ", ""),
+    ("Patreon", "PATREON ", "Patreon"),
+    ("Paddle", "PADDLE.NET* ", ""),
+    ("Direct Pay", "DIRECT PAY*", ""),
+    ("123Pay", "123PAY*", ""),
+  )
+
+  name = each("Max", "Calm", "Flickr", "Headspace Plus")
+  listed = [Account { name, via }, Account { name: biller }]
+  expect owners_of(listed[..each(1, 2)], [monthly(mark + name, 10)]) == name
+}
+
+test "a biller keeps a series that names no other account" {
+  listed = ["Amazon", "Patreon", "Norton", "AP"].map(name => Account { name })
+  found = ["AMAZON PRIME", "PATREON* MEMBERSHIP", "NORTON *AP1234567"].map(text => monthly(text, 9))
+  expect owners_of(listed, found) == "Amazon, Patreon, Norton"
+}
