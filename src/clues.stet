@@ -150,12 +150,36 @@ fn vote(agrees: Bool?) -> Int {
 fn Clues.longest_name_in(self, seen: Sighting) -> Int? {
   @names
     .filter_map(name => if seen.wordings.any(each => each.mentions(name)) {
-      name.sum(word => word.size)
+      @weight(name, seen)
     } else {
       none
     })
     .max()
 }
+
+// A name this short may be the start of a reference, as in NORTON *AP1234567.
+const longest_reference_prefix = 2
+
+// Counts a name's letters so that a service beats its biller. A known storefront's count for no
+// more than a reference's, and any other biller's are added to those of the name that follows it.
+fn Clues.weight(self, name: [Text], seen: Sighting) -> Int {
+  if is_known_storefront(name) { return longest_reference_prefix }
+  var most = name.join("").size
+  if most <= longest_reference_prefix { return most }
+  for each in seen.wordings {
+    for biller in [each.biller, @via] {
+      if each.mentions(biller)
+          and not is_known_storefront(biller)
+          and each.mentions(biller + name) {
+        most = max(most, (biller + name).join("").size)
+      }
+    }
+  }
+
+  most
+}
+
+fn is_known_storefront(name: [Text]) -> Bool { Storefront.from_name(name.join("")) is not none }
 
 // Finds a description that's at odds with all of those that name the account.
 fn Clues.other_service_in(self, seen: Sighting) -> Wording? {
@@ -256,5 +280,5 @@ fn Clues.helps_pay(self, other: Clues, charge: Wording) -> Bool {
 
 fn Clues.is_storefront_for(self, service: Clues) -> Bool {
   name = @names[0]
-  name == service.via or Storefront.from_name(name.join("")) is not none
+  name == service.via or is_known_storefront(name)
 }

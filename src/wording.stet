@@ -45,6 +45,8 @@ pub type Wording {
   pub readonly storefront: Storefront?,
   // True if it names only a storefront, so that different services look alike.
   pub readonly is_anonymous: Bool,
+  // The words before any asterisk, which say who bills for the rest, as in PATREON* CALM.
+  pub readonly biller: List<Text>,
   // Every word, and where the bank's own and then the storefronts' end.
   tokens: List<Text>,
   start: Size,
@@ -57,6 +59,12 @@ pub fn Wording.new(description: Str) -> Wording {
   }
 
   all = tokens_of(description)
+  biller: List<Text> = if description.cut('*') is (before, some(_)) {
+    tokens_of(before)
+  } else {
+    []
+  }
+
   start = all.find_where(
     token => lasting_part(token) is not none and not bank_words.words().has(token)
   )
@@ -64,6 +72,7 @@ pub fn Wording.new(description: Str) -> Wording {
       words: all,
       storefront: none,
       is_anonymous: false,
+      biller,
       tokens: all,
       start: 0,
       prefix_end: 0,
@@ -85,7 +94,15 @@ pub fn Wording.new(description: Str) -> Wording {
   }
 
   is_anonymous = prefix is some(found) and (found.hides_service or words.is_empty())
-  Wording { words, storefront: prefix?.storefront, is_anonymous, tokens: all, start, prefix_end }
+  Wording {
+    words,
+    storefront: prefix?.storefront,
+    is_anonymous,
+    biller,
+    tokens: all,
+    start,
+    prefix_end,
+  }
 }
 
 // Only charges with the same merchant can form a series.
