@@ -259,3 +259,10 @@ test "a cancelled account's instruction agrees with its refund and its renewals"
   expect told(list + "yes", lines)
     == ["Save its family files now: it's cancelled, so they may be deleted."]
 }
+
+test "an account waits though it isn't the first word of `via`, or of the name" {
+  expect told("name,via,family files\nLightroom,Adobe Creative Cloud,yes\nCreative Cloud,,\n", "")
+    == [keep_it, wait_for("Lightroom")]
+  expect told("name,family files\nPhotos (Dropbox),yes\nDropbox,\n", "")
+    == [keep_it, wait_for("Photos (Dropbox)")]
+}
