@@ -266,3 +266,22 @@ test "an account waits though it isn't the first word of `via`, or of the name" 
   expect told("name,family files\nPhotos (Dropbox),yes\nDropbox,\n", "")
     == [keep_it, wait_for("Photos (Dropbox)")]
 }
+
+test "exactly the account that the files' row names waits, however it's put" {
+  (row, name) = each(
+    ("Dropbox,,", "Dropbox"),
+    ("Dropbox (home),,", "Drop Box"),
+    ("Creative Cloud,,", "Creative Cloud"),
+    ("Broadband (BT),,", "BT"),
+    ("Wallet,,Klarna", "Klarna"),
+  )
+
+  text = each("{name}", "Dad's {name}", "PayPal and {name}", "{name} family plan")
+  (holder, cells) = each(("Photos", "{text},"), ("Photos", ",{text}"), ("Photos ({text})", ","))
+  list = "name,via,billed as,family files\n{holder},{cells},yes\n{row},\nCalm,{name},,\n"
+
+  // Two names' parentheses may only say whose they are, as in "(work)".
+  is_shared_note = holder.has('(') and row.contains("({name})")
+  expect told(list, "")
+    == [keep_it, if is_shared_note { copy close_it } else { wait_for(holder) }, close_it]
+}

@@ -223,6 +223,11 @@ pub fn is_linked(account: Account, holder: Account) -> Bool {
   claim if shares_brand(name, wording.tokens_of(holder.via)) { result }
   claim if shares_brand(name, wording.tokens_of(holder.billed_as)) { result }
 
+  spec bare_name = wording.tokens_of(account.name.cut('(').0)
+  claim if Wording(holder.via).spells(bare_name) { result }
+  claim if Wording(holder.billed_as).spells(bare_name) { result }
+  claim if holder.name.cut('(').1 is some(note) and Wording(note).spells(bare_name) { result }
+
   (known, other) = (Clues(account), Clues(holder))
   proof {
     brand_is_common(known.supports, name, other.relies_on, wording.tokens_of(holder.name))
