@@ -285,3 +285,6 @@ test "exactly the account that the files' row names waits, however it's put" {
   expect told(list, "")
     == [keep_it, if is_shared_note { copy close_it } else { wait_for(holder) }, close_it]
 }
+
+expect told("name,via,billed as,family files\niCloud,Apple,,yes\nCalm,,Apple,\n", "")
+  == [keep_it, close_it]

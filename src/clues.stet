@@ -27,13 +27,23 @@ pub type Clues {
   // The brands whose services closing this account could stop, and those that it needs itself.
   supports: Set<Text>,
   relies_on: Set<Text>,
+  // What's in its name's parentheses.
+  note: List<Text>,
+  // The cells that may name an account that it needs, and the same without any parentheses.
+  remarks: List<Wording>,
+  providers: List<Wording>,
 }
 
 pub fn Clues.new(account: Account) -> Clues {
+  claim has_brands_of(result.supports, wording.tokens_of(account.name))
+  claim has_brands_of(result.relies_on, wording.tokens_of(account.name))
+  claim has_brands_of(result.relies_on, wording.tokens_of(account.via))
+  claim has_brands_of(result.relies_on, wording.tokens_of(account.billed_as))
+
   // People copy APPLE.COM/BILL into "billed as", though it only says which storefront bills it.
   is_storefront = Wording(account.billed_as).is_anonymous
   via = if is_storefront { account.billed_as } else { account.via }
-  (name, _) = account.name.cut('(')
+  (name, note) = account.name.cut('(')
   var names: List<List<Text>> = [wording.tokens_of(name)]
   if not is_storefront { names.push(wording.tokens_of(account.billed_as)) }
   Clues {
@@ -46,6 +56,9 @@ pub fn Clues.new(account: Account) -> Clues {
     relies_on: linked_brands(account.name)
       .union(linked_brands(account.via))
       .union(linked_brands(account.billed_as)),
+    note: wording.tokens_of(note else ""),
+    remarks: [Wording(account.via), Wording(account.billed_as), Wording(note else "")],
+    providers: [Wording(account.via.cut('(').0), Wording(account.billed_as.cut('(').0)],
   }
 }
 
@@ -167,7 +180,7 @@ fn Clues.weight(self, name: [Text], seen: Sighting) -> Int {
   var most = name.join("").size
   if most <= longest_reference_prefix { return most }
   for each in seen.wordings {
-    for biller in [each.biller, @via] {
+    for biller in [each.biller[..], @via[..]] {
       if each.mentions(biller)
           and not is_known_storefront(biller)
           and each.mentions(biller + name) {
@@ -270,7 +283,17 @@ pub spec fn has_brand(name: [Text], brand: Str) -> Bool {
     or any storefront: Storefront { storefront.name == brand and storefront.is_among(name) }
 }
 
-fn Clues.is_linked(self, other: Clues) -> Bool { @supports.has_any(other.relies_on) }
+fn Clues.is_linked(self, other: Clues) -> Bool {
+  @supports.has_any(other.relies_on)
+    or other.remarks.any(remark => @is_called(remark))
+    or other.providers.any(provider => provider.spells(@note))
+}
+
+// A service that's "billed as" Apple isn't what another row means by Apple.
+fn Clues.is_called(self, remark: Wording) -> Bool {
+  remark.spells(@names[0])
+    or @names.any(name => remark.spells(name) and not is_known_storefront(name))
+}
 
 // True if one of the other account's charges goes to this account, or through it.
 fn Clues.helps_pay(self, other: Clues, charge: Wording) -> Bool {
