@@ -288,3 +288,14 @@ test "exactly the account that the files' row names waits, however it's put" {
 
 expect told("name,via,billed as,family files\niCloud,Apple,,yes\nCalm,,Apple,\n", "")
   == [keep_it, close_it]
+
+test "whoever pays for the files' `via` waits too" {
+  list = "name,via,family files\nLightroom,Creative Cloud,yes\nCreative Cloud,,\nPayPal,,\n"
+  expect told(list, monthly("PAYPAL *CREATIVE CLOUD", [10, 11, 12]))
+    == [keep_it, wait_for("Lightroom"), wait_for("Lightroom")]
+}
+
+test "`paid on` finds a storefront's lone charge for the files" {
+  list = "name,via,paid on,family files\niCloud,Apple,2026-03-08,yes\nPayPal,,,\n"
+  expect told(list, monthly("PAYPAL *APPLE.COM/BILL", [3])) == [keep_it, wait_for("iCloud")]
+}
