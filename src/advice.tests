@@ -299,3 +299,39 @@ test "`paid on` finds a storefront's lone charge for the files" {
   list = "name,via,paid on,family files\niCloud,Apple,2026-03-08,yes\nPayPal,,,\n"
   expect told(list, monthly("PAYPAL *APPLE.COM/BILL", [3])) == [keep_it, wait_for("iCloud")]
 }
+
+// A place in a list of five accounts.
+type Place = Int where 0 <= it <= 4
+
+test "exactly the accounts on the way from unsaved files to the card wait" (
+  vias: [Place?; 5],
+  paid: Place,
+  months: Months,
+) {
+  names = ["Album", "Bundle", "Carrier", "Dealer", "Estate"]
+  rows = List.filled_by(5, at => {
+    via = if vias[at] is some(other) { names[other] } else { "" }
+    "{names[at]},{via},{if at == 0 { "yes" } else { "" }}\n"
+  })
+
+  var way: List<Place> = [0]
+  while vias[way[way.size - 1]] is some(next) and not way.has(next) { way.push(next) }
+  waits = [1, 2, 3, 4, paid].map(at => way.any(step => step == at))
+  expect told(
+    "name,via,family files\n{rows.join("")}PayPal,,\n",
+    monthly("PAYPAL *{names[paid]}", months.keys()),
+  )[1..] == waits.map(must_wait => if must_wait { wait_for("Album") } else { copy close_it })
+}
+
+test "a price or a date shows who pays a storefront, however often it charges" (months: Months) {
+  paid = months.keys().sorted()
+  clue = each("9.99,", ",2026-{paid[0].zero_pad(2)}-08")
+  list = "name,via,price,paid on,family files\niCloud,Apple,{clue},yes\nPayPal,,,,\n"
+  expect told(list, monthly("PAYPAL *APPLE.COM/BILL", paid)) == [keep_it, wait_for("iCloud")]
+}
+
+test "the other services of the files' `via` don't wait" (months: Months) {
+  list = "name,via,family files\nFlickr,Patreon,yes\nPatreon,,\nCalm,Patreon,\n"
+  expect told(list, monthly("PATREON* CALM", months.keys()))
+    == [keep_it, wait_for("Flickr"), close_it]
+}
