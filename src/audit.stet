@@ -372,19 +372,35 @@ fn Estate.dependents(self) -> List<Text?> {
 
     if holder.family_files != :unsaved { continue }
     charges = Sighting(@possible_charges(at, known, sightings), none)
+    further = @behind_billers(at, known)
     for other in 0..@listed.size {
       invariant every done in 0..other {
         dependents[done] is not none
           or can_spare(holder, at, @other_charges[at], @subscriptions, @listed[done])
       }
 
-      if dependents[other] is none and known[other].underlies(known[at], charges) {
+      if dependents[other] is none
+          and (further.has(other) or known[other].underlies(known[at], charges)) {
         dependents[other] = holder.name
       }
     }
   }
 
   dependents
+}
+
+// Returns the accounts that underlie those that this one is billed through.
+fn Estate.behind_billers(self, account: Size, known: [Clues]) -> List<Size> {
+  var found = List<Size>()
+  for biller in clues.billing_chain(known, account) {
+    paid = @subscriptions.filter(each => each.owner.may_be(biller))
+    charges = Sighting(@other_charges[biller] + paid.flat_map(each => each.series.charges), none)
+    for other, each in known {
+      if each.underlies(known[biller], charges) { found.push(other) }
+    }
+  }
+
+  found
 }
 
 // Returns every charge that may be paying for an account.

@@ -144,12 +144,16 @@ pub fn Clues.recognized(self, singles: [Sighting]) -> List<Entry> {
   singles.filter(seen => @recognizes(seen)).flat_map(seen => seen.entries)
 }
 
-// True if a charge or a credit that's in no series names the account, or is at its price and from
-// its storefront.
+// True if a charge that's in no series names the account, or is from its storefront and agrees with
+// its row.
 fn Clues.recognizes(self, seen: Sighting) -> Bool {
   @is_named_in(seen)
-    or (seen.entries.any(entry => entry.amount == @account.price)
+    or (seen.entries.any(entry => @agrees_with(entry))
       and seen.wordings.any(each => @route(each, is_confirmed: true) == :hidden_by_storefront))
+}
+
+fn Clues.agrees_with(self, entry: Entry) -> Bool {
+  if @account.price is some(price) { entry.amount == price } else { entry.date == @account.paid_on }
 }
 
 fn vote(agrees: Bool?) -> Int {
@@ -223,6 +227,21 @@ fn Clues.route(self, seen: Wording, is_confirmed: Bool) -> Route? {
 pub fn Clues.is_named_in(self, seen: Sighting) -> Bool { @longest_name_in(seen) is not none }
 
 pub fn Clues.is_namesake(self, other: Clues) -> Bool { @names[0].first() == other.names[0].first() }
+
+// Returns the accounts that this one is billed through, by following `via` from row to row.
+pub fn billing_chain(known: [Clues], account: Size) -> List<Size> {
+  var chain: List<Size> = [account], done = 0
+  while done < chain.size {
+    via = Wording(known[chain[done]].account.via)
+    for at, each in known {
+      if each.is_called(via) and not chain.has(at) { chain.push(at) }
+    }
+
+    done += 1
+  }
+
+  chain[1..]
+}
 
 // True if closing this account could close the other too, or stop the charges that pay for it.
 pub fn Clues.underlies(self, other: Clues, its_charges: Sighting) -> Bool {
