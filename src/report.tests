@@ -84,3 +84,17 @@ test "details list an account's lone charges" {
   expect below("ACCOUNTS WITH CHARGES BUT NO SERIES", lines)
     == ["Norton: 1 charge, most recently 95.00 on 2026-03-09", "2026-03-09 95.00 NORTON card.csv:2"]
 }
+
+test "a charge that two yearly accounts recognize renews once" {
+  list = "name,every\nNorton (Dad),year\nNorton (Mum),year\n"
+  expect below("NEXT RENEWALS", printed(list, [entry("2026-03-09", "NORTON", 95)])) == [
+    "2027-03-09 95.00 yearly Norton (Dad) or Norton (Mum) (by the list; one charge seen)",
+    "Left running, these would cost 95.00 a year.",
+  ]
+}
+
+test "a cheap first year doesn't hide a yearly account's renewal" {
+  charges = [entry("2025-03-09", "NORTON", 30), entry("2026-03-09", "NORTON", 95)]
+  expect below("NEXT RENEWALS", printed("name,every\nNorton,year\n", charges))[0]
+    == "2027-03-09 95.00 yearly Norton (by the list and its latest charge)"
+}
