@@ -98,3 +98,20 @@ test "a cheap first year doesn't hide a yearly account's renewal" {
   expect below("NEXT RENEWALS", printed("name,every\nNorton,year\n", charges))[0]
     == "2027-03-09 95.00 yearly Norton (by the list and its latest charge)"
 }
+
+test "a yearly plan renews once, whatever came before it and however many list it" (month: Month) {
+  date = "2026-{month.zero_pad(2)}-09"
+  before = each(
+    List<Entry>(),
+    [entry(date.replace("2026", "2025"), "NORTON", 30)],
+    [entry(date.replace("2026", "2025"), "NORTON", 95)],
+    [entry("2024-07-01", "NORTON", 200)],
+    repeated(:monthly, month + 2, "2025-08-09", "NORTON", 9),
+  )
+
+  rows = ["Norton (Dad),year\n", "Norton (Mum),year\n"][..each(1, 2)]
+  lines = printed("name,every\n{rows.join("")}", before + [entry(date, "NORTON", 95)])
+  renewals = below("NEXT RENEWALS", lines)
+  expect renewals[0].starts_with("{date.replace("2026", "2027")} 95.00 yearly")
+  expect renewals[1..] == ["Left running, these would cost 95.00 a year."]
+}
