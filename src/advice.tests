@@ -245,7 +245,7 @@ test "a cancelled account's instruction agrees with its refund and its renewals"
     row => row.contains("check:") and not row.contains("a credit") and not row.starts_with(ends)
   )
   renewals = section(printed, "NEXT RENEWALS").filter(row => row.contains("  Calm"))
-  expected = if renewals.any(row => not row.contains("one charge seen")) {
+  expected = if renewals.any(row => not row.contains("(by the list")) {
     "It's cancelled but still billing. Tell the service to stop."
   } else if has_later_check or not renewals.is_empty() {
     check_it

@@ -4,6 +4,7 @@ part proofs/audit
 import time { Date }
 import ./accounts { Account }
 import ./advice { Advice, Billing }
+import ./cadence { Cadence }
 import ./clues { Clues, Sighting }
 import ./discovery
 import ./ledger { Ledger }
@@ -25,7 +26,7 @@ pub type Finding {
   pub readonly other_charges: List<Entry>,
   // Charges from the day of its cancellation or later that are left out of its refund.
   pub readonly doubted_charges: List<(Entry, Doubt)>,
-  // What to expect of an account that's listed as yearly, when the statements show no series.
+  // What to expect of an account that's listed as yearly, from the latest of its other charges.
   pub readonly listed_renewal: Renewal?,
 }
   // Nothing is advised for an account with unsaved family files, except to save them.
@@ -325,7 +326,7 @@ fn Estate.finding(self, at: Size, dependent: Text?, edit unused_credits: List<En
     refund,
     other_charges,
     doubted_charges,
-    listed_renewal: if charges.is_empty() { @listed_renewal(account, other_charges) } else { none },
+    listed_renewal: @listed_renewal(at),
   }
 }
 
@@ -472,15 +473,28 @@ fn Estate.billing(self, account: Size, doubted_charges: [(Entry, Doubt)]) -> Bil
   if doubted_charges.any(((charge, _)) => charge.date > end) { :doubtful } else { :stopped }
 }
 
-fn Estate.listed_renewal(self, account: Account, charges: [Entry]) -> Renewal? {
-  [charge] = charges else return none
-  if account.cadence != :yearly { return none }
+// A yearly account's latest lone charge is taken for its plan, unless there are others in that
+// year, or a series of its own outlasts it.
+fn Estate.listed_renewal(self, account: Size) -> Renewal? {
+  if @listed[account].cadence != :yearly { return none }
+  charges = @other_charges[account]
+  charge = try latest(charges)
+  year = Cadence.yearly.days - Cadence.yearly.slack
+  if charges.count(each => time.days_between(each.date, charge.date) < year) > 1 { return none }
+  is_outlasted = @subscriptions.any(
+    each => each.owner == :listed(account)
+      and (each.renewal is not none or each.series.last().date >= charge.date)
+  )
+
+  if is_outlasted { return none }
   unless_cancelled(
-    renewals.next(:yearly, charges, @book.covered_until(charge), @today),
-    account,
+    renewals.next(:yearly, [charge], @book.covered_until(charge), @today),
+    @listed[account],
     charge,
   )
 }
+
+pub fn latest(charges: [Entry]) -> Entry? { charges.max_by(charge => charge.date) }
 
 // A cancellation is trusted to prevent later renewals, until a charge shows that it was ignored.
 fn unless_cancelled(renewal: Renewal?, account: Account, last_charge: Entry) -> Renewal? {

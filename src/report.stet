@@ -193,7 +193,7 @@ fn entry_row(entry: Entry, remark: Str) -> List<Text> {
 fn charged_without_series(found: Audit, details: Bool) -> List<Text> {
   var lines = List<Text>()
   for account, finding in found.findings {
-    last = finding.other_charges.max_by(charge => charge.date) else continue
+    last = audit.latest(finding.other_charges) else continue
     if not found.subscriptions_of(account).is_empty() { continue }
     count = finding.other_charges.size.with_noun("charge", "charges")
     lines.push(
@@ -236,17 +236,19 @@ fn next_renewals(found: Audit) -> List<Text> {
     yearly_cost += each.series.yearly_cost()
   }
 
-  for finding in found.findings {
-    renewal = finding.listed_renewal else continue
-    charge = finding.other_charges[0]
-    rows.push(
-      renewal_row(
-        renewal,
-        charge,
-        "yearly",
-        "{finding.account.name} (by the list; one charge seen)",
-      )
-    )
+  // Several accounts may recognize one charge, which renews only once.
+  by_list = found.findings.filter(finding => finding.listed_renewal is not none)
+  for latest, findings in by_list.group_by(finding => audit.latest(finding.other_charges)) {
+    (some(charge), some(renewal)) =
+      (latest, findings[0].listed_renewal) else panic("a renewal by the list comes from a charge")
+    names = findings.map(finding => finding.account.name).join(" or ")
+    basis = if findings[0].other_charges.size == 1 {
+      "; one charge seen"
+    } else {
+      " and its latest charge"
+    }
+
+    rows.push(renewal_row(renewal, charge, "yearly", "{names} (by the list{basis})"))
     yearly_cost += charge.amount
   }
 
