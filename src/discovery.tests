@@ -138,7 +138,9 @@ test "shopping doesn't prolong a series that has ended" {
 data Purchase { day: Int, merchant: Delay, price: Delay } where 0 <= day <= 120
 
 test "any series has one merchant and rising dates" (purchases: List<Purchase>) {
-  charges = purchases.map(each => {
+  // Drawn purchases seldom line up, so these give them a series to join.
+  steady = [30, 60, 90].map(number => Purchase { day: number, merchant: 0, price: 0 })
+  charges = (purchases + steady).map(each => {
     later(
       entry("2026-01-01", ["HULU", "GYM", apple][each.merchant], Money(4 + each.price)),
       each.day,
