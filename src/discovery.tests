@@ -186,3 +186,16 @@ test "a weekly bill in a foreign currency is found despite missed weeks" {
   for week in [20, 18] { _ = charges.remove(week) }
   expect summary(charges) == "weekly 38 8.06"
 }
+
+test "a date before the merchant doesn't hide a series" {
+  charges = [("10", "OCT"), ("11", "NOV"), ("12", "DEC")].map(
+    ((month, name)) => entry("2026-{month}-08", "CARD PURCHASE 07 {name} NETFLIX.COM", 9.99)
+  )
+  expect summary(charges) == "monthly 3 9.99"
+}
+
+test "a series follows a new card that spaces the name another way" {
+  charges = repeated(:monthly, 6, "2026-01-05", "GOOGLE *YouTubePremium", 13.99, "4417")
+    + repeated(:monthly, 6, "2026-07-05", "GOOGLE *YouTube Premium", 13.99, "9023")
+  expect summary(charges) == "monthly 12 13.99"
+}
