@@ -1,4 +1,5 @@
 import random
+import time
 import ./fixtures { apple, day, entry, repeated }
 import ./money { Amount, Money }
 
@@ -198,4 +199,27 @@ test "a series follows a new card that spaces the name another way" {
   charges = repeated(:monthly, 6, "2026-01-05", "GOOGLE *YouTubePremium", 13.99, "4417")
     + repeated(:monthly, 6, "2026-07-05", "GOOGLE *YouTube Premium", 13.99, "9023")
   expect summary(charges) == "monthly 12 13.99"
+}
+
+// Where banks put a charge's day and month in its description.
+table Stamp | pattern: Str {
+  absent    | "NAME"
+  after     | "NAME DD MMM"
+  before    | "CARD PURCHASE DD MMM NAME"
+  reversed  | "MMM DD NAME"
+  joined    | "POS DDMMM NAME"
+  with_year | "DD-MMM-26 PAYPAL *NAME"
+}
+
+test "a series is found however each charge is dated and spaced" (styles: [(Stamp, Bool); 12]) {
+  charges = repeated(:monthly, 12, "2026-01-05", "", 7.99).map(charge => {
+    (stamp, is_spaced) = styles[charge.date.month - 1]
+    description = stamp.pattern
+      .replace("DD", "04")
+      .replace("MMM", time.month_names[charge.date.month - 1].first_bytes(3))
+      .replace("NAME", if is_spaced { "DISNEY PLUS" } else { "DISNEYPLUS" })
+    Entry { ..charge, description }
+  })
+
+  expect summary(charges) == "monthly 12 7.99"
 }
