@@ -31,10 +31,21 @@ fn propose(charges: [Entry]) -> (List<Size?>, List<Cadence>) {
 }
 
 fn payments_by_merchant(charges: [Entry]) -> Map<Text, List<Payment>> {
+  wordings = charges.map(charge => Frozen.of(Wording(charge.description)))
+
+  // DISNEYPLUS goes with DISNEY PLUS, if the statements have both.
+  var spaced = Map<Text, Text>()
+  for each in wordings {
+    if not each.is_anonymous and each.words is [first, second, ..] {
+      spaced[first + second] = first
+    }
+  }
+
   var merchants = Map<Text, List<Payment>>()
   for position, charge in charges {
-    described = Frozen.of(Wording(charge.description))
-    merchants.get_or_insert(described.merchant(), []).push(Payment {
+    described = wordings[position]
+    written = described.merchant()
+    merchants.get_or_insert(spaced.get(written) else written, []).push(Payment {
       position,
       date: charge.date,
       amount: charge.amount,

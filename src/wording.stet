@@ -65,18 +65,15 @@ pub fn Wording.new(description: Str) -> Wording {
     []
   }
 
-  start = all.find_where(
-    token => lasting_part(token) is not none and not bank_words.words().has(token)
-  )
-    else return Wording {
-      words: all,
-      storefront: none,
-      is_anonymous: false,
-      biller,
-      tokens: all,
-      start: 0,
-      prefix_end: 0,
-    }
+  start = first_own_word(all) else return Wording {
+    words: all,
+    storefront: none,
+    is_anonymous: false,
+    biller,
+    tokens: all,
+    start: 0,
+    prefix_end: 0,
+  }
 
   // One storefront may pay another, as in PAYPAL *GOOGLE YOUTUBE.
   var prefix: Prefix? = none, prefix_end: Size = start
@@ -181,6 +178,18 @@ fn spelled_out(token: Str) -> Str {
     "pp" => "paypal"
     else => token
   }
+}
+
+// Skips what a bank puts before the merchant: its own words, references and a date.
+fn first_own_word(tokens: [Text]) -> Size? {
+  for at, token in tokens {
+    if lasting_part(token) is none or bank_words.words().has(token) { continue }
+    around = tokens[max(at - 1, 0)..min(at + 2, tokens.size)]
+    has_day = has_digit(token) or around.any(each => each.size <= 2 and is_number(each))
+    if not (has_day and is_month(token.trim_chars(ascii_set("0123456789")))) { return at }
+  }
+
+  none
 }
 
 fn prefix_of(tokens: [Text]) -> Prefix? {

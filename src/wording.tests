@@ -14,6 +14,7 @@ test "references, dates and the bank's own words don't change who was paid" {
 
 expect Wording("1PASSWORD TORONTO").merchant() == "1password"
 expect Wording("76 10023").merchant() == "76"
+expect Wording("AUGUST HOME 0412").merchant() == "august"
 expect Wording("").merchant() == ""
 expect Wording("NETFLIX.COM").resembles(Wording("NETFLIX LOS GATOS"))
 expect not Wording("AMAZON PRIME").resembles(Wording("AMZN Mktp"))
