@@ -125,3 +125,9 @@ test "a refund follows a name that's cut short, or that `billed as` gives" {
   listed = [Account { name: "Planet Fitness", billed_as, ends: day("2026-08-31") }]
   expect audited(listed, charges).refund_total() == 40
 }
+
+test "a charge that the bank reversed isn't claimed" {
+  listed = [Account { name: "Hulu", ends: day("2026-11-30") }]
+  found = audited(listed, all_year("HULU"), [entry("2026-12-20", "REVERSAL HULU", 10)])
+  expect found.refund_total() == 0
+}
