@@ -131,3 +131,11 @@ test "a charge that the bank reversed isn't claimed" {
   found = audited(listed, all_year("HULU"), [entry("2026-12-20", "REVERSAL HULU", 10)])
   expect found.refund_total() == 0
 }
+
+test "a credit that names a cancelled account is deducted or shown" (before: Text, is_whole: Bool) {
+  listed = [Account { name: "Hulu", ends: day("2026-11-30") }]
+  credit = entry("2026-12-20", "{before} HULU", if is_whole { 10 } else { 4 })
+  found = audited(listed, all_year("HULU"), [credit])
+  is_shown = found.doubts(0).has((credit, :unmatched_credit))
+  expect found.refund_total() == if is_shown { 10 } else { 0 }
+}
