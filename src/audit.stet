@@ -167,8 +167,11 @@ pub fn Audit.doubts(self, account: Size) -> List<(Entry, Doubt)> {
   refund = finding.refund else return []
   var doubts = copy finding.doubted_charges
   merchants = Set.of((refund.owed + doubts.map(doubt => doubt.0)).map(refunds.merchant))
+  if merchants.is_empty() { return [] }
+  known = Clues(finding.account)
   for credit in @unused_credits {
-    if credit.date >= refund.ended and merchants.has(refunds.merchant(credit)) {
+    if credit.date < refund.ended { continue }
+    if merchants.has(refunds.merchant(credit)) or known.is_named_in(Sighting([credit], none)) {
       doubts.push((credit, :unmatched_credit))
     }
   }

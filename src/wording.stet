@@ -37,7 +37,7 @@ table Prefix         | text: Str              | storefront: Storefront | hides_s
 }
 
 const filler: List<Str> = ["the", "and", "www", "com", "co", "inc", "llc", "ltd"]
-const bank_words = "ach authorized card checkcard credit dd debit direct from on payment pos purchase recurring refund return sq to tst visa"
+const bank_words = "ach authorized card chargeback checkcard credit dd debit direct from on payment pos purchase recurring refund return reversal sq to tst visa voucher"
 
 pub type Wording {
   // The words that stay the same from one charge to the next, after any storefront's.
