@@ -79,3 +79,8 @@ test "leaving cards out of a second export adds no charge, and loses none" (
     expect named.all(charge => charges.has(charge))
   }
 }
+
+test "a credit in another currency is refused" {
+  text = "Date,Payee,Debit,Credit\n2026-01-01,A,$5,\n2026-01-02,A,,£5"
+  expect merged([statement.parse("a.csv", text, statement.Hints {})]) fails Mistake { .. }
+}
