@@ -84,3 +84,25 @@ test "a credit in another currency is refused" {
   text = "Date,Payee,Debit,Credit\n2026-01-01,A,$5,\n2026-01-02,A,,£5"
   expect merged([statement.parse("a.csv", text, statement.Hints {})]) fails Mistake { .. }
 }
+
+// Returns a statement in one currency, for each way of marking that.
+fn marked_in(symbol: Str, code: Str) -> List<Statement> {
+  ["{symbol}5,,", ",{symbol}5,", "5,,{code}", "{symbol}5,,{code}"].map(cells => {
+    text = "Date,Payee,Debit,Credit,Currency\n2026-01-01,A,{cells}"
+    statement.parse("a.csv", text, statement.Hints {})
+  })
+}
+
+test "statements are refused exactly if their currencies differ, however those are marked" {
+  currencies = [("$", "USD"), ("£", "GBP"), ("€", "eur"), ("¥", "JPY"), ("₹", "INR")]
+  (a, b) = (each(currencies), each(currencies))
+  for first in marked_in(a.0, a.1) {
+    for second in marked_in(b.0, b.1) {
+      if a == b {
+        expect merged([first, second]).span is not none
+      } else {
+        expect merged([first, second]) fails Mistake { .. }
+      }
+    }
+  }
+}
