@@ -16,6 +16,15 @@ pub fn currency_symbol(text: Str) -> Text? {
   none
 }
 
+pub table symbol_for(code: Str) -> Text? {
+  "USD" or "CAD" or "AUD" or "NZD" => "$"
+  "GBP"                            => "£"
+  "EUR"                            => "€"
+  "JPY" or "CNY"                   => "¥"
+  "INR"                            => "₹"
+  else                             => none
+}
+
 // Reads 1,234.50 or 1.234,50, with or without a currency symbol. A minus on either side makes it
 // negative, as parentheses do.
 pub fn parse(text: Str) -> Money? {

@@ -321,8 +321,15 @@ fn read_money(source: Sheet, row: Row, column: Size?) -> Money {
 }
 
 fn currency_symbols(source: Sheet) -> Set<Text> {
-  column = source.column(debit_headings + credit_headings + amount_headings)
-  Set.of(source.rows.filter_map(row => money.currency_symbol(row.cell(column))))
+  currency = source.column(["currency"])
+  var symbols =
+    Set.of(source.rows.filter_map(row => money.symbol_for(row.cell(currency).upper_ascii())))
+  for headings in [debit_headings + credit_headings + amount_headings, credit_headings] {
+    column = source.column(headings)
+    symbols.extend(source.rows.filter_map(row => money.currency_symbol(row.cell(column))))
+  }
+
+  symbols
 }
 
 // Keeps only the last four digits of a number, since the report may be passed around.
