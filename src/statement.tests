@@ -108,3 +108,9 @@ test "in any layout, charges and credits are told apart or the statement is refu
     expect parse("a.csv", text, Hints {}) fails Mistake { .. }
   }
 }
+
+test "a blank description gives way to another column that says who was paid" {
+  heading = each(description_headings[1..])
+  text = "Date,Description,{heading},Debit\n2026-01-01,,HULU,5\n2026-01-02,CALM,Dad,5"
+  expect parse("a.csv", text, Hints {}).charges.map(each => each.description) == ["HULU", "CALM"]
+}
