@@ -92,7 +92,8 @@ fn read_sheet(source: Sheet, hints: Hints) -> Statement {
 
   file = source.file
   source.check_titles(row => is_transaction(source, row))
-  description_column = source.required_column(description_headings)
+  _ = source.required_column(description_headings)
+  description_columns = description_headings.filter_map(heading => source.column([heading]))
   card_column = source.column(card_headings)
   currency_column = source.column(["currency"])
   row_dates = read_dates(source, hints.order)
@@ -116,7 +117,7 @@ fn read_sheet(source: Sheet, hints: Hints) -> Statement {
     if outflows[at] == 0 { continue }
     entry = Entry {
       date: row_dates[at],
-      description: row.cell(description_column).words().list().join(" "),
+      description: description_in(row, description_columns),
       amount: Amount.of(outflows[at].abs()) else panic("read_money checked the range"),
       card: card_label(row.cell(card_column)),
       file,
@@ -129,6 +130,10 @@ fn read_sheet(source: Sheet, hints: Hints) -> Statement {
   }
 
   statement
+}
+
+fn description_in(row: Row, columns: [Size]) -> Text {
+  row.cell(columns.first_where(column => row.cell(column) != "")).words().list().join(" ")
 }
 
 fn is_transaction(source: Sheet, row: Row) -> Bool {
