@@ -116,7 +116,7 @@ pub fn Clues.fit(self, seen: Sighting) -> Fit? {
   if @longest_name_in(seen) is some(size) {
     // A series may run on into another service's, and then its parts share only their merchant.
     if @other_service_in(seen) is some(other) {
-      return Fit { strength: (other.merchant().size, agreement), is_conclusive: false }
+      return Fit { strength: (min(size, other.merchant().size), agreement), is_conclusive: false }
     }
 
     return Fit { strength: (size, agreement), is_conclusive: true }

@@ -159,3 +159,10 @@ test "a biller keeps a series that names no other account" {
   found = ["AMAZON PRIME", "PATREON* MEMBERSHIP", "NORTON *AP1234567"].map(text => monthly(text, 9))
   expect owners_of(listed, found) == "Amazon, Patreon, Norton"
 }
+
+test "a weaker name in part of a series doesn't put its owner in doubt" {
+  charges = repeated(:monthly, 3, "2026-01-05", "AUDIBLE AMZN.COM/BILL", 15)
+    + repeated(:monthly, 3, "2026-04-05", "AUDIBLE NEWARK", 15)
+  listed = [Account { name: "Amazon" }, Account { name: "Audible" }]
+  expect owners_of(listed, [series_of(:monthly, charges)]) == "Audible"
+}
