@@ -166,3 +166,8 @@ test "a weaker name in part of a series doesn't put its owner in doubt" {
   listed = [Account { name: "Amazon" }, Account { name: "Audible" }]
   expect owners_of(listed, [series_of(:monthly, charges)]) == "Audible"
 }
+
+test "an account keeps a series though another of its own came through a biller" {
+  found = [monthly(each("HLU*HULU", "KLARNA*HULU"), 8), monthly("HULU", 8, "2026-05-05")]
+  expect owners_of([Account { name: "Hulu" }, Account { name: "Klarna" }], found) == "Hulu, Hulu"
+}
