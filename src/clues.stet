@@ -105,7 +105,8 @@ pub data Fit { strength: (Int, Int), is_conclusive: Bool }
 
 pub fn Fit.is_by_name(self) -> Bool { @strength.0 > 0 }
 
-pub fn Clues.fit(self, seen: Sighting) -> Fit? {
+// `known` has the whole list.
+pub fn Clues.fit(self, seen: Sighting, known: [Clues]) -> Fit? {
   has_date = @account.paid_on.map(date => seen.entries.any(entry => entry.date == date))
   has_price = @account.price.map(price => seen.entries.any(entry => entry.amount == price))
   is_other_cadence =
@@ -113,7 +114,7 @@ pub fn Clues.fit(self, seen: Sighting) -> Fit? {
 
   // Nearly everything is monthly, so a cadence can only count against a fit.
   agreement = 4 * vote(has_date) + 2 * vote(has_price) - if is_other_cadence { 1 } else { 0 }
-  if @longest_name_in(seen) is some(size) {
+  if @longest_name_in(seen, known) is some(size) {
     // A series may run on into another service's, and then its parts share only their merchant.
     if @other_service_in(seen) is some(other) {
       return Fit { strength: (min(size, other.merchant().size), agreement), is_conclusive: false }
@@ -164,37 +165,37 @@ fn vote(agrees: Bool?) -> Int {
   }
 }
 
-fn Clues.longest_name_in(self, seen: Sighting) -> Int? {
+// A name this short may be the start of a reference, as in NORTON *AP1234567.
+const weakest_name_size = 2
+
+// Counts the letters of the account's longest name in a sighting. A biller's name counts for no
+// more than a reference, so that it loses to the services that it bills.
+fn Clues.longest_name_in(self, seen: Sighting, known: [Clues]) -> Int? {
   @names
-    .filter_map(name => if seen.wordings.any(each => each.mentions(name)) {
-      @weight(name, seen)
+    .filter(name => seen.mentions(name))
+    .map(name => if is_known_storefront(name) or known.any(each => each.is_billed_by(name, seen)) {
+      weakest_name_size
     } else {
-      none
+      name.sum(word => word.size)
     })
     .max()
 }
 
-// A name this short may be the start of a reference, as in NORTON *AP1234567.
-const longest_reference_prefix = 2
+// True if this account's name follows the biller's, which is its `via` or is before an asterisk.
+fn Clues.is_billed_by(self, biller: [Text], seen: Sighting) -> Bool {
+  for name in @names {
+    if name.sum(word => word.size) <= weakest_name_size { continue }
 
-// Counts a name's letters so that a service beats its biller. A known storefront's count for no
-// more than a reference's, and any other biller's are added to those of the name that follows it.
-fn Clues.weight(self, name: [Text], seen: Sighting) -> Int {
-  if is_known_storefront(name) { return longest_reference_prefix }
-  var most = name.join("").size
-  if most <= longest_reference_prefix { return most }
-  for each in seen.wordings {
-    for biller in [each.biller[..], @via[..]] {
-      if each.mentions(biller)
-          and not is_known_storefront(biller)
-          and each.mentions(biller + name) {
-        most = max(most, (biller + name).join("").size)
-      }
-    }
+    // What follows may only be the maker's address, as in UBER ONE*UBER.COM or AUDIBLE*AMZN.COM.
+    if biller.has(name[0]) or is_known_storefront(name) { continue }
+    if @via == biller and seen.mentions(biller + name) { return true }
+    if seen.wordings.any(each => each.bills(biller, name)) { return true }
   }
 
-  most
+  false
 }
+
+fn Sighting.mentions(self, name: [Text]) -> Bool { @wordings.any(each => each.mentions(name)) }
 
 fn is_known_storefront(name: [Text]) -> Bool { Storefront.from_name(name.join("")) is not none }
 
@@ -224,7 +225,7 @@ fn Clues.route(self, seen: Wording, is_confirmed: Bool) -> Route? {
   if @own_brands.has(seen.merchant()) { :under_another_name } else { none }
 }
 
-pub fn Clues.is_named_in(self, seen: Sighting) -> Bool { @longest_name_in(seen) is not none }
+pub fn Clues.is_named_in(self, seen: Sighting) -> Bool { @names.any(name => seen.mentions(name)) }
 
 pub fn Clues.is_namesake(self, other: Clues) -> Bool { @names[0].first() == other.names[0].first() }
 

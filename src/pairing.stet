@@ -12,9 +12,11 @@ pub type Owner = listed(Size) | perhaps(List<Size>) | unknown
 data Offer { account: Size, series: Size, fit: Fit }
 
 // How well an account fits a series. The claims ask this, and the code works it out in bulk.
-pub fn fit_of(account: Account, paid: Series) -> Fit? {
-  Clues(account).fit(Sighting(paid.charges, paid.cadence))
+pub fn fit_of(account: Account, paid: Series, listed: [Account]) -> Fit? {
+  Clues(account).fit(Sighting(paid.charges, paid.cadence), clues_of(listed))
 }
+
+fn clues_of(listed: [Account]) -> List<Clues> { listed.map(account => Clues(account)) }
 
 // Returns the owner of each series.
 pub fn pair(listed: [Account], found: [Series]) -> List<Owner> {
@@ -26,8 +28,8 @@ pub fn pair(listed: [Account], found: [Series]) -> List<Owner> {
     every a in 0..listed.size {
       every b in 0..listed.size {
         if owner.may_be(a)
-            and fit_of(listed[a], found[at]) returns some(fit)
-            and fit_of(listed[b], found[at]) returns some(other)
+            and fit_of(listed[a], found[at], listed) returns some(fit)
+            and fit_of(listed[b], found[at], listed) returns some(other)
             and other.strength >= fit.strength {
           owner.may_be(b) or (not other.is_by_name() and result.has(:listed(b)))
         }
@@ -38,7 +40,7 @@ pub fn pair(listed: [Account], found: [Series]) -> List<Owner> {
   // Nor is a tie passed off as an unknown subscription.
   claim every at, owner in result {
     every a in 0..listed.size {
-      if owner == :unknown and fit_of(listed[a], found[at]) returns some(fit) {
+      if owner == :unknown and fit_of(listed[a], found[at], listed) returns some(fit) {
         not fit.is_by_name() and result.any(other => other.may_be(a))
       }
     }
@@ -47,23 +49,24 @@ pub fn pair(listed: [Account], found: [Series]) -> List<Owner> {
   // A series is surely an account's only on a conclusive fit.
   claim every at, owner in result {
     if owner is :listed(a) {
-      a < listed.size and fit_of(listed[a], found[at]) is some(fit) and fit.is_conclusive
+      a < listed.size and fit_of(listed[a], found[at], listed) is some(fit) and fit.is_conclusive
     }
   }
 
-  known = listed.map(account => Clues(account))
+  known = clues_of(listed)
   var offers = List<List<Offer>>()
   for at, each in found {
     invariant offers.size == at and is_by_series(offers)
     invariant every done, made in offers {
       every offer in made {
-        offer.account < listed.size and fit_of(listed[offer.account], found[done]) == offer.fit
+        offer.account < listed.size
+          and fit_of(listed[offer.account], found[done], listed) == offer.fit
       }
     }
 
     invariant every done, made in offers {
       every account, details in listed {
-        if fit_of(details, found[done]) returns some(fit) {
+        if fit_of(details, found[done], listed) returns some(fit) {
           made.has(Offer { account, series: done, fit })
         }
       }
@@ -79,16 +82,16 @@ fn offers_for(series: Size, seen: Sighting, known: [Clues]) -> List<Offer> {
   claim every offer in result {
     offer.series == series
       and offer.account < known.size
-      and known[offer.account].fit(seen) == offer.fit
+      and known[offer.account].fit(seen, known) == offer.fit
   }
 
   claim every account, each in known {
-    if each.fit(seen) returns some(fit) { result.has(Offer { account, series, fit }) }
+    if each.fit(seen, known) returns some(fit) { result.has(Offer { account, series, fit }) }
   }
 
   var offers = List<Offer>()
   for account, each in known {
-    if each.fit(seen) is some(fit) { offers.push(Offer { account, series, fit }) }
+    if each.fit(seen, known) is some(fit) { offers.push(Offer { account, series, fit }) }
   }
 
   offers

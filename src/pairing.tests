@@ -171,3 +171,9 @@ test "an account keeps a series though another of its own came through a biller"
   found = [monthly(each("HLU*HULU", "KLARNA*HULU"), 8), monthly("HULU", 8, "2026-05-05")]
   expect owners_of([Account { name: "Hulu" }, Account { name: "Klarna" }], found) == "Hulu, Hulu"
 }
+
+test "a service isn't taken for the biller of its own maker" {
+  listed = ["Amazon", "Audible", "Uber", "Uber One"].map(name => Account { name })
+  found = [monthly("AUDIBLE*AMZN.COM/BILL", 15), monthly("UBER ONE*UBER.COM", 10)]
+  expect owners_of(listed, found) == "Audible, Uber One"
+}

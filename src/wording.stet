@@ -45,8 +45,8 @@ pub type Wording {
   pub readonly storefront: Storefront?,
   // True if it names only a storefront, so that different services look alike.
   pub readonly is_anonymous: Bool,
-  // The words before any asterisk, which say who bills for the rest, as in PATREON* CALM.
-  pub readonly biller: List<Text>,
+  // How many words come before an asterisk, or 0 if there's none.
+  biller_end: Size,
   // Every word, and where the bank's own and then the storefronts' end.
   tokens: List<Text>,
   start: Size,
@@ -59,17 +59,12 @@ pub fn Wording.new(description: Str) -> Wording {
   }
 
   all = tokens_of(description)
-  biller: List<Text> = if description.cut('*') is (before, some(_)) {
-    tokens_of(before)
-  } else {
-    []
-  }
-
+  biller_end = if description.cut('*') is (before, some(_)) { tokens_of(before).size } else { 0 }
   start = first_own_word(all) else return Wording {
     words: all,
     storefront: none,
     is_anonymous: false,
-    biller,
+    biller_end,
     tokens: all,
     start: 0,
     prefix_end: 0,
@@ -95,7 +90,7 @@ pub fn Wording.new(description: Str) -> Wording {
     words,
     storefront: prefix?.storefront,
     is_anonymous,
-    biller,
+    biller_end,
     tokens: all,
     start,
     prefix_end,
@@ -134,6 +129,13 @@ pub fn Wording.mentions(self, name: [Text]) -> Bool {
 
 // Unlike `mentions`, this also finds a storefront, or a name that's all in the bank's own words.
 pub fn Wording.spells(self, name: [Text]) -> Bool { @has_name(name, _ => true) }
+
+// True if the biller is named before an asterisk and the service just after it, as in PATREON*
+// CALM.
+pub fn Wording.bills(self, biller: [Text], service: [Text]) -> Bool {
+  @has_name(biller, at => at < @biller_end)
+    and @mentions(@tokens.first_items(@biller_end) + service)
+}
 
 // What looked like the bank's reference may be a name too, as 500PX is.
 fn Wording.is_merchants_word(self, at: Size) -> Bool {
