@@ -1,15 +1,23 @@
 # Notes
 
 ## Open questions
-- Should waiting pass along a chain? If PayPal pays for Office 365, which waits for OneDrive's files,
-  PayPal is still closed, since no charge of OneDrive's shows it. Following every link would also hold
-  up accounts that only pay for another of the same brand. README.md shows how to record it by `via`.
+- Should waiting pass along a shared brand, as it does along `via`? If PayPal pays for Office 365,
+  which waits for OneDrive's files, PayPal is still closed unless OneDrive is `via` Office 365. So is
+  a "Storage plan" that's only `billed as` Google One, beside Google Photos. Following those links
+  would also hold up accounts that only pay for another of the same brand.
+- Does `saved` = no mean that there are family files? If `family files` is blank, the account is
+  closed. The row could be refused instead.
+- Is a name enough for a refund? A cancelled account gets every series that names it equally well:
+  two HULU series that run at once, though one may be a relative's, or PLANET FITNESS TIMES SQ for
+  The Times, even at another `price`. They could be "perhaps", but then so would a fortnightly bill,
+  or one whose price was written down roughly.
 - Should the list be allowed a title? A lone cell above its headings is taken for one, so an account
   with only a name is skipped if it's sorted up there, despite rule 9. It can't have family files.
-- Are two lines one charge if only one of their statements names the card? They count as two, since
-  they may be two cards'. If they're two exports of one card, that breaks rule 7.
-- Whose is a lone charge that two yearly accounts recognize? Each gets a renewal from it, so the
-  yearly cost has it twice. No refund is affected.
+- Should a cell be allowed several lines? A note may have them, but in CSV that's typed by hand, two
+  bare ditto marks (") make one cell of all that's between them. That skips accounts, and can give
+  one the `family files` of another. A spreadsheet never saves them that way.
+- Are two lines one charge if their statements name the card differently, as Visa and 4417, or 0417
+  and 417? They count as two cards'. If they're two exports of one card, that breaks rule 7.
 
 ## Rules that must always hold
 1. No charge is counted in two subscriptions, and none is lost or made up.
@@ -29,8 +37,13 @@
 - A charge is dated by its transaction and not its posting, if the statement has both.
 - A statement shows its charges' sign if it has ten amounts, and three quarters have one sign.
 - A date after today, an amount of ten billion or more, and a mix of currencies are refused.
-- Lines in two statements are one charge if their date, description, amount and card all match. So
-  identical charges on two cards count once if neither statement names its card.
+- A statement with both a Debit and a Credit is refused if either has both signs. So is one with only
+  an Amount, if it shows no credits and yet calls a row Credit, CR, Refund or Return.
+- A column that calls every row a debit or a credit decides which it is, unless its heading has the
+  word card, account, method or country, or it never changes while the signs do.
+- A blank description is taken from another column that could hold one, such as Name or Memo.
+- Lines in two statements are one charge if their date, description and amount match, unless they
+  name different cards. So identical charges on two cards count once unless both cards are named.
 - A statement that names no card is continued by later ones with the same headings.
 - Only a card's last four digits are shown.
 - The list is refused if it repeats a name, or has anything under an unknown heading.
@@ -50,9 +63,14 @@
   hasn't ended. Otherwise it "may still be billing" if it has a charge to check from after that day,
   which a credit isn't. In both cases it waits instead if unsaved files may depend on it.
 - A renewal that was due in the last few days and hasn't shown up is still listed as next.
-- One charge of an account that's listed as yearly gives a renewal date, but isn't a subscription.
-- The longest name that's in a description wins it. A storefront's own name wins none of the
-  services that it bills.
+- The latest lone charge of an account that's listed as yearly gives a renewal date, but isn't a
+  subscription. It has to be the only one in a year, and to follow the end of any series of the
+  account's. Accounts that share that charge share one renewal.
+- A storefront's lone charge is an account's by `price`, or by `paid on` if it has no price.
+- The longest name that's in a description wins it, but a biller's counts as two letters. A biller is
+  a known storefront, or is followed by a listed service, after an asterisk or as that one's `via`.
+- A series is only "perhaps" an account's if some of its charges name it and others are worded as
+  something else, as when ADOBE STOCK follows ADOBE PHOTOSHOP. A name that's cut short is the same.
 - An account that fits a series without being named in it is ruled out once a series that fits it
   better is surely its own. A "perhaps" doesn't rule it out of a tie.
 - A storefront's series goes to a cancelled account only by `paid on`, or by `price` if it was
@@ -62,7 +80,8 @@
 - A credit repays one charge of the same amount and merchant, on or before its own date. Other
   credits are shown, and not deducted.
 - An account isn't recommended for closure while one with unsaved family files shares its brand or
-  is billed through it. Naming it under `via` or `billed as` is enough, even with no charges.
+  is billed through it. Naming it under `via` or `billed as`, or in the name's parentheses, is enough,
+  even with no charges. Broadband (BT) is named by BT under `via` or `billed as` too.
 - Office's link to Microsoft decides only which accounts wait, and not whose a series is.
 - Every charge that's given to an account with unsaved files, in a series or not, shows what it
   depends on: the merchant, each storefront, and any account that's named, except a service that it

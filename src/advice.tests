@@ -335,3 +335,8 @@ test "the other services of the files' `via` don't wait" (months: Months) {
   expect told(list, monthly("PATREON* CALM", months.keys()))
     == [keep_it, wait_for("Flickr"), close_it]
 }
+
+test "a biller waits even if its longer name wins the files' series" {
+  expect told("name,family files\nFlickr,yes\nPatreon,\n", monthly("PATREON FLICKR", [10, 11, 12]))
+    == [keep_it, wait_for("Flickr")]
+}

@@ -420,7 +420,7 @@ fn Estate.possible_charges(
 
   var charges = copy @other_charges[account]
   for at, each in @subscriptions {
-    // A longer name may have won a series that pays for it, as Patreon wins PATREON* FLICKR.
+    // A longer name may have won a series that pays for it, as Patreon wins PATREON FLICKR.
     is_outbid = known[account].is_named_in(sightings[at])
       and not (each.owner is :listed(owner) and known[account].is_namesake(known[owner]))
     if each.owner.may_be(account) or is_outbid { charges.extend(each.series.charges) }
