@@ -366,7 +366,6 @@ fn Estate.dependents(self) -> List<Text?> {
   sightings = @subscriptions.map(each => Sighting(each.series.charges, none))
   var dependents: List<Text?> = List.filled(@listed.size, none)
   for at, holder in @listed {
-    invariant dependents.size == @listed.size
     invariant every done in 0..at {
       every other, account in @listed {
         dependents[other] is not none

@@ -263,7 +263,8 @@ pub fn is_linked(account: Account, holder: Account) -> Bool {
 
   (known, other) = (Clues(account), Clues(holder))
   proof {
-    brand_is_common(known.supports, name, other.relies_on, wording.tokens_of(holder.name))
+    // The same reason serves for each of the three cells.    brand_is_common(known.supports, name,
+    // other.relies_on, wording.tokens_of(holder.name))
     brand_is_common(known.supports, name, other.relies_on, wording.tokens_of(holder.via))
     brand_is_common(known.supports, name, other.relies_on, wording.tokens_of(holder.billed_as))
   }

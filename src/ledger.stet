@@ -146,6 +146,7 @@ fn without_overlaps(lists: [List<Entry>]) -> List<Entry> {
 
   var merged = List<Entry>(), kept = Map<Identity, Int>()
   for done, entries in lists {
+    // Both passes keep this, which is why nothing counts twice.
     invariant is_tally(kept, merged) and is_drawn_from(merged, lists)
     invariant every entry in merged { entry.card is not none }
     invariant every each in lists[..done] { covers(merged, each, has_card: true) }

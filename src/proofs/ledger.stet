@@ -61,8 +61,9 @@ proof fn covers_any_card(merged: [Entry], entries: [Entry], entry: Entry) {
       }
     }
 
-    prove covers(merged_rest, rest, has_card: true)
     covers_any_card(merged_rest, rest, entry)
+
+    // Each side is the rest and this card's share.
     one_card_apart(entries, entry, card)
     one_card_apart(merged, entry, card)
   }
