@@ -340,3 +340,10 @@ test "a biller waits even if its longer name wins the files' series" {
   expect told("name,family files\nFlickr,yes\nPatreon,\n", monthly("PATREON FLICKR", [10, 11, 12]))
     == [keep_it, wait_for("Flickr")]
 }
+
+test "whoever pays for an account that waits by its brand waits too" {
+  list = "name,family files\nOneDrive,yes\nOffice 365,\nPayPal,\nHulu,\n"
+  lines = monthly("PAYPAL *MICROSOFT OFFICE 365", [9, 10, 11, 12])
+    + monthly("PAYPAL *HULU", [9, 10, 11, 12], "18.99")
+  expect told(list, lines) == [keep_it, wait_for("OneDrive"), wait_for("OneDrive"), close_it]
+}
