@@ -347,3 +347,34 @@ test "whoever pays for an account that waits by its brand waits too" {
     + monthly("PAYPAL *HULU", [9, 10, 11, 12], "18.99")
   expect told(list, lines) == [keep_it, wait_for("OneDrive"), wait_for("OneDrive"), close_it]
 }
+
+// How the list or the statement shows who pays for an account.
+type Evidence = via | billed_as | one_charge | series
+
+test "exactly those who pay for a waiting account wait, however long the chain" (
+  payers: [(Place, Evidence); 4],
+  is_reversed: Bool,
+) {
+  names = ["Album Plus", "Bundle", "Carrier", "Dealer", "PayPal"]
+  var rows = List<Text>(), lines = ""
+  for at, (payer, evidence) in payers {
+    (description, price) = ("{names[payer]} *{names[at]}", "{4.pow(at)}.00")
+    via = if evidence == :via { names[payer] } else { "" }
+    rows.push("{names[at]},{via},{if evidence == :billed_as { description[..] } else { "" }}\n")
+    if evidence == :one_charge { lines += monthly(description, [3], price) }
+    if evidence == :series { lines += monthly(description, [10, 11, 12], price) }
+  }
+
+  rows.push("PayPal\n")
+  var way: List<Place> = [0]
+  while payers.get(way[way.size - 1]) is some((next, _)) and not way.has(next) { way.push(next) }
+  var expected = List.filled(5, copy close_it)
+  for at in way { expected[at] = wait_for("Album Photos") }
+  if is_reversed {
+    rows.reverse()
+    expected.reverse()
+  }
+
+  expect told("name,via,billed as,family files\nAlbum Photos,,,yes\n{rows.join("")}", lines)[1..]
+    == expected
+}
