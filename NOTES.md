@@ -1,10 +1,6 @@
 # Notes
 
 ## Open questions
-- Should waiting pass along a shared brand, as it does along `via`? If PayPal pays for Office 365,
-  which waits for OneDrive's files, PayPal is still closed unless OneDrive is `via` Office 365. So is
-  a "Storage plan" that's only `billed as` Google One, beside Google Photos. Following those links
-  would also hold up accounts that only pay for another of the same brand.
 - Does `saved` = no mean that there are family files? If `family files` is blank, the account is
   closed. The row could be refused instead.
 - Is a name enough for a refund? A cancelled account gets every series that names it equally well:
@@ -24,7 +20,7 @@
 2. One charge alone is never called a subscription.
 3. I'm never told to close an account that holds family files until I've recorded them as saved.
 4. I'm never told to close or stop an account while the report shows that it bills or pays for one
-   with unsaved family files, even by a single charge.
+   with unsaved family files, or for one that's told to wait, even by a single charge.
 5. I'm never told just "Already cancelled." about an account that's listed under the next renewals
    because it has charged since, or that has a later charge to check.
 6. A refund total has only the account's own charges from after the cancellation took effect, and
@@ -87,3 +83,9 @@
   depends on: the merchant, each storefront, and any account that's named, except a service that it
   bills for as a storefront (a known one, or that service's `via`). So does a series that names it
   but went to another account, unless the two names begin with the same word.
+- Waiting passes to a waiting account's `via`, to a biller under its `billed as` (a storefront, or
+  what's before an asterisk), and to whoever its charges show, except a service that it bills: one
+  that's `via` it, or follows its asterisk. A series that went to another account counts only for a
+  name that comes just before the waiting one's.
+- An account that's "Already cancelled." passes no waiting on, unless the files' `via` leads to it.
+- An account that waits for several others' files names one, and a direct link comes before a chain.

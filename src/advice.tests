@@ -128,10 +128,12 @@ test "a service doesn't wait for the files of the storefront that bills it" (mon
   ) == [keep_it, close_it]
 }
 
-test "a namesake's series doesn't pay for the files" {
+test "a namesake's series doesn't pay for the files, so its payer waits only while it does" {
   list = "name,price,family files\nDropbox (home),9.99,yes\nDropbox (work),30,\nPayPal,,\n"
   lines = monthly("DROPBOX", [10, 11, 12]) + monthly("PAYPAL *DROPBOX", [10, 11, 12], "30.00")
-  expect told(list, lines) == [keep_it, wait_for("Dropbox (home)"), close_it]
+  expect told(list, lines) == [keep_it, wait_for("Dropbox (home)"), wait_for("Dropbox (home)")]
+  cancelled = list.replace("files", "files,cancelled").replace("30,", "30,,2026-12-20")
+  expect told(cancelled, lines) == [keep_it, already_cancelled, close_it]
 }
 
 test "Office 365 waits for OneDrive, and a service that Apple merely bills doesn't wait for iCloud" {
@@ -377,4 +379,26 @@ test "exactly those who pay for a waiting account wait, however long the chain" 
 
   expect told("name,via,billed as,family files\nAlbum Photos,,,yes\n{rows.join("")}", lines)[1..]
     == expected
+}
+
+test "a biller waits for a waiting account, though its longer name wins the series" {
+  list = "name,family files\nOneDrive,yes\nXbox,\nKlarna,\nHeadspace,\n"
+  lines = monthly("KLARNA XBOX", [10, 11, 12]) + monthly("KLARNA HEADSPACE", [10, 11, 12], "40.00")
+  expect told(list, lines) == [keep_it, wait_for("OneDrive"), wait_for("OneDrive"), close_it]
+}
+
+test "a service doesn't wait for its waiting biller, though that's named after it" {
+  (via, months) = each(("", [10, 11, 12][..]), ("PayPal", [3][..]))
+  expect told(
+    "name,via,family files\nOneDrive,,yes\nXbox,PayPal,\nPayPal,,\nHulu,{via},\n",
+    monthly("HULU PAYPAL", months),
+  ) == [keep_it, wait_for("OneDrive"), wait_for("OneDrive"), close_it]
+}
+
+test "a cancelled account passes waiting on only while it waits itself" {
+  list = "name,cancelled,family files\nOneDrive,,yes\nOffice 365,2026-11-30,\nPayPal,,\n"
+  expect told(list, monthly("PAYPAL *OFFICE 365", [9, 10, 11]))
+    == [keep_it, already_cancelled, close_it]
+  expect told(list, monthly("PAYPAL *OFFICE 365", [10, 11, 12]))
+    == [keep_it, wait_for("OneDrive"), wait_for("OneDrive")]
 }

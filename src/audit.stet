@@ -192,6 +192,9 @@ type Estate {
   subscriptions: List<Subscription>,
   // Each account's charges that are in no series.
   other_charges: List<List<Entry>>,
+  // The accounts and the subscriptions again, ready for comparing names.
+  known: List<Clues>,
+  sightings: List<Sighting>,
 }
   claim @other_charges.size == @listed.size
   claim every each in @subscriptions { heeds_cancellation(each, @listed) }
@@ -238,12 +241,15 @@ pub fn conduct(listed: [Account], book: Ledger, today: Date) -> Audit {
   owners = pairing.pair(listed, grouping.series)
   subscriptions = subscriptions_in(grouping.series, owners, listed, book, today)
   loose = grouping.loose.map(charge => Sighting([charge], none))
+  known = listed.map(account => Clues(account))
   estate = Estate {
     listed,
     book,
     today,
     subscriptions,
-    other_charges: listed.map(account => Clues(account).recognized(loose)),
+    other_charges: known.map(each => each.recognized(loose)),
+    known,
+    sightings: grouping.series.map(each => Sighting(each.charges, none)),
   }
 
   estate.audit()
@@ -284,7 +290,7 @@ fn Estate.audit(self) -> Audit {
   }
 
   var findings = List<Finding>(), unused_credits = copy @book.credits
-  dependents = @dependents()
+  dependents = @passed_to_payers(@dependents())
   for at in 0..@listed.size {
     invariant findings.map(finding => finding.account) == @listed[..at]
     invariant every done, finding in findings {
@@ -362,8 +368,6 @@ fn Estate.dependents(self) -> List<Text?> {
     }
   }
 
-  known = @listed.map(account => Clues(account))
-  sightings = @subscriptions.map(each => Sighting(each.series.charges, none))
   var dependents: List<Text?> = List.filled(@listed.size, none)
   for at, holder in @listed {
     invariant every done in 0..at {
@@ -374,8 +378,8 @@ fn Estate.dependents(self) -> List<Text?> {
     }
 
     if holder.family_files != :unsaved { continue }
-    charges = Sighting(@possible_charges(at, known, sightings), none)
-    further = @behind_billers(at, known)
+    charges = Sighting(@possible_charges(at), none)
+    further = @behind_billers(at)
     for other in 0..@listed.size {
       invariant every done in 0..other {
         dependents[done] is not none
@@ -383,7 +387,7 @@ fn Estate.dependents(self) -> List<Text?> {
       }
 
       if dependents[other] is none
-          and (further.has(other) or known[other].underlies(known[at], charges)) {
+          and (further.has(other) or @known[other].underlies(@known[at], charges)) {
         dependents[other] = holder.name
       }
     }
@@ -392,14 +396,56 @@ fn Estate.dependents(self) -> List<Text?> {
   dependents
 }
 
-// Returns the accounts that underlie those that this one is billed through.
-fn Estate.behind_billers(self, account: Size, known: [Clues]) -> List<Size> {
+// Whatever bills or pays for an account that waits has to wait too, and for the same files.
+fn Estate.passed_to_payers(self, direct: [Text?]) -> List<Text?> {
+  var dependents = copy direct, left = List.filled_by(@listed.size, at => at)
+  while left.first_where(each => dependents[each] is not none) is some(at) {
+    left.retain(each => each != at)
+    if not @can_wait(at) { continue }
+    for payer in @payers(at) {
+      if dependents[payer] is none { dependents[payer] = dependents[at] }
+    }
+  }
+
+  dependents
+}
+
+// An account is never told to wait if it has unsaved files of its own, or is over and done with.
+fn Estate.can_wait(self, at: Size) -> Bool {
+  account = @listed[at]
+  advice.advise(account, none, @billing(at, @doubted_charges(at))) is not :save_files
+    | :already_cancelled
+}
+
+// Returns the accounts that bill or pay for this one.
+fn Estate.payers(self, account: Size) -> List<Size> {
+  paid = @known[account]
+  charges = Sighting(@shown_charges(account), none)
+
+  // A biller's longer name may have won the series, as Klarna wins KLARNA XBOX.
+  possible = Sighting(@possible_charges(account), none).wordings
   var found = List<Size>()
-  for biller in clues.billing_chain(known, account) {
-    paid = @subscriptions.filter(each => each.owner.may_be(biller))
-    charges = Sighting(@other_charges[biller] + paid.flat_map(each => each.series.charges), none)
-    for other, each in known {
-      if each.underlies(known[biller], charges) { found.push(other) }
+  for other, each in @known {
+    if each.pays_for(paid, charges) or possible.any(charge => each.precedes(paid, charge)) {
+      found.push(other)
+    }
+  }
+
+  found
+}
+
+fn Estate.shown_charges(self, account: Size) -> List<Entry> {
+  paid = @subscriptions.filter(each => each.owner.may_be(account))
+  @other_charges[account] + paid.flat_map(each => each.series.charges)
+}
+
+// Returns the accounts that underlie those that this one is billed through.
+fn Estate.behind_billers(self, account: Size) -> List<Size> {
+  var found = List<Size>()
+  for biller in clues.billing_chain(@known, account) {
+    charges = Sighting(@shown_charges(biller), none)
+    for other, each in @known {
+      if each.underlies(@known[biller], charges) { found.push(other) }
     }
   }
 
@@ -407,12 +453,7 @@ fn Estate.behind_billers(self, account: Size, known: [Clues]) -> List<Size> {
 }
 
 // Returns every charge that may be paying for an account.
-fn Estate.possible_charges(
-  self,
-  account: Size,
-  known: [Clues],
-  sightings: [Sighting],
-) -> List<Entry> {
+fn Estate.possible_charges(self, account: Size) -> List<Entry> {
   claim every charge: Entry {
     if is_shown_for(account, @other_charges[account], @subscriptions, charge) { result.has(charge) }
   }
@@ -420,8 +461,8 @@ fn Estate.possible_charges(
   var charges = copy @other_charges[account]
   for at, each in @subscriptions {
     // A longer name may have won a series that pays for it, as Patreon wins PATREON FLICKR.
-    is_outbid = known[account].is_named_in(sightings[at])
-      and not (each.owner is :listed(owner) and known[account].is_namesake(known[owner]))
+    is_outbid = @known[account].is_named_in(@sightings[at])
+      and not (each.owner is :listed(owner) and @known[account].is_namesake(@known[owner]))
     if each.owner.may_be(account) or is_outbid { charges.extend(each.series.charges) }
   }
 

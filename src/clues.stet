@@ -32,6 +32,9 @@ pub type Clues {
   // The cells that may name an account that it needs, and the same without any parentheses.
   remarks: List<Wording>,
   providers: List<Wording>,
+  // What its row says of who bills it, and their brands.
+  billers: List<Wording>,
+  biller_brands: Set<Text>,
 }
 
 pub fn Clues.new(account: Account) -> Clues {
@@ -46,6 +49,7 @@ pub fn Clues.new(account: Account) -> Clues {
   (name, note) = account.name.cut('(')
   var names: List<List<Text>> = [wording.tokens_of(name)]
   if not is_storefront { names.push(wording.tokens_of(account.billed_as)) }
+  billers = [account.via[..], biller_in(account.billed_as)]
   Clues {
     account,
     names,
@@ -59,7 +63,21 @@ pub fn Clues.new(account: Account) -> Clues {
     note: wording.tokens_of(note else ""),
     remarks: [Wording(account.via), Wording(account.billed_as), Wording(note else "")],
     providers: [Wording(account.via.cut('(').0), Wording(account.billed_as.cut('(').0)],
+    billers: billers.map(biller => Wording(biller)),
+    biller_brands: Set.of(billers.flat_map(biller => linked_brands(biller).keys())),
   }
+}
+
+// Returns the part of a "billed as" that isn't the service, such as the PAYPAL of PAYPAL *HULU.
+fn biller_in(billed_as: Str) -> Str {
+  (before, after) = billed_as.cut_last('*')
+  if is_only_storefront(after else billed_as) { return billed_as }
+  if after is none { "" } else { before }
+}
+
+fn is_only_storefront(text: Str) -> Bool {
+  described = Wording(text)
+  described.is_anonymous or is_known_storefront(described.words.filter(word => word != "bill"))
 }
 
 // Returns a name's first word, and the storefront behind any brand in it.
@@ -249,6 +267,44 @@ pub fn Clues.underlies(self, other: Clues, its_charges: Sighting) -> Bool {
   @is_linked(other) or its_charges.wordings.any(charge => @helps_pay(other, charge))
 }
 
+// True if the other account's row or its charges show that this one bills or pays for it. Unlike in
+// `underlies`, a brand in both of their names isn't enough.
+pub fn Clues.pays_for(self, other: Clues, its_charges: Sighting) -> Bool {
+  @is_biller_of(other) or its_charges.wordings.any(charge => @is_payer_in(other, charge))
+}
+
+fn Clues.is_biller_of(self, other: Clues) -> Bool {
+  @supports.has_any(other.biller_brands)
+    or other.billers.any(biller => @is_called(biller))
+    or (other.billers.any(biller => biller.spells(@note)) and @is_provider_of(other))
+}
+
+fn Clues.is_payer_in(self, other: Clues, charge: Wording) -> Bool {
+  @helps_pay(other, charge) and (@precedes(other, charge) or not @is_service_of(other, charge))
+}
+
+// A lone KLARNA*HULU is among Klarna's charges as well as Hulu's, but Hulu doesn't pay for Klarna.
+fn Clues.is_service_of(self, biller: Clues, charge: Wording) -> Bool {
+  if is_known_storefront(@names[0]) { return false }
+  (not @via.is_empty() and @via == biller.names[0])
+    or biller.any_names(self, (first, second) => charge.bills(first, second))
+}
+
+// True if a description has this account as the other's biller. Without an asterisk, a storefront
+// that comes second is still the biller, as in HULU PAYPAL.
+pub fn Clues.precedes(self, other: Clues, charge: Wording) -> Bool {
+  @any_names(
+    other,
+    (first, second) => charge.bills(first, second)
+      or (charge.mentions(first + second) and not is_known_storefront(second)),
+  )
+}
+
+// Tries each of this account's names with each of the other's.
+fn Clues.any_names(self, other: Clues, holds: fn([Text], [Text]) -> Bool) -> Bool {
+  @names.any(own => other.names.any(name => own.size > 0 and name.size > 0 and holds(own, name)))
+}
+
 // True if the list alone shows that the holder of some files may depend on this account.
 pub fn is_linked(account: Account, holder: Account) -> Bool {
   spec name = wording.tokens_of(account.name)
@@ -307,7 +363,12 @@ pub spec fn has_brand(name: [Text], brand: Str) -> Bool {
 fn Clues.is_linked(self, other: Clues) -> Bool {
   @supports.has_any(other.relies_on)
     or other.remarks.any(remark => @is_called(remark))
-    or other.providers.any(provider => provider.spells(@note))
+    or @is_provider_of(other)
+}
+
+// Another row may mean Broadband (BT) by BT.
+fn Clues.is_provider_of(self, other: Clues) -> Bool {
+  other.providers.any(provider => provider.spells(@note))
 }
 
 // A service that's "billed as" Apple isn't what another row means by Apple.
