@@ -402,3 +402,10 @@ test "a cancelled account passes waiting on only while it waits itself" {
   expect told(list, monthly("PAYPAL *OFFICE 365", [10, 11, 12]))
     == [keep_it, wait_for("OneDrive"), wait_for("OneDrive")]
 }
+
+test "an account waits by the brand that it's billed as" {
+  list = "name,billed as,family files\nGoogle Photos,,yes\nStorage plan,Google One,\nCalm,GOOGLE *CALM,\n"
+  lines = monthly("GOOGLE *Google One", [9, 10, 11, 12], "2.99")
+    + monthly("GOOGLE *CALM", [9, 10, 11, 12], "14.99")
+  expect told(list, lines) == [keep_it, wait_for("Google Photos"), close_it]
+}
