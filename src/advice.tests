@@ -409,3 +409,38 @@ test "an account waits by the brand that it's billed as" {
     + monthly("GOOGLE *CALM", [9, 10, 11, 12], "14.99")
   expect told(list, lines) == [keep_it, wait_for("Google Photos"), close_it]
 }
+
+test "the service under `billed as` shares a brand as a name does, in either row" {
+  (biller, reference) = each(("", ""), ("KLARNA*", ""), ("KLARNA*", "*12345"))
+  names = families.join([])
+  rows = List.filled_by(names.size, at => "Plan{at},{biller}{names[at]}{reference}\n").join("")
+  for family in families {
+    holder = family[0]
+    for (name, billed_as) in [(holder, ""), ("Album", "PADDLE*{holder}")] {
+      expected = names.map(service => {
+        is_storefront = service is "iTunes" | "Amazon" | "PayPal" | "Pay Pal" | "Roku"
+        is_named = biller + service == "Office" and billed_as.contains("Post Office")
+        waits = is_named or (family.has(service) and not is_storefront)
+        if waits { wait_for(name) } else { copy close_it }
+      })
+
+      expect told("name,billed as,family files\n{name},{billed_as},yes\n{rows}", "")[1..]
+        == expected
+    }
+  }
+}
+
+test "a storefront under `billed as` shares no brand" {
+  billed_as = each(
+    "APPLE.COM/BILL",
+    "PAYPAL *APPLE.COM/BILL",
+    "APL*ITUNES.COM/BILL",
+    "Google",
+    "Google Play",
+    "GOOGLE *CALM",
+    "PAYPAL *GOOGLE *CALM",
+    "AMZN.COM/BILL",
+  )
+  list = "name,billed as,family files\nCalm,{billed_as},\niCloud,,yes\nGmail,,yes\nKindle,,yes\n"
+  expect told(list, "")[0] == close_it
+}
