@@ -50,22 +50,31 @@ pub fn Clues.new(account: Account) -> Clues {
   var names: List<List<Text>> = [wording.tokens_of(name)]
   if not is_storefront { names.push(wording.tokens_of(account.billed_as)) }
   billers = [account.via[..], biller_in(account.billed_as)]
+  supports = linked_brands(account.name).union(service_brands(account.billed_as))
   Clues {
     account,
     names,
     via: wording.tokens_of(via),
     own_brands: brands(name),
     via_brands: brands(via),
-    supports: linked_brands(account.name),
-    relies_on: linked_brands(account.name)
-      .union(linked_brands(account.via))
-      .union(linked_brands(account.billed_as)),
+    supports,
+    relies_on: supports.union(linked_brands(account.via)).union(linked_brands(account.billed_as)),
     note: wording.tokens_of(note else ""),
     remarks: [Wording(account.via), Wording(account.billed_as), Wording(note else "")],
     providers: [Wording(account.via.cut('(').0), Wording(account.billed_as.cut('(').0)],
     billers: billers.map(biller => Wording(biller)),
     biller_brands: Set.of(billers.flat_map(biller => linked_brands(biller).keys())),
   }
+}
+
+// Returns the brands of the service in a "billed as", which comes after any asterisk.
+fn service_brands(billed_as: Str) -> Set<Text> {
+  var found = Set<Text>()
+  for part in (billed_as.cut('*').1 else billed_as).split('*') {
+    if not is_only_storefront(part) { found.add_all(linked_brands(part)) }
+  }
+
+  found
 }
 
 // Returns the part of a "billed as" that isn't the service, such as the PAYPAL of PAYPAL *HULU.
@@ -75,9 +84,10 @@ fn biller_in(billed_as: Str) -> Str {
   if after is none { "" } else { before }
 }
 
+// True of Google, APPLE.COM/BILL and AMZN.COM/BILL, but not of Google One or Microsoft 365.
 fn is_only_storefront(text: Str) -> Bool {
-  described = Wording(text)
-  described.is_anonymous or is_known_storefront(described.words.filter(word => word != "bill"))
+  Wording(text).is_anonymous
+    or is_known_storefront(wording.tokens_of(text).split_where(token => token == "bill")[0])
 }
 
 // Returns a name's first word, and the storefront behind any brand in it.
