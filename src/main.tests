@@ -90,3 +90,18 @@ test "a refund counts each charge and credit once, whichever statements have it"
     }
   })
 }
+
+// Expects that a list gives this message, and no report.
+fn expect_refused(list: Str, message: Str) {
+  with_files(list, hulu, () => {
+    expect run_command(usual)
+      == CommandResult { exit_code: 1, stderr: "left-running: list.csv, {message}\n" }
+  })
+}
+
+test "a row that isn't saved has to say whether it has family files" with scenarios {
+  expect_refused(
+    "name,family files,saved\nHulu,no,no\nDropbox,,no\n",
+    `line 3: Dropbox isn't saved yet; put yes or no under "family files"`,
+  )
+}
