@@ -37,6 +37,7 @@ table Column   | heading: Str {
 // The account is what these cells say, as far as its files and its cancellation go.
 pub spec fn is_read_from(account: Account, headings: [Text], cells: [Text], today: Date) -> Bool {
   files = cell_under("family files", headings, cells).lower_ascii()
+  saved = cell_under("saved", headings, cells)
   effective = cell_under("effective", headings, cells)
   ends = if effective == "" { cell_under("cancelled", headings, cells) } else { effective }
   account.name == cell_under("name", headings, cells)
@@ -48,10 +49,14 @@ pub spec fn is_read_from(account: Account, headings: [Text], cells: [Text], toda
       account.ends is not none and account.ends == dates.parse(ends)
     })
     and (account.family_files == :unsaved)
-      == (files != ""
-        and files != "no"
-        and files != "n"
-        and not is_recorded(cell_under("saved", headings, cells), today))
+      == (files != "" and files != "no" and files != "n" and not is_recorded(saved, today))
+    and heeds_unsaved(account, files, saved, today)
+}
+
+// If a row says that it isn't saved yet, only a plain no to family files lets it be closed.
+pub spec fn heeds_unsaved(account: Account, files: Str, saved: Str, today: Date) -> Bool {
+  if saved == "" or is_recorded(saved, today) { return true }
+  account.family_files == :unsaved or files == "no" or files == "n"
 }
 
 pub spec fn is_recorded(saved: Str, today: Date) -> Bool {

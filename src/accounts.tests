@@ -37,6 +37,14 @@ test "files count as saved only once that has happened" {
   expect listed(start + each("", "no", "2027-01-08"))[0].family_files == :unsaved
 }
 
+test "`family files` may be blank, unless `saved` says that there's something left to save" {
+  start = each("name,family files,saved\nDropbox, ,", "name,saved\nDropbox,")
+  expect listed(start + each("", "yes", "2027-01-07")) == [Account { name: "Dropbox" }]
+  unsaved = each("no", "N", "2027-01-08")
+  expect problem(start + unsaved).contains(`yes or no under "family files"`)
+  expect listed("name,family files,saved\nDropbox,no,{unsaved}") == [Account { name: "Dropbox" }]
+}
+
 test "a doubtful list is refused" {
   expect problem("name,famly files\nDropbox,yes").starts_with(`the heading "famly files" isn't`)
   expect problem("name,\nDropbox,yes").starts_with(`the heading "" isn't`)
