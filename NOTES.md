@@ -1,8 +1,6 @@
 # Notes
 
 ## Open questions
-- Does `saved` = no mean that there are family files? If `family files` is blank, the account is
-  closed. The row could be refused instead.
 - Is a name enough for a refund? A cancelled account gets every series that names it equally well:
   two HULU series that run at once, though one may be a relative's, or PLANET FITNESS TIMES SQ for
   The Times, even at another `price`. They could be "perhaps", but then so would a fortnightly bill,

@@ -161,15 +161,20 @@ fn read_account(cells: Cells, today: Date) -> Account {
     ),
     paid_on: cells.date(:paid_on),
     ends: cells.date(:effective) else cancelled,
-    family_files: family_files(
-      is_marked: cells.value(:family_files, "yes or no", text => yes_or_no(text.lower_ascii())),
-      is_saved: cells.value(
-        :saved,
-        "yes, no or a date such as 2026-03-31",
-        text => was_saved(text, today),
-      ),
-    ),
+    family_files: read_family_files(cells, today),
   }
+}
+
+fn read_family_files(cells: Cells, today: Date) -> FamilyFiles {
+  is_marked = cells.value(:family_files, "yes or no", text => yes_or_no(text.lower_ascii()))
+  is_saved =
+    cells.value(:saved, "yes, no or a date such as 2026-03-31", text => was_saved(text, today))
+  if is_marked is none and is_saved == false {
+    problem = "{cells.text(:account)} isn't saved yet; put yes or no under \"family files\""
+    fail cells.source.mistake(cells.row, problem)
+  }
+
+  family_files(is_marked, is_saved)
 }
 
 fn family_files(is_marked: Bool?, is_saved: Bool?) -> FamilyFiles {
