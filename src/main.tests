@@ -105,3 +105,10 @@ test "a row that isn't saved has to say whether it has family files" with scenar
     `line 3: Dropbox isn't saved yet; put yes or no under "family files"`,
   )
 }
+
+test "two ditto marks don't swallow an account" with scenarios {
+  expect_refused(
+    "name,via,family files\nCalm,Apple,\niCloud,\",yes\nDuolingo,\",\n",
+    `line 3: a cell runs over several lines; put it on one, and write out any ditto mark (")`,
+  )
+}
