@@ -7,6 +7,11 @@ fn problem(text: Str) -> Text {
   "none"
 }
 
+fn refused_line(text: Str) -> Int? {
+  _ = listed(text) catch e { return e.line }
+  none
+}
+
 test "every column is read, and only the name is needed" {
   text = """
     Name,Billed as,Via,Price,Every,Paid on,Cancelled,Effective,Family files,Saved,Notes
@@ -75,3 +80,45 @@ test "family files are found however the list was saved" {
   expect listed(text)
     == [Account { name: "Hulu" }, Account { name: "Flickr", family_files: :unsaved }]
 }
+
+test "ditto marks are refused at their row, wherever two of them are typed" {
+  (separator, line_end) = (each(",", ";", "\t"), each("\n", "\r\n", "\r"))
+  ditto = each(`"`, ` " `)
+  cells = [
+    "name", "via", "notes", "family files",
+    "Calm", "Apple", "ask Sam", "no",
+    "iCloud", "Apple", "ask Sam", "yes",
+    "Flickr", "Apple", "ask Sam", "yes",
+  ]
+
+  for first in 4..cells.size {
+    for second in first + 1..cells.size {
+      var typed = copy cells
+      (typed[first], typed[second]) = (ditto, ditto)
+      text = typed.chunks(4).map(row => row.join(separator)).join(line_end)
+      expect refused_line(text) == first / 4 + 1
+    }
+  }
+}
+
+test "only a note may have several lines, and it has to begin with something else" {
+  (separator, line_end) = (each(",", ";", "\t"), each("\n", "\r\n", "\r"))
+  for (text, line) in [
+    (`name,notes|Hulu,"ask Sam,|, then Jo|"|Calm,", or not"`, 0),
+    (`name,notes|Hulu,"  ask Sam|"|Calm,","`, 0),
+    (`name,notes|Hulu,"|Calm,"`, 2),
+    ("name,notes|Hulu,\" \u{a0}|Calm,\"", 2),
+    (`name,notes,via|Hulu,"a|b",|Calm,"a|b","Apple|"`, 4),
+    (`name,notes|Hulu,|"|"`, 3),
+    (`name,"notes|"|Hulu,`, 1),
+  ] {
+    list = text.replace(",", separator).replace("|", line_end)
+    if line == 0 {
+      expect listed(list) == [Account { name: "Hulu" }, Account { name: "Calm" }]
+    } else {
+      expect refused_line(list) == line
+    }
+  }
+}
+
+expect listed("name;notes\nHulu;\", and\nso on\"") == [Account { name: "Hulu" }]
