@@ -7,9 +7,9 @@
   or one whose price was written down roughly.
 - Should the list be allowed a title? A lone cell above its headings is taken for one, so an account
   with only a name is skipped if it's sorted up there, despite rule 9. It can't have family files.
-- Should a cell be allowed several lines? A note may have them, but in CSV that's typed by hand, two
-  bare ditto marks (") make one cell of all that's between them. That skips accounts, and can give
-  one the `family files` of another. A spreadsheet never saves them that way.
+- Should a note be allowed several lines at all? If one is typed with an opening quote and no closing
+  one, and a later note ends in a quote, the accounts between them are read as part of it, despite
+  rule 10. That can't be told from a real note, which the list may have.
 - Are two lines one charge if their statements name the card differently, as Visa and 4417, or 0417
   and 417? They count as two cards'. If they're two exports of one card, that breaks rule 7.
 
@@ -26,6 +26,7 @@
 7. Statements that overlap don't make a charge count twice.
 8. When two accounts fit a subscription equally well, I'm told so, and it isn't guessed.
 9. A line that can't be read stops the run, and is never skipped.
+10. Every account that I listed is in the report, or the list is refused.
 
 ## Other rules
 - A charge is dated by its transaction and not its posting, if the statement has both.
@@ -41,6 +42,8 @@
 - A statement that names no card is continued by later ones with the same headings.
 - Only a card's last four digits are shown.
 - The list is refused if it repeats a name, or has anything under an unknown heading.
+- Two ditto marks on one line are refused too: a cell that begins and ends with the separator, in a
+  row with fewer cells than headings.
 - A line above the headings is a title, but it's refused if it has a date and an amount in a
   statement's columns for those, or more than one cell in the list.
 - A `saved` date in the future counts as not saved.

@@ -102,6 +102,7 @@ pub fn parse(file: Str, bytes: [u8], today: Date) -> List<Account> {
 
   source = sheet.parse(file, bytes, [Column.account.heading])
   source.check_titles(row => row.filled_cells() > 1)
+  source.check_dittos(bytes, notes: source.column([Column.notes.heading]))
   check_headings(source)
   var names = Set<Text>(), accounts = List<Account>()
   for at, row in source.rows {

@@ -115,7 +115,10 @@ proof fn same_table(a: [List<Text>], b: [List<Text>], cells: [List<List<u8>>]) {
 
 // Decodes a file, and mends the stray quotes and line endings that strict CSV doesn't allow.
 fn as_csv(bytes: [u8]) -> (Text, csv.Separator) {
-  text: Text = if bytes.utf8() is some(utf8) { utf8 } else { Text.from_latin1(bytes) }
+  var text: Text = if bytes.utf8() is some(utf8) { utf8 } else { Text.from_latin1(bytes) }
+
+  // The reader wouldn't count a lone CR between quotes as a line.
+  if not text.has('\n') { text = text.replace("\r", "\n") }
   separator = csv.guess_separator(text)
   leniency = csv.Leniency { quotes: :allow_bare, trim_around_quotes: true, allow_lone_cr: true }
   (csv.repair(text, separator, leniency), separator)
@@ -154,6 +157,44 @@ pub fn Sheet.check_titles(self, is_data: fn(Row) -> Bool) {
     fail @mistake(row, "this is above the headings; move them to the top")
   }
 }
+
+// Two ditto marks (") are read as the quotes around one cell, which swallows all that's between
+// them. This reads the sheet's bytes again, since trimming its cells can hide that.
+pub fn Sheet.check_dittos(self, bytes: [u8], notes: Size?) {
+  (text, separator) = as_csv(bytes)
+  var reader = csv.reader(text, separator)
+  while (reader.next() catch _ { panic("the sheet was read from these bytes") }) {
+    is_below_headings = @rows.first() is some(first) and first.line <= reader.line
+    for column, cell in reader.row {
+      is_note = is_below_headings and column == notes and not opens_like_ditto(cell, separator)
+      problem = if cell.chars.any(c => is_line_break(c)) and not is_note {
+        "a cell runs over several lines; put it on one, and write out any ditto mark (\")"
+      } else if reader.row.size < @headings.size and is_between_separators(cell, separator) {
+        "two cells have run together; write out any ditto mark (\")"
+      } else {
+        continue
+      }
+
+      fail Mistake { file: @file, line: reader.line, problem }
+    }
+  }
+}
+
+// True if the quote that opened this cell could have been a whole cell itself.
+fn opens_like_ditto(cell: Str, separator: csv.Separator) -> Bool {
+  for c in cell.chars {
+    if c == Char(separator) or is_line_break(c) { return true }
+    if not c.is_space() { break }
+  }
+
+  false
+}
+
+fn is_between_separators(cell: Str, separator: csv.Separator) -> Bool {
+  opens_like_ditto(cell, separator) and cell.trim_chars(" ").bytes.last() == separator
+}
+
+fn is_line_break(c: Char) -> Bool { c is '\n' | '\r' }
 
 pub fn Sheet.mistake(self, row: Row, problem: Str) -> Mistake {
   Mistake { file: @file, line: row.line, problem }
