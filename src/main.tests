@@ -112,3 +112,10 @@ test "two ditto marks don't swallow an account" with scenarios {
     `line 3: a cell runs over several lines; put it on one, and write out any ditto mark (")`,
   )
 }
+
+test "an account alone on a line above the headings isn't skipped" with scenarios {
+  expect_refused(
+    "Flickr\nname\nPayPal\n",
+    "line 1: this is above the headings; move them to the top",
+  )
+}
