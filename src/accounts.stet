@@ -85,16 +85,13 @@ pub spec fn is_all_known(headings: [Text], cells: [Text]) -> Bool {
   }
 }
 
-// The table has any titles, of one cell each, then the headings, and then a line for each account.
+// The table has the headings, then a line for each account, and nothing else.
 pub spec fn is_list_of(accounts: [Account], table: [List<Text>], today: Date) -> Bool {
-  top = table.size - accounts.size - 1
-  if top < 0 { return false }
-  headings = sheet.as_headings(table[top])
-  (every title in table[..top] { title.count(cell => cell != "") <= 1 })
-    and every at, account in accounts {
-      is_all_known(headings, table[top + 1 + at])
-        and is_read_from(account, headings, table[top + 1 + at], today)
-    }
+  if table.size != 1 + accounts.size { return false }
+  headings = sheet.as_headings(table[0])
+  every at, account in accounts {
+    is_all_known(headings, table[1 + at]) and is_read_from(account, headings, table[1 + at], today)
+  }
 }
 
 pub fn parse(file: Str, bytes: [u8], today: Date) -> List<Account> {
