@@ -5,8 +5,6 @@
   two HULU series that run at once, though one may be a relative's, or PLANET FITNESS TIMES SQ for
   The Times, even at another `price`. They could be "perhaps", but then so would a fortnightly bill,
   or one whose price was written down roughly.
-- Should the list be allowed a title? A lone cell above its headings is taken for one, so an account
-  with only a name is skipped if it's sorted up there, despite rule 9. It can't have family files.
 - Should a note be allowed several lines at all? If one is typed with an opening quote and no closing
   one, and a later note ends in a quote, the accounts between them are read as part of it, despite
   rule 10. That can't be told from a real note, which the list may have.
@@ -44,8 +42,8 @@
 - The list is refused if it repeats a name, or has anything under an unknown heading.
 - Two ditto marks on one line are refused too: a cell that begins and ends with the separator, in a
   row with fewer cells than headings.
-- A line above the headings is a title, but it's refused if it has a date and an amount in a
-  statement's columns for those, or more than one cell in the list.
+- A line above a statement's headings is a title, but it's refused if it has a date and an amount in
+  the columns for those.
 - A `saved` date in the future counts as not saved.
 - A charge may be 2, 5 or 10 days off a weekly, monthly or yearly beat. An established series
   survives 5 missed weeks, 2 months or a year, and a new billing day.

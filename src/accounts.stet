@@ -98,7 +98,7 @@ pub fn parse(file: Str, bytes: [u8], today: Date) -> List<Account> {
   claim if succeeds and sheet.table_in(bytes) returns table { is_list_of(result, table, today) }
 
   source = sheet.parse(file, bytes, [Column.account.heading])
-  source.check_titles(row => row.filled_cells() > 1)
+  source.check_titles(_ => true)  // Any title could be an account's name.
   source.check_dittos(bytes, notes: source.column([Column.notes.heading]))
   check_headings(source)
   var names = Set<Text>(), accounts = List<Account>()

@@ -64,12 +64,12 @@ test "a doubtful list is refused" {
 test "an account that was sorted above the headings isn't skipped" {
   expect problem("Flickr,yes\nname,family files\nPayPal,\n")
     == "this is above the headings; move them to the top"
-  expect listed("Dad's accounts,\nname,family files\nPayPal,\n") == [Account { name: "PayPal" }]
+  expect refused_line(",\nDad's accounts,\nname,family files\nPayPal,\n") == 2
 }
 
 test "family files are found however the list was saved" {
   separator = each(",", ";", "\t")
-  (start, line_end) = each(("", "\n"), ("\u{feff}", "\r\n"), ("Dad's accounts\n", "\n"), ("", "\r"))
+  (start, line_end) = each(("", "\n"), ("\u{feff}", "\r\n"), ("\n", "\n"), ("", "\r"))
   mark = each("yes", "Y", " YES ", `"yes"`, "yes\u{a0}")
   lines = [
     ["Name", "Notes", "Family_Files"],

@@ -204,5 +204,3 @@ pub fn Sheet.mistake(self, row: Row, problem: Str) -> Mistake {
 pub fn Row.cell(self, column: Size?) -> Str {
   if column is some(at) and at < @cells.size { @cells[at] } else { "" }
 }
-
-pub fn Row.filled_cells(self) -> Int { @cells.count(cell => cell != "") }
