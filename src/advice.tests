@@ -203,6 +203,7 @@ test "`via` can name an account, and the storefront that pays for that" {
 }
 
 const already_cancelled = "Already cancelled."
+const stop_it = "It's cancelled but still billing. Tell the service to stop."
 const check_it = "It's cancelled, but may still be billing. Check its later charges."
 
 test "a later charge to check isn't passed over as already cancelled" {
@@ -248,7 +249,7 @@ test "a cancelled account's instruction agrees with its refund and its renewals"
   )
   renewals = section(printed, "NEXT RENEWALS").filter(row => row.contains("  Calm"))
   expected = if renewals.any(row => not row.contains("(by the list")) {
-    "It's cancelled but still billing. Tell the service to stop."
+    stop_it
   } else if has_later_check or not renewals.is_empty() {
     check_it
   } else {
@@ -443,4 +444,19 @@ test "a storefront under `billed as` shares no brand" {
   )
   list = "name,billed as,family files\nCalm,{billed_as},\niCloud,,yes\nGmail,,yes\nKindle,,yes\n"
   expect told(list, "")[0] == close_it
+}
+
+test "a name at another price isn't enough for a refund, unless `paid on` agrees" {
+  list = "name,price,paid on,cancelled\nMax,16.99,,2026-10-01\nHulu,10.00,2026-09-08,2026-10-01\nNetflix,18.00,,\n"
+  months: List<Int> = [9, 10, 11, 12]
+  printed = report_on(
+    list,
+    monthly("MAX FITNESS CLUB", months, "40.00")
+      + monthly("HULU", months, "10.99")
+      + monthly("NETFLIX", months, "17.99"),
+  )
+  expect section(printed, "CHARGES AFTER CANCELLATION").last() == "Total to claim: 32.97"
+  expect section(printed, "SUBSCRIPTIONS THAT MAY BE ON THE LIST")
+    == ["MAX FITNESS CLUB (perhaps Max): 40.00 monthly", "4 charges from 2026-09-08 to 2026-12-08"]
+  expect instructions(printed) == [check_it, stop_it, close_it]
 }
