@@ -133,6 +133,13 @@ pub data Fit { strength: (Int, Int), is_conclusive: Bool }
 
 pub fn Fit.is_by_name(self) -> Bool { @strength.0 > 0 }
 
+// One of the charges has the account's price, or its `paid on` date.
+pub spec fn bears_out(charges: [Entry], account: Account) -> Bool {
+  any charge in charges {
+    charge.amount == account.price or charge.date == account.paid_on
+  }
+}
+
 // `known` has the whole list.
 pub fn Clues.fit(self, seen: Sighting, known: [Clues]) -> Fit? {
   has_date = @account.paid_on.map(date => seen.entries.any(entry => entry.date == date))

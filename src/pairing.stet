@@ -2,7 +2,7 @@
 part proofs/pairing
 
 import ./accounts { Account }
-import ./clues { Clues, Fit, Sighting }
+import ./clues { Clues, Fit, Sighting, bears_out }
 import ./series { Series }
 import ./wording { Wording }
 
@@ -14,6 +14,10 @@ data Offer { account: Size, series: Size, fit: Fit }
 // How well an account fits a series. The claims ask this, and the code works it out in bulk.
 pub fn fit_of(account: Account, paid: Series, listed: [Account]) -> Fit? {
   Clues(account).fit(Sighting(paid.charges, paid.cadence), clues_of(listed))
+}
+
+pub fn is_named(account: Account, paid: Series) -> Bool {
+  Clues(account).is_named_in(Sighting(paid.charges, paid.cadence))
 }
 
 fn clues_of(listed: [Account]) -> List<Clues> { listed.map(account => Clues(account)) }
@@ -50,6 +54,15 @@ pub fn pair(listed: [Account], found: [Series]) -> List<Owner> {
   claim every at, owner in result {
     if owner is :listed(a) {
       a < listed.size and fit_of(listed[a], found[at], listed) is some(fit) and fit.is_conclusive
+    }
+  }
+
+  // If a cancelled account has a price, its refund never rests on a name alone.
+  claim every at, owner in result {
+    if owner is :listed(a) and listed[a].ends is not none and listed[a].price is not none {
+      bears_out(found[at].charges, listed[a]) or any each in found {
+        bears_out(each.charges, listed[a]) and is_named(listed[a], each)
+      }
     }
   }
 

@@ -177,3 +177,20 @@ test "a service isn't taken for the biller of its own maker" {
   found = [monthly("AUDIBLE*AMZN.COM/BILL", 15), monthly("UBER ONE*UBER.COM", 10)]
   expect owners_of(listed, found) == "Audible, Uber One"
 }
+
+test "a cancelled account's price or date has to be in a series that names it" {
+  hulu = Account { name: "Hulu", ends: day("2026-02-01") }
+  found = [monthly("HULU", 8), monthly("HULU", 18, "2026-09-01"), monthly("CALM", 5, "2026-01-20")]
+  borne_out = each(
+    hulu,
+    Account { ..hulu, paid_on: day("2026-01-20") },
+    Account { ..hulu, price: 5, ends: none },
+    Account { ..hulu, price: 8 },
+    Account { ..hulu, price: 18, paid_on: day("2026-01-20") },
+    Account { ..hulu, price: 5, paid_on: day("2026-02-05") },
+  )
+
+  expect owners_of([borne_out], found) == "Hulu, Hulu, -"
+  doubted = Account { ..hulu, price: each(5, 9), paid_on: each(day("2026-01-20"), none) }
+  expect owners_of([doubted], found) == "Hulu?, Hulu?, -"
+}
