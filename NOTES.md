@@ -1,10 +1,6 @@
 # Notes
 
 ## Open questions
-- Is a name enough for a refund? A cancelled account gets every series that names it equally well:
-  two HULU series that run at once, though one may be a relative's, or PLANET FITNESS TIMES SQ for
-  The Times, even at another `price`. They could be "perhaps", but then so would a fortnightly bill,
-  or one whose price was written down roughly.
 - Should a note be allowed several lines at all? If one is typed with an opening quote and no closing
   one, and a later note ends in a quote, the accounts between them are read as part of it, despite
   rule 10. That can't be told from a real note, which the list may have.

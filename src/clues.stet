@@ -10,6 +10,7 @@ import ./wording { Storefront, Wording }
 pub type Sighting { entries: List<Entry>, cadence: Cadence?, pub readonly wordings: List<Wording> }
 
 pub fn Sighting.new(entries: [Entry], cadence: Cadence?) -> Sighting {
+  claim result.entries == entries
   claim every entry in entries {
     if Wording(entry.description) returns described { result.wordings.has(described) }
   }
@@ -140,10 +141,16 @@ pub spec fn bears_out(charges: [Entry], account: Account) -> Bool {
   }
 }
 
-// `known` has the whole list.
-pub fn Clues.fit(self, seen: Sighting, known: [Clues]) -> Fit? {
-  has_date = @account.paid_on.map(date => seen.entries.any(entry => entry.date == date))
-  has_price = @account.price.map(price => seen.entries.any(entry => entry.amount == price))
+// `known` has the whole list, and `sightings` has every series.
+pub fn Clues.fit(self, seen: Sighting, known: [Clues], sightings: [Sighting]) -> Fit? {
+  claim if result?.is_conclusive == true
+      and @account.ends is not none
+      and @account.price is not none {
+    bears_out(seen.entries, @account)
+      or any each in sightings { bears_out(each.entries, @account) and @is_named_in(each) }
+  }
+
+  (has_date, has_price) = (@has_date_in(seen), @has_price_in(seen))
   is_other_cadence =
     @account.cadence is some(listed) and seen.cadence is some(found) and listed != found
 
@@ -155,7 +162,7 @@ pub fn Clues.fit(self, seen: Sighting, known: [Clues]) -> Fit? {
       return Fit { strength: (min(size, other.merchant().size), agreement), is_conclusive: false }
     }
 
-    return Fit { strength: (size, agreement), is_conclusive: true }
+    return Fit { strength: (size, agreement), is_conclusive: @is_name_enough(sightings) }
   }
 
   is_contradicted = has_date == false or has_price == false or is_other_cadence
@@ -174,6 +181,23 @@ pub fn Clues.fit(self, seen: Sighting, known: [Clues]) -> Fit? {
     is_conclusive: not is_contradicted
       and (has_date == true or (route == :hidden_by_storefront and is_safe)),
   }
+}
+
+fn Clues.has_date_in(self, seen: Sighting) -> Bool? {
+  @account.paid_on.map(date => seen.entries.any(entry => entry.date == date))
+}
+
+fn Clues.has_price_in(self, seen: Sighting) -> Bool? {
+  @account.price.map(price => seen.entries.any(entry => entry.amount == price))
+}
+
+// A name may be part of another merchant's, as Max is of MAX FITNESS CLUB. So before a refund rests
+// on it, any price has to be borne out.
+fn Clues.is_name_enough(self, sightings: [Sighting]) -> Bool {
+  if @account.ends is none or @account.price is none { return true }
+  sightings.any(
+    seen => (@has_price_in(seen) == true or @has_date_in(seen) == true) and @is_named_in(seen)
+  )
 }
 
 pub fn Clues.recognized(self, singles: [Sighting]) -> List<Entry> {

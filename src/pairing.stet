@@ -12,15 +12,17 @@ pub type Owner = listed(Size) | perhaps(List<Size>) | unknown
 data Offer { account: Size, series: Size, fit: Fit }
 
 // How well an account fits a series. The claims ask this, and the code works it out in bulk.
-pub fn fit_of(account: Account, paid: Series, listed: [Account]) -> Fit? {
-  Clues(account).fit(Sighting(paid.charges, paid.cadence), clues_of(listed))
+pub fn fit_of(account: Account, paid: Series, listed: [Account], found: [Series]) -> Fit? {
+  Clues(account).fit(sighting_of(paid), clues_of(listed), sightings_of(found))
 }
 
 pub fn is_named(account: Account, paid: Series) -> Bool {
-  Clues(account).is_named_in(Sighting(paid.charges, paid.cadence))
+  Clues(account).is_named_in(sighting_of(paid))
 }
 
 fn clues_of(listed: [Account]) -> List<Clues> { listed.map(account => Clues(account)) }
+fn sighting_of(paid: Series) -> Sighting { Sighting(paid.charges, paid.cadence) }
+fn sightings_of(found: [Series]) -> List<Sighting> { found.map(sighting_of) }
 
 // Returns the owner of each series.
 pub fn pair(listed: [Account], found: [Series]) -> List<Owner> {
@@ -32,8 +34,8 @@ pub fn pair(listed: [Account], found: [Series]) -> List<Owner> {
     every a in 0..listed.size {
       every b in 0..listed.size {
         if owner.may_be(a)
-            and fit_of(listed[a], found[at], listed) returns some(fit)
-            and fit_of(listed[b], found[at], listed) returns some(other)
+            and fit_of(listed[a], found[at], listed, found) returns some(fit)
+            and fit_of(listed[b], found[at], listed, found) returns some(other)
             and other.strength >= fit.strength {
           owner.may_be(b) or (not other.is_by_name() and result.has(:listed(b)))
         }
@@ -44,7 +46,7 @@ pub fn pair(listed: [Account], found: [Series]) -> List<Owner> {
   // Nor is a tie passed off as an unknown subscription.
   claim every at, owner in result {
     every a in 0..listed.size {
-      if owner == :unknown and fit_of(listed[a], found[at], listed) returns some(fit) {
+      if owner == :unknown and fit_of(listed[a], found[at], listed, found) returns some(fit) {
         not fit.is_by_name() and result.any(other => other.may_be(a))
       }
     }
@@ -53,7 +55,9 @@ pub fn pair(listed: [Account], found: [Series]) -> List<Owner> {
   // A series is surely an account's only on a conclusive fit.
   claim every at, owner in result {
     if owner is :listed(a) {
-      a < listed.size and fit_of(listed[a], found[at], listed) is some(fit) and fit.is_conclusive
+      a < listed.size
+        and fit_of(listed[a], found[at], listed, found) is some(fit)
+        and fit.is_conclusive
     }
   }
 
@@ -67,44 +71,47 @@ pub fn pair(listed: [Account], found: [Series]) -> List<Owner> {
   }
 
   known = clues_of(listed)
+  sightings = sightings_of(found)
   var offers = List<List<Offer>>()
-  for at, each in found {
+  for at in 0..found.size {
     invariant offers.size == at and is_by_series(offers)
     invariant every done, made in offers {
       every offer in made {
         offer.account < listed.size
-          and fit_of(listed[offer.account], found[done], listed) == offer.fit
+          and fit_of(listed[offer.account], found[done], listed, found) == offer.fit
       }
     }
 
     invariant every done, made in offers {
       every account, details in listed {
-        if fit_of(details, found[done], listed) returns some(fit) {
+        if fit_of(details, found[done], listed, found) returns some(fit) {
           made.has(Offer { account, series: done, fit })
         }
       }
     }
 
-    offers.push(offers_for(at, Sighting(each.charges, each.cadence), known))
+    offers.push(offers_for(at, sightings[at], known, sightings))
   }
 
   settle(offers, found)
 }
 
-fn offers_for(series: Size, seen: Sighting, known: [Clues]) -> List<Offer> {
+fn offers_for(series: Size, seen: Sighting, known: [Clues], sightings: [Sighting]) -> List<Offer> {
   claim every offer in result {
     offer.series == series
       and offer.account < known.size
-      and known[offer.account].fit(seen, known) == offer.fit
+      and known[offer.account].fit(seen, known, sightings) == offer.fit
   }
 
   claim every account, each in known {
-    if each.fit(seen, known) returns some(fit) { result.has(Offer { account, series, fit }) }
+    if each.fit(seen, known, sightings) returns some(fit) {
+      result.has(Offer { account, series, fit })
+    }
   }
 
   var offers = List<Offer>()
   for account, each in known {
-    if each.fit(seen, known) is some(fit) { offers.push(Offer { account, series, fit }) }
+    if each.fit(seen, known, sightings) is some(fit) { offers.push(Offer { account, series, fit }) }
   }
 
   offers
