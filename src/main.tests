@@ -119,3 +119,25 @@ test "an account alone on a line above the headings isn't skipped" with scenario
     "line 1: this is above the headings; move them to the top",
   )
 }
+
+test "three exports of one card give one refund, though each names it its own way" with scenarios {
+  start = "Date,Card,Description,Debit\n"
+  late = "2026-10-06,0417,HULU,9.99\n2026-11-06,0417,HULU,9.99\n2026-12-06,0417,HULU,9.99\n"
+  (bank, sheet_csv, app) = (
+    "{start}2026-09-06,0417,HULU,9.99\n{late}",
+    start + late.replace("0417", "417"),
+    start + late.replace("0417", "Visa"),
+  )
+  files: [(Str, [u8]); 4] = [
+    ("list.csv", "name,cancelled\nHulu,2026-10-01\n"),
+    ("bank.csv", bank),
+    ("sheet.csv", sheet_csv),
+    ("app.csv", app),
+  ]
+
+  scenarios.run(main, autostart: false, files: files, () => {
+    printed = run_command("list.csv bank.csv sheet.csv app.csv --today 2027-01-05").stdout
+    expect printed.contains("HULU  bank.csv:5  claim\n  Total to claim: 29.97\n")
+    expect printed.contains("4 charges from 2026-09-06 to 2026-12-06, as HULU\n    card 0417\n")
+  })
+}
