@@ -106,3 +106,64 @@ test "statements are refused exactly if their currencies differ, however those a
     }
   }
 }
+
+// What exports call one card.
+table Naming | cell: Str             | has_number: Bool {
+  last_four  | "0417"                | true
+  as_number  | "417"                 | true
+  in_full    | "4111 1111 1111 0417" | true
+  with_brand | "Visa x417"           | true
+  brand      | "Visa"                | false
+  nickname   | "Dad's card"          | false
+  blank      | ""                    | false
+}
+
+data Export { naming: Naming, first: Day, last: Day }
+
+test "exports of one card give each charge once, from the first that has the card's number" (
+  days: List<Day>,
+  exports: [Export; 4],
+) {
+  statements = List.filled_by(4, at => {
+    each = exports[at]
+    lines = days
+      .filter(number => each.first <= number <= each.last)
+      .map(number => "2026-01-0{number},{each.naming.cell},HULU,7.99\n")
+    statement.parse("{at}.csv", "Date,Card,Payee,Debit\n{lines.join("")}", statement.Hints {})
+  })
+
+  preferred = [0, 1, 2, 3].sorted_by(at => not exports[at].naming.has_number)
+  var expected = List<Entry>()
+  for number in 1..=6 {
+    source =
+      preferred.first_where(at => exports[at].first <= number <= exports[at].last) else continue
+    expected.extend(statements[source].charges.filter(charge => charge.date.day == number))
+  }
+
+  expect merged(statements).charges == expected
+}
+
+test "identical lines are two charges in one statement, or on two numbered cards" {
+  (a, b, count) = each(
+    ("0417", "4170", 2),
+    ("417", "4417", 2),
+    ("0000", "1", 2),
+    ("0000", "0", 1),
+    ("Visa", "Amex", 1),
+  )
+  (first, second) = (entry("2026-01-01", "HULU", 7.99, a), entry("2026-01-01", "HULU", 7.99, b))
+  expect merged([holding([first]), holding([second])]).charges.size == count
+  expect merged([holding([first]), holding([first, second])]).charges.size == 2
+}
+
+test "a statement of two cards adds the line that an earlier one lacks" {
+  (visa, amex) =
+    (entry("2026-01-01", "HULU", 7.99, "Visa"), entry("2026-01-01", "HULU", 7.99, "Amex"))
+  expect merged([holding([visa]), holding([visa, amex])]).charges == [amex, visa]
+}
+
+test "a card is covered by an export that drops its leading zero" {
+  charge = entry("2026-01-01", "HULU", 7.99, "0417")
+  longer = [Entry { ..charge, card: "417" }, entry("2026-05-01", "SHOP", 1, "417")]
+  expect merged([holding([charge]), holding(longer)]).covered_until(charge) == day("2026-05-01")
+}
