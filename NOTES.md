@@ -4,8 +4,6 @@
 - Should a note be allowed several lines at all? If one is typed with an opening quote and no closing
   one, and a later note ends in a quote, the accounts between them are read as part of it, despite
   rule 10. That can't be told from a real note, which the list may have.
-- Are two lines one charge if their statements name the card differently, as Visa and 4417, or 0417
-  and 417? They count as two cards'. If they're two exports of one card, that breaks rule 7.
 
 ## Rules that must always hold
 1. No charge is counted in two subscriptions, and none is lost or made up.
@@ -17,7 +15,8 @@
    because it has charged since, or that has a later charge to check.
 6. A refund total has only the account's own charges from after the cancellation took effect, and
    none that's in another refund.
-7. Statements that overlap don't make a charge count twice.
+7. Statements that overlap don't make a charge count twice, even if an export drops the leading
+   zeros of the card's number, or gives no number.
 8. When two accounts fit a subscription equally well, I'm told so, and it isn't guessed.
 9. A line that can't be read stops the run, and is never skipped.
 10. Every account that I listed is in the report, or the list is refused.
@@ -31,8 +30,8 @@
 - A column that calls every row a debit or a credit decides which it is, unless its heading has the
   word card, account, method or country, or it never changes while the signs do.
 - A blank description is taken from another column that could hold one, such as Name or Memo.
-- Lines in two statements are one charge if their date, description and amount match, unless they
-  name different cards. So identical charges on two cards count once unless both cards are named.
+- A card's number is the last four digits in its cell, or as many as there are. A statement for 417
+  also shows how long 0417 is covered, but each charge is shown with its own statement's name for it.
 - A statement that names no card is continued by later ones with the same headings.
 - Only a card's last four digits are shown.
 - The list is refused if it repeats a name, or has anything under an unknown heading.

@@ -4,7 +4,7 @@ part proofs/ledger
 import time { Date }
 import ./money { Amount }
 import ./sheet { Mistake }
-import ./statement { Entry, Statement }
+import ./statement { Entry, Statement, card_number }
 
 pub data Span { first: Date, last: Date }
 
@@ -16,17 +16,17 @@ pub type Ledger {
   card_ends: Map<Card, Date>,
 }
 
-// Counts the entries that match this one in date, description and amount, and in its card if it
-// names one.
+// Counts the entries that match this one in date, description and amount, and in its card's number
+// if it has one.
 pub spec fn times_matched(entries: [Entry], entry: Entry) -> Int {
-  entries.count(other => is_match(other, entry, by_card: entry.card is not none))
+  entries.count(other => is_match(other, entry, by_card: has_number(entry)))
 }
 
 pub spec fn is_match(a: Entry, b: Entry, by_card: Bool) -> Bool {
   a.date == b.date
     and a.description.upper_ascii() == b.description.upper_ascii()
     and a.amount == b.amount
-    and (not by_card or a.card == b.card)
+    and (not by_card or card_number(a.card) == card_number(b.card))
 }
 
 // Nothing is made up or lost, and nothing counts more often than some one list has it.
@@ -82,9 +82,10 @@ fn span_of(entries: [Entry]) -> Span? {
 }
 
 // A card that isn't named is known only by the file that it's in.
-type Card = named(Text) | in_file(Text)
+type Card = numbered(u64) | named(Text) | in_file(Text)
 
 fn card_of(entry: Entry) -> Card {
+  if card_number(entry.card) is some(number) { return :numbered(number) }
   if entry.card is some(name) { :named(name) } else { :in_file(entry.file) }
 }
 
@@ -125,22 +126,27 @@ fn Period.continued_until(self, periods: [Period]) -> Date {
   span.last
 }
 
-// Without a card, it stands for these lines on any card.
-data Identity { date: Date, description: Text, amount: Amount, has_card: Bool, card: Text }
-Identity is Ordered
+fn has_number(entry: Entry) -> Bool { card_number(entry.card) is not none }
+
+// Without a card's number, it stands for these lines on any card.
+data Identity { date: Date, description: Text, amount: Amount, card: u64? }
 
 fn identity(entry: Entry) -> Identity {
   Identity {
     date: entry.date,
     description: entry.description.upper_ascii(),
     amount: entry.amount,
-    has_card: entry.card is not none,
-    card: entry.card else "",
+    card: card_number(entry.card),
   }
 }
 
+// Unlike an identity, this has the card as its statement names it.
+fn as_written(entry: Entry) -> (Date, Text, Amount, Text) {
+  (entry.date, entry.description.upper_ascii(), entry.amount, entry.card else "")
+}
+
 // Identical lines in one statement are separate charges, so each is kept as many times as any one
-// statement has it. Those that name their card go first, since the rest may be copies of them.
+// statement has it. Those with a card's number go first, since the rest may be copies of them.
 fn without_overlaps(lists: [List<Entry>]) -> List<Entry> {
   claim is_merger(result, lists)
 
@@ -148,43 +154,49 @@ fn without_overlaps(lists: [List<Entry>]) -> List<Entry> {
   for done, entries in lists {
     // Both passes keep this, which is why nothing counts twice.
     invariant is_tally(kept, merged) and is_drawn_from(merged, lists)
-    invariant every entry in merged { entry.card is not none }
-    invariant every each in lists[..done] { covers(merged, each, has_card: true) }
+    invariant every entry in merged { has_number(entry) }
+    invariant every each in lists[..done] { covers(merged, each, numbered: true) }
 
-    add_unseen(entries, edit merged, edit kept, has_card: true)
+    add_unseen(entries, edit merged, edit kept, numbered: true)
   }
 
+  var seen = Set<(Date, Text, Amount, Text)>()
   for done, entries in lists {
     invariant is_tally(kept, merged) and is_drawn_from(merged, lists)
-    invariant every each in lists { covers(merged, each, has_card: true) }
-    invariant every each in lists[..done] { covers(merged, each, has_card: false) }
+    invariant every each in lists { covers(merged, each, numbered: true) }
+    invariant every each in lists[..done] { covers(merged, each, numbered: false) }
 
-    add_unseen(entries, edit merged, edit kept, has_card: false)
+    // Of identical lines on Visa and Amex, the one to add is the one that no statement had yet.
+    new_first = entries.sorted_by(entry => seen.has(as_written(entry)))
+    add_unseen(new_first, edit merged, edit kept, numbered: false)
+    seen.extend(
+      entries.filter(entry => entry.card is not none and not has_number(entry)).map(as_written)
+    )
   }
 
-  merged.sorted_by(identity)
+  merged.sorted_by(as_written)
 }
 
-// Adds those of a statement's entries that name a card, or those that don't.
+// Adds those of a statement's entries that have a card's number, or those that don't.
 fn add_unseen(
   entries: [Entry],
   edit merged: List<Entry>,
   edit kept: Map<Identity, Int>,
-  has_card: Bool,
+  numbered: Bool,
 ) {
   proved require is_tally(kept, merged)
-  proved require has_card or covers(merged, entries, has_card: true)
+  proved require numbered or covers(merged, entries, numbered: true)
   claim is_tally(kept, merged)
   claim every entry in merged {
-    (old merged).has(entry) or (entries.has(entry) and (entry.card is not none) == has_card)
+    (old merged).has(entry) or (entries.has(entry) and has_number(entry) == numbered)
   }
 
   claim every entry: Entry {
-    if (entry.card is not none) == has_card {
+    if has_number(entry) == numbered {
       times_matched(merged, entry)
         == max(times_matched(old merged, entry), times_matched(entries, entry))
     } else {
-      has_card or times_matched(merged, entry) == times_matched(old merged, entry)
+      numbered or times_matched(merged, entry) == times_matched(old merged, entry)
     }
   } by {
     covers_any_card(old merged, entries, entry)
@@ -194,18 +206,18 @@ fn add_unseen(
   for at, entry in entries {
     invariant is_tally(kept, merged)
     invariant every each: Entry {
-      if (each.card is not none) == has_card {
+      if has_number(each) == numbered {
         times_matched(merged, each) == min(
           max(times_matched(old merged, each), times_matched(entries, each)),
           times_matched(old merged, each) + times_repeated(entries[..at], each),
         )
       } else {
-        has_card or times_matched(merged, each) == times_matched(old merged, each)
+        numbered or times_matched(merged, each) == times_matched(old merged, each)
       }
     }
 
     key = identity(entry)
-    if key.has_card == has_card and (kept.get(key) else 0) < (wanted.get(key) else 0) {
+    if has_number(entry) == numbered and (kept.get(key) else 0) < (wanted.get(key) else 0) {
       count(entry, edit kept)
       merged.push(entry)
     }
@@ -227,7 +239,7 @@ fn tally(entries: [Entry]) -> Map<Identity, Int> {
 
 fn count(entry: Entry, edit counts: Map<Identity, Int>) {
   counts.increment(identity(entry))
-  if entry.card is not none { counts.increment(identity(Entry { ..entry, card: none })) }
+  if has_number(entry) { counts.increment(identity(Entry { ..entry, card: none })) }
 }
 
 fn check_one_currency(statements: [Statement]) {

@@ -19,8 +19,8 @@ test "statements that overlap give the same charges as one that covers it all" (
 
 test "the same charge on two cards is two charges, and each card has its own end" {
   (visa, amex) =
-    (entry("2026-01-01", "HULU", 7.99, "visa"), entry("2026-01-01", "HULU", 7.99, "amex"))
-  ledger = merged([holding([visa]), holding([amex, entry("2026-05-01", "SHOP", 1, "new amex")])])
+    (entry("2026-01-01", "HULU", 7.99, "4417"), entry("2026-01-01", "HULU", 7.99, "9023"))
+  ledger = merged([holding([visa]), holding([amex, entry("2026-05-01", "SHOP", 1, "9031")])])
   expect ledger.charges.size == 3
   expect ledger.covered_until(visa) == day("2026-01-01")
   expect ledger.covered_until(amex) == day("2026-05-01")
@@ -67,7 +67,7 @@ test "leaving cards out of a second export adds no charge, and loses none" (
 ) {
   var named = List<Entry>(), second = List<Entry>()
   for (number, is_visa, is_left_out) in lines {
-    charge = entry("2026-01-0{number}", "HULU", 7.99, if is_visa { "visa" } else { "amex" })
+    charge = entry("2026-01-0{number}", "HULU", 7.99, if is_visa { "4417" } else { "9023" })
     if number <= last { named.push(charge) }
     second.push(if is_left_out { Entry { ..charge, card: none } } else { charge })
   }

@@ -343,3 +343,8 @@ fn card_label(cell: Str) -> Text? {
   digits = cell.bytes.filter(byte => byte.is_digit())
   if digits.size >= 4 { digits.last_items(4).utf8_lossy() } else { cell }
 }
+
+// Exports may call one card 0417, 417 or Visa, so only this number tells cards apart.
+pub fn card_number(label: Text?) -> u64? {
+  (try label).bytes.filter(byte => byte.is_digit()).to_u64()
+}

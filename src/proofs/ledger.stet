@@ -5,8 +5,7 @@ spec fn is_identity_of(key: Identity, entry: Entry) -> Bool {
   key.date == entry.date
     and key.description == entry.description.upper_ascii()
     and key.amount == entry.amount
-    and key.has_card == (entry.card is not none)
-    and key.card == (entry.card else "")
+    and key.card == card_number(entry.card)
 }
 
 spec fn is_tally(counts: Map<Identity, Int>, entries: [Entry]) -> Bool {
@@ -24,10 +23,10 @@ spec fn is_drawn_from(merged: [Entry], lists: [List<Entry>]) -> Bool {
   }
 }
 
-// None is lost of the entries that name a card, or of those that don't.
-spec fn covers(merged: [Entry], entries: [Entry], has_card: Bool) -> Bool {
+// None is lost of the entries that have a card's number, or of those that don't.
+spec fn covers(merged: [Entry], entries: [Entry], numbered: Bool) -> Bool {
   every entry: Entry {
-    if (entry.card is not none) == has_card {
+    if has_number(entry) == numbered {
       times_matched(entries, entry) <= times_matched(merged, entry)
     }
   }
@@ -38,26 +37,31 @@ spec fn times_repeated(entries: [Entry], entry: Entry) -> Int {
 }
 
 spec fn times_on_a_card(entries: [Entry], entry: Entry) -> Int {
-  entries.count(other => other.card is not none and is_match(other, entry, by_card: false))
+  entries.count(other => has_number(other) and is_match(other, entry, by_card: false))
 }
 
 // What's covered card by card is covered over all of the cards.
 proof fn covers_any_card(merged: [Entry], entries: [Entry], entry: Entry) {
-  claim if covers(merged, entries, has_card: true) {
+  claim if covers(merged, entries, numbered: true) {
     times_on_a_card(entries, entry) <= times_on_a_card(merged, entry)
   }
 
   decreases entries.size
 
-  if entries.size > 0 and covers(merged, entries, has_card: true) {
+  if entries.size > 0 and covers(merged, entries, numbered: true) {
     card = entries[0].card
-    merged_rest = merged.filter(each => each.card != card)
-    rest = entries.filter(each => each.card != card)
+    merged_rest = merged.filter(each => card_number(each.card) != card_number(card))
+    rest = entries.filter(each => card_number(each.card) != card_number(card))
     prove every each: Entry {
-      if each.card is not none {
+      if has_number(each) {
         times_matched(rest, each)
-            == (if each.card == card { 0 } else { times_matched(entries, each) })
-          and (each.card == card or times_matched(merged_rest, each) == times_matched(merged, each))
+            == (if card_number(each.card) == card_number(card) {
+              0
+            } else {
+              times_matched(entries, each)
+            })
+          and (card_number(each.card) == card_number(card)
+            or times_matched(merged_rest, each) == times_matched(merged, each))
       }
     }
 
@@ -71,6 +75,6 @@ proof fn covers_any_card(merged: [Entry], entries: [Entry], entry: Entry) {
 
 proof fn one_card_apart(entries: [Entry], entry: Entry, card: Text?) {
   claim times_on_a_card(entries, entry)
-    == times_on_a_card(entries.filter(each => each.card != card), entry)
-      + if card is none { 0 } else { times_matched(entries, Entry { ..entry, card }) }
+    == times_on_a_card(entries.filter(each => card_number(each.card) != card_number(card)), entry)
+      + if card_number(card) is none { 0 } else { times_matched(entries, Entry { ..entry, card }) }
 }
