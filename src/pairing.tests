@@ -194,3 +194,10 @@ test "a cancelled account's price or date has to be in a series that names it" {
   doubted = Account { ..hulu, price: each(5, 9), paid_on: each(day("2026-01-20"), none) }
   expect owners_of([doubted], found) == "Hulu?, Hulu?, -"
 }
+
+test "another merchant's series isn't a change of plan, before or after the account's own" {
+  times = Account { name: "The Times", price: 26, ends: day("2026-09-01") }
+  gym = monthly("PLANET FITNESS TIMES SQ", 24.99, each("2026-01-17", "2026-09-17"))
+  expect owners_of([times], [monthly("THE TIMES", 26, "2026-05-03"), gym])
+    == "The Times, The Times?"
+}
