@@ -201,3 +201,9 @@ test "another merchant's series isn't a change of plan, before or after the acco
   expect owners_of([times], [monthly("THE TIMES", 26, "2026-05-03"), gym])
     == "The Times, The Times?"
 }
+
+test "a storefront's series that began on the day of cancellation was running by then" {
+  calm = Account { ..via_apple("Calm", 14.99), ends: day("2026-09-22") }
+  expect owners_of([calm], [monthly(apple, 14.99, each("2026-09-21", "2026-09-22"))]) == "Calm"
+  expect owners_of([calm], [monthly(apple, 14.99, "2026-09-23")]) == "Calm?"
+}
