@@ -31,6 +31,17 @@ pub spec fn times_deducted(refund: Refund?, credit: Entry) -> Int {
   found.repaid.count(each => each.credit == credit)
 }
 
+// No credit has the description and amount of one of the charges, on or after its date.
+pub spec fn is_unrepaid(charges: [Entry], credits: [Entry]) -> Bool {
+  every charge in charges {
+    every credit in credits {
+      credit.description != charge.description
+        or credit.amount != charge.amount
+        or credit.date < charge.date
+    }
+  }
+}
+
 // Takes the credits that repaid a charge out of `credits`, so that each is used once.
 pub fn work_out(ended: Date, charges: [Entry], edit credits: List<Entry>) -> Refund {
   claim result.ended == ended
@@ -49,9 +60,13 @@ pub fn work_out(ended: Date, charges: [Entry], edit credits: List<Entry>) -> Ref
     times_deducted(result, credit) + times_in(credits, credit) == times_in(old credits, credit)
   }
 
+  // Nothing is claimed while a credit that could have repaid it is left over.
+  claim is_unrepaid(result.owed, credits)
+
   var owed = List<Entry>(), repaid = List<Repayment>()
   late = charges.filter(charge => charge.date > ended)
   for at, charge in late {
+    invariant is_unrepaid(owed, credits)
     invariant owed.sum(each => each.amount) + repaid.sum(each => each.credit.amount)
       == late[..at].sum(each => each.amount)
     invariant every entry: Entry {

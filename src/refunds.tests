@@ -14,6 +14,10 @@ test "a credit repays one charge" {
   expect total("2026-02-04", [entry("2026-05-01", "REFUND HULU LLC", 10)]) == 20
 }
 
+test "a credit repays a charge of its own day" {
+  expect total("2026-04-01", [entry("2026-04-05", "HULU", 10)]) == 0
+}
+
 test "a credit from before the charge, or of another amount or merchant, repays nothing" {
   credit = each(
     entry("2026-02-04", "HULU", 10),
