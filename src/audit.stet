@@ -197,6 +197,10 @@ type Estate {
   sightings: List<Sighting>,
 }
   claim @other_charges.size == @listed.size
+  claim @known.size == @listed.size
+  claim every at, account in @listed {
+    if Clues(account) returns own { identical(@known[at], own) }
+  }
   claim every each in @subscriptions { heeds_cancellation(each, @listed) }
 
 spec fn heeds_cancellation(each: Subscription, listed: [Account]) -> Bool {
@@ -398,6 +402,11 @@ fn Estate.dependents(self) -> List<Text?> {
 
 // Whatever bills or pays for an account that waits has to wait too, and for the same files.
 fn Estate.passed_to_payers(self, direct: [Text?]) -> List<Text?> {
+  require direct.size == @listed.size
+  claim result.size == direct.size
+  claim every at, dependent in direct { dependent is none or result[at] == dependent }
+  claim every dependent in result { direct.has(dependent) }
+
   var dependents = copy direct, left = List.filled_by(@listed.size, at => at)
   while left.first_where(each => dependents[each] is not none) is some(at) {
     left.retain(each => each != at)

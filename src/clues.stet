@@ -43,6 +43,13 @@ pub fn Clues.new(account: Account) -> Clues {
   claim has_brands_of(result.relies_on, wording.tokens_of(account.name))
   claim has_brands_of(result.relies_on, wording.tokens_of(account.via))
   claim has_brands_of(result.relies_on, wording.tokens_of(account.billed_as))
+  claim every brand in result.own_brands {
+    has_brand(wording.tokens_of(account.name.cut('(').0), brand)
+  }
+
+  claim result.names.has(wording.tokens_of(account.name.cut('(').0))
+  claim Wording(account.billed_as).is_anonymous
+    or result.names.has(wording.tokens_of(account.billed_as))
 
   // People copy APPLE.COM/BILL into "billed as", though it only says which storefront bills it.
   is_storefront = Wording(account.billed_as).is_anonymous
