@@ -126,6 +126,36 @@ pub spec fn can_spare(
     }
 }
 
+// No account is to be closed or stopped while it bills or pays for one that's told to wait.
+pub spec fn spares_waiting(found: Audit) -> Bool {
+  every at, waiting in found.findings {
+    every finding in found.findings {
+      if waiting.advice is :wait_for(_)
+          and finding.advice is :close | :stop_billing | :check_charges {
+        is_paid_without(
+          waiting.account, at, waiting.other_charges, found.subscriptions, finding.account,
+        )
+      }
+    }
+  }
+}
+
+// Neither the row of `paid` nor any of its charges shows that `account` bills or pays for it.
+pub spec fn is_paid_without(
+  paid: Account,
+  at: Size,
+  other_charges: [Entry],
+  subscriptions: [Subscription],
+  account: Account,
+) -> Bool {
+  (if clues.is_biller_of(account, paid) returns bills { not bills }) and every charge: Entry {
+    if is_shown_for(at, other_charges, subscriptions, charge)
+        and clues.is_payer_in(account, paid, charge) returns pays {
+      not pays
+    }
+  }
+}
+
 // The report gives this charge to the account, alone or in a series, surely or perhaps.
 pub spec fn is_shown_for(
   account: Size,
@@ -212,6 +242,7 @@ spec fn heeds_cancellation(each: Subscription, listed: [Account]) -> Bool {
 pub fn conduct(listed: [Account], book: Ledger, today: Date) -> Audit {
   claim result.findings.map(finding => finding.account) == listed
   claim spares_unsaved_files(result)
+  claim spares_waiting(result)
 
   // So what's claimed of `pair` holds of the subscriptions.
   claim any pairing.pair(accounts, found) returned owners {
@@ -286,6 +317,7 @@ fn subscriptions_in(
 fn Estate.audit(self) -> Audit {
   claim result.subscriptions == @subscriptions
   claim spares_unsaved_files(result)
+  claim spares_waiting(result)
   claim result.findings.map(finding => finding.account) == @listed
   claim every credit: Entry {
     result.findings.sum(each => times_deducted(each.refund, credit))
@@ -302,7 +334,7 @@ fn Estate.audit(self) -> Audit {
         and (if finding.advice is :close | :stop_billing | :check_charges {
           dependents[done] is none
         })
-        and (if finding.advice is :wait_for(name) { dependents[done] == name })
+        and (if finding.advice is :wait_for(name) { dependents[done] == name and @can_wait(done) })
     }
 
     findings.push(@finding(at, dependents[at], edit unused_credits))
@@ -315,7 +347,7 @@ fn Estate.finding(self, at: Size, dependent: Text?, edit unused_credits: List<En
   require at < @listed.size
   claim result.account == @listed[at] and result.other_charges == @other_charges[at]
   claim if result.advice is :close | :stop_billing | :check_charges { dependent is none }
-  claim if result.advice is :wait_for(name) { dependent == name }
+  claim if result.advice is :wait_for(name) { dependent == name and @can_wait(at) }
   claim refunds_its_own(result, at, @subscriptions)
   claim if result.advice == :already_cancelled { is_over(result, at, @subscriptions) }
   claim every credit: Entry {
@@ -406,17 +438,38 @@ fn Estate.passed_to_payers(self, direct: [Text?]) -> List<Text?> {
   claim result.size == direct.size
   claim every at, dependent in direct { dependent is none or result[at] == dependent }
   claim every dependent in result { direct.has(dependent) }
+  claim every at, dependent in result { dependent is none or @is_passed_on(at, result) }
 
   var dependents = copy direct, left = List.filled_by(@listed.size, at => at)
   while left.first_where(each => dependents[each] is not none) is some(at) {
+    invariant dependents.size == @listed.size
+    invariant every done in 0..@listed.size { left.has(done) or @is_passed_on(done, dependents) }
+
     left.retain(each => each != at)
     if not @can_wait(at) { continue }
-    for payer in @payers(at) {
+    payers = @payers(at)
+    spec before = dependents
+    for done, payer in payers {
+      invariant dependents.size == before.size and dependents[at] is not none
+      invariant every other, dependent in before {
+        dependent is none or dependents[other] == dependent
+      }
+
+      invariant every each in payers[..done] { dependents[each] is not none }
+
       if dependents[payer] is none { dependents[payer] = dependents[at] }
     }
   }
 
   dependents
+}
+
+spec fn Estate.is_passed_on(self, at: Size, dependents: [Text?]) -> Bool {
+  if @can_wait(at) returns false { return true }
+  every other, account in @listed {
+    dependents[other] is not none
+      or is_paid_without(@listed[at], at, @other_charges[at], @subscriptions, account)
+  }
 }
 
 // An account is never told to wait if it has unsaved files of its own, or is over and done with.
@@ -428,6 +481,11 @@ fn Estate.can_wait(self, at: Size) -> Bool {
 
 // Returns the accounts that bill or pay for this one.
 fn Estate.payers(self, account: Size) -> List<Size> {
+  claim every other, each in @listed {
+    result.has(other)
+      or is_paid_without(@listed[account], account, @other_charges[account], @subscriptions, each)
+  }
+
   paid = @known[account]
   charges = Sighting(@shown_charges(account), none)
 
@@ -435,6 +493,17 @@ fn Estate.payers(self, account: Size) -> List<Size> {
   possible = Sighting(@possible_charges(account), none).wordings
   var found = List<Size>()
   for other, each in @known {
+    invariant every done in 0..other {
+      found.has(done)
+        or is_paid_without(
+          @listed[account],
+          account,
+          @other_charges[account],
+          @subscriptions,
+          @listed[done],
+        )
+    }
+
     if each.pays_for(paid, charges) or possible.any(charge => each.precedes(paid, charge)) {
       found.push(other)
     }
@@ -444,6 +513,10 @@ fn Estate.payers(self, account: Size) -> List<Size> {
 }
 
 fn Estate.shown_charges(self, account: Size) -> List<Entry> {
+  claim every charge: Entry {
+    if is_shown_for(account, @other_charges[account], @subscriptions, charge) { result.has(charge) }
+  }
+
   paid = @subscriptions.filter(each => each.owner.may_be(account))
   @other_charges[account] + paid.flat_map(each => each.series.charges)
 }

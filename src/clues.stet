@@ -43,6 +43,7 @@ pub fn Clues.new(account: Account) -> Clues {
   claim has_brands_of(result.relies_on, wording.tokens_of(account.name))
   claim has_brands_of(result.relies_on, wording.tokens_of(account.via))
   claim has_brands_of(result.relies_on, wording.tokens_of(account.billed_as))
+  claim has_brands_of(result.biller_brands, wording.tokens_of(account.via))
   claim every brand in result.own_brands {
     has_brand(wording.tokens_of(account.name.cut('(').0), brand)
   }
@@ -57,7 +58,7 @@ pub fn Clues.new(account: Account) -> Clues {
   (name, note) = account.name.cut('(')
   var names: List<List<Text>> = [wording.tokens_of(name)]
   if not is_storefront { names.push(wording.tokens_of(account.billed_as)) }
-  billers = [account.via[..], biller_in(account.billed_as)]
+  biller = biller_in(account.billed_as)
   supports = linked_brands(account.name).union(service_brands(account.billed_as))
   Clues {
     account,
@@ -70,8 +71,8 @@ pub fn Clues.new(account: Account) -> Clues {
     note: wording.tokens_of(note else ""),
     remarks: [Wording(account.via), Wording(account.billed_as), Wording(note else "")],
     providers: [Wording(account.via.cut('(').0), Wording(account.billed_as.cut('(').0)],
-    billers: billers.map(biller => Wording(biller)),
-    biller_brands: Set.of(billers.flat_map(biller => linked_brands(biller).keys())),
+    billers: [Wording(account.via), Wording(biller)],
+    biller_brands: linked_brands(account.via).union(linked_brands(biller)),
   }
 }
 
@@ -400,6 +401,33 @@ pub fn helps_pay(account: Account, holder: Account, charge: Entry) -> Bool {
   }
 
   Clues(account).helps_pay(Clues(holder), Wording(charge.description))
+}
+
+// True if the other account's row shows that this one bills for it.
+pub fn is_biller_of(account: Account, other: Account) -> Bool {
+  spec name = wording.tokens_of(account.name)
+  claim if shares_brand(name, wording.tokens_of(other.via)) { result }
+  claim if Wording(other.via).spells(wording.tokens_of(account.name.cut('(').0)) { result }
+
+  (known, billed) = (Clues(account), Clues(other))
+  proof brand_is_common(known.supports, name, billed.biller_brands, wording.tokens_of(other.via))
+  known.is_biller_of(billed)
+}
+
+// True if one of the other account's charges shows that this one pays for it.
+pub fn is_payer_in(account: Account, other: Account, charge: Entry) -> Bool {
+  spec name = wording.tokens_of(account.name.cut('(').0)
+  spec other_name = wording.tokens_of(other.name.cut('(').0)
+
+  // A storefront, or a name before the other's asterisk, counts as it does for unsaved files.
+  claim if is_known_storefront(name)
+      or (name.size > 0
+        and other_name.size > 0
+        and Wording(charge.description).bills(name, other_name)) {
+    result == helps_pay(account, other, charge)
+  }
+
+  Clues(account).is_payer_in(Clues(other), Wording(charge.description))
 }
 
 // A name's brands are its first word, and each storefront that it has a word of.
