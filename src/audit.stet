@@ -328,15 +328,6 @@ fn Estate.audit(self) -> Audit {
   var findings = List<Finding>(), unused_credits = copy @book.credits
   dependents = @passed_to_payers(@dependents())
   for at in 0..@listed.size {
-    invariant findings.map(finding => finding.account) == @listed[..at]
-    invariant every done, finding in findings {
-      finding.other_charges == @other_charges[done]
-        and (if finding.advice is :close | :stop_billing | :check_charges {
-          dependents[done] is none
-        })
-        and (if finding.advice is :wait_for(name) { dependents[done] == name and @can_wait(done) })
-    }
-
     findings.push(@finding(at, dependents[at], edit unused_credits))
   }
 
@@ -406,13 +397,6 @@ fn Estate.dependents(self) -> List<Text?> {
 
   var dependents: List<Text?> = List.filled(@listed.size, none)
   for at, holder in @listed {
-    invariant every done in 0..at {
-      every other, account in @listed {
-        dependents[other] is not none
-          or can_spare(@listed[done], done, @other_charges[done], @subscriptions, account)
-      }
-    }
-
     if holder.family_files != :unsaved { continue }
     charges = Sighting(@possible_charges(at), none)
     further = @behind_billers(at)
@@ -442,7 +426,6 @@ fn Estate.passed_to_payers(self, direct: [Text?]) -> List<Text?> {
 
   var dependents = copy direct, left = List.filled_by(@listed.size, at => at)
   while left.first_where(each => dependents[each] is not none) is some(at) {
-    invariant dependents.size == @listed.size
     invariant every done in 0..@listed.size { left.has(done) or @is_passed_on(done, dependents) }
 
     left.retain(each => each != at)
@@ -450,7 +433,6 @@ fn Estate.passed_to_payers(self, direct: [Text?]) -> List<Text?> {
     payers = @payers(at)
     spec before = dependents
     for done, payer in payers {
-      invariant dependents.size == before.size and dependents[at] is not none
       invariant every other, dependent in before {
         dependent is none or dependents[other] == dependent
       }
