@@ -460,3 +460,15 @@ test "a name at another price isn't enough for a refund, unless `paid on` agrees
     == ["MAX FITNESS CLUB (perhaps Max): 40.00 monthly", "4 charges from 2026-09-08 to 2026-12-08"]
   expect instructions(printed) == [check_it, stop_it, close_it]
 }
+
+test "a brand doesn't wait because a waiting biller pays for one of its services" (months: Months) {
+  list = "name,family files\nFlickr,yes\nKlarna,\nYouTube,\nGoogle,\nGmail,\n"
+  lines = monthly("KLARNA*FLICKR", [3], "71.99") + monthly("KLARNA*YOUTUBE", months.keys())
+  expect told(list, lines) == [keep_it, wait_for("Flickr"), close_it, close_it, close_it]
+}
+
+test "a storefront waits even if it comes after a waiting account's asterisk" {
+  (name, mark) = each(("PayPal", "PAYPAL"), ("Amazon", "AMZN.COM/BILL"), ("Apple ID", "ITUNES.COM"))
+  expect told("name,family files\nOneDrive,yes\nXbox,\n{name},\n", monthly("XBOX*{mark}", [3]))
+    == [keep_it, wait_for("OneDrive"), wait_for("OneDrive")]
+}
