@@ -4,6 +4,11 @@
 - Should a note be allowed several lines at all? If one is typed with an opening quote and no closing
   one, and a later note ends in a quote, the accounts between them are read as part of it, despite
   rule 10. That can't be told from a real note, which the list may have.
+- Which way does a charge go if it only has two names, as in a lone KLARNA HULU or KLARNA*AMAZON? If
+  it's shown as a waiting Klarna's, the other account waits too, to keep rule 4, though it may only
+  be paid through Klarna. Putting Klarna under Hulu's `via` settles the first.
+- Should `billed as` share a brand if only a reference follows its asterisk, as in Amazon Prime*2K4L9?
+  Only the part after the asterisk counts, so that account doesn't wait for Kindle's files.
 
 ## Rules that must always hold
 1. No charge is counted in two subscriptions, and none is lost or made up.

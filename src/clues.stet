@@ -334,9 +334,19 @@ fn Clues.is_payer_in(self, other: Clues, charge: Wording) -> Bool {
 
 // A lone KLARNA*HULU is among Klarna's charges as well as Hulu's, but Hulu doesn't pay for Klarna.
 fn Clues.is_service_of(self, biller: Clues, charge: Wording) -> Bool {
-  if is_known_storefront(@names[0]) { return false }
+  if is_known_storefront(@names[0]) and charge.spells(@names[0]) { return false }
   (not @via.is_empty() and @via == biller.names[0])
     or biller.any_names(self, (first, second) => charge.bills(first, second))
+    or Storefront.all.any(
+      each => @supports.has(each.name) and biller.bills_service_of(each, charge)
+    )
+}
+
+// True of Klarna and Google in KLARNA*YOUTUBE, which has Google's service but not its storefront.
+fn Clues.bills_service_of(self, maker: Storefront, charge: Wording) -> Bool {
+  if charge.spells([maker.name]) { return false }
+  maker.brands.words()
+    .any(word => not is_only_storefront(word) and @names.any(name => charge.bills(name, [word])))
 }
 
 // True if a description has this account as the other's biller. Without an asterisk, a storefront
@@ -419,8 +429,8 @@ pub fn is_payer_in(account: Account, other: Account, charge: Entry) -> Bool {
   spec name = wording.tokens_of(account.name.cut('(').0)
   spec other_name = wording.tokens_of(other.name.cut('(').0)
 
-  // A storefront, or a name before the other's asterisk, counts as it does for unsaved files.
-  claim if is_known_storefront(name)
+  // A named storefront, or a name before the other's asterisk, counts as it does for unsaved files.
+  claim if (is_known_storefront(name) and Wording(charge.description).spells(name))
       or (name.size > 0
         and other_name.size > 0
         and Wording(charge.description).bills(name, other_name)) {
