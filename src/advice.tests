@@ -472,3 +472,12 @@ test "a storefront waits even if it comes after a waiting account's asterisk" {
   expect told("name,family files\nOneDrive,yes\nXbox,\n{name},\n", monthly("XBOX*{mark}", [3]))
     == [keep_it, wait_for("OneDrive"), wait_for("OneDrive")]
 }
+
+test "a waiting account's row may give its biller by a brand, or by what's in parentheses" {
+  (cells, biller) =
+    each(("Apple,", "Apple ID"), (",APPLE.COM/BILL", "Apple ID"), ("BT,", "Broadband (BT)"))
+  expect told(
+    "name,via,billed as,family files\nOneDrive,,,yes\nXbox,{cells}\n{biller}\nCalm,{cells}\n",
+    "",
+  ) == [keep_it, wait_for("OneDrive"), wait_for("OneDrive"), close_it]
+}
