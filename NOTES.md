@@ -1,14 +1,9 @@
 # Notes
 
 ## Open questions
-- Should a note be allowed several lines at all? If one is typed with an opening quote and no closing
-  one, and a later note ends in a quote, the accounts between them are read as part of it, despite
-  rule 10. That can't be told from a real note, which the list may have.
-- Which way does a charge go if it only has two names, as in a lone KLARNA HULU or KLARNA*AMAZON? If
-  it's shown as a waiting Klarna's, the other account waits too, to keep rule 4, though it may only
-  be paid through Klarna. Putting Klarna under Hulu's `via` settles the first.
-- Should `billed as` share a brand if only a reference follows its asterisk, as in Amazon Prime*2K4L9?
-  Only the part after the asterisk counts, so that account doesn't wait for Kindle's files.
+- Should a charge that names an account with unsaved files still make others wait, once it's decided
+  to be another account's? To keep rule 4, its series does, like any that went to another account. A
+  lone charge does only if it's given to the biller in it, as when KLARNA*FLICKR is called Klarna's.
 
 ## Rules that must always hold
 1. No charge is counted in two subscriptions, and none is lost or made up.
@@ -25,6 +20,9 @@
 8. When two accounts fit a subscription equally well, I'm told so, and it isn't guessed.
 9. A line that can't be read stops the run, and is never skipped.
 10. Every account that I listed is in the report, or the list is refused.
+11. Every decision is followed, on exactly the lines that it names, or the run is refused.
+12. No credit takes off more than its own amount, or pays off a later charge, and no claim goes below
+    zero.
 
 ## Other rules
 - A charge is dated by its transaction and not its posting, if the statement has both.
@@ -55,8 +53,9 @@
   one once they lack one. Statements that merely stop don't end it.
 - A cancelled account isn't expected to renew, unless it has already charged since.
 - A cancelled account is "still billing" if a series that's surely its own has charged since and
-  hasn't ended. Otherwise it "may still be billing" if it has a charge to check from after that day,
-  which a credit isn't. In both cases it waits instead if unsaved files may depend on it.
+  hasn't ended, or if a later lone charge that's decided to be its own is at all owed, or gives a next
+  renewal. Otherwise it "may still be billing" if it has a charge to check from after that day, which
+  a credit isn't. In both cases it waits instead if unsaved files may depend on it.
 - A renewal that was due in the last few days and hasn't shown up is still listed as next.
 - The latest lone charge of an account that's listed as yearly gives a renewal date, but isn't a
   subscription. It has to be the only one in a year, and to follow the end of any series of the
@@ -68,12 +67,17 @@
   something else, as when ADOBE STOCK follows ADOBE PHOTOSHOP. A name that's cut short is the same.
 - An account that fits a series without being named in it is ruled out once a series that fits it
   better is surely its own. A "perhaps" doesn't rule it out of a tie.
+- A decided series is its account's best fit. So another that names the account is only "perhaps" its
+  own, unless it's decided too, or they're worded alike and one ends before the other begins.
 - A storefront's series goes to a cancelled account only by `paid on`, or by `price` if it was
   running by the cancellation.
 - A charge on the day that a cancellation took effect isn't after it. It's shown to check, and left
-  out of the refund total, as is a lone charge from a cancelled service.
-- A credit repays one charge of the same amount and merchant, on or before its own date. Other
-  credits are shown, and not deducted.
+  out of the refund total, as is an undecided lone charge from a cancelled service.
+- An undecided credit repays one charge of the same amount and merchant, on or before its own date,
+  unless that's partly paid off. Other undecided credits are shown, and not deducted.
+- A decision's description has to be the line's whole one, but extra spaces make no difference. Its
+  amount has no minus, even for a credit. A charge and a credit that read alike are different lines.
+- A decisions file with only its headings is followed, as "0 decisions".
 - An account isn't recommended for closure while one with unsaved family files shares its brand or
   is billed through it. Naming it under `via` or `billed as`, or in the name's parentheses, is enough,
   even with no charges. Broadband (BT) is named by BT under `via` or `billed as` too.
