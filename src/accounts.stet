@@ -99,7 +99,7 @@ pub fn parse(file: Str, bytes: [u8], today: Date) -> List<Account> {
 
   source = sheet.parse(file, bytes, [Column.account.heading])
   source.check_titles(_ => true)  // Any title could be an account's name.
-  source.check_dittos(bytes, notes: source.column([Column.notes.heading]))
+  source.check_dittos(bytes)
   check_headings(source)
   var names = Set<Text>(), accounts = List<Account>()
   for at, row in source.rows {

@@ -101,14 +101,17 @@ test "ditto marks are refused at their row, wherever two of them are typed" {
   }
 }
 
-test "only a note may have several lines, and it has to begin with something else" {
+test "no cell may have several lines, not even a note" {
   (separator, line_end) = (each(",", ";", "\t"), each("\n", "\r\n", "\r"))
   for (text, line) in [
-    (`name,notes|Hulu,"ask Sam,|, then Jo|"|Calm,", or not"`, 0),
-    (`name,notes|Hulu,"  ask Sam|"|Calm,","`, 0),
+    (`name,notes|Hulu,"ask Sam,|, then Jo|"|Calm,", or not"`, 2),
+    (`name,notes|Hulu,"ask Sam, then Jo"|Calm,", or not"`, 0),
+    (`name,notes|Hulu,"  ask Sam|"|Calm,","`, 2),
+    (`name,notes|Hulu,"  ask Sam"|Calm,","`, 0),
     (`name,notes|Hulu,"|Calm,"`, 2),
     ("name,notes|Hulu,\" \u{a0}|Calm,\"", 2),
-    (`name,notes,via|Hulu,"a|b",|Calm,"a|b","Apple|"`, 4),
+    (`name,notes,via|Hulu,"a|b",|Calm,"a|b","Apple|"`, 2),
+    (`name,notes,via|Hulu,"a b",|Calm,"a b","Apple|"`, 3),
     (`name,notes|Hulu,|"|"`, 3),
     (`name,"notes|"|Hulu,`, 1),
   ] {
@@ -121,4 +124,4 @@ test "only a note may have several lines, and it has to begin with something els
   }
 }
 
-expect listed("name;notes\nHulu;\", and\nso on\"") == [Account { name: "Hulu" }]
+expect refused_line("name;notes\nHulu;\", and\nso on\"") == 2

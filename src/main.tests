@@ -113,6 +113,13 @@ test "two ditto marks don't swallow an account" with scenarios {
   )
 }
 
+test "a note whose quote isn't closed doesn't swallow an account" with scenarios {
+  expect_refused(
+    "name,family files,notes\nApple ID,,\"see the blue folder\niCloud,yes,on the iMac 27\"\nHulu,,\n",
+    `line 2: a cell runs over several lines; put it on one, and write out any ditto mark (")`,
+  )
+}
+
 test "an account alone on a line above the headings isn't skipped" with scenarios {
   expect_refused(
     "Flickr\nname\nPayPal\n",

@@ -160,14 +160,12 @@ pub fn Sheet.check_titles(self, is_data: fn(Row) -> Bool) {
 
 // Two ditto marks (") are read as the quotes around one cell, which swallows all that's between
 // them. This reads the sheet's bytes again, since trimming its cells can hide that.
-pub fn Sheet.check_dittos(self, bytes: [u8], notes: Size?) {
+pub fn Sheet.check_dittos(self, bytes: [u8]) {
   (text, separator) = as_csv(bytes)
   var reader = csv.reader(text, separator)
   while (reader.next() catch _ { panic("the sheet was read from these bytes") }) {
-    is_below_headings = @rows.first() is some(first) and first.line <= reader.line
-    for column, cell in reader.row {
-      is_note = is_below_headings and column == notes and not opens_like_ditto(cell, separator)
-      problem = if cell.chars.any(c => is_line_break(c)) and not is_note {
+    for cell in reader.row {
+      problem = if cell.chars.any(c => is_line_break(c)) {
         "a cell runs over several lines; put it on one, and write out any ditto mark (\")"
       } else if reader.row.size < @headings.size and is_between_separators(cell, separator) {
         "two cells have run together; write out any ditto mark (\")"
@@ -183,7 +181,7 @@ pub fn Sheet.check_dittos(self, bytes: [u8], notes: Size?) {
 // True if the quote that opened this cell could have been a whole cell itself.
 fn opens_like_ditto(cell: Str, separator: csv.Separator) -> Bool {
   for c in cell.chars {
-    if c == Char(separator) or is_line_break(c) { return true }
+    if c == Char(separator) { return true }
     if not c.is_space() { break }
   }
 
