@@ -97,10 +97,7 @@ pub spec fn is_list_of(accounts: [Account], table: [List<Text>], today: Date) ->
 pub fn parse(file: Str, bytes: [u8], today: Date) -> List<Account> {
   claim if succeeds and sheet.table_in(bytes) returns table { is_list_of(result, table, today) }
 
-  source = sheet.parse(file, bytes, [Column.account.heading])
-  source.check_titles(_ => true)  // Any title could be an account's name.
-  source.check_dittos(bytes)
-  check_headings(source)
+  source = sheet.parse_typed(file, bytes, Column.all.map(column => column.heading))
   var names = Set<Text>(), accounts = List<Account>()
   for at, row in source.rows {
     invariant accounts.size == at
@@ -122,22 +119,6 @@ pub fn parse(file: Str, bytes: [u8], today: Date) -> List<Account> {
   }
 
   accounts
-}
-
-// A misspelled or missing heading would hide that an account has family files.
-fn check_headings(source: Sheet) {
-  claim if succeeds {
-    every row in source.rows { is_all_known(source.headings, row.cells) }
-  }
-
-  known = Column.all.map(column => column.heading)
-  for at, heading in source.headings {
-    if known.has(heading) or source.rows.all(row => row.cell(at) == "") { continue }
-    fail Mistake {
-      file: source.file,
-      problem: "the heading \"{heading}\" isn't one of: {known.join(", ")}",
-    }
-  }
 }
 
 fn read_account(cells: Cells, today: Date) -> Account {
@@ -204,11 +185,11 @@ type Cells { source: read Sheet, row: read Row }
 fn Cells.text(self, column: Column) -> Text {
   claim result == cell_under(column.heading, @source.headings, @row.cells)
 
-  @row.cell(@source.column([column.heading]))
+  @source.cell(@row, column.heading)
 }
 
 fn Cells.mistake(self, column: Column, expected: Str) -> Mistake {
-  @source.mistake(@row, "under \"{column.heading}\", expected {expected}, not \"{@text(column)}\"")
+  @source.wrong_cell(@row, column.heading, expected)
 }
 
 // Returns none for a blank cell, and fails for one that can't be read.

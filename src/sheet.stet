@@ -68,6 +68,39 @@ pub fn parse(file: Str, bytes: [u8], landmarks: [Str]) -> Sheet {
   Sheet { file, titles: rows[..at], headings, rows: body }
 }
 
+// Reads a sheet that the executor typed, where nothing may be passed over. It needs the first of
+// the `known` headings.
+pub fn parse_typed(file: Str, bytes: [u8], known: [Str]) -> Sheet {
+  claim if succeeds and table_in(bytes) returns table { result.is_all_of(table) }
+  claim if succeeds { result.titles.is_empty() and result.has_only(known) }
+
+  source = parse(file, bytes, known[..1])
+  source.check_titles(_ => true)  // Any title could be one of the rows.
+  source.check_dittos(bytes)
+  source.check_headings(known)
+  source
+}
+
+// Each filled cell is under one of these headings.
+pub spec fn Sheet.has_only(self, known: [Str]) -> Bool {
+  every row in @rows {
+    every at, cell in row.cells { cell == "" or known.has(@headings[at]) }
+  }
+}
+
+// A misspelled or missing heading could hide that an account has family files.
+fn Sheet.check_headings(self, known: [Str]) {
+  claim if succeeds { @has_only(known) }
+
+  for at, heading in @headings {
+    if known.has(heading) or @rows.all(row => row.cell(at) == "") { continue }
+    fail Mistake {
+      file: @file,
+      problem: "the heading \"{heading}\" isn't one of: {known.join(", ")}",
+    }
+  }
+}
+
 // A plain version of `filled_rows`, without line numbers. The claims about a file start here.
 pub fn table_in(bytes: [u8]) -> List<List<Text>> {
   (text, separator) = as_csv(bytes)
@@ -160,7 +193,7 @@ pub fn Sheet.check_titles(self, is_data: fn(Row) -> Bool) {
 
 // Two ditto marks (") are read as the quotes around one cell, which swallows all that's between
 // them. This reads the sheet's bytes again, since trimming its cells can hide that.
-pub fn Sheet.check_dittos(self, bytes: [u8]) {
+fn Sheet.check_dittos(self, bytes: [u8]) {
   (text, separator) = as_csv(bytes)
   var reader = csv.reader(text, separator)
   while (reader.next() catch _ { panic("the sheet was read from these bytes") }) {
@@ -197,6 +230,12 @@ fn is_line_break(c: Char) -> Bool { c is '\n' | '\r' }
 pub fn Sheet.mistake(self, row: Row, problem: Str) -> Mistake {
   Mistake { file: @file, line: row.line, problem }
 }
+
+pub fn Sheet.wrong_cell(self, row: Row, heading: Str, expected: Str) -> Mistake {
+  @mistake(row, "under \"{heading}\", expected {expected}, not \"{@cell(row, heading)}\"")
+}
+
+pub fn Sheet.cell(self, row: Row, heading: Str) -> Text { row.cell(@column([heading])) }
 
 // A cell is blank if the sheet lacks its column, or the row stops short of it.
 pub fn Row.cell(self, column: Size?) -> Str {
