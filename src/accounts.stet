@@ -132,7 +132,7 @@ fn read_account(cells: Cells, today: Date) -> Account {
     name: cells.text(:account),
     billed_as: cells.text(:billed_as),
     via: cells.text(:via),
-    price: cells.value(:price, "an amount above 0", text => Amount.of(try money.parse(text))),
+    price: cells.value(:price, "an amount above 0", money.parse_amount),
     cadence: cells.value(
       :cadence,
       "week, month or year",

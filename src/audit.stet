@@ -6,6 +6,7 @@ import ./accounts { Account }
 import ./advice { Advice, Billing }
 import ./cadence { Cadence }
 import ./clues { Clues, Sighting }
+import ./decisions { Decisions }
 import ./discovery
 import ./ledger { Ledger }
 import ./money { Money }
@@ -41,7 +42,9 @@ pub type Finding {
 pub type Audit {
   pub readonly subscriptions: List<Subscription>,
   pub readonly findings: List<Finding>,
+  // The undecided credits that repaid nothing.
   pub readonly unused_credits: List<Entry>,
+  pub readonly decided: Decisions,
 }
   claim every at, finding in @findings { refunds_its_own(finding, at, @subscriptions) }
   claim every at, finding in @findings {
@@ -218,6 +221,7 @@ pub fn Audit.doubts(self, account: Size) -> List<(Entry, Doubt)> {
 type Estate {
   listed: List<Account>,
   book: read Ledger,
+  decided: read Decisions,
   today: Date,
   subscriptions: List<Subscription>,
   // Each account's charges that are in no series.
@@ -239,7 +243,12 @@ spec fn heeds_cancellation(each: Subscription, listed: [Account]) -> Bool {
   each.series.last().date > end or is_due_before(each.renewal, end)
 }
 
-pub fn conduct(listed: [Account], book: Ledger, today: Date) -> Audit {
+pub fn conduct(
+  listed: [Account],
+  book: Ledger,
+  today: Date,
+  decided: Decisions = Decisions(),
+) -> Audit {
   claim result.findings.map(finding => finding.account) == listed
   claim spares_unsaved_files(result)
   claim spares_waiting(result)
@@ -265,14 +274,15 @@ pub fn conduct(listed: [Account], book: Ledger, today: Date) -> Audit {
     refunds_are_apart(result.findings, result.subscriptions, charge)
   }
 
-  // Each credit is deducted from one refund, or from none.
+  // Each credit is deducted from one refund, or from none. A return is left out altogether.
   claim every credit: Entry {
     result.findings.sum(each => times_deducted(each.refund, credit))
         + times_in(result.unused_credits, credit)
-      == times_in(book.credits, credit)
+      == if decided.on_credit(credit) == :no_account { 0 } else { times_in(book.credits, credit) }
   }
 
-  grouping = discovery.discover(book.charges)
+  grouping =
+    discovery.discover(book.charges.filter(charge => decided.on_charge(charge) != :no_account))
   owners = pairing.pair(listed, grouping.series)
   subscriptions = subscriptions_in(grouping.series, owners, listed, book, today)
   loose = grouping.loose.map(charge => Sighting([charge], none))
@@ -280,6 +290,7 @@ pub fn conduct(listed: [Account], book: Ledger, today: Date) -> Audit {
   estate = Estate {
     listed,
     book,
+    decided,
     today,
     subscriptions,
     other_charges: known.map(each => each.recognized(loose)),
@@ -322,16 +333,17 @@ fn Estate.audit(self) -> Audit {
   claim every credit: Entry {
     result.findings.sum(each => times_deducted(each.refund, credit))
         + times_in(result.unused_credits, credit)
-      == times_in(@book.credits, credit)
+      == if @decided.on_credit(credit) == :no_account { 0 } else { times_in(@book.credits, credit) }
   }
 
-  var findings = List<Finding>(), unused_credits = copy @book.credits
+  var findings = List<Finding>()
+  var unused_credits = @book.credits.filter(credit => @decided.on_credit(credit) == :undecided)
   dependents = @passed_to_payers(@dependents())
   for at in 0..@listed.size {
     findings.push(@finding(at, dependents[at], edit unused_credits))
   }
 
-  Audit { subscriptions: @subscriptions, findings, unused_credits }
+  Audit { subscriptions: @subscriptions, findings, unused_credits, decided: @decided }
 }
 
 fn Estate.finding(self, at: Size, dependent: Text?, edit unused_credits: List<Entry>) -> Finding {

@@ -7,6 +7,7 @@ import zone
 import ./accounts
 import ./audit
 import ./dates
+import ./decisions { Decisions }
 import ./ledger
 import ./report
 import ./sheet { Mistake }
@@ -16,6 +17,7 @@ import ./statement
 data Options {
   accounts: cli.File,        // the list of accounts, as CSV
   statements: Files,         // the card statements, as CSV
+  decisions: cli.File?,      // what you've decided about some of the lines, as CSV
   today: Date?,              // report as of this date, written as 2027-01-31
   dates: dates.Order?,       // how to read 03/04/2026, if a statement doesn't show it
   charges: statement.Sign?,  // the sign of a charge, if a statement doesn't show it
@@ -27,6 +29,7 @@ type Files = List<cli.File> where it.size > 0, "name at least one statement"
 Options is cli.Cli {
   accounts as "ACCOUNTS",
   statements as "STATEMENT",
+  decisions as "--decisions FILE",
   today as "--today DATE",
   dates as "--dates",
   charges as "--charges"
@@ -50,13 +53,13 @@ fn run(options: Options) -> Text {
     }
   }
 
-  claim before audit.conduct(conducted, merged, date) {
+  claim before audit.conduct(conducted, merged, date, _) {
     (any accounts.parse(_, _, as_of) returned parsed { parsed == conducted and as_of == date })
       and any ledger.merge(_, _) returned whole { identical(whole, merged) }
   }
 
   claim before report.write(written, _, _, _) {
-    any audit.conduct(_, _, _) returned found { found == written }
+    any audit.conduct(_, _, _, _) returned found { found == written }
   }
 
   claim if succeeds {
@@ -69,7 +72,13 @@ fn run(options: Options) -> Text {
   statements =
     options.statements.map(file => statement.parse(file.text(), io.read(file.path()), hints))
   book = ledger.merge(statements, today)
-  report.write(audit.conduct(listed, book, today), book, today, options.details)
+  decided = if options.decisions is some(file) {
+    decisions.parse(file.text(), io.read(file.path()), book)
+  } else {
+    Decisions()
+  }
+
+  report.write(audit.conduct(listed, book, today, decided), book, today, options.details)
 }
 
 fn complain(exit_code: u8, message: Str) -> u8 {

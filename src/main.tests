@@ -148,3 +148,108 @@ test "three exports of one card give one refund, though each names it its own wa
     expect printed.contains("4 charges from 2026-09-06 to 2026-12-06, as HULU\n    card 0417\n")
   })
 }
+
+const deciding = "accounts.csv visa.csv march.csv --today 2027-01-05 --decisions decisions.csv"
+const no_lines = "Date,Description,Debit,Credit\n"
+
+fn run_with(list: Str, card: Str, decided: Str, overlap: Str = no_lines) -> CommandResult {
+  files: [(Str, [u8]); 4] = [
+    ("accounts.csv", list),
+    ("visa.csv", card),
+    ("march.csv", overlap),
+    ("decisions.csv", decided),
+  ]
+  var outcome = CommandResult {}
+  scenarios.run(main, autostart: false, files: files, () => { outcome = run_command(deciding) })
+  outcome
+}
+
+fn report_with(list: Str, card: Str, decided: Str, overlap: Str = no_lines) -> Text {
+  outcome = run_with(list, card, decided, overlap)
+  expect outcome.exit_code == 0 and outcome.stderr == ""
+  outcome.stdout.trim_suffix("\n")
+}
+
+test "the opening counts the decisions even if there are none, and no lines" with scenarios {
+  expect report_with("name\n", no_lines, "date,amount,description,is\n")
+    .contains("\nThe statements are empty.\nThe report follows 0 decisions.\n\n")
+}
+
+test "a decisions file that can't be read exits with 2" with scenarios {
+  with_files("name\n", hulu, () => {
+    expect run_command("{usual} --decisions x")
+      == CommandResult { exit_code: 2, stderr: "left-running: \"x\": no such file or folder\n" }
+  })
+}
+
+test "purchases and returns still show how far the statements go" with scenarios {
+  (amount, word) = each(("3.00", "purchase"), ("-3.00", "return"))
+  decided = "date,amount,description,is\n2026-12-30,3.00,SHOP,{word}\n"
+  printed = report_with("name\n", "{hulu}2026-12-30,SHOP,{amount}\n", decided)
+  expect printed.contains("to 2026-12-30.\n") and printed.contains("HULU: 7.99 monthly, ended\n")
+}
+
+test "a purchase is in no series and no account's, and a return isn't deducted" with scenarios {
+  list = """
+    name,cancelled
+    Amazon Prime,2026-10-20
+    Peloton,2026-06-01
+    """
+
+  card = """
+    Date,Description,Debit,Credit
+    2026-08-11,PELOTON APPAREL,64.00,
+    2026-08-11,PELOTON APPAREL,64.00,
+    2026-09-08,AMAZON PRIME*2K4L,14.99,
+    2026-10-08,AMAZON PRIME*2K4L,14.99,
+    2026-11-08,AMAZON PRIME*2K4L,14.99,
+    2026-11-24,AMZN Mktp US*1A2B3C4,,14.99
+    2026-11-30,JOES BARBER,25.00,
+    2026-12-08,AMAZON PRIME*2K4L,14.99,
+    2026-12-30,JOES BARBER,25.00,
+    """
+
+  decided = """
+    date,amount,description,is,account
+    2026-11-24,14.99,AMZN Mktp US*1A2B3C4,return,
+    2026-08-11,64.00,PELOTON APPAREL,purchase,
+    2026-12-30,25.00,JOES BARBER,purchase,
+    """
+
+  expect report_with(list, card, decided) == """
+    Subscriptions left running, as of 2027-01-05
+    The statements have 8 charges and 1 credit, from 2026-08-11 to 2026-12-30.
+    They cover less than two years, so a yearly subscription may not show up.
+    The report follows 3 decisions.
+
+    CHARGES AFTER CANCELLATION
+      Amazon Prime, cancelled as of 2026-10-20: claim 29.98
+        2026-11-08  14.99  AMAZON PRIME*2K4L  visa.csv:6  claim
+        2026-12-08  14.99  AMAZON PRIME*2K4L  visa.csv:9  claim
+      Total to claim: 29.98
+
+    UNKNOWN SUBSCRIPTIONS
+      None.
+
+    SUBSCRIPTIONS THAT MAY BE ON THE LIST
+      None.
+
+    SUBSCRIPTIONS ON THE LIST
+      Amazon Prime: 14.99 monthly
+        4 charges from 2026-09-08 to 2026-12-08, as AMAZON PRIME*2K4L
+
+    ACCOUNTS WITH CHARGES BUT NO SERIES
+      None.
+
+    ACCOUNTS WITH NO VISIBLE PAYMENT
+      Peloton  cancelled
+
+    NEXT RENEWALS
+      2027-01-08  14.99  monthly  Amazon Prime
+      Left running, these would cost 179.88 a year.
+
+    WHAT TO DO WITH EACH ACCOUNT
+      Amazon Prime  It's cancelled but still billing. Tell the service to stop.
+      Peloton       Already cancelled.
+    """
+}

@@ -39,6 +39,8 @@ pub fn parse(text: Str) -> Money? {
   unsigned(bare.trim_prefix("+"))
 }
 
+pub fn parse_amount(text: Str) -> Amount? { Amount.of(try parse(text)) }
+
 // No text fits both forms with different values, since a fraction has at most two digits and a
 // group of thousands has three.
 fn unsigned(text: Str) -> Money? { with_marks(text, ".", ",") else with_marks(text, ",", ".") }

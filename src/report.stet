@@ -24,6 +24,7 @@ fn lines_of(found: Audit, book: Ledger, today: Date, details: Bool) -> List<Text
   claim every line in columns(instructions(found)) { result.has("  {line}") }
 
   opening(book, today)
+    + decisions_followed(found)
     + section("CHARGES AFTER CANCELLATION", after_cancellation(found))
     + section("UNKNOWN SUBSCRIPTIONS", unpaired(found, details, each => each.owner is :unknown))
     + section(
@@ -64,6 +65,11 @@ fn opening(book: Ledger, today: Date) -> List<Text> {
   }
 
   lines
+}
+
+fn decisions_followed(found: Audit) -> List<Text> {
+  count = found.decided.count else return []
+  ["The report follows {count.with_noun("decision", "decisions")}."]
 }
 
 fn after_cancellation(found: Audit) -> List<Text> {

@@ -1,0 +1,110 @@
+// What the executor has decided about some of the statements' lines.
+import time { Date }
+import unicode
+import ./dates
+import ./ledger { Ledger }
+import ./money { Amount }
+import ./sheet { Row, Sheet }
+import ./statement { Entry }
+
+// A purchase or a return is no account's.
+pub type Verdict = undecided | no_account
+
+// `row` is its line number in the decisions' file.
+data Decision { row: Int, verdict: Verdict }
+
+pub type Decisions {
+  // How many rows there are, or none if no file was given.
+  pub readonly count: Size? = none,
+  charges: Map<Entry, Decision> = Map(),
+  credits: Map<Entry, Decision> = Map(),
+}
+
+pub fn Decisions.new() -> Decisions { Decisions {} }
+
+pub fn Decisions.on_charge(self, charge: Entry) -> Verdict {
+  @charges.get(charge)?.verdict else :undecided
+}
+
+pub fn Decisions.on_credit(self, credit: Entry) -> Verdict {
+  @credits.get(credit)?.verdict else :undecided
+}
+
+const required_headings: List<Str> = ["date", "amount", "description", "is"]
+const optional_headings: List<Str> = ["account", "notes"]
+
+type Side = charge | credit
+
+table Word | text: Str  | side: Side {
+  purchase | "purchase" | :charge
+  returned | "return"   | :credit
+}
+
+// What a row names. It stands for all of the entries that the report would show this way.
+data Line { side: Side, date: Date, amount: Amount, description: Text }
+
+fn line_of(side: Side, entry: Entry) -> Line {
+  Line { side, date: entry.date, amount: entry.amount, description: as_shown(entry.description) }
+}
+
+// The report's tables replace or drop what can't be printed, and a row may be copied from them.
+fn as_shown(description: Str) -> Text {
+  unicode.name_key(unicode.words(unicode.format_table([[description]], [])).join(" "))
+}
+
+pub fn parse(file: Str, bytes: [u8], book: Ledger) -> Decisions {
+  source = sheet.parse_typed(file, bytes, required_headings + optional_headings)
+  for heading in required_headings { _ = source.required_column([heading]) }
+
+  var lines = Set.of(book.charges.map(charge => line_of(:charge, charge)))
+  lines.extend(book.credits.map(credit => line_of(:credit, credit)))
+  var by_line = Map<Line, Decision>()
+  for row in source.rows {
+    word = read_word(source, row)
+    line = read_line(source, row, word.side)
+    if not lines.has(line) {
+      named = "{money.show(line.amount)} on {line.date} from \"{source.cell(row, "description")}\""
+      fail source.mistake(row, "the statements have no {line.side.name} of {named}")
+    }
+
+    if by_line.get(line) is some(earlier) {
+      fail source.mistake(row, "line {earlier.row} has already decided this {line.side.name}")
+    }
+
+    by_line[line] = Decision { row: row.line, verdict: read_verdict(source, row, word) }
+  }
+
+  Decisions {
+    count: source.rows.size,
+    charges: by_entry(by_line, :charge, book.charges),
+    credits: by_entry(by_line, :credit, book.credits),
+  }
+}
+
+fn by_entry(by_line: Map<Line, Decision>, side: Side, entries: [Entry]) -> Map<Entry, Decision> {
+  var decided = Map<Entry, Decision>()
+  for entry in entries {
+    if by_line.get(line_of(side, entry)) is some(decision) { decided[entry] = decision }
+  }
+
+  decided
+}
+
+fn read_word(source: Sheet, row: Row) -> Word {
+  text = source.cell(row, "is").lower_ascii()
+  Word.all.first_where(word => word.text == text)
+    else fail source.wrong_cell(row, "is", "purchase or return")
+}
+
+fn read_line(source: Sheet, row: Row, side: Side) -> Line {
+  date = dates.parse(source.cell(row, "date"))
+    else fail source.wrong_cell(row, "date", "a date such as 2026-03-31")
+  amount = money.parse_amount(source.cell(row, "amount"))
+    else fail source.wrong_cell(row, "amount", "an amount above 0")
+  Line { side, date, amount, description: as_shown(source.cell(row, "description")) }
+}
+
+fn read_verdict(source: Sheet, row: Row, word: Word) -> Verdict {
+  if source.cell(row, "account") == "" { return :no_account }
+  fail source.wrong_cell(row, "account", "nothing for a {word.text}")
+}
