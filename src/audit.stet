@@ -249,41 +249,51 @@ pub fn conduct(
   today: Date,
   decided: Decisions = Decisions(),
 ) -> Audit {
-  claim result.findings.map(finding => finding.account) == listed
-  claim spares_unsaved_files(result)
-  claim spares_waiting(result)
+  claim if succeeds { result.findings.map(finding => finding.account) == listed }
+  claim if succeeds { spares_unsaved_files(result) }
+  claim if succeeds { spares_waiting(result) }
 
   // So what's claimed of `pair` holds of the subscriptions.
-  claim any pairing.pair(accounts, found) returned owners {
-    accounts == listed
-      and found == result.subscriptions.map(each => each.series)
-      and owners == result.subscriptions.map(each => each.owner)
+  claim if succeeds {
+    any pairing.pair(accounts, found, _) returned owners {
+      accounts == listed
+        and found == result.subscriptions.map(each => each.series)
+        and owners == result.subscriptions.map(each => each.owner)
+    }
   }
 
   // Between them, the subscriptions have no charge more often than the ledger does. Nor do the
   // refunds.
-  claim every charge: Entry {
-    result.subscriptions.sum(each => times_in(each.series.charges, charge))
-      <= times_in(book.charges, charge)
+  claim if succeeds {
+    every charge: Entry {
+      result.subscriptions.sum(each => times_in(each.series.charges, charge))
+        <= times_in(book.charges, charge)
+    }
   }
 
   claim every charge: Entry {
-    result.findings.sum(each => times_refunded(each.refund, charge))
-      <= times_in(book.charges, charge)
+    if succeeds {
+      result.findings.sum(each => times_refunded(each.refund, charge))
+        <= times_in(book.charges, charge)
+    }
   } by {
-    refunds_are_apart(result.findings, result.subscriptions, charge)
+    if succeeds {
+      refunds_are_apart(result.findings, result.subscriptions, charge)
+    }
   }
 
   // Each credit is deducted from one refund, or from none. A return is left out altogether.
-  claim every credit: Entry {
-    result.findings.sum(each => times_deducted(each.refund, credit))
-        + times_in(result.unused_credits, credit)
-      == if decided.on_credit(credit) == :no_account { 0 } else { times_in(book.credits, credit) }
+  claim if succeeds {
+    every credit: Entry {
+      result.findings.sum(each => times_deducted(each.refund, credit))
+          + times_in(result.unused_credits, credit)
+        == if decided.on_credit(credit) == :no_account { 0 } else { times_in(book.credits, credit) }
+    }
   }
 
   grouping =
     discovery.discover(book.charges.filter(charge => decided.on_charge(charge) != :no_account))
-  owners = pairing.pair(listed, grouping.series)
+  owners = pairing.pair(listed, grouping.series, decided.on_series(grouping.series))
   subscriptions = subscriptions_in(grouping.series, owners, listed, book, today)
   loose = grouping.loose.map(charge => Sighting([charge], none))
   known = listed.map(account => Clues(account))

@@ -1,14 +1,16 @@
 // What the executor has decided about some of the statements' lines.
 import time { Date }
 import unicode
+import ./accounts { Account }
 import ./dates
 import ./ledger { Ledger }
 import ./money { Amount }
-import ./sheet { Row, Sheet }
+import ./series { Series }
+import ./sheet { Mistake, Row, Sheet }
 import ./statement { Entry }
 
-// A purchase or a return is no account's.
-pub type Verdict = undecided | no_account
+// An account is given by its position in the list. A purchase or a return is no account's.
+pub type Verdict = undecided | account(Size) | no_account
 
 // `row` is its line number in the decisions' file.
 data Decision { row: Int, verdict: Verdict }
@@ -16,6 +18,7 @@ data Decision { row: Int, verdict: Verdict }
 pub type Decisions {
   // How many rows there are, or none if no file was given.
   pub readonly count: Size? = none,
+  file: Text = "",
   charges: Map<Entry, Decision> = Map(),
   credits: Map<Entry, Decision> = Map(),
 }
@@ -30,12 +33,29 @@ pub fn Decisions.on_credit(self, credit: Entry) -> Verdict {
   @credits.get(credit)?.verdict else :undecided
 }
 
+// Returns the account that each series is given to, if any of its charges is decided.
+pub fn Decisions.on_series(self, found: [Series]) -> List<Size?> {
+  found.map(each => @owner_of(each))
+}
+
+fn Decisions.owner_of(self, paid: Series) -> Size? {
+  made = paid.charges.filter_map(charge => @charges.get(charge)).sorted_by(each => each.row)
+  first = try made.first()
+  if made.first_where(each => each.verdict != first.verdict) is some(other) {
+    problem = "line {first.row} gives this charge's series to another account"
+    fail Mistake { file: @file, line: other.row, problem }
+  }
+
+  if first.verdict is :account(owner) { owner } else { none }
+}
+
 const required_headings: List<Str> = ["date", "amount", "description", "is"]
 const optional_headings: List<Str> = ["account", "notes"]
 
 type Side = charge | credit
 
 table Word | text: Str  | side: Side {
+  charge   | "charge"   | :charge
   purchase | "purchase" | :charge
   returned | "return"   | :credit
 }
@@ -52,12 +72,13 @@ fn as_shown(description: Str) -> Text {
   unicode.name_key(unicode.words(unicode.format_table([[description]], [])).join(" "))
 }
 
-pub fn parse(file: Str, bytes: [u8], book: Ledger) -> Decisions {
+pub fn parse(file: Str, bytes: [u8], listed: [Account], book: Ledger) -> Decisions {
   source = sheet.parse_typed(file, bytes, required_headings + optional_headings)
   for heading in required_headings { _ = source.required_column([heading]) }
 
   var lines = Set.of(book.charges.map(charge => line_of(:charge, charge)))
   lines.extend(book.credits.map(credit => line_of(:credit, credit)))
+  names = listed.map(account => unicode.name_key(account.name))
   var by_line = Map<Line, Decision>()
   for row in source.rows {
     word = read_word(source, row)
@@ -71,11 +92,12 @@ pub fn parse(file: Str, bytes: [u8], book: Ledger) -> Decisions {
       fail source.mistake(row, "line {earlier.row} has already decided this {line.side.name}")
     }
 
-    by_line[line] = Decision { row: row.line, verdict: read_verdict(source, row, word) }
+    by_line[line] = Decision { row: row.line, verdict: read_verdict(source, row, word, names) }
   }
 
   Decisions {
     count: source.rows.size,
+    file,
     charges: by_entry(by_line, :charge, book.charges),
     credits: by_entry(by_line, :credit, book.credits),
   }
@@ -93,7 +115,7 @@ fn by_entry(by_line: Map<Line, Decision>, side: Side, entries: [Entry]) -> Map<E
 fn read_word(source: Sheet, row: Row) -> Word {
   text = source.cell(row, "is").lower_ascii()
   Word.all.first_where(word => word.text == text)
-    else fail source.wrong_cell(row, "is", "purchase or return")
+    else fail source.wrong_cell(row, "is", "charge, purchase or return")
 }
 
 fn read_line(source: Sheet, row: Row, side: Side) -> Line {
@@ -104,7 +126,17 @@ fn read_line(source: Sheet, row: Row, side: Side) -> Line {
   Line { side, date, amount, description: as_shown(source.cell(row, "description")) }
 }
 
-fn read_verdict(source: Sheet, row: Row, word: Word) -> Verdict {
-  if source.cell(row, "account") == "" { return :no_account }
-  fail source.wrong_cell(row, "account", "nothing for a {word.text}")
+fn read_verdict(source: Sheet, row: Row, word: Word, names: [Text]) -> Verdict {
+  name = source.cell(row, "account")
+  if word is :purchase | :returned {
+    if name != "" {
+      fail source.wrong_cell(row, "account", "nothing for a {word.text}")
+    }
+
+    return :no_account
+  }
+
+  account = names.find(unicode.name_key(name))
+    else fail source.wrong_cell(row, "account", "a whole name from the list")
+  :account(account)
 }

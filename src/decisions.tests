@@ -8,7 +8,8 @@ fn hulu() -> Entry { entry("2026-10-06", "HULU", 10) }
 // By default the statements have one charge, and a credit that reads the same.
 fn decide(text: Str, charges: [Entry] = [hulu()]) -> Decisions {
   card = Statement { file: "card.csv", charges, credits: [hulu()] }
-  parse("decided.csv", text, ledger.merge([card], day("2027-01-05")))
+  listed = [Account { name: "Télé (Dad)" }, Account { name: "Hulu", ends: day("2026-09-01") }]
+  parse("decided.csv", text, listed, ledger.merge([card], day("2027-01-05")))
 }
 
 fn refusal(text: Str) -> Text {
@@ -53,7 +54,7 @@ test "a charge and a credit that read alike are different lines" {
 
 test "a row that can't be followed is refused, with its line" {
   (row, problem) = each(
-    ("2026-10-06,10,HULU,gift", `under "is", expected purchase or return, not "gift"`),
+    ("2026-10-06,10,HULU,gift", `under "is", expected charge, purchase or return, not "gift"`),
     (
       "2026-10-06,10,HUL,purchase",
       `the statements have no charge of 10.00 on 2026-10-06 from "HUL"`,
@@ -72,6 +73,14 @@ test "a row that can't be followed is refused, with its line" {
   )
 
   expect refusal("{headings}2026-10-06,10,HULU,return\n\n{row}") == "decided.csv, line 4: {problem}"
+}
+
+test "an account is given by its whole name, in any case" {
+  row = "{headings}2026-10-06,10,HULU,charge,"
+  expect decide("{row}TÉLÉ (DAD)").on_charge(hulu()) == :account(0)
+  name = each("", "Télé", "Hulu Plus")
+  expect refusal(row + name)
+    == "decided.csv, line 2: under \"account\", expected a whole name from the list, not \"{name}\""
 }
 
 test "the file is read as strictly as the list" {

@@ -73,7 +73,7 @@ fn run(options: Options) -> Text {
     options.statements.map(file => statement.parse(file.text(), io.read(file.path()), hints))
   book = ledger.merge(statements, today)
   decided = if options.decisions is some(file) {
-    decisions.parse(file.text(), io.read(file.path()), book)
+    decisions.parse(file.text(), io.read(file.path()), listed, book)
   } else {
     Decisions()
   }

@@ -253,3 +253,83 @@ test "a purchase is in no series and no account's, and a return isn't deducted" 
       Peloton       Already cancelled.
     """
 }
+
+const apps = """
+  name,via,cancelled
+  Calm,Apple,2026-10-20
+  Duolingo,Apple,
+  """
+
+const app_store = """
+  Date,Description,Debit,Credit
+  2026-09-08,APPLE.COM/BILL,14.99,
+  2026-09-21,APPLE.COM/BILL,6.99,
+  2026-10-08,APPLE.COM/BILL,14.99,
+  2026-10-21,APPLE.COM/BILL,6.99,
+  2026-11-08,APPLE.COM/BILL,14.99,
+  2026-11-21,APPLE.COM/BILL,6.99,
+  2026-12-08,APPLE.COM/BILL,14.99,
+  2026-12-21,APPLE.COM/BILL,6.99,
+  2026-12-30,CORNER SHOP,3.00,
+  """
+
+test "one decided charge settles its series, and so the storefront's other one" with scenarios {
+  decided = """
+    date,amount,description,is,account
+    2026-09-08,14.99,APPLE.COM/BILL,charge,Calm
+    """
+
+  expect report_with(apps, app_store, decided) == """
+    Subscriptions left running, as of 2027-01-05
+    The statements have 9 charges and 0 credits, from 2026-09-08 to 2026-12-30.
+    They cover less than two years, so a yearly subscription may not show up.
+    The report follows 1 decision.
+
+    CHARGES AFTER CANCELLATION
+      Calm, cancelled as of 2026-10-20: claim 29.98
+        2026-11-08  14.99  APPLE.COM/BILL  visa.csv:6  claim
+        2026-12-08  14.99  APPLE.COM/BILL  visa.csv:8  claim
+      Total to claim: 29.98
+
+    UNKNOWN SUBSCRIPTIONS
+      None.
+
+    SUBSCRIPTIONS THAT MAY BE ON THE LIST
+      None.
+
+    SUBSCRIPTIONS ON THE LIST
+      Calm: 14.99 monthly
+        4 charges from 2026-09-08 to 2026-12-08, as APPLE.COM/BILL
+      Duolingo: 6.99 monthly
+        4 charges from 2026-09-21 to 2026-12-21, as APPLE.COM/BILL
+
+    ACCOUNTS WITH CHARGES BUT NO SERIES
+      None.
+
+    ACCOUNTS WITH NO VISIBLE PAYMENT
+      None.
+
+    NEXT RENEWALS
+      2027-01-08  14.99  monthly  Calm
+      2027-01-21   6.99  monthly  Duolingo
+      Left running, these would cost 263.76 a year.
+
+    WHAT TO DO WITH EACH ACCOUNT
+      Calm      It's cancelled but still billing. Tell the service to stop.
+      Duolingo  Close it.
+    """
+}
+
+test "a series can't be given to two accounts" with scenarios {
+  (first, second) = each(("09", "11"), ("11", "09"))
+  start = """
+    date,amount,description,is,account
+    2026-{first}-08,14.99,APPLE.COM/BILL,charge,Calm
+    2026-{second}-08,14.99,APPLE.COM/BILL,charge,
+    """
+
+  expect run_with(apps, app_store, "{start}Calm").exit_code == 0
+  problem = "line 2 gives this charge's series to another account"
+  expect run_with(apps, app_store, "{start}Duolingo")
+    == CommandResult { exit_code: 1, stderr: "left-running: decisions.csv, line 3: {problem}\n" }
+}

@@ -24,16 +24,21 @@ fn clues_of(listed: [Account]) -> List<Clues> { listed.map(account => Clues(acco
 fn sighting_of(paid: Series) -> Sighting { Sighting(paid.charges, paid.cadence) }
 fn sightings_of(found: [Series]) -> List<Sighting> { found.map(sighting_of) }
 
-// Returns the owner of each series.
-pub fn pair(listed: [Account], found: [Series]) -> List<Owner> {
+// Returns the owner of each series. `given` has those that the executor has decided.
+pub fn pair(listed: [Account], found: [Series], given: [Size?]) -> List<Owner> {
+  require given.size == found.size
   claim result.size == found.size
+  claim every at, owner in result {
+    if given[at] is some(account) { owner == :listed(account) }
+  }
 
   // A tie is never broken. An account that fits as well as a series' owner, or as one of its
   // "perhaps", is named with it, unless it's surely another series' and this one doesn't name it.
   claim every at, owner in result {
     every a in 0..listed.size {
       every b in 0..listed.size {
-        if owner.may_be(a)
+        if given[at] is none
+            and owner.may_be(a)
             and fit_of(listed[a], found[at], listed, found) returns some(fit)
             and fit_of(listed[b], found[at], listed, found) returns some(other)
             and other.strength >= fit.strength {
@@ -52,9 +57,9 @@ pub fn pair(listed: [Account], found: [Series]) -> List<Owner> {
     }
   }
 
-  // A series is surely an account's only on a conclusive fit.
+  // An undecided series is surely an account's only on a conclusive fit.
   claim every at, owner in result {
-    if owner is :listed(a) {
+    if given[at] is none and owner is :listed(a) {
       a < listed.size
         and fit_of(listed[a], found[at], listed, found) is some(fit)
         and fit.is_conclusive
@@ -63,7 +68,10 @@ pub fn pair(listed: [Account], found: [Series]) -> List<Owner> {
 
   // If a cancelled account has a price, its refund never rests on a name alone.
   claim every at, owner in result {
-    if owner is :listed(a) and listed[a].ends is not none and listed[a].price is not none {
+    if given[at] is none
+        and owner is :listed(a)
+        and listed[a].ends is not none
+        and listed[a].price is not none {
       bears_out(found[at].charges, listed[a]) or any each in found {
         bears_out(each.charges, listed[a]) and is_named(listed[a], each)
       }
@@ -93,7 +101,7 @@ pub fn pair(listed: [Account], found: [Series]) -> List<Owner> {
     offers.push(offers_for(at, sightings[at], known, sightings))
   }
 
-  settle(offers, found)
+  settle(offers, found, given)
 }
 
 fn offers_for(series: Size, seen: Sighting, known: [Clues], sightings: [Sighting]) -> List<Offer> {
@@ -117,19 +125,24 @@ fn offers_for(series: Size, seen: Sighting, known: [Clues], sightings: [Sighting
   offers
 }
 
-// The strongest fits are settled first.
-fn settle(offers: [List<Offer>], found: [Series]) -> List<Owner> {
-  proved require offers.size == found.size and is_by_series(offers)
+// The strongest fits are settled first, and a decision is stronger than any.
+fn settle(offers: [List<Offer>], found: [Series], given: [Size?]) -> List<Owner> {
+  proved require offers.size == found.size == given.size and is_by_series(offers)
   claim result.size == found.size
   claim every at, owner in result {
-    is_fair(owner, offers[at], result) and is_founded(owner, offers[at])
+    if given[at] is some(account) {
+      owner == :listed(account)
+    } else {
+      is_fair(owner, offers[at], result) and is_founded(owner, offers[at])
+    }
   }
 
   claim every each in offers {
     every offer in each { is_heard(offer, result) }
   }
 
-  var owners = List.filled(found.size, Owner.unknown)
+  var owners =
+    given.map(each => if each is some(account) { Owner.listed(account) } else { :unknown })
   ranked =
     offers.flat_map(each => each).sorted_by(offer => (-offer.fit.strength.0, -offer.fit.strength.1))
   prove every offer in ranked {
@@ -147,7 +160,11 @@ fn settle(offers: [List<Offer>], found: [Series]) -> List<Owner> {
 
   for level, equals in levels {
     invariant every at, owner in owners {
-      is_fair(owner, offers[at], owners) and is_founded(owner, offers[at])
+      if given[at] is some(account) {
+        owner == :listed(account)
+      } else {
+        is_fair(owner, offers[at], owners) and is_founded(owner, offers[at])
+      }
     }
 
     invariant every done in levels[..level] {
@@ -156,7 +173,9 @@ fn settle(offers: [List<Offer>], found: [Series]) -> List<Owner> {
 
     spec before = owners
     owners = settle_equals(equals, offers, found, owners)
-    prove every at, owner in owners { is_fair(owner, offers[at], owners) } by {
+    prove every at, owner in owners {
+      given[at] is not none or is_fair(owner, offers[at], owners)
+    } by {
       stays_fair(owner, offers[at], before, owners)
     }
   }

@@ -5,8 +5,13 @@ fn monthly(description: Str, amount: Amount, from: Str = "2026-01-05") -> Series
   series_of(:monthly, repeated(:monthly, 4, from, description, amount))
 }
 
-fn owners_of(listed: [Account], found: [Series]) -> Text {
-  names = pair(listed, found).map(owner => match owner {
+// `first` is the account that a decision gives the first series to.
+fn paired(listed: [Account], found: [Series], first: Size? = none) -> List<Owner> {
+  pair(listed, found, List.filled_by(found.size, at => if at == 0 { first } else { none }))
+}
+
+fn owners_of(listed: [Account], found: [Series], first: Size? = none) -> Text {
+  names = paired(listed, found, first).map(owner => match owner {
     :listed(at) => listed[at].name
     :perhaps(candidates) => candidates.map(at => listed[at].name).sorted().join("/") + "?"
     :unknown => "-"
@@ -93,7 +98,7 @@ test "the order of the list decides nothing" (prices: [Price?; 3], billed: [Pric
   listed = List.filled_by(3, at => via_apple("App {at}", prices[at]?.amount))
   found = billed.map(price => monthly(apple, price.amount))
   expect owners_of(listed, found) == owners_of(listed.reversed(), found)
-  expect pair(listed, found) == pair(listed, found.reversed()).reversed()
+  expect paired(listed, found) == paired(listed, found.reversed()).reversed()
 }
 
 test "an account that only may have another series isn't ruled out" {
@@ -116,7 +121,7 @@ test "a storefront's series isn't given to one of two accounts at the same price
   found = billed.map(
     ((is_named, price)) => monthly(if is_named { "CALM.COM" } else { apple }, price.amount)
   )
-  owners = pair(listed, found)
+  owners = paired(listed, found)
   for at, owner in owners {
     :listed(winner) = owner else continue
     for rival, price in prices {
@@ -206,4 +211,18 @@ test "a storefront's series that began on the day of cancellation was running by
   calm = Account { ..via_apple("Calm", 14.99), ends: day("2026-09-22") }
   expect owners_of([calm], [monthly(apple, 14.99, each("2026-09-21", "2026-09-22"))]) == "Calm"
   expect owners_of([calm], [monthly(apple, 14.99, "2026-09-23")]) == "Calm?"
+}
+
+test "a decided series is its account's, whatever the list says" {
+  listed = [Account { name: "Hulu" }, Account { name: "Calm", price: 5, ends: day("2025-01-01") }]
+  expect owners_of(listed, [monthly("HULU", 8)], first: 1) == "Calm"
+}
+
+test "a decided series is its account's best fit" {
+  apps = [via_apple("Calm", 7), via_apple("Chess")]
+  expect owners_of(apps, [monthly(apple, 15), monthly(apple, 7)], first: 0) == "Calm, Chess"
+
+  hulu = [Account { name: "Hulu" }]
+  (from, owners) = each(("2026-01-20", "Hulu, Hulu?"), ("2026-06-20", "Hulu, Hulu"))
+  expect owners_of(hulu, [monthly("HULU", 8), monthly("HULU", 18, from)], first: 0) == owners
 }
