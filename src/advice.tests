@@ -1,22 +1,21 @@
 // These tests read what the report tells the executor, given a list and a statement.
 import ./audit
+import ./decisions
 import ./fixtures { day }
 import ./ledger
 import ./report
 import ./statement { Hints }
 
-// `lines` go in a statement that covers 2026.
-fn report_on(list: Str, lines: Str) -> Text {
+// `lines` go in a statement that covers 2026, and `rows` in the decisions.
+fn report_on(list: Str, lines: Str, rows: Str = "") -> Text {
   today = day("2027-01-05")
   card =
     "Date,Description,Debit\n2026-01-02,CORNER GROCER,41.20\n{lines}2026-12-30,CITY PARKING,3.00\n"
   book = ledger.merge([statement.parse("card.csv", card, Hints { order: none, sign: none })], today)
-  report.write(
-    audit.conduct(accounts.parse("accounts.csv", list, today), book, today),
-    book,
-    today,
-    false,
-  )
+  listed = accounts.parse("accounts.csv", list, today)
+  decided =
+    decisions.parse("decided.csv", "date,description,amount,is,account\n{rows}", listed, book)
+  report.write(audit.conduct(listed, book, today, decided), book, today, false)
 }
 
 fn section(printed: Str, title: Str) -> List<Text> {
@@ -33,7 +32,9 @@ fn instructions(printed: Str) -> List<Text> {
   })
 }
 
-fn told(list: Str, lines: Str) -> List<Text> { instructions(report_on(list, lines)) }
+fn told(list: Str, lines: Str, rows: Str = "") -> List<Text> {
+  instructions(report_on(list, lines, rows))
+}
 
 const close_it = "Close it."
 const keep_it = "Keep it open and paid until its family files are saved."
@@ -480,4 +481,50 @@ test "a waiting account's row may give its biller by a brand, or by what's in pa
     "name,via,billed as,family files\nOneDrive,,,yes\nXbox,{cells}\n{biller}\nCalm,{cells}\n",
     "",
   ) == [keep_it, wait_for("OneDrive"), wait_for("OneDrive"), close_it]
+}
+
+test "a decided lone charge is billing while it's owed, or is to renew" {
+  (cadence, credit, instruction) = each(
+    ("", "", stop_it),
+    ("year", "2026-04-01,NLOK,-95\n", stop_it),
+    ("", "2026-04-01,NLOK,-95\n", already_cancelled),
+  )
+
+  (list, line) = ("name,every,cancelled\nNorton,{cadence},2026-02-01\n", "2026-03-09,NLOK,95")
+  expect told(list, "{line}\n{credit}", "{line},charge,Norton") == [instruction]
+}
+
+test "a decided series that has ended isn't billing, though it's owed" {
+  list = "name,cancelled\nNorton,2026-02-01\n"
+  lines = "2026-03-09,NLOK,9\n2026-04-09,NLOK,9\n"
+  printed = report_on(list, lines, "2026-03-09,NLOK,9,charge,Norton")
+  expect printed.contains("Total to claim: 18.00") and instructions(printed) == [already_cancelled]
+}
+
+test "a lone charge that's a purchase, or another account's, makes none wait" {
+  list = "name,family files\nFlickr,yes\nSmugMug,\nPayPal,\n"
+  line = "2026-03-06,PAYPAL *SMUGMUG FLICKR,71.99"
+  expect told(list, "{line}\n") == [keep_it, wait_for("Flickr"), wait_for("Flickr")]
+
+  printed = report_on(list, "{line}\n", line + each(",purchase", ",charge,SmugMug"))
+  expect instructions(printed) == [keep_it, close_it, close_it]
+  expect section(printed, "ACCOUNTS WITH NO VISIBLE PAYMENT")[0].starts_with("Flickr ")
+}
+
+test "a biller that's given its service's charge still waits for the files" {
+  (biller, mark) =
+    each(("PayPal", "PAYPAL *"), ("PayPal", "PAYPAL INST XFER "), ("Klarna", "KLARNA*"))
+  line = "2026-03-06,{mark}FLICKR,7.99"
+  lines = "{line}\n" + each("", "2026-04-06,{mark}FLICKR,7.99\n")
+  expect told("name,family files\nFlickr,yes\n{biller},\n", lines, "{line},charge,{biller}")
+    == [keep_it, wait_for("Flickr")]
+}
+
+test "waiting passes to whoever pays a decided charge, unless that's repaid" {
+  list = "name,cancelled,family files\nOneDrive,,yes\nXbox,2026-02-01,\nPayPal,,\n"
+  line = "2026-03-06,PAYPAL *GAME PASS,60"
+  expect told(list, "{line}\n", "{line},charge,Xbox")
+    == [keep_it, wait_for("OneDrive"), wait_for("OneDrive")]
+  expect told(list, "{line}\n2026-03-09,PAYPAL *GAME PASS,-60\n", "{line},charge,Xbox")
+    == [keep_it, already_cancelled, close_it]
 }

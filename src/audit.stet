@@ -6,12 +6,12 @@ import ./accounts { Account }
 import ./advice { Advice, Billing }
 import ./cadence { Cadence }
 import ./clues { Clues, Sighting }
-import ./decisions { Decisions }
+import ./decisions { Decisions, Verdict }
 import ./discovery
 import ./ledger { Ledger }
 import ./money { Money }
 import ./pairing { Owner }
-import ./refunds { Refund, times_deducted, times_refunded }
+import ./refunds { Refund, is_owed, times_deducted, times_refunded }
 import ./renewals { Renewal }
 import ./series { Series, times_in }
 import ./statement { Entry }
@@ -23,7 +23,7 @@ pub type Finding {
   pub readonly account: Account,
   pub readonly advice: Advice,
   pub readonly refund: Refund?,
-  // Charges that look like the account's, but are in no series.
+  // Charges that look like the account's, or are decided to be, but are in no series.
   pub readonly other_charges: List<Entry>,
   // Charges from the day of its cancellation or later that are left out of its refund.
   pub readonly doubted_charges: List<(Entry, Doubt)>,
@@ -46,9 +46,9 @@ pub type Audit {
   pub readonly unused_credits: List<Entry>,
   pub readonly decided: Decisions,
 }
-  claim every at, finding in @findings { refunds_its_own(finding, at, @subscriptions) }
+  claim every at, finding in @findings { refunds_its_own(finding, at, @subscriptions, @decided) }
   claim every at, finding in @findings {
-    if finding.advice == :already_cancelled { is_over(finding, at, @subscriptions) }
+    if finding.advice == :already_cancelled { is_over(finding, at, @subscriptions, @decided) }
   }
 
 // Counts a charge in the series that are surely this account's.
@@ -60,12 +60,27 @@ pub spec fn times_owned(subscriptions: [Subscription], account: Int, charge: Ent
   })
 }
 
+// Counts a charge among an account's lone ones, if it's decided to be the account's.
+pub spec fn times_given(lone: [Entry], account: Int, decided: Decisions, charge: Entry) -> Int {
+  if decided.on_charge(charge) is :account(owner) and owner == account {
+    times_in(lone, charge)
+  } else {
+    0
+  }
+}
+
 // A refund has every charge of the account's own from after its cancellation, and no other.
-pub spec fn refunds_its_own(finding: Finding, account: Int, subscriptions: [Subscription]) -> Bool {
+pub spec fn refunds_its_own(
+  finding: Finding,
+  account: Int,
+  subscriptions: [Subscription],
+  decided: Decisions,
+) -> Bool {
   every charge: Entry {
     times_refunded(finding.refund, charge)
       == if finding.account.ends is some(end) and charge.date > end {
         times_owned(subscriptions, account, charge)
+          + times_given(finding.other_charges, account, decided, charge)
       } else {
         0
       }
@@ -74,11 +89,19 @@ pub spec fn refunds_its_own(finding: Finding, account: Int, subscriptions: [Subs
 
 // The account is cancelled, and no renewal of its own is expected from that day on. It has no later
 // charge in a series that's still running, in a series that's only perhaps its own, or in no
-// series.
-pub spec fn is_over(finding: Finding, account: Size, subscriptions: [Subscription]) -> Bool {
+// series, unless that one is decided to be its own and isn't owed.
+pub spec fn is_over(
+  finding: Finding,
+  account: Size,
+  subscriptions: [Subscription],
+  decided: Decisions,
+) -> Bool {
   end = finding.account.ends else return false
   is_due_before(finding.listed_renewal, end)
-    and (every charge in finding.other_charges { charge.date <= end })
+    and (every charge in finding.other_charges {
+      charge.date <= end
+        or (decided.on_charge(charge) == :account(account) and not is_owed(finding.refund, charge))
+    })
     and every each in subscriptions {
       match each.owner {
         :listed(owner) => owner != account
@@ -217,6 +240,9 @@ pub fn Audit.doubts(self, account: Size) -> List<(Entry, Doubt)> {
   doubts.sorted_by(((entry, _)) => entry.date)
 }
 
+// A charge that's in no series.
+type LoneCharge { charge: Entry, verdict: Verdict, seen: Sighting }
+
 // All that's known once the series are paired.
 type Estate {
   listed: List<Account>,
@@ -226,6 +252,7 @@ type Estate {
   subscriptions: List<Subscription>,
   // Each account's charges that are in no series.
   other_charges: List<List<Entry>>,
+  decided_lone: List<LoneCharge>,
   // The accounts and the subscriptions again, ready for comparing names.
   known: List<Clues>,
   sightings: List<Sighting>,
@@ -278,7 +305,7 @@ pub fn conduct(
     }
   } by {
     if succeeds {
-      refunds_are_apart(result.findings, result.subscriptions, charge)
+      refunds_are_apart(result.findings, result.subscriptions, decided, charge)
     }
   }
 
@@ -295,7 +322,12 @@ pub fn conduct(
     discovery.discover(book.charges.filter(charge => decided.on_charge(charge) != :no_account))
   owners = pairing.pair(listed, grouping.series, decided.on_series(grouping.series))
   subscriptions = subscriptions_in(grouping.series, owners, listed, book, today)
-  loose = grouping.loose.map(charge => Sighting([charge], none))
+  lone = grouping.loose.map(charge => LoneCharge {
+    charge,
+    verdict: decided.on_charge(charge),
+    seen: Sighting([charge], none),
+  })
+
   known = listed.map(account => Clues(account))
   estate = Estate {
     listed,
@@ -303,12 +335,22 @@ pub fn conduct(
     decided,
     today,
     subscriptions,
-    other_charges: known.map(each => each.recognized(loose)),
+    other_charges: List.filled_by(known.size, at => lone_charges_of(at, known[at], lone)),
+    decided_lone: lone.filter(each => each.verdict != :undecided),
     known,
     sightings: grouping.series.map(each => Sighting(each.charges, none)),
   }
 
   estate.audit()
+}
+
+fn lone_charges_of(account: Size, known: Clues, lone: [LoneCharge]) -> List<Entry> {
+  lone
+    .filter(
+      each => each.verdict == :account(account)
+        or (each.verdict == :undecided and known.recognizes(each.seen))
+    )
+    .map(each => each.charge)
 }
 
 fn subscriptions_in(
@@ -346,41 +388,56 @@ fn Estate.audit(self) -> Audit {
       == if @decided.on_credit(credit) == :no_account { 0 } else { times_in(@book.credits, credit) }
   }
 
-  var findings = List<Finding>()
+  var to_claim = List<Refund?>()
   var unused_credits = @book.credits.filter(credit => @decided.on_credit(credit) == :undecided)
-  dependents = @passed_to_payers(@dependents())
-  for at in 0..@listed.size {
-    findings.push(@finding(at, dependents[at], edit unused_credits))
-  }
+  for at in 0..@listed.size { to_claim.push(@refund(at, edit unused_credits)) }
+
+  var findings = List<Finding>()
+  dependents = @passed_to_payers(@dependents(), to_claim)
+  for at in 0..@listed.size { findings.push(@finding(at, dependents[at], to_claim[at])) }
 
   Audit { subscriptions: @subscriptions, findings, unused_credits, decided: @decided }
 }
 
-fn Estate.finding(self, at: Size, dependent: Text?, edit unused_credits: List<Entry>) -> Finding {
+fn Estate.refund(self, at: Size, edit unused_credits: List<Entry>) -> Refund? {
   require at < @listed.size
-  claim result.account == @listed[at] and result.other_charges == @other_charges[at]
-  claim if result.advice is :close | :stop_billing | :check_charges { dependent is none }
-  claim if result.advice is :wait_for(name) { dependent == name and @can_wait(at) }
-  claim refunds_its_own(result, at, @subscriptions)
-  claim if result.advice == :already_cancelled { is_over(result, at, @subscriptions) }
+  claim @is_refund_of(at, result)
   claim every credit: Entry {
-    times_deducted(result.refund, credit) + times_in(unused_credits, credit)
+    times_deducted(result, credit) + times_in(unused_credits, credit)
       == times_in(old unused_credits, credit)
   }
 
-  account = @listed[at]
-  charges = @charges_of(at)
-  refund: Refund? = if account.ends is some(end) {
-    refunds.work_out(end, charges, edit unused_credits)
-  } else {
-    none
-  }
+  refunds.work_out(try @listed[at].ends, @charges_of(at), edit unused_credits)
+}
 
+spec fn Estate.is_refund_of(self, at: Size, refund: Refund?) -> Bool {
+  refund?.ended == @listed[at].ends and every charge: Entry {
+    times_refunded(refund, charge)
+      == if @listed[at].ends is some(end) and charge.date > end {
+        times_owned(@subscriptions, at, charge)
+          + times_given(@other_charges[at], at, @decided, charge)
+      } else {
+        0
+      }
+  }
+}
+
+fn Estate.finding(self, at: Size, dependent: Text?, refund: Refund?) -> Finding {
+  require at < @listed.size
+  proved require @is_refund_of(at, refund)
+  claim result.account == @listed[at] and result.other_charges == @other_charges[at]
+  claim result.refund == refund
+  claim if result.advice is :close | :stop_billing | :check_charges { dependent is none }
+  claim if result.advice is :wait_for(name) { dependent == name and @can_wait(at, refund) }
+  claim refunds_its_own(result, at, @subscriptions, @decided)
+  claim if result.advice == :already_cancelled { is_over(result, at, @subscriptions, @decided) }
+
+  account = @listed[at]
   other_charges = @other_charges[at]
   doubted_charges = @doubted_charges(at)
   Finding {
     account,
-    advice: advice.advise(account, dependent, @billing(at, doubted_charges)),
+    advice: advice.advise(account, dependent, @billing(at, refund, doubted_charges)),
     refund,
     other_charges,
     doubted_charges,
@@ -388,9 +445,15 @@ fn Estate.finding(self, at: Size, dependent: Text?, edit unused_credits: List<En
   }
 }
 
+fn Estate.is_given(self, charge: Entry, account: Size) -> Bool {
+  @decided.on_charge(charge) == :account(account)
+}
+
 fn Estate.charges_of(self, account: Size) -> List<Entry> {
   claim every charge: Entry {
-    times_in(result, charge) == times_owned(@subscriptions, account, charge)
+    times_in(result, charge)
+      == times_owned(@subscriptions, account, charge)
+        + times_given(@other_charges[account], account, @decided, charge)
   }
 
   var charges = List<Entry>()
@@ -398,6 +461,7 @@ fn Estate.charges_of(self, account: Size) -> List<Entry> {
     if each.owner == :listed(account) { charges.extend(each.series.charges) }
   }
 
+  charges.append(@other_charges[account].filter(charge => @is_given(charge, account)))
   charges.sorted_by(charge => charge.date)
 }
 
@@ -439,19 +503,23 @@ fn Estate.dependents(self) -> List<Text?> {
 }
 
 // Whatever bills or pays for an account that waits has to wait too, and for the same files.
-fn Estate.passed_to_payers(self, direct: [Text?]) -> List<Text?> {
-  require direct.size == @listed.size
+fn Estate.passed_to_payers(self, direct: [Text?], to_claim: [Refund?]) -> List<Text?> {
+  require direct.size == @listed.size == to_claim.size
   claim result.size == direct.size
   claim every at, dependent in direct { dependent is none or result[at] == dependent }
   claim every dependent in result { direct.has(dependent) }
-  claim every at, dependent in result { dependent is none or @is_passed_on(at, result) }
+  claim every at, dependent in result {
+    dependent is none or @is_passed_on(at, to_claim[at], result)
+  }
 
   var dependents = copy direct, left = List.filled_by(@listed.size, at => at)
   while left.first_where(each => dependents[each] is not none) is some(at) {
-    invariant every done in 0..@listed.size { left.has(done) or @is_passed_on(done, dependents) }
+    invariant every done in 0..@listed.size {
+      left.has(done) or @is_passed_on(done, to_claim[done], dependents)
+    }
 
     left.retain(each => each != at)
-    if not @can_wait(at) { continue }
+    if not @can_wait(at, to_claim[at]) { continue }
     payers = @payers(at)
     spec before = dependents
     for done, payer in payers {
@@ -468,8 +536,8 @@ fn Estate.passed_to_payers(self, direct: [Text?]) -> List<Text?> {
   dependents
 }
 
-spec fn Estate.is_passed_on(self, at: Size, dependents: [Text?]) -> Bool {
-  if @can_wait(at) returns false { return true }
+spec fn Estate.is_passed_on(self, at: Size, refund: Refund?, dependents: [Text?]) -> Bool {
+  if @can_wait(at, refund) returns false { return true }
   every other, account in @listed {
     dependents[other] is not none
       or is_paid_without(@listed[at], at, @other_charges[at], @subscriptions, account)
@@ -477,9 +545,9 @@ spec fn Estate.is_passed_on(self, at: Size, dependents: [Text?]) -> Bool {
 }
 
 // An account is never told to wait if it has unsaved files of its own, or is over and done with.
-fn Estate.can_wait(self, at: Size) -> Bool {
+fn Estate.can_wait(self, at: Size, refund: Refund?) -> Bool {
   account = @listed[at]
-  advice.advise(account, none, @billing(at, @doubted_charges(at))) is not :save_files
+  advice.advise(account, none, @billing(at, refund, @doubted_charges(at))) is not :save_files
     | :already_cancelled
 }
 
@@ -552,13 +620,21 @@ fn Estate.possible_charges(self, account: Size) -> List<Entry> {
     if each.owner.may_be(account) or is_outbid { charges.extend(each.series.charges) }
   }
 
+  // PAYPAL *FLICKR still pays for Flickr if it's decided to be PayPal's.
+  for each in @decided_lone {
+    if each.verdict is :account(owner)
+        and each.seen.wordings.any(charge => @known[owner].plainly_bills(@known[account], charge)) {
+      charges.push(each.charge)
+    }
+  }
+
   charges
 }
 
 fn Estate.doubted_charges(self, account: Size) -> List<(Entry, Doubt)> {
   claim if @listed[account].ends is some(end) {
     every charge in @other_charges[account] {
-      charge.date < end or result.has((charge, :in_no_series))
+      charge.date < end or @is_given(charge, account) or result.has((charge, :in_no_series))
     }
   }
 
@@ -573,7 +649,15 @@ fn Estate.doubted_charges(self, account: Size) -> List<(Entry, Doubt)> {
   }
 
   end = @listed[account].ends else return []
-  var doubts = @other_charges[account].map(charge => (charge, Doubt.in_no_series))
+  var doubts = List<(Entry, Doubt)>()
+  for charge in @other_charges[account] {
+    if not @is_given(charge, account) {
+      doubts.push((charge, :in_no_series))
+    } else if charge.date == end {
+      doubts.push((charge, :on_the_day))
+    }
+  }
+
   for each in @subscriptions {
     if not each.owner.may_be(account) { continue }
     for charge in each.series.charges {
@@ -590,7 +674,13 @@ fn Estate.doubted_charges(self, account: Size) -> List<(Entry, Doubt)> {
 }
 
 // Billing is running if a series has charged since the account's cancellation, and hasn't stopped.
-fn Estate.billing(self, account: Size, doubted_charges: [(Entry, Doubt)]) -> Billing {
+// So it is while a later lone charge that's decided to be its own is owed, or is to renew.
+fn Estate.billing(
+  self,
+  account: Size,
+  refund: Refund?,
+  doubted_charges: [(Entry, Doubt)],
+) -> Billing {
   end = @listed[account].ends else return :stopped
   is_running = @subscriptions.any(
     each => each.owner == :listed(account)
@@ -598,7 +688,13 @@ fn Estate.billing(self, account: Size, doubted_charges: [(Entry, Doubt)]) -> Bil
       and each.series.last().date > end
   )
 
-  if is_running { return :running }
+  is_owing = refund is some(found)
+    and found.owed.any(charge => @is_given(charge, account) and @other_charges[account].has(charge))
+  is_renewing = @listed_renewal(account) is not none
+    and latest(@other_charges[account]) is some(charge)
+    and charge.date > end
+    and @is_given(charge, account)
+  if is_running or is_owing or is_renewing { return :running }
   if doubted_charges.any(((charge, _)) => charge.date > end) { :doubtful } else { :stopped }
 }
 

@@ -208,13 +208,9 @@ fn Clues.is_name_enough(self, sightings: [Sighting]) -> Bool {
   )
 }
 
-pub fn Clues.recognized(self, singles: [Sighting]) -> List<Entry> {
-  singles.filter(seen => @recognizes(seen)).flat_map(seen => seen.entries)
-}
-
 // True if a charge that's in no series names the account, or is from its storefront and agrees with
 // its row.
-fn Clues.recognizes(self, seen: Sighting) -> Bool {
+pub fn Clues.recognizes(self, seen: Sighting) -> Bool {
   @is_named_in(seen)
     or (seen.entries.any(entry => @agrees_with(entry))
       and seen.wordings.any(each => @route(each, is_confirmed: true) == :hidden_by_storefront))
@@ -356,6 +352,15 @@ pub fn Clues.precedes(self, other: Clues, charge: Wording) -> Bool {
     other,
     (first, second) => charge.bills(first, second)
       or (charge.mentions(first + second) and not is_known_storefront(second)),
+  )
+}
+
+// Unlike `precedes`, this needs an asterisk or a known storefront, and not just two names.
+pub fn Clues.plainly_bills(self, other: Clues, charge: Wording) -> Bool {
+  @any_names(
+    other,
+    (biller, service) => charge.bills(biller, service)
+      or (is_known_storefront(biller) and charge.spells(biller) and charge.mentions(service)),
   )
 }
 

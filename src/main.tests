@@ -333,3 +333,128 @@ test "a series can't be given to two accounts" with scenarios {
   expect run_with(apps, app_store, "{start}Duolingo")
     == CommandResult { exit_code: 1, stderr: "left-running: decisions.csv, line 3: {problem}\n" }
 }
+
+test "a decided lone charge is claimed, repaid or checked like one in a series" with scenarios {
+  list = """
+    name,every,cancelled
+    Norton,year,2026-02-01
+    Babbel,,2026-04-14
+    Ancestry,,2026-05-01
+    Canva,,2026-08-01
+    """
+
+  card = """
+    Date,Description,Debit,Credit
+    2026-03-09,NORTON *AP1234567,94.99,
+    2026-04-14,BABBEL.COM,83.40,
+    2026-06-02,ANCESTRY.COM,99.00,
+    2026-06-19,ANCESTRY.COM,,99.00
+    2026-07-20,CNV*DESIGN PTY,120.00,
+    2026-12-30,CORNER SHOP,3.00,
+    """
+
+  decided = """
+    date,amount,description,is,account
+    2026-03-09,94.99,Norton *AP1234567,charge,norton
+    2026-04-14,83.40,BABBEL.COM,charge,Babbel
+    2 Jun 2026,99.00,ANCESTRY.COM,charge,Ancestry
+    2026-07-20,120.00,CNV*DESIGN PTY,charge,Canva
+    """
+
+  overlap = "Date,Description,Debit,Credit\n2026-03-09,NORTON *AP1234567,94.99,\n"
+  expect report_with(list, card, decided, overlap) == """
+    Subscriptions left running, as of 2027-01-05
+    The statements have 5 charges and 1 credit, from 2026-03-09 to 2026-12-30.
+    They cover less than two years, so a yearly subscription may not show up.
+    The report follows 4 decisions.
+
+    CHARGES AFTER CANCELLATION
+      Norton, cancelled as of 2026-02-01: claim 94.99
+        2026-03-09  94.99  NORTON *AP1234567  visa.csv:2  claim
+      Babbel, cancelled as of 2026-04-14: claim 0.00
+        2026-04-14  83.40  BABBEL.COM  visa.csv:3  check: on the day itself
+      Ancestry, cancelled as of 2026-05-01: claim 0.00
+        2026-06-02  99.00  ANCESTRY.COM  visa.csv:4  repaid on 2026-06-19
+      Total to claim: 94.99
+
+    UNKNOWN SUBSCRIPTIONS
+      None.
+
+    SUBSCRIPTIONS THAT MAY BE ON THE LIST
+      None.
+
+    SUBSCRIPTIONS ON THE LIST
+      None.
+
+    ACCOUNTS WITH CHARGES BUT NO SERIES
+      Norton: 1 charge, most recently 94.99 on 2026-03-09
+      Babbel: 1 charge, most recently 83.40 on 2026-04-14
+      Ancestry: 1 charge, most recently 99.00 on 2026-06-02
+      Canva: 1 charge, most recently 120.00 on 2026-07-20
+
+    ACCOUNTS WITH NO VISIBLE PAYMENT
+      None.
+
+    NEXT RENEWALS
+      2027-03-09  94.99  yearly  Norton (by the list; one charge seen)
+      Left running, these would cost 94.99 a year.
+
+    WHAT TO DO WITH EACH ACCOUNT
+      Norton    It's cancelled but still billing. Tell the service to stop.
+      Babbel    Already cancelled.
+      Ancestry  Already cancelled.
+      Canva     Already cancelled.
+    """
+}
+
+test "a decided charge shows what unsaved files depend on" with scenarios {
+  list = """
+    name,every,family files
+    Flickr,year,yes
+    PayPal,,
+    """
+
+  card = """
+    Date,Description,Debit,Credit
+    2026-03-06,PAYPAL *SMUGMUG,71.99,
+    2026-12-30,CORNER SHOP,3.00,
+    """
+
+  decided = """
+    date,amount,description,is,account
+    2026-03-06,71.99,PAYPAL *SMUGMUG,charge,Flickr
+    """
+
+  expect report_with(list, card, decided) == """
+    Subscriptions left running, as of 2027-01-05
+    The statements have 2 charges and 0 credits, from 2026-03-06 to 2026-12-30.
+    They cover less than two years, so a yearly subscription may not show up.
+    The report follows 1 decision.
+
+    CHARGES AFTER CANCELLATION
+      None.
+
+    UNKNOWN SUBSCRIPTIONS
+      None.
+
+    SUBSCRIPTIONS THAT MAY BE ON THE LIST
+      None.
+
+    SUBSCRIPTIONS ON THE LIST
+      None.
+
+    ACCOUNTS WITH CHARGES BUT NO SERIES
+      Flickr: 1 charge, most recently 71.99 on 2026-03-06
+
+    ACCOUNTS WITH NO VISIBLE PAYMENT
+      PayPal  may be free, or paid some other way
+
+    NEXT RENEWALS
+      2027-03-06  71.99  yearly  Flickr (by the list; one charge seen)
+      Left running, these would cost 71.99 a year.
+
+    WHAT TO DO WITH EACH ACCOUNT
+      Flickr  Keep it open and paid until its family files are saved.
+      PayPal  Wait: Flickr has unsaved family files, and may depend on it.
+    """
+}

@@ -26,6 +26,10 @@ pub spec fn times_refunded(refund: Refund?, charge: Entry) -> Int {
   times_in(found.owed, charge) + found.repaid.count(each => each.charge == charge)
 }
 
+pub spec fn is_owed(refund: Refund?, charge: Entry) -> Bool {
+  refund is some(found) and found.owed.has(charge)
+}
+
 pub spec fn times_deducted(refund: Refund?, credit: Entry) -> Int {
   found = refund else return 0
   found.repaid.count(each => each.credit == credit)

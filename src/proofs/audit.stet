@@ -10,14 +10,19 @@ spec fn times_owned_by_first(subscriptions: [Subscription], count: Int, charge: 
   })
 }
 
-proof fn refunds_are_apart(findings: [Finding], subscriptions: [Subscription], charge: Entry) {
-  require every at, finding in findings { refunds_its_own(finding, at, subscriptions) }
+proof fn refunds_are_apart(
+  findings: [Finding],
+  subscriptions: [Subscription],
+  decided: Decisions,
+  charge: Entry,
+) {
+  require every at, finding in findings { refunds_its_own(finding, at, subscriptions, decided) }
   claim findings.sum(each => times_refunded(each.refund, charge))
     <= times_owned_by_first(subscriptions, findings.size, charge)
   claim findings.sum(each => times_refunded(each.refund, charge))
     <= subscriptions.sum(each => times_in(each.series.charges, charge))
 
   if findings.size > 0 {
-    refunds_are_apart(findings[..findings.size - 1], subscriptions, charge)
+    refunds_are_apart(findings[..findings.size - 1], subscriptions, decided, charge)
   }
 }
