@@ -528,3 +528,17 @@ test "waiting passes to whoever pays a decided charge, unless that's repaid" {
   expect told(list, "{line}\n2026-03-09,PAYPAL *GAME PASS,-60\n", "{line},charge,Xbox")
     == [keep_it, already_cancelled, close_it]
 }
+
+test "a refund is shown under its own account alone, last on its day, even if it pays nothing" {
+  list = "name,cancelled\nHulu,2026-11-30\nCalm,2026-12-01\n"
+  lines = "2026-11-06,HULU,9\n2026-12-06,HULU,9\n2026-12-09,HULU,-9\n2026-12-09,CALM,5\n"
+  printed = report_on(list, lines, "2026-12-09,HULU,9,refund,Calm")
+  expect section(printed, "CHARGES AFTER CANCELLATION") == [
+    "Hulu, cancelled as of 2026-11-30: claim 9.00",
+    "2026-12-06  9.00  HULU  card.csv:4  claim",
+    "Calm, cancelled as of 2026-12-01: claim 0.00",
+    "2026-12-09  5.00  CALM  card.csv:6  check: not part of a series",
+    "2026-12-09  9.00  HULU  card.csv:5  deducted 0.00",
+    "Total to claim: 9.00",
+  ]
+}

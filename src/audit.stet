@@ -11,7 +11,7 @@ import ./discovery
 import ./ledger { Ledger }
 import ./money { Money }
 import ./pairing { Owner }
-import ./refunds { Refund, is_owed, times_deducted, times_refunded }
+import ./refunds { Refund, is_owed, times_matched, times_refunded }
 import ./renewals { Renewal }
 import ./series { Series, times_in }
 import ./statement { Entry }
@@ -200,7 +200,7 @@ pub fn Audit.subscriptions_of(self, account: Size) -> List<Subscription> {
 
 pub spec fn amount_owed(finding: Finding) -> Money {
   refund = finding.refund else return 0
-  refund.owed.sum(charge => charge.amount)
+  refund.owed.sum(debt => debt.left)
 }
 
 pub fn Audit.refund_total(self) -> Money {
@@ -222,7 +222,8 @@ pub fn Audit.doubts(self, account: Size) -> List<(Entry, Doubt)> {
   finding = @findings[account]
   refund = finding.refund else return []
   var doubts = copy finding.doubted_charges
-  merchants = Set.of((refund.owed + doubts.map(doubt => doubt.0)).map(refunds.merchant))
+  charges = refund.owed.map(debt => debt.charge) + doubts.map(doubt => doubt.0)
+  merchants = Set.of(charges.map(refunds.merchant))
   if merchants.is_empty() { return [] }
   known = Clues(finding.account)
   for credit in @unused_credits {
@@ -309,12 +310,12 @@ pub fn conduct(
     }
   }
 
-  // Each credit is deducted from one refund, or from none. A return is left out altogether.
+  // Each undecided credit is deducted from one refund, or from none. No other is treated as one.
   claim if succeeds {
     every credit: Entry {
-      result.findings.sum(each => times_deducted(each.refund, credit))
+      result.findings.sum(each => times_matched(each.refund, credit))
           + times_in(result.unused_credits, credit)
-        == if decided.on_credit(credit) == :no_account { 0 } else { times_in(book.credits, credit) }
+        == if decided.on_credit(credit) == :undecided { times_in(book.credits, credit) } else { 0 }
     }
   }
 
@@ -383,9 +384,9 @@ fn Estate.audit(self) -> Audit {
   claim spares_waiting(result)
   claim result.findings.map(finding => finding.account) == @listed
   claim every credit: Entry {
-    result.findings.sum(each => times_deducted(each.refund, credit))
+    result.findings.sum(each => times_matched(each.refund, credit))
         + times_in(result.unused_credits, credit)
-      == if @decided.on_credit(credit) == :no_account { 0 } else { times_in(@book.credits, credit) }
+      == if @decided.on_credit(credit) == :undecided { times_in(@book.credits, credit) } else { 0 }
   }
 
   var to_claim = List<Refund?>()
@@ -403,11 +404,13 @@ fn Estate.refund(self, at: Size, edit unused_credits: List<Entry>) -> Refund? {
   require at < @listed.size
   claim @is_refund_of(at, result)
   claim every credit: Entry {
-    times_deducted(result, credit) + times_in(unused_credits, credit)
+    times_matched(result, credit) + times_in(unused_credits, credit)
       == times_in(old unused_credits, credit)
   }
 
-  refunds.work_out(try @listed[at].ends, @charges_of(at), edit unused_credits)
+  end = try @listed[at].ends
+  credits = @book.credits.filter(credit => @decided.on_credit(credit) == :account(at))
+  refunds.work_out(end, @charges_of(at), credits, edit unused_credits)
 }
 
 spec fn Estate.is_refund_of(self, at: Size, refund: Refund?) -> Bool {
@@ -689,7 +692,9 @@ fn Estate.billing(
   )
 
   is_owing = refund is some(found)
-    and found.owed.any(charge => @is_given(charge, account) and @other_charges[account].has(charge))
+    and found.owed.any(
+      debt => @is_given(debt.charge, account) and @other_charges[account].has(debt.charge)
+    )
   is_renewing = @listed_renewal(account) is not none
     and latest(@other_charges[account]) is some(charge)
     and charge.date > end

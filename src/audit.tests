@@ -111,7 +111,7 @@ test "each of two services with one first word is owed only its own charges" (
   )
 
   for at, finding in found.findings {
-    owed = finding.refund?.owed else panic("it's cancelled")
+    owed = (finding.refund?.owed else panic("it's cancelled")).map(debt => debt.charge)
     expect owed.all(charge => charge.description == names[at])
     shown = owed + found.doubts(at).map(doubt => doubt.0)
     expect shown.count(charge => charge.description == names[at]) == [months - 1, 12 - months][at]

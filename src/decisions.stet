@@ -57,6 +57,7 @@ type Side = charge | credit
 table Word | text: Str  | side: Side {
   charge   | "charge"   | :charge
   purchase | "purchase" | :charge
+  refund   | "refund"   | :credit
   returned | "return"   | :credit
 }
 
@@ -92,7 +93,10 @@ pub fn parse(file: Str, bytes: [u8], listed: [Account], book: Ledger) -> Decisio
       fail source.mistake(row, "line {earlier.row} has already decided this {line.side.name}")
     }
 
-    by_line[line] = Decision { row: row.line, verdict: read_verdict(source, row, word, names) }
+    by_line[line] = Decision {
+      row: row.line,
+      verdict: read_verdict(source, row, word, listed, names),
+    }
   }
 
   Decisions {
@@ -115,7 +119,7 @@ fn by_entry(by_line: Map<Line, Decision>, side: Side, entries: [Entry]) -> Map<E
 fn read_word(source: Sheet, row: Row) -> Word {
   text = source.cell(row, "is").lower_ascii()
   Word.all.first_where(word => word.text == text)
-    else fail source.wrong_cell(row, "is", "charge, purchase or return")
+    else fail source.wrong_cell(row, "is", "charge, purchase, refund or return")
 }
 
 fn read_line(source: Sheet, row: Row, side: Side) -> Line {
@@ -126,7 +130,7 @@ fn read_line(source: Sheet, row: Row, side: Side) -> Line {
   Line { side, date, amount, description: as_shown(source.cell(row, "description")) }
 }
 
-fn read_verdict(source: Sheet, row: Row, word: Word, names: [Text]) -> Verdict {
+fn read_verdict(source: Sheet, row: Row, word: Word, listed: [Account], names: [Text]) -> Verdict {
   name = source.cell(row, "account")
   if word is :purchase | :returned {
     if name != "" {
@@ -138,5 +142,9 @@ fn read_verdict(source: Sheet, row: Row, word: Word, names: [Text]) -> Verdict {
 
   account = names.find(unicode.name_key(name))
     else fail source.wrong_cell(row, "account", "a whole name from the list")
+  if word == :refund and listed[account].ends is none {
+    fail source.mistake(row, "{listed[account].name} isn't cancelled, so it can't have a refund")
+  }
+
   :account(account)
 }

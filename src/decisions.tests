@@ -54,12 +54,16 @@ test "a charge and a credit that read alike are different lines" {
 
 test "a row that can't be followed is refused, with its line" {
   (row, problem) = each(
-    ("2026-10-06,10,HULU,gift", `under "is", expected charge, purchase or return, not "gift"`),
+    (
+      "2026-10-06,10,HULU,gift",
+      `under "is", expected charge, purchase, refund or return, not "gift"`,
+    ),
     (
       "2026-10-06,10,HUL,purchase",
       `the statements have no charge of 10.00 on 2026-10-06 from "HUL"`,
     ),
     ("2026-10-06,9,HULU,return", `the statements have no credit of 9.00 on 2026-10-06 from "HULU"`),
+    ("6 Oct 2026,10.00,hulu,refund,Hulu", "line 2 has already decided this credit"),
     ("6 Oct 2026,10.00,hulu,return", "line 2 has already decided this credit"),
     (
       "2026-10-06,10,HULU,purchase,Hulu",
@@ -81,6 +85,15 @@ test "an account is given by its whole name, in any case" {
   name = each("", "Télé", "Hulu Plus")
   expect refusal(row + name)
     == "decided.csv, line 2: under \"account\", expected a whole name from the list, not \"{name}\""
+}
+
+test "a refund needs a cancelled account, and a return has none" {
+  row = "{headings}2026-10-06,10,HULU,"
+  expect decide("{row}refund,Hulu").on_credit(hulu()) == :account(1)
+  expect refusal("{row}refund,Télé (Dad)")
+    == "decided.csv, line 2: Télé (Dad) isn't cancelled, so it can't have a refund"
+  expect refusal(row + each("refund", "return,Hulu"))
+    .starts_with(`decided.csv, line 2: under "account"`)
 }
 
 test "the file is read as strictly as the list" {

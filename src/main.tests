@@ -458,3 +458,95 @@ test "a decided charge shows what unsaved files depend on" with scenarios {
       PayPal  Wait: Flickr has unsaved family files, and may depend on it.
     """
 }
+
+test "a decided refund pays off the oldest charges, and no later one" with scenarios {
+  list = """
+    name,cancelled
+    Hulu,2026-09-01
+    Spotify,2026-10-01
+    """
+
+  card = """
+    Date,Description,Debit,Credit
+    2026-08-06,HULU,10.00,
+    2026-09-06,HULU,10.00,
+    2026-09-10,HULU,,10.00
+    2026-09-15,SPOTIFY,11.99,
+    2026-10-06,HULU,10.00,
+    2026-10-15,SPOTIFY,11.99,
+    2026-11-06,HULU,10.00,
+    2026-11-15,SPOTIFY,11.99,
+    2026-11-15,SPOTIFY,,50.00
+    2026-11-20,DISPUTE ADJUSTMENT,,15.00
+    2026-12-06,HULU,10.00,
+    2026-12-09,HULU,,10.00
+    2026-12-15,SPOTIFY,11.99,
+    2026-12-30,CORNER SHOP,3.00,
+    """
+
+  decided = """
+    date,amount,description,is,account,notes
+    2026-11-20,15.00,DISPUTE ADJUSTMENT,refund,Hulu,won from the bank
+    2026-11-15,50.00,SPOTIFY,refund,Spotify,
+    """
+
+  expect report_with(list, card, decided) == """
+    Subscriptions left running, as of 2027-01-05
+    The statements have 10 charges and 4 credits, from 2026-08-06 to 2026-12-30.
+    They cover less than two years, so a yearly subscription may not show up.
+    The report follows 2 decisions.
+
+    CHARGES AFTER CANCELLATION
+      Hulu, cancelled as of 2026-09-01: claim 5.00
+        2026-09-06  10.00  HULU                visa.csv:3   repaid on 2026-09-10
+        2026-10-06  10.00  HULU                visa.csv:6   repaid on 2026-11-20
+        2026-11-06  10.00  HULU                visa.csv:8   claim 5.00
+        2026-11-20  15.00  DISPUTE ADJUSTMENT  visa.csv:11  deducted 15.00
+        2026-12-06  10.00  HULU                visa.csv:12  repaid on 2026-12-09
+      Spotify, cancelled as of 2026-10-01: claim 11.99
+        2026-10-15  11.99  SPOTIFY  visa.csv:7   repaid on 2026-11-15
+        2026-11-15  11.99  SPOTIFY  visa.csv:9   repaid on 2026-11-15
+        2026-11-15  50.00  SPOTIFY  visa.csv:10  deducted 23.98
+        2026-12-15  11.99  SPOTIFY  visa.csv:14  claim
+      Total to claim: 16.99
+
+    UNKNOWN SUBSCRIPTIONS
+      None.
+
+    SUBSCRIPTIONS THAT MAY BE ON THE LIST
+      None.
+
+    SUBSCRIPTIONS ON THE LIST
+      Hulu: 10.00 monthly
+        5 charges from 2026-08-06 to 2026-12-06, as HULU
+      Spotify: 11.99 monthly
+        4 charges from 2026-09-15 to 2026-12-15, as SPOTIFY
+
+    ACCOUNTS WITH CHARGES BUT NO SERIES
+      None.
+
+    ACCOUNTS WITH NO VISIBLE PAYMENT
+      None.
+
+    NEXT RENEWALS
+      2027-01-06  10.00  monthly  Hulu
+      2027-01-15  11.99  monthly  Spotify
+      Left running, these would cost 263.88 a year.
+
+    WHAT TO DO WITH EACH ACCOUNT
+      Hulu     It's cancelled but still billing. Tell the service to stop.
+      Spotify  It's cancelled but still billing. Tell the service to stop.
+    """
+}
+
+test "a refund that names a charge is refused" with scenarios {
+  decided = """
+    date,amount,description,is,account
+    2026-01-05,7.99,HULU,charge,Hulu
+    2026-02-05,7.99,HULU,refund,Hulu
+    """
+
+  problem = `the statements have no credit of 7.99 on 2026-02-05 from "HULU"`
+  expect run_with("name,cancelled\nHulu,2026-01-01\n", hulu, decided)
+    == CommandResult { exit_code: 1, stderr: "left-running: decisions.csv, line 3: {problem}\n" }
+}

@@ -5,92 +5,164 @@ import ./series { times_in }
 import ./statement { Entry }
 import ./wording { Wording }
 
-pub data Repayment { charge: Entry, credit: Entry }
+// `left` is what's still owed of the charge.
+pub data Debt { charge: Entry, left: Money }
+
+pub fn Debt.is_whole(self) -> Bool { @left == @charge.amount }
+
+// The credit is the one that finished the charge. A decided one may have paid only a part of it.
+pub data Repayment { charge: Entry, credit: Entry, is_decided: Bool }
+
+// A credit that's decided to be the account's, and how much it paid off.
+pub data Deduction { credit: Entry, amount: Money }
 
 pub type Refund {
   pub readonly ended: Date,
-  pub readonly owed: List<Entry>,
-  pub readonly repaid: List<Repayment>,
+  pub readonly owed: List<Debt>,
+  pub readonly repaid: List<Repayment> = [],
+  pub readonly deductions: List<Deduction> = [],
   pub readonly total: Money,
 }
   // The total has only charges from after the cancellation took effect.
-  claim @total == @owed.sum(charge => charge.amount)
-  claim every charge in @owed { charge.date > @ended }
-  claim every each in @repaid {
-    each.credit.amount == each.charge.amount and each.credit.date >= each.charge.date
+  claim @total == @owed.sum(debt => debt.left)
+  claim every debt in @owed {
+    debt.charge.date > @ended and 0 < debt.left <= debt.charge.amount
   }
+  // No credit takes off more than its own amount, or pays off a later charge.
+  claim every each in @repaid {
+    (each.is_decided or each.credit.amount == each.charge.amount)
+      and each.credit.date >= each.charge.date
+  }
+  claim every each in @deductions { 0 <= each.amount <= each.credit.amount }
 
 // Counts a charge among those that are owed or were repaid.
 pub spec fn times_refunded(refund: Refund?, charge: Entry) -> Int {
   found = refund else return 0
-  times_in(found.owed, charge) + found.repaid.count(each => each.charge == charge)
+  found.owed.count(debt => debt.charge == charge)
+    + found.repaid.count(each => each.charge == charge)
 }
 
 pub spec fn is_owed(refund: Refund?, charge: Entry) -> Bool {
-  refund is some(found) and found.owed.has(charge)
+  refund is some(found) and any debt in found.owed { debt.charge == charge }
 }
 
+// Counts a credit among the undecided ones that repaid a charge.
+pub spec fn times_matched(refund: Refund?, credit: Entry) -> Int {
+  found = refund else return 0
+  found.repaid.count(each => not each.is_decided and each.credit == credit)
+}
+
+// Counts a credit among the decided ones.
 pub spec fn times_deducted(refund: Refund?, credit: Entry) -> Int {
   found = refund else return 0
-  found.repaid.count(each => each.credit == credit)
+  found.deductions.count(each => each.credit == credit)
 }
 
-// No credit has the description and amount of one of the charges, on or after its date.
-pub spec fn is_unrepaid(charges: [Entry], credits: [Entry]) -> Bool {
-  every charge in charges {
+// All that the credits have taken off.
+spec fn Refund.credited(self) -> Money {
+  matched_amount(@repaid) + @deductions.sum(each => each.amount)
+}
+
+spec fn matched_amount(repaid: [Repayment]) -> Money {
+  repaid.sum(each => if each.is_decided { 0 } else { each.credit.amount })
+}
+
+// No credit has the description and amount of a charge that's all owed, on or after its date.
+pub spec fn is_unrepaid(owed: [Debt], credits: [Entry]) -> Bool {
+  every debt in owed {
     every credit in credits {
-      credit.description != charge.description
-        or credit.amount != charge.amount
-        or credit.date < charge.date
+      not debt.is_whole()
+        or credit.description != debt.charge.description
+        or credit.amount != debt.charge.amount
+        or credit.date < debt.charge.date
     }
   }
 }
 
-// Takes the credits that repaid a charge out of `credits`, so that each is used once.
-pub fn work_out(ended: Date, charges: [Entry], edit credits: List<Entry>) -> Refund {
+// Takes the credits that repaid a charge out of `credits`, so that each is used once. `decided` has
+// the ones that are surely this account's. All three lists are in order of date.
+pub fn work_out(
+  ended: Date,
+  charges: [Entry],
+  decided: [Entry],
+  edit credits: List<Entry>,
+) -> Refund {
   claim result.ended == ended
-  claim every charge in result.owed { charges.has(charge) }
+  claim every debt in result.owed { charges.has(debt.charge) }
 
-  // The estate loses nothing: each later charge is owed, or a credit of its own has repaid it.
-  claim result.total + result.repaid.sum(each => each.credit.amount)
+  // The estate loses nothing: all of each later charge is owed, or a credit has paid it off.
+  claim result.total + result.credited()
     == charges.filter(charge => charge.date > ended).sum(charge => charge.amount)
-  claim credits.size + result.repaid.size == old credits.size
+  claim credits.size + result.repaid.count(each => not each.is_decided) == old credits.size
   claim every charge: Entry {
     times_refunded(result, charge)
       == if charge.date > ended { times_in(charges, charge) } else { 0 }
   }
 
   claim every credit: Entry {
-    times_deducted(result, credit) + times_in(credits, credit) == times_in(old credits, credit)
+    times_matched(result, credit) + times_in(credits, credit) == times_in(old credits, credit)
+  }
+
+  claim every credit: Entry { times_deducted(result, credit) == times_in(decided, credit) }
+
+  // Not even a part of a charge is paid off by an earlier credit.
+  claim every debt in result.owed {
+    debt.is_whole() or any credit in decided { credit.date >= debt.charge.date }
   }
 
   // Nothing is claimed while a credit that could have repaid it is left over.
   claim is_unrepaid(result.owed, credits)
 
-  var owed = List<Entry>(), repaid = List<Repayment>()
-  late = charges.filter(charge => charge.date > ended)
-  for at, charge in late {
-    invariant is_unrepaid(owed, credits)
-    invariant owed.sum(each => each.amount) + repaid.sum(each => each.credit.amount)
-      == late[..at].sum(each => each.amount)
-    invariant every entry: Entry {
-      times_in(owed, entry) + repaid.count(each => each.charge == entry)
-        == times_in(late[..at], entry)
-    }
+  owed = charges
+    .filter(charge => charge.date > ended)
+    .map(charge => Debt { charge, left: charge.amount })
+  var refund = Refund { ended, total: owed.sum(debt => debt.left), owed }
+  for credit in decided {
+    refund.match_credits(edit credits, until: credit.date)
+    refund.deduct(credit)
+  }
 
-    invariant every entry: Entry {
-      repaid.count(each => each.credit == entry) + times_in(credits, entry)
-        == times_in(old credits, entry)
-    }
+  refund.match_credits(edit credits, until: none)
+  refund
+}
 
-    if credits.find_where(credit => repays(credit, charge)) is some(found) {
-      repaid.push(Repayment { charge, credit: credits.remove(found) })
+// Repays each charge that's all owed with the first undecided credit that matches it.
+fn Refund.match_credits(edit self, edit credits: List<Entry>, until: Date?) {
+  var owed = List<Debt>()
+  for debt in @owed {
+    if debt.is_whole()
+        and credits.find_where(credit => repays(credit, debt.charge)) is some(found)
+        and not (until is some(last) and credits[found].date > last) {
+      @repaid.push(Repayment {
+        charge: debt.charge,
+        credit: credits.remove(found),
+        is_decided: false,
+      })
     } else {
-      owed.push(charge)
+      owed.push(debt)
     }
   }
 
-  Refund { ended, total: owed.sum(charge => charge.amount), owed, repaid }
+  @total = owed.sum(debt => debt.left)
+  @owed = owed
+}
+
+// Pays off the charges from a decided credit's day or earlier, oldest first.
+fn Refund.deduct(edit self, credit: Entry) {
+  var owed = List<Debt>(), unspent: Money = credit.amount
+  for debt in @owed {
+    paid: Money = if debt.charge.date <= credit.date { min(debt.left, unspent) } else { 0 }
+    unspent -= paid
+    if paid == debt.left {
+      @repaid.push(Repayment { charge: debt.charge, credit, is_decided: true })
+    } else {
+      owed.push(Debt { ..debt, left: debt.left - paid })
+    }
+  }
+
+  @deductions.push(Deduction { credit, amount: credit.amount - unspent })
+  @total = owed.sum(debt => debt.left)
+  @owed = owed
 }
 
 fn repays(credit: Entry, charge: Entry) -> Bool {

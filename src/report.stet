@@ -5,6 +5,7 @@ import unicode
 import ./audit { Audit, Doubt, Finding, Subscription }
 import ./ledger { Ledger }
 import ./money { Money }
+import ./refunds { Debt }
 import ./renewals { Renewal, Standing }
 import ./series { Series }
 import ./statement { Entry }
@@ -85,9 +86,10 @@ fn after_cancellation(found: Audit) -> List<Text> {
   var lines = List<Text>()
   for account, finding in found.findings {
     refund = finding.refund else continue
-    rows = refund.owed.map(charge => entry_row(charge, "claim"))
+    rows = refund.owed.map(debt_row)
       + refund.repaid.map(each => entry_row(each.charge, "repaid on {each.credit.date}"))
       + found.doubts(account).map(((entry, doubt)) => entry_row(entry, "check: {explain(doubt)}"))
+      + refund.deductions.map(each => entry_row(each.credit, "deducted {money.show(each.amount)}"))
     if rows.is_empty() { continue }
     lines.push(
       "{finding.account.name}, cancelled as of {refund.ended}: claim {money.show(refund.total)}"
@@ -100,6 +102,10 @@ fn after_cancellation(found: Audit) -> List<Text> {
   }
 
   lines
+}
+
+fn debt_row(debt: Debt) -> List<Text> {
+  entry_row(debt.charge, if debt.is_whole() { "claim" } else { "claim {money.show(debt.left)}" })
 }
 
 table explain(doubt: Doubt) -> Str {
