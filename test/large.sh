@@ -23,3 +23,24 @@ BEGIN {
 grep -qF 'Total to claim: 4,000.00' report
 [ "$(grep -c '^  Club...: 10.00 monthly$' report)" = 200 ]
 [ "$(grep -c '^  CLUB...: 10.00 monthly$' report)" = 100 ]
+
+# Then every line is decided, and each cancelled account gets 100 refunds of 0.15.
+awk -F, 'BEGIN {
+  print "date,description,amount,is,account"
+  print "Date,Payee,Debit" > "credits.csv"
+}
+FNR == 1 { next }
+FILENAME == "accounts.csv" {
+  listed[toupper($1)]
+  for (n = 0; n < 100; n++) {
+    print "2026-12-30,DISPUTE " FNR "-" n ",-0.15" > "credits.csv"
+    print "2026-12-30,DISPUTE " FNR "-" n ",0.15,refund," $1
+  }
+}
+$2 in listed { print $0 ",charge," $2 }
+$2 ~ /^SHOP/ && !seen[$0]++ { print $0 ",purchase" }' accounts.csv card.csv > decisions.csv
+
+"$PROGRAM" accounts.csv card.csv credits.csv --today 2027-01-01 --decisions decisions.csv > report
+grep -qF 'Total to claim: 1,000.00' report
+[ "$(grep -c ' deducted 0.15$' report)" = 20000 ]
+[ "$(grep -c SHOP report)" = 0 ]
