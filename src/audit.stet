@@ -13,7 +13,7 @@ import ./money { Money }
 import ./pairing { Owner }
 import ./refunds { Refund, is_owed, times_matched, times_refunded }
 import ./renewals { Renewal }
-import ./series { Series, times_in }
+import ./series { Series, times_in, times_placed }
 import ./statement { Entry }
 
 // A subscription with no renewal has stopped, or was cancelled in time.
@@ -299,14 +299,10 @@ pub fn conduct(
     }
   }
 
-  claim every charge: Entry {
-    if succeeds {
+  claim if succeeds {
+    every charge: Entry {
       result.findings.sum(each => times_refunded(each.refund, charge))
         <= times_in(book.charges, charge)
-    }
-  } by {
-    if succeeds {
-      refunds_are_apart(result.findings, result.subscriptions, decided, charge)
     }
   }
 
@@ -342,10 +338,39 @@ pub fn conduct(
     sightings: grouping.series.map(each => Sighting(each.charges, none)),
   }
 
-  estate.audit()
+  found = estate.audit()
+  prove every charge: Entry {
+    times_placed(grouping, charge) <= times_in(book.charges, charge)
+  }
+
+  prove every charge: Entry {
+    found.subscriptions.sum(each => times_in(each.series.charges, charge))
+        + times_in(grouping.loose, charge)
+      == times_placed(grouping, charge)
+  }
+
+  prove lone.map(each => each.charge) == grouping.loose
+  prove every charge: Entry {
+    every each in found.findings {
+      times_in(each.other_charges, charge) <= times_in(grouping.loose, charge)
+    }
+  }
+
+  prove every charge: Entry {
+    found.findings.sum(each => times_refunded(each.refund, charge))
+      <= times_placed(grouping, charge)
+  } by {
+    refunds_are_apart(found.findings, found.subscriptions, grouping.loose, decided, charge)
+  }
+
+  found
 }
 
 fn lone_charges_of(account: Size, known: Clues, lone: [LoneCharge]) -> List<Entry> {
+  claim every charge: Entry {
+    times_in(result, charge) <= times_in(lone.map(each => each.charge), charge)
+  }
+
   lone
     .filter(
       each => each.verdict == :account(account)
@@ -379,7 +404,8 @@ fn subscriptions_in(
 }
 
 fn Estate.audit(self) -> Audit {
-  claim result.subscriptions == @subscriptions
+  claim result.subscriptions == @subscriptions and identical(result.decided, @decided)
+  claim result.findings.map(finding => finding.other_charges) == @other_charges
   claim spares_unsaved_files(result)
   claim spares_waiting(result)
   claim result.findings.map(finding => finding.account) == @listed
@@ -391,11 +417,27 @@ fn Estate.audit(self) -> Audit {
 
   var to_claim = List<Refund?>()
   var unused_credits = @book.credits.filter(credit => @decided.on_credit(credit) == :undecided)
-  for at in 0..@listed.size { to_claim.push(@refund(at, edit unused_credits)) }
+  for at in 0..@listed.size {
+    invariant to_claim.size == at and every done, refund in to_claim { @is_refund_of(done, refund) }
+    invariant every credit: Entry {
+      to_claim.sum(refund => times_matched(refund, credit)) + times_in(unused_credits, credit)
+        == if @decided.on_credit(credit) == :undecided {
+          times_in(@book.credits, credit)
+        } else {
+          0
+        }
+    }
+
+    to_claim.push(@refund(at, edit unused_credits))
+  }
 
   var findings = List<Finding>()
   dependents = @passed_to_payers(@dependents(), to_claim)
-  for at in 0..@listed.size { findings.push(@finding(at, dependents[at], to_claim[at])) }
+  for at in 0..@listed.size {
+    invariant findings.map(each => each.refund) == to_claim[..at]
+
+    findings.push(@finding(at, dependents[at], to_claim[at]))
+  }
 
   Audit { subscriptions: @subscriptions, findings, unused_credits, decided: @decided }
 }

@@ -1,4 +1,6 @@
 // What a service owes for billing after it was cancelled.
+part proofs/refunds
+
 import time { Date }
 import ./money { Money }
 import ./series { times_in }
@@ -38,8 +40,7 @@ pub type Refund {
 // Counts a charge among those that are owed or were repaid.
 pub spec fn times_refunded(refund: Refund?, charge: Entry) -> Int {
   found = refund else return 0
-  found.owed.count(debt => debt.charge == charge)
-    + found.repaid.count(each => each.charge == charge)
+  times_among(found.owed, found.repaid, charge)
 }
 
 pub spec fn is_owed(refund: Refund?, charge: Entry) -> Bool {
@@ -49,7 +50,7 @@ pub spec fn is_owed(refund: Refund?, charge: Entry) -> Bool {
 // Counts a credit among the undecided ones that repaid a charge.
 pub spec fn times_matched(refund: Refund?, credit: Entry) -> Int {
   found = refund else return 0
-  found.repaid.count(each => not each.is_decided and each.credit == credit)
+  times_used(found.repaid, credit)
 }
 
 // Counts a credit among the decided ones.
@@ -117,7 +118,17 @@ pub fn work_out(
     .filter(charge => charge.date > ended)
     .map(charge => Debt { charge, left: charge.amount })
   var refund = Refund { ended, total: owed.sum(debt => debt.left), owed }
-  for credit in decided {
+  spec start = refund
+  for done, credit in decided {
+    invariant refund.follows(start) and refund.draws_on(start, old credits, credits)
+    invariant every each: Entry {
+      times_deducted(refund, each) == times_in(decided[..done], each)
+    }
+
+    invariant every debt in refund.owed {
+      debt.is_whole() or any each in decided { each.date >= debt.charge.date }
+    }
+
     refund.match_credits(edit credits, until: credit.date)
     refund.deduct(credit)
   }
@@ -128,8 +139,27 @@ pub fn work_out(
 
 // Repays each charge that's all owed with the first undecided credit that matches it.
 fn Refund.match_credits(edit self, edit credits: List<Entry>, until: Date?) {
+  claim @follows(old self) and @draws_on(old self, old credits, credits)
+  claim @deductions == old @deductions and every debt in @owed { (old @owed).has(debt) }
+  claim if until is none { is_unrepaid(@owed, credits) }
+
   var owed = List<Debt>()
-  for debt in @owed {
+  for at, debt in @owed {
+    invariant until is not none or is_unrepaid(owed, credits)
+    invariant every each in owed { @owed.has(each) }
+    invariant credits.size + @repaid.count(each => not each.is_decided)
+      == old credits.size + (old @repaid).count(each => not each.is_decided)
+    invariant owed.sum(each => each.left) + matched_amount(@repaid)
+      == @owed[..at].sum(each => each.left) + matched_amount(old @repaid)
+    invariant every charge: Entry {
+      times_among(owed, @repaid, charge) == times_among(@owed[..at], old @repaid, charge)
+    }
+
+    invariant every credit: Entry {
+      times_used(@repaid, credit) + times_in(credits, credit)
+        == times_used(old @repaid, credit) + times_in(old credits, credit)
+    }
+
     if debt.is_whole()
         and credits.find_where(credit => repays(credit, debt.charge)) is some(found)
         and not (until is some(last) and credits[found].date > last) {
@@ -149,8 +179,24 @@ fn Refund.match_credits(edit self, edit credits: List<Entry>, until: Date?) {
 
 // Pays off the charges from a decided credit's day or earlier, oldest first.
 fn Refund.deduct(edit self, credit: Entry) {
+  // It pays as much as it can, and leaves every later charge as it was.
+  claim old @total - @total == min(credit.amount, owed_by(old @owed, credit.date))
+  claim owed_after(@owed, credit.date) == owed_after(old @owed, credit.date)
+  claim every debt in @owed { debt.charge.date <= credit.date or (old @owed).has(debt) }
+  claim @follows(old self) and @draws_on(old self, [], [])
+  claim @deductions.map(each => each.credit)
+    == (old @deductions).map(each => each.credit) + [credit]
+
   var owed = List<Debt>(), unspent: Money = credit.amount
-  for debt in @owed {
+  for at, debt in @owed {
+    invariant credit.amount - unspent == min(credit.amount, owed_by(@owed[..at], credit.date))
+    invariant owed_after(owed, credit.date) == owed_after(@owed[..at], credit.date)
+    invariant owed.sum(each => each.left) + credit.amount - unspent
+      == @owed[..at].sum(each => each.left)
+    invariant every charge: Entry {
+      times_among(owed, @repaid, charge) == times_among(@owed[..at], old @repaid, charge)
+    }
+
     paid: Money = if debt.charge.date <= credit.date { min(debt.left, unspent) } else { 0 }
     unspent -= paid
     if paid == debt.left {

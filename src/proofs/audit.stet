@@ -13,16 +13,27 @@ spec fn times_owned_by_first(subscriptions: [Subscription], count: Int, charge: 
 proof fn refunds_are_apart(
   findings: [Finding],
   subscriptions: [Subscription],
+  loose: [Entry],
   decided: Decisions,
   charge: Entry,
 ) {
   require every at, finding in findings { refunds_its_own(finding, at, subscriptions, decided) }
+  require every each in findings {
+    times_in(each.other_charges, charge) <= times_in(loose, charge)
+  }
+
   claim findings.sum(each => times_refunded(each.refund, charge))
     <= times_owned_by_first(subscriptions, findings.size, charge)
+      + if decided.on_charge(charge) is :account(owner) and owner < findings.size {
+        times_in(loose, charge)
+      } else {
+        0
+      }
+
   claim findings.sum(each => times_refunded(each.refund, charge))
-    <= subscriptions.sum(each => times_in(each.series.charges, charge))
+    <= subscriptions.sum(each => times_in(each.series.charges, charge)) + times_in(loose, charge)
 
   if findings.size > 0 {
-    refunds_are_apart(findings[..findings.size - 1], subscriptions, decided, charge)
+    refunds_are_apart(findings[..findings.size - 1], subscriptions, loose, decided, charge)
   }
 }
