@@ -11,7 +11,7 @@ import ./discovery
 import ./ledger { Ledger }
 import ./money { Money }
 import ./pairing { Owner }
-import ./refunds { Refund, is_owed, times_matched, times_refunded }
+import ./refunds { Refund, is_owed, times_deducted, times_matched, times_refunded }
 import ./renewals { Renewal }
 import ./series { Series, times_in, times_placed }
 import ./statement { Entry }
@@ -194,6 +194,33 @@ pub spec fn is_shown_for(
   }
 }
 
+// A decided charge is its account's, in a series or alone, and no other's. A purchase is nobody's.
+pub spec fn is_placed_as_decided(charge: Entry, verdict: Verdict, found: Audit) -> Bool {
+  if verdict == :undecided { return true }
+  (every each in found.subscriptions {
+    if each.series.charges.has(charge) {
+      each.owner is :listed(owner) and verdict == :account(owner)
+    }
+  })
+    and every at, finding in found.findings {
+      is_shown_for(at, finding.other_charges, found.subscriptions, charge)
+        == (verdict == :account(at))
+    }
+}
+
+// An account's refund has just the credits that are decided to be its own.
+pub spec fn deducts_its_own(
+  refund: Refund?,
+  account: Size,
+  credits: [Entry],
+  decided: Decisions,
+) -> Bool {
+  refund is none or every credit: Entry {
+    times_deducted(refund, credit)
+      == if decided.on_credit(credit) == :account(account) { times_in(credits, credit) } else { 0 }
+  }
+}
+
 pub fn Audit.subscriptions_of(self, account: Size) -> List<Subscription> {
   @subscriptions.filter(each => each.owner == :listed(account))
 }
@@ -281,12 +308,26 @@ pub fn conduct(
   claim if succeeds { spares_unsaved_files(result) }
   claim if succeeds { spares_waiting(result) }
 
+  // Every decision is followed.
+  claim if succeeds {
+    every charge in book.charges {
+      is_placed_as_decided(charge, decided.on_charge(charge), result)
+    }
+  }
+
+  claim if succeeds {
+    every at, finding in result.findings {
+      deducts_its_own(finding.refund, at, book.credits, decided)
+    }
+  }
+
   // So what's claimed of `pair` holds of the subscriptions.
   claim if succeeds {
-    any pairing.pair(accounts, found, _) returned owners {
+    any pairing.pair(accounts, found, given) returned owners {
       accounts == listed
         and found == result.subscriptions.map(each => each.series)
         and owners == result.subscriptions.map(each => each.owner)
+        and every at, each in found { decided.agrees_with(each, given[at]) }
     }
   }
 
@@ -363,10 +404,33 @@ pub fn conduct(
     refunds_are_apart(found.findings, found.subscriptions, grouping.loose, decided, charge)
   }
 
+  prove every each in found.subscriptions {
+    every charge in each.series.charges {
+      if decided.on_charge(charge) is :account(owner) { each.owner == :listed(owner) }
+    }
+  }
+
+  prove every at, each in found.findings {
+    is_share_of(each.other_charges, at, grouping.loose, decided)
+  }
+
+  prove every charge in book.charges {
+    is_placed_as_decided(charge, decided.on_charge(charge), found)
+  } by {
+    placed_as_decided(charge, found, grouping.loose, decided)
+  }
+
   found
 }
 
 fn lone_charges_of(account: Size, known: Clues, lone: [LoneCharge]) -> List<Entry> {
+  claim every each in lone { each.verdict != :account(account) or result.has(each.charge) }
+  claim every charge in result {
+    any each in lone {
+      each.charge == charge and (each.verdict == :undecided or each.verdict == :account(account))
+    }
+  }
+
   claim every charge: Entry {
     times_in(result, charge) <= times_in(lone.map(each => each.charge), charge)
   }
@@ -408,6 +472,10 @@ fn Estate.audit(self) -> Audit {
   claim result.findings.map(finding => finding.other_charges) == @other_charges
   claim spares_unsaved_files(result)
   claim spares_waiting(result)
+  claim every at, finding in result.findings {
+    deducts_its_own(finding.refund, at, @book.credits, @decided)
+  }
+
   claim result.findings.map(finding => finding.account) == @listed
   claim every credit: Entry {
     result.findings.sum(each => times_matched(each.refund, credit))
@@ -418,7 +486,10 @@ fn Estate.audit(self) -> Audit {
   var to_claim = List<Refund?>()
   var unused_credits = @book.credits.filter(credit => @decided.on_credit(credit) == :undecided)
   for at in 0..@listed.size {
-    invariant to_claim.size == at and every done, refund in to_claim { @is_refund_of(done, refund) }
+    invariant to_claim.size == at and every done, refund in to_claim {
+      @is_refund_of(done, refund) and deducts_its_own(refund, done, @book.credits, @decided)
+    }
+
     invariant every credit: Entry {
       to_claim.sum(refund => times_matched(refund, credit)) + times_in(unused_credits, credit)
         == if @decided.on_credit(credit) == :undecided {
@@ -444,7 +515,7 @@ fn Estate.audit(self) -> Audit {
 
 fn Estate.refund(self, at: Size, edit unused_credits: List<Entry>) -> Refund? {
   require at < @listed.size
-  claim @is_refund_of(at, result)
+  claim @is_refund_of(at, result) and deducts_its_own(result, at, @book.credits, @decided)
   claim every credit: Entry {
     times_matched(result, credit) + times_in(unused_credits, credit)
       == times_in(old unused_credits, credit)

@@ -35,10 +35,26 @@ pub fn Decisions.on_credit(self, credit: Entry) -> Verdict {
 
 // Returns the account that each series is given to, if any of its charges is decided.
 pub fn Decisions.on_series(self, found: [Series]) -> List<Size?> {
+  claim if succeeds {
+    result.size == found.size and every at, each in found { @agrees_with(each, result[at]) }
+  }
+
   found.map(each => @owner_of(each))
 }
 
+// One of its charges is given to the owner, if there is one, and none to another account.
+pub spec fn Decisions.agrees_with(self, paid: Series, owner: Size?) -> Bool {
+  (every charge in paid.charges {
+    if @on_charge(charge) is :account(account) { owner == account }
+  })
+    and (if owner is some(account) {
+      any charge in paid.charges { @on_charge(charge) == :account(account) }
+    })
+}
+
 fn Decisions.owner_of(self, paid: Series) -> Size? {
+  claim if succeeds { @agrees_with(paid, result) }
+
   made = paid.charges.filter_map(charge => @charges.get(charge)).sorted_by(each => each.row)
   first = try made.first()
   if made.first_where(each => each.verdict != first.verdict) is some(other) {
@@ -73,15 +89,70 @@ fn as_shown(description: Str) -> Text {
   unicode.name_key(unicode.words(unicode.format_table([[description]], [])).join(" "))
 }
 
+spec fn is_named_by(line: Line, source: Sheet, row: Row) -> Bool {
+  word = source.cell(row, "is").lower_ascii()
+  (line.side == :charge) == (word == "charge" or word == "purchase")
+    and dates.parse(source.cell(row, "date")) == line.date
+    and money.parse_amount(source.cell(row, "amount")) == line.amount
+    and as_shown(source.cell(row, "description")) == line.description
+}
+
+spec fn is_given_by(verdict: Verdict, source: Sheet, row: Row, listed: [Account]) -> Bool {
+  word = source.cell(row, "is").lower_ascii()
+  match verdict {
+    :account(at) => at < listed.size
+      and unicode.name_key(listed[at].name) == unicode.name_key(source.cell(row, "account"))
+      and (word == "charge" or (word == "refund" and listed[at].ends is not none))
+    :no_account => (word == "purchase" or word == "return") and source.cell(row, "account") == ""
+    :undecided => false
+  }
+}
+
+// A line has the verdict of each row that names it, and is undecided if there's none.
+spec fn is_verdict_on(line: Line, verdict: Verdict, source: Sheet, listed: [Account]) -> Bool {
+  (verdict == :undecided or any row in source.rows { is_named_by(line, source, row) })
+    and every row in source.rows {
+      if is_named_by(line, source, row) { is_given_by(verdict, source, row, listed) }
+    }
+}
+
+fn as_sheet(file: Str, bytes: [u8]) -> Sheet {
+  sheet.parse_typed(file, bytes, required_headings + optional_headings)
+}
+
 pub fn parse(file: Str, bytes: [u8], listed: [Account], book: Ledger) -> Decisions {
-  source = sheet.parse_typed(file, bytes, required_headings + optional_headings)
+  claim if succeeds and as_sheet(file, bytes) returns source {
+    every charge in book.charges {
+      is_verdict_on(line_of(:charge, charge), result.on_charge(charge), source, listed)
+    }
+  }
+
+  claim if succeeds and as_sheet(file, bytes) returns source {
+    every credit in book.credits {
+      is_verdict_on(line_of(:credit, credit), result.on_credit(credit), source, listed)
+    }
+  }
+
+  source = as_sheet(file, bytes)
   for heading in required_headings { _ = source.required_column([heading]) }
 
   var lines = Set.of(book.charges.map(charge => line_of(:charge, charge)))
   lines.extend(book.credits.map(credit => line_of(:credit, credit)))
   names = listed.map(account => unicode.name_key(account.name))
   var by_line = Map<Line, Decision>()
-  for row in source.rows {
+  for at, row in source.rows {
+    invariant every line, _ in by_line {
+      any each in source.rows { is_named_by(line, source, each) }
+    }
+
+    invariant every each in source.rows[..at] {
+      every line: Line {
+        if is_named_by(line, source, each) {
+          by_line.get(line) is some(made) and is_given_by(made.verdict, source, each, listed)
+        }
+      }
+    }
+
     word = read_word(source, row)
     line = read_line(source, row, word.side)
     if not lines.has(line) {
@@ -108,6 +179,8 @@ pub fn parse(file: Str, bytes: [u8], listed: [Account], book: Ledger) -> Decisio
 }
 
 fn by_entry(by_line: Map<Line, Decision>, side: Side, entries: [Entry]) -> Map<Entry, Decision> {
+  claim every entry in entries { result.get(entry) == by_line.get(line_of(side, entry)) }
+
   var decided = Map<Entry, Decision>()
   for entry in entries {
     if by_line.get(line_of(side, entry)) is some(decision) { decided[entry] = decision }

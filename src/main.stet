@@ -58,6 +58,19 @@ fn run(options: Options) -> Text {
       and any ledger.merge(_, _) returned whole { identical(whole, merged) }
   }
 
+  claim before audit.conduct(conducted, merged, _, followed) {
+    if options.decisions is some(file) {
+      any decisions.parse(_, bytes, named, searched) returned parsed {
+        identical(parsed, followed)
+          and named == conducted
+          and identical(searched, merged)
+          and any io.read(path, _) returned contents { path == file.path() and contents == bytes }
+      }
+    } else {
+      identical(followed, Decisions())
+    }
+  }
+
   claim before report.write(written, _, _, _) {
     any audit.conduct(_, _, _, _) returned found { found == written }
   }

@@ -1,4 +1,5 @@
-// The lemmas for proving that no charge is in two accounts' refunds.
+// The lemmas for proving that no charge is in two accounts' refunds, and that decisions are
+// followed.
 part of audit
 
 // Counts a charge in the series that belong to the first accounts of the list.
@@ -36,4 +37,32 @@ proof fn refunds_are_apart(
   if findings.size > 0 {
     refunds_are_apart(findings[..findings.size - 1], subscriptions, loose, decided, charge)
   }
+}
+
+// Of the decided charges in no series, `own` has just the account's.
+spec fn is_share_of(own: [Entry], account: Size, loose: [Entry], decided: Decisions) -> Bool {
+  every charge: Entry {
+    if decided.on_charge(charge) != :undecided {
+      own.has(charge) == (loose.has(charge) and decided.on_charge(charge) == :account(account))
+    }
+  }
+}
+
+proof fn placed_as_decided(charge: Entry, found: Audit, loose: [Entry], decided: Decisions) {
+  require (found.subscriptions.sum(each => times_in(each.series.charges, charge))
+        + times_in(loose, charge)
+      == 0)
+    == (decided.on_charge(charge) == :no_account)
+  require every each in found.subscriptions {
+    if each.series.charges.has(charge) and decided.on_charge(charge) is :account(owner) {
+      each.owner == :listed(owner)
+    }
+  }
+
+  require every at, each in found.findings { is_share_of(each.other_charges, at, loose, decided) }
+  claim is_placed_as_decided(charge, decided.on_charge(charge), found)
+
+  prove found.subscriptions.sum(each => times_in(each.series.charges, charge)) >= 0
+  prove (found.subscriptions.sum(each => times_in(each.series.charges, charge)) > 0)
+    == any each in found.subscriptions { each.series.charges.has(charge) }
 }
