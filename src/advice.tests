@@ -542,3 +542,18 @@ test "a refund is shown under its own account alone, last on its day, even if it
     "Total to claim: 9.00",
   ]
 }
+
+test "the order of the decisions makes no difference" {
+  lines = "2026-03-09,NLOK,9\n2026-03-09,GEN,7\n2026-04-01,BANK,-5\n2026-04-01,DISPUTE,-20\n"
+  rows = [
+    "2026-03-09,NLOK,9,charge,Norton",
+    "2026-03-09,GEN,7,charge,Norton",
+    "2026-04-01,BANK,5,refund,Norton",
+    "2026-04-01,DISPUTE,20,refund,Norton",
+  ]
+
+  list = "name,cancelled\nNorton,2026-02-01\n"
+  printed = report_on(list, lines, rows.join("\n"))
+  expect printed.contains("deducted 11.00")
+  expect report_on(list, lines, rows.reversed().join("\n")) == printed
+}
