@@ -69,6 +69,18 @@ test "the example gives its report, even if its statement is named twice" with s
   })
 }
 
+const example_decisions: [u8] = embed "../example/decisions.csv"
+
+test "the example's decisions are followed" with scenarios {
+  printed = report_with(
+    example_accounts.utf8_lossy(),
+    example_statement.utf8_lossy(),
+    example_decisions.utf8_lossy(),
+  )
+  expect printed.contains("2026-12-30.\nThe report follows 3 decisions.\n\n")
+  expect printed.contains("deducted 24.99") and not printed.contains("ANCESTRY")
+}
+
 test "a refund counts each charge and credit once, whichever statements have it" with scenarios {
   files: [(Str, [u8]); 3] = [
     ("list.csv", "name,cancelled\nHulu,2025-12-31\n"),
