@@ -380,9 +380,6 @@ pub fn conduct(
   }
 
   found = estate.audit()
-  prove every charge: Entry {
-    times_placed(grouping, charge) <= times_in(book.charges, charge)
-  }
 
   prove every charge: Entry {
     found.subscriptions.sum(each => times_in(each.series.charges, charge))
@@ -402,12 +399,6 @@ pub fn conduct(
       <= times_placed(grouping, charge)
   } by {
     refunds_are_apart(found.findings, found.subscriptions, grouping.loose, decided, charge)
-  }
-
-  prove every each in found.subscriptions {
-    every charge in each.series.charges {
-      if decided.on_charge(charge) is :account(owner) { each.owner == :listed(owner) }
-    }
   }
 
   prove every at, each in found.findings {
@@ -504,11 +495,7 @@ fn Estate.audit(self) -> Audit {
 
   var findings = List<Finding>()
   dependents = @passed_to_payers(@dependents(), to_claim)
-  for at in 0..@listed.size {
-    invariant findings.map(each => each.refund) == to_claim[..at]
-
-    findings.push(@finding(at, dependents[at], to_claim[at]))
-  }
+  for at in 0..@listed.size { findings.push(@finding(at, dependents[at], to_claim[at])) }
 
   Audit { subscriptions: @subscriptions, findings, unused_credits, decided: @decided }
 }
@@ -774,7 +761,14 @@ fn Estate.doubted_charges(self, account: Size) -> List<(Entry, Doubt)> {
     }
   }
 
-  for each in @subscriptions {
+  for at, each in @subscriptions {
+    // This saves the prover a long search.
+    invariant every done in @subscriptions[..at] {
+      if done.owner is :perhaps(candidates) and candidates.has(account) {
+        every charge in done.series.charges { doubts.has((charge, :unsure_owner)) }
+      }
+    }
+
     if not each.owner.may_be(account) { continue }
     for charge in each.series.charges {
       if each.owner is :perhaps(_) {

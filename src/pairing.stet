@@ -145,13 +145,6 @@ fn settle(offers: [List<Offer>], found: [Series], given: [Size?]) -> List<Owner>
     given.map(each => if each is some(account) { Owner.listed(account) } else { :unknown })
   ranked =
     offers.flat_map(each => each).sorted_by(offer => (-offer.fit.strength.0, -offer.fit.strength.1))
-  prove every offer in ranked {
-    offer.series < offers.size and offers[offer.series].has(offer)
-  }
-
-  prove every each in offers {
-    every offer in each { ranked.has(offer) }
-  }
 
   levels = ranked.chunks_by(offer => offer.fit.strength)
   prove every offer in ranked {
@@ -159,6 +152,7 @@ fn settle(offers: [List<Offer>], found: [Series], given: [Size?]) -> List<Owner>
   }
 
   for level, equals in levels {
+    // No level takes a decided series away, or breaks a tie in another.
     invariant every at, owner in owners {
       if given[at] is some(account) {
         owner == :listed(account)

@@ -190,7 +190,6 @@ fn Refund.deduct(edit self, credit: Entry) {
   var owed = List<Debt>(), unspent: Money = credit.amount
   for at, debt in @owed {
     invariant credit.amount - unspent == min(credit.amount, owed_by(@owed[..at], credit.date))
-    invariant owed_after(owed, credit.date) == owed_after(@owed[..at], credit.date)
     invariant owed.sum(each => each.left) + credit.amount - unspent
       == @owed[..at].sum(each => each.left)
     invariant every charge: Entry {

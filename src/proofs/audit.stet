@@ -61,8 +61,4 @@ proof fn placed_as_decided(charge: Entry, found: Audit, loose: [Entry], decided:
 
   require every at, each in found.findings { is_share_of(each.other_charges, at, loose, decided) }
   claim is_placed_as_decided(charge, decided.on_charge(charge), found)
-
-  prove found.subscriptions.sum(each => times_in(each.series.charges, charge)) >= 0
-  prove (found.subscriptions.sum(each => times_in(each.series.charges, charge)) > 0)
-    == any each in found.subscriptions { each.series.charges.has(charge) }
 }
