@@ -1,9 +1,11 @@
 # Notes
 
 ## Open questions
-- Should a charge that names an account with unsaved files still make others wait, once it's decided
-  to be another account's? To keep rule 4, its series does, like any that went to another account. A
-  lone charge does only if it's given to the biller in it, as when KLARNA*FLICKR is called Klarna's.
+- Should `quarter` win a tie with an account whose `every` is blank, or beat a longer name in the same
+  description? To keep rules 6 and 8, it doesn't: the series is "perhaps" either's.
+- Should `quarter` override the checks on a cancelled account's series? To keep rule 6, it doesn't. The
+  series is "perhaps" its own, and isn't claimed, if its `price` isn't borne out, or if it's a
+  storefront's and lacks the `paid on` date or, with no such date, began after the cancellation.
 
 ## Rules that must always hold
 1. No charge is counted in two subscriptions, and none is lost or made up.
@@ -23,6 +25,8 @@
 11. Every decision is followed, on exactly the lines that it names, or the run is refused.
 12. No credit takes off more than its own amount, or pays off a later charge, and no claim goes below
     zero.
+13. A charge that's off the beat is never in a quarterly subscription.
+14. A list with no quarterly account gives the report that it would if there were no such cadence.
 
 ## Other rules
 - A charge is dated by its transaction and not its posting, if the statement has both.
@@ -49,8 +53,16 @@
   price, three if the price moves a little, and five if it moves a lot. A yearly one needs two, or
   three if the price rises by over a half or falls by over a tenth.
 - A short series is dropped if similar purchases from that merchant could explain it.
-- A weekly or monthly series has ended once its card's statements lack two renewals, and a yearly
-  one once they lack one. Statements that merely stop don't end it.
+- A quarterly series needs two charges, at any prices, and is never dropped as a coincidence. Each is
+  within 7 days of three or six calendar months after the one before.
+- A quarterly account's charges include those that are decided to be its own, and no other decided ones.
+- Sets of quarterly charges are compared by date from their first charge on. If the dates are all the
+  same, the first by description, amount and card is taken.
+- If quarterly accounts share charges, the best set of all is taken first. Each account gives one set.
+- A quarterly series is the best fit of a quarterly account that recognizes all of its charges, however
+  they're worded. If two such series fit one account equally, both are only "perhaps" its own.
+- A weekly, monthly or quarterly series has ended once its card's statements lack two renewals, and a
+  yearly one once they lack one. Statements that merely stop don't end it.
 - A cancelled account isn't expected to renew, unless it has already charged since.
 - A cancelled account is "still billing" if a series that's surely its own has charged since and
   hasn't ended, or if a later lone charge that's decided to be its own is at all owed, or gives a next
