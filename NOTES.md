@@ -6,6 +6,9 @@
 - Should `quarter` override the checks on a cancelled account's series? To keep rule 6, it doesn't. The
   series is "perhaps" its own, and isn't claimed, if its `price` isn't borne out, or if it's a
   storefront's and lacks the `paid on` date or, with no such date, began after the cancellation.
+- Should two charges a month apart turn a quarterly bill into a monthly one? Monthly series are found
+  first and survive two missed months, so one extra order at the usual price can do that. Deciding
+  that it's a purchase settles it.
 
 ## Rules that must always hold
 1. No charge is counted in two subscriptions, and none is lost or made up.

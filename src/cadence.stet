@@ -6,6 +6,7 @@ import time { Date }
 pub table Cadence | days: Int | per_year: Int | slack: Int | most_periods: Int {
   weekly          | 7         | 52            | 2          | 6
   monthly         | 30        | 12            | 5          | 3
+  quarterly       | 91        | 4             | 7          | 2
   yearly          | 365       | 1             | 10         | 2
 }
 
@@ -17,6 +18,7 @@ pub fn Cadence.after(self, date: Date, periods: Int) -> Date? {
   match self {
     :weekly => date.plus_days(7 * periods)
     :monthly => date.plus_months(periods)
+    :quarterly => date.plus_months(3 * periods)
     :yearly => date.plus_months(12 * periods)
   }
 }

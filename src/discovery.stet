@@ -2,32 +2,52 @@
 import ./cadence { Cadence }
 import ./joins
 import ./payment { Payment }
+import ./quarterly
 import ./runs { Run }
 import ./series { Grouping }
 import ./statement { Entry }
 import ./wording { Wording }
 
-// The charges have to be in order of date.
-pub fn discover(charges: [Entry]) -> Grouping {
+// The charges have to be in order of date. Each pool has the positions of those that may be one
+// quarterly account's.
+pub fn discover(charges: [Entry], pools: [List<Size>] = []) -> Grouping {
   // Each charge is in one series or is loose.
   claim every charge: Entry {
     series.times_placed(result, charge) == series.times_in(charges, charge)
   }
 
-  (labels, cadences) = propose(charges)
-  series.gather(charges, labels, cadences)
+  proposal = propose(charges, pools)
+  series.gather(charges, proposal.labels, proposal.cadences)
 }
 
-fn propose(charges: [Entry]) -> (List<Size?>, List<Cadence>) {
-  var labels: List<Size?> = List.filled(charges.size, none), cadences = List<Cadence>()
-  for _, payments in payments_by_merchant(charges) {
-    for run in merchant_runs(payments) {
-      for each in run.payments { labels[each.position] = cadences.size }
-      cadences.push(run.cadence)
+// Each charge's label is the position of its series in `cadences`.
+data Proposal { labels: List<Size?>, cadences: List<Cadence> = [] }
+
+fn Proposal.add(edit self, positions: [Size], cadence: Cadence) {
+  for at in positions { @labels[at] = @cadences.size }
+  @cadences.push(cadence)
+}
+
+// The longer cadences come later, since charges of a monthly series can be a quarter or a year
+// apart.
+fn propose(charges: [Entry], pools: [List<Size>]) -> Proposal {
+  var proposal = Proposal { labels: List.filled(charges.size, none) }
+  var merchants = payments_by_merchant(charges).values()
+  var found = List<List<Run>>()
+  for edit loose in merchants { found.push(take_runs(edit loose, [:weekly, :monthly])) }
+
+  frequent = runs.positions(found.flat_map(each => each))
+  left = pools.map(pool => pool.filter(at => not frequent.has(at)))
+  for set in quarterly.sets_in(charges, left) { proposal.add(set, :quarterly) }
+
+  for at, payments in merchants {
+    var loose = payments.filter(each => proposal.labels[each.position] is none)
+    for run in found[at] + take_runs(edit loose, [:yearly]) {
+      proposal.add(run.payments.map(each => each.position), run.cadence)
     }
   }
 
-  (labels, cadences)
+  proposal
 }
 
 fn payments_by_merchant(charges: [Entry]) -> Map<Text, List<Payment>> {
@@ -55,12 +75,6 @@ fn payments_by_merchant(charges: [Entry]) -> Map<Text, List<Payment>> {
   }
 
   merchants
-}
-
-// Yearly comes last, since any two charges of a monthly series can be a year apart.
-fn merchant_runs(take loose: List<Payment>) -> List<Run> {
-  frequent = take_runs(edit loose, [:weekly, :monthly])
-  frequent + take_runs(edit loose, [:yearly])
 }
 
 fn take_runs(edit loose: List<Payment>, cadences: [Cadence]) -> List<Run> {

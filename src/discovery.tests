@@ -3,9 +3,14 @@ import time
 import ./fixtures { apple, day, entry, repeated }
 import ./money { Amount, Money }
 
-// Gives each series' cadence, number of charges and latest price.
-fn summary(charges: [Entry]) -> Text {
-  discover(charges.sorted_by(charge => charge.date)).series
+// Gives each series' cadence, number of charges and latest price. The charges are all one
+// account's, which is `listed` at that cadence.
+fn summary(charges: [Entry], listed: Cadence? = none) -> Text {
+  pools = List.filled(
+    if listed == :quarterly { 1 } else { 0 },
+    List.filled_by(charges.size, at => Size(at)),
+  )
+  discover(charges.sorted_by(charge => charge.date), pools).series
     .map(each => "{each.cadence.name} {each.charges.size} {each.last().amount}")
     .sorted()
     .join(", ")
@@ -18,7 +23,7 @@ fn later(charge: Entry, days: Int) -> Entry {
 test "a steady series is found at each cadence, whatever day it starts on" {
   cadence = each(Cadence.all)
   start = each("2024-01-01", "2024-01-31", "2024-02-29")
-  expect summary(repeated(cadence, 26, start, "HULU", 7.99)) == "{cadence.name} 26 7.99"
+  expect summary(repeated(cadence, 26, start, "HULU", 7.99), cadence) == "{cadence.name} 26 7.99"
 }
 
 test "one charge is no series, and nor are two on one day or off the beat" {
@@ -32,7 +37,8 @@ type Delay = Int where 0 <= it <= 2
 
 test "charges may be posted late" (cadence: Cadence, delays: [Delay; 14]) {
   due = repeated(cadence, 14, "2010-01-15", "HULU", 7.99)
-  expect summary(List.filled_by(14, at => later(due[at], delays[at]))) == "{cadence.name} 14 7.99"
+  expect summary(List.filled_by(14, at => later(due[at], delays[at])), cadence)
+    == "{cadence.name} 14 7.99"
 }
 
 test "a series follows price rises and a replacement card" {
@@ -222,4 +228,33 @@ test "a series is found however each charge is dated and spaced" (styles: [(Stam
   })
 
   expect summary(charges) == "monthly 12 7.99"
+}
+
+test "a quarterly bill is only found if it's listed that way" {
+  charges = repeated(:quarterly, 8, "2025-01-10", "WINE CLUB", 89)
+  expect summary(charges, :quarterly) == "quarterly 8 89.00"
+  expect summary(charges) == List.filled(4, "yearly 2 89.00").join(", ")
+}
+
+test "weekly and monthly series are found before a quarterly one, and yearly ones after it" {
+  charges = repeated(:weekly, 30, "2025-06-01", "WINE CLUB TASTING", 4)
+    + repeated(:monthly, 24, "2025-01-20", "WINE CLUB NEWS", 12)
+    + repeated(:quarterly, 6, "2025-01-10", "WINE CLUB CASE", 89)
+    + repeated(:yearly, 2, "2025-03-01", "WINE CLUB FEE", 40)
+  expect summary(charges, :quarterly)
+    == "monthly 24 12.00, quarterly 6 89.00, weekly 30 4.00, yearly 2 40.00"
+}
+
+test "a monthly series still crosses two missed months, though its account is quarterly" {
+  charges =
+    repeated(:quarterly, 4, "2026-01-10", "WINE CLUB", 89) + [entry("2026-11-10", "WINE CLUB", 89)]
+  expect summary(charges) == "monthly 5 89.00"
+  expect summary(charges, :quarterly) == "monthly 5 89.00"
+}
+
+test "a monthly pair that's dropped as a coincidence takes nothing from a quarterly series" {
+  charges = repeated(:quarterly, 3, "2026-01-10", "WINE CLUB", 50)
+    + repeated(:monthly, 2, "2026-10-10", "WINE CLUB", 89)
+  expect summary(charges) == ""
+  expect summary(charges, :quarterly) == "quarterly 4 89.00"
 }

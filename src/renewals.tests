@@ -30,3 +30,10 @@ test "a yearly series stops when they lack one" {
   expect outlook(:yearly, paid, "2026-06-11", "2026-06-11") == "2026-06-01 running"
   expect outlook(:yearly, paid, "2026-06-12", "2026-06-12") == "stopped"
 }
+
+test "a quarterly series stops when they lack two" {
+  paid = ["2025-12-10", "2026-03-10"]
+  expect outlook(:quarterly, paid, "2026-06-17", "2026-06-17") == "2026-06-10 running"
+  expect outlook(:quarterly, paid, "2026-09-17", "2026-09-17") == "2026-09-10 missed"
+  expect outlook(:quarterly, paid, "2026-09-18", "2026-09-18") == "stopped"
+}

@@ -39,7 +39,7 @@ pub fn remove(edit loose: List<Payment>, runs: [Run]) {
   loose.retain(each => not taken.has(each.position))
 }
 
-fn positions(runs: [Run]) -> Set<Size> {
+pub fn positions(runs: [Run]) -> Set<Size> {
   Set.of(runs.flat_map(run => run.payments.map(each => each.position)))
 }
 
@@ -133,13 +133,14 @@ fn Run.is_truly_weekly(self) -> Bool {
 }
 
 table fewest_charges(cadence: Cadence, largest_change: PriceChange) -> Int {
-  :weekly  | :same                        => 3
-  :weekly  | _                            => 4
-  :monthly | :same                        => 2
-  :monthly | :drift or :adjusted          => 3
-  :monthly | _                            => 5
-  :yearly  | :same or :drift or :adjusted => 2
-  :yearly  | _                            => 3
+  :weekly    | :same                        => 3
+  :weekly    | _                            => 4
+  :monthly   | :same                        => 2
+  :monthly   | :drift or :adjusted          => 3
+  :monthly   | _                            => 5
+  :quarterly | _                            => 2
+  :yearly    | :same or :drift or :adjusted => 2
+  :yearly    | _                            => 3
 }
 
 // More charges a day than this, beside a run's own, are everyday spending such as coffee or fares.

@@ -1,0 +1,94 @@
+// Finds the charges that keep a three-month beat, for the accounts that are listed as quarterly.
+import time { Date }
+import ./cadence { Cadence }
+import ./statement { Entry }
+
+// Each pool has one account's charges, and gives at most one set. Pools and sets are rising
+// positions in `charges`, which are in order of date.
+pub fn sets_in(charges: [Entry], pools: [List<Size>]) -> List<List<Size>> {
+  var bids = pools.filter_map(pool => best_bid(charges, pool)), sets = List<List<Size>>()
+  while bids.find_min_by(bid => bid.rank(charges)) is some(best) {
+    set = bids.remove(best).set
+    taken = Set.of(set)
+    bids = bids.filter_map(bid => bid.without(taken, charges))
+    sets.push(set)
+  }
+
+  sets
+}
+
+// The best set in what's left of one account's pool.
+data Bid { pool: List<Size>, set: List<Size>, price_changes: Int }
+
+// If two accounts want one set, the one with more to choose from looks again. So the order of the
+// list decides nothing. Whose a set is, is left to pairing.
+fn Bid.rank(self, charges: [Entry]) -> (Int, Int, List<Date>, Int, [Size]) {
+  (-@set.size, @price_changes, @set.map(at => charges[at].date), @pool.size, @pool[..])
+}
+
+fn Bid.without(self, taken: Set<Size>, charges: [Entry]) -> Bid? {
+  pool = @pool.filter(at => not taken.has(at))
+  if @set.any(at => taken.has(at)) { best_bid(charges, pool) } else { Bid { ..self, pool } }
+}
+
+// The best set that begins with one charge. It goes on as the tail at `next` does.
+data Tail { date: Date, size: Int = 1, price_changes: Int = 0, next: Size? = none }
+
+fn best_bid(charges: [Entry], pool: [Size]) -> Bid? {
+  var tails = pool.map(at => Tail { date: charges[at].date })
+  for from in reverse 0..pool.size {
+    date = tails[from].date
+    for quarters in 1..=Cadence.quarterly.most_periods {
+      (start, end) = on_the_beat(tails, date, quarters) else continue
+      for next in start..end {
+        change = if charges[pool[next]].amount == charges[pool[from]].amount { 0 } else { 1 }
+        tail = Tail {
+          date,
+          size: tails[next].size + 1,
+          price_changes: tails[next].price_changes + change,
+          next,
+        }
+
+        if tail.beats(tails[from], tails) { tails[from] = tail }
+      }
+    }
+  }
+
+  var first: Size = 0
+  for at, tail in tails {
+    if tail.beats(tails[first], tails) { first = at }
+  }
+
+  var link: Size? = (try tails.get(first)).next else return none
+  var set: List<Size> = [pool[first]]
+  while link is some(at) {
+    set.push(pool[at])
+    link = tails[at].next
+  }
+
+  Bid { pool, set, price_changes: tails[first].price_changes }
+}
+
+// Returns the range of tails that begin this many quarters after a date. `Cadence.step` won't do,
+// since it counts backward too, and so takes 25 February to 4 June for only 7 days late.
+fn on_the_beat(tails: [Tail], date: Date, quarters: Int) -> (Size, Size)? {
+  due = try Cadence.quarterly.after(date, quarters)
+  slack = Cadence.quarterly.slack
+  (
+    tails.partition_point(tail => time.days_between(tail.date, due) > slack),
+    tails.partition_point(tail => time.days_between(due, tail.date) <= slack),
+  )
+}
+
+// The most charges win, then the fewest changes of price, then the earliest dates.
+fn Tail.beats(self, other: Tail, tails: [Tail]) -> Bool {
+  if @size != other.size { return @size > other.size }
+  if @price_changes != other.price_changes { return @price_changes < other.price_changes }
+  var own = self, rival = other
+  while own.date == rival.date and (own.next, rival.next) is (some(a), some(b)) and a != b {
+    own = tails[a]
+    rival = tails[b]
+  }
+
+  own.date < rival.date
+}

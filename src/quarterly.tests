@@ -1,0 +1,103 @@
+import ./fixtures { entry, repeated }
+import ./money { Amount, Money }
+
+// Returns the set of one account that has all of the charges.
+fn chosen(charges: [Entry]) -> List<Size> {
+  sets_in(charges, [List.filled_by(charges.size, at => Size(at))]).flat_map(set => set)
+}
+
+fn paid(lines: [(Str, Amount)]) -> List<Entry> {
+  lines.map(((date, amount)) => entry(date, "WINE CLUB", amount))
+}
+
+test "a charge may be a week early or late, after one quarter or two" {
+  kept = each("2026-05-18", "2026-06-01", "2026-08-18", "2026-09-01")
+  expect chosen(paid([("2026-02-25", 89), (kept, 5)])) == [0, 1]
+  off = each("2026-02-25", "2026-05-17", "2026-06-02", "2026-08-17", "2026-09-02", "2026-11-25")
+  expect chosen(paid([("2026-02-25", 89), (off, 89)])) == []
+}
+
+test "the beat is counted from the charge before" {
+  drifting = paid([("2026-01-01", 9), ("2026-04-08", 9), ("2026-07-15", 9), ("2026-10-22", 9)])
+  expect chosen(drifting) == [0, 1, 2, 3]
+  expect chosen(paid([("2025-11-30", 9), ("2026-02-28", 9), ("2026-05-31", 9)])) == [0, 1, 2]
+}
+
+test "no charges or one make no set, even at the calendar's end" {
+  expect chosen([]) == [] and chosen(paid([("9999-12-31", 9)])) == []
+}
+
+test "the most charges win, then the fewest changes of price, then the earliest dates" {
+  steady = paid([("2026-01-10", 5), ("2026-01-25", 9), ("2026-04-10", 6), ("2026-04-25", 9)])
+  expect chosen(steady) == [1, 3]
+  expect chosen(steady + paid([("2026-07-10", 7)])) == [0, 2, 4]
+  expect chosen(paid([("2026-01-10", 5), ("2026-01-10", 9), ("2026-04-09", 9), ("2026-04-10", 5)]))
+    == [1, 2]
+}
+
+test "accounts that share charges take a set each, while there are any" {
+  charges = (
+    repeated(:quarterly, 2, "2026-01-10", "APPS", 9)
+      + repeated(:quarterly, 3, "2026-02-10", "APPS", 9)
+  ).sorted_by(charge => charge.date)
+  all: List<Size> = [0, 1, 2, 3, 4]
+  expect "{sets_in(charges, [all])}" == "[[1, 3, 4]]"
+  expect "{sets_in(charges, List.filled(each(2, 3), all))}" == "[[1, 3, 4], [0, 2]]"
+}
+
+type Quarter = Int where 0 <= it <= 5
+type Delay = Int where 0 <= it <= 12
+data Drawn { quarter: Quarter, delay: Delay, is_dearer: Bool }
+
+fn charges_of(drawn: [Drawn]) -> List<Entry> {
+  due = repeated(:quarterly, 6, "2025-11-24", "WINE CLUB", 8)
+  drawn
+    .map(each => Entry {
+      ..due[0],
+      date: due[each.quarter].date.plus_days(each.delay) else panic("that's within the calendar"),
+      amount: if each.is_dearer { 9 } else { 8 },
+    })
+    .sorted_by(charge => charge.date)
+}
+
+fn follows(earlier: Entry, later: Entry) -> Bool {
+  [3, 6].any(months => {
+    due = earlier.date.plus_months(months) else panic("that's within the calendar")
+    time.days_between(due, later.date).abs() <= 7
+  })
+}
+
+// A slow model, from the ticket's words. It lists every set that keeps the beat.
+fn by_trying_all(charges: [Entry]) -> List<Size> {
+  var sets = List<List<Size>>()
+  for at, charge in charges {
+    longer = sets.filter(set => follows(charges[set[set.size - 1]], charge)).map(set => set + [at])
+    sets.append(longer)
+    sets.push([at])
+  }
+
+  ranked = sets.filter(set => set.size >= 2).sorted_by(set => {
+    var prices = set.map(at => charges[at].amount)
+    prices.dedup()
+    (-set.size, prices.size, set.map(at => charges[at].date), copy set)
+  })
+
+  ranked.first() else []
+}
+
+test "the set is the best of all that keep the beat" (drawn: [Drawn; 10]) {
+  charges = charges_of(drawn[..each(4, 10)])
+  expect chosen(charges) == by_trying_all(charges)
+}
+
+test "the order of the accounts decides nothing, and no charge is in two sets" (
+  drawn: [Drawn; 10],
+  lacks: [[Bool; 10]; 3],
+) {
+  charges = charges_of(drawn)
+  pools = lacks.map(lacking => List.filled_by(10, at => Size(at)).filter(at => not lacking[at]))
+  sets = sets_in(charges, pools)
+  expect sets == sets_in(charges, pools.reversed())
+  expect Set.of(sets.flat_map(set => set)).size == sets.sum(set => set.size)
+  expect sets.all(set => pools.any(pool => set.all(at => pool.has(at))))
+}
