@@ -135,7 +135,7 @@ fn read_account(cells: Cells, today: Date) -> Account {
     price: cells.value(:price, "an amount above 0", money.parse_amount),
     cadence: cells.value(
       :cadence,
-      "week, month or year",
+      "week, month, quarter or year",
       text => cadence_named(text.lower_ascii()),
     ),
     paid_on: cells.date(:paid_on),
@@ -176,6 +176,7 @@ table yes_or_no(word: Str) -> Bool? {
 table cadence_named(word: Str) -> Cadence? {
   "week" or "weekly"             => :weekly
   "month" or "monthly"           => :monthly
+  "quarter" or "quarterly"       => :quarterly
   "year" or "yearly" or "annual" => :yearly
   else                           => none
 }

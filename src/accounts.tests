@@ -36,6 +36,13 @@ test "every column is read, and only the name is needed" {
   ]
 }
 
+test "an account may be billed every quarter, and another word's refusal says so" {
+  word = each("quarter", "QUARTER", "Quarterly")
+  expect listed("name,every\nWine Club,{word}")[0].cadence == :quarterly
+  expect problem("name,every\nWine Club,season")
+    == `under "every", expected week, month, quarter or year, not "season"`
+}
+
 test "files count as saved only once that has happened" {
   start = "name,family files,saved\nDropbox,yes,"
   expect listed(start + each("yes", "2027-01-07"))[0].family_files == :saved

@@ -271,6 +271,14 @@ pub fn Audit.doubts(self, account: Size) -> List<(Entry, Doubt)> {
 // A charge that's in no series.
 type LoneCharge { charge: Entry, verdict: Verdict, seen: Sighting }
 
+fn LoneCharge.new(charge: Entry, decided: Decisions) -> LoneCharge {
+  LoneCharge { charge, verdict: decided.on_charge(charge), seen: Sighting([charge], none) }
+}
+
+fn LoneCharge.is_for(self, account: Size, known: Clues) -> Bool {
+  @verdict == :account(account) or (@verdict == :undecided and known.recognizes(@seen))
+}
+
 // All that's known once the series are paired.
 type Estate {
   listed: List<Account>,
@@ -356,16 +364,11 @@ pub fn conduct(
     }
   }
 
-  grouping =
-    discovery.discover(book.charges.filter(charge => decided.on_charge(charge) != :no_account))
+  searched = book.charges.filter(charge => decided.on_charge(charge) != :no_account)
+  grouping = discovery.discover(searched, quarterly_pools(listed, searched, decided))
   owners = pairing.pair(listed, grouping.series, decided.on_series(grouping.series))
   subscriptions = subscriptions_in(grouping.series, owners, listed, book, today)
-  lone = grouping.loose.map(charge => LoneCharge {
-    charge,
-    verdict: decided.on_charge(charge),
-    seen: Sighting([charge], none),
-  })
-
+  lone = grouping.loose.map(charge => LoneCharge(charge, decided))
   known = listed.map(account => Clues(account))
   estate = Estate {
     listed,
@@ -426,12 +429,22 @@ fn lone_charges_of(account: Size, known: Clues, lone: [LoneCharge]) -> List<Entr
     times_in(result, charge) <= times_in(lone.map(each => each.charge), charge)
   }
 
-  lone
-    .filter(
-      each => each.verdict == :account(account)
-        or (each.verdict == :undecided and known.recognizes(each.seen))
-    )
-    .map(each => each.charge)
+  lone.filter(each => each.is_for(account, known)).map(each => each.charge)
+}
+
+// Returns, for each quarterly account, the positions of the charges that would be its lone ones.
+fn quarterly_pools(listed: [Account], charges: [Entry], decided: Decisions) -> List<List<Size>> {
+  if listed.all(account => account.cadence != :quarterly) { return [] }
+  lone = charges.map(charge => LoneCharge(charge, decided))
+  positions = List.filled_by(lone.size, at => Size(at))
+  var pools = List<List<Size>>()
+  for account, row in listed {
+    if row.cadence != :quarterly { continue }
+    known = Clues(row)
+    pools.push(positions.filter(at => lone[at].is_for(account, known)))
+  }
+
+  pools
 }
 
 fn subscriptions_in(

@@ -562,3 +562,337 @@ test "a refund that names a charge is refused" with scenarios {
   expect run_with("name,cancelled\nHulu,2026-01-01\n", hulu, decided)
     == CommandResult { exit_code: 1, stderr: "left-running: decisions.csv, line 3: {problem}\n" }
 }
+
+fn plain_report(list: Str, card: Str, options: Str = "") -> Text {
+  var outcome = CommandResult {}
+  scenarios.run(main, autostart: false, files: [("accounts.csv", list), ("visa.csv", card)], () => {
+    outcome = run_command("accounts.csv visa.csv --today 2027-01-05 {options}")
+  })
+
+  expect outcome.exit_code == 0 and outcome.stderr == ""
+  outcome.stdout.trim_suffix("\n")
+}
+
+test "a cancelled quarterly account's later charges are claimed" with scenarios {
+  list = """
+    name,every,cancelled
+    Wine Club,quarter,2026-04-01
+    """
+
+  card = """
+    Date,Description,Debit,Credit
+    2026-02-10,WINE CLUB,89.00,
+    2026-05-11,WINE CLUB,89.00,
+    2026-05-20,WINE CLUB,,89.00
+    2026-08-10,WINE CLUB,89.00,
+    2026-11-10,WINE CLUB,89.00,
+    2026-12-30,CORNER SHOP,3.00,
+    """
+
+  expect plain_report(list, card) == """
+    Subscriptions left running, as of 2027-01-05
+    The statements have 5 charges and 1 credit, from 2026-02-10 to 2026-12-30.
+    They cover less than two years, so a yearly subscription may not show up.
+
+    CHARGES AFTER CANCELLATION
+      Wine Club, cancelled as of 2026-04-01: claim 178.00
+        2026-05-11  89.00  WINE CLUB  visa.csv:3  repaid on 2026-05-20
+        2026-08-10  89.00  WINE CLUB  visa.csv:5  claim
+        2026-11-10  89.00  WINE CLUB  visa.csv:6  claim
+      Total to claim: 178.00
+
+    UNKNOWN SUBSCRIPTIONS
+      None.
+
+    SUBSCRIPTIONS THAT MAY BE ON THE LIST
+      None.
+
+    SUBSCRIPTIONS ON THE LIST
+      Wine Club: 89.00 quarterly
+        4 charges from 2026-02-10 to 2026-11-10, as WINE CLUB
+
+    ACCOUNTS WITH CHARGES BUT NO SERIES
+      None.
+
+    ACCOUNTS WITH NO VISIBLE PAYMENT
+      None.
+
+    NEXT RENEWALS
+      2027-02-10  89.00  quarterly  Wine Club
+      Left running, these would cost 356.00 a year.
+
+    WHAT TO DO WITH EACH ACCOUNT
+      Wine Club  It's cancelled but still billing. Tell the service to stop.
+    """
+}
+
+test "two years of a quarterly bill are one subscription, through a change of price"
+    with scenarios {
+  list = """
+    name,every
+    Which,Quarterly
+    """
+
+  card = """
+    Date,Description,Debit,Credit
+    2025-01-10,WHICH MAGAZINE,5.00,
+    2025-04-10,WHICH MAGAZINE,30.00,
+    2025-07-10,WHICH MAGAZINE,30.00,
+    2025-10-10,WHICH MAGAZINE,30.00,
+    2026-01-10,WHICH MAGAZINE,30.00,
+    2026-04-10,WHICH MAGAZINE,30.00,
+    2026-07-10,WHICH MAGAZINE,30.00,
+    2026-10-10,WHICH MAGAZINE,30.00,
+    2026-12-30,CORNER SHOP,3.00,
+    """
+
+  expect plain_report(list, card) == """
+    Subscriptions left running, as of 2027-01-05
+    The statements have 9 charges and 0 credits, from 2025-01-10 to 2026-12-30.
+
+    CHARGES AFTER CANCELLATION
+      None.
+
+    UNKNOWN SUBSCRIPTIONS
+      None.
+
+    SUBSCRIPTIONS THAT MAY BE ON THE LIST
+      None.
+
+    SUBSCRIPTIONS ON THE LIST
+      Which: 30.00 quarterly
+        8 charges from 2025-01-10 to 2026-10-10, as WHICH MAGAZINE
+        price 5.00, then 30.00 from 2025-04-10
+
+    ACCOUNTS WITH CHARGES BUT NO SERIES
+      None.
+
+    ACCOUNTS WITH NO VISIBLE PAYMENT
+      None.
+
+    NEXT RENEWALS
+      2027-01-10  30.00  quarterly  Which
+      Left running, these would cost 120.00 a year.
+
+    WHAT TO DO WITH EACH ACCOUNT
+      Which  Close it.
+    """
+}
+
+test "two charges from a storefront are a quarterly subscription, by its price" with scenarios {
+  list = """
+    name,via,price,every,family files
+    Flickr,Apple,24.99,quarter,yes
+    Calm,Apple,4.99,month,
+    Apple ID,,,,
+    """
+
+  card = """
+    Date,Description,Debit,Credit
+    2026-08-20,APPLE.COM/BILL,24.99,
+    2026-10-08,APPLE.COM/BILL,4.99,
+    2026-11-08,APPLE.COM/BILL,4.99,
+    2026-11-20,APPLE.COM/BILL,24.99,
+    2026-12-08,APPLE.COM/BILL,4.99,
+    2026-12-30,CORNER SHOP,3.00,
+    """
+
+  expect plain_report(list, card) == """
+    Subscriptions left running, as of 2027-01-05
+    The statements have 6 charges and 0 credits, from 2026-08-20 to 2026-12-30.
+    They cover less than two years, so a yearly subscription may not show up.
+
+    CHARGES AFTER CANCELLATION
+      None.
+
+    UNKNOWN SUBSCRIPTIONS
+      None.
+
+    SUBSCRIPTIONS THAT MAY BE ON THE LIST
+      None.
+
+    SUBSCRIPTIONS ON THE LIST
+      Flickr: 24.99 quarterly
+        only 2 charges from 2026-08-20 to 2026-11-20, as APPLE.COM/BILL
+      Calm: 4.99 monthly
+        3 charges from 2026-10-08 to 2026-12-08, as APPLE.COM/BILL
+
+    ACCOUNTS WITH CHARGES BUT NO SERIES
+      None.
+
+    ACCOUNTS WITH NO VISIBLE PAYMENT
+      Apple ID  may be free, or paid some other way
+
+    NEXT RENEWALS
+      2027-01-08   4.99  monthly    Calm
+      2027-02-20  24.99  quarterly  Flickr
+      Left running, these would cost 159.84 a year.
+
+    WHAT TO DO WITH EACH ACCOUNT
+      Flickr    Keep it open and paid until its family files are saved.
+      Calm      Close it.
+      Apple ID  Wait: Flickr has unsaved family files, and may depend on it.
+    """
+}
+
+test "a quarterly charge may be seven days off, but not eight" with scenarios {
+  list = """
+    name,every,cancelled
+    Beano,quarter,
+    Dandy,quarter,2026-08-01
+    """
+
+  card = """
+    Date,Description,Debit,Credit
+    2026-03-10,BEANO,21.00,
+    2026-03-12,DANDY,18.00,
+    2026-06-12,DANDY,18.00,
+    2026-06-17,BEANO,21.00,
+    2026-09-10,BEANO,21.00,
+    2026-09-12,DANDY,18.00,
+    2026-12-10,BEANO,21.00,
+    2026-12-20,DANDY,18.00,
+    2026-12-30,CORNER SHOP,3.00,
+    """
+
+  expect plain_report(list, card) == """
+    Subscriptions left running, as of 2027-01-05
+    The statements have 9 charges and 0 credits, from 2026-03-10 to 2026-12-30.
+    They cover less than two years, so a yearly subscription may not show up.
+
+    CHARGES AFTER CANCELLATION
+      Dandy, cancelled as of 2026-08-01: claim 18.00
+        2026-09-12  18.00  DANDY  visa.csv:7  claim
+        2026-12-20  18.00  DANDY  visa.csv:9  check: not part of a series
+      Total to claim: 18.00
+
+    UNKNOWN SUBSCRIPTIONS
+      None.
+
+    SUBSCRIPTIONS THAT MAY BE ON THE LIST
+      None.
+
+    SUBSCRIPTIONS ON THE LIST
+      Beano: 21.00 quarterly
+        4 charges from 2026-03-10 to 2026-12-10, as BEANO
+      Dandy: 18.00 quarterly
+        3 charges from 2026-03-12 to 2026-09-12, as DANDY
+
+    ACCOUNTS WITH CHARGES BUT NO SERIES
+      None.
+
+    ACCOUNTS WITH NO VISIBLE PAYMENT
+      None.
+
+    NEXT RENEWALS
+      2027-03-10  21.00  quarterly  Beano
+      2027-03-12  18.00  quarterly  Dandy (missed its last renewal)
+      Left running, these would cost 156.00 a year.
+
+    WHAT TO DO WITH EACH ACCOUNT
+      Beano  Close it.
+      Dandy  It's cancelled but still billing. Tell the service to stop.
+    """
+}
+
+test "a quarterly series survives one missed quarter, and ends after two" with scenarios {
+  list = """
+    name,every,cancelled
+    Granta,quarter,2026-01-15
+    """
+
+  card = """
+    Date,Description,Debit,Credit
+    2024-09-03,GRANTA,12.00,
+    2025-06-03,GRANTA,12.00,
+    2025-09-03,GRANTA,12.00,
+    2026-03-03,GRANTA,12.00,
+    2026-12-30,CORNER SHOP,3.00,
+    """
+
+  expect plain_report(list, card) == """
+    Subscriptions left running, as of 2027-01-05
+    The statements have 5 charges and 0 credits, from 2024-09-03 to 2026-12-30.
+
+    CHARGES AFTER CANCELLATION
+      Granta, cancelled as of 2026-01-15: claim 12.00
+        2026-03-03  12.00  GRANTA  visa.csv:5  claim
+      Total to claim: 12.00
+
+    UNKNOWN SUBSCRIPTIONS
+      None.
+
+    SUBSCRIPTIONS THAT MAY BE ON THE LIST
+      None.
+
+    SUBSCRIPTIONS ON THE LIST
+      Granta: 12.00 quarterly, ended
+        3 charges from 2025-06-03 to 2026-03-03, as GRANTA
+
+    ACCOUNTS WITH CHARGES BUT NO SERIES
+      None.
+
+    ACCOUNTS WITH NO VISIBLE PAYMENT
+      None.
+
+    NEXT RENEWALS
+      None.
+
+    WHAT TO DO WITH EACH ACCOUNT
+      Granta  Already cancelled.
+    """
+}
+
+test "a quarterly series takes the steady price, and then the earlier date" with scenarios {
+  list = """
+    name,every
+    Wine Club,quarter
+    """
+
+  card = """
+    Date,Description,Debit,Credit
+    2026-02-10,WINE CLUB,89.00,
+    2026-05-08,WINE CLUB,20.00,
+    2026-05-11,WINE CLUB,89.00,
+    2026-08-10,WINE CLUB,89.00,
+    2026-11-10,WINE CLUB,89.00,
+    2026-11-13,WINE CLUB,89.00,
+    2026-12-30,CORNER SHOP,3.00,
+    """
+
+  expect plain_report(list, card, "--details") == """
+    Subscriptions left running, as of 2027-01-05
+    The statements have 7 charges and 0 credits, from 2026-02-10 to 2026-12-30.
+    They cover less than two years, so a yearly subscription may not show up.
+
+    CHARGES AFTER CANCELLATION
+      None.
+
+    UNKNOWN SUBSCRIPTIONS
+      None.
+
+    SUBSCRIPTIONS THAT MAY BE ON THE LIST
+      None.
+
+    SUBSCRIPTIONS ON THE LIST
+      Wine Club: 89.00 quarterly
+        4 charges from 2026-02-10 to 2026-11-10, as WINE CLUB
+        2026-02-10  89.00  WINE CLUB  visa.csv:2
+        2026-05-11  89.00  WINE CLUB  visa.csv:4
+        2026-08-10  89.00  WINE CLUB  visa.csv:5
+        2026-11-10  89.00  WINE CLUB  visa.csv:6
+
+    ACCOUNTS WITH CHARGES BUT NO SERIES
+      None.
+
+    ACCOUNTS WITH NO VISIBLE PAYMENT
+      None.
+
+    NEXT RENEWALS
+      2027-02-10  89.00  quarterly  Wine Club
+      Left running, these would cost 356.00 a year.
+
+    WHAT TO DO WITH EACH ACCOUNT
+      Wine Club  Close it.
+    """
+}
