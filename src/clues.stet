@@ -138,9 +138,18 @@ fn is_office(name: Str) -> Bool {
 
 // A longer name is a stronger fit, and then more agreement with the account's other columns.
 // A fit that isn't conclusive is only suggested to the executor.
-pub data Fit { strength: (Int, Int), is_conclusive: Bool }
+pub data Fit {
+  strength: (Int, Int),
+  is_conclusive: Bool,
+  // The account and the series are quarterly, and the account recognizes each of its charges.
+  is_quarterly: Bool,
+}
 
 pub fn Fit.is_by_name(self) -> Bool { @strength.0 > 0 }
+
+// A lower rank is settled sooner. A quarterly series rests on the executor's word, so none of the
+// account's other series may put it in doubt.
+pub fn Fit.rank(self) -> (Bool, Int, Int) { (not @is_quarterly, -@strength.0, -@strength.1) }
 
 // One of the charges has the account's price, or its `paid on` date.
 pub spec fn bears_out(charges: [Entry], account: Account) -> Bool {
@@ -161,21 +170,32 @@ pub fn Clues.fit(self, seen: Sighting, known: [Clues], sightings: [Sighting]) ->
   (has_date, has_price) = (@has_date_in(seen), @has_price_in(seen))
   is_other_cadence =
     @account.cadence is some(listed) and seen.cadence is some(found) and listed != found
+  is_quarterly = @account.cadence == :quarterly
+    and seen.cadence == :quarterly
+    and seen.entries.all(entry => @recognizes(Sighting([entry], none)))
 
   // Nearly everything is monthly, so a cadence can only count against a fit.
   agreement = 4 * vote(has_date) + 2 * vote(has_price) - if is_other_cadence { 1 } else { 0 }
   if @longest_name_in(seen, known) is some(size) {
     // A series may run on into another service's, and then its parts share only their merchant.
-    if @other_service_in(seen) is some(other) {
-      return Fit { strength: (min(size, other.merchant().size), agreement), is_conclusive: false }
+    // A quarterly one's needn't share even that, so there a name in any part counts in full.
+    if not is_quarterly and @other_service_in(seen) is some(other) {
+      letters = if seen.cadence == :quarterly { size } else { min(size, other.merchant().size) }
+      return Fit { strength: (letters, agreement), is_conclusive: false, is_quarterly }
     }
 
-    return Fit { strength: (size, agreement), is_conclusive: @is_name_enough(sightings) }
+    return Fit {
+      strength: (size, agreement),
+      is_conclusive: @is_name_enough(sightings),
+      is_quarterly,
+    }
   }
 
   is_contradicted = has_date == false or has_price == false or is_other_cadence
   is_confirmed = agreement > 0 and not is_contradicted
-  route = try seen.wordings.filter_map(each => @route(each, is_confirmed)).min_by(each => Int(each))
+  route = try seen.wordings
+    .filter_map(each => @route(each, is_confirmed or is_quarterly))
+    .min_by(each => Int(each))
 
   // A refund would rest on this fit, so it has to be of something that ran before the cancellation.
   is_safe = if @account.ends is some(end) {
@@ -186,8 +206,10 @@ pub fn Clues.fit(self, seen: Sighting, known: [Clues], sightings: [Sighting]) ->
 
   Fit {
     strength: (0, agreement),
-    is_conclusive: not is_contradicted
-      and (has_date == true or (route == :hidden_by_storefront and is_safe)),
+    is_conclusive: (is_quarterly and @account.ends is none)
+      or (not is_contradicted
+        and (has_date == true or (route == :hidden_by_storefront and is_safe))),
+    is_quarterly,
   }
 }
 

@@ -125,7 +125,7 @@ fn offers_for(series: Size, seen: Sighting, known: [Clues], sightings: [Sighting
   offers
 }
 
-// The strongest fits are settled first, and a decision is stronger than any.
+// Decisions are settled first, then quarterly fits and then the rest, each from the strongest.
 fn settle(offers: [List<Offer>], found: [Series], given: [Size?]) -> List<Owner> {
   proved require offers.size == found.size == given.size and is_by_series(offers)
   claim result.size == found.size
@@ -143,10 +143,8 @@ fn settle(offers: [List<Offer>], found: [Series], given: [Size?]) -> List<Owner>
 
   var owners =
     given.map(each => if each is some(account) { Owner.listed(account) } else { :unknown })
-  ranked =
-    offers.flat_map(each => each).sorted_by(offer => (-offer.fit.strength.0, -offer.fit.strength.1))
-
-  levels = ranked.chunks_by(offer => offer.fit.strength)
+  ranked = offers.flat_map(each => each).sorted_by(offer => offer.fit.rank())
+  levels = ranked.chunks_by(offer => offer.fit.rank())
   prove every offer in ranked {
     any equals in levels { equals.has(offer) }
   }
@@ -197,7 +195,7 @@ fn settle_equals(
   claim every offer in equals { is_heard(offer, result) }
 
   var owners = copy settled
-  open = equals.filter_map(offer => offer.still_open(settled, found))
+  open = equals.filter_map(offer => offer.still_open(settled, offers, found))
 
   for done, offer in open {
     invariant every each in open[..done] { owners[each.series] != :unknown }
@@ -227,15 +225,17 @@ fn Offer.rivals(self, other: Offer, settled: [Owner]) -> Bool {
   @fit.strength >= other.fit.strength and (@fit.is_by_name() or not settled.has(:listed(@account)))
 }
 
-// An account may have several series that name it, but only one that doesn't.
+// An account may have several series that name it, but only one that doesn't, and only one that's
+// quarterly.
 fn Offer.is_decisive(self, equals: [Offer]) -> Bool {
-  @fit.is_conclusive and (@fit.is_by_name() or equals.count(each => each.account == @account) == 1)
+  allows_others = @fit.is_by_name() and not @fit.is_quarterly
+  @fit.is_conclusive and (allows_others or equals.count(each => each.account == @account) == 1)
 }
 
 // Returns what's left of an offer once the stronger ones are settled. A weaker series with the
 // account's name is a change of plan if it takes turns with the others, and otherwise may be a
 // second account.
-fn Offer.still_open(self, owners: [Owner], found: [Series]) -> Offer? {
+fn Offer.still_open(self, owners: [Owner], offers: [List<Offer>], found: [Series]) -> Offer? {
   claim if result is some(open) {
     open.account == @account
       and open.series == @series
@@ -251,12 +251,20 @@ fn Offer.still_open(self, owners: [Owner], found: [Series]) -> Offer? {
   if owners[@series] != :unknown { return none }
   var offer = self
   for at, owner in owners {
-    if not owner.may_be(@account) { continue }
+    if not owner.may_be(@account) or @only_contests(found[at], owner, offers[at]) { continue }
     if not @fit.is_by_name() { return none }
     if not takes_turns(found[at], found[@series]) { offer.fit.is_conclusive = false }
   }
 
   offer
+}
+
+// True if the account is only named beside another's quarterly series. That one was settled sooner
+// without being stronger, so it takes nothing from this offer.
+fn Offer.only_contests(self, other: Series, owner: Owner, its_offers: [Offer]) -> Bool {
+  other.cadence == :quarterly
+    and owner is :perhaps(_)
+    and not its_offers.any(each => each.account == @account and each.fit.is_quarterly)
 }
 
 fn takes_turns(a: Series, b: Series) -> Bool {
