@@ -316,6 +316,11 @@ pub fn conduct(
   claim if succeeds { spares_unsaved_files(result) }
   claim if succeeds { spares_waiting(result) }
 
+  // A quarterly bill is only found if an account is listed that way.
+  claim if succeeds and listed.all(account => account.cadence != :quarterly) {
+    every each in result.subscriptions { each.series.cadence != :quarterly }
+  }
+
   // Every decision is followed.
   claim if succeeds {
     every charge in book.charges {

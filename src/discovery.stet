@@ -16,6 +16,10 @@ pub fn discover(charges: [Entry], pools: [List<Size>] = []) -> Grouping {
     series.times_placed(result, charge) == series.times_in(charges, charge)
   }
 
+  claim if pools.is_empty() {
+    every each in result.series { each.cadence != :quarterly }
+  }
+
   proposal = propose(charges, pools)
   series.gather(charges, proposal.labels, proposal.cadences)
 }
@@ -31,18 +35,30 @@ fn Proposal.add(edit self, positions: [Size], cadence: Cadence) {
 // The longer cadences come later, since charges of a monthly series can be a quarter or a year
 // apart.
 fn propose(charges: [Entry], pools: [List<Size>]) -> Proposal {
+  claim if pools.is_empty() { not result.cadences.has(:quarterly) }
+
   var proposal = Proposal { labels: List.filled(charges.size, none) }
   var merchants = payments_by_merchant(charges).values()
   var found = List<List<Run>>()
-  for edit loose in merchants { found.push(take_runs(edit loose, [:weekly, :monthly])) }
+  for edit loose in merchants {
+    invariant every each in found {
+      every run in each { run.cadence != :quarterly }
+    }
+
+    found.push(take_runs(edit loose, [:weekly, :monthly]))
+  }
 
   frequent = runs.positions(found.flat_map(each => each))
   left = pools.map(pool => pool.filter(at => not frequent.has(at)))
   for set in quarterly.sets_in(charges, left) { proposal.add(set, :quarterly) }
 
   for at, payments in merchants {
+    invariant if pools.is_empty() { not proposal.cadences.has(:quarterly) }
+
     var loose = payments.filter(each => proposal.labels[each.position] is none)
     for run in found[at] + take_runs(edit loose, [:yearly]) {
+      invariant if pools.is_empty() { not proposal.cadences.has(:quarterly) }
+
       proposal.add(run.payments.map(each => each.position), run.cadence)
     }
   }
@@ -78,6 +94,8 @@ fn payments_by_merchant(charges: [Entry]) -> Map<Text, List<Payment>> {
 }
 
 fn take_runs(edit loose: List<Payment>, cadences: [Cadence]) -> List<Run> {
+  claim every run in result { cadences.has(run.cadence) }
+
   found = runs.extract(edit loose, cadences)
   var joined = List<Run>()
   for cadence in cadences {

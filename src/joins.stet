@@ -21,6 +21,8 @@ const longest_shift_days = 31
 
 // Joins runs of one cadence to each other, and to the loose payments that continue them.
 pub fn join(take joined: List<Run>, edit loose: List<Payment>, cadence: Cadence) -> List<Run> {
+  claim every run in result { run.cadence == cadence or (old joined).has(run) }
+
   if joined.is_empty() { return joined }
   loop {
     run_count = joined.size

@@ -6,6 +6,8 @@ import ./statement { Entry }
 // Each pool has one account's charges, and gives at most one set. Pools and sets are rising
 // positions in `charges`, which are in order of date.
 pub fn sets_in(charges: [Entry], pools: [List<Size>]) -> List<List<Size>> {
+  claim result.size <= pools.size
+
   var bids = pools.filter_map(pool => best_bid(charges, pool)), sets = List<List<Size>>()
   while bids.find_min_by(bid => bid.rank(charges)) is some(best) {
     set = bids.remove(best).set

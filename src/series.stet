@@ -1,4 +1,5 @@
 // A series of charges, and the one place where charges are dealt out to series.
+import time { Date }
 import ./cadence { Cadence }
 import ./money { Money }
 import ./statement { Entry }
@@ -7,6 +8,24 @@ import ./statement { Entry }
 pub type Series { pub readonly cadence: Cadence, pub readonly charges: List<Entry> }
   // A single charge never proves a subscription.
   claim @charges.size >= 2
+  // A charge that's off the beat is never in a quarterly subscription.
+  claim if @cadence == :quarterly {
+    every at in 1..@charges.size {
+      is_months_after(@charges[at].date, 3, @charges[at - 1].date)
+        or is_months_after(@charges[at].date, 6, @charges[at - 1].date)
+    }
+  }
+
+// To within a week.
+pub spec fn is_months_after(later: Date, months: Int, earlier: Date) -> Bool {
+  earlier.plus_months(months) is some(due) and -7 <= time.days_between(due, later) <= 7
+}
+
+// Two charges within two months are never both taken for quarterly renewals.
+pub proof fn quarterly_charges_are_far_apart(found: Series, at: Size) {
+  require found.cadence == :quarterly and 1 <= at < found.charges.size
+  claim time.days_between(found.charges[at - 1].date, found.charges[at].date) > 62
+}
 
 pub fn Series.first(self) -> read Entry { @charges[0] }
 pub fn Series.last(self) -> read Entry { @charges[@charges.size - 1] }
@@ -28,6 +47,7 @@ pub fn gather(charges: [Entry], labels: [Size?], cadences: [Cadence]) -> Groupin
 
   // Whatever is proposed, no charge is counted twice, lost or made up.
   claim every charge: Entry { times_placed(result, charge) == times_in(charges, charge) }
+  claim every each in result.series { cadences.has(each.cadence) }
 
   var groups = List.filled(cadences.size, List<Entry>()), loose = List<Entry>()
   for at, charge in charges {
@@ -48,7 +68,7 @@ pub fn gather(charges: [Entry], labels: [Size?], cadences: [Cadence]) -> Groupin
         == times_in(charges, entry)
     }
 
-    if group.size >= 2 {
+    if group.size >= 2 and (cadences[at] != :quarterly or keeps_quarterly_beat(group)) {
       series.push(Series { cadence: cadences[at], charges: group })
     } else {
       loose.extend(group)
@@ -56,4 +76,20 @@ pub fn gather(charges: [Entry], labels: [Size?], cadences: [Cadence]) -> Groupin
   }
 
   Grouping { series, loose }
+}
+
+fn keeps_quarterly_beat(charges: [Entry]) -> Bool {
+  for at in 1..charges.size {
+    (earlier, later) = (charges[at - 1].date, charges[at].date)
+    if not is_quarters_after(later, 1, earlier) and not is_quarters_after(later, 2, earlier) {
+      return false
+    }
+  }
+
+  true
+}
+
+fn is_quarters_after(later: Date, quarters: Int, earlier: Date) -> Bool {
+  Cadence.quarterly.after(earlier, quarters) is some(due)
+    and time.days_between(due, later).abs() <= Cadence.quarterly.slack
 }

@@ -7,3 +7,9 @@ test "a proposed series of one charge stays loose" {
   expect grouping.series == [Series { cadence: :monthly, charges: [a, c] }]
   expect grouping.loose == [b, d]
 }
+
+test "a proposed quarterly series stays loose if a charge is off the beat" {
+  (date, count) = each(("2026-07-17", 1), ("2026-07-18", 0), ("2026-10-03", 1), ("2027-01-10", 0))
+  charges = ["2026-01-10", "2026-04-10", date].map(paid => entry(paid, "BEANO", 21))
+  expect gather(charges, [0, 0, 0], [:quarterly]).series.size == count
+}
