@@ -44,3 +44,13 @@ $2 ~ /^SHOP/ && !seen[$0]++ { print $0 ",purchase" }' accounts.csv card.csv > de
 grep -qF 'Total to claim: 1,000.00' report
 [ "$(grep -c ' deducted 0.15$' report)" = 20000 ]
 [ "$(grep -c SHOP report)" = 0 ]
+
+# Then the listed accounts bill only every third month, and one more has 4,000 of the purchases.
+awk -F, 'NR == 1 { print $0 ",every"; print "Market,,quarter"; next } { print $0 ",quarter" }' \
+  accounts.csv > quarterly.csv
+awk -F, '$2 !~ /^CLUB/ || substr($1, 6, 2) % 3 == 0' card.csv | sed 's/SHOPA/MARKET &/' > sparse.csv
+
+"$PROGRAM" quarterly.csv sparse.csv --today 2027-01-01 > report
+grep -qF 'Total to claim: 2,000.00' report
+[ "$(grep -c '^  Club...: 10.00 quarterly$' report)" = 200 ]
+[ "$(grep -c ' quarterly$' report)" = 201 ]
