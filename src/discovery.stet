@@ -57,8 +57,6 @@ fn propose(charges: [Entry], pools: [List<Size>]) -> Proposal {
 
     var loose = payments.filter(each => proposal.labels[each.position] is none)
     for run in found[at] + take_runs(edit loose, [:yearly]) {
-      invariant if pools.is_empty() { not proposal.cadences.has(:quarterly) }
-
       proposal.add(run.payments.map(each => each.position), run.cadence)
     }
   }

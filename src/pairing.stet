@@ -165,6 +165,8 @@ fn settle(offers: [List<Offer>], found: [Series], given: [Size?]) -> List<Owner>
 
     spec before = owners
     owners = settle_equals(equals, offers, found, owners)
+
+    // A series that was settled fairly stays so, since a level only adds owners.
     prove every at, owner in owners {
       given[at] is not none or is_fair(owner, offers[at], owners)
     } by {
