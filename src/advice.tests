@@ -677,3 +677,18 @@ test "one charge of a quarterly account is no subscription, and gives no renewal
   printed = report_on("name,every\nBeano,quarter\n", charged("11-10", "BEANO,20"))
   expect section(printed, each("SUBSCRIPTIONS ON THE LIST", "NEXT RENEWALS")) == ["None."]
 }
+
+test "a quarterly account doesn't go on into its namesake's charges" {
+  list = "name,price,every,cancelled\nWine Club (red),89,quarter,2026-06-01\nWine Club (white),59,quarter,\n"
+  lines = charged("02-10 05-10", "WINE CLUB,89") + charged("05-12 08-12 11-12", "WINE CLUB,59")
+  expect subscriptions(list, lines)
+    == ["Wine Club (red): 89.00 quarterly, ended", "Wine Club (white): 59.00 quarterly"]
+}
+
+test "a charge can be decided for each of two namesakes that take turns" {
+  list = "name,price\nDropbox (work),20\nDropbox (photos),50\n"
+  lines = charged("10-05 11-05", "DROPBOX,20") + charged("12-05", "DROPBOX,50")
+  rows =
+    "2026-10-05,DROPBOX,20,charge,Dropbox (work)\n2026-12-05,DROPBOX,50,charge,Dropbox (photos)"
+  expect subscriptions(list, lines, rows) == ["Dropbox (work): 20.00 monthly"]
+}

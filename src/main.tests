@@ -563,10 +563,10 @@ test "a refund that names a charge is refused" with scenarios {
     == CommandResult { exit_code: 1, stderr: "left-running: decisions.csv, line 3: {problem}\n" }
 }
 
-fn plain_report(list: Str, card: Str, options: Str = "") -> Text {
+fn plain_report(list: Str, card: Str, options: Str = "", today: Str = "2027-01-05") -> Text {
   var outcome = CommandResult {}
   scenarios.run(main, autostart: false, files: [("accounts.csv", list), ("visa.csv", card)], () => {
-    outcome = run_command("accounts.csv visa.csv --today 2027-01-05 {options}")
+    outcome = run_command("accounts.csv visa.csv --today {today} {options}")
   })
 
   expect outcome.exit_code == 0 and outcome.stderr == ""
@@ -894,5 +894,190 @@ test "a quarterly series takes the steady price, and then the earlier date" with
 
     WHAT TO DO WITH EACH ACCOUNT
       Wine Club  Close it.
+    """
+}
+
+test "a cancelled account doesn't claim a later series with another's name" with scenarios {
+  list = """
+    name,cancelled
+    YouTube Premium,2026-06-10
+    YouTube TV,
+    """
+
+  card = """
+    Date,Description,Debit
+    2026-01-05,GOOGLE *YouTube Premium,13.99
+    2026-02-05,GOOGLE *YouTube Premium,13.99
+    2026-03-05,GOOGLE *YouTube Premium,13.99
+    2026-04-05,GOOGLE *YouTube Premium,13.99
+    2026-05-05,GOOGLE *YouTube Premium,13.99
+    2026-06-05,GOOGLE *YouTube Premium,13.99
+    2026-07-20,GOOGLE *YouTube TV,82.99
+    2026-08-20,GOOGLE *YouTube TV,82.99
+    2026-09-20,GOOGLE *YouTube TV,82.99
+    2026-10-20,GOOGLE *YouTube TV,82.99
+    2026-11-20,GOOGLE *YouTube TV,82.99
+    2026-12-20,GOOGLE *YouTube TV,82.99
+    2027-01-06,GROCER,3.10
+    """
+
+  expect plain_report(list, card, today: "2027-01-08") == """
+    Subscriptions left running, as of 2027-01-08
+    The statements have 13 charges and 0 credits, from 2026-01-05 to 2027-01-06.
+    They cover less than two years, so a yearly subscription may not show up.
+
+    CHARGES AFTER CANCELLATION
+      None.
+
+    UNKNOWN SUBSCRIPTIONS
+      None.
+
+    SUBSCRIPTIONS THAT MAY BE ON THE LIST
+      None.
+
+    SUBSCRIPTIONS ON THE LIST
+      YouTube Premium: 13.99 monthly, ended
+        6 charges from 2026-01-05 to 2026-06-05, as GOOGLE *YouTube Premium
+      YouTube TV: 82.99 monthly
+        6 charges from 2026-07-20 to 2026-12-20, as GOOGLE *YouTube TV
+
+    ACCOUNTS WITH CHARGES BUT NO SERIES
+      None.
+
+    ACCOUNTS WITH NO VISIBLE PAYMENT
+      None.
+
+    NEXT RENEWALS
+      2027-01-20  82.99  monthly  YouTube TV
+      Left running, these would cost 995.88 a year.
+
+    WHAT TO DO WITH EACH ACCOUNT
+      YouTube Premium  Already cancelled.
+      YouTube TV       Close it.
+    """
+}
+
+test "a cancelled account doesn't claim a charge at its namesake's price" with scenarios {
+  list = """
+    name,price,every,paid on,cancelled,family files
+    Dropbox (work),19.99,month,2026-01-05,2026-06-10,
+    Dropbox (photos),49.99,year,2026-07-06,,yes
+    PayPal,,,,,
+    """
+
+  card = """
+    Date,Description,Debit
+    2026-01-05,DROPBOX,19.99
+    2026-02-05,DROPBOX,19.99
+    2026-03-05,DROPBOX,19.99
+    2026-04-05,DROPBOX,19.99
+    2026-05-05,DROPBOX,19.99
+    2026-06-05,DROPBOX,19.99
+    2026-07-06,PAYPAL *DROPBOX,49.99
+    2027-01-06,GROCER,3.10
+    """
+
+  expect plain_report(list, card, today: "2027-01-08") == """
+    Subscriptions left running, as of 2027-01-08
+    The statements have 8 charges and 0 credits, from 2026-01-05 to 2027-01-06.
+    They cover less than two years, so a yearly subscription may not show up.
+
+    CHARGES AFTER CANCELLATION
+      Dropbox (work), cancelled as of 2026-06-10: claim 0.00
+        2026-07-06  49.99  PAYPAL *DROPBOX  visa.csv:8  check: not part of a series
+      Total to claim: 0.00
+
+    UNKNOWN SUBSCRIPTIONS
+      None.
+
+    SUBSCRIPTIONS THAT MAY BE ON THE LIST
+      None.
+
+    SUBSCRIPTIONS ON THE LIST
+      Dropbox (work): 19.99 monthly, ended
+        6 charges from 2026-01-05 to 2026-06-05, as DROPBOX
+
+    ACCOUNTS WITH CHARGES BUT NO SERIES
+      Dropbox (photos): 1 charge, most recently 49.99 on 2026-07-06
+
+    ACCOUNTS WITH NO VISIBLE PAYMENT
+      PayPal  may be free, or paid some other way
+
+    NEXT RENEWALS
+      2027-07-06  49.99  yearly  Dropbox (photos) (by the list; one charge seen)
+      Left running, these would cost 49.99 a year.
+
+    WHAT TO DO WITH EACH ACCOUNT
+      Dropbox (work)    Wait: Dropbox (photos) has unsaved family files, and may depend on it.
+      Dropbox (photos)  Keep it open and paid until its family files are saved.
+      PayPal            Wait: Dropbox (photos) has unsaved family files, and may depend on it.
+    """
+}
+
+test "a change to the price of a namesake that bills alongside is followed" with scenarios {
+  list = """
+    name,price,paid on,cancelled
+    Netflix (home),15.49,2026-06-05,2026-09-20
+    Netflix (flat),17.99,2026-06-19,
+    """
+
+  card = """
+    Date,Description,Debit
+    2026-06-05,NETFLIX,15.49
+    2026-06-19,NETFLIX,17.99
+    2026-07-05,NETFLIX,15.49
+    2026-07-19,NETFLIX,17.99
+    2026-08-05,NETFLIX,15.49
+    2026-08-19,NETFLIX,17.99
+    2026-09-05,NETFLIX,15.49
+    2026-09-19,NETFLIX,17.99
+    2026-10-05,NETFLIX,17.99
+    2026-10-19,NETFLIX,17.99
+    2026-11-05,NETFLIX,17.99
+    2026-11-19,NETFLIX,17.99
+    2026-12-05,NETFLIX,17.99
+    2026-12-19,NETFLIX,17.99
+    2027-01-06,GROCER,3.10
+    """
+
+  expect plain_report(list, card, today: "2027-01-08") == """
+    Subscriptions left running, as of 2027-01-08
+    The statements have 15 charges and 0 credits, from 2026-06-05 to 2027-01-06.
+    They cover less than two years, so a yearly subscription may not show up.
+
+    CHARGES AFTER CANCELLATION
+      Netflix (home), cancelled as of 2026-09-20: claim 53.97
+        2026-10-05  17.99  NETFLIX  visa.csv:10  claim
+        2026-11-05  17.99  NETFLIX  visa.csv:12  claim
+        2026-12-05  17.99  NETFLIX  visa.csv:14  claim
+      Total to claim: 53.97
+
+    UNKNOWN SUBSCRIPTIONS
+      None.
+
+    SUBSCRIPTIONS THAT MAY BE ON THE LIST
+      None.
+
+    SUBSCRIPTIONS ON THE LIST
+      Netflix (home): 17.99 monthly
+        7 charges from 2026-06-05 to 2026-12-05, as NETFLIX
+        price 15.49, then 17.99 from 2026-10-05
+      Netflix (flat): 17.99 monthly
+        7 charges from 2026-06-19 to 2026-12-19, as NETFLIX
+
+    ACCOUNTS WITH CHARGES BUT NO SERIES
+      None.
+
+    ACCOUNTS WITH NO VISIBLE PAYMENT
+      None.
+
+    NEXT RENEWALS
+      2027-01-05  17.99  monthly  Netflix (home)
+      2027-01-19  17.99  monthly  Netflix (flat)
+      Left running, these would cost 431.76 a year.
+
+    WHAT TO DO WITH EACH ACCOUNT
+      Netflix (home)  It's cancelled but still billing. Tell the service to stop.
+      Netflix (flat)  Close it.
     """
 }
