@@ -139,3 +139,62 @@ test "a credit that names a cancelled account is deducted or shown" (before: Tex
   is_shown = found.doubts(0).has((credit, :unmatched_credit))
   expect found.refund_total() == if is_shown { 10 } else { 0 }
 }
+
+// The ways that a list can tell two accounts' charges apart, when they have one merchant.
+table Pair   | first: Str        | second: Str   | has_prices: Bool {
+  short_word | "YouTube Premium" | "YouTube TV"  | false
+  shorter    | "Dropbox Sign"    | "Dropbox"     | false
+  longer     | "Dropbox"         | "Dropbox Pro" | false
+  namesakes  | "Hulu (Dad)"      | "Hulu (Mum)"  | true
+}
+
+type Count = Int where 1 <= it <= 6
+type Periods = Int where -2 <= it <= 2
+
+// The second account starts some periods after the first one's last charge, or before it.
+test "no series has two accounts' charges, however one follows the other" (
+  pair: Pair,
+  cadences: [Cadence; 2],
+  counts: [Count; 2],
+  gap: Periods,
+  days_later: Shift,
+) {
+  (names, prices) = ([pair.first, pair.second], [Money(20), Money(each(22, 45))])
+  listed = List.filled_by(2, at => Account {
+    name: names[at],
+    price: if pair.has_prices { prices[at] } else { none },
+    cadence: cadences[at],
+  })
+
+  var first = repeated(cadences[0], counts[0], "2010-01-10", names[0].cut('(').0, prices[0])
+
+  // A last charge at neither price mustn't serve as a bridge.
+  first[first.size - 1].amount = each(20, 21)
+  start = cadences[0].after(first[first.size - 1].date, gap)?.plus_days(days_later)
+    else panic("that's within the calendar")
+  second = repeated(cadences[1], counts[1], "{start}", names[1].cut('(').0, prices[1])
+  for found in audited(listed, first + second).subscriptions {
+    expect not prices.all(price => found.series.charges.any(charge => charge.amount == price))
+  }
+}
+
+test "a change to a namesake's price is followed while that one bills too" (
+  cadence: Cadence,
+  before: Count,
+  after: Count,
+  days_apart: Periods,
+) {
+  home = Account { name: "Hulu (home)", price: 20, cadence, paid_on: day("2010-01-10") }
+  flat = Account { name: "Hulu (flat)", price: 22, cadence }
+  var own = repeated(cadence, 4 + before + after, "2010-01-10", "HULU", 22)
+  beside = own[each(1, 3)..].map(charge => Entry {
+    ..charge,
+    date: charge.date.plus_days(days_apart) else panic("that's within the calendar"),
+    line: 3,
+  })
+
+  for edit charge in own[..4 + before] { charge.amount = 20 }
+  found = audited([home, flat], own + beside)
+  expect found.subscriptions_of(0).map(each => each.series.charges.size) == [own.size]
+  expect found.subscriptions_of(1).map(each => each.series.charges.size) == [beside.size]
+}
