@@ -1,14 +1,10 @@
 # Notes
 
 ## Open questions
-- Should `quarter` win a tie with an account whose `every` is blank, or beat a longer name in the same
-  description? To keep rules 6 and 8, it doesn't: the series is "perhaps" either's.
-- Should `quarter` override the checks on a cancelled account's series? To keep rule 6, it doesn't. The
-  series is "perhaps" its own, and isn't claimed, if its `price` isn't borne out, or if it's a
-  storefront's and lacks the `paid on` date or, with no such date, began after the cancellation.
-- Should two charges a month apart turn a quarterly bill into a monthly one? Monthly series are found
-  first and survive two missed months, so one extra order at the usual price can do that. Deciding
-  that it's a purchase settles it.
+- Should a change from a namesake's price to an account's own be followed too? The exception only covers
+  a change to another's price, so that series is split, and its earlier part may go to the namesake.
+- Should a quarterly account prefer a set of its own charges to a larger set that points to another
+  account? It doesn't, so its own are left as lone charges if the other isn't listed as quarterly.
 
 ## Rules that must always hold
 1. No charge is counted in two subscriptions, and none is lost or made up.
@@ -30,6 +26,8 @@
     zero.
 13. A charge that's off the beat is never in a quarterly subscription.
 14. A list with no quarterly account gives the report that it would if there were no such cadence.
+15. No series has charges that point to different accounts, unless it changes to the price of one that
+    has its own series billing alongside.
 
 ## Other rules
 - A charge is dated by its transaction and not its posting, if the statement has both.
@@ -56,6 +54,9 @@
   price, three if the price moves a little, and five if it moves a lot. A yearly one needs two, or
   three if the price rises by over a half or falls by over a tenth.
 - A short series is dropped if similar purchases from that merchant could explain it.
+- A series that's only "perhaps" an account's counts as its own one alongside, if its charges point to
+  that account first.
+- A quarterly series doesn't change to another account's price while a charge at its own is on the beat.
 - A quarterly series needs two charges, at any prices, and is never dropped as a coincidence. Each is
   within 7 days of three or six calendar months after the one before.
 - A quarterly account's charges include those that are decided to be its own, and no other decided ones.
@@ -64,6 +65,9 @@
 - If quarterly accounts share charges, the best set of all is taken first. Each account gives one set.
 - A quarterly series is the best fit of a quarterly account that recognizes all of its charges, however
   they're worded. If two such series fit one account equally, both are only "perhaps" its own.
+- `quarter` doesn't beat a longer name, or override the checks on a cancelled account's series. That is
+  "perhaps" its own, and isn't claimed, if its `price` isn't borne out, or if it's a storefront's and
+  lacks the `paid on` date or, with no such date, began after the cancellation.
 - A weekly, monthly or quarterly series has ended once its card's statements lack two renewals, and a
   yearly one once they lack one. Statements that merely stop don't end it.
 - A cancelled account isn't expected to renew, unless it has already charged since.

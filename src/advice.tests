@@ -646,7 +646,14 @@ test "a quarterly account's refund has no charge that a longer name wins" {
   lines = charged("02-10 05-10", "WINE CLUB,89") + charged("08-10", "OLD TOWN WINE CLUB,50")
   printed = report_on(list, lines)
   expect printed.contains("Total to claim: 0.00")
-  expect printed.contains("(perhaps Wine Club or Old Town Wine Club): 50.00 quarterly")
+  expect subscriptions(list, lines) == ["Wine Club: 89.00 quarterly, ended"]
+  expect printed.contains("Old Town Wine Club: 1 charge, most recently 50.00")
+}
+
+test "`quarter` doesn't beat a longer name" {
+  list = "name,every\nWine Club,quarter\nOld Town Wine Club,\n"
+  expect subscriptions(list, charged(quarters, "OLD TOWN WINE CLUB,50"))
+    == ["OLD TOWN WINE CLUB (perhaps Wine Club or Old Town Wine Club): 50.00 quarterly"]
 }
 
 test "quarterly accounts each get their own series, though one's name is in the other's" {

@@ -7,10 +7,10 @@ import ./advice { Advice, Billing }
 import ./cadence { Cadence }
 import ./clues { Clues, Sighting }
 import ./decisions { Decisions, Verdict }
-import ./discovery
 import ./ledger { Ledger }
 import ./money { Money }
 import ./pairing { Owner }
+import ./pointing
 import ./refunds { Refund, is_owed, times_deducted, times_matched, times_refunded }
 import ./renewals { Renewal }
 import ./series { Series, times_in, times_placed }
@@ -370,11 +370,12 @@ pub fn conduct(
   }
 
   searched = book.charges.filter(charge => decided.on_charge(charge) != :no_account)
-  grouping = discovery.discover(searched, quarterly_pools(listed, searched, decided))
+  known = listed.map(account => Clues(account))
+  pools = quarterly_pools(listed, searched, decided)
+  grouping = pointing.series_in(searched, pools, listed, known, decided)
   owners = pairing.pair(listed, grouping.series, decided.on_series(grouping.series))
   subscriptions = subscriptions_in(grouping.series, owners, listed, book, today)
   lone = grouping.loose.map(charge => LoneCharge(charge, decided))
-  known = listed.map(account => Clues(account))
   estate = Estate {
     listed,
     book,

@@ -198,3 +198,48 @@ test "a change to a namesake's price is followed while that one bills too" (
   expect found.subscriptions_of(0).map(each => each.series.charges.size) == [own.size]
   expect found.subscriptions_of(1).map(each => each.series.charges.size) == [beside.size]
 }
+
+test "a namesake's series has to be billing when the price changes, or to start while it lasts" {
+  home = Account {
+    name: "Hulu (home)",
+    price: 20,
+    paid_on: day("2026-01-05"),
+    ends: day("2026-06-30"),
+  }
+
+  (from, count, changed, total) = each(
+    ("2026-01-19", 6, 1, 22),
+    ("2026-01-19", 7, 3, 66),
+    ("2026-08-19", 4, 3, 66),
+    ("2026-01-19", 3, 1, 0),
+    ("2026-01-19", 6, 3, 0),
+    ("2026-09-19", 3, 3, 0),
+  )
+
+  charges = repeated(:monthly, 6, "2026-01-05", "HULU", 20)
+    + repeated(:monthly, changed, "2026-07-05", "HULU", 22)
+    + repeated(:monthly, count, from, "HULU", 22)
+  expect audited([home, Account { name: "Hulu (flat)", price: 22 }], charges).refund_total()
+    == Money(total)
+}
+
+test "a change to another account's name isn't followed, though that one bills alongside" {
+  listed = [Account { name: "Sky Go", ends: day("2026-06-30") }, Account { name: "Sky TV" }]
+  charges = repeated(:monthly, 6, "2026-01-20", "SKY GO", 10)
+    + repeated(:monthly, 6, "2026-07-20", "SKY TV", 10)
+  expect audited(listed, charges + all_year("SKY TV")).refund_total() == 0
+}
+
+test "a namesake's series doesn't vouch for the taking of its own renewal" {
+  work = Account {
+    name: "Box (work)",
+    price: 20,
+    paid_on: day("2026-01-05"),
+    ends: day("2026-06-30"),
+  }
+
+  home = Account { name: "Box (home)", price: 50, cadence: each(Cadence.quarterly, none) }
+  charges = repeated(:monthly, 6, "2026-01-05", "BOX", 20)
+    + repeated(:quarterly, 8, "2025-01-06", "BOX", 50)
+  expect audited([work, home], charges).refund_total() == 0
+}

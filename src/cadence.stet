@@ -35,3 +35,9 @@ pub fn Cadence.step(self, from: Date, to: Date) -> Step {
     days_off: min(time.days_between(forward, to).abs(), time.days_between(backward, from).abs()),
   }
 }
+
+// True if the dates are too close for one to be the other's renewal.
+pub fn Cadence.is_one_period(self, a: Date, b: Date) -> Bool {
+  due = @after(min(a, b), 1) else return true
+  time.days_between(max(a, b), due) > @slack
+}

@@ -20,7 +20,7 @@ pub fn Sighting.new(entries: [Entry], cadence: Cadence?) -> Sighting {
 }
 
 pub type Clues {
-  account: Account,
+  pub readonly account: Account,
   names: List<List<Text>>,
   via: List<Text>,
   own_brands: Set<Text>,
@@ -264,6 +264,23 @@ fn Clues.longest_name_in(self, seen: Sighting, known: [Clues]) -> Int? {
       name.sum(word => word.size)
     })
     .max()
+}
+
+// Returns the accounts that have the longest name in a description.
+pub fn best_named(description: Str, known: [Clues]) -> List<Size> {
+  seen = Sighting { entries: [], cadence: none, wordings: [Wording(description)] }
+  var best = List<Size>(), longest = 0
+  for at, each in known {
+    size = each.longest_name_in(seen, known) else continue
+    if size > longest {
+      best.clear()
+      longest = size
+    }
+
+    if size == longest { best.push(at) }
+  }
+
+  best
 }
 
 // True if this account's name follows the biller's, which is its `via` or is before an asterisk.

@@ -42,6 +42,15 @@ pub fn Decisions.on_series(self, found: [Series]) -> List<Size?> {
   found.map(each => @owner_of(each))
 }
 
+// Unlike `on_series`, this allows decisions that disagree, since the series may yet be split.
+pub fn Decisions.first_owner(self, paid: Series) -> Size? {
+  for charge in paid.charges {
+    if @on_charge(charge) is :account(owner) { return owner }
+  }
+
+  none
+}
+
 // One of its charges is given to the owner, if there is one, and none to another account.
 pub spec fn Decisions.agrees_with(self, paid: Series, owner: Size?) -> Bool {
   (every charge in paid.charges {

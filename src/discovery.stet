@@ -1,16 +1,16 @@
 // Discovers the series among a ledger's charges.
 import ./cadence { Cadence }
 import ./joins
-import ./payment { Payment }
+import ./payment { Lead, Payment }
 import ./quarterly
 import ./runs { Run }
 import ./series { Grouping }
 import ./statement { Entry }
 import ./wording { Wording }
 
-// The charges have to be in order of date. Each pool has the positions of those that may be one
-// quarterly account's.
-pub fn discover(charges: [Entry], pools: [List<Size>] = []) -> Grouping {
+// The charges have to be in order of date, and each has a lead. Each pool has the positions of
+// those that may be one quarterly account's.
+pub fn discover(charges: [Entry], leads: [Lead], pools: [List<Size>]) -> Grouping {
   // Each charge is in one series or is loose.
   claim every charge: Entry {
     series.times_placed(result, charge) == series.times_in(charges, charge)
@@ -20,7 +20,7 @@ pub fn discover(charges: [Entry], pools: [List<Size>] = []) -> Grouping {
     every each in result.series { each.cadence != :quarterly }
   }
 
-  proposal = propose(charges, pools)
+  proposal = propose(charges, leads, pools)
   series.gather(charges, proposal.labels, proposal.cadences)
 }
 
@@ -34,11 +34,11 @@ fn Proposal.add(edit self, positions: [Size], cadence: Cadence) {
 
 // The longer cadences come later, since charges of a monthly series can be a quarter or a year
 // apart.
-fn propose(charges: [Entry], pools: [List<Size>]) -> Proposal {
+fn propose(charges: [Entry], leads: [Lead], pools: [List<Size>]) -> Proposal {
   claim if pools.is_empty() { not result.cadences.has(:quarterly) }
 
   var proposal = Proposal { labels: List.filled(charges.size, none) }
-  var merchants = payments_by_merchant(charges).values()
+  var merchants = payments_by_merchant(charges, leads).values()
   var found = List<List<Run>>()
   for edit loose in merchants {
     invariant every each in found {
@@ -50,7 +50,7 @@ fn propose(charges: [Entry], pools: [List<Size>]) -> Proposal {
 
   frequent = runs.positions(found.flat_map(each => each))
   left = pools.map(pool => pool.filter(at => not frequent.has(at)))
-  for set in quarterly.sets_in(charges, left) { proposal.add(set, :quarterly) }
+  for set in quarterly.sets_in(charges, leads, left) { proposal.add(set, :quarterly) }
 
   for at, payments in merchants {
     invariant if pools.is_empty() { not proposal.cadences.has(:quarterly) }
@@ -64,7 +64,7 @@ fn propose(charges: [Entry], pools: [List<Size>]) -> Proposal {
   proposal
 }
 
-fn payments_by_merchant(charges: [Entry]) -> Map<Text, List<Payment>> {
+fn payments_by_merchant(charges: [Entry], leads: [Lead]) -> Map<Text, List<Payment>> {
   wordings = charges.map(charge => Frozen.of(Wording(charge.description)))
 
   // DISNEYPLUS goes with DISNEY PLUS, if the statements have both.
@@ -85,6 +85,7 @@ fn payments_by_merchant(charges: [Entry]) -> Map<Text, List<Payment>> {
       amount: charge.amount,
       card: charge.card,
       wording: described,
+      bound_to: leads[position].bound_to(),
     })
   }
 

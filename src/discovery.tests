@@ -3,6 +3,10 @@ import time
 import ./fixtures { apple, day, entry, repeated }
 import ./money { Amount, Money }
 
+fn series_among(charges: [Entry], pools: [List<Size>] = []) -> List<series.Series> {
+  discover(charges.sorted_by(charge => charge.date), charges.map(_ => Lead {}), pools).series
+}
+
 // Gives each series' cadence, number of charges and latest price. The charges are all one
 // account's, which is `listed` at that cadence.
 fn summary(charges: [Entry], listed: Cadence? = none) -> Text {
@@ -10,7 +14,7 @@ fn summary(charges: [Entry], listed: Cadence? = none) -> Text {
     if listed == :quarterly { 1 } else { 0 },
     List.filled_by(charges.size, at => Size(at)),
   )
-  discover(charges.sorted_by(charge => charge.date), pools).series
+  series_among(charges, pools)
     .map(each => "{each.cadence.name} {each.charges.size} {each.last().amount}")
     .sorted()
     .join(", ")
@@ -154,7 +158,7 @@ test "any series has one merchant and rising dates" (purchases: List<Purchase>) 
     )
   })
 
-  for found in discover(charges.sorted_by(charge => charge.date)).series {
+  for found in series_among(charges) {
     for at in 1..found.charges.size {
       expect found.charges[at].description == found.first().description
       expect found.charges[at].date > found.charges[at - 1].date

@@ -27,9 +27,11 @@ pub fn join(take joined: List<Run>, edit loose: List<Payment>, cadence: Cadence)
   loop {
     run_count = joined.size
     pieces = joined + loose.map(each => Run { cadence, payments: [each] })
+    bound_to = pieces.map(piece => piece.bound_to())
     candidates = possible_links(pieces, run_count, loose)
+      .filter(link => not links.clash(bound_to[link.from], bound_to[link.to]))
     if candidates.is_empty() { return pieces[..run_count] }
-    joined = links.chains(pieces.size, candidates)
+    joined = links.chains(bound_to, candidates)
       .map(chain => Run { cadence, payments: chain.flat_map(at => pieces[at].payments) })
       .filter(run => run.payments.size > 1)
     runs.remove(edit loose, joined)

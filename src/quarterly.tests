@@ -1,9 +1,11 @@
 import ./fixtures { entry, repeated }
 import ./money { Amount, Money }
 
+const no_leads = [Lead {}; 10]
+
 // Returns the set of one account that has all of the charges.
-fn chosen(charges: [Entry]) -> List<Size> {
-  sets_in(charges, [List.filled_by(charges.size, at => Size(at))]).flat_map(set => set)
+fn chosen(charges: [Entry], leads: [Lead] = no_leads) -> List<Size> {
+  sets_in(charges, leads, [List.filled_by(charges.size, at => Size(at))]).flat_map(set => set)
 }
 
 fn paid(lines: [(Str, Amount)]) -> List<Entry> {
@@ -41,12 +43,13 @@ test "accounts that share charges take a set each, while there are any" {
       + repeated(:quarterly, 3, "2026-02-10", "APPS", 9)
   ).sorted_by(charge => charge.date)
   all: List<Size> = [0, 1, 2, 3, 4]
-  expect "{sets_in(charges, [all])}" == "[[1, 3, 4]]"
-  expect "{sets_in(charges, List.filled(each(2, 3), all))}" == "[[1, 3, 4], [0, 2]]"
+  expect "{sets_in(charges, no_leads, [all])}" == "[[1, 3, 4]]"
+  expect "{sets_in(charges, no_leads, List.filled(each(2, 3), all))}" == "[[1, 3, 4], [0, 2]]"
 }
 
 type Quarter = Int where 0 <= it <= 5
 type Delay = Int where 0 <= it <= 12
+type Place = Int where 0 <= it <= 1
 data Drawn { quarter: Quarter, delay: Delay, is_dearer: Bool }
 
 fn charges_of(drawn: [Drawn]) -> List<Entry> {
@@ -68,7 +71,7 @@ fn follows(earlier: Entry, later: Entry) -> Bool {
 }
 
 // A slow model, from the ticket's words. It lists every set that keeps the beat.
-fn by_trying_all(charges: [Entry]) -> List<Size> {
+fn by_trying_all(charges: [Entry], leads: [Lead]) -> List<Size> {
   var sets = List<List<Size>>()
   for at, charge in charges {
     longer = sets.filter(set => follows(charges[set[set.size - 1]], charge)).map(set => set + [at])
@@ -76,6 +79,7 @@ fn by_trying_all(charges: [Entry]) -> List<Size> {
     sets.push([at])
   }
 
+  sets.retain(set => Set.of(set.filter_map(at => leads[at].account)).size <= 1)
   ranked = sets.filter(set => set.size >= 2).sorted_by(set => {
     var prices = set.map(at => charges[at].amount)
     prices.dedup()
@@ -85,19 +89,22 @@ fn by_trying_all(charges: [Entry]) -> List<Size> {
   ranked.first() else []
 }
 
-test "the set is the best of all that keep the beat" (drawn: [Drawn; 10]) {
+test "the set is the best of all that keep the beat" (drawn: [Drawn; 10], accounts: [Place?; 10]) {
   charges = charges_of(drawn[..each(4, 10)])
-  expect chosen(charges) == by_trying_all(charges)
+  expect chosen(charges) == by_trying_all(charges, no_leads)
+  leads = accounts.map(account => Lead { account, is_firm: true })
+  expect chosen(charges, leads) == by_trying_all(charges, leads)
 }
 
 test "the order of the accounts decides nothing, and no charge is in two sets" (
   drawn: [Drawn; 10],
   lacks: [[Bool; 10]; 3],
+  accounts: [Place?; 10],
 ) {
-  charges = charges_of(drawn)
+  (charges, leads) = (charges_of(drawn), accounts.map(account => Lead { account, is_firm: true }))
   pools = lacks.map(lacking => List.filled_by(10, at => Size(at)).filter(at => not lacking[at]))
-  sets = sets_in(charges, pools)
-  expect sets == sets_in(charges, pools.reversed())
+  sets = sets_in(charges, leads, pools)
+  expect sets == sets_in(charges, leads, pools.reversed())
   expect Set.of(sets.flat_map(set => set)).size == sets.sum(set => set.size)
   expect sets.all(set => pools.any(pool => set.all(at => pool.has(at))))
 }

@@ -11,6 +11,10 @@ pub data Run { cadence: Cadence, payments: List<Payment> } where payments.size >
 pub fn Run.first(self) -> read Payment { @payments[0] }
 pub fn Run.last(self) -> read Payment { @payments[@payments.size - 1] }
 
+pub fn Run.bound_to(self) -> Size? {
+  @payments.first_where(each => each.bound_to is not none)?.bound_to
+}
+
 // Each pass searches among the charges that have these things in common. Whole wordings go first,
 // so that a bill whose amount wanders isn't cut up by the amounts that happen to repeat.
 table Pass          | same_words: Bool | same_price: Bool {
@@ -96,7 +100,7 @@ fn propose(group: [Payment], cadence: Cadence) -> List<Run> {
     }
   }
 
-  links.chains(group.size, candidates)
+  links.chains(group.map(each => each.bound_to), candidates)
     .map(chain => Run { cadence, payments: chain.map(at => group[at]) })
 }
 

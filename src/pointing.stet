@@ -1,0 +1,137 @@
+// Which account each charge points to, and a search for series that keeps different accounts'
+// charges apart.
+import ./accounts { Account }
+import ./clues { Clues }
+import ./decisions { Decisions }
+import ./discovery
+import ./pairing { Owner }
+import ./payment { Lead }
+import ./series { Grouping, Series, times_in, times_placed }
+import ./statement { Entry }
+
+// A charge points to the account with the longest name in it. Among equals, it points to the only
+// one with its price.
+pub fn points_to(charge: Entry, known: [Clues]) -> Size? {
+  choose(clues.best_named(charge.description, known), charge, known)
+}
+
+fn choose(equals: [Size], charge: Entry, known: [Clues]) -> Size? {
+  if equals is [only] { return only }
+  [priced] =
+    equals.filter(account => known[account].account.price == charge.amount) else return none
+  priced
+}
+
+// The charges and the pools are as for `discovery.discover`.
+pub fn series_in(
+  charges: [Entry],
+  pools: [List<Size>],
+  listed: [Account],
+  known: [Clues],
+  decided: Decisions,
+) -> Grouping {
+  claim every charge: Entry { times_placed(result, charge) == times_in(charges, charge) }
+  claim if pools.is_empty() {
+    every each in result.series { each.cadence != :quarterly }
+  }
+
+  // Whether a change to another account's price may be followed depends on which series there are.
+  // So all such changes are allowed at first, and each round rules out those that were wrong.
+  var leads = first_leads(charges, known)
+  loop {
+    grouping = discovery.discover(charges, leads, pools)
+    mixed = Set.of(wrongly_mixed(grouping.series, listed, known, decided))
+    if mixed.is_empty() { return grouping }
+    before = copy leads
+    for at, charge in charges {
+      if mixed.has(charge) { leads[at].is_firm = true }
+    }
+
+    if leads == before { panic("the search keeps firm leads apart") }
+  }
+}
+
+fn first_leads(charges: [Entry], known: [Clues]) -> List<Lead> {
+  var named = Map<Text, List<Size>>()
+  charges.map(charge => {
+    equals =
+      named.get_or_insert_by(charge.description, () => clues.best_named(charge.description, known))
+    Lead { account: choose(equals, charge, known), is_firm: equals.size == 1 }
+  })
+}
+
+// Returns the account that a series' charges point to first.
+fn first_account(paid: Series, known: [Clues]) -> Size? {
+  for charge in paid.charges {
+    if points_to(charge, known) is some(account) { return account }
+  }
+
+  none
+}
+
+fn share_of(account: Size, paid: Series, known: [Clues]) -> List<Entry> {
+  paid.charges.filter(charge => points_to(charge, known) == account)
+}
+
+// Returns the charges on both sides of each change of account that mustn't be followed.
+fn wrongly_mixed(
+  found: [Series],
+  listed: [Account],
+  known: [Clues],
+  decided: Decisions,
+) -> List<Entry> {
+  owners = pairing.pair(listed, found, found.map(each => decided.first_owner(each)))
+  var mixed = List<Entry>()
+  for paid in found {
+    own = first_account(paid, known) else continue
+    for other in Set.of(paid.charges.filter_map(charge => points_to(charge, known))) {
+      if other != own and not may_follow(paid, own, other, found, owners, known) {
+        mixed.append(share_of(own, paid, known) + share_of(other, paid, known))
+      }
+    }
+  }
+
+  mixed
+}
+
+// True if a series only changes to the other account's price, and that account has its own series
+// billing alongside.
+fn may_follow(
+  paid: Series,
+  own: Size,
+  other: Size,
+  found: [Series],
+  owners: [Owner],
+  known: [Clues],
+) -> Bool {
+  changed = share_of(other, paid, known)
+  if not changed.all(charge => clues.best_named(charge.description, known).has(own)) {
+    return false
+  }
+
+  // A quarterly bill that isn't listed so shows as yearly series, which would vouch for its own
+  // remaining charges.
+  may_be_yearly = paid.cadence == :yearly or known[other].account.cadence == :yearly
+  for at, each in found {
+    if each == paid or (each.cadence == :yearly and not may_be_yearly) { continue }
+    is_its_own = owners[at] == :listed(other)
+      or (owners[at].may_be(other) and first_account(each, known) == other)
+    if is_its_own and bills_alongside(each, changed) { return true }
+  }
+
+  false
+}
+
+// True if the series overlaps the charges, and has paid for the same period as one of them. So that
+// one isn't a renewal that the series lacks.
+fn bills_alongside(paid: Series, charges: [Entry]) -> Bool {
+  (first, last) = (paid.first().date, paid.last().date)
+  has_begun = charges.any(each => first <= each.date)
+  goes_on = charges.any(each => each.date <= last)
+    or charges.all(each => paid.cadence.is_one_period(last, each.date))
+  has_begun
+    and goes_on
+    and charges.any(
+      each => paid.charges.any(own => paid.cadence.is_one_period(own.date, each.date))
+    )
+}
