@@ -144,9 +144,12 @@ fn Wording.is_merchants_word(self, at: Size) -> Bool {
 }
 
 fn Wording.has_name(self, name: [Text], may_end_at: fn(Size) -> Bool) -> Bool {
-  wanted = name.join("")
-  if wanted == "" { return false }
-  for start in 0..@tokens.size {
+  first_word = name.first() else return false
+  for start, token in @tokens {
+    // Every charge is compared with every account, and this rules out most without building text.
+    if not token.starts_with(first_word) and not first_word.starts_with(token) { continue }
+
+    wanted = name.join("")
     var spelled = ""
     for end in start..@tokens.size {
       spelled += @tokens[end]
