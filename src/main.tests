@@ -1081,3 +1081,71 @@ test "a change to the price of a namesake that bills alongside is followed" with
       Netflix (flat)  Close it.
     """
 }
+
+test "a quarterly account doesn't claim whatever is on its beat" with scenarios {
+  list = """
+    name,price,every,paid on,cancelled
+    Wine Club (red),89.00,quarter,2025-01-05,2025-11-01
+    Wine Club (white),59.00,quarter,2025-07-07,
+    The Times,78.00,quarter,,2026-05-01
+    """
+
+  card = """
+    Date,Description,Debit
+    2025-01-05,WINE CLUB,89.00
+    2025-04-05,WINE CLUB,89.00
+    2025-07-05,WINE CLUB,89.00
+    2025-07-07,WINE CLUB,59.00
+    2025-07-09,THE TIMES,78.00
+    2025-10-05,WINE CLUB,89.00
+    2025-10-07,WINE CLUB,59.00
+    2025-10-09,THE TIMES,78.00
+    2026-01-07,WINE CLUB,59.00
+    2026-01-09,THE TIMES,78.00
+    2026-04-07,WINE CLUB,59.00
+    2026-04-09,THE TIMES,78.00
+    2026-07-07,WINE CLUB,59.00
+    2026-10-07,WINE CLUB,59.00
+    2026-10-12,TIMES SQUARE HOTEL,640.00
+    2027-01-06,GROCER,3.10
+    """
+
+  expect plain_report(list, card, today: "2027-01-08") == """
+    Subscriptions left running, as of 2027-01-08
+    The statements have 16 charges and 0 credits, from 2025-01-05 to 2027-01-06.
+
+    CHARGES AFTER CANCELLATION
+      The Times, cancelled as of 2026-05-01: claim 0.00
+        2026-10-12  640.00  TIMES SQUARE HOTEL  visa.csv:16  check: not part of a series
+      Total to claim: 0.00
+
+    UNKNOWN SUBSCRIPTIONS
+      None.
+
+    SUBSCRIPTIONS THAT MAY BE ON THE LIST
+      None.
+
+    SUBSCRIPTIONS ON THE LIST
+      Wine Club (red): 89.00 quarterly, ended
+        4 charges from 2025-01-05 to 2025-10-05, as WINE CLUB
+      Wine Club (white): 59.00 quarterly
+        6 charges from 2025-07-07 to 2026-10-07, as WINE CLUB
+      The Times: 78.00 quarterly, ended
+        4 charges from 2025-07-09 to 2026-04-09, as THE TIMES
+
+    ACCOUNTS WITH CHARGES BUT NO SERIES
+      None.
+
+    ACCOUNTS WITH NO VISIBLE PAYMENT
+      None.
+
+    NEXT RENEWALS
+      2027-01-07  59.00  quarterly  Wine Club (white)
+      Left running, these would cost 236.00 a year.
+
+    WHAT TO DO WITH EACH ACCOUNT
+      Wine Club (red)    Already cancelled.
+      Wine Club (white)  Close it.
+      The Times          It's cancelled, but may still be billing. Check its later charges.
+    """
+}
