@@ -50,7 +50,24 @@ test "accounts that share charges take a set each, while there are any" {
 type Quarter = Int where 0 <= it <= 5
 type Delay = Int where 0 <= it <= 12
 type Place = Int where 0 <= it <= 1
-data Drawn { quarter: Quarter, delay: Delay, is_dearer: Bool }
+data Drawn { quarter: Quarter, delay: Delay, is_dearer: Bool, style: Style }
+
+// Descriptions with one number differ only by letter case, references and the bank's own words.
+table Style  | description: Str                 | wording: Int {
+  plain      | "WINE CLUB"                      | 0
+  lower_case | "Wine Club"                      | 0
+  referenced | "WINE CLUB*AB-1234 REF 7K2"      | 0
+  from_bank  | "CARD PURCHASE 04 MAR WINE CLUB" | 0
+  debited    | "WINE CLUB DIRECT DEBIT"         | 0
+  hotel      | "WINE CLUB HOTEL"                | 1
+  numbered   | "Wine Club Hotel0412"            | 1
+  short_word | "WINE CLUB TV"                   | 2
+  paypal     | "PAYPAL *WINE CLUB"              | 3
+}
+
+fn wording_of(charge: Entry) -> Int? {
+  Style.all.first_where(style => style.description == charge.description)?.wording
+}
 
 fn charges_of(drawn: [Drawn]) -> List<Entry> {
   due = repeated(:quarterly, 6, "2025-11-24", "WINE CLUB", 8)
@@ -59,11 +76,13 @@ fn charges_of(drawn: [Drawn]) -> List<Entry> {
       ..due[0],
       date: due[each.quarter].date.plus_days(each.delay) else panic("that's within the calendar"),
       amount: if each.is_dearer { 9 } else { 8 },
+      description: each.style.description,
     })
     .sorted_by(charge => charge.date)
 }
 
 fn follows(earlier: Entry, later: Entry) -> Bool {
+  if earlier.amount != later.amount and wording_of(earlier) != wording_of(later) { return false }
   [3, 6].any(months => {
     due = earlier.date.plus_months(months) else panic("that's within the calendar")
     time.days_between(due, later.date).abs() <= 7
