@@ -57,7 +57,7 @@
 - A series that's only "perhaps" an account's counts as its own one alongside, if its charges point to
   that account first.
 - A quarterly series doesn't change to another account's price while a charge at its own is on the beat.
-- A quarterly series needs two charges, at any prices, and is never dropped as a coincidence. Each is
+- A quarterly series needs two charges, and is never dropped as a coincidence. Each is
   within 7 days of three or six calendar months after the one before.
 - A quarterly account's charges include those that are decided to be its own, and no other decided ones.
 - Sets of quarterly charges are compared by date from their first charge on. If the dates are all the

@@ -699,3 +699,12 @@ test "a charge can be decided for each of two namesakes that take turns" {
     "2026-10-05,DROPBOX,20,charge,Dropbox (work)\n2026-12-05,DROPBOX,50,charge,Dropbox (photos)"
   expect subscriptions(list, lines, rows) == ["Dropbox (work): 20.00 monthly"]
 }
+
+test "a quarterly series crosses a new amount and wording only between two decided charges" {
+  list = "name,every\nBeano,quarter\n"
+  (first, second) = ("2026-08-10,BEANO,20", "2026-11-10,BEANO COMIC,25")
+  lines = "{first}\n{second}\n"
+  expect subscriptions(list, lines, each("", "{first},charge,Beano", "{second},charge,Beano")) == []
+  expect subscriptions(list, lines, "{first},charge,Beano\n{second},charge,Beano")
+    == ["Beano: 25.00 quarterly"]
+}

@@ -37,7 +37,7 @@ pub fn series_in(
 
   // Whether a change to another account's price may be followed depends on which series there are.
   // So all such changes are allowed at first, and each round rules out those that were wrong.
-  var leads = first_leads(charges, known)
+  var leads = first_leads(charges, known, decided)
   loop {
     grouping = discovery.discover(charges, leads, pools)
     mixed = Set.of(wrongly_mixed(grouping.series, listed, known, decided))
@@ -51,12 +51,16 @@ pub fn series_in(
   }
 }
 
-fn first_leads(charges: [Entry], known: [Clues]) -> List<Lead> {
+fn first_leads(charges: [Entry], known: [Clues], decided: Decisions) -> List<Lead> {
   var named = Map<Text, List<Size>>()
   charges.map(charge => {
     equals =
       named.get_or_insert_by(charge.description, () => clues.best_named(charge.description, known))
-    Lead { account: choose(equals, charge, known), is_firm: equals.size == 1 }
+    Lead {
+      account: choose(equals, charge, known),
+      is_firm: equals.size == 1,
+      is_decided: decided.on_charge(charge) != :undecided,
+    }
   })
 }
 

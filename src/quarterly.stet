@@ -2,23 +2,42 @@
 import time { Date }
 import ./cadence { Cadence }
 import ./links
+import ./money { Amount }
 import ./payment { Lead }
 import ./statement { Entry }
+import ./wording
 
 // Each pool has one account's charges, and gives at most one set. Pools and sets are rising
-// positions in `charges`, which are in order of date.
-pub fn sets_in(charges: [Entry], leads: [Lead], pools: [List<Size>]) -> List<List<Size>> {
+// positions in `entries`, which are in order of date.
+pub fn sets_in(entries: [Entry], leads: [Lead], pools: [List<Size>]) -> List<List<Size>> {
   claim result.size <= pools.size
 
-  var bids = pools.filter_map(pool => best_bid(charges, leads, pool)), sets = List<List<Size>>()
+  pooled = Set.of(pools.flat_map(pool => pool))
+  charges = List.filled_by(entries.size, at => Charge {
+    date: entries[at].date,
+    amount: entries[at].amount,
+    words: if pooled.has(at) { wording.plain_text(entries[at].description) } else { "" },
+    lead: leads[at],
+  })
+
+  var bids = pools.filter_map(pool => best_bid(charges, pool)), sets = List<List<Size>>()
   while bids.find_min_by(bid => bid.rank(charges)) is some(best) {
     set = bids.remove(best).set
     taken = Set.of(set)
-    bids = bids.filter_map(bid => bid.without(taken, charges, leads))
+    bids = bids.filter_map(bid => bid.without(taken, charges))
     sets.push(set)
   }
 
   sets
+}
+
+data Charge { date: Date, amount: Amount, words: Text, lead: Lead }
+
+// A pool's decided charges are all its own account's.
+fn Charge.could_renew(self, earlier: Charge) -> Bool {
+  @amount == earlier.amount
+    or @words == earlier.words
+    or (@lead.is_decided and earlier.lead.is_decided)
 }
 
 // The best set in what's left of one account's pool.
@@ -26,41 +45,44 @@ data Bid { pool: List<Size>, set: List<Size>, price_changes: Int }
 
 // If two accounts want one set, the one with more to choose from looks again. So the order of the
 // list decides nothing. Whose a set is, is left to pairing.
-fn Bid.rank(self, charges: [Entry]) -> (Int, Int, List<Date>, Int, [Size], [Size]) {
+fn Bid.rank(self, charges: [Charge]) -> (Int, Int, List<Date>, Int, [Size], [Size]) {
   (-@set.size, @price_changes, @set.map(at => charges[at].date), @pool.size, @pool[..], @set[..])
 }
 
-fn Bid.without(self, taken: Set<Size>, charges: [Entry], leads: [Lead]) -> Bid? {
+fn Bid.without(self, taken: Set<Size>, charges: [Charge]) -> Bid? {
   pool = @pool.filter(at => not taken.has(at))
-  if @set.any(at => taken.has(at)) { best_bid(charges, leads, pool) } else { Bid { ..self, pool } }
+  if @set.any(at => taken.has(at)) { best_bid(charges, pool) } else { Bid { ..self, pool } }
 }
 
 // A pool may have charges that are bound to several accounts, so each account's are tried in turn.
-fn best_bid(charges: [Entry], leads: [Lead], pool: [Size]) -> Bid? {
-  accounts = Set.of(pool.filter_map(at => leads[at].bound_to()))
-  if accounts.is_empty() { return best_on_beat(charges, leads, pool) }
+fn best_bid(charges: [Charge], pool: [Size]) -> Bid? {
+  accounts = Set.of(pool.filter_map(at => charges[at].lead.bound_to()))
+  if accounts.is_empty() { return best_on_beat(charges, pool) }
   bids = accounts.filter_map(account => {
-    best_on_beat(charges, leads, pool.filter(at => not links.clash(leads[at].bound_to(), account)))
+    best_on_beat(charges, pool.filter(at => not links.clash(charges[at].lead.bound_to(), account)))
   })
 
-  Bid { ..try bids.min_by(bid => bid.rank(charges)), pool }
+  bids.map(bid => Bid { ..bid, pool }).min_by(bid => bid.rank(charges))
 }
 
 // The best set that begins with one charge. It goes on as the tail at `next` does.
 data Tail { date: Date, size: Int = 1, price_changes: Int = 0, next: Size? = none }
 
-fn best_on_beat(charges: [Entry], leads: [Lead], pool: [Size]) -> Bid? {
+fn best_on_beat(charges: [Charge], pool: [Size]) -> Bid? {
   var tails = pool.map(at => Tail { date: charges[at].date })
   for from in reverse 0..pool.size {
-    (date, account) = (tails[from].date, leads[pool[from]].account)
+    earlier = charges[pool[from]]
+    (date, account) = (earlier.date, earlier.lead.account)
     for quarters in 1..=Cadence.quarterly.most_periods {
       (start, end) = on_the_beat(tails, date, quarters) else continue
 
       // An account that's still billed its own price hasn't changed to another's.
-      is_renewed = pool[start..end].any(at => leads[at].account == account)
+      is_renewed = pool[start..end].any(at => charges[at].lead.account == account)
       for next in start..end {
-        if is_renewed and links.clash(account, leads[pool[next]].account) { continue }
-        change = if charges[pool[next]].amount == charges[pool[from]].amount { 0 } else { 1 }
+        later = charges[pool[next]]
+        if not later.could_renew(earlier) { continue }
+        if is_renewed and links.clash(account, later.lead.account) { continue }
+        change = if later.amount == earlier.amount { 0 } else { 1 }
         tail = Tail {
           date,
           size: tails[next].size + 1,

@@ -47,6 +47,12 @@ test "accounts that share charges take a set each, while there are any" {
   expect "{sets_in(charges, no_leads, List.filled(each(2, 3), all))}" == "[[1, 3, 4], [0, 2]]"
 }
 
+test "of sets with the same dates the first is taken, whichever account it points to" {
+  charges = paid([("2026-01-10", 9), ("2026-01-10", 9), ("2026-01-10", 9), ("2026-04-10", 9)])
+  (first, second) = (Lead { account: 0, is_firm: true }, Lead { account: 1, is_firm: true })
+  expect chosen(charges, [first, first, second, Lead {}]) == [0, 3]
+}
+
 type Quarter = Int where 0 <= it <= 5
 type Delay = Int where 0 <= it <= 12
 type Place = Int where 0 <= it <= 1

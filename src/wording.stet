@@ -175,6 +175,22 @@ pub fn tokens_of(text: Str) -> List<Text> {
     .map(token => copy spelled_out(token))
 }
 
+// Returns a description without its letter case, references, dates and the bank's own words. Unlike
+// `Wording.words`, this keeps a storefront, and a short word such as TV.
+pub fn plain_text(description: Str) -> Text {
+  var words = List<Text>()
+  for part in description.replace("*", " ").words() {
+    for token in tokens_of(part) {
+      word = lasting_part(token) else continue
+      is_reference =
+        has_digit(word) or word is "ref" | "reference" or (has_digit(part) and word.size <= 3)
+      if not (is_reference or is_month(word) or bank_words.words().has(word)) { words.push(word) }
+    }
+  }
+
+  words.join(" ")
+}
+
 fn spelled_out(token: Str) -> Str {
   match token {
     "amzn" => "amazon"
