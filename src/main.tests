@@ -1149,3 +1149,56 @@ test "a quarterly account doesn't claim whatever is on its beat" with scenarios 
       The Times          It's cancelled, but may still be billing. Check its later charges.
     """
 }
+
+test "a lone charge under a shorter name is shown, or makes its payer wait" with scenarios {
+  list = """
+    name,price,every,cancelled,family files
+    Flickr Pro,,,,yes
+    Norton 360,94.99,year,2026-02-01,
+    PayPal,,,,
+    """
+
+  card = """
+    Date,Description,Debit
+    2026-03-06,PAYPAL *FLICKR,71.99
+    2026-03-09,NORTON *AP1234567,94.99
+    2026-08-22,NORTON GARAGE,40.00
+    2027-01-06,GROCER,3.10
+    """
+
+  expect plain_report(list, card, today: "2027-01-08") == """
+    Subscriptions left running, as of 2027-01-08
+    The statements have 4 charges and 0 credits, from 2026-03-06 to 2027-01-06.
+    They cover less than two years, so a yearly subscription may not show up.
+
+    CHARGES AFTER CANCELLATION
+      Norton 360, cancelled as of 2026-02-01: claim 0.00
+        2026-03-09  94.99  NORTON *AP1234567  visa.csv:3  check: not part of a series
+      Total to claim: 0.00
+
+    UNKNOWN SUBSCRIPTIONS
+      None.
+
+    SUBSCRIPTIONS THAT MAY BE ON THE LIST
+      None.
+
+    SUBSCRIPTIONS ON THE LIST
+      None.
+
+    ACCOUNTS WITH CHARGES BUT NO SERIES
+      Norton 360: 1 charge, most recently 94.99 on 2026-03-09
+
+    ACCOUNTS WITH NO VISIBLE PAYMENT
+      Flickr Pro  may be free, or paid some other way
+      PayPal      may be free, or paid some other way
+
+    NEXT RENEWALS
+      2027-03-09  94.99  yearly  Norton 360 (by the list; one charge seen)
+      Left running, these would cost 94.99 a year.
+
+    WHAT TO DO WITH EACH ACCOUNT
+      Flickr Pro  Keep it open and paid until its family files are saved.
+      Norton 360  It's cancelled, but may still be billing. Check its later charges.
+      PayPal      Wait: Flickr Pro has unsaved family files, and may depend on it.
+    """
+}
