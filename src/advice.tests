@@ -708,3 +708,44 @@ test "a quarterly series crosses a new amount and wording only between two decid
   expect subscriptions(list, lines, "{first},charge,Beano\n{second},charge,Beano")
     == ["Beano: 25.00 quarterly"]
 }
+
+// What a row may say of a charge of 9.99 on 8 March, and whether that makes it the account's.
+table Clue    | cells: Str        | agrees: Bool {
+  absent      | ","               | false
+  price       | "9.99,"           | true
+  date        | ",2026-03-08"     | true
+  price_alone | "9.99,2026-04-08" | true
+  date_alone  | "5.00,2026-03-08" | false
+  other_date  | ",2026-04-08"     | false
+}
+
+test "exactly those who bill for unsaved files wait, however much of the name one charge has" (
+  biller: Biller,
+  clue: Clue,
+) {
+  (name, service) = each(
+    ("Flickr Pro", "FLICKR PRO"),
+    ("Flickr Pro", "FLICKR"),
+    ("The Flickr Plan (Dad)", "Flickr.com 4029357733 RENEWAL"),
+    ("500px Pro", "500PX"),
+  )
+
+  list = "name,billed as,price,paid on,family files\n{name},,{clue.cells},yes\n"
+    + Biller.all.map(each => "{each.row}\n").join("")
+  expect told(list, monthly(biller.mark + service, [3]))[1..]
+    == Biller.all.map(each => if each == biller { wait_for(name) } else { copy close_it })
+}
+
+test "a lone charge under the first word is shown as one with the whole name is, if the row agrees" (
+  biller: Biller?,
+  clue: Clue,
+) {
+  list = "name,billed as,price,paid on,every,cancelled\nNorton Plus,,{clue.cells},year,2026-02-01\n{biller?.row else ""}"
+  lines = monthly("{biller?.mark else ""}NORTON PLUS", [3])
+  printed = report_on(list, lines.replace("PLUS", "1234"))
+  if clue.agrees {
+    expect printed == report_on(list, lines).replace("PLUS", "1234")
+  } else {
+    expect instructions(printed)[0] == already_cancelled and not printed.contains("NORTON")
+  }
+}
