@@ -28,6 +28,8 @@
 14. A list with no quarterly account gives the report that it would if there were no such cadence.
 15. No series has charges that point to different accounts, unless it changes to the price of one that
     has its own series billing alongside.
+16. I'm never told to close the payer of an undecided lone charge that may be for unsaved family files,
+    even if it has only the first word of that account's name.
 
 ## Other rules
 - A charge is dated by its transaction and not its posting, if the statement has both.

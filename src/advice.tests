@@ -749,3 +749,33 @@ test "a lone charge under the first word is shown as one with the whole name is,
     expect instructions(printed)[0] == already_cancelled and not printed.contains("NORTON")
   }
 }
+
+test "a first word counts for nothing in a charge that's decided, or names another account" {
+  list =
+    "name,price,cancelled,family files\nAdobe Lightroom,9,,yes\nAdobe Stock,,2026-12-01,\nPayPal\n"
+  (description, verdict) = each(
+    ("PAYPAL *ADOBE STOCK", ""),
+    ("PAYPAL ADOBE STOCK*ADOBE.COM", ""),
+    ("PAYPAL *CASA ADOBE", ""),
+    ("PAYPAL *ADOBERIA", ""),
+    ("PAYPAL *ADOBE", "purchase"),
+    ("PAYPAL *ADOBE", "charge,Adobe Stock"),
+  )
+
+  line = "2026-03-06,{description},9"
+  printed = report_on(list, "{line}\n", if verdict == "" { "" } else { "{line},{verdict}" })
+  expect instructions(printed) == [keep_it, already_cancelled, close_it]
+  expect section(printed, "ACCOUNTS WITH NO VISIBLE PAYMENT")[0].starts_with("Adobe Lightroom ")
+}
+
+test "a storefront isn't the merchant of a charge that it only bills" {
+  list = "name,family files\nGoogle Photos,yes\nApple Photos,yes\nPayPal,\n"
+  lines = monthly(each("PAYPAL *GOOGLE CALM", "PAYPAL *APPLE.COM/BILL"), [3])
+  expect told(list, lines) == [keep_it, keep_it, close_it]
+}
+
+test "waiting passes on from the payer of a charge under a shorter name" {
+  list = "name,via,family files\nFlickr Pro,,yes\nPayPal,Monzo,\nMonzo,,\n"
+  expect told(list, monthly("PAYPAL *FLICKR", [3]))
+    == [keep_it, wait_for("Flickr Pro"), wait_for("Flickr Pro")]
+}

@@ -279,6 +279,11 @@ fn LoneCharge.is_for(self, account: Size, known: Clues) -> Bool {
   @verdict == :account(account) or (@verdict == :undecided and known.recognizes(@seen))
 }
 
+// An undecided charge may be an account's under a shorter name, as FLICKR may be Flickr Pro's.
+fn LoneCharge.abridges(self, account: Size, known: [Clues]) -> Bool {
+  @verdict == :undecided and @seen.wordings.any(each => known[account].is_abridged_in(each, known))
+}
+
 // All that's known once the series are paired.
 type Estate {
   listed: List<Account>,
@@ -288,7 +293,7 @@ type Estate {
   subscriptions: List<Subscription>,
   // Each account's charges that are in no series.
   other_charges: List<List<Entry>>,
-  decided_lone: List<LoneCharge>,
+  lone: [LoneCharge],
   // The accounts and the subscriptions again, ready for comparing names.
   known: List<Clues>,
   sightings: List<Sighting>,
@@ -382,8 +387,8 @@ pub fn conduct(
     decided,
     today,
     subscriptions,
-    other_charges: List.filled_by(known.size, at => lone_charges_of(at, known[at], lone)),
-    decided_lone: lone.filter(each => each.verdict != :undecided),
+    other_charges: List.filled_by(known.size, at => lone_charges_of(at, known, lone)),
+    lone,
     known,
     sightings: grouping.series.map(each => Sighting(each.charges, none)),
   }
@@ -423,7 +428,7 @@ pub fn conduct(
   found
 }
 
-fn lone_charges_of(account: Size, known: Clues, lone: [LoneCharge]) -> List<Entry> {
+fn lone_charges_of(account: Size, known: [Clues], lone: [LoneCharge]) -> List<Entry> {
   claim every each in lone { each.verdict != :account(account) or result.has(each.charge) }
   claim every charge in result {
     any each in lone {
@@ -435,7 +440,13 @@ fn lone_charges_of(account: Size, known: Clues, lone: [LoneCharge]) -> List<Entr
     times_in(result, charge) <= times_in(lone.map(each => each.charge), charge)
   }
 
-  lone.filter(each => each.is_for(account, known)).map(each => each.charge)
+  own = known[account]
+  lone
+    .filter(
+      each => each.is_for(account, own)
+        or (own.agrees_with(each.charge) and each.abridges(account, known))
+    )
+    .map(each => each.charge)
 }
 
 // Returns, for each quarterly account, the positions of the charges that would be its lone ones.
@@ -742,12 +753,11 @@ fn Estate.possible_charges(self, account: Size) -> List<Entry> {
     if each.owner.may_be(account) or is_outbid { charges.extend(each.series.charges) }
   }
 
-  // PAYPAL *FLICKR still pays for Flickr if it's decided to be PayPal's.
-  for each in @decided_lone {
-    if each.verdict is :account(owner)
-        and each.seen.wordings.any(charge => @known[owner].plainly_bills(@known[account], charge)) {
-      charges.push(each.charge)
-    }
+  for each in @lone {
+    // PAYPAL *FLICKR still pays for Flickr if it's decided to be PayPal's.
+    is_its_billers = each.verdict is :account(owner)
+      and each.seen.wordings.any(charge => @known[owner].plainly_bills(@known[account], charge))
+    if is_its_billers or each.abridges(account, @known) { charges.push(each.charge) }
   }
 
   charges

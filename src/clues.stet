@@ -238,7 +238,25 @@ pub fn Clues.recognizes(self, seen: Sighting) -> Bool {
       and seen.wordings.any(each => @route(each, is_confirmed: true) == :hidden_by_storefront))
 }
 
-fn Clues.agrees_with(self, entry: Entry) -> Bool {
+// True if a charge's merchant is the first word of the account's name, and it names no listed
+// account except its biller.
+pub fn Clues.is_abridged_in(self, charge: Wording, known: [Clues]) -> Bool {
+  word = @names[0].first() else return false
+  charge.is_from(word) and known.all(each => each.is_at_most_biller(charge, word, @via))
+}
+
+// True unless the charge names this account as something other than the merchant's biller. Its own
+// brand after its asterisk is only the maker's address, as in UBER ONE*UBER.COM.
+fn Clues.is_at_most_biller(self, charge: Wording, merchant: Text, via: [Text]) -> Bool {
+  @names.all(
+    name => not charge.mentions(name)
+      or is_known_storefront(name)
+      or name == via
+      or (charge.bills(name, [merchant]) and not @own_brands.has(merchant))
+  )
+}
+
+pub fn Clues.agrees_with(self, entry: Entry) -> Bool {
   if @account.price is some(price) { entry.amount == price } else { entry.date == @account.paid_on }
 }
 

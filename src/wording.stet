@@ -103,6 +103,15 @@ pub fn Wording.merchant(self) -> Text {
   @words.first() else ""
 }
 
+// True if the word is the merchant, or comes just after a biller's asterisk, as in KLARNA*FLICKR.
+pub fn Wording.is_from(self, word: Str) -> Bool {
+  (not @is_anonymous and @words.first() == word)
+    or (@tokens.get(@biller_end) is some(token)
+      and token.starts_with(word)
+      and (token == word or lasting_part(token) == word)
+      and @is_merchants_word(@biller_end))
+}
+
 // Unlike `storefront`, this finds each one in a description such as PAYPAL *APPLE.COM/BILL.
 pub fn Wording.involves(self, storefront: Storefront) -> Bool { storefront.is_among(@tokens) }
 
