@@ -1202,3 +1202,20 @@ test "a lone charge under a shorter name is shown, or makes its payer wait" with
       PayPal      Wait: Flickr Pro has unsaved family files, and may depend on it.
     """
 }
+
+test "a statement is refused if its charges are under an unknown heading" with scenarios {
+  card = """
+    Date,Description,Charge,Credit,Running Balance
+    2026-09-01,OPENING BALANCE,0.00,0.00,20.00
+    2026-09-05,NETFLIX,15.49,0.00,35.49
+    2026-10-05,NETFLIX,15.49,0.00,50.98
+    2026-11-05,NETFLIX,15.49,0.00,66.47
+    2026-11-20,PAYMENT,0.00,66.47,0.00
+    """
+
+  problem = `this row comes to 0, but 15.49 under "charge" isn't read; head charges Debit and credits Credit, or delete that column`
+  with_files("name,cancelled\nNetflix,2026-09-20\n", card, () => {
+    expect run_command("list.csv card.csv --today 2027-01-08")
+      == CommandResult { exit_code: 1, stderr: "left-running: card.csv, line 3: {problem}\n" }
+  })
+}
