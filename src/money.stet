@@ -41,6 +41,17 @@ pub fn parse(text: Str) -> Money? {
 
 pub fn parse_amount(text: Str) -> Amount? { Amount.of(try parse(text)) }
 
+// True of a nonzero amount with two decimal places, unlike a reference or a count of points. It may
+// have a currency's code or a mark beside it.
+pub fn is_sum(text: Str) -> Bool {
+  bare = text.upper_ascii()
+    .words()
+    .filter(word => symbol_for(word) is none and word is not "CR" | "DR")
+    .join("")
+  fraction = bare.replace(",", ".").cut_last('.').1 else return false
+  fraction.bytes.count(byte => byte.is_digit()) == 2 and parse(bare) is some(amount) and amount != 0
+}
+
 // No text fits both forms with different values, since a fraction has at most two digits and a
 // group of thousands has three.
 fn unsigned(text: Str) -> Money? { with_marks(text, ".", ",") else with_marks(text, ",", ".") }

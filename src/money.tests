@@ -14,3 +14,9 @@ test "anything else is refused" {
 }
 
 test "what's shown reads back the same" (amount: Amount) { expect parse(show(amount)) == amount }
+
+expect is_sum(each("15.49", "-0.01", "1.234,50", "(£1,234.50)", "15,49 €", "USD 15.49", "15.49 Cr"))
+
+expect not is_sum(
+  each("", "0.00", "0.00 USD", "1234", "1,234", "1.5", "1.0825", "19.99%", "05.01.26", "APR 19.99")
+)

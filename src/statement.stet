@@ -1,5 +1,6 @@
 // One card statement, as a bank exports it.
 import time { Date }
+import unicode
 import ./dates
 import ./money { Amount, Money }
 import ./sheet { Mistake, Row, Sheet }
@@ -56,6 +57,7 @@ const fewest_amounts_to_show_sign = 10
 
 pub fn parse(file: Str, bytes: [u8], hints: Hints) -> Statement {
   claim if succeeds and as_sheet(file, bytes) returns source { skips_nothing(result, source) }
+  claim if succeeds and as_sheet(file, bytes) returns source { overlooks_no_money(source) }
 
   read_sheet(as_sheet(file, bytes), hints)
 }
@@ -87,8 +89,26 @@ pub spec fn moves_nothing(source: Sheet, row: Row) -> Bool {
   money.parse(row.cell(column)) == 0
 }
 
+// A row that's passed over as 0 has money only where it was read, or as a balance.
+pub spec fn overlooks_no_money(source: Sheet) -> Bool {
+  every row in source.rows {
+    every column, heading in source.headings {
+      if moves_nothing(source, row) and money.is_sum(row.cell(column)) returns true {
+        is_balance(heading)
+          or column == source.column(debit_headings)
+          or column == source.column(credit_headings)
+          or column == source.column(description_headings)
+      }
+    }
+  }
+}
+
+fn is_balance(heading: Str) -> Bool {
+  unicode.split_where(heading, c => not unicode.is_letter(c)).has("balance")
+}
+
 fn read_sheet(source: Sheet, hints: Hints) -> Statement {
-  claim if succeeds { skips_nothing(result, source) }
+  claim if succeeds { skips_nothing(result, source) and overlooks_no_money(source) }
 
   file = source.file
   source.check_titles(row => is_transaction(source, row))

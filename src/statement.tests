@@ -114,3 +114,23 @@ test "a blank description gives way to another column that says who was paid" {
   text = "Date,Description,{heading},Debit\n2026-01-01,,HULU,5\n2026-01-02,CALM,Dad,5"
   expect parse("a.csv", text, Hints {}).charges.map(each => each.description) == ["HULU", "CALM"]
 }
+
+test "a row's money is read or refused, whatever its columns are headed" {
+  out = each("Debit", "Amount", "Charge", "Payments", "")
+  back = each("Credit", "Deposits", "Credits", "Rebalanced")
+  rows = "2026-01-01,A,0.00,0.00\n2026-01-02,A,5.00,0.00\n2026-01-03,A,0.00,2.00\n"
+  expected = match (out, back) {
+    ("Debit", "Credit" | "Deposits") => "[5.00] [2.00]"
+    (_, "Credit" | "Deposits") => "a.csv, line 3: this row comes to 0, but 5.00"
+    ("Debit" | "Amount", _) => "a.csv, line 4: this row comes to 0, but 2.00"
+    else => `a.csv: no column is headed "amount"`
+  }
+
+  expect outcome("Date,Payee,{out},{back}\n{rows}").starts_with(expected)
+}
+
+test "a balance or a reference on a row of 0 isn't money, and other rows may have any" {
+  text = "Date,Payee,Debit,Credit,{each("Running Balance", "balance(GBP)")},Fee\n"
+  expect outcome(text + "2026-01-01,1.50,3.00,3.00,20.00,4417\n2026-01-02,A,5.00,0.00,25.00,0.30")
+    == "[5.00] []"
+}
