@@ -30,6 +30,7 @@
     has its own series billing alongside.
 16. I'm never told to close the payer of an undecided lone charge that may be for unsaved family files,
     even if it has only the first word of that account's name.
+17. A row with money on it is never passed over as 0, unless its Debit and Credit cancel out.
 
 ## Other rules
 - A charge is dated by its transaction and not its posting, if the statement has both.

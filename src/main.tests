@@ -1213,7 +1213,7 @@ test "a statement is refused if its charges are under an unknown heading" with s
     2026-11-20,PAYMENT,0.00,66.47,0.00
     """
 
-  problem = `this row comes to 0, but 15.49 under "charge" isn't read; head charges Debit and credits Credit, or delete that column`
+  problem = `this row comes to 0, but 15.49 under "charge" isn't read; head charges Debit and credits Credit, or delete that column if it's neither`
   with_files("name,cancelled\nNetflix,2026-09-20\n", card, () => {
     expect run_command("list.csv card.csv --today 2027-01-08")
       == CommandResult { exit_code: 1, stderr: "left-running: card.csv, line 3: {problem}\n" }

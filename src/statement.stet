@@ -92,13 +92,17 @@ pub spec fn moves_nothing(source: Sheet, row: Row) -> Bool {
 // A row that's passed over as 0 has money only where it was read, or as a balance.
 pub spec fn overlooks_no_money(source: Sheet) -> Bool {
   every row in source.rows {
-    every column, heading in source.headings {
-      if moves_nothing(source, row) and money.is_sum(row.cell(column)) returns true {
-        is_balance(heading)
-          or column == source.column(debit_headings)
-          or column == source.column(credit_headings)
-          or column == source.column(description_headings)
-      }
+    if moves_nothing(source, row) { has_no_other_money(source, row) }
+  }
+}
+
+pub spec fn has_no_other_money(source: Sheet, row: Row) -> Bool {
+  every column, heading in source.headings {
+    if money.is_sum(row.cell(column)) returns true {
+      is_balance(heading)
+        or column == source.column(debit_headings)
+        or column == source.column(credit_headings)
+        or column == source.column(description_headings)
     }
   }
 }
@@ -188,6 +192,8 @@ fn read_outflows(source: Sheet, hint: Sign?) -> List<Money> {
       and every at, row in source.rows { (result[at] == 0) == moves_nothing(source, row) }
   }
 
+  claim if succeeds { overlooks_no_money(source) }
+
   (debit, credit) = (source.column(debit_headings), source.column(credit_headings))
   is_signed = debit is none and credit is none
   column: Size? = if is_signed {
@@ -201,6 +207,7 @@ fn read_outflows(source: Sheet, hint: Sign?) -> List<Money> {
   for row in source.rows {
     invariant every done, amount in amounts {
       (amount == 0) == moves_nothing(source, source.rows[done])
+        and (amount != 0 or has_no_other_money(source, source.rows[done]))
     }
 
     amounts.push(
@@ -213,6 +220,8 @@ fn read_outflows(source: Sheet, hint: Sign?) -> List<Money> {
         read_money(source, row, column)
       }
     )
+
+    if amounts.last() == 0 { check_unread_money(source, row) }
   }
 
   if debit is not none or direction is not none or amounts.is_empty() { return amounts }
@@ -225,6 +234,24 @@ fn read_outflows(source: Sheet, hint: Sign?) -> List<Money> {
   match sign {
     :positive => amounts
     :negative => amounts.map(amount => -amount)
+  }
+}
+
+// Some banks fill unused cells with 0.00, so a row whose money is under an unknown heading comes
+// to 0.
+fn check_unread_money(source: Sheet, row: Row) {
+  claim if succeeds { has_no_other_money(source, row) }
+
+  known = [
+    source.column(debit_headings),
+    source.column(credit_headings),
+    source.column(description_headings),
+  ]
+  for column, heading in source.headings {
+    if not money.is_sum(row.cell(column)) or known.has(column) or is_balance(heading) { continue }
+    problem = "this row comes to 0, but {row.cell(column)} under \"{heading}\" isn't read"
+    remedy = "head charges Debit and credits Credit, or delete that column if it's neither"
+    fail source.mistake(row, "{problem}; {remedy}")
   }
 }
 
