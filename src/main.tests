@@ -1219,3 +1219,100 @@ test "a statement is refused if its charges are under an unknown heading" with s
       == CommandResult { exit_code: 1, stderr: "left-running: card.csv, line 3: {problem}\n" }
   })
 }
+
+test "a refund that's marked C or Deposit isn't claimed as a charge" with scenarios {
+  card = """
+    Date,Description,Amount,D/C
+    2026-07-01,OPENING BALANCE,0.00,
+    2026-07-05,NETFLIX,15.49,D
+    2026-08-05,NETFLIX,15.49,D
+    2026-09-05,NETFLIX,15.49,D
+    2026-10-05,NETFLIX,15.49,D
+    2026-11-06,NETFLIX,15.49,C
+    2027-01-06,GROCER,3.10,D
+    """
+
+  bank = """
+    Date,Description,Amount,Type
+    2026-07-09,HULU,7.99,Withdrawal
+    2026-08-09,HULU,7.99,Withdrawal
+    2026-09-09,HULU,7.99,Withdrawal
+    2026-10-09,HULU,7.99,Withdrawal
+    2026-11-10,HULU,7.99,Deposit
+    2027-01-04,CITY PARKING,3.00,Withdrawal
+    """
+
+  expected = """
+    Subscriptions left running, as of 2027-01-08
+    The statements have 10 charges and 2 credits, from 2026-07-05 to 2027-01-06.
+    They cover less than two years, so a yearly subscription may not show up.
+
+    CHARGES AFTER CANCELLATION
+      Netflix, cancelled as of 2026-09-20: claim 0.00
+        2026-10-05  15.49  NETFLIX  visa.csv:6  repaid on 2026-11-06
+      Hulu, cancelled as of 2026-09-20: claim 0.00
+        2026-10-09  7.99  HULU  bank.csv:5  repaid on 2026-11-10
+      Total to claim: 0.00
+
+    UNKNOWN SUBSCRIPTIONS
+      None.
+
+    SUBSCRIPTIONS THAT MAY BE ON THE LIST
+      None.
+
+    SUBSCRIPTIONS ON THE LIST
+      Netflix: 15.49 monthly, ended
+        4 charges from 2026-07-05 to 2026-10-05, as NETFLIX
+      Hulu: 7.99 monthly, ended
+        4 charges from 2026-07-09 to 2026-10-09, as HULU
+
+    ACCOUNTS WITH CHARGES BUT NO SERIES
+      None.
+
+    ACCOUNTS WITH NO VISIBLE PAYMENT
+      None.
+
+    NEXT RENEWALS
+      None.
+
+    WHAT TO DO WITH EACH ACCOUNT
+      Netflix  Already cancelled.
+      Hulu     Already cancelled.
+    """
+
+  files: [(Str, [u8]); 3] = [
+    ("accounts.csv", "name,cancelled\nNetflix,2026-09-20\nHulu,2026-09-20\n"),
+    ("visa.csv", card),
+    ("bank.csv", bank),
+  ]
+
+  scenarios.run(main, autostart: false, files: files, () => {
+    expect run_command("accounts.csv visa.csv bank.csv --today 2027-01-08")
+      == CommandResult { stdout: "{expected}\n" }
+  })
+}
+
+test "a statement with both marks is refused if a row with money has neither" with scenarios {
+  card = """
+    Date,Description,Amount,D/C
+    2026-01-01,OPENING BALANCE,250.00,
+    2026-01-05,NETFLIX,15.49,D
+    2026-02-05,NETFLIX,15.49,D
+    2026-03-05,NETFLIX,15.49,D
+    2026-04-05,NETFLIX,15.49,D
+    2026-05-05,NETFLIX,15.49,D
+    2026-06-05,NETFLIX,15.49,D
+    2026-07-05,NETFLIX,15.49,D
+    2026-08-05,NETFLIX,15.49,D
+    2026-09-05,NETFLIX,15.49,D
+    2026-10-05,NETFLIX,15.49,D
+    2026-11-06,NETFLIX,15.49,C
+    2027-01-06,GROCER,3.10,D
+    """
+
+  problem = `"C" has the sign of a charge; mark every row Debit or Credit there`
+  with_files("name,cancelled\nNetflix,2026-09-20\n", card, () => {
+    expect run_command("list.csv card.csv --today 2027-01-08")
+      == CommandResult { exit_code: 1, stderr: "left-running: card.csv, line 13: {problem}\n" }
+  })
+}
