@@ -92,6 +92,8 @@ table Layout    | headings: Str           | charge: Str      | credit: Str      
   credit_card   | "Amount,Type"           | "5,Credit"       | "-2,Credit"       | true
   debit_card    | "Amount,Card type"      | "-5,Debit"       | "2,Debit"         | true
   typed_card    | "Amount,Card type,Type" | "5,Credit,Debit" | "2,Credit,Credit" | true
+  second_column | "Amount,Type,D/C"       | "5,Debit,D"      | "2,Debit,C"       | true
+  deposited     | "Amount,Type"           | "5,Sale"         | "2,Deposit"       | false
   marked        | "Amount,"               | "5,"             | "2,CR"            | false
   worded        | "Amount,Type"           | "5,Sale"         | "2,Refund"        | false
   worded_signed | "Amount,Type"           | "-5,Sale"        | "2,Return"        | true
@@ -133,4 +135,28 @@ test "a balance or a reference on a row of 0 isn't money, and other rows may hav
   text = "Date,Payee,Debit,Credit,{each("Running Balance", "balance(GBP)")},Fee\n"
   expect outcome(text + "2026-01-01,1.50,3.00,3.00,20.00,4417\n2026-01-02,A,5.00,0.00,25.00,0.30")
     == "[5.00] []"
+}
+
+test "a marked credit is read as one or refused, whatever the marks and the unmarked row" {
+  (out, back) = (each("D", "Dr", "DEBIT", "Withdrawal"), each("c", "CR", "Credit", "Deposit"))
+  (amount, mark, at) = (each("0.00", "250.00"), each("", "Balance"), each(0, 12))
+  var rows = List.filled(10, "2026-01-01,A,5,{out}") + List.filled(2, "2026-01-01,A,2,{back}")
+  rows.insert(at, "2026-01-01,B,{amount},{mark}")
+  expect outcome("Date,Payee,Amount,Type\n{rows.join("\n")}")
+    == if amount == "0.00" {
+      "{List.filled(10, Money(5))} [2.00, 2.00]"
+    } else {
+      problem = "\"{back}\" has the sign of a charge; mark every row Debit or Credit there"
+      "a.csv, line {if at == 0 { 13 } else { 12 }}: {problem}"
+    }
+}
+
+test "the signs decide if they show a credit, and the marks leave out a row" {
+  text = "Date,Payee,Amount,D/C\n2026-01-01,A,5,D\n2026-01-02,A,-2,C\n2026-01-03,B,1,"
+  expect outcome(text, Hints { sign: :positive }) == "[5.00, 1.00] [2.00]"
+}
+
+test "one mark throughout isn't undone by a row of 0" {
+  (mark, expected) = each(("Withdrawal", "[5.00] []"), ("Deposit", "[] [5.00]"))
+  expect outcome("Date,Payee,Amount,Type\n2026-01-01,B,0,\n2026-01-02,A,5,{mark}") == expected
 }
