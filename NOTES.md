@@ -37,9 +37,9 @@
 - A statement shows its charges' sign if it has ten amounts, and three quarters have one sign.
 - A date after today, an amount of ten billion or more, and a mix of currencies are refused.
 - A statement with both a Debit and a Credit is refused if either has both signs. So is one with only
-  an Amount, if it shows no credits and yet calls a row Credit, CR, Refund or Return.
-- A column that calls every row a debit or a credit decides which it is, unless its heading has the
-  word card, account, method or country, or it never changes while the signs do.
+  an Amount, if it shows no credits and yet calls a row Credit, CR, Deposit, Refund or Return.
+- A column of marks is ignored if its heading has the word card, account, method or country, or it
+  never changes while the signs do, or it has only D or only C. One with both kinds comes first.
 - A blank description is taken from another column that could hold one, such as Name or Memo.
 - A card's number is the last four digits in its cell, or as many as there are. A statement for 417
   also shows how long 0417 is covered, but each charge is shown with its own statement's name for it.

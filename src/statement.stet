@@ -284,8 +284,8 @@ type Direction = debit | credit
 
 fn direction_in(row: Row, column: Size?) -> Direction? {
   match row.cell(column).lower_ascii() {
-    "debit" | "dr" | "d" => :debit
-    "credit" | "cr" | "c" => :credit
+    "debit" | "dr" | "d" | "withdrawal" => :debit
+    "credit" | "cr" | "c" | "deposit" => :credit
     else => none
   }
 }
@@ -303,18 +303,26 @@ fn marking_columns(source: Sheet) -> List<Size> {
   columns
 }
 
-// Finds a column that calls every row a debit or a credit.
-fn direction_column(source: Sheet) -> Size? {
-  for column in marking_columns(source) {
-    directions = source.rows.map(row => direction_in(row, column))
-    if directions.has(none) { continue }
-    if directions.has(:debit) and directions.has(:credit) { return column }
+fn has_both_marks(source: Sheet, column: Size) -> Bool {
+  Direction.all.all(direction => source.rows.any(row => direction_in(row, column) == direction))
+}
 
-    // One mark throughout means something else if the signs differ, or if it's C for cleared.
-    is_spelled_out = source.rows.all(row => row.cell(column).size > 1)
-    if is_spelled_out and opposite_signs(source, source.column(amount_headings)) is none {
-      return column
-    }
+// Finds a column that calls every row a debit or a credit, except perhaps those of 0.
+fn direction_column(source: Sheet) -> Size? {
+  amount = source.column(amount_headings)
+  complete = marking_columns(source).filter(
+    column => source.rows.all(
+      row => direction_in(row, column) is not none or money.parse(row.cell(amount)) == 0
+    )
+  )
+
+  if complete.first_where(column => has_both_marks(source, column)) is some(found) { return found }
+
+  // One mark throughout means something else if the signs differ, or if it's C for cleared.
+  for column in complete {
+    marked = source.rows.filter(row => direction_in(row, column) is not none)
+    is_spelled_out = marked.size > 0 and marked.all(row => row.cell(column).size > 1)
+    if is_spelled_out and opposite_signs(source, amount) is none { return column }
   }
 
   none
@@ -325,9 +333,12 @@ fn check_marked_credits(source: Sheet, outflows: [Money]) {
   if source.column(debit_headings + credit_headings) is not none { return }
   if outflows.any(outflow => outflow < 0) { return }
   for column in marking_columns(source) {
+    // Unless the column marks debits too, C may be for cleared.
+    has_both = has_both_marks(source, column)
     for at, row in source.rows {
       mark = row.cell(column)
-      if outflows[at] > 0 and mark.lower_ascii() is "credit" | "cr" | "refund" | "return" {
+      is_credit = direction_in(row, column) == :credit and (has_both or mark.size > 1)
+      if outflows[at] > 0 and (is_credit or mark.lower_ascii() is "refund" | "return") {
         remedy = "mark every row Debit or Credit there"
         fail source.mistake(row, "\"{mark}\" has the sign of a charge; {remedy}")
       }
