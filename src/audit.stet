@@ -326,6 +326,15 @@ pub fn conduct(
     every each in result.subscriptions { each.series.cadence != :quarterly }
   }
 
+  // No series has charges that point to different accounts, apart from the one exception.
+  claim if succeeds {
+    pointing.keeps_apart(
+      result.subscriptions.map(each => each.series),
+      result.subscriptions.map(each => each.owner),
+      listed.map(account => Clues(account)),
+    )
+  }
+
   // Every decision is followed.
   claim if succeeds {
     every charge in book.charges {
@@ -345,6 +354,7 @@ pub fn conduct(
       accounts == listed
         and found == result.subscriptions.map(each => each.series)
         and owners == result.subscriptions.map(each => each.owner)
+        and given.size == found.size
         and every at, each in found { decided.agrees_with(each, given[at]) }
     }
   }

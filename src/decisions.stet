@@ -39,11 +39,17 @@ pub fn Decisions.on_series(self, found: [Series]) -> List<Size?> {
     result.size == found.size and every at, each in found { @agrees_with(each, result[at]) }
   }
 
+  claim if succeeds { result == @first_owners(found) }
+
   found.map(each => @owner_of(each))
 }
 
 // Unlike `on_series`, this allows decisions that disagree, since the series may yet be split.
-pub fn Decisions.first_owner(self, paid: Series) -> Size? {
+pub fn Decisions.first_owners(self, found: [Series]) -> List<Size?> {
+  found.map(each => @first_owner(each))
+}
+
+fn Decisions.first_owner(self, paid: Series) -> Size? {
   for charge in paid.charges {
     if @on_charge(charge) is :account(owner) { return owner }
   }

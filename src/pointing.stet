@@ -22,6 +22,55 @@ fn choose(equals: [Size], charge: Entry, known: [Clues]) -> Size? {
   priced
 }
 
+// If two charges in a series point to different accounts, the exception covers one of them.
+pub spec fn keeps_apart(found: [Series], owners: [Owner], known: [Clues]) -> Bool {
+  every paid in found { is_one_accounts(paid, found, owners, known) }
+}
+
+pub spec fn is_one_accounts(
+  paid: Series,
+  found: [Series],
+  owners: [Owner],
+  known: [Clues],
+) -> Bool {
+  every a in paid.charges {
+    every b in paid.charges {
+      if points_to(a, known) returns some(one) and points_to(b, known) returns some(other) {
+        one == other
+          or is_excepted(a, one, paid, found, owners, known)
+          or is_excepted(b, other, paid, found, owners, known)
+      }
+    }
+  }
+}
+
+// The charge points to the account only by its price, and the account has another series, which
+// bills within one period of a charge of this one's.
+pub spec fn is_excepted(
+  charge: Entry,
+  account: Size,
+  paid: Series,
+  found: [Series],
+  owners: [Owner],
+  known: [Clues],
+) -> Bool {
+  (if clues.best_named(charge.description, known) returns equals { equals.size > 1 })
+    and any at, each in found {
+      each != paid
+        and at < owners.size
+        and owners[at].may_be(account)
+        and shares_a_period(each, paid.charges)
+    }
+}
+
+pub spec fn shares_a_period(paid: Series, charges: [Entry]) -> Bool {
+  any each in charges {
+    any own in paid.charges {
+      if paid.cadence.is_one_period(own.date, each.date) returns is_shared { is_shared }
+    }
+  }
+}
+
 // The charges and the pools are as for `discovery.discover`.
 pub fn series_in(
   charges: [Entry],
@@ -35,12 +84,19 @@ pub fn series_in(
     every each in result.series { each.cadence != :quarterly }
   }
 
+  claim keeps_apart(
+    result.series,
+    pairing.pair(listed, result.series, decided.first_owners(result.series)),
+    known,
+  )
+
   // Whether a change to another account's price may be followed depends on which series there are.
   // So all such changes are allowed at first, and each round rules out those that were wrong.
   var leads = first_leads(charges, known, decided)
   loop {
     grouping = discovery.discover(charges, leads, pools)
-    mixed = Set.of(wrongly_mixed(grouping.series, listed, known, decided))
+    owners = pairing.pair(listed, grouping.series, decided.first_owners(grouping.series))
+    mixed = Set.of(wrongly_mixed(grouping.series, owners, known))
     if mixed.is_empty() { return grouping }
     before = copy leads
     for at, charge in charges {
@@ -64,34 +120,48 @@ fn first_leads(charges: [Entry], known: [Clues], decided: Decisions) -> List<Lea
   })
 }
 
-// Returns the account that a series' charges point to first.
-fn first_account(paid: Series, known: [Clues]) -> Size? {
-  for charge in paid.charges {
-    if points_to(charge, known) is some(account) { return account }
+// Returns the accounts that a series' charges point to, from the earliest.
+fn accounts_in(paid: Series, known: [Clues]) -> List<Size> {
+  claim every charge in paid.charges {
+    if points_to(charge, known) returns some(account) { result.has(account) }
   }
 
-  none
+  var accounts = List<Size>()
+  for charge in paid.charges {
+    if points_to(charge, known) is some(account) { accounts.push_unique(account) }
+  }
+
+  accounts
 }
 
 fn share_of(account: Size, paid: Series, known: [Clues]) -> List<Entry> {
   paid.charges.filter(charge => points_to(charge, known) == account)
 }
 
+fn wrongly_mixed(found: [Series], owners: [Owner], known: [Clues]) -> List<Entry> {
+  claim if result.is_empty() { keeps_apart(found, owners, known) }
+
+  found.flat_map(paid => wrongly_mixed_in(paid, found, owners, known))
+}
+
 // Returns the charges on both sides of each change of account that mustn't be followed.
-fn wrongly_mixed(
-  found: [Series],
-  listed: [Account],
-  known: [Clues],
-  decided: Decisions,
-) -> List<Entry> {
-  owners = pairing.pair(listed, found, found.map(each => decided.first_owner(each)))
+fn wrongly_mixed_in(paid: Series, found: [Series], owners: [Owner], known: [Clues]) -> List<Entry> {
+  claim if result.is_empty() { is_one_accounts(paid, found, owners, known) }
+
+  accounts = accounts_in(paid, known)
+  own = accounts.first() else return []
   var mixed = List<Entry>()
-  for paid in found {
-    own = first_account(paid, known) else continue
-    for other in Set.of(paid.charges.filter_map(charge => points_to(charge, known))) {
-      if other != own and not may_follow(paid, own, other, found, owners, known) {
-        mixed.append(share_of(own, paid, known) + share_of(other, paid, known))
+  for at, other in accounts {
+    invariant if mixed.is_empty() {
+      every charge in paid.charges {
+        if points_to(charge, known) returns some(account) and accounts[..at].has(account) {
+          account == own or is_excepted(charge, account, paid, found, owners, known)
+        }
       }
+    }
+
+    if other != own and not may_follow(paid, own, other, found, owners, known) {
+      mixed.append(share_of(own, paid, known) + share_of(other, paid, known))
     }
   }
 
@@ -108,6 +178,14 @@ fn may_follow(
   owners: [Owner],
   known: [Clues],
 ) -> Bool {
+  claim if result and own != other {
+    every charge in paid.charges {
+      if points_to(charge, known) returns some(account) and account == other {
+        is_excepted(charge, other, paid, found, owners, known)
+      }
+    }
+  }
+
   changed = share_of(other, paid, known)
   if not changed.all(charge => clues.best_named(charge.description, known).has(own)) {
     return false
@@ -119,7 +197,7 @@ fn may_follow(
   for at, each in found {
     if each == paid or (each.cadence == :yearly and not may_be_yearly) { continue }
     is_its_own = owners[at] == :listed(other)
-      or (owners[at].may_be(other) and first_account(each, known) == other)
+      or (owners[at].may_be(other) and accounts_in(each, known).first() == other)
     if is_its_own and bills_alongside(each, changed) { return true }
   }
 
@@ -129,6 +207,8 @@ fn may_follow(
 // True if the series overlaps the charges, and has paid for the same period as one of them. So that
 // one isn't a renewal that the series lacks.
 fn bills_alongside(paid: Series, charges: [Entry]) -> Bool {
+  claim if result { shares_a_period(paid, charges) }
+
   (first, last) = (paid.first().date, paid.last().date)
   has_begun = charges.any(each => first <= each.date)
   goes_on = charges.any(each => each.date <= last)
