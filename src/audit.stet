@@ -152,6 +152,41 @@ pub spec fn can_spare(
     }
 }
 
+pub spec fn is_undecided_and_lone(charge: Entry, found: Audit, decided: Decisions) -> Bool {
+  decided.on_charge(charge) == :undecided
+    and every each in found.subscriptions { not each.series.charges.has(charge) }
+}
+
+// The charge's payer isn't to be closed or stopped if it may be for unsaved files, under a shorter
+// name.
+pub spec fn spares_abridged(
+  findings: [Finding],
+  listed: [Account],
+  known: [Clues],
+  charge: Entry,
+) -> Bool {
+  every at, holder in listed {
+    if Sighting([charge], none) returns seen
+        and known[at].is_abridged_in(seen, known) returns true {
+      spares_payers(findings, holder, [charge])
+    }
+  }
+}
+
+pub spec fn spares_payers(findings: [Finding], holder: Account, charges: [Entry]) -> Bool {
+  every finding in findings {
+    if finding.advice is :close | :stop_billing | :check_charges {
+      pays_for_no_files(finding.account, holder, charges)
+    }
+  }
+}
+
+pub spec fn pays_for_no_files(account: Account, holder: Account, charges: [Entry]) -> Bool {
+  holder.family_files != :unsaved or every charge in charges {
+    if clues.helps_pay(account, holder, charge) returns pays { not pays }
+  }
+}
+
 // No account is to be closed or stopped while it bills or pays for one that's told to wait.
 pub spec fn spares_waiting(found: Audit) -> Bool {
   every at, waiting in found.findings {
@@ -270,9 +305,20 @@ pub fn Audit.doubts(self, account: Size) -> List<(Entry, Doubt)> {
 
 // A charge that's in no series.
 type LoneCharge { charge: Entry, verdict: Verdict, seen: Sighting }
+  claim if Sighting([@charge], none) returns seen { identical(@seen, seen) }
 
 fn LoneCharge.new(charge: Entry, decided: Decisions) -> LoneCharge {
   LoneCharge { charge, verdict: decided.on_charge(charge), seen: Sighting([charge], none) }
+}
+
+fn as_lone(charges: [Entry], decided: Decisions) -> List<LoneCharge> {
+  claim result.map(each => each.charge) == charges
+  claim every each in result { each.verdict == decided.on_charge(each.charge) }
+  claim every charge in charges {
+    any each in result { each.charge == charge }
+  }
+
+  charges.map(charge => LoneCharge(charge, decided))
 }
 
 fn LoneCharge.is_for(self, account: Size, known: Clues) -> Bool {
@@ -280,8 +326,8 @@ fn LoneCharge.is_for(self, account: Size, known: Clues) -> Bool {
 }
 
 // An undecided charge may be an account's under a shorter name, as FLICKR may be Flickr Pro's.
-fn LoneCharge.abridges(self, account: Size, known: [Clues]) -> Bool {
-  @verdict == :undecided and @seen.wordings.any(each => known[account].is_abridged_in(each, known))
+fn LoneCharge.abridges(self, account: Clues, known: [Clues]) -> Bool {
+  @verdict == :undecided and account.is_abridged_in(@seen, known)
 }
 
 // All that's known once the series are paired.
@@ -293,12 +339,14 @@ type Estate {
   subscriptions: List<Subscription>,
   // Each account's charges that are in no series.
   other_charges: List<List<Entry>>,
-  lone: [LoneCharge],
+  // The undecided ones that may be its own under a shorter name, whether or not its row agrees.
+  abridged_charges: List<List<Entry>>,
+  decided_lone: List<LoneCharge>,
   // The accounts and the subscriptions again, ready for comparing names.
   known: List<Clues>,
   sightings: List<Sighting>,
 }
-  claim @other_charges.size == @listed.size
+  claim @other_charges.size == @listed.size and @abridged_charges.size == @listed.size
   claim @known.size == @listed.size
   claim every at, account in @listed {
     if Clues(account) returns own { identical(@known[at], own) }
@@ -321,6 +369,16 @@ pub fn conduct(
   claim if succeeds { spares_unsaved_files(result) }
   claim if succeeds { spares_waiting(result) }
 
+  // An undecided lone charge makes its payer wait for unsaved files, even under a shorter name.
+  spec all_clues = listed.map(account => Clues(account))
+  claim if succeeds {
+    every charge in book.charges {
+      if is_undecided_and_lone(charge, result, decided) {
+        spares_abridged(result.findings, listed, all_clues, charge)
+      }
+    }
+  }
+
   // A quarterly bill is only found if an account is listed that way.
   claim if succeeds and listed.all(account => account.cadence != :quarterly) {
     every each in result.subscriptions { each.series.cadence != :quarterly }
@@ -331,7 +389,7 @@ pub fn conduct(
     pointing.keeps_apart(
       result.subscriptions.map(each => each.series),
       result.subscriptions.map(each => each.owner),
-      listed.map(account => Clues(account)),
+      all_clues,
     )
   }
 
@@ -390,7 +448,7 @@ pub fn conduct(
   grouping = pointing.series_in(searched, pools, listed, known, decided)
   owners = pairing.pair(listed, grouping.series, decided.on_series(grouping.series))
   subscriptions = subscriptions_in(grouping.series, owners, listed, book, today)
-  lone = grouping.loose.map(charge => LoneCharge(charge, decided))
+  lone = as_lone(grouping.loose, decided)
   estate = Estate {
     listed,
     book,
@@ -398,12 +456,21 @@ pub fn conduct(
     today,
     subscriptions,
     other_charges: List.filled_by(known.size, at => lone_charges_of(at, known, lone)),
-    lone,
+    abridged_charges: known.map(own => abridged_charges_of(own, known, lone)),
+    decided_lone: lone.filter(each => each.verdict != :undecided),
     known,
     sightings: grouping.series.map(each => Sighting(each.charges, none)),
   }
 
   found = estate.audit()
+
+  prove every charge in grouping.loose {
+    if decided.on_charge(charge) == :undecided {
+      spares_abridged(found.findings, listed, all_clues, charge)
+    }
+  } by {
+    abridged_is_spared(charge, found.findings, listed, all_clues, lone, estate.abridged_charges)
+  }
 
   prove every charge: Entry {
     found.subscriptions.sum(each => times_in(each.series.charges, charge))
@@ -435,6 +502,12 @@ pub fn conduct(
     placed_as_decided(charge, found, grouping.loose, decided)
   }
 
+  prove every charge in book.charges {
+    if is_undecided_and_lone(charge, found, decided) { grouping.loose.has(charge) }
+  } by {
+    is_loose(charge, found.subscriptions, grouping.loose)
+  }
+
   found
 }
 
@@ -454,15 +527,23 @@ fn lone_charges_of(account: Size, known: [Clues], lone: [LoneCharge]) -> List<En
   lone
     .filter(
       each => each.is_for(account, own)
-        or (own.agrees_with(each.charge) and each.abridges(account, known))
+        or (own.agrees_with(each.charge) and each.abridges(own, known))
     )
     .map(each => each.charge)
 }
 
+fn abridged_charges_of(account: Clues, known: [Clues], lone: [LoneCharge]) -> List<Entry> {
+  claim has_abridged(result, account, known, lone)
+
+  lone.filter(each => each.abridges(account, known)).map(each => each.charge)
+}
+
 // Returns, for each quarterly account, the positions of the charges that would be its lone ones.
 fn quarterly_pools(listed: [Account], charges: [Entry], decided: Decisions) -> List<List<Size>> {
+  claim if listed.all(account => account.cadence != :quarterly) { result.is_empty() }
+
   if listed.all(account => account.cadence != :quarterly) { return [] }
-  lone = charges.map(charge => LoneCharge(charge, decided))
+  lone = as_lone(charges, decided)
   positions = List.filled_by(lone.size, at => Size(at))
   var pools = List<List<Size>>()
   for account, row in listed {
@@ -503,6 +584,10 @@ fn Estate.audit(self) -> Audit {
   claim result.findings.map(finding => finding.other_charges) == @other_charges
   claim spares_unsaved_files(result)
   claim spares_waiting(result)
+  claim every at, holder in @listed {
+    spares_payers(result.findings, holder, @abridged_charges[at])
+  }
+
   claim every at, finding in result.findings {
     deducts_its_own(finding.refund, at, @book.credits, @decided)
   }
@@ -618,6 +703,12 @@ fn Estate.dependents(self) -> List<Text?> {
     }
   }
 
+  claim every at, holder in @listed {
+    every other, account in @listed {
+      result[other] is not none or pays_for_no_files(account, holder, @abridged_charges[at])
+    }
+  }
+
   claim every dependent in result {
     if dependent is some(name) {
       any holder in @listed { holder.name == name and holder.family_files == :unsaved }
@@ -627,12 +718,17 @@ fn Estate.dependents(self) -> List<Text?> {
   var dependents: List<Text?> = List.filled(@listed.size, none)
   for at, holder in @listed {
     if holder.family_files != :unsaved { continue }
-    charges = Sighting(@possible_charges(at), none)
+    charges = Sighting(@possible_charges(at) + @abridged_charges[at], none)
     further = @behind_billers(at)
     for other in 0..@listed.size {
       invariant every done in 0..other {
         dependents[done] is not none
           or can_spare(holder, at, @other_charges[at], @subscriptions, @listed[done])
+      }
+
+      invariant every done in 0..other {
+        dependents[done] is not none
+          or pays_for_no_files(@listed[done], holder, @abridged_charges[at])
       }
 
       if dependents[other] is none
@@ -763,11 +859,12 @@ fn Estate.possible_charges(self, account: Size) -> List<Entry> {
     if each.owner.may_be(account) or is_outbid { charges.extend(each.series.charges) }
   }
 
-  for each in @lone {
-    // PAYPAL *FLICKR still pays for Flickr if it's decided to be PayPal's.
-    is_its_billers = each.verdict is :account(owner)
-      and each.seen.wordings.any(charge => @known[owner].plainly_bills(@known[account], charge))
-    if is_its_billers or each.abridges(account, @known) { charges.push(each.charge) }
+  // PAYPAL *FLICKR still pays for Flickr if it's decided to be PayPal's.
+  for each in @decided_lone {
+    if each.verdict is :account(owner)
+        and each.seen.wordings.any(charge => @known[owner].plainly_bills(@known[account], charge)) {
+      charges.push(each.charge)
+    }
   }
 
   charges

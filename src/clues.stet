@@ -240,9 +240,11 @@ pub fn Clues.recognizes(self, seen: Sighting) -> Bool {
 
 // True if a charge's merchant is the first word of the account's name, and it names no listed
 // account except its biller.
-pub fn Clues.is_abridged_in(self, charge: Wording, known: [Clues]) -> Bool {
+pub fn Clues.is_abridged_in(self, seen: Sighting, known: [Clues]) -> Bool {
   word = @names[0].first() else return false
-  charge.is_from(word) and known.all(each => each.is_at_most_biller(charge, word, @via))
+  seen.wordings.any(
+    charge => charge.is_from(word) and known.all(each => each.is_at_most_biller(charge, word, @via))
+  )
 }
 
 // True unless the charge names this account as something other than the merchant's biller. Its own

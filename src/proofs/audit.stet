@@ -1,5 +1,5 @@
-// The lemmas for proving that no charge is in two accounts' refunds, and that decisions are
-// followed.
+// The lemmas for proving that no charge is in two accounts' refunds, that decisions are
+// followed, and that a lone charge's payer waits.
 part of audit
 
 // Counts a charge in the series that belong to the first accounts of the list.
@@ -61,4 +61,41 @@ proof fn placed_as_decided(charge: Entry, found: Audit, loose: [Entry], decided:
 
   require every at, each in found.findings { is_share_of(each.other_charges, at, loose, decided) }
   claim is_placed_as_decided(charge, decided.on_charge(charge), found)
+}
+
+proof fn is_loose(charge: Entry, subscriptions: [Subscription], loose: [Entry]) {
+  claim if subscriptions.sum(each => times_in(each.series.charges, charge))
+        + times_in(loose, charge)
+      > 0 {
+    loose.has(charge) or any each in subscriptions { each.series.charges.has(charge) }
+  }
+}
+
+spec fn has_abridged(charges: [Entry], account: Clues, known: [Clues], lone: [LoneCharge]) -> Bool {
+  every each in lone {
+    if each.verdict == :undecided and account.is_abridged_in(each.seen, known) returns true {
+      charges.has(each.charge)
+    }
+  }
+}
+
+proof fn abridged_is_spared(
+  charge: Entry,
+  findings: [Finding],
+  listed: [Account],
+  known: [Clues],
+  lone: [LoneCharge],
+  abridged: [List<Entry>],
+) {
+  require known.size == listed.size == abridged.size
+  require every at, holder in listed {
+    has_abridged(abridged[at], known[at], known, lone)
+      and spares_payers(findings, holder, abridged[at])
+  }
+
+  claim every each in lone {
+    if each.charge == charge and each.verdict == :undecided {
+      spares_abridged(findings, listed, known, charge)
+    }
+  }
 }
