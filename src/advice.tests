@@ -779,3 +779,10 @@ test "waiting passes on from the payer of a charge under a shorter name" {
   expect told(list, monthly("PAYPAL *FLICKR", [3]))
     == [keep_it, wait_for("Flickr Pro"), wait_for("Flickr Pro")]
 }
+
+test "two quarterly series don't vouch for each other by swapping their charges" {
+  list = "name,price,every,paid on\nBeano (Ann),20,quarter,2026-02-10\nBeano (Bob),22,quarter,\n"
+  lines = charged("02-10 05-10 11-12", "BEANO,20") + charged("05-08 08-08 11-08", "BEANO,22")
+  expect subscriptions(list, lines)
+    == ["Beano (Ann): 20.00 quarterly", "Beano (Bob): 22.00 quarterly"]
+}

@@ -449,13 +449,18 @@ pub fn conduct(
   owners = pairing.pair(listed, grouping.series, decided.on_series(grouping.series))
   subscriptions = subscriptions_in(grouping.series, owners, listed, book, today)
   lone = as_lone(grouping.loose, decided)
+  other_charges = List.filled_by(known.size, at => lone_charges_of(at, known, lone))
+
+  // This step saves the prover a long search.
+  prove every at, own in other_charges { is_share_of(own, at, grouping.loose, decided) }
+
   estate = Estate {
     listed,
     book,
     decided,
     today,
     subscriptions,
-    other_charges: List.filled_by(known.size, at => lone_charges_of(at, known, lone)),
+    other_charges,
     abridged_charges: known.map(own => abridged_charges_of(own, known, lone)),
     decided_lone: lone.filter(each => each.verdict != :undecided),
     known,

@@ -12,6 +12,10 @@ import ./statement { Entry }
 // A charge points to the account with the longest name in it. Among equals, it points to the only
 // one with its price.
 pub fn points_to(charge: Entry, known: [Clues]) -> Size? {
+  claim if result is some(account) and clues.best_named(charge.description, known) returns equals {
+    equals.has(account) and (equals.size == 1 or known[account].account.price == charge.amount)
+  }
+
   choose(clues.best_named(charge.description, known), charge, known)
 }
 
@@ -198,24 +202,30 @@ fn may_follow(
     if each == paid or (each.cadence == :yearly and not may_be_yearly) { continue }
     is_its_own = owners[at] == :listed(other)
       or (owners[at].may_be(other) and accounts_in(each, known).first() == other)
-    if is_its_own and bills_alongside(each, changed) { return true }
+    if is_its_own and overlaps(each, changed) and is_paid_too(each, changed, own, known) {
+      return true
+    }
   }
 
   false
 }
 
-// True if the series overlaps the charges, and has paid for the same period as one of them. So that
-// one isn't a renewal that the series lacks.
-fn bills_alongside(paid: Series, charges: [Entry]) -> Bool {
+// True if the series has a charge in the same period as one of these, which therefore isn't just a
+// renewal that it lacks. Those that point to `rival` don't count, since the two may have swapped.
+fn is_paid_too(paid: Series, charges: [Entry], rival: Size, known: [Clues]) -> Bool {
   claim if result { shares_a_period(paid, charges) }
 
+  paid.charges.any(
+    own => charges.any(each => paid.cadence.is_one_period(own.date, each.date))
+      and points_to(own, known) != rival
+  )
+}
+
+// The statements may end between one series' latest charge and the other's, so a series lasts for
+// the period that it has paid for.
+fn overlaps(paid: Series, charges: [Entry]) -> Bool {
   (first, last) = (paid.first().date, paid.last().date)
-  has_begun = charges.any(each => first <= each.date)
-  goes_on = charges.any(each => each.date <= last)
-    or charges.all(each => paid.cadence.is_one_period(last, each.date))
-  has_begun
-    and goes_on
-    and charges.any(
-      each => paid.charges.any(own => paid.cadence.is_one_period(own.date, each.date))
-    )
+  charges.any(each => first <= each.date)
+    and (charges.any(each => each.date <= last)
+      or charges.all(each => paid.cadence.is_one_period(last, each.date)))
 }
