@@ -54,3 +54,19 @@ awk -F, '$2 !~ /^CLUB/ || substr($1, 6, 2) % 3 == 0' card.csv | sed 's/SHOPA/MAR
 grep -qF 'Total to claim: 2,000.00' report
 [ "$(grep -c '^  Club...: 10.00 quarterly$' report)" = 200 ]
 [ "$(grep -c ' quarterly$' report)" = 201 ]
+
+# Then each listed account gives way to a namesake at another price, 20 shops may be holding files
+# under longer names, and the statement is marked D, apart from 10,000 rows of 0.
+awk -F, 'NR == 1 { print "name,price,cancelled,family files"; print "PayPal"; next }
+{ print $1 " (old),10,2025-12-31"; print $1 " (new),12" }
+NR <= 21 { print "Shop" substr($1, 5) " Pro,,,yes" }' accounts.csv > namesakes.csv
+awk -F, 'NR == 1 { print "Date,Payee,Amount,D/C,Balance"; print "2026-01-01,PAYMENT,9.00,C"; next }
+$2 ~ /^CLUB/ { print $1 "," $2 "," ($1 ~ /^2025/ ? 10 : 12) ",D"; next }
+{ print $1 ",PAYPAL *" $2 "," $3 ",D" }
+NR % 10 == 0 { print $1 ",NOTICE,0.00,,25.00" }' card.csv > marked.csv
+
+"$PROGRAM" namesakes.csv marked.csv --today 2027-01-01 > report
+[ "$(grep -c '(old): 10.00 monthly, ended$' report)" = 200 ]
+[ "$(grep -c '(new): 12.00 monthly$' report)" = 200 ]
+[ "$(grep -c claim report)" = 0 ]
+grep -q '^  PayPal  *Wait: ' report
