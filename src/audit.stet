@@ -339,7 +339,7 @@ type Estate {
   subscriptions: List<Subscription>,
   // Each account's charges that are in no series.
   other_charges: List<List<Entry>>,
-  // The undecided ones that may be its own under a shorter name, whether or not its row agrees.
+  // The undecided ones that may pay for its unsaved files under a shorter name, at any price.
   abridged_charges: List<List<Entry>>,
   decided_lone: List<LoneCharge>,
   // The accounts and the subscriptions again, ready for comparing names.
@@ -461,7 +461,11 @@ pub fn conduct(
     today,
     subscriptions,
     other_charges,
-    abridged_charges: known.map(own => abridged_charges_of(own, known, lone)),
+    abridged_charges: List.filled_by(known.size, at => if listed[at].family_files == :unsaved {
+      abridged_charges_of(known[at], known, lone)
+    } else {
+      []
+    }),
     decided_lone: lone.filter(each => each.verdict != :undecided),
     known,
     sightings: grouping.series.map(each => Sighting(each.charges, none)),

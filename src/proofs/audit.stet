@@ -89,7 +89,7 @@ proof fn abridged_is_spared(
 ) {
   require known.size == listed.size == abridged.size
   require every at, holder in listed {
-    has_abridged(abridged[at], known[at], known, lone)
+    (holder.family_files != :unsaved or has_abridged(abridged[at], known[at], known, lone))
       and spares_payers(findings, holder, abridged[at])
   }
 
