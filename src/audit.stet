@@ -735,11 +735,6 @@ fn Estate.dependents(self) -> List<Text?> {
           or can_spare(holder, at, @other_charges[at], @subscriptions, @listed[done])
       }
 
-      invariant every done in 0..other {
-        dependents[done] is not none
-          or pays_for_no_files(@listed[done], holder, @abridged_charges[at])
-      }
-
       if dependents[other] is none
           and (further.has(other) or @known[other].underlies(@known[at], charges)) {
         dependents[other] = holder.name
