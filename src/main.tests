@@ -1,142 +1,145 @@
 // These tests run the real main on a simulated machine.
 import server/scenarios { CommandResult, run_command }
 
-fn with_files(list: Str, card: Str, scene: fn()) {
-  scenarios.run(main, autostart: false, files: [("list.csv", list), ("card.csv", card)], scene)
+// Runs the command on a disk that has these files, each a name and its text.
+fn left_running(arguments: Str, files: [(Str, Str)]) -> CommandResult {
+  on_disk = files.map(((name, text)) => (name, text.bytes))
+  var outcome = CommandResult {}
+  scenarios.run(main, autostart: false, files: on_disk, () => { outcome = run_command(arguments) })
+  outcome
 }
 
-const usual = "list.csv card.csv --today 2026-03-01"
+// Runs it on one statement, and on the decisions if there are any.
+fn run_on(
+  list: Str,
+  card: Str,
+  decided: Str? = none,
+  options: Str = "",
+  today: Str = "2027-01-05",
+) -> CommandResult {
+  deciding = if decided is none { "" } else { "--decisions decisions.csv" }
+  left_running("accounts.csv visa.csv --today {today} {deciding} {options}", [
+    ("accounts.csv", list),
+    ("visa.csv", card),
+    ("decisions.csv", decided else ""),
+  ])
+}
+
+// Returns the report of a run that has to succeed.
+fn report_of(outcome: CommandResult) -> Text {
+  expect outcome.exit_code == 0 and outcome.stderr == "" and outcome.stdout.ends_with("\n")
+  outcome.stdout.trim_suffix("\n")
+}
+
+// A run that fails has one message, and no report.
+fn failure(exit_code: u8, message: Str) -> CommandResult {
+  CommandResult { exit_code, stderr: "left-running: {message}\n" }
+}
+
 const hulu = "Date,Payee,Debit\n2026-01-05,HULU,7.99\n2026-02-05,HULU,7.99\n"
 
 test "options settle what a short statement leaves open" with scenarios {
-  with_files("name\n", "Date,Payee,Amount\n05/01/26,HULU,-7.99\n05/02/26,HULU,-7.99\n", () => {
-    expect run_command(usual).stderr.contains("add --dates")
-    expect run_command("{usual} --dates dmy").stderr.contains("add --charges")
-    expect run_command("{usual} --dates dmy --charges negative --details").stdout.contains("""
-      UNKNOWN SUBSCRIPTIONS
-        HULU: 7.99 monthly
-          only 2 charges from 2026-01-05 to 2026-02-05
-          2026-01-05  7.99  HULU  card.csv:2
-          2026-02-05  7.99  HULU  card.csv:3
-      """)
-  })
+  card = "Date,Payee,Amount\n05/01/26,HULU,-7.99\n05/02/26,HULU,-7.99\n"
+  expect run_on("name\n", card).stderr.contains("add --dates")
+  expect run_on("name\n", card, options: "--dates dmy").stderr.contains("add --charges")
+  settled = run_on("name\n", card, options: "--dates dmy --charges negative --details")
+  expect report_of(settled).contains("""
+    UNKNOWN SUBSCRIPTIONS
+      HULU: 7.99 monthly
+        only 2 charges from 2026-01-05 to 2026-02-05
+        2026-01-05  7.99  HULU  visa.csv:2
+        2026-02-05  7.99  HULU  visa.csv:3
+    """)
 }
 
 test "an unknown subscription comes with a caution while files are unsaved" with scenarios {
-  with_files("name,family files\nPhotos,yes", hulu, () => {
-    printed = run_command(usual).stdout
-    expect printed.contains("be sure that it doesn't pay for Photos.")
-    expect printed.contains("Photos  Keep it open") and not printed.contains("Close")
-  })
+  printed = report_of(run_on("name,family files\nPhotos,yes", hulu))
+  expect printed.contains("be sure that it doesn't pay for Photos.")
+  expect printed.contains("Photos  Keep it open") and not printed.contains("Close")
 }
 
 test "a description can't steer the terminal" with scenarios {
-  with_files("name\n", hulu.replace("HULU", "HULU\u{1b}[2J"), () => {
-    expect run_command(usual).stdout.contains("HULU\u{fffd}[2J: 7.99")
-  })
+  card = hulu.replace("HULU", "HULU\u{1b}[2J")
+  expect report_of(run_on("name\n", card)).contains("HULU\u{fffd}[2J: 7.99")
 }
 
 test "empty statements are reported as such" with scenarios {
-  with_files("name\nHulu", "Date,Payee,Amount\n", () => {
-    expect run_command(usual).stdout.contains("The statements are empty.")
-  })
+  expect report_of(run_on("name\nHulu", "Date,Payee,Amount\n"))
+    .contains("The statements are empty.")
+}
+
+test "an empty statement beside another changes nothing" with scenarios {
+  files = [
+    ("accounts.csv", "name\n"),
+    ("visa.csv", hulu),
+    ("march.csv", "Date,Description,Debit,Credit\n"),
+  ]
+  expect report_of(left_running("accounts.csv visa.csv march.csv --today 2027-01-05", files))
+    == report_of(run_on("name\n", hulu))
 }
 
 test "each kind of failure has its exit code, and prints no report" with scenarios {
-  with_files("name\n", hulu + "soon,HULU,7.99\n", () => {
-    expect run_command(usual) == CommandResult {
-      exit_code: 1,
-      stderr: "left-running: card.csv, line 4: \"soon\" isn't a date\n",
-    }
-
-    expect run_command("x card.csv")
-      == CommandResult { exit_code: 2, stderr: "left-running: \"x\": no such file or folder\n" }
-    expect run_command("list.csv").exit_code == 2
-  })
+  expect run_on("name\n", hulu + "soon,HULU,7.99\n")
+    == failure(1, `visa.csv, line 4: "soon" isn't a date`)
+  expect left_running("x visa.csv", [("visa.csv", hulu)])
+    == failure(2, `"x": no such file or folder`)
+  expect left_running("accounts.csv", [("accounts.csv", "name\n")]).exit_code == 2
 }
 
-const example_accounts: [u8] = embed "../example/accounts.csv"
-const example_statement: [u8] = embed "../example/visa.csv"
-const example_report: [u8] = embed "../example/report.txt"
+const example_accounts: Str = embed "../example/accounts.csv"
+const example_statement: Str = embed "../example/visa.csv"
+const example_report: Str = embed "../example/report.txt"
 
 test "the example gives its report, even if its statement is named twice" with scenarios {
+  statements = each("visa.csv", "visa.csv visa.csv")
   files = [("accounts.csv", example_accounts), ("visa.csv", example_statement)]
-  scenarios.run(main, autostart: false, files: files, () => {
-    for statements in ["visa.csv", "visa.csv visa.csv"] {
-      expect run_command("accounts.csv {statements} --today 2027-01-02")
-        == CommandResult { stdout: example_report.utf8_lossy() }
-    }
-  })
+  expect left_running("accounts.csv {statements} --today 2027-01-02", files)
+    == CommandResult { stdout: example_report }
 }
 
-const example_decisions: [u8] = embed "../example/decisions.csv"
+const example_decisions: Str = embed "../example/decisions.csv"
 
 test "the example's decisions are followed" with scenarios {
-  printed = report_with(
-    example_accounts.utf8_lossy(),
-    example_statement.utf8_lossy(),
-    example_decisions.utf8_lossy(),
-  )
+  printed = report_of(run_on(example_accounts, example_statement, example_decisions))
   expect printed.contains("2026-12-30.\nThe report follows 3 decisions.\n\n")
   expect printed.contains("deducted 24.99") and not printed.contains("ANCESTRY")
 }
 
 test "a refund counts each charge and credit once, whichever statements have it" with scenarios {
-  files: [(Str, [u8]); 3] = [
-    ("list.csv", "name,cancelled\nHulu,2025-12-31\n"),
-    (
-      "early.csv",
-      "Date,Payee,Debit\n2026-01-05,HULU,7.99\n2026-02-05,HULU,7.99\n2026-02-09,HULU,-7.99\n",
-    ),
-    (
-      "late.csv",
-      "Date,Payee,Debit\n2026-02-05,Hulu,7.99\n2026-02-09,Hulu,-7.99\n2026-03-05,HULU,7.99\n",
-    ),
+  early = "Date,Payee,Debit\n2026-01-05,HULU,7.99\n2026-02-05,HULU,7.99\n2026-02-09,HULU,-7.99\n"
+  late = "Date,Payee,Debit\n2026-02-05,Hulu,7.99\n2026-02-09,Hulu,-7.99\n2026-03-05,HULU,7.99\n"
+  files = [
+    ("accounts.csv", "name,cancelled\nHulu,2025-12-31\n"),
+    ("early.csv", early),
+    ("late.csv", late),
   ]
-
-  scenarios.run(main, autostart: false, files: files, () => {
-    for statements in ["early.csv late.csv", "late.csv early.csv late.csv"] {
-      printed = run_command("list.csv {statements} --today 2026-03-06").stdout
-      expect printed.contains("have 3 charges and 1 credit,")
-      expect printed.contains("\n  Total to claim: 15.98\n")
-    }
-  })
-}
-
-// Expects that a list gives this message, and no report.
-fn expect_refused(list: Str, message: Str) {
-  with_files(list, hulu, () => {
-    expect run_command(usual)
-      == CommandResult { exit_code: 1, stderr: "left-running: list.csv, {message}\n" }
-  })
+  statements = each("early.csv late.csv", "late.csv early.csv late.csv")
+  printed = report_of(left_running("accounts.csv {statements} --today 2026-03-06", files))
+  expect printed.contains("have 3 charges and 1 credit,")
+  expect printed.contains("\n  Total to claim: 15.98\n")
 }
 
 test "a row that isn't saved has to say whether it has family files" with scenarios {
-  expect_refused(
-    "name,family files,saved\nHulu,no,no\nDropbox,,no\n",
-    `line 3: Dropbox isn't saved yet; put yes or no under "family files"`,
-  )
+  problem = `Dropbox isn't saved yet; put yes or no under "family files"`
+  expect run_on("name,family files,saved\nHulu,no,no\nDropbox,,no\n", hulu)
+    == failure(1, "accounts.csv, line 3: {problem}")
 }
 
 test "two ditto marks don't swallow an account" with scenarios {
-  expect_refused(
-    "name,via,family files\nCalm,Apple,\niCloud,\",yes\nDuolingo,\",\n",
-    `line 3: a cell runs over several lines; put it on one, and write out any ditto mark (")`,
-  )
+  list = "name,via,family files\nCalm,Apple,\niCloud,\",yes\nDuolingo,\",\n"
+  problem = `a cell runs over several lines; put it on one, and write out any ditto mark (")`
+  expect run_on(list, hulu) == failure(1, "accounts.csv, line 3: {problem}")
 }
 
 test "a note whose quote isn't closed doesn't swallow an account" with scenarios {
-  expect_refused(
-    "name,family files,notes\nApple ID,,\"see the blue folder\niCloud,yes,on the iMac 27\"\nHulu,,\n",
-    `line 2: a cell runs over several lines; put it on one, and write out any ditto mark (")`,
-  )
+  list = "name,family files,notes\nApple ID,,\"see the blue folder\niCloud,yes,on the iMac 27\"\nHulu,,\n"
+  problem = `a cell runs over several lines; put it on one, and write out any ditto mark (")`
+  expect run_on(list, hulu) == failure(1, "accounts.csv, line 2: {problem}")
 }
 
 test "an account alone on a line above the headings isn't skipped" with scenarios {
-  expect_refused(
-    "Flickr\nname\nPayPal\n",
-    "line 1: this is above the headings; move them to the top",
-  )
+  expect run_on("Flickr\nname\nPayPal\n", hulu)
+    == failure(1, "accounts.csv, line 1: this is above the headings; move them to the top")
 }
 
 test "three exports of one card give one refund, though each names it its own way" with scenarios {
@@ -147,57 +150,34 @@ test "three exports of one card give one refund, though each names it its own wa
     start + late.replace("0417", "417"),
     start + late.replace("0417", "Visa"),
   )
-  files: [(Str, [u8]); 4] = [
-    ("list.csv", "name,cancelled\nHulu,2026-10-01\n"),
+  files: [(Str, Str); 4] = [
+    ("accounts.csv", "name,cancelled\nHulu,2026-10-01\n"),
     ("bank.csv", bank),
     ("sheet.csv", sheet_csv),
     ("app.csv", app),
   ]
 
-  scenarios.run(main, autostart: false, files: files, () => {
-    printed = run_command("list.csv bank.csv sheet.csv app.csv --today 2027-01-05").stdout
-    expect printed.contains("HULU  bank.csv:5  claim\n  Total to claim: 29.97\n")
-    expect printed.contains("4 charges from 2026-09-06 to 2026-12-06, as HULU\n    card 0417\n")
-  })
-}
-
-const deciding = "accounts.csv visa.csv march.csv --today 2027-01-05 --decisions decisions.csv"
-const no_lines = "Date,Description,Debit,Credit\n"
-
-fn run_with(list: Str, card: Str, decided: Str, overlap: Str = no_lines) -> CommandResult {
-  files: [(Str, [u8]); 4] = [
-    ("accounts.csv", list),
-    ("visa.csv", card),
-    ("march.csv", overlap),
-    ("decisions.csv", decided),
-  ]
-  var outcome = CommandResult {}
-  scenarios.run(main, autostart: false, files: files, () => { outcome = run_command(deciding) })
-  outcome
-}
-
-fn report_with(list: Str, card: Str, decided: Str, overlap: Str = no_lines) -> Text {
-  outcome = run_with(list, card, decided, overlap)
-  expect outcome.exit_code == 0 and outcome.stderr == ""
-  outcome.stdout.trim_suffix("\n")
+  printed =
+    report_of(left_running("accounts.csv bank.csv sheet.csv app.csv --today 2027-01-05", files))
+  expect printed.contains("HULU  bank.csv:5  claim\n  Total to claim: 29.97\n")
+  expect printed.contains("4 charges from 2026-09-06 to 2026-12-06, as HULU\n    card 0417\n")
 }
 
 test "the opening counts the decisions even if there are none, and no lines" with scenarios {
-  expect report_with("name\n", no_lines, "date,amount,description,is\n")
+  outcome = run_on("name\n", "Date,Description,Debit,Credit\n", "date,amount,description,is\n")
+  expect report_of(outcome)
     .contains("\nThe statements are empty.\nThe report follows 0 decisions.\n\n")
 }
 
 test "a decisions file that can't be read exits with 2" with scenarios {
-  with_files("name\n", hulu, () => {
-    expect run_command("{usual} --decisions x")
-      == CommandResult { exit_code: 2, stderr: "left-running: \"x\": no such file or folder\n" }
-  })
+  expect run_on("name\n", hulu, options: "--decisions x")
+    == failure(2, `"x": no such file or folder`)
 }
 
 test "purchases and returns still show how far the statements go" with scenarios {
   (amount, word) = each(("3.00", "purchase"), ("-3.00", "return"))
   decided = "date,amount,description,is\n2026-12-30,3.00,SHOP,{word}\n"
-  printed = report_with("name\n", "{hulu}2026-12-30,SHOP,{amount}\n", decided)
+  printed = report_of(run_on("name\n", "{hulu}2026-12-30,SHOP,{amount}\n", decided))
   expect printed.contains("to 2026-12-30.\n") and printed.contains("HULU: 7.99 monthly, ended\n")
 }
 
@@ -228,7 +208,7 @@ test "a purchase is in no series and no account's, and a return isn't deducted" 
     2026-12-30,25.00,JOES BARBER,purchase,
     """
 
-  expect report_with(list, card, decided) == """
+  expect report_of(run_on(list, card, decided)) == """
     Subscriptions left running, as of 2027-01-05
     The statements have 8 charges and 1 credit, from 2026-08-11 to 2026-12-30.
     They cover less than two years, so a yearly subscription may not show up.
@@ -291,7 +271,7 @@ test "one decided charge settles its series, and so the storefront's other one" 
     2026-09-08,14.99,APPLE.COM/BILL,charge,Calm
     """
 
-  expect report_with(apps, app_store, decided) == """
+  expect report_of(run_on(apps, app_store, decided)) == """
     Subscriptions left running, as of 2027-01-05
     The statements have 9 charges and 0 credits, from 2026-09-08 to 2026-12-30.
     They cover less than two years, so a yearly subscription may not show up.
@@ -340,10 +320,10 @@ test "a series can't be given to two accounts" with scenarios {
     2026-{second}-08,14.99,APPLE.COM/BILL,charge,
     """
 
-  expect run_with(apps, app_store, "{start}Calm").exit_code == 0
+  expect run_on(apps, app_store, "{start}Calm").exit_code == 0
   problem = "line 2 gives this charge's series to another account"
-  expect run_with(apps, app_store, "{start}Duolingo")
-    == CommandResult { exit_code: 1, stderr: "left-running: decisions.csv, line 3: {problem}\n" }
+  expect run_on(apps, app_store, "{start}Duolingo")
+    == failure(1, "decisions.csv, line 3: {problem}")
 }
 
 test "a decided lone charge is claimed, repaid or checked like one in a series" with scenarios {
@@ -374,7 +354,17 @@ test "a decided lone charge is claimed, repaid or checked like one in a series" 
     """
 
   overlap = "Date,Description,Debit,Credit\n2026-03-09,NORTON *AP1234567,94.99,\n"
-  expect report_with(list, card, decided, overlap) == """
+  outcome = left_running(
+    "accounts.csv visa.csv march.csv --today 2027-01-05 --decisions decisions.csv",
+    [
+      ("accounts.csv", list),
+      ("visa.csv", card),
+      ("march.csv", overlap),
+      ("decisions.csv", decided),
+    ],
+  )
+
+  expect report_of(outcome) == """
     Subscriptions left running, as of 2027-01-05
     The statements have 5 charges and 1 credit, from 2026-03-09 to 2026-12-30.
     They cover less than two years, so a yearly subscription may not show up.
@@ -437,7 +427,7 @@ test "a decided charge shows what unsaved files depend on" with scenarios {
     2026-03-06,71.99,PAYPAL *SMUGMUG,charge,Flickr
     """
 
-  expect report_with(list, card, decided) == """
+  expect report_of(run_on(list, card, decided)) == """
     Subscriptions left running, as of 2027-01-05
     The statements have 2 charges and 0 credits, from 2026-03-06 to 2026-12-30.
     They cover less than two years, so a yearly subscription may not show up.
@@ -502,7 +492,7 @@ test "a decided refund pays off the oldest charges, and no later one" with scena
     2026-11-15,50.00,SPOTIFY,refund,Spotify,
     """
 
-  expect report_with(list, card, decided) == """
+  expect report_of(run_on(list, card, decided)) == """
     Subscriptions left running, as of 2027-01-05
     The statements have 10 charges and 4 credits, from 2026-08-06 to 2026-12-30.
     They cover less than two years, so a yearly subscription may not show up.
@@ -559,18 +549,8 @@ test "a refund that names a charge is refused" with scenarios {
     """
 
   problem = `the statements have no credit of 7.99 on 2026-02-05 from "HULU"`
-  expect run_with("name,cancelled\nHulu,2026-01-01\n", hulu, decided)
-    == CommandResult { exit_code: 1, stderr: "left-running: decisions.csv, line 3: {problem}\n" }
-}
-
-fn plain_report(list: Str, card: Str, options: Str = "", today: Str = "2027-01-05") -> Text {
-  var outcome = CommandResult {}
-  scenarios.run(main, autostart: false, files: [("accounts.csv", list), ("visa.csv", card)], () => {
-    outcome = run_command("accounts.csv visa.csv --today {today} {options}")
-  })
-
-  expect outcome.exit_code == 0 and outcome.stderr == ""
-  outcome.stdout.trim_suffix("\n")
+  expect run_on("name,cancelled\nHulu,2026-01-01\n", hulu, decided)
+    == failure(1, "decisions.csv, line 3: {problem}")
 }
 
 test "a cancelled quarterly account's later charges are claimed" with scenarios {
@@ -589,7 +569,7 @@ test "a cancelled quarterly account's later charges are claimed" with scenarios 
     2026-12-30,CORNER SHOP,3.00,
     """
 
-  expect plain_report(list, card) == """
+  expect report_of(run_on(list, card)) == """
     Subscriptions left running, as of 2027-01-05
     The statements have 5 charges and 1 credit, from 2026-02-10 to 2026-12-30.
     They cover less than two years, so a yearly subscription may not show up.
@@ -646,7 +626,7 @@ test "two years of a quarterly bill are one subscription, through a change of pr
     2026-12-30,CORNER SHOP,3.00,
     """
 
-  expect plain_report(list, card) == """
+  expect report_of(run_on(list, card)) == """
     Subscriptions left running, as of 2027-01-05
     The statements have 9 charges and 0 credits, from 2025-01-10 to 2026-12-30.
 
@@ -697,7 +677,7 @@ test "two charges from a storefront are a quarterly subscription, by its price" 
     2026-12-30,CORNER SHOP,3.00,
     """
 
-  expect plain_report(list, card) == """
+  expect report_of(run_on(list, card)) == """
     Subscriptions left running, as of 2027-01-05
     The statements have 6 charges and 0 credits, from 2026-08-20 to 2026-12-30.
     They cover less than two years, so a yearly subscription may not show up.
@@ -755,7 +735,7 @@ test "a quarterly charge may be seven days off, but not eight" with scenarios {
     2026-12-30,CORNER SHOP,3.00,
     """
 
-  expect plain_report(list, card) == """
+  expect report_of(run_on(list, card)) == """
     Subscriptions left running, as of 2027-01-05
     The statements have 9 charges and 0 credits, from 2026-03-10 to 2026-12-30.
     They cover less than two years, so a yearly subscription may not show up.
@@ -810,7 +790,7 @@ test "a quarterly series survives one missed quarter, and ends after two" with s
     2026-12-30,CORNER SHOP,3.00,
     """
 
-  expect plain_report(list, card) == """
+  expect report_of(run_on(list, card)) == """
     Subscriptions left running, as of 2027-01-05
     The statements have 5 charges and 0 credits, from 2024-09-03 to 2026-12-30.
 
@@ -860,7 +840,7 @@ test "a quarterly series takes the steady price, and then the earlier date" with
     2026-12-30,CORNER SHOP,3.00,
     """
 
-  expect plain_report(list, card, "--details") == """
+  expect report_of(run_on(list, card, options: "--details")) == """
     Subscriptions left running, as of 2027-01-05
     The statements have 7 charges and 0 credits, from 2026-02-10 to 2026-12-30.
     They cover less than two years, so a yearly subscription may not show up.
@@ -921,7 +901,7 @@ test "a cancelled account doesn't claim a later series with another's name" with
     2027-01-06,GROCER,3.10
     """
 
-  expect plain_report(list, card, today: "2027-01-08") == """
+  expect report_of(run_on(list, card, today: "2027-01-08")) == """
     Subscriptions left running, as of 2027-01-08
     The statements have 13 charges and 0 credits, from 2026-01-05 to 2027-01-06.
     They cover less than two years, so a yearly subscription may not show up.
@@ -977,7 +957,7 @@ test "a cancelled account doesn't claim a charge at its namesake's price" with s
     2027-01-06,GROCER,3.10
     """
 
-  expect plain_report(list, card, today: "2027-01-08") == """
+  expect report_of(run_on(list, card, today: "2027-01-08")) == """
     Subscriptions left running, as of 2027-01-08
     The statements have 8 charges and 0 credits, from 2026-01-05 to 2027-01-06.
     They cover less than two years, so a yearly subscription may not show up.
@@ -1040,7 +1020,7 @@ test "a change to the price of a namesake that bills alongside is followed" with
     2027-01-06,GROCER,3.10
     """
 
-  expect plain_report(list, card, today: "2027-01-08") == """
+  expect report_of(run_on(list, card, today: "2027-01-08")) == """
     Subscriptions left running, as of 2027-01-08
     The statements have 15 charges and 0 credits, from 2026-06-05 to 2027-01-06.
     They cover less than two years, so a yearly subscription may not show up.
@@ -1110,7 +1090,7 @@ test "a quarterly account doesn't claim whatever is on its beat" with scenarios 
     2027-01-06,GROCER,3.10
     """
 
-  expect plain_report(list, card, today: "2027-01-08") == """
+  expect report_of(run_on(list, card, today: "2027-01-08")) == """
     Subscriptions left running, as of 2027-01-08
     The statements have 16 charges and 0 credits, from 2025-01-05 to 2027-01-06.
 
@@ -1166,7 +1146,7 @@ test "a lone charge under a shorter name is shown, or makes its payer wait" with
     2027-01-06,GROCER,3.10
     """
 
-  expect plain_report(list, card, today: "2027-01-08") == """
+  expect report_of(run_on(list, card, today: "2027-01-08")) == """
     Subscriptions left running, as of 2027-01-08
     The statements have 4 charges and 0 credits, from 2026-03-06 to 2027-01-06.
     They cover less than two years, so a yearly subscription may not show up.
@@ -1214,10 +1194,8 @@ test "a statement is refused if its charges are under an unknown heading" with s
     """
 
   problem = `this row comes to 0, but 15.49 under "charge" isn't read; head charges Debit and credits Credit, or delete that column if it's neither`
-  with_files("name,cancelled\nNetflix,2026-09-20\n", card, () => {
-    expect run_command("list.csv card.csv --today 2027-01-08")
-      == CommandResult { exit_code: 1, stderr: "left-running: card.csv, line 3: {problem}\n" }
-  })
+  expect run_on("name,cancelled\nNetflix,2026-09-20\n", card, today: "2027-01-08")
+    == failure(1, "visa.csv, line 3: {problem}")
 }
 
 test "a refund that's marked C or Deposit isn't claimed as a charge" with scenarios {
@@ -1242,7 +1220,13 @@ test "a refund that's marked C or Deposit isn't claimed as a charge" with scenar
     2027-01-04,CITY PARKING,3.00,Withdrawal
     """
 
-  expected = """
+  files = [
+    ("accounts.csv", "name,cancelled\nNetflix,2026-09-20\nHulu,2026-09-20\n"),
+    ("visa.csv", card),
+    ("bank.csv", bank),
+  ]
+
+  expect report_of(left_running("accounts.csv visa.csv bank.csv --today 2027-01-08", files)) == """
     Subscriptions left running, as of 2027-01-08
     The statements have 10 charges and 2 credits, from 2026-07-05 to 2027-01-06.
     They cover less than two years, so a yearly subscription may not show up.
@@ -1279,17 +1263,6 @@ test "a refund that's marked C or Deposit isn't claimed as a charge" with scenar
       Netflix  Already cancelled.
       Hulu     Already cancelled.
     """
-
-  files: [(Str, [u8]); 3] = [
-    ("accounts.csv", "name,cancelled\nNetflix,2026-09-20\nHulu,2026-09-20\n"),
-    ("visa.csv", card),
-    ("bank.csv", bank),
-  ]
-
-  scenarios.run(main, autostart: false, files: files, () => {
-    expect run_command("accounts.csv visa.csv bank.csv --today 2027-01-08")
-      == CommandResult { stdout: "{expected}\n" }
-  })
 }
 
 test "a statement with both marks is refused if a row with money has neither" with scenarios {
@@ -1311,8 +1284,6 @@ test "a statement with both marks is refused if a row with money has neither" wi
     """
 
   problem = `"C" has the sign of a charge; mark every row Debit or Credit there`
-  with_files("name,cancelled\nNetflix,2026-09-20\n", card, () => {
-    expect run_command("list.csv card.csv --today 2027-01-08")
-      == CommandResult { exit_code: 1, stderr: "left-running: card.csv, line 13: {problem}\n" }
-  })
+  expect run_on("name,cancelled\nNetflix,2026-09-20\n", card, today: "2027-01-08")
+    == failure(1, "visa.csv, line 13: {problem}")
 }
