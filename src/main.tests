@@ -74,6 +74,38 @@ test "options settle what a short statement leaves open" with scenarios {
     """)
 }
 
+test "an old statement is read as the options say, and gives a renewal" with scenarios {
+  list = """
+    name
+    Spotify
+    """
+
+  card = """
+    Date,Description,Amount
+    10/06/2026,SPOTIFY,-11.99
+    10/07/2026,SPOTIFY,-11.99
+    10/08/2026,SPOTIFY,-11.99
+    """
+
+  outcome = run_on(list, card, options: "--dates dmy --charges negative", today: "2027-01-08")
+  expect filled_sections(outcome) == """
+    Subscriptions left running, as of 2027-01-08
+    The statements have 3 charges and 0 credits, from 2026-06-10 to 2026-08-10.
+    They cover less than two years, so a yearly subscription may not show up.
+
+    SUBSCRIPTIONS ON THE LIST
+      Spotify: 11.99 monthly
+        3 charges from 2026-06-10 to 2026-08-10, as SPOTIFY
+
+    NEXT RENEWALS
+      2027-01-10  11.99  monthly  Spotify (the statements end before its last renewal)
+      Left running, these would cost 143.88 a year.
+
+    WHAT TO DO WITH EACH ACCOUNT
+      Spotify  Close it.
+    """
+}
+
 test "each kind of failure has its exit code, and prints no report" with scenarios {
   expect run_on("name\n", hulu + "soon,HULU,7.99\n")
     == failure(1, `visa.csv, line 4: "soon" isn't a date`)
@@ -279,6 +311,147 @@ test "three exports of one card give one refund, though each names it its own wa
   expect printed.contains("4 charges from 2026-09-06 to 2026-12-06, as HULU\n    card 0417\n")
 }
 
+test "statements in two currencies are refused" with scenarios {
+  files = [
+    ("accounts.csv", "name\nHulu\n"),
+    ("visa.csv", "Date,Description,Debit\n2026-11-06,HULU,$10.00\n"),
+    ("bank.csv", "Date,Description,Debit\n2026-12-06,HULU,£10.00\n"),
+  ]
+
+  expect left_running("accounts.csv visa.csv bank.csv --today 2027-01-08", files)
+    == failure(1, "bank.csv: can't add up $ and £; give each currency its own run")
+}
+
+test "a line may be dated today, but no later" with scenarios {
+  card = "Date,Description,Debit\n2027-01-08,HULU,10.00\n2027-01-09,GROCER,3.10\n"
+  expect run_on("name\nHulu\n", card, today: "2027-01-08")
+    == failure(1, "visa.csv, line 3: 2027-01-09 is after today, 2027-01-08")
+}
+
+// Series, renewals and refunds
+
+test "an unknown weekly series is followed to a new card and price" with scenarios {
+  list = """
+    name,cancelled,family files
+    Flickr,2026-12-01,yes
+    """
+
+  card = """
+    Date,Card,Description,Debit
+    2026-11-30,4417,LOTTOCLUB,5.00
+    2026-12-07,4417,LOTTOCLUB,5.00
+    2026-12-14,9023,LOTTOCLUB,5.00
+    2026-12-21,9023,LOTTOCLUB,6.00
+    2026-12-28,9023,LOTTOCLUB,6.00
+    2027-01-04,9023,LOTTOCLUB,6.00
+    """
+
+  expect filled_sections(run_on(list, card, today: "2027-01-08")) == """
+    Subscriptions left running, as of 2027-01-08
+    The statements have 6 charges and 0 credits, from 2026-11-30 to 2027-01-04.
+    They cover less than two years, so a yearly subscription may not show up.
+
+    UNKNOWN SUBSCRIPTIONS
+      LOTTOCLUB: 6.00 weekly
+        6 charges from 2026-11-30 to 2027-01-04
+        price 5.00, then 6.00 from 2026-12-21
+        card 4417, then 9023 from 2026-12-14
+      Before you stop one, be sure that it doesn't pay for Flickr.
+
+    ACCOUNTS WITH NO VISIBLE PAYMENT
+      Flickr  cancelled
+
+    NEXT RENEWALS
+      2027-01-11  6.00  weekly  LOTTOCLUB
+      Left running, these would cost 312.00 a year.
+
+    WHAT TO DO WITH EACH ACCOUNT
+      Flickr  Save its family files now: it's cancelled, so they may be deleted.
+    """
+}
+
+test "a bill renews at its latest price, whether that wanders or leaps" with scenarios {
+  list = """
+    name,every
+    Norton,year
+    Le Monde,
+    """
+
+  card = """
+    Date,Description,Debit
+    2025-01-20,NORTON,30.00
+    2026-01-20,NORTON,95.00
+    2026-08-15,LE MONDE,8.10
+    2026-09-15,LE MONDE,8.25
+    2026-10-15,LE MONDE,8.05
+    2026-11-15,LE MONDE,8.30
+    2026-12-15,LE MONDE,8.20
+    """
+
+  expect filled_sections(run_on(list, card, today: "2027-01-08")) == """
+    Subscriptions left running, as of 2027-01-08
+    The statements have 7 charges and 0 credits, from 2025-01-20 to 2026-12-15.
+
+    SUBSCRIPTIONS ON THE LIST
+      Le Monde: 8.20 monthly
+        5 charges from 2026-08-15 to 2026-12-15, as LE MONDE
+        price varies from 8.05 to 8.30
+
+    ACCOUNTS WITH CHARGES BUT NO SERIES
+      Norton: 2 charges, most recently 95.00 on 2026-01-20
+
+    NEXT RENEWALS
+      2027-01-15   8.20  monthly  Le Monde
+      2027-01-20  95.00  yearly   Norton (by the list and its latest charge)
+      Left running, these would cost 193.40 a year.
+
+    WHAT TO DO WITH EACH ACCOUNT
+      Norton    Close it.
+      Le Monde  Close it.
+    """
+}
+
+test "a claim, and the credits to check, count from the `effective` day" with scenarios {
+  list = """
+    name,cancelled,effective
+    Hulu,2026-10-20,2026-11-20
+    """
+
+  card = """
+    Date,Description,Debit,Credit
+    2026-10-06,HULU,10.00,
+    2026-11-06,HULU,10.00,
+    2026-11-19,HULU,,3.00
+    2026-11-20,HULU,,4.00
+    2026-12-06,HULU,10.00,
+    2027-01-06,HULU,10.00,
+    """
+
+  expect filled_sections(run_on(list, card, today: "2027-01-08")) == """
+    Subscriptions left running, as of 2027-01-08
+    The statements have 4 charges and 2 credits, from 2026-10-06 to 2027-01-06.
+    They cover less than two years, so a yearly subscription may not show up.
+
+    CHARGES AFTER CANCELLATION
+      Hulu, cancelled as of 2026-11-20: claim 20.00
+        2026-11-20   4.00  HULU  visa.csv:5  check: a credit, not deducted
+        2026-12-06  10.00  HULU  visa.csv:6  claim
+        2027-01-06  10.00  HULU  visa.csv:7  claim
+      Total to claim: 20.00
+
+    SUBSCRIPTIONS ON THE LIST
+      Hulu: 10.00 monthly
+        4 charges from 2026-10-06 to 2027-01-06, as HULU
+
+    NEXT RENEWALS
+      2027-02-06  10.00  monthly  Hulu
+      Left running, these would cost 120.00 a year.
+
+    WHAT TO DO WITH EACH ACCOUNT
+      Hulu  It's cancelled but still billing. Tell the service to stop.
+    """
+}
+
 // Lone charges and family files
 
 test "an unknown subscription comes with a caution while files are unsaved" with scenarios {
@@ -482,6 +655,49 @@ test "a change to the price of a namesake that bills alongside is followed" with
     WHAT TO DO WITH EACH ACCOUNT
       Netflix (home)  It's cancelled but still billing. Tell the service to stop.
       Netflix (flat)  Close it.
+    """
+}
+
+test "namesakes are told apart by their earliest price and a date each" with scenarios {
+  list = """
+    name,price,paid on,cancelled
+    Netflix (home),15.49,2026-12-12,
+    Netflix (flat),15.49,2026-06-25,2026-08-30
+    """
+
+  card = """
+    Date,Description,Debit
+    2026-06-12,NETFLIX,15.49
+    2026-06-25,NETFLIX,15.49
+    2026-07-12,NETFLIX,15.49
+    2026-07-25,NETFLIX,15.49
+    2026-08-12,NETFLIX,15.49
+    2026-08-25,NETFLIX,15.49
+    2026-09-12,NETFLIX,15.49
+    2026-10-12,NETFLIX,15.49
+    2026-11-12,NETFLIX,17.99
+    2026-12-12,NETFLIX,17.99
+    """
+
+  expect filled_sections(run_on(list, card, today: "2027-01-08")) == """
+    Subscriptions left running, as of 2027-01-08
+    The statements have 10 charges and 0 credits, from 2026-06-12 to 2026-12-12.
+    They cover less than two years, so a yearly subscription may not show up.
+
+    SUBSCRIPTIONS ON THE LIST
+      Netflix (home): 17.99 monthly
+        7 charges from 2026-06-12 to 2026-12-12, as NETFLIX
+        price 15.49, then 17.99 from 2026-11-12
+      Netflix (flat): 15.49 monthly, ended
+        3 charges from 2026-06-25 to 2026-08-25, as NETFLIX
+
+    NEXT RENEWALS
+      2027-01-12  17.99  monthly  Netflix (home)
+      Left running, these would cost 215.88 a year.
+
+    WHAT TO DO WITH EACH ACCOUNT
+      Netflix (home)  Close it.
+      Netflix (flat)  Already cancelled.
     """
 }
 
