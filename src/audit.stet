@@ -7,6 +7,7 @@ import ./advice { Advice, Billing }
 import ./cadence { Cadence }
 import ./clues { Clues, Sighting }
 import ./decisions { Decisions, Verdict }
+import ./dependence { Party }
 import ./ledger { Ledger }
 import ./money { Money }
 import ./pairing { Owner }
@@ -143,10 +144,10 @@ pub spec fn can_spare(
   account: Account,
 ) -> Bool {
   if holder.family_files != :unsaved { return true }
-  (if clues.is_linked(account, holder) returns is_linked { not is_linked })
+  (if dependence.row_shows_need(account, holder) returns is_linked { not is_linked })
     and every charge: Entry {
       if is_shown_for(at, other_charges, subscriptions, charge)
-          and clues.helps_pay(account, holder, charge) returns pays {
+          and dependence.charge_shows_need(account, holder, charge) returns pays {
         not pays
       }
     }
@@ -183,7 +184,7 @@ pub spec fn spares_payers(findings: [Finding], holder: Account, charges: [Entry]
 
 pub spec fn pays_for_no_files(account: Account, holder: Account, charges: [Entry]) -> Bool {
   holder.family_files != :unsaved or every charge in charges {
-    if clues.helps_pay(account, holder, charge) returns pays { not pays }
+    if dependence.charge_shows_need(account, holder, charge) returns pays { not pays }
   }
 }
 
@@ -209,12 +210,13 @@ pub spec fn is_paid_without(
   subscriptions: [Subscription],
   account: Account,
 ) -> Bool {
-  (if clues.is_biller_of(account, paid) returns bills { not bills }) and every charge: Entry {
-    if is_shown_for(at, other_charges, subscriptions, charge)
-        and clues.is_payer_in(account, paid, charge) returns pays {
-      not pays
+  (if dependence.row_shows_payer(account, paid) returns bills { not bills })
+    and every charge: Entry {
+      if is_shown_for(at, other_charges, subscriptions, charge)
+          and dependence.charge_shows_payer(account, paid, charge) returns pays {
+        not pays
+      }
     }
-  }
 }
 
 // The report gives this charge to the account, alone or in a series, surely or perhaps.
@@ -343,13 +345,13 @@ type Estate {
   abridged_charges: List<List<Entry>>,
   decided_lone: List<LoneCharge>,
   // The accounts and the subscriptions again, ready for comparing names.
-  known: List<Clues>,
+  parties: List<Party>,
   sightings: List<Sighting>,
 }
   claim @other_charges.size == @listed.size and @abridged_charges.size == @listed.size
-  claim @known.size == @listed.size
+  claim @parties.size == @listed.size
   claim every at, account in @listed {
-    if Clues(account) returns own { identical(@known[at], own) }
+    if Party(account) returns own { identical(@parties[at], own) }
   }
   claim every each in @subscriptions { heeds_cancellation(each, @listed) }
 
@@ -467,7 +469,7 @@ pub fn conduct(
       []
     }),
     decided_lone: lone.filter(each => each.verdict != :undecided),
-    known,
+    parties: listed.map(account => Party(account)),
     sightings: grouping.series.map(each => Sighting(each.charges, none)),
   }
 
@@ -736,7 +738,7 @@ fn Estate.dependents(self) -> List<Text?> {
       }
 
       if dependents[other] is none
-          and (further.has(other) or @known[other].underlies(@known[at], charges)) {
+          and (further.has(other) or @parties[other].is_needed_by(@parties[at], charges)) {
         dependents[other] = holder.name
       }
     }
@@ -801,13 +803,13 @@ fn Estate.payers(self, account: Size) -> List<Size> {
       or is_paid_without(@listed[account], account, @other_charges[account], @subscriptions, each)
   }
 
-  paid = @known[account]
+  paid = @parties[account]
   charges = Sighting(@shown_charges(account), none)
 
   // A biller's longer name may have won the series, as Klarna wins KLARNA XBOX.
   possible = Sighting(@possible_charges(account), none).wordings
   var found = List<Size>()
-  for other, each in @known {
+  for other, each in @parties {
     invariant every done in 0..other {
       found.has(done)
         or is_paid_without(
@@ -819,7 +821,8 @@ fn Estate.payers(self, account: Size) -> List<Size> {
         )
     }
 
-    if each.pays_for(paid, charges) or possible.any(charge => each.precedes(paid, charge)) {
+    if each.is_payer_of(paid, charges)
+        or possible.any(charge => each.is_named_before(paid, charge)) {
       found.push(other)
     }
   }
@@ -839,10 +842,10 @@ fn Estate.shown_charges(self, account: Size) -> List<Entry> {
 // Returns the accounts that underlie those that this one is billed through.
 fn Estate.behind_billers(self, account: Size) -> List<Size> {
   var found = List<Size>()
-  for biller in clues.billing_chain(@known, account) {
+  for biller in dependence.billing_chain(@parties, account) {
     charges = Sighting(@shown_charges(biller), none)
-    for other, each in @known {
-      if each.underlies(@known[biller], charges) { found.push(other) }
+    for other, each in @parties {
+      if each.is_needed_by(@parties[biller], charges) { found.push(other) }
     }
   }
 
@@ -858,15 +861,17 @@ fn Estate.possible_charges(self, account: Size) -> List<Entry> {
   var charges = copy @other_charges[account]
   for at, each in @subscriptions {
     // A longer name may have won a series that pays for it, as Patreon wins PATREON FLICKR.
-    is_outbid = @known[account].is_named_in(@sightings[at])
-      and not (each.owner is :listed(owner) and @known[account].is_namesake(@known[owner]))
+    is_outbid = @parties[account].clues.is_named_in(@sightings[at])
+      and not (each.owner is :listed(owner) and @parties[account].is_namesake(@parties[owner]))
     if each.owner.may_be(account) or is_outbid { charges.extend(each.series.charges) }
   }
 
   // PAYPAL *FLICKR still pays for Flickr if it's decided to be PayPal's.
   for each in @decided_lone {
     if each.verdict is :account(owner)
-        and each.seen.wordings.any(charge => @known[owner].plainly_bills(@known[account], charge)) {
+        and each.seen.wordings.any(
+          charge => @parties[owner].is_surely_biller_of(@parties[account], charge)
+        ) {
       charges.push(each.charge)
     }
   }

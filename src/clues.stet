@@ -1,10 +1,10 @@
-// What a listed account says about how its charges would look, and how well some charges fit that.
-part proofs/clues
+// Whose a charge is: what a listed account says about how its charges would look, and how well some
+// charges fit that.
 
 import ./accounts { Account }
 import ./cadence { Cadence }
 import ./statement { Entry }
-import ./wording { Storefront, Wording }
+import ./wording { Storefront, Wording, brands_of, has_brand, is_known_storefront }
 
 // A series, or a single entry, that might belong to an account.
 pub type Sighting { entries: List<Entry>, cadence: Cadence?, pub readonly wordings: List<Wording> }
@@ -19,31 +19,18 @@ pub fn Sighting.new(entries: [Entry], cadence: Cadence?) -> Sighting {
   Sighting { entries, cadence, wordings: descriptions.map(description => Wording(description)) }
 }
 
+fn Sighting.mentions(self, name: [Text]) -> Bool { @wordings.any(each => each.mentions(name)) }
+
 pub type Clues {
   pub readonly account: Account,
-  names: List<List<Text>>,
-  via: List<Text>,
-  own_brands: Set<Text>,
+  // The words of its name, and then those of its `billed as`, unless that's only a storefront.
+  pub readonly names: List<List<Text>>,
+  pub readonly via: List<Text>,
+  pub readonly own_brands: Set<Text>,
   via_brands: Set<Text>,
-  // The brands whose services closing this account could stop, and those that it needs itself.
-  supports: Set<Text>,
-  relies_on: Set<Text>,
-  // What's in its name's parentheses.
-  note: List<Text>,
-  // The cells that may name an account that it needs, and the same without any parentheses.
-  remarks: List<Wording>,
-  providers: List<Wording>,
-  // What its row says of who bills it, and their brands.
-  billers: List<Wording>,
-  biller_brands: Set<Text>,
 }
 
 pub fn Clues.new(account: Account) -> Clues {
-  claim has_brands_of(result.supports, wording.tokens_of(account.name))
-  claim has_brands_of(result.relies_on, wording.tokens_of(account.name))
-  claim has_brands_of(result.relies_on, wording.tokens_of(account.via))
-  claim has_brands_of(result.relies_on, wording.tokens_of(account.billed_as))
-  claim has_brands_of(result.biller_brands, wording.tokens_of(account.via))
   claim every brand in result.own_brands {
     has_brand(wording.tokens_of(account.name.cut('(').0), brand)
   }
@@ -55,85 +42,16 @@ pub fn Clues.new(account: Account) -> Clues {
   // People copy APPLE.COM/BILL into "billed as", though it only says which storefront bills it.
   is_storefront = Wording(account.billed_as).is_anonymous
   via = if is_storefront { account.billed_as } else { account.via }
-  (name, note) = account.name.cut('(')
+  name = account.name.cut('(').0
   var names: List<List<Text>> = [wording.tokens_of(name)]
   if not is_storefront { names.push(wording.tokens_of(account.billed_as)) }
-  biller = biller_in(account.billed_as)
-  supports = linked_brands(account.name).union(service_brands(account.billed_as))
   Clues {
     account,
     names,
     via: wording.tokens_of(via),
-    own_brands: brands(name),
-    via_brands: brands(via),
-    supports,
-    relies_on: supports.union(linked_brands(account.via)).union(linked_brands(account.billed_as)),
-    note: wording.tokens_of(note else ""),
-    remarks: [Wording(account.via), Wording(account.billed_as), Wording(note else "")],
-    providers: [Wording(account.via.cut('(').0), Wording(account.billed_as.cut('(').0)],
-    billers: [Wording(account.via), Wording(biller)],
-    biller_brands: linked_brands(account.via).union(linked_brands(biller)),
+    own_brands: brands_of(name),
+    via_brands: brands_of(via),
   }
-}
-
-// Returns the brands of the service in a "billed as", which comes after any asterisk.
-fn service_brands(billed_as: Str) -> Set<Text> {
-  var found = Set<Text>()
-  for part in (billed_as.cut('*').1 else billed_as).split('*') {
-    if not is_only_storefront(part) { found.add_all(linked_brands(part)) }
-  }
-
-  found
-}
-
-// Returns the part of a "billed as" that isn't the service, such as the PAYPAL of PAYPAL *HULU.
-fn biller_in(billed_as: Str) -> Str {
-  (before, after) = billed_as.cut_last('*')
-  if is_only_storefront(after else billed_as) { return billed_as }
-  if after is none { "" } else { before }
-}
-
-// True of Google, APPLE.COM/BILL and AMZN.COM/BILL, but not of Google One or Microsoft 365.
-fn is_only_storefront(text: Str) -> Bool {
-  Wording(text).is_anonymous
-    or is_known_storefront(wording.tokens_of(text).split_where(token => token == "bill")[0])
-}
-
-// Returns a name's first word, and the storefront behind any brand in it.
-fn brands(name: Str) -> Set<Text> {
-  claim every brand: Text {
-    result.has(brand) == has_brand(wording.tokens_of(name), brand)
-  }
-
-  tokens = wording.tokens_of(name)
-  var found = Set.of(tokens.first_items(1))
-  for storefront in Storefront.all {
-    if storefront.is_among(tokens) { found.add(storefront.name) }
-  }
-
-  found
-}
-
-// These decide only which accounts wait, so they take a brand from parentheses, as in Photos
-// (iCloud), or from two words, as in Pay Pal. `brands` doesn't, since it decides whose a series is.
-fn linked_brands(name: Str) -> Set<Text> {
-  claim has_brands_of(result, wording.tokens_of(name))
-
-  var found = brands(name)
-  tokens = wording.tokens_of(name)
-  pairs = List.filled_by(max(tokens.size - 1, 0), at => tokens[at] + tokens[at + 1])
-  for storefront in Storefront.all {
-    if storefront.is_among(pairs) { found.add(storefront.name) }
-  }
-
-  if is_office(name) { found.add(Storefront.microsoft.name) }
-  found
-}
-
-// Office is Microsoft's, but Post Office and Office Depot aren't.
-fn is_office(name: Str) -> Bool {
-  wording.tokens_of(name.cut('(').0) == ["office"]
-    or wording.tokens_of(name).join("").contains("office365")
 }
 
 // A longer name is a stronger fit, and then more agreement with the account's other columns.
@@ -317,10 +235,6 @@ fn Clues.is_billed_by(self, biller: [Text], seen: Sighting) -> Bool {
   false
 }
 
-fn Sighting.mentions(self, name: [Text]) -> Bool { @wordings.any(each => each.mentions(name)) }
-
-fn is_known_storefront(name: [Text]) -> Bool { Storefront.from_name(name.join("")) is not none }
-
 // Finds a description that's at odds with all of those that name the account.
 fn Clues.other_service_in(self, seen: Sighting) -> Wording? {
   naming = seen.wordings.filter(each => @names.any(name => each.mentions(name)))
@@ -348,197 +262,3 @@ fn Clues.route(self, seen: Wording, is_confirmed: Bool) -> Route? {
 }
 
 pub fn Clues.is_named_in(self, seen: Sighting) -> Bool { @names.any(name => seen.mentions(name)) }
-
-pub fn Clues.is_namesake(self, other: Clues) -> Bool { @names[0].first() == other.names[0].first() }
-
-// Returns the accounts that this one is billed through, by following `via` from row to row.
-pub fn billing_chain(known: [Clues], account: Size) -> List<Size> {
-  var chain: List<Size> = [account], done = 0
-  while done < chain.size {
-    via = Wording(known[chain[done]].account.via)
-    for at, each in known {
-      if each.is_called(via) and not chain.has(at) { chain.push(at) }
-    }
-
-    done += 1
-  }
-
-  chain[1..]
-}
-
-// True if closing this account could close the other too, or stop the charges that pay for it.
-pub fn Clues.underlies(self, other: Clues, its_charges: Sighting) -> Bool {
-  @is_linked(other) or its_charges.wordings.any(charge => @helps_pay(other, charge))
-}
-
-// True if the other account's row or its charges show that this one bills or pays for it. Unlike in
-// `underlies`, a brand in both of their names isn't enough.
-pub fn Clues.pays_for(self, other: Clues, its_charges: Sighting) -> Bool {
-  @is_biller_of(other) or its_charges.wordings.any(charge => @is_payer_in(other, charge))
-}
-
-fn Clues.is_biller_of(self, other: Clues) -> Bool {
-  @supports.has_any(other.biller_brands)
-    or other.billers.any(biller => @is_called(biller))
-    or (other.billers.any(biller => biller.spells(@note)) and @is_provider_of(other))
-}
-
-fn Clues.is_payer_in(self, other: Clues, charge: Wording) -> Bool {
-  @helps_pay(other, charge) and (@precedes(other, charge) or not @is_service_of(other, charge))
-}
-
-// A lone KLARNA*HULU is among Klarna's charges as well as Hulu's, but Hulu doesn't pay for Klarna.
-fn Clues.is_service_of(self, biller: Clues, charge: Wording) -> Bool {
-  if is_known_storefront(@names[0]) and charge.spells(@names[0]) { return false }
-  (not @via.is_empty() and @via == biller.names[0])
-    or biller.any_names(self, (first, second) => charge.bills(first, second))
-    or Storefront.all.any(
-      each => @supports.has(each.name) and biller.bills_service_of(each, charge)
-    )
-}
-
-// True of Klarna and Google in KLARNA*YOUTUBE, which has Google's service but not its storefront.
-fn Clues.bills_service_of(self, maker: Storefront, charge: Wording) -> Bool {
-  if charge.spells([maker.name]) { return false }
-  maker.brands.words()
-    .any(word => not is_only_storefront(word) and @names.any(name => charge.bills(name, [word])))
-}
-
-// True if a description has this account as the other's biller. Without an asterisk, a storefront
-// that comes second is still the biller, as in HULU PAYPAL.
-pub fn Clues.precedes(self, other: Clues, charge: Wording) -> Bool {
-  @any_names(
-    other,
-    (first, second) => charge.bills(first, second)
-      or (charge.mentions(first + second) and not is_known_storefront(second)),
-  )
-}
-
-// Unlike `precedes`, this needs an asterisk or a known storefront, and not just two names.
-pub fn Clues.plainly_bills(self, other: Clues, charge: Wording) -> Bool {
-  @any_names(
-    other,
-    (biller, service) => charge.bills(biller, service)
-      or (is_known_storefront(biller) and charge.spells(biller) and charge.mentions(service)),
-  )
-}
-
-// Tries each of this account's names with each of the other's.
-fn Clues.any_names(self, other: Clues, holds: fn([Text], [Text]) -> Bool) -> Bool {
-  @names.any(own => other.names.any(name => own.size > 0 and name.size > 0 and holds(own, name)))
-}
-
-// True if the list alone shows that the holder of some files may depend on this account.
-pub fn is_linked(account: Account, holder: Account) -> Bool {
-  spec name = wording.tokens_of(account.name)
-  claim if shares_brand(name, wording.tokens_of(holder.name)) { result }
-  claim if shares_brand(name, wording.tokens_of(holder.via)) { result }
-  claim if shares_brand(name, wording.tokens_of(holder.billed_as)) { result }
-
-  spec bare_name = wording.tokens_of(account.name.cut('(').0)
-  claim if Wording(holder.via).spells(bare_name) { result }
-  claim if Wording(holder.billed_as).spells(bare_name) { result }
-  claim if holder.name.cut('(').1 is some(note) and Wording(note).spells(bare_name) { result }
-
-  (known, other) = (Clues(account), Clues(holder))
-  proof {
-    // The same reason serves for each of the three cells.    brand_is_common(known.supports, name,
-    // other.relies_on, wording.tokens_of(holder.name))
-    brand_is_common(known.supports, name, other.relies_on, wording.tokens_of(holder.via))
-    brand_is_common(known.supports, name, other.relies_on, wording.tokens_of(holder.billed_as))
-  }
-
-  known.is_linked(other)
-}
-
-// The names begin with the same word, or have words of one storefront.
-pub spec fn shares_brand(a: [Text], b: [Text]) -> Bool {
-  (a.first() is some(word) and b.first() == word) or shares_storefront(a, b)
-}
-
-pub spec fn shares_storefront(a: [Text], b: [Text]) -> Bool {
-  any storefront: Storefront { storefront.is_among(a) and storefront.is_among(b) }
-}
-
-// True if one of the holder's charges shows that it may depend on this account.
-pub fn helps_pay(account: Account, holder: Account, charge: Entry) -> Bool {
-  spec name = wording.tokens_of(account.name)
-  spec described = Wording(charge.description)
-  claim if name.first() == described.merchant() { result }
-  claim if shares_storefront(name, wording.tokens_of(charge.description)) { result }
-
-  // Any other name in the description counts too, unless the holder may be what bills for it.
-  claim if described.spells(wording.tokens_of(account.name.cut('(').0))
-      or (described.spells(wording.tokens_of(account.billed_as))
-        and not Wording(account.billed_as).is_anonymous) {
-    result or has_brand(wording.tokens_of(holder.name.cut('(').0), described.merchant())
-  }
-
-  Clues(account).helps_pay(Clues(holder), Wording(charge.description))
-}
-
-// True if the other account's row shows that this one bills for it.
-pub fn is_biller_of(account: Account, other: Account) -> Bool {
-  spec name = wording.tokens_of(account.name)
-  claim if shares_brand(name, wording.tokens_of(other.via)) { result }
-  claim if Wording(other.via).spells(wording.tokens_of(account.name.cut('(').0)) { result }
-
-  (known, billed) = (Clues(account), Clues(other))
-  proof brand_is_common(known.supports, name, billed.biller_brands, wording.tokens_of(other.via))
-  known.is_biller_of(billed)
-}
-
-// True if one of the other account's charges shows that this one pays for it.
-pub fn is_payer_in(account: Account, other: Account, charge: Entry) -> Bool {
-  spec name = wording.tokens_of(account.name.cut('(').0)
-  spec other_name = wording.tokens_of(other.name.cut('(').0)
-
-  // A named storefront, or a name before the other's asterisk, counts as it does for unsaved files.
-  claim if (is_known_storefront(name) and Wording(charge.description).spells(name))
-      or (name.size > 0
-        and other_name.size > 0
-        and Wording(charge.description).bills(name, other_name)) {
-    result == helps_pay(account, other, charge)
-  }
-
-  Clues(account).is_payer_in(Clues(other), Wording(charge.description))
-}
-
-// A name's brands are its first word, and each storefront that it has a word of.
-pub spec fn has_brand(name: [Text], brand: Str) -> Bool {
-  name.first() == brand
-    or any storefront: Storefront { storefront.name == brand and storefront.is_among(name) }
-}
-
-fn Clues.is_linked(self, other: Clues) -> Bool {
-  @supports.has_any(other.relies_on)
-    or other.remarks.any(remark => @is_called(remark))
-    or @is_provider_of(other)
-}
-
-// Another row may mean Broadband (BT) by BT.
-fn Clues.is_provider_of(self, other: Clues) -> Bool {
-  other.providers.any(provider => provider.spells(@note))
-}
-
-// A service that's "billed as" Apple isn't what another row means by Apple.
-fn Clues.is_called(self, remark: Wording) -> Bool {
-  remark.spells(@names[0])
-    or @names.any(name => remark.spells(name) and not is_known_storefront(name))
-}
-
-// True if one of the other account's charges goes to this account, or through it.
-fn Clues.helps_pay(self, other: Clues, charge: Wording) -> Bool {
-  merchant = charge.merchant()
-  if @supports.has(merchant) { return true }
-  if Storefront.all.any(each => @supports.has(each.name) and charge.involves(each)) { return true }
-
-  // AMAZON *CALM names both, but Calm is only a service that Amazon bills for.
-  @names.any(name => charge.spells(name))
-    and not (other.own_brands.has(merchant) and other.is_storefront_for(self))
-}
-
-fn Clues.is_storefront_for(self, service: Clues) -> Bool {
-  name = @names[0]
-  name == service.via or is_known_storefront(name)
-}

@@ -18,6 +18,26 @@ pub fn Storefront.is_among(self, tokens: [Text]) -> Bool {
   tokens.any(token => @brands.words().has(token))
 }
 
+pub fn is_known_storefront(name: [Text]) -> Bool { Storefront.from_name(name.join("")) is not none }
+
+// A name's brands are its first word, and each storefront that it has a word of.
+pub spec fn has_brand(name: [Text], brand: Str) -> Bool {
+  name.first() == brand
+    or any storefront: Storefront { storefront.name == brand and storefront.is_among(name) }
+}
+
+pub fn brands_of(name: Str) -> Set<Text> {
+  claim every brand: Text { result.has(brand) == has_brand(tokens_of(name), brand) }
+
+  tokens = tokens_of(name)
+  var found = Set.of(tokens.first_items(1))
+  for storefront in Storefront.all {
+    if storefront.is_among(tokens) { found.add(storefront.name) }
+  }
+
+  found
+}
+
 // How a storefront's descriptions begin. The first that fits applies.
 table Prefix         | text: Str              | storefront: Storefront | hides_service: Bool {
   apple_bill         | "apple bill"           | :apple                 | true

@@ -1,5 +1,5 @@
-// The lemma for proving that accounts of one brand are linked.
-part of clues
+// The lemma for proving that a brand in two names is found in both.
+part of dependence
 
 spec fn has_brands_of(found: Set<Text>, name: [Text]) -> Bool {
   every brand: Text {
