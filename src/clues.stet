@@ -54,20 +54,27 @@ pub fn Clues.new(account: Account) -> Clues {
   }
 }
 
-// A longer name is a stronger fit, and then more agreement with the account's other columns.
-// A fit that isn't conclusive is only suggested to the executor.
+// A longer name is a stronger fit, and then more agreement with the account's other columns. A
+// series that doesn't name the account has no letters.
+pub data Strength { letters: Int, agreement: Int }
+
+pub Strength is Ordered
+
 pub data Fit {
-  strength: (Int, Int),
+  strength: Strength,
+  // A fit that isn't conclusive is only suggested to the executor.
   is_conclusive: Bool,
-  // The account and the series are quarterly, and the account recognizes each of its charges.
-  is_quarterly: Bool,
+  // The series is the quarterly bill that the account's row describes.
+  is_quarterly: Bool = false,
 }
 
-pub fn Fit.is_by_name(self) -> Bool { @strength.0 > 0 }
+pub fn Fit.is_by_name(self) -> Bool { @strength.letters > 0 }
 
 // A lower rank is settled sooner. A quarterly series rests on the executor's word, so none of the
 // account's other series may put it in doubt.
-pub fn Fit.rank(self) -> (Bool, Int, Int) { (not @is_quarterly, -@strength.0, -@strength.1) }
+pub fn Fit.rank(self) -> (Bool, Int, Int) {
+  (not @is_quarterly, -@strength.letters, -@strength.agreement)
+}
 
 // One of the charges has the account's price, or its `paid on` date.
 pub spec fn bears_out(charges: [Entry], account: Account) -> Bool {
@@ -85,51 +92,106 @@ pub fn Clues.fit(self, seen: Sighting, known: [Clues], sightings: [Sighting]) ->
       or any each in sightings { bears_out(each.entries, @account) and @is_named_in(each) }
   }
 
-  (has_date, has_price) = (@has_date_in(seen), @has_price_in(seen))
-  is_other_cadence =
-    @account.cadence is some(listed) and seen.cadence is some(found) and listed != found
-  is_quarterly = @account.cadence == :quarterly
+  agreement = @agreement_with(seen)
+  letters = @longest_name_in(seen, known)
+  if @is_quarterly_bill(seen) { return @quarterly_fit(seen, letters, agreement, sightings) }
+  if letters is some(size) { return @fit_by_name(seen, size, agreement, sightings) }
+  @fit_by_route(seen, agreement)
+}
+
+fn Clues.fit_by_name(
+  self,
+  seen: Sighting,
+  size: Int,
+  agreement: Agreement,
+  sightings: [Sighting],
+) -> Fit {
+  // A series may run on into another service's, and then a name counts only for what its parts
+  // share.
+  other = @other_service_in(seen)
+  letters = if other is some(service) { seen.shared_letters(size, service) } else { size }
+  Fit {
+    strength: Strength { letters, agreement: agreement.score() },
+    is_conclusive: other is none and @is_name_enough(sightings),
+  }
+}
+
+// The parts of a series share their merchant. A quarterly one's needn't share even that, so there a
+// name in any part counts in full.
+fn Sighting.shared_letters(self, size: Int, other: Wording) -> Int {
+  if @cadence == :quarterly { size } else { min(size, other.merchant().size) }
+}
+
+fn Clues.fit_by_route(self, seen: Sighting, agreement: Agreement) -> Fit? {
+  route = try seen.wordings
+    .filter_map(each => @route(each, agreement.confirms()))
+    .min_by(each => Int(each))
+  Fit {
+    strength: Strength { letters: 0, agreement: agreement.score() },
+    is_conclusive: @is_route_enough(route, seen, agreement),
+  }
+}
+
+fn Clues.is_quarterly_bill(self, seen: Sighting) -> Bool {
+  @account.cadence == :quarterly
     and seen.cadence == :quarterly
     and seen.entries.all(entry => @recognizes(Sighting([entry], none)))
+}
 
-  // Nearly everything is monthly, so a cadence can only count against a fit.
-  agreement = 4 * vote(has_date) + 2 * vote(has_price) - if is_other_cadence { 1 } else { 0 }
-  if @longest_name_in(seen, known) is some(size) {
-    // A series may run on into another service's, and then its parts share only their merchant.
-    // A quarterly one's needn't share even that, so there a name in any part counts in full.
-    if not is_quarterly and @other_service_in(seen) is some(other) {
-      letters = if seen.cadence == :quarterly { size } else { min(size, other.merchant().size) }
-      return Fit { strength: (letters, agreement), is_conclusive: false, is_quarterly }
-    }
-
-    return Fit {
-      strength: (size, agreement),
-      is_conclusive: @is_name_enough(sightings),
-      is_quarterly,
-    }
-  }
-
-  is_contradicted = has_date == false or has_price == false or is_other_cadence
-  is_confirmed = agreement > 0 and not is_contradicted
-  route = try seen.wordings
-    .filter_map(each => @route(each, is_confirmed or is_quarterly))
-    .min_by(each => Int(each))
-
-  // A refund would rest on this fit, so it has to be of something that ran before the cancellation.
-  is_safe = if @account.ends is some(end) {
-    is_confirmed and seen.entries.any(entry => entry.date <= end)
+// The executor's word is enough for a quarterly bill, however its charges are worded. Only a
+// cancelled account needs the usual evidence, since a refund would rest on it.
+fn Clues.quarterly_fit(
+  self,
+  seen: Sighting,
+  letters: Int?,
+  agreement: Agreement,
+  sightings: [Sighting],
+) -> Fit {
+  has_evidence = if letters is none {
+    @is_route_enough(:hidden_by_storefront, seen, agreement)
   } else {
-    true
+    @is_name_enough(sightings)
   }
 
   Fit {
-    strength: (0, agreement),
-    is_conclusive: (is_quarterly and @account.ends is none)
-      or (not is_contradicted
-        and (has_date == true or (route == :hidden_by_storefront and is_safe))),
-    is_quarterly,
+    strength: Strength { letters: letters else 0, agreement: agreement.score() },
+    is_conclusive: @account.ends is none or has_evidence,
+    is_quarterly: true,
   }
 }
+
+// How a series compares with the account's `paid on`, `price` and `every`. A blank cell counts
+// neither way.
+data Agreement { has_date: Bool?, has_price: Bool?, is_other_cadence: Bool }
+
+fn Clues.agreement_with(self, seen: Sighting) -> Agreement {
+  Agreement {
+    has_date: @has_date_in(seen),
+    has_price: @has_price_in(seen),
+    is_other_cadence: @account.cadence is some(listed)
+      and seen.cadence is some(found)
+      and listed != found,
+  }
+}
+
+// Nearly everything is monthly, so a cadence can only count against a fit.
+fn Agreement.score(self) -> Int {
+  4 * vote(@has_date) + 2 * vote(@has_price) - if @is_other_cadence { 1 } else { 0 }
+}
+
+fn vote(agrees: Bool?) -> Int {
+  match agrees {
+    some(true) => 1
+    some(false) => -1
+    none => 0
+  }
+}
+
+fn Agreement.contradicts(self) -> Bool {
+  @has_date == false or @has_price == false or @is_other_cadence
+}
+
+fn Agreement.confirms(self) -> Bool { @score() > 0 and not @contradicts() }
 
 fn Clues.has_date_in(self, seen: Sighting) -> Bool? {
   @account.paid_on.map(date => seen.entries.any(entry => entry.date == date))
@@ -146,6 +208,17 @@ fn Clues.is_name_enough(self, sightings: [Sighting]) -> Bool {
   sightings.any(
     seen => (@has_price_in(seen) == true or @has_date_in(seen) == true) and @is_named_in(seen)
   )
+}
+
+// Without a name, a fit needs the `paid on` date, or a storefront that hides its services.
+fn Clues.is_route_enough(self, route: Route, seen: Sighting, agreement: Agreement) -> Bool {
+  if agreement.contradicts() { return false }
+  if agreement.has_date == true { return true }
+  if route != :hidden_by_storefront { return false }
+
+  // A refund would rest on this fit, so it has to be of something that ran before the cancellation.
+  end = @account.ends else return true
+  agreement.confirms() and seen.entries.any(entry => entry.date <= end)
 }
 
 // True if a charge that's in no series names the account, or is from its storefront and agrees with
@@ -178,14 +251,6 @@ fn Clues.is_at_most_biller(self, charge: Wording, merchant: Text, via: [Text]) -
 
 pub fn Clues.agrees_with(self, entry: Entry) -> Bool {
   if @account.price is some(price) { entry.amount == price } else { entry.date == @account.paid_on }
-}
-
-fn vote(agrees: Bool?) -> Int {
-  match agrees {
-    some(true) => 1
-    some(false) => -1
-    none => 0
-  }
 }
 
 // A name this short may be the start of a reference, as in NORTON *AP1234567.
