@@ -9,6 +9,7 @@ import ./clues { Clues, Sighting }
 import ./decisions { Decisions, Verdict }
 import ./dependence { Party }
 import ./ledger { Ledger }
+import ./lone
 import ./money { Money }
 import ./pairing { Owner }
 import ./pointing
@@ -25,7 +26,7 @@ pub type Finding {
   pub readonly advice: Advice,
   pub readonly refund: Refund?,
   // Charges that look like the account's, or are decided to be, but are in no series.
-  pub readonly other_charges: List<Entry>,
+  pub readonly lone_charges: List<Entry>,
   // Charges from the day of its cancellation or later that are left out of its refund.
   pub readonly doubted_charges: List<(Entry, Doubt)>,
   // What to expect of an account that's listed as yearly, from the latest of its other charges.
@@ -81,7 +82,7 @@ pub spec fn refunds_its_own(
     times_refunded(finding.refund, charge)
       == if finding.account.ends is some(end) and charge.date > end {
         times_owned(subscriptions, account, charge)
-          + times_given(finding.other_charges, account, decided, charge)
+          + times_given(finding.lone_charges, account, decided, charge)
       } else {
         0
       }
@@ -99,7 +100,7 @@ pub spec fn is_over(
 ) -> Bool {
   end = finding.account.ends else return false
   is_due_before(finding.listed_renewal, end)
-    and (every charge in finding.other_charges {
+    and (every charge in finding.lone_charges {
       charge.date <= end
         or (decided.on_charge(charge) == :account(account) and not is_owed(finding.refund, charge))
     })
@@ -125,7 +126,7 @@ pub spec fn spares_unsaved_files(found: Audit) -> Bool {
   every finding in found.findings {
     match finding.advice {
       :close | :stop_billing | :check_charges => every at, holder in found.findings {
-        can_spare(holder.account, at, holder.other_charges, found.subscriptions, finding.account)
+        can_spare(holder.account, at, holder.lone_charges, found.subscriptions, finding.account)
       }
       :wait_for(name) => any holder in found.findings {
         holder.account.name == name and holder.account.family_files == :unsaved
@@ -139,14 +140,14 @@ pub spec fn spares_unsaved_files(found: Audit) -> Bool {
 pub spec fn can_spare(
   holder: Account,
   at: Size,
-  other_charges: [Entry],
+  lone_charges: [Entry],
   subscriptions: [Subscription],
   account: Account,
 ) -> Bool {
   if holder.family_files != :unsaved { return true }
   (if dependence.row_shows_need(account, holder) returns is_linked { not is_linked })
     and every charge: Entry {
-      if is_shown_for(at, other_charges, subscriptions, charge)
+      if is_shown_for(at, lone_charges, subscriptions, charge)
           and dependence.charge_shows_need(account, holder, charge) returns pays {
         not pays
       }
@@ -195,7 +196,7 @@ pub spec fn spares_waiting(found: Audit) -> Bool {
       if waiting.advice is :wait_for(_)
           and finding.advice is :close | :stop_billing | :check_charges {
         is_paid_without(
-          waiting.account, at, waiting.other_charges, found.subscriptions, finding.account,
+          waiting.account, at, waiting.lone_charges, found.subscriptions, finding.account,
         )
       }
     }
@@ -206,13 +207,13 @@ pub spec fn spares_waiting(found: Audit) -> Bool {
 pub spec fn is_paid_without(
   paid: Account,
   at: Size,
-  other_charges: [Entry],
+  lone_charges: [Entry],
   subscriptions: [Subscription],
   account: Account,
 ) -> Bool {
   (if dependence.row_shows_payer(account, paid) returns bills { not bills })
     and every charge: Entry {
-      if is_shown_for(at, other_charges, subscriptions, charge)
+      if is_shown_for(at, lone_charges, subscriptions, charge)
           and dependence.charge_shows_payer(account, paid, charge) returns pays {
         not pays
       }
@@ -222,11 +223,11 @@ pub spec fn is_paid_without(
 // The report gives this charge to the account, alone or in a series, surely or perhaps.
 pub spec fn is_shown_for(
   account: Size,
-  other_charges: [Entry],
+  lone_charges: [Entry],
   subscriptions: [Subscription],
   charge: Entry,
 ) -> Bool {
-  other_charges.has(charge) or any each in subscriptions {
+  lone_charges.has(charge) or any each in subscriptions {
     each.owner.may_be(account) and each.series.charges.has(charge)
   }
 }
@@ -240,7 +241,7 @@ pub spec fn is_placed_as_decided(charge: Entry, verdict: Verdict, found: Audit) 
     }
   })
     and every at, finding in found.findings {
-      is_shown_for(at, finding.other_charges, found.subscriptions, charge)
+      is_shown_for(at, finding.lone_charges, found.subscriptions, charge)
         == (verdict == :account(at))
     }
 }
@@ -305,33 +306,6 @@ pub fn Audit.doubts(self, account: Size) -> List<(Entry, Doubt)> {
   doubts.sorted_by(((entry, _)) => entry.date)
 }
 
-// A charge that's in no series.
-type LoneCharge { charge: Entry, verdict: Verdict, seen: Sighting }
-  claim if Sighting([@charge], none) returns seen { identical(@seen, seen) }
-
-fn LoneCharge.new(charge: Entry, decided: Decisions) -> LoneCharge {
-  LoneCharge { charge, verdict: decided.on_charge(charge), seen: Sighting([charge], none) }
-}
-
-fn as_lone(charges: [Entry], decided: Decisions) -> List<LoneCharge> {
-  claim result.map(each => each.charge) == charges
-  claim every each in result { each.verdict == decided.on_charge(each.charge) }
-  claim every charge in charges {
-    any each in result { each.charge == charge }
-  }
-
-  charges.map(charge => LoneCharge(charge, decided))
-}
-
-fn LoneCharge.is_for(self, account: Size, known: Clues) -> Bool {
-  @verdict == :account(account) or (@verdict == :undecided and known.recognizes(@seen))
-}
-
-// An undecided charge may be an account's under a shorter name, as FLICKR may be Flickr Pro's.
-fn LoneCharge.abridges(self, account: Clues, known: [Clues]) -> Bool {
-  @verdict == :undecided and account.is_abridged_in(@seen, known)
-}
-
 // All that's known once the series are paired.
 type Estate {
   listed: List<Account>,
@@ -340,15 +314,15 @@ type Estate {
   today: Date,
   subscriptions: List<Subscription>,
   // Each account's charges that are in no series.
-  other_charges: List<List<Entry>>,
+  lone_charges: List<List<Entry>>,
   // The undecided ones that may pay for its unsaved files under a shorter name, at any price.
   abridged_charges: List<List<Entry>>,
-  decided_lone: List<LoneCharge>,
+  decided_lone: List<lone.LoneCharge>,
   // The accounts and the subscriptions again, ready for comparing names.
   parties: List<Party>,
   sightings: List<Sighting>,
 }
-  claim @other_charges.size == @listed.size and @abridged_charges.size == @listed.size
+  claim @lone_charges.size == @listed.size and @abridged_charges.size == @listed.size
   claim @parties.size == @listed.size
   claim every at, account in @listed {
     if Party(account) returns own { identical(@parties[at], own) }
@@ -450,11 +424,11 @@ pub fn conduct(
   grouping = pointing.series_in(searched, pools, listed, known, decided)
   owners = pairing.pair(listed, grouping.series, decided.on_series(grouping.series))
   subscriptions = subscriptions_in(grouping.series, owners, listed, book, today)
-  lone = as_lone(grouping.loose, decided)
-  other_charges = List.filled_by(known.size, at => lone_charges_of(at, known, lone))
+  examined = lone.examine(grouping.lone, decided)
+  lone_charges = List.filled_by(known.size, at => lone.charges_of(at, known, examined))
 
   // This step saves the prover a long search.
-  prove every at, own in other_charges { is_share_of(own, at, grouping.loose, decided) }
+  prove every at, own in lone_charges { is_share_of(own, at, grouping.lone, decided) }
 
   estate = Estate {
     listed,
@@ -462,37 +436,37 @@ pub fn conduct(
     decided,
     today,
     subscriptions,
-    other_charges,
+    lone_charges,
     abridged_charges: List.filled_by(known.size, at => if listed[at].family_files == :unsaved {
-      abridged_charges_of(known[at], known, lone)
+      lone.abridged_charges_of(known[at], known, examined)
     } else {
       []
     }),
-    decided_lone: lone.filter(each => each.verdict != :undecided),
+    decided_lone: examined.filter(each => each.verdict != :undecided),
     parties: listed.map(account => Party(account)),
     sightings: grouping.series.map(each => Sighting(each.charges, none)),
   }
 
   found = estate.audit()
 
-  prove every charge in grouping.loose {
+  prove every charge in grouping.lone {
     if decided.on_charge(charge) == :undecided {
       spares_abridged(found.findings, listed, all_clues, charge)
     }
   } by {
-    abridged_is_spared(charge, found.findings, listed, all_clues, lone, estate.abridged_charges)
+    abridged_is_spared(charge, found.findings, listed, all_clues, examined, estate.abridged_charges)
   }
 
   prove every charge: Entry {
     found.subscriptions.sum(each => times_in(each.series.charges, charge))
-        + times_in(grouping.loose, charge)
+        + times_in(grouping.lone, charge)
       == times_placed(grouping, charge)
   }
 
-  prove lone.map(each => each.charge) == grouping.loose
+  prove examined.map(each => each.charge) == grouping.lone
   prove every charge: Entry {
     every each in found.findings {
-      times_in(each.other_charges, charge) <= times_in(grouping.loose, charge)
+      times_in(each.lone_charges, charge) <= times_in(grouping.lone, charge)
     }
   }
 
@@ -500,67 +474,41 @@ pub fn conduct(
     found.findings.sum(each => times_refunded(each.refund, charge))
       <= times_placed(grouping, charge)
   } by {
-    refunds_are_apart(found.findings, found.subscriptions, grouping.loose, decided, charge)
+    refunds_are_apart(found.findings, found.subscriptions, grouping.lone, decided, charge)
   }
 
   prove every at, each in found.findings {
-    is_share_of(each.other_charges, at, grouping.loose, decided)
+    is_share_of(each.lone_charges, at, grouping.lone, decided)
   }
 
   prove every charge in book.charges {
     is_placed_as_decided(charge, decided.on_charge(charge), found)
   } by {
-    placed_as_decided(charge, found, grouping.loose, decided)
+    placed_as_decided(charge, found, grouping.lone, decided)
   }
 
   prove every charge in book.charges {
-    if is_undecided_and_lone(charge, found, decided) { grouping.loose.has(charge) }
+    if is_undecided_and_lone(charge, found, decided) { grouping.lone.has(charge) }
   } by {
-    is_loose(charge, found.subscriptions, grouping.loose)
+    is_lone(charge, found.subscriptions, grouping.lone)
   }
 
   found
 }
 
-fn lone_charges_of(account: Size, known: [Clues], lone: [LoneCharge]) -> List<Entry> {
-  claim every each in lone { each.verdict != :account(account) or result.has(each.charge) }
-  claim every charge in result {
-    any each in lone {
-      each.charge == charge and (each.verdict == :undecided or each.verdict == :account(account))
-    }
-  }
-
-  claim every charge: Entry {
-    times_in(result, charge) <= times_in(lone.map(each => each.charge), charge)
-  }
-
-  own = known[account]
-  lone
-    .filter(
-      each => each.is_for(account, own)
-        or (own.agrees_with(each.charge) and each.abridges(own, known))
-    )
-    .map(each => each.charge)
-}
-
-fn abridged_charges_of(account: Clues, known: [Clues], lone: [LoneCharge]) -> List<Entry> {
-  claim has_abridged(result, account, known, lone)
-
-  lone.filter(each => each.abridges(account, known)).map(each => each.charge)
-}
-
-// Returns, for each quarterly account, the positions of the charges that would be its lone ones.
+// Returns, for each quarterly account, the positions of the charges that may be in its series. Each
+// is judged by itself, as a lone one is, except that a shorter name doesn't count.
 fn quarterly_pools(listed: [Account], charges: [Entry], decided: Decisions) -> List<List<Size>> {
   claim if listed.all(account => account.cadence != :quarterly) { result.is_empty() }
 
   if listed.all(account => account.cadence != :quarterly) { return [] }
-  lone = as_lone(charges, decided)
-  positions = List.filled_by(lone.size, at => Size(at))
+  examined = lone.examine(charges, decided)
+  positions = List.filled_by(examined.size, at => Size(at))
   var pools = List<List<Size>>()
   for account, row in listed {
     if row.cadence != :quarterly { continue }
     known = Clues(row)
-    pools.push(positions.filter(at => lone[at].is_for(account, known)))
+    pools.push(positions.filter(at => examined[at].is_for(account, known)))
   }
 
   pools
@@ -592,7 +540,7 @@ fn subscriptions_in(
 
 fn Estate.audit(self) -> Audit {
   claim result.subscriptions == @subscriptions and identical(result.decided, @decided)
-  claim result.findings.map(finding => finding.other_charges) == @other_charges
+  claim result.findings.map(finding => finding.lone_charges) == @lone_charges
   claim spares_unsaved_files(result)
   claim spares_waiting(result)
   claim every at, holder in @listed {
@@ -654,7 +602,7 @@ spec fn Estate.is_refund_of(self, at: Size, refund: Refund?) -> Bool {
     times_refunded(refund, charge)
       == if @listed[at].ends is some(end) and charge.date > end {
         times_owned(@subscriptions, at, charge)
-          + times_given(@other_charges[at], at, @decided, charge)
+          + times_given(@lone_charges[at], at, @decided, charge)
       } else {
         0
       }
@@ -664,7 +612,7 @@ spec fn Estate.is_refund_of(self, at: Size, refund: Refund?) -> Bool {
 fn Estate.finding(self, at: Size, dependent: Text?, refund: Refund?) -> Finding {
   require at < @listed.size
   proved require @is_refund_of(at, refund)
-  claim result.account == @listed[at] and result.other_charges == @other_charges[at]
+  claim result.account == @listed[at] and result.lone_charges == @lone_charges[at]
   claim result.refund == refund
   claim if result.advice is :close | :stop_billing | :check_charges { dependent is none }
   claim if result.advice is :wait_for(name) { dependent == name and @can_wait(at, refund) }
@@ -672,13 +620,13 @@ fn Estate.finding(self, at: Size, dependent: Text?, refund: Refund?) -> Finding 
   claim if result.advice == :already_cancelled { is_over(result, at, @subscriptions, @decided) }
 
   account = @listed[at]
-  other_charges = @other_charges[at]
+  lone_charges = @lone_charges[at]
   doubted_charges = @doubted_charges(at)
   Finding {
     account,
     advice: advice.advise(account, dependent, @billing(at, refund, doubted_charges)),
     refund,
-    other_charges,
+    lone_charges,
     doubted_charges,
     listed_renewal: @listed_renewal(at),
   }
@@ -692,7 +640,7 @@ fn Estate.charges_of(self, account: Size) -> List<Entry> {
   claim every charge: Entry {
     times_in(result, charge)
       == times_owned(@subscriptions, account, charge)
-        + times_given(@other_charges[account], account, @decided, charge)
+        + times_given(@lone_charges[account], account, @decided, charge)
   }
 
   var charges = List<Entry>()
@@ -700,7 +648,7 @@ fn Estate.charges_of(self, account: Size) -> List<Entry> {
     if each.owner == :listed(account) { charges.extend(each.series.charges) }
   }
 
-  charges.append(@other_charges[account].filter(charge => @is_given(charge, account)))
+  charges.append(@lone_charges[account].filter(charge => @is_given(charge, account)))
   charges.sorted_by(charge => charge.date)
 }
 
@@ -709,8 +657,7 @@ fn Estate.dependents(self) -> List<Text?> {
   claim result.size == @listed.size
   claim every at, holder in @listed {
     every other, account in @listed {
-      result[other] is not none
-        or can_spare(holder, at, @other_charges[at], @subscriptions, account)
+      result[other] is not none or can_spare(holder, at, @lone_charges[at], @subscriptions, account)
     }
   }
 
@@ -734,7 +681,7 @@ fn Estate.dependents(self) -> List<Text?> {
     for other in 0..@listed.size {
       invariant every done in 0..other {
         dependents[done] is not none
-          or can_spare(holder, at, @other_charges[at], @subscriptions, @listed[done])
+          or can_spare(holder, at, @lone_charges[at], @subscriptions, @listed[done])
       }
 
       if dependents[other] is none
@@ -785,7 +732,7 @@ spec fn Estate.is_passed_on(self, at: Size, refund: Refund?, dependents: [Text?]
   if @can_wait(at, refund) returns false { return true }
   every other, account in @listed {
     dependents[other] is not none
-      or is_paid_without(@listed[at], at, @other_charges[at], @subscriptions, account)
+      or is_paid_without(@listed[at], at, @lone_charges[at], @subscriptions, account)
   }
 }
 
@@ -800,7 +747,7 @@ fn Estate.can_wait(self, at: Size, refund: Refund?) -> Bool {
 fn Estate.payers(self, account: Size) -> List<Size> {
   claim every other, each in @listed {
     result.has(other)
-      or is_paid_without(@listed[account], account, @other_charges[account], @subscriptions, each)
+      or is_paid_without(@listed[account], account, @lone_charges[account], @subscriptions, each)
   }
 
   paid = @parties[account]
@@ -815,7 +762,7 @@ fn Estate.payers(self, account: Size) -> List<Size> {
         or is_paid_without(
           @listed[account],
           account,
-          @other_charges[account],
+          @lone_charges[account],
           @subscriptions,
           @listed[done],
         )
@@ -832,11 +779,11 @@ fn Estate.payers(self, account: Size) -> List<Size> {
 
 fn Estate.shown_charges(self, account: Size) -> List<Entry> {
   claim every charge: Entry {
-    if is_shown_for(account, @other_charges[account], @subscriptions, charge) { result.has(charge) }
+    if is_shown_for(account, @lone_charges[account], @subscriptions, charge) { result.has(charge) }
   }
 
   paid = @subscriptions.filter(each => each.owner.may_be(account))
-  @other_charges[account] + paid.flat_map(each => each.series.charges)
+  @lone_charges[account] + paid.flat_map(each => each.series.charges)
 }
 
 // Returns the accounts that underlie those that this one is billed through.
@@ -855,10 +802,10 @@ fn Estate.behind_billers(self, account: Size) -> List<Size> {
 // Returns every charge that may be paying for an account.
 fn Estate.possible_charges(self, account: Size) -> List<Entry> {
   claim every charge: Entry {
-    if is_shown_for(account, @other_charges[account], @subscriptions, charge) { result.has(charge) }
+    if is_shown_for(account, @lone_charges[account], @subscriptions, charge) { result.has(charge) }
   }
 
-  var charges = copy @other_charges[account]
+  var charges = copy @lone_charges[account]
   for at, each in @subscriptions {
     // A longer name may have won a series that pays for it, as Patreon wins PATREON FLICKR.
     is_outbid = @parties[account].clues.is_named_in(@sightings[at])
@@ -881,7 +828,7 @@ fn Estate.possible_charges(self, account: Size) -> List<Entry> {
 
 fn Estate.doubted_charges(self, account: Size) -> List<(Entry, Doubt)> {
   claim if @listed[account].ends is some(end) {
-    every charge in @other_charges[account] {
+    every charge in @lone_charges[account] {
       charge.date < end or @is_given(charge, account) or result.has((charge, :in_no_series))
     }
   }
@@ -898,7 +845,7 @@ fn Estate.doubted_charges(self, account: Size) -> List<(Entry, Doubt)> {
 
   end = @listed[account].ends else return []
   var doubts = List<(Entry, Doubt)>()
-  for charge in @other_charges[account] {
+  for charge in @lone_charges[account] {
     if not @is_given(charge, account) {
       doubts.push((charge, :in_no_series))
     } else if charge.date == end {
@@ -945,10 +892,10 @@ fn Estate.billing(
 
   is_owing = refund is some(found)
     and found.owed.any(
-      debt => @is_given(debt.charge, account) and @other_charges[account].has(debt.charge)
+      debt => @is_given(debt.charge, account) and @lone_charges[account].has(debt.charge)
     )
   is_renewing = @listed_renewal(account) is not none
-    and latest(@other_charges[account]) is some(charge)
+    and latest(@lone_charges[account]) is some(charge)
     and charge.date > end
     and @is_given(charge, account)
   if is_running or is_owing or is_renewing { return :running }
@@ -959,7 +906,7 @@ fn Estate.billing(
 // year, or a series of its own outlasts it.
 fn Estate.listed_renewal(self, account: Size) -> Renewal? {
   if @listed[account].cadence != :yearly { return none }
-  charges = @other_charges[account]
+  charges = @lone_charges[account]
   charge = try latest(charges)
   year = Cadence.yearly.days - Cadence.yearly.slack
   if charges.count(each => time.days_between(each.date, charge.date) < year) > 1 { return none }

@@ -45,7 +45,7 @@ test "a refund leaves out purchases, and series that aren't surely the account's
   purchase = entry("2026-11-20", "AMAZON MKTP", 63)
   found = audited(listed, all_year("AMAZON PRIME") + all_year(apple) + [purchase])
   expect found.refund_total() == 20
-  expect found.findings[0].other_charges == [purchase]
+  expect found.findings[0].lone_charges == [purchase]
 }
 
 test "one credit isn't set against two accounts" {

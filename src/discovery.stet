@@ -11,7 +11,7 @@ import ./wording { Wording }
 // The charges have to be in order of date, and each has a lead. Each pool has the positions of
 // those that may be one quarterly account's.
 pub fn discover(charges: [Entry], leads: [Lead], pools: [List<Size>]) -> Grouping {
-  // Each charge is in one series or is loose.
+  // Each charge is in one series or is lone.
   claim every charge: Entry {
     series.times_placed(result, charge) == series.times_in(charges, charge)
   }
@@ -40,12 +40,12 @@ fn propose(charges: [Entry], leads: [Lead], pools: [List<Size>]) -> Proposal {
   var proposal = Proposal { labels: List.filled(charges.size, none) }
   var merchants = payments_by_merchant(charges, leads).values()
   var found = List<List<Run>>()
-  for edit loose in merchants {
+  for edit unplaced in merchants {
     invariant every each in found {
       every run in each { run.cadence != :quarterly }
     }
 
-    found.push(take_runs(edit loose, [:weekly, :monthly]))
+    found.push(take_runs(edit unplaced, [:weekly, :monthly]))
   }
 
   frequent = runs.positions(found.flat_map(each => each))
@@ -55,8 +55,8 @@ fn propose(charges: [Entry], leads: [Lead], pools: [List<Size>]) -> Proposal {
   for at, payments in merchants {
     invariant if pools.is_empty() { not proposal.cadences.has(:quarterly) }
 
-    var loose = payments.filter(each => proposal.labels[each.position] is none)
-    for run in found[at] + take_runs(edit loose, [:yearly]) {
+    var unplaced = payments.filter(each => proposal.labels[each.position] is none)
+    for run in found[at] + take_runs(edit unplaced, [:yearly]) {
       proposal.add(run.payments.map(each => each.position), run.cadence)
     }
   }
@@ -92,14 +92,14 @@ fn payments_by_merchant(charges: [Entry], leads: [Lead]) -> Map<Text, List<Payme
   merchants
 }
 
-fn take_runs(edit loose: List<Payment>, cadences: [Cadence]) -> List<Run> {
+fn take_runs(edit unplaced: List<Payment>, cadences: [Cadence]) -> List<Run> {
   claim every run in result { cadences.has(run.cadence) }
 
-  found = runs.extract(edit loose, cadences)
+  found = runs.extract(edit unplaced, cadences)
   var joined = List<Run>()
   for cadence in cadences {
-    joined.append(joins.join(found.filter(run => run.cadence == cadence), edit loose, cadence))
+    joined.append(joins.join(found.filter(run => run.cadence == cadence), edit unplaced, cadence))
   }
 
-  joined.filter(run => not run.is_coincidence(loose))
+  joined.filter(run => not run.is_coincidence(unplaced))
 }

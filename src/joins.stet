@@ -19,28 +19,28 @@ data Break {
 // A billing day may move by this much, as when a payment fails and is tried again.
 const longest_shift_days = 31
 
-// Joins runs of one cadence to each other, and to the loose payments that continue them.
-pub fn join(take joined: List<Run>, edit loose: List<Payment>, cadence: Cadence) -> List<Run> {
+// Joins runs of one cadence to each other, and to the unplaced payments that continue them.
+pub fn join(take joined: List<Run>, edit unplaced: List<Payment>, cadence: Cadence) -> List<Run> {
   claim every run in result { run.cadence == cadence or (old joined).has(run) }
 
   if joined.is_empty() { return joined }
   loop {
     run_count = joined.size
-    pieces = joined + loose.map(each => Run { cadence, payments: [each] })
+    pieces = joined + unplaced.map(each => Run { cadence, payments: [each] })
     bound_to = pieces.map(piece => piece.bound_to())
-    candidates = possible_links(pieces, run_count, loose)
+    candidates = possible_links(pieces, run_count, unplaced)
       .filter(link => not links.clash(bound_to[link.from], bound_to[link.to]))
     if candidates.is_empty() { return pieces[..run_count] }
     joined = links.chains(bound_to, candidates)
       .map(chain => Run { cadence, payments: chain.flat_map(at => pieces[at].payments) })
       .filter(run => run.payments.size > 1)
-    runs.remove(edit loose, joined)
+    runs.remove(edit unplaced, joined)
   }
 }
 
 // The pieces begin with `run_count` runs, and the rest are single payments. Two single payments
 // are never linked here, since across a break they show no beat.
-fn possible_links(pieces: [Run], run_count: Size, loose: [Payment]) -> List<Link> {
+fn possible_links(pieces: [Run], run_count: Size, unplaced: [Payment]) -> List<Link> {
   var candidates = List<Link>()
   for from, earlier in pieces {
     for to, later in pieces[..if from < run_count { pieces.size } else { run_count }] {
@@ -48,7 +48,7 @@ fn possible_links(pieces: [Run], run_count: Size, loose: [Payment]) -> List<Link
       fits = if max(from, to) < run_count {
         gap.joins_runs()
       } else {
-        gap.adds_payment(pieces[max(from, to)].first().lookalikes(loose))
+        gap.adds_payment(pieces[max(from, to)].first().lookalikes(unplaced))
       }
 
       if fits {

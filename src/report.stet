@@ -205,13 +205,13 @@ fn entry_row(entry: Entry, remark: Str) -> List<Text> {
 fn charged_without_series(found: Audit, details: Bool) -> List<Text> {
   var lines = List<Text>()
   for account, finding in found.findings {
-    last = audit.latest(finding.other_charges) else continue
+    last = audit.latest(finding.lone_charges) else continue
     if not found.subscriptions_of(account).is_empty() { continue }
-    count = finding.other_charges.size.with_noun("charge", "charges")
+    count = finding.lone_charges.size.with_noun("charge", "charges")
     lines.push(
       "{finding.account.name}: {count}, most recently {money.show(last.amount)} on {last.date}"
     )
-    if details { lines.append(indented(entry_table(finding.other_charges))) }
+    if details { lines.append(indented(entry_table(finding.lone_charges))) }
   }
 
   lines
@@ -220,7 +220,7 @@ fn charged_without_series(found: Audit, details: Bool) -> List<Text> {
 fn unpaid(found: Audit) -> List<Text> {
   var rows = List<List<Text>>()
   for account, finding in found.findings {
-    if not found.subscriptions_of(account).is_empty() or not finding.other_charges.is_empty() {
+    if not found.subscriptions_of(account).is_empty() or not finding.lone_charges.is_empty() {
       continue
     }
 
@@ -250,11 +250,11 @@ fn next_renewals(found: Audit) -> List<Text> {
 
   // Several accounts may recognize one charge, which renews only once.
   by_list = found.findings.filter(finding => finding.listed_renewal is not none)
-  for latest, findings in by_list.group_by(finding => audit.latest(finding.other_charges)) {
+  for latest, findings in by_list.group_by(finding => audit.latest(finding.lone_charges)) {
     (some(charge), some(renewal)) =
       (latest, findings[0].listed_renewal) else panic("a renewal by the list comes from a charge")
     names = findings.map(finding => finding.account.name).join(" or ")
-    basis = if findings[0].other_charges.size == 1 {
+    basis = if findings[0].lone_charges.size == 1 {
       "; one charge seen"
     } else {
       " and its latest charge"

@@ -25,22 +25,22 @@ table Pass          | same_words: Bool | same_price: Bool {
 }
 
 // Takes the runs of these cadences out of one merchant's payments, which are in order of date.
-pub fn extract(edit loose: List<Payment>, cadences: [Cadence]) -> List<Run> {
+pub fn extract(edit unplaced: List<Payment>, cadences: [Cadence]) -> List<Run> {
   var found = List<Run>()
   for pass in Pass.all {
-    for _, group in loose.group_by(each => pass.key(each)) {
+    for _, group in unplaced.group_by(each => pass.key(each)) {
       found.append(runs_in(group, cadences, pass))
     }
 
-    remove(edit loose, found)
+    remove(edit unplaced, found)
   }
 
   found
 }
 
-pub fn remove(edit loose: List<Payment>, runs: [Run]) {
+pub fn remove(edit unplaced: List<Payment>, runs: [Run]) {
   taken = positions(runs)
-  loose.retain(each => not taken.has(each.position))
+  unplaced.retain(each => not taken.has(each.position))
 }
 
 pub fn positions(runs: [Run]) -> Set<Size> {
@@ -174,14 +174,14 @@ const longest_coincidence = 4
 
 // Among many purchases of about the same size, a few will line up by chance. A storefront's
 // purchases count only if they're close by, since most of what it bills does renew.
-pub fn Run.is_coincidence(self, loose: [Payment]) -> Bool {
+pub fn Run.is_coincidence(self, unplaced: [Payment]) -> Bool {
   size = @payments.size
   if size > longest_coincidence { return false }
   if @last().wording.is_anonymous {
-    return size == 2 and @last().lookalikes(loose) >= payment.lookalikes_in_a_crowd
+    return size == 2 and @last().lookalikes(unplaced) >= payment.lookalikes_in_a_crowd
   }
 
-  loose.count(other => other.looks_like(@last())) >= 2 * (size - 1)
+  unplaced.count(other => other.looks_like(@last())) >= 2 * (size - 1)
 }
 
 // Counts the other payments around the run that are like its own in size.

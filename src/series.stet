@@ -31,14 +31,15 @@ pub fn Series.first(self) -> read Entry { @charges[0] }
 pub fn Series.last(self) -> read Entry { @charges[@charges.size - 1] }
 pub fn Series.yearly_cost(self) -> Money { @last().amount * @cadence.per_year }
 
-pub data Grouping { series: List<Series>, loose: List<Entry> }
+// A lone charge is one that's in no series.
+pub data Grouping { series: List<Series>, lone: List<Entry> }
 
 pub spec fn times_in(charges: [Entry], charge: Entry) -> Int {
   charges.count(other => other == charge)
 }
 
 pub spec fn times_placed(grouping: Grouping, charge: Entry) -> Int {
-  grouping.series.sum(each => times_in(each.charges, charge)) + times_in(grouping.loose, charge)
+  grouping.series.sum(each => times_in(each.charges, charge)) + times_in(grouping.lone, charge)
 }
 
 // Each charge's label is the position in `cadences` of the series that's proposed for it.
@@ -49,14 +50,14 @@ pub fn gather(charges: [Entry], labels: [Size?], cadences: [Cadence]) -> Groupin
   claim every charge: Entry { times_placed(result, charge) == times_in(charges, charge) }
   claim every each in result.series { cadences.has(each.cadence) }
 
-  var groups = List.filled(cadences.size, List<Entry>()), loose = List<Entry>()
+  var groups = List.filled(cadences.size, List<Entry>()), lone = List<Entry>()
   for at, charge in charges {
     invariant every entry: Entry {
-      groups.sum(group => times_in(group, entry)) + times_in(loose, entry)
+      groups.sum(group => times_in(group, entry)) + times_in(lone, entry)
         == times_in(charges[..at], entry)
     }
 
-    if labels[at] is some(label) { groups[label].push(charge) } else { loose.push(charge) }
+    if labels[at] is some(label) { groups[label].push(charge) } else { lone.push(charge) }
   }
 
   var series = List<Series>()
@@ -64,18 +65,18 @@ pub fn gather(charges: [Entry], labels: [Size?], cadences: [Cadence]) -> Groupin
     invariant every entry: Entry {
       series.sum(each => times_in(each.charges, entry))
           + groups[at..].sum(left => times_in(left, entry))
-          + times_in(loose, entry)
+          + times_in(lone, entry)
         == times_in(charges, entry)
     }
 
     if group.size >= 2 and (cadences[at] != :quarterly or keeps_quarterly_beat(group)) {
       series.push(Series { cadence: cadences[at], charges: group })
     } else {
-      loose.extend(group)
+      lone.extend(group)
     }
   }
 
-  Grouping { series, loose }
+  Grouping { series, lone }
 }
 
 fn keeps_quarterly_beat(charges: [Entry]) -> Bool {

@@ -14,43 +14,43 @@ spec fn times_owned_by_first(subscriptions: [Subscription], count: Int, charge: 
 proof fn refunds_are_apart(
   findings: [Finding],
   subscriptions: [Subscription],
-  loose: [Entry],
+  lone: [Entry],
   decided: Decisions,
   charge: Entry,
 ) {
   require every at, finding in findings { refunds_its_own(finding, at, subscriptions, decided) }
   require every each in findings {
-    times_in(each.other_charges, charge) <= times_in(loose, charge)
+    times_in(each.lone_charges, charge) <= times_in(lone, charge)
   }
 
   claim findings.sum(each => times_refunded(each.refund, charge))
     <= times_owned_by_first(subscriptions, findings.size, charge)
       + if decided.on_charge(charge) is :account(owner) and owner < findings.size {
-        times_in(loose, charge)
+        times_in(lone, charge)
       } else {
         0
       }
 
   claim findings.sum(each => times_refunded(each.refund, charge))
-    <= subscriptions.sum(each => times_in(each.series.charges, charge)) + times_in(loose, charge)
+    <= subscriptions.sum(each => times_in(each.series.charges, charge)) + times_in(lone, charge)
 
   if findings.size > 0 {
-    refunds_are_apart(findings[..findings.size - 1], subscriptions, loose, decided, charge)
+    refunds_are_apart(findings[..findings.size - 1], subscriptions, lone, decided, charge)
   }
 }
 
 // Of the decided charges in no series, `own` has just the account's.
-spec fn is_share_of(own: [Entry], account: Size, loose: [Entry], decided: Decisions) -> Bool {
+spec fn is_share_of(own: [Entry], account: Size, lone: [Entry], decided: Decisions) -> Bool {
   every charge: Entry {
     if decided.on_charge(charge) != :undecided {
-      own.has(charge) == (loose.has(charge) and decided.on_charge(charge) == :account(account))
+      own.has(charge) == (lone.has(charge) and decided.on_charge(charge) == :account(account))
     }
   }
 }
 
-proof fn placed_as_decided(charge: Entry, found: Audit, loose: [Entry], decided: Decisions) {
+proof fn placed_as_decided(charge: Entry, found: Audit, lone: [Entry], decided: Decisions) {
   require (found.subscriptions.sum(each => times_in(each.series.charges, charge))
-        + times_in(loose, charge)
+        + times_in(lone, charge)
       == 0)
     == (decided.on_charge(charge) == :no_account)
   require every each in found.subscriptions {
@@ -59,23 +59,14 @@ proof fn placed_as_decided(charge: Entry, found: Audit, loose: [Entry], decided:
     }
   }
 
-  require every at, each in found.findings { is_share_of(each.other_charges, at, loose, decided) }
+  require every at, each in found.findings { is_share_of(each.lone_charges, at, lone, decided) }
   claim is_placed_as_decided(charge, decided.on_charge(charge), found)
 }
 
-proof fn is_loose(charge: Entry, subscriptions: [Subscription], loose: [Entry]) {
-  claim if subscriptions.sum(each => times_in(each.series.charges, charge))
-        + times_in(loose, charge)
+proof fn is_lone(charge: Entry, subscriptions: [Subscription], lone: [Entry]) {
+  claim if subscriptions.sum(each => times_in(each.series.charges, charge)) + times_in(lone, charge)
       > 0 {
-    loose.has(charge) or any each in subscriptions { each.series.charges.has(charge) }
-  }
-}
-
-spec fn has_abridged(charges: [Entry], account: Clues, known: [Clues], lone: [LoneCharge]) -> Bool {
-  every each in lone {
-    if each.verdict == :undecided and account.is_abridged_in(each.seen, known) returns true {
-      charges.has(each.charge)
-    }
+    lone.has(charge) or any each in subscriptions { each.series.charges.has(charge) }
   }
 }
 
@@ -84,16 +75,16 @@ proof fn abridged_is_spared(
   findings: [Finding],
   listed: [Account],
   known: [Clues],
-  lone: [LoneCharge],
+  examined: [lone.LoneCharge],
   abridged: [List<Entry>],
 ) {
   require known.size == listed.size == abridged.size
   require every at, holder in listed {
-    (holder.family_files != :unsaved or has_abridged(abridged[at], known[at], known, lone))
+    (holder.family_files != :unsaved or lone.has_abridged(abridged[at], known[at], known, examined))
       and spares_payers(findings, holder, abridged[at])
   }
 
-  claim every each in lone {
+  claim every each in examined {
     if each.charge == charge and each.verdict == :undecided {
       spares_abridged(findings, listed, known, charge)
     }
