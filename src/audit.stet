@@ -17,9 +17,9 @@ import ./refunds { Refund, is_owed, times_deducted, times_matched, times_refunde
 import ./renewals { Renewal }
 import ./series { Series, times_in, times_placed }
 import ./statement { Entry }
-
-// A subscription with no renewal has stopped, or was cancelled in time.
-pub data Subscription { series: Series, owner: Owner, renewal: Renewal? }
+import ./subscription {
+  Subscription, heeds_cancellation, is_due_before, is_shown_for, times_owned, unless_cancelled,
+}
 
 pub type Finding {
   pub readonly account: Account,
@@ -52,15 +52,6 @@ pub type Audit {
   claim every at, finding in @findings {
     if finding.advice == :already_cancelled { is_over(finding, at, @subscriptions, @decided) }
   }
-
-// Counts a charge in the series that are surely this account's.
-pub spec fn times_owned(subscriptions: [Subscription], account: Int, charge: Entry) -> Int {
-  subscriptions.sum(each => if each.owner is :listed(owner) and owner == account {
-    times_in(each.series.charges, charge)
-  } else {
-    0
-  })
-}
 
 // Counts a charge among an account's lone ones, if it's decided to be the account's.
 pub spec fn times_given(lone: [Entry], account: Int, decided: Decisions, charge: Entry) -> Int {
@@ -114,10 +105,6 @@ pub spec fn is_over(
         :unknown => true
       }
     }
-}
-
-pub spec fn is_due_before(renewal: Renewal?, end: Date) -> Bool {
-  if renewal is some(next) { next.date < end } else { true }
 }
 
 // No account is to be closed or stopped while one with unsaved files may depend on it, and an
@@ -220,18 +207,6 @@ pub spec fn is_paid_without(
     }
 }
 
-// The report gives this charge to the account, alone or in a series, surely or perhaps.
-pub spec fn is_shown_for(
-  account: Size,
-  lone_charges: [Entry],
-  subscriptions: [Subscription],
-  charge: Entry,
-) -> Bool {
-  lone_charges.has(charge) or any each in subscriptions {
-    each.owner.may_be(account) and each.series.charges.has(charge)
-  }
-}
-
 // A decided charge is its account's, in a series or alone, and no other's. A purchase is nobody's.
 pub spec fn is_placed_as_decided(charge: Entry, verdict: Verdict, found: Audit) -> Bool {
   if verdict == :undecided { return true }
@@ -329,12 +304,6 @@ type Estate {
   }
   claim every each in @subscriptions { heeds_cancellation(each, @listed) }
 
-spec fn heeds_cancellation(each: Subscription, listed: [Account]) -> Bool {
-  :listed(account) = each.owner else return true
-  end = listed.get(account)?.ends else return true
-  each.series.last().date > end or is_due_before(each.renewal, end)
-}
-
 pub fn conduct(
   listed: [Account],
   book: Ledger,
@@ -423,7 +392,7 @@ pub fn conduct(
   pools = quarterly_pools(listed, searched, decided)
   grouping = pointing.series_in(searched, pools, listed, known, decided)
   owners = pairing.pair(listed, grouping.series, decided.on_series(grouping.series))
-  subscriptions = subscriptions_in(grouping.series, owners, listed, book, today)
+  subscriptions = subscription.from_series(grouping.series, owners, listed, book, today)
   examined = lone.examine(grouping.lone, decided)
   lone_charges = List.filled_by(known.size, at => lone.charges_of(at, known, examined))
 
@@ -512,30 +481,6 @@ fn quarterly_pools(listed: [Account], charges: [Entry], decided: Decisions) -> L
   }
 
   pools
-}
-
-fn subscriptions_in(
-  found: [Series],
-  owners: [Owner],
-  listed: [Account],
-  book: Ledger,
-  today: Date,
-) -> List<Subscription> {
-  require owners.size == found.size
-  claim result.map(each => each.series) == found and result.map(each => each.owner) == owners
-  claim every each in result { heeds_cancellation(each, listed) }
-
-  var subscriptions = List<Subscription>()
-  for at, each in found {
-    var renewal = renewals.next(each.cadence, each.charges, book.covered_until(each.last()), today)
-    if owners[at] is :listed(account) {
-      renewal = unless_cancelled(renewal, listed[account], each.last())
-    }
-
-    subscriptions.push(Subscription { series: each, owner: owners[at], renewal })
-  }
-
-  subscriptions
 }
 
 fn Estate.audit(self) -> Audit {
@@ -924,12 +869,3 @@ fn Estate.listed_renewal(self, account: Size) -> Renewal? {
 }
 
 pub fn latest(charges: [Entry]) -> Entry? { charges.max_by(charge => charge.date) }
-
-// A cancellation is trusted to prevent later renewals, until a charge shows that it was ignored.
-fn unless_cancelled(renewal: Renewal?, account: Account, last_charge: Entry) -> Renewal? {
-  if account.ends is some(end) and last_charge.date <= end <= (try renewal).date {
-    none
-  } else {
-    renewal
-  }
-}

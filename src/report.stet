@@ -2,13 +2,14 @@
 import printf
 import time { Date }
 import unicode
-import ./audit { Audit, Doubt, Finding, Subscription }
+import ./audit { Audit, Doubt, Finding }
 import ./ledger { Ledger }
 import ./money { Money }
 import ./refunds { Debt }
 import ./renewals { Renewal, Standing }
 import ./series { Series }
 import ./statement { Entry }
+import ./subscription { Subscription }
 
 pub fn write(found: Audit, book: Ledger, today: Date, details: Bool) -> Text {
   // Descriptions come from merchants, and mustn't be able to steer the terminal.
