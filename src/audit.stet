@@ -15,11 +15,12 @@ import ./pairing { Owner }
 import ./pointing
 import ./refunds { Refund, is_owed, times_deducted, times_matched, times_refunded }
 import ./renewals { Renewal }
-import ./series { Series, times_in, times_placed }
+import ./series { Grouping, Series, times_in, times_placed }
 import ./statement { Entry }
 import ./subscription {
   Subscription, heeds_cancellation, is_due_before, is_shown_for, times_owned, unless_cancelled,
 }
+import ./wording { Wording }
 
 pub type Finding {
   pub readonly account: Account,
@@ -29,7 +30,7 @@ pub type Finding {
   pub readonly lone_charges: List<Entry>,
   // Charges from the day of its cancellation or later that are left out of its refund.
   pub readonly doubted_charges: List<(Entry, Doubt)>,
-  // What to expect of an account that's listed as yearly, from the latest of its other charges.
+  // What to expect of an account that's listed as yearly, from the latest of its lone charges.
   pub readonly listed_renewal: Renewal?,
 }
   // Nothing is advised for an account with unsaved family files, except to save them.
@@ -281,28 +282,93 @@ pub fn Audit.doubts(self, account: Size) -> List<(Entry, Doubt)> {
   doubts.sorted_by(((entry, _)) => entry.date)
 }
 
-// All that's known once the series are paired.
+// One account of the list, with those of its charges that are in no series.
+type Holding {
+  account: Account,
+  party: Party,
+  lone_charges: List<Entry>,
+  // The undecided ones that may pay for its unsaved files under a shorter name, at any price.
+  abridged_charges: List<Entry>,
+}
+  claim if Party(@account) returns own { identical(@party, own) }
+
+// All that's known once the series are paired. The holdings are in the order of the list.
 type Estate {
-  listed: List<Account>,
+  holdings: List<Holding>,
+  subscriptions: List<Subscription>,
+  // The subscriptions again, ready for comparing names.
+  sightings: List<Sighting>,
+  decided_lone: List<lone.LoneCharge>,
   book: read Ledger,
   decided: read Decisions,
   today: Date,
-  subscriptions: List<Subscription>,
-  // Each account's charges that are in no series.
-  lone_charges: List<List<Entry>>,
-  // The undecided ones that may pay for its unsaved files under a shorter name, at any price.
-  abridged_charges: List<List<Entry>>,
-  decided_lone: List<lone.LoneCharge>,
-  // The accounts and the subscriptions again, ready for comparing names.
-  parties: List<Party>,
-  sightings: List<Sighting>,
 }
-  claim @lone_charges.size == @listed.size and @abridged_charges.size == @listed.size
-  claim @parties.size == @listed.size
-  claim every at, account in @listed {
-    if Party(account) returns own { identical(@parties[at], own) }
+  claim every each in @subscriptions {
+    heeds_cancellation(each, @holdings.map(holding => holding.account))
   }
-  claim every each in @subscriptions { heeds_cancellation(each, @listed) }
+
+fn Estate.new(
+  listed: [Account],
+  known: [Clues],
+  take subscriptions: List<Subscription>,
+  lone_charges: [Entry],
+  book: Ledger,
+  decided: Decisions,
+  today: Date,
+) -> Estate {
+  require known.size == listed.size
+  proved require every each in subscriptions { heeds_cancellation(each, listed) }
+  claim result.holdings.map(each => each.account) == listed
+    and result.subscriptions == old subscriptions
+  claim identical(result.book, book) and identical(result.decided, decided)
+  claim every at, each in result.holdings { each.has_its_share(at, lone_charges, known, decided) }
+
+  examined = lone.examine(lone_charges, decided)
+  var holdings = List<Holding>()
+  for at, account in listed {
+    invariant holdings.map(each => each.account) == listed[..at]
+    invariant every done, each in holdings {
+      each.has_its_share(done, lone_charges, known, decided)
+    }
+
+    holdings.push(Holding {
+      account,
+      party: Party(account),
+      lone_charges: lone.charges_of(at, known, examined),
+      abridged_charges: if account.family_files == :unsaved {
+        lone.abridged_charges_of(known[at], known, examined)
+      } else {
+        []
+      },
+    })
+  }
+
+  sightings = subscriptions.map(each => Sighting(each.series.charges, none))
+  decided_lone = examined.filter(each => each.verdict != :undecided)
+  Estate { holdings, subscriptions, sightings, decided_lone, book, decided, today }
+}
+
+// Of all the lone charges, it has none twice, just those decided ones that are its own, and each
+// that may be for its unsaved files under a shorter name.
+spec fn Holding.has_its_share(
+  self,
+  at: Size,
+  lone_charges: [Entry],
+  known: [Clues],
+  decided: Decisions,
+) -> Bool {
+  (every charge: Entry {
+    times_in(@lone_charges, charge) <= times_in(lone_charges, charge)
+  })
+    and is_share_of(@lone_charges, at, lone_charges, decided)
+    and (@account.family_files != :unsaved or every charge in lone_charges {
+      if decided.on_charge(charge) == :undecided
+          and Sighting([charge], none) returns seen
+          and known[at].is_abridged_in(seen, known) returns true {
+        @abridged_charges.has(charge)
+      }
+    })
+}
 
 pub fn conduct(
   listed: [Account],
@@ -393,75 +459,9 @@ pub fn conduct(
   grouping = pointing.series_in(searched, pools, listed, known, decided)
   owners = pairing.pair(listed, grouping.series, decided.on_series(grouping.series))
   subscriptions = subscription.from_series(grouping.series, owners, listed, book, today)
-  examined = lone.examine(grouping.lone, decided)
-  lone_charges = List.filled_by(known.size, at => lone.charges_of(at, known, examined))
-
-  // This step saves the prover a long search.
-  prove every at, own in lone_charges { is_share_of(own, at, grouping.lone, decided) }
-
-  estate = Estate {
-    listed,
-    book,
-    decided,
-    today,
-    subscriptions,
-    lone_charges,
-    abridged_charges: List.filled_by(known.size, at => if listed[at].family_files == :unsaved {
-      lone.abridged_charges_of(known[at], known, examined)
-    } else {
-      []
-    }),
-    decided_lone: examined.filter(each => each.verdict != :undecided),
-    parties: listed.map(account => Party(account)),
-    sightings: grouping.series.map(each => Sighting(each.charges, none)),
-  }
-
+  estate = Estate(listed, known, subscriptions, grouping.lone, book, decided, today)
   found = estate.audit()
-
-  prove every charge in grouping.lone {
-    if decided.on_charge(charge) == :undecided {
-      spares_abridged(found.findings, listed, all_clues, charge)
-    }
-  } by {
-    abridged_is_spared(charge, found.findings, listed, all_clues, examined, estate.abridged_charges)
-  }
-
-  prove every charge: Entry {
-    found.subscriptions.sum(each => times_in(each.series.charges, charge))
-        + times_in(grouping.lone, charge)
-      == times_placed(grouping, charge)
-  }
-
-  prove examined.map(each => each.charge) == grouping.lone
-  prove every charge: Entry {
-    every each in found.findings {
-      times_in(each.lone_charges, charge) <= times_in(grouping.lone, charge)
-    }
-  }
-
-  prove every charge: Entry {
-    found.findings.sum(each => times_refunded(each.refund, charge))
-      <= times_placed(grouping, charge)
-  } by {
-    refunds_are_apart(found.findings, found.subscriptions, grouping.lone, decided, charge)
-  }
-
-  prove every at, each in found.findings {
-    is_share_of(each.lone_charges, at, grouping.lone, decided)
-  }
-
-  prove every charge in book.charges {
-    is_placed_as_decided(charge, decided.on_charge(charge), found)
-  } by {
-    placed_as_decided(charge, found, grouping.lone, decided)
-  }
-
-  prove every charge in book.charges {
-    if is_undecided_and_lone(charge, found, decided) { grouping.lone.has(charge) }
-  } by {
-    is_lone(charge, found.subscriptions, grouping.lone)
-  }
-
+  proof every_charge_is_placed(found, estate, grouping, known)
   found
 }
 
@@ -485,18 +485,19 @@ fn quarterly_pools(listed: [Account], charges: [Entry], decided: Decisions) -> L
 
 fn Estate.audit(self) -> Audit {
   claim result.subscriptions == @subscriptions and identical(result.decided, @decided)
-  claim result.findings.map(finding => finding.lone_charges) == @lone_charges
+  claim result.findings.map(finding => finding.lone_charges)
+    == @holdings.map(each => each.lone_charges)
   claim spares_unsaved_files(result)
   claim spares_waiting(result)
-  claim every at, holder in @listed {
-    spares_payers(result.findings, holder, @abridged_charges[at])
+  claim every at, holder in @holdings {
+    spares_payers(result.findings, holder.account, holder.abridged_charges)
   }
 
   claim every at, finding in result.findings {
     deducts_its_own(finding.refund, at, @book.credits, @decided)
   }
 
-  claim result.findings.map(finding => finding.account) == @listed
+  claim result.findings.map(finding => finding.account) == @holdings.map(each => each.account)
   claim every credit: Entry {
     result.findings.sum(each => times_matched(each.refund, credit))
         + times_in(result.unused_credits, credit)
@@ -505,7 +506,7 @@ fn Estate.audit(self) -> Audit {
 
   var to_claim = List<Refund?>()
   var unused_credits = @book.credits.filter(credit => @decided.on_credit(credit) == :undecided)
-  for at in 0..@listed.size {
+  for at in 0..@holdings.size {
     invariant to_claim.size == at and every done, refund in to_claim {
       @is_refund_of(done, refund) and deducts_its_own(refund, done, @book.credits, @decided)
     }
@@ -524,30 +525,30 @@ fn Estate.audit(self) -> Audit {
 
   var findings = List<Finding>()
   dependents = @passed_to_payers(@dependents(), to_claim)
-  for at in 0..@listed.size { findings.push(@finding(at, dependents[at], to_claim[at])) }
+  for at in 0..@holdings.size { findings.push(@finding(at, dependents[at], to_claim[at])) }
 
   Audit { subscriptions: @subscriptions, findings, unused_credits, decided: @decided }
 }
 
 fn Estate.refund(self, at: Size, edit unused_credits: List<Entry>) -> Refund? {
-  require at < @listed.size
+  require at < @holdings.size
   claim @is_refund_of(at, result) and deducts_its_own(result, at, @book.credits, @decided)
   claim every credit: Entry {
     times_matched(result, credit) + times_in(unused_credits, credit)
       == times_in(old unused_credits, credit)
   }
 
-  end = try @listed[at].ends
+  end = try @holdings[at].account.ends
   credits = @book.credits.filter(credit => @decided.on_credit(credit) == :account(at))
   refunds.work_out(end, @charges_of(at), credits, edit unused_credits)
 }
 
 spec fn Estate.is_refund_of(self, at: Size, refund: Refund?) -> Bool {
-  refund?.ended == @listed[at].ends and every charge: Entry {
+  refund?.ended == @holdings[at].account.ends and every charge: Entry {
     times_refunded(refund, charge)
-      == if @listed[at].ends is some(end) and charge.date > end {
+      == if @holdings[at].account.ends is some(end) and charge.date > end {
         times_owned(@subscriptions, at, charge)
-          + times_given(@lone_charges[at], at, @decided, charge)
+          + times_given(@holdings[at].lone_charges, at, @decided, charge)
       } else {
         0
       }
@@ -555,17 +556,18 @@ spec fn Estate.is_refund_of(self, at: Size, refund: Refund?) -> Bool {
 }
 
 fn Estate.finding(self, at: Size, dependent: Text?, refund: Refund?) -> Finding {
-  require at < @listed.size
+  require at < @holdings.size
   proved require @is_refund_of(at, refund)
-  claim result.account == @listed[at] and result.lone_charges == @lone_charges[at]
+  claim result.account == @holdings[at].account
+    and result.lone_charges == @holdings[at].lone_charges
   claim result.refund == refund
   claim if result.advice is :close | :stop_billing | :check_charges { dependent is none }
   claim if result.advice is :wait_for(name) { dependent == name and @can_wait(at, refund) }
   claim refunds_its_own(result, at, @subscriptions, @decided)
   claim if result.advice == :already_cancelled { is_over(result, at, @subscriptions, @decided) }
 
-  account = @listed[at]
-  lone_charges = @lone_charges[at]
+  account = @holdings[at].account
+  lone_charges = @holdings[at].lone_charges
   doubted_charges = @doubted_charges(at)
   Finding {
     account,
@@ -585,7 +587,7 @@ fn Estate.charges_of(self, account: Size) -> List<Entry> {
   claim every charge: Entry {
     times_in(result, charge)
       == times_owned(@subscriptions, account, charge)
-        + times_given(@lone_charges[account], account, @decided, charge)
+        + times_given(@holdings[account].lone_charges, account, @decided, charge)
   }
 
   var charges = List<Entry>()
@@ -593,45 +595,56 @@ fn Estate.charges_of(self, account: Size) -> List<Entry> {
     if each.owner == :listed(account) { charges.extend(each.series.charges) }
   }
 
-  charges.append(@lone_charges[account].filter(charge => @is_given(charge, account)))
+  charges.append(@holdings[account].lone_charges.filter(charge => @is_given(charge, account)))
   charges.sorted_by(charge => charge.date)
 }
 
 // Names, for each account, the first one with unsaved files that may depend on it.
 fn Estate.dependents(self) -> List<Text?> {
-  claim result.size == @listed.size
-  claim every at, holder in @listed {
-    every other, account in @listed {
-      result[other] is not none or can_spare(holder, at, @lone_charges[at], @subscriptions, account)
+  claim result.size == @holdings.size
+  claim every at, holder in @holdings {
+    every other, each in @holdings {
+      result[other] is not none
+        or can_spare(holder.account, at, holder.lone_charges, @subscriptions, each.account)
     }
   }
 
-  claim every at, holder in @listed {
-    every other, account in @listed {
-      result[other] is not none or pays_for_no_files(account, holder, @abridged_charges[at])
+  claim every at, holder in @holdings {
+    every other, each in @holdings {
+      result[other] is not none
+        or pays_for_no_files(each.account, holder.account, holder.abridged_charges)
     }
   }
 
   claim every dependent in result {
     if dependent is some(name) {
-      any holder in @listed { holder.name == name and holder.family_files == :unsaved }
+      any holder in @holdings {
+        holder.account.name == name and holder.account.family_files == :unsaved
+      }
     }
   }
 
-  var dependents: List<Text?> = List.filled(@listed.size, none)
-  for at, holder in @listed {
-    if holder.family_files != :unsaved { continue }
-    charges = Sighting(@possible_charges(at) + @abridged_charges[at], none)
+  var dependents: List<Text?> = List.filled(@holdings.size, none)
+  for at, holder in @holdings {
+    if holder.account.family_files != :unsaved { continue }
+    charges = Sighting(@possible_charges(at) + @holdings[at].abridged_charges, none)
     further = @behind_billers(at)
-    for other in 0..@listed.size {
+    for other in 0..@holdings.size {
       invariant every done in 0..other {
         dependents[done] is not none
-          or can_spare(holder, at, @lone_charges[at], @subscriptions, @listed[done])
+          or can_spare(
+            holder.account,
+            at,
+            holder.lone_charges,
+            @subscriptions,
+            @holdings[done].account,
+          )
       }
 
       if dependents[other] is none
-          and (further.has(other) or @parties[other].is_needed_by(@parties[at], charges)) {
-        dependents[other] = holder.name
+          and (further.has(other)
+            or @holdings[other].party.is_needed_by(@holdings[at].party, charges)) {
+        dependents[other] = holder.account.name
       }
     }
   }
@@ -641,7 +654,7 @@ fn Estate.dependents(self) -> List<Text?> {
 
 // Whatever bills or pays for an account that waits has to wait too, and for the same files.
 fn Estate.passed_to_payers(self, direct: [Text?], to_claim: [Refund?]) -> List<Text?> {
-  require direct.size == @listed.size == to_claim.size
+  require direct.size == @holdings.size == to_claim.size
   claim result.size == direct.size
   claim every at, dependent in direct { dependent is none or result[at] == dependent }
   claim every dependent in result { direct.has(dependent) }
@@ -649,9 +662,9 @@ fn Estate.passed_to_payers(self, direct: [Text?], to_claim: [Refund?]) -> List<T
     dependent is none or @is_passed_on(at, to_claim[at], result)
   }
 
-  var dependents = copy direct, left = List.filled_by(@listed.size, at => at)
+  var dependents = copy direct, left = List.filled_by(@holdings.size, at => at)
   while left.first_where(each => dependents[each] is not none) is some(at) {
-    invariant every done in 0..@listed.size {
+    invariant every done in 0..@holdings.size {
       left.has(done) or @is_passed_on(done, to_claim[done], dependents)
     }
 
@@ -675,46 +688,58 @@ fn Estate.passed_to_payers(self, direct: [Text?], to_claim: [Refund?]) -> List<T
 
 spec fn Estate.is_passed_on(self, at: Size, refund: Refund?, dependents: [Text?]) -> Bool {
   if @can_wait(at, refund) returns false { return true }
-  every other, account in @listed {
+  every other, each in @holdings {
     dependents[other] is not none
-      or is_paid_without(@listed[at], at, @lone_charges[at], @subscriptions, account)
+      or is_paid_without(
+        @holdings[at].account,
+        at,
+        @holdings[at].lone_charges,
+        @subscriptions,
+        each.account,
+      )
   }
 }
 
 // An account is never told to wait if it has unsaved files of its own, or is over and done with.
 fn Estate.can_wait(self, at: Size, refund: Refund?) -> Bool {
-  account = @listed[at]
+  account = @holdings[at].account
   advice.advise(account, none, @billing(at, refund, @doubted_charges(at))) is not :save_files
     | :already_cancelled
 }
 
 // Returns the accounts that bill or pay for this one.
 fn Estate.payers(self, account: Size) -> List<Size> {
-  claim every other, each in @listed {
+  claim every other, each in @holdings {
     result.has(other)
-      or is_paid_without(@listed[account], account, @lone_charges[account], @subscriptions, each)
+      or is_paid_without(
+        @holdings[account].account,
+        account,
+        @holdings[account].lone_charges,
+        @subscriptions,
+        each.account,
+      )
   }
 
-  paid = @parties[account]
+  paid = @holdings[account].party
   charges = Sighting(@shown_charges(account), none)
 
   // A biller's longer name may have won the series, as Klarna wins KLARNA XBOX.
   possible = Sighting(@possible_charges(account), none).wordings
   var found = List<Size>()
-  for other, each in @parties {
+  for other, each in @holdings {
     invariant every done in 0..other {
       found.has(done)
         or is_paid_without(
-          @listed[account],
+          @holdings[account].account,
           account,
-          @lone_charges[account],
+          @holdings[account].lone_charges,
           @subscriptions,
-          @listed[done],
+          @holdings[done].account,
         )
     }
 
-    if each.is_payer_of(paid, charges)
-        or possible.any(charge => each.is_named_before(paid, charge)) {
+    if each.party.is_payer_of(paid, charges)
+        or possible.any(charge => each.party.is_named_before(paid, charge)) {
       found.push(other)
     }
   }
@@ -724,37 +749,57 @@ fn Estate.payers(self, account: Size) -> List<Size> {
 
 fn Estate.shown_charges(self, account: Size) -> List<Entry> {
   claim every charge: Entry {
-    if is_shown_for(account, @lone_charges[account], @subscriptions, charge) { result.has(charge) }
+    if is_shown_for(account, @holdings[account].lone_charges, @subscriptions, charge) {
+      result.has(charge)
+    }
   }
 
   paid = @subscriptions.filter(each => each.owner.may_be(account))
-  @lone_charges[account] + paid.flat_map(each => each.series.charges)
+  @holdings[account].lone_charges + paid.flat_map(each => each.series.charges)
 }
 
 // Returns the accounts that underlie those that this one is billed through.
 fn Estate.behind_billers(self, account: Size) -> List<Size> {
   var found = List<Size>()
-  for biller in dependence.billing_chain(@parties, account) {
+  for biller in @via_chain(account) {
     charges = Sighting(@shown_charges(biller), none)
-    for other, each in @parties {
-      if each.is_needed_by(@parties[biller], charges) { found.push(other) }
+    for other, each in @holdings {
+      if each.party.is_needed_by(@holdings[biller].party, charges) { found.push(other) }
     }
   }
 
   found
 }
 
+// Returns the accounts that this one is billed through, by following `via` from row to row.
+fn Estate.via_chain(self, account: Size) -> List<Size> {
+  var chain: List<Size> = [account], done = 0
+  while done < chain.size {
+    via = Wording(@holdings[chain[done]].account.via)
+    for at, each in @holdings {
+      if each.party.is_called(via) and not chain.has(at) { chain.push(at) }
+    }
+
+    done += 1
+  }
+
+  chain[1..]
+}
+
 // Returns every charge that may be paying for an account.
 fn Estate.possible_charges(self, account: Size) -> List<Entry> {
   claim every charge: Entry {
-    if is_shown_for(account, @lone_charges[account], @subscriptions, charge) { result.has(charge) }
+    if is_shown_for(account, @holdings[account].lone_charges, @subscriptions, charge) {
+      result.has(charge)
+    }
   }
 
-  var charges = copy @lone_charges[account]
+  var charges = copy @holdings[account].lone_charges
   for at, each in @subscriptions {
     // A longer name may have won a series that pays for it, as Patreon wins PATREON FLICKR.
-    is_outbid = @parties[account].clues.is_named_in(@sightings[at])
-      and not (each.owner is :listed(owner) and @parties[account].is_namesake(@parties[owner]))
+    is_outbid = @holdings[account].party.clues.is_named_in(@sightings[at])
+      and not (each.owner is :listed(owner)
+        and @holdings[account].party.is_namesake(@holdings[owner].party))
     if each.owner.may_be(account) or is_outbid { charges.extend(each.series.charges) }
   }
 
@@ -762,7 +807,7 @@ fn Estate.possible_charges(self, account: Size) -> List<Entry> {
   for each in @decided_lone {
     if each.verdict is :account(owner)
         and each.seen.wordings.any(
-          charge => @parties[owner].is_surely_biller_of(@parties[account], charge)
+          charge => @holdings[owner].party.is_surely_biller_of(@holdings[account].party, charge)
         ) {
       charges.push(each.charge)
     }
@@ -772,13 +817,13 @@ fn Estate.possible_charges(self, account: Size) -> List<Entry> {
 }
 
 fn Estate.doubted_charges(self, account: Size) -> List<(Entry, Doubt)> {
-  claim if @listed[account].ends is some(end) {
-    every charge in @lone_charges[account] {
+  claim if @holdings[account].account.ends is some(end) {
+    every charge in @holdings[account].lone_charges {
       charge.date < end or @is_given(charge, account) or result.has((charge, :in_no_series))
     }
   }
 
-  claim if @listed[account].ends is some(end) {
+  claim if @holdings[account].account.ends is some(end) {
     every each in @subscriptions {
       if each.owner is :perhaps(candidates) and candidates.has(account) {
         every charge in each.series.charges {
@@ -788,9 +833,9 @@ fn Estate.doubted_charges(self, account: Size) -> List<(Entry, Doubt)> {
     }
   }
 
-  end = @listed[account].ends else return []
+  end = @holdings[account].account.ends else return []
   var doubts = List<(Entry, Doubt)>()
-  for charge in @lone_charges[account] {
+  for charge in @holdings[account].lone_charges {
     if not @is_given(charge, account) {
       doubts.push((charge, :in_no_series))
     } else if charge.date == end {
@@ -828,7 +873,7 @@ fn Estate.billing(
   refund: Refund?,
   doubted_charges: [(Entry, Doubt)],
 ) -> Billing {
-  end = @listed[account].ends else return :stopped
+  end = @holdings[account].account.ends else return :stopped
   is_running = @subscriptions.any(
     each => each.owner == :listed(account)
       and each.renewal is not none
@@ -837,10 +882,10 @@ fn Estate.billing(
 
   is_owing = refund is some(found)
     and found.owed.any(
-      debt => @is_given(debt.charge, account) and @lone_charges[account].has(debt.charge)
+      debt => @is_given(debt.charge, account) and @holdings[account].lone_charges.has(debt.charge)
     )
   is_renewing = @listed_renewal(account) is not none
-    and latest(@lone_charges[account]) is some(charge)
+    and latest(@holdings[account].lone_charges) is some(charge)
     and charge.date > end
     and @is_given(charge, account)
   if is_running or is_owing or is_renewing { return :running }
@@ -850,8 +895,8 @@ fn Estate.billing(
 // A yearly account's latest lone charge is taken for its plan, unless there are others in that
 // year, or a series of its own outlasts it.
 fn Estate.listed_renewal(self, account: Size) -> Renewal? {
-  if @listed[account].cadence != :yearly { return none }
-  charges = @lone_charges[account]
+  if @holdings[account].account.cadence != :yearly { return none }
+  charges = @holdings[account].lone_charges
   charge = try latest(charges)
   year = Cadence.yearly.days - Cadence.yearly.slack
   if charges.count(each => time.days_between(each.date, charge.date) < year) > 1 { return none }
@@ -863,7 +908,7 @@ fn Estate.listed_renewal(self, account: Size) -> Renewal? {
   if is_outlasted { return none }
   unless_cancelled(
     renewals.next(:yearly, [charge], @book.covered_until(charge), @today),
-    @listed[account],
+    @holdings[account].account,
     charge,
   )
 }

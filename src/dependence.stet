@@ -117,21 +117,6 @@ pub fn Party.is_called(self, cell: Wording) -> Bool {
     or @clues.names.any(name => cell.spells(name) and not is_known_storefront(name))
 }
 
-// Returns the accounts that this one is billed through, by following `via` from row to row.
-pub fn billing_chain(known: [Party], account: Size) -> List<Size> {
-  var chain: List<Size> = [account], done = 0
-  while done < chain.size {
-    via = Wording(known[chain[done]].clues.account.via)
-    for at, each in known {
-      if each.is_called(via) and not chain.has(at) { chain.push(at) }
-    }
-
-    done += 1
-  }
-
-  chain[1..]
-}
-
 fn Party.name(self) -> [Text] { @clues.names[0] }
 
 fn Party.is_among(self, references: References) -> Bool {
