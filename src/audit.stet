@@ -8,6 +8,7 @@ import ./cadence { Cadence }
 import ./clues { Clues, Sighting }
 import ./decisions { Decisions, Verdict }
 import ./dependence { Party }
+import ./estate { Estate, Holding, is_share_of }
 import ./ledger { Ledger }
 import ./lone
 import ./money { Money }
@@ -282,94 +283,6 @@ pub fn Audit.doubts(self, account: Size) -> List<(Entry, Doubt)> {
   doubts.sorted_by(((entry, _)) => entry.date)
 }
 
-// One account of the list, with those of its charges that are in no series.
-type Holding {
-  account: Account,
-  party: Party,
-  lone_charges: List<Entry>,
-  // The undecided ones that may pay for its unsaved files under a shorter name, at any price.
-  abridged_charges: List<Entry>,
-}
-  claim if Party(@account) returns own { identical(@party, own) }
-
-// All that's known once the series are paired. The holdings are in the order of the list.
-type Estate {
-  holdings: List<Holding>,
-  subscriptions: List<Subscription>,
-  // The subscriptions again, ready for comparing names.
-  sightings: List<Sighting>,
-  decided_lone: List<lone.LoneCharge>,
-  book: read Ledger,
-  decided: read Decisions,
-  today: Date,
-}
-  claim every each in @subscriptions {
-    heeds_cancellation(each, @holdings.map(holding => holding.account))
-  }
-
-fn Estate.new(
-  listed: [Account],
-  known: [Clues],
-  take subscriptions: List<Subscription>,
-  lone_charges: [Entry],
-  book: Ledger,
-  decided: Decisions,
-  today: Date,
-) -> Estate {
-  require known.size == listed.size
-  proved require every each in subscriptions { heeds_cancellation(each, listed) }
-  claim result.holdings.map(each => each.account) == listed
-    and result.subscriptions == old subscriptions
-  claim identical(result.book, book) and identical(result.decided, decided)
-  claim every at, each in result.holdings { each.has_its_share(at, lone_charges, known, decided) }
-
-  examined = lone.examine(lone_charges, decided)
-  var holdings = List<Holding>()
-  for at, account in listed {
-    invariant holdings.map(each => each.account) == listed[..at]
-    invariant every done, each in holdings {
-      each.has_its_share(done, lone_charges, known, decided)
-    }
-
-    holdings.push(Holding {
-      account,
-      party: Party(account),
-      lone_charges: lone.charges_of(at, known, examined),
-      abridged_charges: if account.family_files == :unsaved {
-        lone.abridged_charges_of(known[at], known, examined)
-      } else {
-        []
-      },
-    })
-  }
-
-  sightings = subscriptions.map(each => Sighting(each.series.charges, none))
-  decided_lone = examined.filter(each => each.verdict != :undecided)
-  Estate { holdings, subscriptions, sightings, decided_lone, book, decided, today }
-}
-
-// Of all the lone charges, it has none twice, just those decided ones that are its own, and each
-// that may be for its unsaved files under a shorter name.
-spec fn Holding.has_its_share(
-  self,
-  at: Size,
-  lone_charges: [Entry],
-  known: [Clues],
-  decided: Decisions,
-) -> Bool {
-  (every charge: Entry {
-    times_in(@lone_charges, charge) <= times_in(lone_charges, charge)
-  })
-    and is_share_of(@lone_charges, at, lone_charges, decided)
-    and (@account.family_files != :unsaved or every charge in lone_charges {
-      if decided.on_charge(charge) == :undecided
-          and Sighting([charge], none) returns seen
-          and known[at].is_abridged_in(seen, known) returns true {
-        @abridged_charges.has(charge)
-      }
-    })
-}
-
 pub fn conduct(
   listed: [Account],
   book: Ledger,
@@ -460,7 +373,7 @@ pub fn conduct(
   owners = pairing.pair(listed, grouping.series, decided.on_series(grouping.series))
   subscriptions = subscription.from_series(grouping.series, owners, listed, book, today)
   estate = Estate(listed, known, subscriptions, grouping.lone, book, decided, today)
-  found = estate.audit()
+  found = audit_of(estate)
   proof every_charge_is_placed(found, estate, grouping, known)
   found
 }
@@ -483,134 +396,143 @@ fn quarterly_pools(listed: [Account], charges: [Entry], decided: Decisions) -> L
   pools
 }
 
-fn Estate.audit(self) -> Audit {
-  claim result.subscriptions == @subscriptions and identical(result.decided, @decided)
+fn audit_of(estate: Estate) -> Audit {
+  claim result.subscriptions == estate.subscriptions and identical(result.decided, estate.decided)
   claim result.findings.map(finding => finding.lone_charges)
-    == @holdings.map(each => each.lone_charges)
+    == estate.holdings.map(each => each.lone_charges)
   claim spares_unsaved_files(result)
   claim spares_waiting(result)
-  claim every at, holder in @holdings {
+  claim every holder in estate.holdings {
     spares_payers(result.findings, holder.account, holder.abridged_charges)
   }
 
   claim every at, finding in result.findings {
-    deducts_its_own(finding.refund, at, @book.credits, @decided)
+    deducts_its_own(finding.refund, at, estate.book.credits, estate.decided)
   }
 
-  claim result.findings.map(finding => finding.account) == @holdings.map(each => each.account)
+  claim result.findings.map(finding => finding.account) == estate.holdings.map(each => each.account)
   claim every credit: Entry {
     result.findings.sum(each => times_matched(each.refund, credit))
         + times_in(result.unused_credits, credit)
-      == if @decided.on_credit(credit) == :undecided { times_in(@book.credits, credit) } else { 0 }
+      == if estate.decided.on_credit(credit) == :undecided {
+        times_in(estate.book.credits, credit)
+      } else {
+        0
+      }
   }
 
   var to_claim = List<Refund?>()
-  var unused_credits = @book.credits.filter(credit => @decided.on_credit(credit) == :undecided)
-  for at in 0..@holdings.size {
+  var unused_credits =
+    estate.book.credits.filter(credit => estate.decided.on_credit(credit) == :undecided)
+  for at in 0..estate.holdings.size {
     invariant to_claim.size == at and every done, refund in to_claim {
-      @is_refund_of(done, refund) and deducts_its_own(refund, done, @book.credits, @decided)
+      is_refund_of(estate, done, refund)
+        and deducts_its_own(refund, done, estate.book.credits, estate.decided)
     }
 
     invariant every credit: Entry {
       to_claim.sum(refund => times_matched(refund, credit)) + times_in(unused_credits, credit)
-        == if @decided.on_credit(credit) == :undecided {
-          times_in(@book.credits, credit)
+        == if estate.decided.on_credit(credit) == :undecided {
+          times_in(estate.book.credits, credit)
         } else {
           0
         }
     }
 
-    to_claim.push(@refund(at, edit unused_credits))
+    to_claim.push(refund_of(estate, at, edit unused_credits))
   }
 
   var findings = List<Finding>()
-  dependents = @passed_to_payers(@dependents(), to_claim)
-  for at in 0..@holdings.size { findings.push(@finding(at, dependents[at], to_claim[at])) }
+  dependents = passed_to_payers(estate, needed_for_files(estate), to_claim)
+  for at in 0..estate.holdings.size {
+    findings.push(finding_on(estate, at, dependents[at], to_claim[at]))
+  }
 
-  Audit { subscriptions: @subscriptions, findings, unused_credits, decided: @decided }
+  Audit { subscriptions: estate.subscriptions, findings, unused_credits, decided: estate.decided }
 }
 
-fn Estate.refund(self, at: Size, edit unused_credits: List<Entry>) -> Refund? {
-  require at < @holdings.size
-  claim @is_refund_of(at, result) and deducts_its_own(result, at, @book.credits, @decided)
+fn refund_of(estate: Estate, at: Size, edit unused_credits: List<Entry>) -> Refund? {
+  require at < estate.holdings.size
+  claim is_refund_of(estate, at, result)
+    and deducts_its_own(result, at, estate.book.credits, estate.decided)
   claim every credit: Entry {
     times_matched(result, credit) + times_in(unused_credits, credit)
       == times_in(old unused_credits, credit)
   }
 
-  end = try @holdings[at].account.ends
-  credits = @book.credits.filter(credit => @decided.on_credit(credit) == :account(at))
-  refunds.work_out(end, @charges_of(at), credits, edit unused_credits)
+  end = try estate.holdings[at].account.ends
+  credits = estate.book.credits.filter(credit => estate.decided.on_credit(credit) == :account(at))
+  refunds.work_out(end, charges_of(estate, at), credits, edit unused_credits)
 }
 
-spec fn Estate.is_refund_of(self, at: Size, refund: Refund?) -> Bool {
-  refund?.ended == @holdings[at].account.ends and every charge: Entry {
+spec fn is_refund_of(estate: Estate, at: Size, refund: Refund?) -> Bool {
+  refund?.ended == estate.holdings[at].account.ends and every charge: Entry {
     times_refunded(refund, charge)
-      == if @holdings[at].account.ends is some(end) and charge.date > end {
-        times_owned(@subscriptions, at, charge)
-          + times_given(@holdings[at].lone_charges, at, @decided, charge)
+      == if estate.holdings[at].account.ends is some(end) and charge.date > end {
+        times_owned(estate.subscriptions, at, charge)
+          + times_given(estate.holdings[at].lone_charges, at, estate.decided, charge)
       } else {
         0
       }
   }
 }
 
-fn Estate.finding(self, at: Size, dependent: Text?, refund: Refund?) -> Finding {
-  require at < @holdings.size
-  proved require @is_refund_of(at, refund)
-  claim result.account == @holdings[at].account
-    and result.lone_charges == @holdings[at].lone_charges
+fn finding_on(estate: Estate, at: Size, dependent: Text?, refund: Refund?) -> Finding {
+  require at < estate.holdings.size
+  proved require is_refund_of(estate, at, refund)
+  claim result.account == estate.holdings[at].account
+    and result.lone_charges == estate.holdings[at].lone_charges
   claim result.refund == refund
   claim if result.advice is :close | :stop_billing | :check_charges { dependent is none }
-  claim if result.advice is :wait_for(name) { dependent == name and @can_wait(at, refund) }
-  claim refunds_its_own(result, at, @subscriptions, @decided)
-  claim if result.advice == :already_cancelled { is_over(result, at, @subscriptions, @decided) }
+  claim if result.advice is :wait_for(name) { dependent == name and can_wait(estate, at, refund) }
+  claim refunds_its_own(result, at, estate.subscriptions, estate.decided)
+  claim if result.advice == :already_cancelled {
+    is_over(result, at, estate.subscriptions, estate.decided)
+  }
 
-  account = @holdings[at].account
-  lone_charges = @holdings[at].lone_charges
-  doubted_charges = @doubted_charges(at)
+  account = estate.holdings[at].account
+  lone_charges = estate.holdings[at].lone_charges
+  doubted_charges = doubted_charges_of(estate, at)
   Finding {
     account,
-    advice: advice.advise(account, dependent, @billing(at, refund, doubted_charges)),
+    advice: advice.advise(account, dependent, billing_of(estate, at, refund, doubted_charges)),
     refund,
     lone_charges,
     doubted_charges,
-    listed_renewal: @listed_renewal(at),
+    listed_renewal: estate.listed_renewal(at),
   }
 }
 
-fn Estate.is_given(self, charge: Entry, account: Size) -> Bool {
-  @decided.on_charge(charge) == :account(account)
-}
-
-fn Estate.charges_of(self, account: Size) -> List<Entry> {
+fn charges_of(estate: Estate, account: Size) -> List<Entry> {
   claim every charge: Entry {
     times_in(result, charge)
-      == times_owned(@subscriptions, account, charge)
-        + times_given(@holdings[account].lone_charges, account, @decided, charge)
+      == times_owned(estate.subscriptions, account, charge)
+        + times_given(estate.holdings[account].lone_charges, account, estate.decided, charge)
   }
 
   var charges = List<Entry>()
-  for each in @subscriptions {
+  for each in estate.subscriptions {
     if each.owner == :listed(account) { charges.extend(each.series.charges) }
   }
 
-  charges.append(@holdings[account].lone_charges.filter(charge => @is_given(charge, account)))
+  charges.append(
+    estate.holdings[account].lone_charges.filter(charge => estate.is_given(charge, account))
+  )
   charges.sorted_by(charge => charge.date)
 }
 
 // Names, for each account, the first one with unsaved files that may depend on it.
-fn Estate.dependents(self) -> List<Text?> {
-  claim result.size == @holdings.size
-  claim every at, holder in @holdings {
-    every other, each in @holdings {
+fn needed_for_files(estate: Estate) -> List<Text?> {
+  claim result.size == estate.holdings.size
+  claim every at, holder in estate.holdings {
+    every other, each in estate.holdings {
       result[other] is not none
-        or can_spare(holder.account, at, holder.lone_charges, @subscriptions, each.account)
+        or can_spare(holder.account, at, holder.lone_charges, estate.subscriptions, each.account)
     }
   }
 
-  claim every at, holder in @holdings {
-    every other, each in @holdings {
+  claim every holder in estate.holdings {
+    every other, each in estate.holdings {
       result[other] is not none
         or pays_for_no_files(each.account, holder.account, holder.abridged_charges)
     }
@@ -618,32 +540,32 @@ fn Estate.dependents(self) -> List<Text?> {
 
   claim every dependent in result {
     if dependent is some(name) {
-      any holder in @holdings {
+      any holder in estate.holdings {
         holder.account.name == name and holder.account.family_files == :unsaved
       }
     }
   }
 
-  var dependents: List<Text?> = List.filled(@holdings.size, none)
-  for at, holder in @holdings {
+  var dependents: List<Text?> = List.filled(estate.holdings.size, none)
+  for at, holder in estate.holdings {
     if holder.account.family_files != :unsaved { continue }
-    charges = Sighting(@possible_charges(at) + @holdings[at].abridged_charges, none)
-    further = @behind_billers(at)
-    for other in 0..@holdings.size {
+    charges = Sighting(possible_charges(estate, at) + estate.holdings[at].abridged_charges, none)
+    further = behind_billers(estate, at)
+    for other in 0..estate.holdings.size {
       invariant every done in 0..other {
         dependents[done] is not none
           or can_spare(
             holder.account,
             at,
             holder.lone_charges,
-            @subscriptions,
-            @holdings[done].account,
+            estate.subscriptions,
+            estate.holdings[done].account,
           )
       }
 
       if dependents[other] is none
           and (further.has(other)
-            or @holdings[other].party.is_needed_by(@holdings[at].party, charges)) {
+            or estate.holdings[other].party.is_needed_by(estate.holdings[at].party, charges)) {
         dependents[other] = holder.account.name
       }
     }
@@ -653,24 +575,24 @@ fn Estate.dependents(self) -> List<Text?> {
 }
 
 // Whatever bills or pays for an account that waits has to wait too, and for the same files.
-fn Estate.passed_to_payers(self, direct: [Text?], to_claim: [Refund?]) -> List<Text?> {
-  require direct.size == @holdings.size == to_claim.size
+fn passed_to_payers(estate: Estate, direct: [Text?], to_claim: [Refund?]) -> List<Text?> {
+  require direct.size == estate.holdings.size == to_claim.size
   claim result.size == direct.size
   claim every at, dependent in direct { dependent is none or result[at] == dependent }
   claim every dependent in result { direct.has(dependent) }
   claim every at, dependent in result {
-    dependent is none or @is_passed_on(at, to_claim[at], result)
+    dependent is none or is_passed_on(estate, at, to_claim[at], result)
   }
 
-  var dependents = copy direct, left = List.filled_by(@holdings.size, at => at)
+  var dependents = copy direct, left = List.filled_by(estate.holdings.size, at => at)
   while left.first_where(each => dependents[each] is not none) is some(at) {
-    invariant every done in 0..@holdings.size {
-      left.has(done) or @is_passed_on(done, to_claim[done], dependents)
+    invariant every done in 0..estate.holdings.size {
+      left.has(done) or is_passed_on(estate, done, to_claim[done], dependents)
     }
 
     left.retain(each => each != at)
-    if not @can_wait(at, to_claim[at]) { continue }
-    payers = @payers(at)
+    if not can_wait(estate, at, to_claim[at]) { continue }
+    payers = payers_of(estate, at)
     spec before = dependents
     for done, payer in payers {
       invariant every other, dependent in before {
@@ -686,55 +608,58 @@ fn Estate.passed_to_payers(self, direct: [Text?], to_claim: [Refund?]) -> List<T
   dependents
 }
 
-spec fn Estate.is_passed_on(self, at: Size, refund: Refund?, dependents: [Text?]) -> Bool {
-  if @can_wait(at, refund) returns false { return true }
-  every other, each in @holdings {
+spec fn is_passed_on(estate: Estate, at: Size, refund: Refund?, dependents: [Text?]) -> Bool {
+  if can_wait(estate, at, refund) returns false { return true }
+  every other, each in estate.holdings {
     dependents[other] is not none
       or is_paid_without(
-        @holdings[at].account,
+        estate.holdings[at].account,
         at,
-        @holdings[at].lone_charges,
-        @subscriptions,
+        estate.holdings[at].lone_charges,
+        estate.subscriptions,
         each.account,
       )
   }
 }
 
 // An account is never told to wait if it has unsaved files of its own, or is over and done with.
-fn Estate.can_wait(self, at: Size, refund: Refund?) -> Bool {
-  account = @holdings[at].account
-  advice.advise(account, none, @billing(at, refund, @doubted_charges(at))) is not :save_files
-    | :already_cancelled
+fn can_wait(estate: Estate, at: Size, refund: Refund?) -> Bool {
+  account = estate.holdings[at].account
+  advice.advise(
+    account,
+    none,
+    billing_of(estate, at, refund, doubted_charges_of(estate, at)),
+  ) is not :save_files | :already_cancelled
 }
 
 // Returns the accounts that bill or pay for this one.
-fn Estate.payers(self, account: Size) -> List<Size> {
-  claim every other, each in @holdings {
+fn payers_of(estate: Estate, account: Size) -> List<Size> {
+  claim every other, each in estate.holdings {
     result.has(other)
       or is_paid_without(
-        @holdings[account].account,
+        estate.holdings[account].account,
         account,
-        @holdings[account].lone_charges,
-        @subscriptions,
+        estate.holdings[account].lone_charges,
+        estate.subscriptions,
         each.account,
       )
   }
 
-  paid = @holdings[account].party
-  charges = Sighting(@shown_charges(account), none)
+  paid = estate.holdings[account].party
+  charges = Sighting(shown_charges(estate, account), none)
 
   // A biller's longer name may have won the series, as Klarna wins KLARNA XBOX.
-  possible = Sighting(@possible_charges(account), none).wordings
+  possible = Sighting(possible_charges(estate, account), none).wordings
   var found = List<Size>()
-  for other, each in @holdings {
+  for other, each in estate.holdings {
     invariant every done in 0..other {
       found.has(done)
         or is_paid_without(
-          @holdings[account].account,
+          estate.holdings[account].account,
           account,
-          @holdings[account].lone_charges,
-          @subscriptions,
-          @holdings[done].account,
+          estate.holdings[account].lone_charges,
+          estate.subscriptions,
+          estate.holdings[done].account,
         )
     }
 
@@ -747,24 +672,24 @@ fn Estate.payers(self, account: Size) -> List<Size> {
   found
 }
 
-fn Estate.shown_charges(self, account: Size) -> List<Entry> {
+fn shown_charges(estate: Estate, account: Size) -> List<Entry> {
   claim every charge: Entry {
-    if is_shown_for(account, @holdings[account].lone_charges, @subscriptions, charge) {
+    if is_shown_for(account, estate.holdings[account].lone_charges, estate.subscriptions, charge) {
       result.has(charge)
     }
   }
 
-  paid = @subscriptions.filter(each => each.owner.may_be(account))
-  @holdings[account].lone_charges + paid.flat_map(each => each.series.charges)
+  paid = estate.subscriptions.filter(each => each.owner.may_be(account))
+  estate.holdings[account].lone_charges + paid.flat_map(each => each.series.charges)
 }
 
 // Returns the accounts that underlie those that this one is billed through.
-fn Estate.behind_billers(self, account: Size) -> List<Size> {
+fn behind_billers(estate: Estate, account: Size) -> List<Size> {
   var found = List<Size>()
-  for biller in @via_chain(account) {
-    charges = Sighting(@shown_charges(biller), none)
-    for other, each in @holdings {
-      if each.party.is_needed_by(@holdings[biller].party, charges) { found.push(other) }
+  for biller in via_chain(estate, account) {
+    charges = Sighting(shown_charges(estate, biller), none)
+    for other, each in estate.holdings {
+      if each.party.is_needed_by(estate.holdings[biller].party, charges) { found.push(other) }
     }
   }
 
@@ -772,11 +697,11 @@ fn Estate.behind_billers(self, account: Size) -> List<Size> {
 }
 
 // Returns the accounts that this one is billed through, by following `via` from row to row.
-fn Estate.via_chain(self, account: Size) -> List<Size> {
+fn via_chain(estate: Estate, account: Size) -> List<Size> {
   var chain: List<Size> = [account], done = 0
   while done < chain.size {
-    via = Wording(@holdings[chain[done]].account.via)
-    for at, each in @holdings {
+    via = Wording(estate.holdings[chain[done]].account.via)
+    for at, each in estate.holdings {
       if each.party.is_called(via) and not chain.has(at) { chain.push(at) }
     }
 
@@ -787,27 +712,30 @@ fn Estate.via_chain(self, account: Size) -> List<Size> {
 }
 
 // Returns every charge that may be paying for an account.
-fn Estate.possible_charges(self, account: Size) -> List<Entry> {
+fn possible_charges(estate: Estate, account: Size) -> List<Entry> {
   claim every charge: Entry {
-    if is_shown_for(account, @holdings[account].lone_charges, @subscriptions, charge) {
+    if is_shown_for(account, estate.holdings[account].lone_charges, estate.subscriptions, charge) {
       result.has(charge)
     }
   }
 
-  var charges = copy @holdings[account].lone_charges
-  for at, each in @subscriptions {
+  var charges = copy estate.holdings[account].lone_charges
+  for at, each in estate.subscriptions {
     // A longer name may have won a series that pays for it, as Patreon wins PATREON FLICKR.
-    is_outbid = @holdings[account].party.clues.is_named_in(@sightings[at])
+    is_outbid = estate.holdings[account].party.clues.is_named_in(estate.sightings[at])
       and not (each.owner is :listed(owner)
-        and @holdings[account].party.is_namesake(@holdings[owner].party))
+        and estate.holdings[account].party.is_namesake(estate.holdings[owner].party))
     if each.owner.may_be(account) or is_outbid { charges.extend(each.series.charges) }
   }
 
   // PAYPAL *FLICKR still pays for Flickr if it's decided to be PayPal's.
-  for each in @decided_lone {
+  for each in estate.decided_lone {
     if each.verdict is :account(owner)
         and each.seen.wordings.any(
-          charge => @holdings[owner].party.is_surely_biller_of(@holdings[account].party, charge)
+          charge => estate.holdings[owner].party.is_surely_biller_of(
+            estate.holdings[account].party,
+            charge,
+          )
         ) {
       charges.push(each.charge)
     }
@@ -816,15 +744,15 @@ fn Estate.possible_charges(self, account: Size) -> List<Entry> {
   charges
 }
 
-fn Estate.doubted_charges(self, account: Size) -> List<(Entry, Doubt)> {
-  claim if @holdings[account].account.ends is some(end) {
-    every charge in @holdings[account].lone_charges {
-      charge.date < end or @is_given(charge, account) or result.has((charge, :in_no_series))
+fn doubted_charges_of(estate: Estate, account: Size) -> List<(Entry, Doubt)> {
+  claim if estate.holdings[account].account.ends is some(end) {
+    every charge in estate.holdings[account].lone_charges {
+      charge.date < end or estate.is_given(charge, account) or result.has((charge, :in_no_series))
     }
   }
 
-  claim if @holdings[account].account.ends is some(end) {
-    every each in @subscriptions {
+  claim if estate.holdings[account].account.ends is some(end) {
+    every each in estate.subscriptions {
       if each.owner is :perhaps(candidates) and candidates.has(account) {
         every charge in each.series.charges {
           charge.date < end or result.has((charge, :unsure_owner))
@@ -833,19 +761,19 @@ fn Estate.doubted_charges(self, account: Size) -> List<(Entry, Doubt)> {
     }
   }
 
-  end = @holdings[account].account.ends else return []
+  end = estate.holdings[account].account.ends else return []
   var doubts = List<(Entry, Doubt)>()
-  for charge in @holdings[account].lone_charges {
-    if not @is_given(charge, account) {
+  for charge in estate.holdings[account].lone_charges {
+    if not estate.is_given(charge, account) {
       doubts.push((charge, :in_no_series))
     } else if charge.date == end {
       doubts.push((charge, :on_the_day))
     }
   }
 
-  for at, each in @subscriptions {
+  for at, each in estate.subscriptions {
     // This saves the prover a long search.
-    invariant every done in @subscriptions[..at] {
+    invariant every done in estate.subscriptions[..at] {
       if done.owner is :perhaps(candidates) and candidates.has(account) {
         every charge in done.series.charges { doubts.has((charge, :unsure_owner)) }
       }
@@ -867,14 +795,14 @@ fn Estate.doubted_charges(self, account: Size) -> List<(Entry, Doubt)> {
 
 // Billing is running if a series has charged since the account's cancellation, and hasn't stopped.
 // So it is while a later lone charge that's decided to be its own is owed, or is to renew.
-fn Estate.billing(
-  self,
+fn billing_of(
+  estate: Estate,
   account: Size,
   refund: Refund?,
   doubted_charges: [(Entry, Doubt)],
 ) -> Billing {
-  end = @holdings[account].account.ends else return :stopped
-  is_running = @subscriptions.any(
+  end = estate.holdings[account].account.ends else return :stopped
+  is_running = estate.subscriptions.any(
     each => each.owner == :listed(account)
       and each.renewal is not none
       and each.series.last().date > end
@@ -882,35 +810,13 @@ fn Estate.billing(
 
   is_owing = refund is some(found)
     and found.owed.any(
-      debt => @is_given(debt.charge, account) and @holdings[account].lone_charges.has(debt.charge)
+      debt => estate.is_given(debt.charge, account)
+        and estate.holdings[account].lone_charges.has(debt.charge)
     )
-  is_renewing = @listed_renewal(account) is not none
-    and latest(@holdings[account].lone_charges) is some(charge)
+  is_renewing = estate.listed_renewal(account) is not none
+    and lone.latest(estate.holdings[account].lone_charges) is some(charge)
     and charge.date > end
-    and @is_given(charge, account)
+    and estate.is_given(charge, account)
   if is_running or is_owing or is_renewing { return :running }
   if doubted_charges.any(((charge, _)) => charge.date > end) { :doubtful } else { :stopped }
 }
-
-// A yearly account's latest lone charge is taken for its plan, unless there are others in that
-// year, or a series of its own outlasts it.
-fn Estate.listed_renewal(self, account: Size) -> Renewal? {
-  if @holdings[account].account.cadence != :yearly { return none }
-  charges = @holdings[account].lone_charges
-  charge = try latest(charges)
-  year = Cadence.yearly.days - Cadence.yearly.slack
-  if charges.count(each => time.days_between(each.date, charge.date) < year) > 1 { return none }
-  is_outlasted = @subscriptions.any(
-    each => each.owner == :listed(account)
-      and (each.renewal is not none or each.series.last().date >= charge.date)
-  )
-
-  if is_outlasted { return none }
-  unless_cancelled(
-    renewals.next(:yearly, [charge], @book.covered_until(charge), @today),
-    @holdings[account].account,
-    charge,
-  )
-}
-
-pub fn latest(charges: [Entry]) -> Entry? { charges.max_by(charge => charge.date) }

@@ -66,6 +66,8 @@ pub fn abridged_charges_of(account: Clues, known: [Clues], examined: [LoneCharge
   examined.filter(each => each.abridges(account, known)).map(each => each.charge)
 }
 
+pub fn latest(charges: [Entry]) -> Entry? { charges.max_by(charge => charge.date) }
+
 pub spec fn has_abridged(
   charges: [Entry],
   account: Clues,

@@ -4,6 +4,7 @@ import time { Date }
 import unicode
 import ./audit { Audit, Doubt, Finding }
 import ./ledger { Ledger }
+import ./lone
 import ./money { Money }
 import ./refunds { Debt }
 import ./renewals { Renewal, Standing }
@@ -206,7 +207,7 @@ fn entry_row(entry: Entry, remark: Str) -> List<Text> {
 fn charged_without_series(found: Audit, details: Bool) -> List<Text> {
   var lines = List<Text>()
   for account, finding in found.findings {
-    last = audit.latest(finding.lone_charges) else continue
+    last = lone.latest(finding.lone_charges) else continue
     if not found.subscriptions_of(account).is_empty() { continue }
     count = finding.lone_charges.size.with_noun("charge", "charges")
     lines.push(
@@ -251,7 +252,7 @@ fn next_renewals(found: Audit) -> List<Text> {
 
   // Several accounts may recognize one charge, which renews only once.
   by_list = found.findings.filter(finding => finding.listed_renewal is not none)
-  for latest, findings in by_list.group_by(finding => audit.latest(finding.lone_charges)) {
+  for latest, findings in by_list.group_by(finding => lone.latest(finding.lone_charges)) {
     (some(charge), some(renewal)) =
       (latest, findings[0].listed_renewal) else panic("a renewal by the list comes from a charge")
     names = findings.map(finding => finding.account.name).join(" or ")

@@ -95,21 +95,6 @@ proof fn refunds_are_apart(
   }
 }
 
-// Of the decided charges in no series, `own` has just the account's.
-spec fn is_share_of(
-  own: [Entry],
-  account: Size,
-  lone_charges: [Entry],
-  decided: Decisions,
-) -> Bool {
-  every charge: Entry {
-    if decided.on_charge(charge) != :undecided {
-      own.has(charge)
-        == (lone_charges.has(charge) and decided.on_charge(charge) == :account(account))
-    }
-  }
-}
-
 proof fn placed_as_decided(charge: Entry, found: Audit, lone_charges: [Entry], decided: Decisions) {
   require (found.subscriptions.sum(each => times_in(each.series.charges, charge))
         + times_in(lone_charges, charge)
