@@ -29,3 +29,8 @@ pub fn advise(account: Account, dependent: Text?, billing: Billing) -> Advice {
   if account.ends is none { return :close }
   if billing == :running { :stop_billing } else { :check_charges }
 }
+
+// An account is never told to wait if it has unsaved files of its own, or is over and done with.
+pub fn can_wait(account: Account, billing: Billing) -> Bool {
+  advise(account, none, billing) is not :save_files | :already_cancelled
+}

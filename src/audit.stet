@@ -5,6 +5,9 @@ import time { Date }
 import ./accounts { Account }
 import ./advice { Advice, Billing }
 import ./cadence { Cadence }
+import ./cancellation {
+  Aftermath, Doubt, deducts_its_own, has_stopped, is_aftermath_of, times_given,
+}
 import ./clues { Clues, Sighting }
 import ./decisions { Decisions, Verdict }
 import ./dependence { Party }
@@ -55,15 +58,6 @@ pub type Audit {
     if finding.advice == :already_cancelled { is_over(finding, at, @subscriptions, @decided) }
   }
 
-// Counts a charge among an account's lone ones, if it's decided to be the account's.
-pub spec fn times_given(lone: [Entry], account: Int, decided: Decisions, charge: Entry) -> Int {
-  if decided.on_charge(charge) is :account(owner) and owner == account {
-    times_in(lone, charge)
-  } else {
-    0
-  }
-}
-
 // A refund has every charge of the account's own from after its cancellation, and no other.
 pub spec fn refunds_its_own(
   finding: Finding,
@@ -82,9 +76,8 @@ pub spec fn refunds_its_own(
   }
 }
 
-// The account is cancelled, and no renewal of its own is expected from that day on. It has no later
-// charge in a series that's still running, in a series that's only perhaps its own, or in no
-// series, unless that one is decided to be its own and isn't owed.
+// The account is cancelled, no renewal of its own is expected from that day on, and it has stopped
+// billing.
 pub spec fn is_over(
   finding: Finding,
   account: Size,
@@ -93,20 +86,7 @@ pub spec fn is_over(
 ) -> Bool {
   end = finding.account.ends else return false
   is_due_before(finding.listed_renewal, end)
-    and (every charge in finding.lone_charges {
-      charge.date <= end
-        or (decided.on_charge(charge) == :account(account) and not is_owed(finding.refund, charge))
-    })
-    and every each in subscriptions {
-      match each.owner {
-        :listed(owner) => owner != account
-          or each.renewal is none
-          or (is_due_before(each.renewal, end) and each.series.last().date <= end)
-        :perhaps(candidates) => not candidates.has(account)
-          or every charge in each.series.charges { charge.date <= end }
-        :unknown => true
-      }
-    }
+    and has_stopped(account, end, finding.lone_charges, finding.refund, subscriptions, decided)
 }
 
 // No account is to be closed or stopped while one with unsaved files may depend on it, and an
@@ -223,19 +203,6 @@ pub spec fn is_placed_as_decided(charge: Entry, verdict: Verdict, found: Audit) 
     }
 }
 
-// An account's refund has just the credits that are decided to be its own.
-pub spec fn deducts_its_own(
-  refund: Refund?,
-  account: Size,
-  credits: [Entry],
-  decided: Decisions,
-) -> Bool {
-  refund is none or every credit: Entry {
-    times_deducted(refund, credit)
-      == if decided.on_credit(credit) == :account(account) { times_in(credits, credit) } else { 0 }
-  }
-}
-
 pub fn Audit.subscriptions_of(self, account: Size) -> List<Subscription> {
   @subscriptions.filter(each => each.owner == :listed(account))
 }
@@ -250,9 +217,6 @@ pub fn Audit.refund_total(self) -> Money {
 
   @findings.sum(finding => finding.refund?.total else 0)
 }
-
-// Why an entry that bears on a cancellation is left out of its refund.
-pub type Doubt = on_the_day | in_no_series | unsure_owner | unmatched_credit
 
 pub fn Audit.doubts(self, account: Size) -> List<(Entry, Doubt)> {
   // An account isn't just "already cancelled" while it has a later charge to check.
@@ -421,104 +385,41 @@ fn audit_of(estate: Estate) -> Audit {
       }
   }
 
-  var to_claim = List<Refund?>()
   var unused_credits =
     estate.book.credits.filter(credit => estate.decided.on_credit(credit) == :undecided)
-  for at in 0..estate.holdings.size {
-    invariant to_claim.size == at and every done, refund in to_claim {
-      is_refund_of(estate, done, refund)
-        and deducts_its_own(refund, done, estate.book.credits, estate.decided)
-    }
-
-    invariant every credit: Entry {
-      to_claim.sum(refund => times_matched(refund, credit)) + times_in(unused_credits, credit)
-        == if estate.decided.on_credit(credit) == :undecided {
-          times_in(estate.book.credits, credit)
-        } else {
-          0
-        }
-    }
-
-    to_claim.push(refund_of(estate, at, edit unused_credits))
-  }
-
+  aftermaths = cancellation.aftermaths(estate, edit unused_credits)
+  dependents =
+    passed_to_payers(estate, needed_for_files(estate), aftermaths.map(each => each.billing))
   var findings = List<Finding>()
-  dependents = passed_to_payers(estate, needed_for_files(estate), to_claim)
-  for at in 0..estate.holdings.size {
-    findings.push(finding_on(estate, at, dependents[at], to_claim[at]))
-  }
+  for at, after in aftermaths { findings.push(finding_on(estate, at, after, dependents[at])) }
 
   Audit { subscriptions: estate.subscriptions, findings, unused_credits, decided: estate.decided }
 }
 
-fn refund_of(estate: Estate, at: Size, edit unused_credits: List<Entry>) -> Refund? {
+fn finding_on(estate: Estate, at: Size, after: Aftermath, dependent: Text?) -> Finding {
   require at < estate.holdings.size
-  claim is_refund_of(estate, at, result)
-    and deducts_its_own(result, at, estate.book.credits, estate.decided)
-  claim every credit: Entry {
-    times_matched(result, credit) + times_in(unused_credits, credit)
-      == times_in(old unused_credits, credit)
-  }
-
-  end = try estate.holdings[at].account.ends
-  credits = estate.book.credits.filter(credit => estate.decided.on_credit(credit) == :account(at))
-  refunds.work_out(end, charges_of(estate, at), credits, edit unused_credits)
-}
-
-spec fn is_refund_of(estate: Estate, at: Size, refund: Refund?) -> Bool {
-  refund?.ended == estate.holdings[at].account.ends and every charge: Entry {
-    times_refunded(refund, charge)
-      == if estate.holdings[at].account.ends is some(end) and charge.date > end {
-        times_owned(estate.subscriptions, at, charge)
-          + times_given(estate.holdings[at].lone_charges, at, estate.decided, charge)
-      } else {
-        0
-      }
-  }
-}
-
-fn finding_on(estate: Estate, at: Size, dependent: Text?, refund: Refund?) -> Finding {
-  require at < estate.holdings.size
-  proved require is_refund_of(estate, at, refund)
+  proved require is_aftermath_of(estate, at, after)
   claim result.account == estate.holdings[at].account
-    and result.lone_charges == estate.holdings[at].lone_charges
-  claim result.refund == refund
+  claim result.lone_charges == estate.holdings[at].lone_charges and result.refund == after.refund
   claim if result.advice is :close | :stop_billing | :check_charges { dependent is none }
-  claim if result.advice is :wait_for(name) { dependent == name and can_wait(estate, at, refund) }
+  claim if result.advice is :wait_for(name) {
+    dependent == name and advice.can_wait(result.account, after.billing)
+  }
+
   claim refunds_its_own(result, at, estate.subscriptions, estate.decided)
   claim if result.advice == :already_cancelled {
     is_over(result, at, estate.subscriptions, estate.decided)
   }
 
-  account = estate.holdings[at].account
-  lone_charges = estate.holdings[at].lone_charges
-  doubted_charges = doubted_charges_of(estate, at)
+  holding = estate.holdings[at]
   Finding {
-    account,
-    advice: advice.advise(account, dependent, billing_of(estate, at, refund, doubted_charges)),
-    refund,
-    lone_charges,
-    doubted_charges,
+    account: holding.account,
+    advice: advice.advise(holding.account, dependent, after.billing),
+    refund: after.refund,
+    lone_charges: holding.lone_charges,
+    doubted_charges: after.doubted_charges,
     listed_renewal: estate.listed_renewal(at),
   }
-}
-
-fn charges_of(estate: Estate, account: Size) -> List<Entry> {
-  claim every charge: Entry {
-    times_in(result, charge)
-      == times_owned(estate.subscriptions, account, charge)
-        + times_given(estate.holdings[account].lone_charges, account, estate.decided, charge)
-  }
-
-  var charges = List<Entry>()
-  for each in estate.subscriptions {
-    if each.owner == :listed(account) { charges.extend(each.series.charges) }
-  }
-
-  charges.append(
-    estate.holdings[account].lone_charges.filter(charge => estate.is_given(charge, account))
-  )
-  charges.sorted_by(charge => charge.date)
 }
 
 // Names, for each account, the first one with unsaved files that may depend on it.
@@ -575,23 +476,23 @@ fn needed_for_files(estate: Estate) -> List<Text?> {
 }
 
 // Whatever bills or pays for an account that waits has to wait too, and for the same files.
-fn passed_to_payers(estate: Estate, direct: [Text?], to_claim: [Refund?]) -> List<Text?> {
-  require direct.size == estate.holdings.size == to_claim.size
+fn passed_to_payers(estate: Estate, direct: [Text?], billing: [Billing]) -> List<Text?> {
+  require direct.size == estate.holdings.size == billing.size
   claim result.size == direct.size
   claim every at, dependent in direct { dependent is none or result[at] == dependent }
   claim every dependent in result { direct.has(dependent) }
   claim every at, dependent in result {
-    dependent is none or is_passed_on(estate, at, to_claim[at], result)
+    dependent is none or is_passed_on(estate, at, billing[at], result)
   }
 
   var dependents = copy direct, left = List.filled_by(estate.holdings.size, at => at)
   while left.first_where(each => dependents[each] is not none) is some(at) {
     invariant every done in 0..estate.holdings.size {
-      left.has(done) or is_passed_on(estate, done, to_claim[done], dependents)
+      left.has(done) or is_passed_on(estate, done, billing[done], dependents)
     }
 
     left.retain(each => each != at)
-    if not can_wait(estate, at, to_claim[at]) { continue }
+    if not advice.can_wait(estate.holdings[at].account, billing[at]) { continue }
     payers = payers_of(estate, at)
     spec before = dependents
     for done, payer in payers {
@@ -608,8 +509,8 @@ fn passed_to_payers(estate: Estate, direct: [Text?], to_claim: [Refund?]) -> Lis
   dependents
 }
 
-spec fn is_passed_on(estate: Estate, at: Size, refund: Refund?, dependents: [Text?]) -> Bool {
-  if can_wait(estate, at, refund) returns false { return true }
+spec fn is_passed_on(estate: Estate, at: Size, billing: Billing, dependents: [Text?]) -> Bool {
+  if advice.can_wait(estate.holdings[at].account, billing) returns false { return true }
   every other, each in estate.holdings {
     dependents[other] is not none
       or is_paid_without(
@@ -620,16 +521,6 @@ spec fn is_passed_on(estate: Estate, at: Size, refund: Refund?, dependents: [Tex
         each.account,
       )
   }
-}
-
-// An account is never told to wait if it has unsaved files of its own, or is over and done with.
-fn can_wait(estate: Estate, at: Size, refund: Refund?) -> Bool {
-  account = estate.holdings[at].account
-  advice.advise(
-    account,
-    none,
-    billing_of(estate, at, refund, doubted_charges_of(estate, at)),
-  ) is not :save_files | :already_cancelled
 }
 
 // Returns the accounts that bill or pay for this one.
@@ -742,81 +633,4 @@ fn possible_charges(estate: Estate, account: Size) -> List<Entry> {
   }
 
   charges
-}
-
-fn doubted_charges_of(estate: Estate, account: Size) -> List<(Entry, Doubt)> {
-  claim if estate.holdings[account].account.ends is some(end) {
-    every charge in estate.holdings[account].lone_charges {
-      charge.date < end or estate.is_given(charge, account) or result.has((charge, :in_no_series))
-    }
-  }
-
-  claim if estate.holdings[account].account.ends is some(end) {
-    every each in estate.subscriptions {
-      if each.owner is :perhaps(candidates) and candidates.has(account) {
-        every charge in each.series.charges {
-          charge.date < end or result.has((charge, :unsure_owner))
-        }
-      }
-    }
-  }
-
-  end = estate.holdings[account].account.ends else return []
-  var doubts = List<(Entry, Doubt)>()
-  for charge in estate.holdings[account].lone_charges {
-    if not estate.is_given(charge, account) {
-      doubts.push((charge, :in_no_series))
-    } else if charge.date == end {
-      doubts.push((charge, :on_the_day))
-    }
-  }
-
-  for at, each in estate.subscriptions {
-    // This saves the prover a long search.
-    invariant every done in estate.subscriptions[..at] {
-      if done.owner is :perhaps(candidates) and candidates.has(account) {
-        every charge in done.series.charges { doubts.has((charge, :unsure_owner)) }
-      }
-    }
-
-    if not each.owner.may_be(account) { continue }
-    for charge in each.series.charges {
-      if each.owner is :perhaps(_) {
-        doubts.push((charge, :unsure_owner))
-      } else if charge.date == end {
-        doubts.push((charge, :on_the_day))
-      }
-    }
-  }
-
-  doubts.retain(((charge, _)) => charge.date >= end)
-  doubts
-}
-
-// Billing is running if a series has charged since the account's cancellation, and hasn't stopped.
-// So it is while a later lone charge that's decided to be its own is owed, or is to renew.
-fn billing_of(
-  estate: Estate,
-  account: Size,
-  refund: Refund?,
-  doubted_charges: [(Entry, Doubt)],
-) -> Billing {
-  end = estate.holdings[account].account.ends else return :stopped
-  is_running = estate.subscriptions.any(
-    each => each.owner == :listed(account)
-      and each.renewal is not none
-      and each.series.last().date > end
-  )
-
-  is_owing = refund is some(found)
-    and found.owed.any(
-      debt => estate.is_given(debt.charge, account)
-        and estate.holdings[account].lone_charges.has(debt.charge)
-    )
-  is_renewing = estate.listed_renewal(account) is not none
-    and lone.latest(estate.holdings[account].lone_charges) is some(charge)
-    and charge.date > end
-    and estate.is_given(charge, account)
-  if is_running or is_owing or is_renewing { return :running }
-  if doubted_charges.any(((charge, _)) => charge.date > end) { :doubtful } else { :stopped }
 }

@@ -2,7 +2,8 @@
 import printf
 import time { Date }
 import unicode
-import ./audit { Audit, Doubt, Finding }
+import ./audit { Audit, Finding }
+import ./cancellation { Doubt }
 import ./ledger { Ledger }
 import ./lone
 import ./money { Money }
