@@ -10,7 +10,6 @@ import ./cancellation {
 }
 import ./clues { Clues, Sighting }
 import ./decisions { Decisions, Verdict }
-import ./dependence { Party }
 import ./estate { Estate, Holding, is_share_of }
 import ./ledger { Ledger }
 import ./lone
@@ -24,7 +23,7 @@ import ./statement { Entry }
 import ./subscription {
   Subscription, heeds_cancellation, is_due_before, is_shown_for, times_owned, unless_cancelled,
 }
-import ./wording { Wording }
+import ./waiting { can_spare, is_paid_without, pays_for_no_files }
 
 pub type Finding {
   pub readonly account: Account,
@@ -105,24 +104,6 @@ pub spec fn spares_unsaved_files(found: Audit) -> Bool {
   }
 }
 
-// The holder has no unsaved files, or neither the list nor any of its charges ties it to `account`.
-pub spec fn can_spare(
-  holder: Account,
-  at: Size,
-  lone_charges: [Entry],
-  subscriptions: [Subscription],
-  account: Account,
-) -> Bool {
-  if holder.family_files != :unsaved { return true }
-  (if dependence.row_shows_need(account, holder) returns is_linked { not is_linked })
-    and every charge: Entry {
-      if is_shown_for(at, lone_charges, subscriptions, charge)
-          and dependence.charge_shows_need(account, holder, charge) returns pays {
-        not pays
-      }
-    }
-}
-
 pub spec fn is_undecided_and_lone(charge: Entry, found: Audit, decided: Decisions) -> Bool {
   decided.on_charge(charge) == :undecided
     and every each in found.subscriptions { not each.series.charges.has(charge) }
@@ -152,12 +133,6 @@ pub spec fn spares_payers(findings: [Finding], holder: Account, charges: [Entry]
   }
 }
 
-pub spec fn pays_for_no_files(account: Account, holder: Account, charges: [Entry]) -> Bool {
-  holder.family_files != :unsaved or every charge in charges {
-    if dependence.charge_shows_need(account, holder, charge) returns pays { not pays }
-  }
-}
-
 // No account is to be closed or stopped while it bills or pays for one that's told to wait.
 pub spec fn spares_waiting(found: Audit) -> Bool {
   every at, waiting in found.findings {
@@ -170,23 +145,6 @@ pub spec fn spares_waiting(found: Audit) -> Bool {
       }
     }
   }
-}
-
-// Neither the row of `paid` nor any of its charges shows that `account` bills or pays for it.
-pub spec fn is_paid_without(
-  paid: Account,
-  at: Size,
-  lone_charges: [Entry],
-  subscriptions: [Subscription],
-  account: Account,
-) -> Bool {
-  (if dependence.row_shows_payer(account, paid) returns bills { not bills })
-    and every charge: Entry {
-      if is_shown_for(at, lone_charges, subscriptions, charge)
-          and dependence.charge_shows_payer(account, paid, charge) returns pays {
-        not pays
-      }
-    }
 }
 
 // A decided charge is its account's, in a series or alone, and no other's. A purchase is nobody's.
@@ -388,8 +346,7 @@ fn audit_of(estate: Estate) -> Audit {
   var unused_credits =
     estate.book.credits.filter(credit => estate.decided.on_credit(credit) == :undecided)
   aftermaths = cancellation.aftermaths(estate, edit unused_credits)
-  dependents =
-    passed_to_payers(estate, needed_for_files(estate), aftermaths.map(each => each.billing))
+  dependents = waiting.dependents_in(estate, aftermaths.map(each => each.billing))
   var findings = List<Finding>()
   for at, after in aftermaths { findings.push(finding_on(estate, at, after, dependents[at])) }
 
@@ -420,217 +377,4 @@ fn finding_on(estate: Estate, at: Size, after: Aftermath, dependent: Text?) -> F
     doubted_charges: after.doubted_charges,
     listed_renewal: estate.listed_renewal(at),
   }
-}
-
-// Names, for each account, the first one with unsaved files that may depend on it.
-fn needed_for_files(estate: Estate) -> List<Text?> {
-  claim result.size == estate.holdings.size
-  claim every at, holder in estate.holdings {
-    every other, each in estate.holdings {
-      result[other] is not none
-        or can_spare(holder.account, at, holder.lone_charges, estate.subscriptions, each.account)
-    }
-  }
-
-  claim every holder in estate.holdings {
-    every other, each in estate.holdings {
-      result[other] is not none
-        or pays_for_no_files(each.account, holder.account, holder.abridged_charges)
-    }
-  }
-
-  claim every dependent in result {
-    if dependent is some(name) {
-      any holder in estate.holdings {
-        holder.account.name == name and holder.account.family_files == :unsaved
-      }
-    }
-  }
-
-  var dependents: List<Text?> = List.filled(estate.holdings.size, none)
-  for at, holder in estate.holdings {
-    if holder.account.family_files != :unsaved { continue }
-    charges = Sighting(possible_charges(estate, at) + estate.holdings[at].abridged_charges, none)
-    further = behind_billers(estate, at)
-    for other in 0..estate.holdings.size {
-      invariant every done in 0..other {
-        dependents[done] is not none
-          or can_spare(
-            holder.account,
-            at,
-            holder.lone_charges,
-            estate.subscriptions,
-            estate.holdings[done].account,
-          )
-      }
-
-      if dependents[other] is none
-          and (further.has(other)
-            or estate.holdings[other].party.is_needed_by(estate.holdings[at].party, charges)) {
-        dependents[other] = holder.account.name
-      }
-    }
-  }
-
-  dependents
-}
-
-// Whatever bills or pays for an account that waits has to wait too, and for the same files.
-fn passed_to_payers(estate: Estate, direct: [Text?], billing: [Billing]) -> List<Text?> {
-  require direct.size == estate.holdings.size == billing.size
-  claim result.size == direct.size
-  claim every at, dependent in direct { dependent is none or result[at] == dependent }
-  claim every dependent in result { direct.has(dependent) }
-  claim every at, dependent in result {
-    dependent is none or is_passed_on(estate, at, billing[at], result)
-  }
-
-  var dependents = copy direct, left = List.filled_by(estate.holdings.size, at => at)
-  while left.first_where(each => dependents[each] is not none) is some(at) {
-    invariant every done in 0..estate.holdings.size {
-      left.has(done) or is_passed_on(estate, done, billing[done], dependents)
-    }
-
-    left.retain(each => each != at)
-    if not advice.can_wait(estate.holdings[at].account, billing[at]) { continue }
-    payers = payers_of(estate, at)
-    spec before = dependents
-    for done, payer in payers {
-      invariant every other, dependent in before {
-        dependent is none or dependents[other] == dependent
-      }
-
-      invariant every each in payers[..done] { dependents[each] is not none }
-
-      if dependents[payer] is none { dependents[payer] = dependents[at] }
-    }
-  }
-
-  dependents
-}
-
-spec fn is_passed_on(estate: Estate, at: Size, billing: Billing, dependents: [Text?]) -> Bool {
-  if advice.can_wait(estate.holdings[at].account, billing) returns false { return true }
-  every other, each in estate.holdings {
-    dependents[other] is not none
-      or is_paid_without(
-        estate.holdings[at].account,
-        at,
-        estate.holdings[at].lone_charges,
-        estate.subscriptions,
-        each.account,
-      )
-  }
-}
-
-// Returns the accounts that bill or pay for this one.
-fn payers_of(estate: Estate, account: Size) -> List<Size> {
-  claim every other, each in estate.holdings {
-    result.has(other)
-      or is_paid_without(
-        estate.holdings[account].account,
-        account,
-        estate.holdings[account].lone_charges,
-        estate.subscriptions,
-        each.account,
-      )
-  }
-
-  paid = estate.holdings[account].party
-  charges = Sighting(shown_charges(estate, account), none)
-
-  // A biller's longer name may have won the series, as Klarna wins KLARNA XBOX.
-  possible = Sighting(possible_charges(estate, account), none).wordings
-  var found = List<Size>()
-  for other, each in estate.holdings {
-    invariant every done in 0..other {
-      found.has(done)
-        or is_paid_without(
-          estate.holdings[account].account,
-          account,
-          estate.holdings[account].lone_charges,
-          estate.subscriptions,
-          estate.holdings[done].account,
-        )
-    }
-
-    if each.party.is_payer_of(paid, charges)
-        or possible.any(charge => each.party.is_named_before(paid, charge)) {
-      found.push(other)
-    }
-  }
-
-  found
-}
-
-fn shown_charges(estate: Estate, account: Size) -> List<Entry> {
-  claim every charge: Entry {
-    if is_shown_for(account, estate.holdings[account].lone_charges, estate.subscriptions, charge) {
-      result.has(charge)
-    }
-  }
-
-  paid = estate.subscriptions.filter(each => each.owner.may_be(account))
-  estate.holdings[account].lone_charges + paid.flat_map(each => each.series.charges)
-}
-
-// Returns the accounts that underlie those that this one is billed through.
-fn behind_billers(estate: Estate, account: Size) -> List<Size> {
-  var found = List<Size>()
-  for biller in via_chain(estate, account) {
-    charges = Sighting(shown_charges(estate, biller), none)
-    for other, each in estate.holdings {
-      if each.party.is_needed_by(estate.holdings[biller].party, charges) { found.push(other) }
-    }
-  }
-
-  found
-}
-
-// Returns the accounts that this one is billed through, by following `via` from row to row.
-fn via_chain(estate: Estate, account: Size) -> List<Size> {
-  var chain: List<Size> = [account], done = 0
-  while done < chain.size {
-    via = Wording(estate.holdings[chain[done]].account.via)
-    for at, each in estate.holdings {
-      if each.party.is_called(via) and not chain.has(at) { chain.push(at) }
-    }
-
-    done += 1
-  }
-
-  chain[1..]
-}
-
-// Returns every charge that may be paying for an account.
-fn possible_charges(estate: Estate, account: Size) -> List<Entry> {
-  claim every charge: Entry {
-    if is_shown_for(account, estate.holdings[account].lone_charges, estate.subscriptions, charge) {
-      result.has(charge)
-    }
-  }
-
-  var charges = copy estate.holdings[account].lone_charges
-  for at, each in estate.subscriptions {
-    // A longer name may have won a series that pays for it, as Patreon wins PATREON FLICKR.
-    is_outbid = estate.holdings[account].party.clues.is_named_in(estate.sightings[at])
-      and not (each.owner is :listed(owner)
-        and estate.holdings[account].party.is_namesake(estate.holdings[owner].party))
-    if each.owner.may_be(account) or is_outbid { charges.extend(each.series.charges) }
-  }
-
-  // PAYPAL *FLICKR still pays for Flickr if it's decided to be PayPal's.
-  for each in estate.decided_lone {
-    if each.verdict is :account(owner)
-        and each.seen.wordings.any(
-          charge => estate.holdings[owner].party.is_surely_biller_of(
-            estate.holdings[account].party,
-            charge,
-          )
-        ) {
-      charges.push(each.charge)
-    }
-  }
-
-  charges
 }

@@ -1,0 +1,57 @@
+// The terms in which the claims about waiting are stated.
+part of waiting
+
+// The holder has no unsaved files, or neither the list nor any of its charges ties it to `account`.
+pub spec fn can_spare(
+  holder: Account,
+  at: Size,
+  lone_charges: [Entry],
+  subscriptions: [Subscription],
+  account: Account,
+) -> Bool {
+  if holder.family_files != :unsaved { return true }
+  (if dependence.row_shows_need(account, holder) returns is_linked { not is_linked })
+    and every charge: Entry {
+      if is_shown_for(at, lone_charges, subscriptions, charge)
+          and dependence.charge_shows_need(account, holder, charge) returns pays {
+        not pays
+      }
+    }
+}
+
+pub spec fn pays_for_no_files(account: Account, holder: Account, charges: [Entry]) -> Bool {
+  holder.family_files != :unsaved or every charge in charges {
+    if dependence.charge_shows_need(account, holder, charge) returns pays { not pays }
+  }
+}
+
+// Neither the row of `paid` nor any of its charges shows that `account` bills or pays for it.
+pub spec fn is_paid_without(
+  paid: Account,
+  at: Size,
+  lone_charges: [Entry],
+  subscriptions: [Subscription],
+  account: Account,
+) -> Bool {
+  (if dependence.row_shows_payer(account, paid) returns bills { not bills })
+    and every charge: Entry {
+      if is_shown_for(at, lone_charges, subscriptions, charge)
+          and dependence.charge_shows_payer(account, paid, charge) returns pays {
+        not pays
+      }
+    }
+}
+
+spec fn is_passed_on(estate: Estate, at: Size, billing: Billing, dependents: [Text?]) -> Bool {
+  if advice.can_wait(estate.holdings[at].account, billing) returns false { return true }
+  every other, each in estate.holdings {
+    dependents[other] is not none
+      or is_paid_without(
+        estate.holdings[at].account,
+        at,
+        estate.holdings[at].lone_charges,
+        estate.subscriptions,
+        each.account,
+      )
+  }
+}
