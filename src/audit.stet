@@ -1,10 +1,9 @@
 // Sets the statements against the account list. The report only puts these findings into words.
-part proofs/audit
+part specs/audit, proofs/audit
 
 import time { Date }
 import ./accounts { Account }
-import ./advice { Advice, Billing }
-import ./cadence { Cadence }
+import ./advice { Advice }
 import ./cancellation {
   Aftermath, Doubt, deducts_its_own, has_stopped, is_aftermath_of, times_given,
 }
@@ -14,15 +13,13 @@ import ./estate { Estate, Holding, is_share_of }
 import ./ledger { Ledger }
 import ./lone
 import ./money { Money }
-import ./pairing { Owner }
+import ./pairing
 import ./pointing
-import ./refunds { Refund, is_owed, times_deducted, times_matched, times_refunded }
+import ./refunds { Refund, times_matched, times_refunded }
 import ./renewals { Renewal }
-import ./series { Grouping, Series, times_in, times_placed }
+import ./series { Grouping, times_in, times_placed }
 import ./statement { Entry }
-import ./subscription {
-  Subscription, heeds_cancellation, is_due_before, is_shown_for, times_owned, unless_cancelled,
-}
+import ./subscription { Subscription, is_due_before, is_shown_for, times_owned }
 import ./waiting { can_spare, is_paid_without, pays_for_no_files }
 
 pub type Finding {
@@ -57,173 +54,23 @@ pub type Audit {
     if finding.advice == :already_cancelled { is_over(finding, at, @subscriptions, @decided) }
   }
 
-// A refund has every charge of the account's own from after its cancellation, and no other.
-pub spec fn refunds_its_own(
-  finding: Finding,
-  account: Int,
-  subscriptions: [Subscription],
-  decided: Decisions,
-) -> Bool {
-  every charge: Entry {
-    times_refunded(finding.refund, charge)
-      == if finding.account.ends is some(end) and charge.date > end {
-        times_owned(subscriptions, account, charge)
-          + times_given(finding.lone_charges, account, decided, charge)
-      } else {
-        0
-      }
-  }
-}
-
-// The account is cancelled, no renewal of its own is expected from that day on, and it has stopped
-// billing.
-pub spec fn is_over(
-  finding: Finding,
-  account: Size,
-  subscriptions: [Subscription],
-  decided: Decisions,
-) -> Bool {
-  end = finding.account.ends else return false
-  is_due_before(finding.listed_renewal, end)
-    and has_stopped(account, end, finding.lone_charges, finding.refund, subscriptions, decided)
-}
-
-// No account is to be closed or stopped while one with unsaved files may depend on it, and an
-// account only waits for one that has such files.
-pub spec fn spares_unsaved_files(found: Audit) -> Bool {
-  every finding in found.findings {
-    match finding.advice {
-      :close | :stop_billing | :check_charges => every at, holder in found.findings {
-        can_spare(holder.account, at, holder.lone_charges, found.subscriptions, finding.account)
-      }
-      :wait_for(name) => any holder in found.findings {
-        holder.account.name == name and holder.account.family_files == :unsaved
-      }
-      :save_files | :already_cancelled => true
-    }
-  }
-}
-
-pub spec fn is_undecided_and_lone(charge: Entry, found: Audit, decided: Decisions) -> Bool {
-  decided.on_charge(charge) == :undecided
-    and every each in found.subscriptions { not each.series.charges.has(charge) }
-}
-
-// The charge's payer isn't to be closed or stopped if it may be for unsaved files, under a shorter
-// name.
-pub spec fn spares_abridged(
-  findings: [Finding],
-  listed: [Account],
-  known: [Clues],
-  charge: Entry,
-) -> Bool {
-  every at, holder in listed {
-    if Sighting([charge], none) returns seen
-        and known[at].is_abridged_in(seen, known) returns true {
-      spares_payers(findings, holder, [charge])
-    }
-  }
-}
-
-pub spec fn spares_payers(findings: [Finding], holder: Account, charges: [Entry]) -> Bool {
-  every finding in findings {
-    if finding.advice is :close | :stop_billing | :check_charges {
-      pays_for_no_files(finding.account, holder, charges)
-    }
-  }
-}
-
-// No account is to be closed or stopped while it bills or pays for one that's told to wait.
-pub spec fn spares_waiting(found: Audit) -> Bool {
-  every at, waiting in found.findings {
-    every finding in found.findings {
-      if waiting.advice is :wait_for(_)
-          and finding.advice is :close | :stop_billing | :check_charges {
-        is_paid_without(
-          waiting.account, at, waiting.lone_charges, found.subscriptions, finding.account,
-        )
-      }
-    }
-  }
-}
-
-// A decided charge is its account's, in a series or alone, and no other's. A purchase is nobody's.
-pub spec fn is_placed_as_decided(charge: Entry, verdict: Verdict, found: Audit) -> Bool {
-  if verdict == :undecided { return true }
-  (every each in found.subscriptions {
-    if each.series.charges.has(charge) {
-      each.owner is :listed(owner) and verdict == :account(owner)
-    }
-  })
-    and every at, finding in found.findings {
-      is_shown_for(at, finding.lone_charges, found.subscriptions, charge)
-        == (verdict == :account(at))
-    }
-}
-
-pub fn Audit.subscriptions_of(self, account: Size) -> List<Subscription> {
-  @subscriptions.filter(each => each.owner == :listed(account))
-}
-
-pub spec fn amount_owed(finding: Finding) -> Money {
-  refund = finding.refund else return 0
-  refund.owed.sum(debt => debt.left)
-}
-
-pub fn Audit.refund_total(self) -> Money {
-  claim result == @findings.sum(finding => amount_owed(finding))
-
-  @findings.sum(finding => finding.refund?.total else 0)
-}
-
-pub fn Audit.doubts(self, account: Size) -> List<(Entry, Doubt)> {
-  // An account isn't just "already cancelled" while it has a later charge to check.
-  claim if @findings[account].advice == :already_cancelled
-      and @findings[account].account.ends is some(end) {
-    every each in result { each.1 == :unmatched_credit or each.0.date <= end }
-  }
-
-  finding = @findings[account]
-  refund = finding.refund else return []
-  var doubts = copy finding.doubted_charges
-  charges = refund.owed.map(debt => debt.charge) + doubts.map(doubt => doubt.0)
-  merchants = Set.of(charges.map(refunds.merchant))
-  if merchants.is_empty() { return [] }
-  known = Clues(finding.account)
-  for credit in @unused_credits {
-    if credit.date < refund.ended { continue }
-    if merchants.has(refunds.merchant(credit)) or known.is_named_in(Sighting([credit], none)) {
-      doubts.push((credit, :unmatched_credit))
-    }
-  }
-
-  // This step saves the prover a long search.
-  prove every each in doubts {
-    each.1 == :unmatched_credit or finding.doubted_charges.has(each)
-  }
-
-  doubts.sorted_by(((entry, _)) => entry.date)
-}
-
 pub fn conduct(
   listed: [Account],
   book: Ledger,
   today: Date,
   decided: Decisions = Decisions(),
 ) -> Audit {
+  spec all_clues = listed.map(account => Clues(account))
   claim if succeeds { result.findings.map(finding => finding.account) == listed }
   claim if succeeds { spares_unsaved_files(result) }
   claim if succeeds { spares_waiting(result) }
-
-  // An undecided lone charge makes its payer wait for unsaved files, even under a shorter name.
-  spec all_clues = listed.map(account => Clues(account))
   claim if succeeds {
-    every charge in book.charges {
-      if is_undecided_and_lone(charge, result, decided) {
-        spares_abridged(result.findings, listed, all_clues, charge)
-      }
-    }
+    heeds_shorter_names(result, book.charges, listed, all_clues, decided)
   }
+
+  claim if succeeds { follows_decisions(result, book, decided) }
+  claim if succeeds { counts_no_charge_twice(result, book.charges) }
+  claim if succeeds { uses_no_credit_twice(result, book.credits, decided) }
 
   // A quarterly bill is only found if an account is listed that way.
   claim if succeeds and listed.all(account => account.cadence != :quarterly) {
@@ -239,19 +86,6 @@ pub fn conduct(
     )
   }
 
-  // Every decision is followed.
-  claim if succeeds {
-    every charge in book.charges {
-      is_placed_as_decided(charge, decided.on_charge(charge), result)
-    }
-  }
-
-  claim if succeeds {
-    every at, finding in result.findings {
-      deducts_its_own(finding.refund, at, book.credits, decided)
-    }
-  }
-
   // So what's claimed of `pair` holds of the subscriptions.
   claim if succeeds {
     any pairing.pair(accounts, found, given) returned owners {
@@ -260,31 +94,6 @@ pub fn conduct(
         and owners == result.subscriptions.map(each => each.owner)
         and given.size == found.size
         and every at, each in found { decided.agrees_with(each, given[at]) }
-    }
-  }
-
-  // Between them, the subscriptions have no charge more often than the ledger does. Nor do the
-  // refunds.
-  claim if succeeds {
-    every charge: Entry {
-      result.subscriptions.sum(each => times_in(each.series.charges, charge))
-        <= times_in(book.charges, charge)
-    }
-  }
-
-  claim if succeeds {
-    every charge: Entry {
-      result.findings.sum(each => times_refunded(each.refund, charge))
-        <= times_in(book.charges, charge)
-    }
-  }
-
-  // Each undecided credit is deducted from one refund, or from none. No other is treated as one.
-  claim if succeeds {
-    every credit: Entry {
-      result.findings.sum(each => times_matched(each.refund, credit))
-          + times_in(result.unused_credits, credit)
-        == if decided.on_credit(credit) == :undecided { times_in(book.credits, credit) } else { 0 }
     }
   }
 
@@ -333,15 +142,7 @@ fn audit_of(estate: Estate) -> Audit {
   }
 
   claim result.findings.map(finding => finding.account) == estate.holdings.map(each => each.account)
-  claim every credit: Entry {
-    result.findings.sum(each => times_matched(each.refund, credit))
-        + times_in(result.unused_credits, credit)
-      == if estate.decided.on_credit(credit) == :undecided {
-        times_in(estate.book.credits, credit)
-      } else {
-        0
-      }
-  }
+  claim uses_no_credit_twice(result, estate.book.credits, estate.decided)
 
   var unused_credits =
     estate.book.credits.filter(credit => estate.decided.on_credit(credit) == :undecided)
@@ -377,4 +178,43 @@ fn finding_on(estate: Estate, at: Size, after: Aftermath, dependent: Text?) -> F
     doubted_charges: after.doubted_charges,
     listed_renewal: estate.listed_renewal(at),
   }
+}
+
+pub fn Audit.subscriptions_of(self, account: Size) -> List<Subscription> {
+  @subscriptions.filter(each => each.owner == :listed(account))
+}
+
+pub fn Audit.refund_total(self) -> Money {
+  claim result == @findings.sum(finding => amount_owed(finding))
+
+  @findings.sum(finding => finding.refund?.total else 0)
+}
+
+pub fn Audit.doubts(self, account: Size) -> List<(Entry, Doubt)> {
+  // An account isn't just "already cancelled" while it has a later charge to check.
+  claim if @findings[account].advice == :already_cancelled
+      and @findings[account].account.ends is some(end) {
+    every each in result { each.1 == :unmatched_credit or each.0.date <= end }
+  }
+
+  finding = @findings[account]
+  refund = finding.refund else return []
+  var doubts = copy finding.doubted_charges
+  charges = refund.owed.map(debt => debt.charge) + doubts.map(doubt => doubt.0)
+  merchants = Set.of(charges.map(refunds.merchant))
+  if merchants.is_empty() { return [] }
+  known = Clues(finding.account)
+  for credit in @unused_credits {
+    if credit.date < refund.ended { continue }
+    if merchants.has(refunds.merchant(credit)) or known.is_named_in(Sighting([credit], none)) {
+      doubts.push((credit, :unmatched_credit))
+    }
+  }
+
+  // This step saves the prover a long search.
+  prove every each in doubts {
+    each.1 == :unmatched_credit or finding.doubted_charges.has(each)
+  }
+
+  doubts.sorted_by(((entry, _)) => entry.date)
 }

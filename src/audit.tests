@@ -1,5 +1,6 @@
 import ./fixtures { apple, day, entry, repeated }
 import ./statement { Statement }
+import ./cadence
 
 fn audited(listed: [Account], charges: [Entry], credits: [Entry] = []) -> Audit {
   today = day("2026-12-31")
@@ -154,7 +155,7 @@ type Periods = Int where -2 <= it <= 2
 // The second account starts some periods after the first one's last charge, or before it.
 test "no series has two accounts' charges, however one follows the other" (
   pair: Pair,
-  cadences: [Cadence; 2],
+  cadences: [cadence.Cadence; 2],
   counts: [Count; 2],
   gap: Periods,
   days_later: Shift,
@@ -179,7 +180,7 @@ test "no series has two accounts' charges, however one follows the other" (
 }
 
 test "a change to a namesake's price is followed while that one bills too" (
-  cadence: Cadence,
+  cadence: cadence.Cadence,
   before: Count,
   after: Count,
   days_apart: Periods,
@@ -238,7 +239,7 @@ test "a namesake's series doesn't vouch for the taking of its own renewal" {
     ends: day("2026-06-30"),
   }
 
-  home = Account { name: "Box (home)", price: 50, cadence: each(Cadence.quarterly, none) }
+  home = Account { name: "Box (home)", price: 50, cadence: each(cadence.Cadence.quarterly, none) }
   charges = repeated(:monthly, 6, "2026-01-05", "BOX", 20)
     + repeated(:quarterly, 8, "2025-01-06", "BOX", 50)
   expect audited([work, home], charges).refund_total() == 0
