@@ -103,9 +103,10 @@ fn doubted_charges_of(estate: Estate, account: Size) -> List<(Entry, Doubt)> {
     }
   }
 
-  end = estate.holdings[account].account.ends else return []
+  holding = estate.holdings[account]
+  end = holding.account.ends else return []
   var doubts = List<(Entry, Doubt)>()
-  for charge in estate.holdings[account].lone_charges {
+  for charge in holding.lone_charges {
     if not estate.is_given(charge, account) {
       doubts.push((charge, :in_no_series))
     } else if charge.date == end {
@@ -143,7 +144,8 @@ fn billing_of(
   refund: Refund?,
   doubted_charges: [(Entry, Doubt)],
 ) -> Billing {
-  end = estate.holdings[account].account.ends else return :stopped
+  holding = estate.holdings[account]
+  end = holding.account.ends else return :stopped
   is_running = estate.subscriptions.any(
     each => each.owner == :listed(account)
       and each.renewal is not none
@@ -152,11 +154,10 @@ fn billing_of(
 
   is_owing = refund is some(found)
     and found.owed.any(
-      debt => estate.is_given(debt.charge, account)
-        and estate.holdings[account].lone_charges.has(debt.charge)
+      debt => estate.is_given(debt.charge, account) and holding.lone_charges.has(debt.charge)
     )
   is_renewing = estate.listed_renewal(account) is not none
-    and lone.latest(estate.holdings[account].lone_charges) is some(charge)
+    and lone.latest(holding.lone_charges) is some(charge)
     and charge.date > end
     and estate.is_given(charge, account)
   if is_running or is_owing or is_renewing { return :running }

@@ -1,12 +1,12 @@
 // Which accounts must wait for another's unsaved family files.
 //
 // Waiting travels in two ways, and each reaches accounts that the other misses.
-// - `needed_for_files` takes every account that the files may need, even by a shared brand. The
-//   executor has said that the files rest on the accounts in their chain of `via`, so whatever
-//   those need waits too, even if they're cancelled. With Diary via iCloud, that includes iTunes.
-// - `passed_to_payers` goes on from any account that's told to wait, as from an Office 365 that
-//   waits for OneDrive to its PayPal. It takes only payers, or waiting would spread through each
-//   payer's brand.
+// - `needed_by_via_chain` starts only from the files' `via`. The executor has said that the files
+//   rest on those accounts, so whatever they need waits too, even by a shared brand, and even if
+//   they're cancelled. If Album's `via` leads to Storage (Adobe), then Adobe Acrobat waits.
+// - `passed_to_payers` starts from any account that's told to wait, such as an Office 365 that
+//   waits for OneDrive. It takes only payers, or else waiting would spread through each payer's
+//   brand.
 part specs/waiting
 
 import ./accounts { Account }
@@ -26,11 +26,8 @@ pub fn dependents_in(estate: Estate, billing: [Billing]) -> List<Text?> {
 // Names, for each account, the first one whose unsaved files may need it.
 fn needed_for_files(estate: Estate) -> List<Text?> {
   claim result.size == estate.holdings.size
-  claim every at, holder in estate.holdings {
-    every other, each in estate.holdings {
-      result[other] is not none
-        or can_spare(holder.account, at, holder.lone_charges, estate.subscriptions, each.account)
-    }
+  claim every at in 0..result.size {
+    every other, dependent in result { dependent is not none or can_do_without(estate, at, other) }
   }
 
   claim every holder in estate.holdings {
@@ -51,23 +48,15 @@ fn needed_for_files(estate: Estate) -> List<Text?> {
   var dependents: List<Text?> = List.filled(estate.holdings.size, none)
   for at, holder in estate.holdings {
     if holder.account.family_files != :unsaved { continue }
-    charges = Sighting(possible_charges(estate, at) + estate.holdings[at].abridged_charges, none)
+    charges = Sighting(possible_charges(estate, at) + holder.abridged_charges, none)
     further = needed_by_via_chain(estate, at)
-    for other in 0..estate.holdings.size {
+    for other, each in estate.holdings {
       invariant every done in 0..other {
-        dependents[done] is not none
-          or can_spare(
-            holder.account,
-            at,
-            holder.lone_charges,
-            estate.subscriptions,
-            estate.holdings[done].account,
-          )
+        dependents[done] is not none or can_do_without(estate, at, done)
       }
 
       if dependents[other] is none
-          and (further.has(other)
-            or estate.holdings[other].party.is_needed_by(estate.holdings[at].party, charges)) {
+          and (further.has(other) or each.party.is_needed_by(holder.party, charges)) {
         dependents[other] = holder.account.name
       }
     }
@@ -140,15 +129,8 @@ fn passed_to_payers(estate: Estate, direct: [Text?], billing: [Billing]) -> List
 
 // Returns the accounts that bill or pay for this one.
 fn payers_of(estate: Estate, account: Size) -> List<Size> {
-  claim every other, each in estate.holdings {
-    result.has(other)
-      or is_paid_without(
-        estate.holdings[account].account,
-        account,
-        estate.holdings[account].lone_charges,
-        estate.subscriptions,
-        each.account,
-      )
+  claim every other in 0..estate.holdings.size {
+    result.has(other) or is_not_paid_by(estate, account, other)
   }
 
   paid = estate.holdings[account].party
@@ -158,16 +140,7 @@ fn payers_of(estate: Estate, account: Size) -> List<Size> {
   possible = Sighting(possible_charges(estate, account), none).wordings
   var found = List<Size>()
   for other, each in estate.holdings {
-    invariant every done in 0..other {
-      found.has(done)
-        or is_paid_without(
-          estate.holdings[account].account,
-          account,
-          estate.holdings[account].lone_charges,
-          estate.subscriptions,
-          estate.holdings[done].account,
-        )
-    }
+    invariant every done in 0..other { found.has(done) or is_not_paid_by(estate, account, done) }
 
     if each.party.is_payer_of(paid, charges)
         or possible.any(charge => each.party.is_named_before(paid, charge)) {
@@ -198,24 +171,20 @@ fn possible_charges(estate: Estate, account: Size) -> List<Entry> {
     }
   }
 
+  own = estate.holdings[account].party
   var charges = copy estate.holdings[account].lone_charges
   for at, each in estate.subscriptions {
     // A longer name may have won a series that pays for it, as Patreon wins PATREON FLICKR.
-    is_outbid = estate.holdings[account].party.clues.is_named_in(estate.sightings[at])
-      and not (each.owner is :listed(owner)
-        and estate.holdings[account].party.is_namesake(estate.holdings[owner].party))
+    is_outbid = own.clues.is_named_in(estate.sightings[at])
+      and not (each.owner is :listed(owner) and own.is_namesake(estate.holdings[owner].party))
     if each.owner.may_be(account) or is_outbid { charges.extend(each.series.charges) }
   }
 
   // PAYPAL *FLICKR still pays for Flickr if it's decided to be PayPal's.
   for each in estate.decided_lone {
-    if each.verdict is :account(owner)
-        and each.seen.wordings.any(
-          charge => estate.holdings[owner].party.is_surely_biller_of(
-            estate.holdings[account].party,
-            charge,
-          )
-        ) {
+    :account(owner) = each.verdict else continue
+    biller = estate.holdings[owner].party
+    if each.seen.wordings.any(charge => biller.is_surely_biller_of(own, charge)) {
       charges.push(each.charge)
     }
   }

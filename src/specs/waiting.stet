@@ -42,16 +42,33 @@ pub spec fn is_paid_without(
     }
 }
 
+// These say the same of two accounts of an estate, which are given by their positions.
+spec fn can_do_without(estate: Estate, at: Size, other: Size) -> Bool {
+  holder = estate.holdings[at]
+  can_spare(
+    holder.account,
+    at,
+    holder.lone_charges,
+    estate.subscriptions,
+    estate.holdings[other].account,
+  )
+}
+
+spec fn is_not_paid_by(estate: Estate, at: Size, other: Size) -> Bool {
+  paid = estate.holdings[at]
+  is_paid_without(
+    paid.account,
+    at,
+    paid.lone_charges,
+    estate.subscriptions,
+    estate.holdings[other].account,
+  )
+}
+
+// If the account can be told to wait, each of its payers has a dependent.
 spec fn is_passed_on(estate: Estate, at: Size, billing: Billing, dependents: [Text?]) -> Bool {
-  if advice.can_wait(estate.holdings[at].account, billing) returns false { return true }
-  every other, each in estate.holdings {
-    dependents[other] is not none
-      or is_paid_without(
-        estate.holdings[at].account,
-        at,
-        estate.holdings[at].lone_charges,
-        estate.subscriptions,
-        each.account,
-      )
-  }
+  not advice.can_wait(estate.holdings[at].account, billing)
+    or every other in 0..estate.holdings.size {
+      dependents[other] is not none or is_not_paid_by(estate, at, other)
+    }
 }
