@@ -101,6 +101,7 @@ pub fn conduct(
   known = listed.map(account => Clues(account))
   pools = quarterly_pools(listed, searched, decided)
   grouping = pointing.series_in(searched, pools, listed, known, decided)
+  decided.check_agreement(grouping.series)
   owners = pairing.pair(listed, grouping.series, decided.on_series(grouping.series))
   subscriptions = subscription.from_series(grouping.series, owners, listed, book, today)
   estate = Estate(listed, known, subscriptions, grouping.lone, book, decided, today)

@@ -33,28 +33,34 @@ pub fn Decisions.on_credit(self, credit: Entry) -> Verdict {
   @credits.get(credit)?.verdict else :undecided
 }
 
-// Returns the account that each series is given to, if any of its charges is decided.
+// Returns the account that each series is given to, by its earliest charge that's decided.
 pub fn Decisions.on_series(self, found: [Series]) -> List<Size?> {
-  claim if succeeds {
-    result.size == found.size and every at, each in found { @agrees_with(each, result[at]) }
-  }
-
-  claim if succeeds { result == @first_owners(found) }
-
   found.map(each => @owner_of(each))
 }
 
-// Unlike `on_series`, this allows decisions that disagree, since the series may yet be split.
-pub fn Decisions.first_owners(self, found: [Series]) -> List<Size?> {
-  found.map(each => @first_owner(each))
-}
-
-fn Decisions.first_owner(self, paid: Series) -> Size? {
+fn Decisions.owner_of(self, paid: Series) -> Size? {
   for charge in paid.charges {
     if @on_charge(charge) is :account(owner) { return owner }
   }
 
   none
+}
+
+// Refuses decisions that give one series to two accounts. That has to wait until the search is
+// over, since it may yet split the series.
+pub fn Decisions.check_agreement(self, found: [Series]) {
+  claim if succeeds {
+    every paid in found { @agrees_with(paid, @owner_of(paid)) }
+  }
+
+  for paid in found {
+    made = paid.charges.filter_map(charge => @charges.get(charge)).sorted_by(each => each.row)
+    first = made.first() else continue
+    if made.first_where(each => each.verdict != first.verdict) is some(other) {
+      problem = "line {first.row} gives this charge's series to another account"
+      fail Mistake { file: @file, line: other.row, problem }
+    }
+  }
 }
 
 // One of its charges is given to the owner, if there is one, and none to another account.
@@ -65,19 +71,6 @@ pub spec fn Decisions.agrees_with(self, paid: Series, owner: Size?) -> Bool {
     and (if owner is some(account) {
       any charge in paid.charges { @on_charge(charge) == :account(account) }
     })
-}
-
-fn Decisions.owner_of(self, paid: Series) -> Size? {
-  claim if succeeds { @agrees_with(paid, result) }
-
-  made = paid.charges.filter_map(charge => @charges.get(charge)).sorted_by(each => each.row)
-  first = try made.first()
-  if made.first_where(each => each.verdict != first.verdict) is some(other) {
-    problem = "line {first.row} gives this charge's series to another account"
-    fail Mistake { file: @file, line: other.row, problem }
-  }
-
-  if first.verdict is :account(owner) { owner } else { none }
 }
 
 const required_headings: List<Str> = ["date", "amount", "description", "is"]

@@ -90,7 +90,7 @@ pub fn series_in(
 
   claim keeps_apart(
     result.series,
-    pairing.pair(listed, result.series, decided.first_owners(result.series)),
+    pairing.pair(listed, result.series, decided.on_series(result.series)),
     known,
   )
 
@@ -99,7 +99,7 @@ pub fn series_in(
   var leads = first_leads(charges, known, decided)
   loop {
     grouping = discovery.discover(charges, leads, pools)
-    owners = pairing.pair(listed, grouping.series, decided.first_owners(grouping.series))
+    owners = pairing.pair(listed, grouping.series, decided.on_series(grouping.series))
     mixed = Set.of(wrongly_mixed(grouping.series, owners, known))
     if mixed.is_empty() { return grouping }
     before = copy leads
