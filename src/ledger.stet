@@ -18,7 +18,7 @@ pub type Ledger {
 
 // Counts the entries that match this one in date, description and amount, and in its card's number
 // if it has one.
-pub spec fn times_matched(entries: [Entry], entry: Entry) -> Int {
+pub spec fn count_alike(entries: [Entry], entry: Entry) -> Int {
   entries.count(other => is_match(other, entry, by_card: has_number(entry)))
 }
 
@@ -35,10 +35,10 @@ pub spec fn is_merger(merged: [Entry], lists: [List<Entry>]) -> Bool {
     any each in lists { each.has(entry) }
   })
     and (every entry: Entry {
-      every each in lists { times_matched(each, entry) <= times_matched(merged, entry) }
+      every each in lists { count_alike(each, entry) <= count_alike(merged, entry) }
     })
     and (every entry in merged {
-      any each in lists { times_matched(each, entry) == times_matched(merged, entry) }
+      any each in lists { count_alike(each, entry) == count_alike(merged, entry) }
     })
 }
 
@@ -193,10 +193,9 @@ fn add_unseen(
 
   claim every entry: Entry {
     if has_number(entry) == numbered {
-      times_matched(merged, entry)
-        == max(times_matched(old merged, entry), times_matched(entries, entry))
+      count_alike(merged, entry) == max(count_alike(old merged, entry), count_alike(entries, entry))
     } else {
-      numbered or times_matched(merged, entry) == times_matched(old merged, entry)
+      numbered or count_alike(merged, entry) == count_alike(old merged, entry)
     }
   } by {
     covers_any_card(old merged, entries, entry)
@@ -207,12 +206,12 @@ fn add_unseen(
     invariant is_tally(kept, merged)
     invariant every each: Entry {
       if has_number(each) == numbered {
-        times_matched(merged, each) == min(
-          max(times_matched(old merged, each), times_matched(entries, each)),
-          times_matched(old merged, each) + times_repeated(entries[..at], each),
+        count_alike(merged, each) == min(
+          max(count_alike(old merged, each), count_alike(entries, each)),
+          count_alike(old merged, each) + times_repeated(entries[..at], each),
         )
       } else {
-        numbered or times_matched(merged, each) == times_matched(old merged, each)
+        numbered or count_alike(merged, each) == count_alike(old merged, each)
       }
     }
 

@@ -11,7 +11,7 @@ spec fn is_identity_of(key: Identity, entry: Entry) -> Bool {
 spec fn is_tally(counts: Map<Identity, Int>, entries: [Entry]) -> Bool {
   every key: Identity {
     every entry: Entry {
-      if is_identity_of(key, entry) { (counts.get(key) else 0) == times_matched(entries, entry) }
+      if is_identity_of(key, entry) { (counts.get(key) else 0) == count_alike(entries, entry) }
     }
   }
 }
@@ -19,16 +19,14 @@ spec fn is_tally(counts: Map<Identity, Int>, entries: [Entry]) -> Bool {
 spec fn is_drawn_from(merged: [Entry], lists: [List<Entry>]) -> Bool {
   every entry in merged {
     (any each in lists { each.has(entry) })
-      and any each in lists { times_matched(each, entry) == times_matched(merged, entry) }
+      and any each in lists { count_alike(each, entry) == count_alike(merged, entry) }
   }
 }
 
 // None is lost of the entries that have a card's number, or of those that don't.
 spec fn covers(merged: [Entry], entries: [Entry], numbered: Bool) -> Bool {
   every entry: Entry {
-    if has_number(entry) == numbered {
-      times_matched(entries, entry) <= times_matched(merged, entry)
-    }
+    if has_number(entry) == numbered { count_alike(entries, entry) <= count_alike(merged, entry) }
   }
 }
 
@@ -54,14 +52,14 @@ proof fn covers_any_card(merged: [Entry], entries: [Entry], entry: Entry) {
     rest = entries.filter(each => card_number(each.card) != card_number(card))
     prove every each: Entry {
       if has_number(each) {
-        times_matched(rest, each)
+        count_alike(rest, each)
             == (if card_number(each.card) == card_number(card) {
               0
             } else {
-              times_matched(entries, each)
+              count_alike(entries, each)
             })
           and (card_number(each.card) == card_number(card)
-            or times_matched(merged_rest, each) == times_matched(merged, each))
+            or count_alike(merged_rest, each) == count_alike(merged, each))
       }
     }
 
@@ -76,5 +74,5 @@ proof fn covers_any_card(merged: [Entry], entries: [Entry], entry: Entry) {
 proof fn one_card_apart(entries: [Entry], entry: Entry, card: Text?) {
   claim times_on_a_card(entries, entry)
     == times_on_a_card(entries.filter(each => card_number(each.card) != card_number(card)), entry)
-      + if card_number(card) is none { 0 } else { times_matched(entries, Entry { ..entry, card }) }
+      + if card_number(card) is none { 0 } else { count_alike(entries, Entry { ..entry, card }) }
 }
