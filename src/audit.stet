@@ -15,6 +15,7 @@ import ./lone
 import ./money { Money }
 import ./pairing
 import ./pointing
+import ./quarterly { Pool }
 import ./refunds { Refund, times_matched, times_refunded }
 import ./renewals { Renewal }
 import ./series { Grouping, times_in, times_placed }
@@ -110,19 +111,20 @@ pub fn conduct(
   found
 }
 
-// Returns, for each quarterly account, the positions of the charges that may be in its series. Each
-// is judged by itself, as a lone one is, except that a shorter name doesn't count.
-fn quarterly_pools(listed: [Account], charges: [Entry], decided: Decisions) -> List<List<Size>> {
+// Returns, for each quarterly account, the charges that may be in its series. Each is judged by
+// itself, as a lone one is, except that a shorter name doesn't count.
+fn quarterly_pools(listed: [Account], charges: [Entry], decided: Decisions) -> List<Pool> {
   claim if listed.all(account => account.cadence != :quarterly) { result.is_empty() }
 
   if listed.all(account => account.cadence != :quarterly) { return [] }
   examined = lone.examine(charges, decided)
   positions = List.filled_by(examined.size, at => Size(at))
-  var pools = List<List<Size>>()
+  var pools = List<Pool>()
   for account, row in listed {
     if row.cadence != :quarterly { continue }
     known = Clues(row)
-    pools.push(positions.filter(at => examined[at].is_for(account, known)))
+    own = positions.filter(at => examined[at].is_for(account, known))
+    pools.push(Pool { decided: own.filter(at => examined[at].verdict != :undecided), charges: own })
   }
 
   pools

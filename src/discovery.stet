@@ -2,15 +2,15 @@
 import ./cadence { Cadence }
 import ./joins
 import ./payment { Lead, Payment }
-import ./quarterly
+import ./quarterly { Pool }
 import ./runs { Run }
 import ./series { Grouping }
 import ./statement { Entry }
 import ./wording { Wording }
 
-// The charges have to be in order of date, and each has a lead. Each pool has the positions of
-// those that may be one quarterly account's.
-pub fn discover(charges: [Entry], leads: [Lead], pools: [List<Size>]) -> Grouping {
+// The charges have to be in order of date, and each has a lead. There's a pool for each quarterly
+// account.
+pub fn discover(charges: [Entry], leads: [Lead], pools: [Pool]) -> Grouping {
   // Each charge is in one series or is lone.
   claim every charge: Entry {
     series.times_placed(result, charge) == series.times_in(charges, charge)
@@ -34,7 +34,7 @@ fn Proposal.add(edit self, positions: [Size], cadence: Cadence) {
 
 // The longer cadences come later, since charges of a monthly series can be a quarter or a year
 // apart.
-fn propose(charges: [Entry], leads: [Lead], pools: [List<Size>]) -> Proposal {
+fn propose(charges: [Entry], leads: [Lead], pools: [Pool]) -> Proposal {
   claim if pools.is_empty() { not result.cadences.has(:quarterly) }
 
   var proposal = Proposal { labels: List.filled(charges.size, none) }
@@ -49,7 +49,8 @@ fn propose(charges: [Entry], leads: [Lead], pools: [List<Size>]) -> Proposal {
   }
 
   frequent = runs.positions(found.flat_map(each => each))
-  left = pools.map(pool => pool.filter(at => not frequent.has(at)))
+  left =
+    pools.map(pool => Pool { ..pool, charges: pool.charges.filter(at => not frequent.has(at)) })
   for set in quarterly.sets_in(charges, leads, left) { proposal.add(set, :quarterly) }
 
   for at, payments in merchants {

@@ -3,17 +3,17 @@ import time
 import ./fixtures { apple, day, entry, repeated }
 import ./money { Amount, Money }
 
-fn series_among(charges: [Entry], pools: [List<Size>] = []) -> List<series.Series> {
+fn series_among(charges: [Entry], pools: [Pool] = []) -> List<series.Series> {
   discover(charges.sorted_by(charge => charge.date), charges.map(_ => Lead {}), pools).series
 }
 
 // Gives each series' cadence, number of charges and latest price. The charges are all one
 // account's, which is `listed` at that cadence.
 fn summary(charges: [Entry], listed: Cadence? = none) -> Text {
-  pools = List.filled(
-    if listed == :quarterly { 1 } else { 0 },
-    List.filled_by(charges.size, at => Size(at)),
-  )
+  pools = List.filled(if listed == :quarterly { 1 } else { 0 }, Pool {
+    charges: List.filled_by(charges.size, at => Size(at)),
+  })
+
   series_among(charges, pools)
     .map(each => "{each.cadence.name} {each.charges.size} {each.last().amount}")
     .sorted()

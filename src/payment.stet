@@ -5,7 +5,7 @@ import ./wording { Wording }
 
 // The account that a charge points to. If the lead isn't firm, the charge may yet be another
 // account's, after a change of price.
-pub data Lead { account: Size? = none, is_firm: Bool = false, is_decided: Bool = false }
+pub data Lead { account: Size? = none, is_firm: Bool = false }
 
 // Charges that are bound to different accounts are never put in one series.
 pub fn Lead.bound_to(self) -> Size? {

@@ -6,6 +6,7 @@ import ./decisions { Decisions }
 import ./discovery
 import ./pairing { Owner }
 import ./payment { Lead }
+import ./quarterly { Pool }
 import ./series { Grouping, Series, times_in, times_placed }
 import ./statement { Entry }
 
@@ -78,7 +79,7 @@ pub spec fn shares_a_period(paid: Series, charges: [Entry]) -> Bool {
 // The charges and the pools are as for `discovery.discover`.
 pub fn series_in(
   charges: [Entry],
-  pools: [List<Size>],
+  pools: [Pool],
   listed: [Account],
   known: [Clues],
   decided: Decisions,
@@ -96,7 +97,7 @@ pub fn series_in(
 
   // Whether a change to another account's price may be followed depends on which series there are.
   // So all such changes are allowed at first, and each round rules out those that were wrong.
-  var leads = first_leads(charges, known, decided)
+  var leads = first_leads(charges, known)
   loop {
     grouping = discovery.discover(charges, leads, pools)
     owners = pairing.pair(listed, grouping.series, decided.on_series(grouping.series))
@@ -111,16 +112,12 @@ pub fn series_in(
   }
 }
 
-fn first_leads(charges: [Entry], known: [Clues], decided: Decisions) -> List<Lead> {
+fn first_leads(charges: [Entry], known: [Clues]) -> List<Lead> {
   var named = Map<Text, List<Size>>()
   charges.map(charge => {
     equals =
       named.get_or_insert_by(charge.description, () => clues.best_named(charge.description, known))
-    Lead {
-      account: choose(equals, charge, known),
-      is_firm: equals.size == 1,
-      is_decided: decided.on_charge(charge) != :undecided,
-    }
+    Lead { account: choose(equals, charge, known), is_firm: equals.size == 1 }
   })
 }
 

@@ -7,20 +7,25 @@ import ./payment { Lead }
 import ./statement { Entry }
 import ./wording
 
-// Each pool has one account's charges, and gives at most one set. Pools and sets are rising
-// positions in `entries`, which are in order of date.
-pub fn sets_in(entries: [Entry], leads: [Lead], pools: [List<Size>]) -> List<List<Size>> {
+// The charges that may be one account's, and those of them that are decided to be.
+pub data Pool { charges: List<Size>, decided: List<Size> = [] }
+
+// Each pool gives at most one set. Both have rising positions in `entries`, which are in order of
+// date.
+pub fn sets_in(entries: [Entry], leads: [Lead], pools: [Pool]) -> List<List<Size>> {
   claim result.size <= pools.size
 
-  pooled = Set.of(pools.flat_map(pool => pool))
+  pooled = Set.of(pools.flat_map(pool => pool.charges))
+  decided = Set.of(pools.flat_map(pool => pool.decided))
   charges = List.filled_by(entries.size, at => Charge {
     date: entries[at].date,
     amount: entries[at].amount,
     words: if pooled.has(at) { wording.plain_text(entries[at].description) } else { "" },
     lead: leads[at],
+    is_decided: decided.has(at),
   })
 
-  var bids = pools.filter_map(pool => best_bid(charges, pool)), sets = List<List<Size>>()
+  var bids = pools.filter_map(pool => best_bid(charges, pool.charges)), sets = List<List<Size>>()
   while bids.find_min_by(bid => bid.rank(charges)) is some(best) {
     set = bids.remove(best).set
     taken = Set.of(set)
@@ -31,13 +36,11 @@ pub fn sets_in(entries: [Entry], leads: [Lead], pools: [List<Size>]) -> List<Lis
   sets
 }
 
-data Charge { date: Date, amount: Amount, words: Text, lead: Lead }
+data Charge { date: Date, amount: Amount, words: Text, lead: Lead, is_decided: Bool }
 
-// A pool's decided charges are all its own account's.
+// The amount and the wording may both change only between charges that are surely the account's.
 fn Charge.could_renew(self, earlier: Charge) -> Bool {
-  @amount == earlier.amount
-    or @words == earlier.words
-    or (@lead.is_decided and earlier.lead.is_decided)
+  @amount == earlier.amount or @words == earlier.words or (@is_decided and earlier.is_decided)
 }
 
 // The best set in what's left of one account's pool.

@@ -5,7 +5,8 @@ const no_leads = [Lead {}; 10]
 
 // Returns the set of one account that has all of the charges.
 fn chosen(charges: [Entry], leads: [Lead] = no_leads) -> List<Size> {
-  sets_in(charges, leads, [List.filled_by(charges.size, at => Size(at))]).flat_map(set => set)
+  all = Pool { charges: List.filled_by(charges.size, at => Size(at)) }
+  sets_in(charges, leads, [all]).flat_map(set => set)
 }
 
 fn paid(lines: [(Str, Amount)]) -> List<Entry> {
@@ -42,7 +43,7 @@ test "accounts that share charges take a set each, while there are any" {
     repeated(:quarterly, 2, "2026-01-10", "APPS", 9)
       + repeated(:quarterly, 3, "2026-02-10", "APPS", 9)
   ).sorted_by(charge => charge.date)
-  all: List<Size> = [0, 1, 2, 3, 4]
+  all = Pool { charges: [0, 1, 2, 3, 4] }
   expect "{sets_in(charges, no_leads, [all])}" == "[[1, 3, 4]]"
   expect "{sets_in(charges, no_leads, List.filled(each(2, 3), all))}" == "[[1, 3, 4], [0, 2]]"
 }
@@ -127,9 +128,12 @@ test "the order of the accounts decides nothing, and no charge is in two sets" (
   accounts: [Place?; 10],
 ) {
   (charges, leads) = (charges_of(drawn), accounts.map(account => Lead { account, is_firm: true }))
-  pools = lacks.map(lacking => List.filled_by(10, at => Size(at)).filter(at => not lacking[at]))
+  pools = lacks.map(lacking => Pool {
+    charges: List.filled_by(10, at => Size(at)).filter(at => not lacking[at]),
+  })
+
   sets = sets_in(charges, leads, pools)
   expect sets == sets_in(charges, leads, pools.reversed())
   expect Set.of(sets.flat_map(set => set)).size == sets.sum(set => set.size)
-  expect sets.all(set => pools.any(pool => set.all(at => pool.has(at))))
+  expect sets.all(set => pools.any(pool => set.all(at => pool.charges.has(at))))
 }
