@@ -14,10 +14,10 @@ import ./ledger { Ledger }
 import ./lone
 import ./money { Money }
 import ./pairing
-import ./pointing
 import ./quarterly { Pool }
 import ./refunds { Refund, times_matched, times_refunded }
 import ./renewals { Renewal }
+import ./separation
 import ./series { Grouping, times_in, times_placed }
 import ./statement { Entry }
 import ./subscription { Subscription, is_due_before, is_shown_for, times_owned }
@@ -80,7 +80,7 @@ pub fn conduct(
 
   // No series has charges that point to different accounts, apart from the one exception.
   claim if succeeds {
-    pointing.keeps_apart(
+    separation.keeps_apart(
       result.subscriptions.map(each => each.series),
       result.subscriptions.map(each => each.owner),
       all_clues,
@@ -101,7 +101,7 @@ pub fn conduct(
   searched = book.charges.filter(charge => decided.on_charge(charge) != :no_account)
   known = listed.map(account => Clues(account))
   pools = quarterly_pools(listed, searched, decided)
-  grouping = pointing.series_in(searched, pools, listed, known, decided)
+  grouping = separation.series_in(searched, pools, listed, known, decided)
   decided.check_agreement(grouping.series)
   owners = pairing.pair(listed, grouping.series, decided.on_series(grouping.series))
   subscriptions = subscription.from_series(grouping.series, owners, listed, book, today)

@@ -1,16 +1,17 @@
 // Discovers the series among a ledger's charges.
 import ./cadence { Cadence }
 import ./joins
-import ./payment { Lead, Payment }
+import ./payment { Payment }
+import ./pointing { Pointer }
 import ./quarterly { Pool }
 import ./runs { Run }
 import ./series { Grouping }
 import ./statement { Entry }
 import ./wording { Wording }
 
-// The charges have to be in order of date, and each has a lead. There's a pool for each quarterly
-// account.
-pub fn discover(charges: [Entry], leads: [Lead], pools: [Pool]) -> Grouping {
+// The charges have to be in order of date, and each has a pointer. There's a pool for each
+// quarterly account.
+pub fn discover(charges: [Entry], pointers: [Pointer], pools: [Pool]) -> Grouping {
   // Each charge is in one series or is lone.
   claim every charge: Entry {
     series.times_placed(result, charge) == series.times_in(charges, charge)
@@ -20,7 +21,7 @@ pub fn discover(charges: [Entry], leads: [Lead], pools: [Pool]) -> Grouping {
     every each in result.series { each.cadence != :quarterly }
   }
 
-  proposal = propose(charges, leads, pools)
+  proposal = propose(charges, pointers, pools)
   series.gather(charges, proposal.labels, proposal.cadences)
 }
 
@@ -34,11 +35,11 @@ fn Proposal.add(edit self, positions: [Size], cadence: Cadence) {
 
 // The longer cadences come later, since charges of a monthly series can be a quarter or a year
 // apart.
-fn propose(charges: [Entry], leads: [Lead], pools: [Pool]) -> Proposal {
+fn propose(charges: [Entry], pointers: [Pointer], pools: [Pool]) -> Proposal {
   claim if pools.is_empty() { not result.cadences.has(:quarterly) }
 
   var proposal = Proposal { labels: List.filled(charges.size, none) }
-  var merchants = payments_by_merchant(charges, leads).values()
+  var merchants = payments_by_merchant(charges, pointers).values()
   var found = List<List<Run>>()
   for edit unplaced in merchants {
     invariant every each in found {
@@ -51,7 +52,7 @@ fn propose(charges: [Entry], leads: [Lead], pools: [Pool]) -> Proposal {
   frequent = runs.positions(found.flat_map(each => each))
   left =
     pools.map(pool => Pool { ..pool, charges: pool.charges.filter(at => not frequent.has(at)) })
-  for set in quarterly.sets_in(charges, leads, left) { proposal.add(set, :quarterly) }
+  for set in quarterly.sets_in(charges, pointers, left) { proposal.add(set, :quarterly) }
 
   for at, payments in merchants {
     invariant if pools.is_empty() { not proposal.cadences.has(:quarterly) }
@@ -65,7 +66,7 @@ fn propose(charges: [Entry], leads: [Lead], pools: [Pool]) -> Proposal {
   proposal
 }
 
-fn payments_by_merchant(charges: [Entry], leads: [Lead]) -> Map<Text, List<Payment>> {
+fn payments_by_merchant(charges: [Entry], pointers: [Pointer]) -> Map<Text, List<Payment>> {
   wordings = charges.map(charge => Frozen.of(Wording(charge.description)))
 
   // DISNEYPLUS goes with DISNEY PLUS, if the statements have both.
@@ -86,7 +87,7 @@ fn payments_by_merchant(charges: [Entry], leads: [Lead]) -> Map<Text, List<Payme
       amount: charge.amount,
       card: charge.card,
       wording: described,
-      bound_to: leads[position].bound_to(),
+      bound_to: pointers[position].bound_to(),
     })
   }
 

@@ -4,7 +4,7 @@ import ./fixtures { apple, day, entry, repeated }
 import ./money { Amount, Money }
 
 fn series_among(charges: [Entry], pools: [Pool] = []) -> List<series.Series> {
-  discover(charges.sorted_by(charge => charge.date), charges.map(_ => Lead {}), pools).series
+  discover(charges.sorted_by(charge => charge.date), charges.map(_ => Pointer {}), pools).series
 }
 
 // Gives each series' cadence, number of charges and latest price. The charges are all one

@@ -3,16 +3,7 @@ import time { Date }
 import ./money { Amount }
 import ./wording { Wording }
 
-// The account that a charge points to. If the lead isn't firm, the charge may yet be another
-// account's, after a change of price.
-pub data Lead { account: Size? = none, is_firm: Bool = false }
-
-// Charges that are bound to different accounts are never put in one series.
-pub fn Lead.bound_to(self) -> Size? {
-  if @is_firm { @account } else { none }
-}
-
-// `position` is the charge's place in the ledger.
+// `position` is the charge's place in the ledger, and `bound_to` comes from its pointer.
 pub data Payment {
   position: Size,
   date: Date,

@@ -1,3 +1,4 @@
+import ./accounts { Account }
 import ./fixtures { apple, entry }
 import ./money { Money }
 

@@ -3,7 +3,7 @@ import time { Date }
 import ./cadence { Cadence }
 import ./links
 import ./money { Amount }
-import ./payment { Lead }
+import ./pointing { Pointer }
 import ./statement { Entry }
 import ./wording
 
@@ -12,7 +12,7 @@ pub data Pool { charges: List<Size>, decided: List<Size> = [] }
 
 // Each pool gives at most one set. Both have rising positions in `entries`, which are in order of
 // date.
-pub fn sets_in(entries: [Entry], leads: [Lead], pools: [Pool]) -> List<List<Size>> {
+pub fn sets_in(entries: [Entry], pointers: [Pointer], pools: [Pool]) -> List<List<Size>> {
   claim result.size <= pools.size
 
   pooled = Set.of(pools.flat_map(pool => pool.charges))
@@ -21,7 +21,7 @@ pub fn sets_in(entries: [Entry], leads: [Lead], pools: [Pool]) -> List<List<Size
     date: entries[at].date,
     amount: entries[at].amount,
     words: if pooled.has(at) { wording.plain_text(entries[at].description) } else { "" },
-    lead: leads[at],
+    pointer: pointers[at],
     is_decided: decided.has(at),
   })
 
@@ -36,7 +36,7 @@ pub fn sets_in(entries: [Entry], leads: [Lead], pools: [Pool]) -> List<List<Size
   sets
 }
 
-data Charge { date: Date, amount: Amount, words: Text, lead: Lead, is_decided: Bool }
+data Charge { date: Date, amount: Amount, words: Text, pointer: Pointer, is_decided: Bool }
 
 // The amount and the wording may both change only between charges that are surely the account's.
 fn Charge.could_renew(self, earlier: Charge) -> Bool {
@@ -59,10 +59,13 @@ fn Bid.without(self, taken: Set<Size>, charges: [Charge]) -> Bid? {
 
 // A pool may have charges that are bound to several accounts, so each account's are tried in turn.
 fn best_bid(charges: [Charge], pool: [Size]) -> Bid? {
-  accounts = Set.of(pool.filter_map(at => charges[at].lead.bound_to()))
+  accounts = Set.of(pool.filter_map(at => charges[at].pointer.bound_to()))
   if accounts.is_empty() { return best_on_beat(charges, pool) }
   bids = accounts.filter_map(account => {
-    best_on_beat(charges, pool.filter(at => not links.clash(charges[at].lead.bound_to(), account)))
+    best_on_beat(
+      charges,
+      pool.filter(at => not links.clash(charges[at].pointer.bound_to(), account)),
+    )
   })
 
   bids.map(bid => Bid { ..bid, pool }).min_by(bid => bid.rank(charges))
@@ -75,16 +78,16 @@ fn best_on_beat(charges: [Charge], pool: [Size]) -> Bid? {
   var tails = pool.map(at => Tail { date: charges[at].date })
   for from in reverse 0..pool.size {
     earlier = charges[pool[from]]
-    (date, account) = (earlier.date, earlier.lead.account)
+    (date, account) = (earlier.date, earlier.pointer.account)
     for quarters in 1..=Cadence.quarterly.most_periods {
       (start, end) = on_the_beat(tails, date, quarters) else continue
 
       // An account that's still billed its own price hasn't changed to another's.
-      is_renewed = pool[start..end].any(at => charges[at].lead.account == account)
+      is_renewed = pool[start..end].any(at => charges[at].pointer.account == account)
       for next in start..end {
         later = charges[pool[next]]
         if not later.could_renew(earlier) { continue }
-        if is_renewed and links.clash(account, later.lead.account) { continue }
+        if is_renewed and links.clash(account, later.pointer.account) { continue }
         change = if later.amount == earlier.amount { 0 } else { 1 }
         tail = Tail {
           date,

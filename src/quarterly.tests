@@ -1,12 +1,12 @@
 import ./fixtures { entry, repeated }
 import ./money { Amount, Money }
 
-const no_leads = [Lead {}; 10]
+const to_no_account = [Pointer {}; 10]
 
 // Returns the set of one account that has all of the charges.
-fn chosen(charges: [Entry], leads: [Lead] = no_leads) -> List<Size> {
+fn chosen(charges: [Entry], pointers: [Pointer] = to_no_account) -> List<Size> {
   all = Pool { charges: List.filled_by(charges.size, at => Size(at)) }
-  sets_in(charges, leads, [all]).flat_map(set => set)
+  sets_in(charges, pointers, [all]).flat_map(set => set)
 }
 
 fn paid(lines: [(Str, Amount)]) -> List<Entry> {
@@ -44,14 +44,14 @@ test "accounts that share charges take a set each, while there are any" {
       + repeated(:quarterly, 3, "2026-02-10", "APPS", 9)
   ).sorted_by(charge => charge.date)
   all = Pool { charges: [0, 1, 2, 3, 4] }
-  expect "{sets_in(charges, no_leads, [all])}" == "[[1, 3, 4]]"
-  expect "{sets_in(charges, no_leads, List.filled(each(2, 3), all))}" == "[[1, 3, 4], [0, 2]]"
+  expect "{sets_in(charges, to_no_account, [all])}" == "[[1, 3, 4]]"
+  expect "{sets_in(charges, to_no_account, List.filled(each(2, 3), all))}" == "[[1, 3, 4], [0, 2]]"
 }
 
 test "of sets with the same dates the first is taken, whichever account it points to" {
   charges = paid([("2026-01-10", 9), ("2026-01-10", 9), ("2026-01-10", 9), ("2026-04-10", 9)])
-  (first, second) = (Lead { account: 0, is_firm: true }, Lead { account: 1, is_firm: true })
-  expect chosen(charges, [first, first, second, Lead {}]) == [0, 3]
+  (first, second) = (Pointer { account: 0, is_bound: true }, Pointer { account: 1, is_bound: true })
+  expect chosen(charges, [first, first, second, Pointer {}]) == [0, 3]
 }
 
 type Quarter = Int where 0 <= it <= 5
@@ -97,7 +97,7 @@ fn follows(earlier: Entry, later: Entry) -> Bool {
 }
 
 // A slow model, from the ticket's words. It lists every set that keeps the beat.
-fn by_trying_all(charges: [Entry], leads: [Lead]) -> List<Size> {
+fn by_trying_all(charges: [Entry], pointers: [Pointer]) -> List<Size> {
   var sets = List<List<Size>>()
   for at, charge in charges {
     longer = sets.filter(set => follows(charges[set[set.size - 1]], charge)).map(set => set + [at])
@@ -105,7 +105,7 @@ fn by_trying_all(charges: [Entry], leads: [Lead]) -> List<Size> {
     sets.push([at])
   }
 
-  sets.retain(set => Set.of(set.filter_map(at => leads[at].account)).size <= 1)
+  sets.retain(set => Set.of(set.filter_map(at => pointers[at].account)).size <= 1)
   ranked = sets.filter(set => set.size >= 2).sorted_by(set => {
     var prices = set.map(at => charges[at].amount)
     prices.dedup()
@@ -117,9 +117,9 @@ fn by_trying_all(charges: [Entry], leads: [Lead]) -> List<Size> {
 
 test "the set is the best of all that keep the beat" (drawn: [Drawn; 10], accounts: [Place?; 10]) {
   charges = charges_of(drawn[..each(4, 10)])
-  expect chosen(charges) == by_trying_all(charges, no_leads)
-  leads = accounts.map(account => Lead { account, is_firm: true })
-  expect chosen(charges, leads) == by_trying_all(charges, leads)
+  expect chosen(charges) == by_trying_all(charges, to_no_account)
+  pointers = accounts.map(account => Pointer { account, is_bound: true })
+  expect chosen(charges, pointers) == by_trying_all(charges, pointers)
 }
 
 test "the order of the accounts decides nothing, and no charge is in two sets" (
@@ -127,13 +127,14 @@ test "the order of the accounts decides nothing, and no charge is in two sets" (
   lacks: [[Bool; 10]; 3],
   accounts: [Place?; 10],
 ) {
-  (charges, leads) = (charges_of(drawn), accounts.map(account => Lead { account, is_firm: true }))
+  (charges, pointers) =
+    (charges_of(drawn), accounts.map(account => Pointer { account, is_bound: true }))
   pools = lacks.map(lacking => Pool {
     charges: List.filled_by(10, at => Size(at)).filter(at => not lacking[at]),
   })
 
-  sets = sets_in(charges, leads, pools)
-  expect sets == sets_in(charges, leads, pools.reversed())
+  sets = sets_in(charges, pointers, pools)
+  expect sets == sets_in(charges, pointers, pools.reversed())
   expect Set.of(sets.flat_map(set => set)).size == sets.sum(set => set.size)
   expect sets.all(set => pools.any(pool => set.all(at => pool.charges.has(at))))
 }
