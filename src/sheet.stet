@@ -166,7 +166,7 @@ fn as_heading(cell: Str) -> Text {
   unicode.words(cell.lower_ascii().replace("_", " ")).join(" ")
 }
 
-fn missing_column(file: Str, names: [Str]) -> Mistake {
+pub fn missing_column(file: Str, names: [Str]) -> Mistake {
   Mistake { file, problem: "no column is headed \"{names[0]}\"" }
 }
 

@@ -1,4 +1,6 @@
 // One card statement, as a bank exports it.
+part specs/statement
+
 import time { Date }
 import unicode
 import ./dates
@@ -55,6 +57,47 @@ const card_headings: List<Str> = ["card", "card no", "card no.", "card number", 
 // A closed card's last statement may hold only a few refunds, which mustn't pass for charges.
 const fewest_amounts_to_show_sign = 10
 
+// The columns that are headed as money.
+data MoneyColumns { debit: Size?, credit: Size?, amount: Size? }
+
+fn MoneyColumns.new(source: Sheet) -> MoneyColumns {
+  MoneyColumns {
+    debit: source.column(debit_headings),
+    credit: source.column(credit_headings),
+    amount: source.column(amount_headings),
+  }
+}
+
+// Which of those are read, and how they tell a charge from a credit.
+type Layout =
+  | two_columns(debit: Size, credit: Size)
+  | headed(Size, Sign)  // a lone Debit or Credit, whose heading gives the charges' sign
+  | marked(amount: Size, marks: Size)
+  | signed(Size)  // an Amount, whose charges have the commoner sign
+
+fn Layout.new(source: Sheet, columns: MoneyColumns) -> Layout {
+  match (columns.debit, columns.credit) {
+    (some(debit), some(credit)) => :two_columns(debit, credit)
+    (some(debit), none) => :headed(debit, :positive)
+    (none, some(credit)) => :headed(credit, :negative)
+    (none, none) => {
+      amount = columns.amount else fail sheet.missing_column(source.file, amount_headings)
+      if direction_column(source, amount) is some(marks) {
+        :marked(amount, marks)
+      } else {
+        :signed(amount)
+      }
+    }
+  }
+}
+
+fn Layout.columns(self) -> List<Size> {
+  match self {
+    :two_columns(debit, credit) => [debit, credit]
+    :headed(column, _) | :marked(column, _) | :signed(column) => [column]
+  }
+}
+
 pub fn parse(file: Str, bytes: [u8], hints: Hints) -> Statement {
   claim if succeeds and as_sheet(file, bytes) returns source { skips_nothing(result, source) }
   claim if succeeds and as_sheet(file, bytes) returns source { overlooks_no_money(source) }
@@ -64,49 +107,6 @@ pub fn parse(file: Str, bytes: [u8], hints: Hints) -> Statement {
 
 pub fn as_sheet(file: Str, bytes: [u8]) -> Sheet { sheet.parse(file, bytes, date_headings) }
 
-// Each row gives one charge or one credit, unless it was read and moves no money.
-pub spec fn skips_nothing(statement: Statement, source: Sheet) -> Bool {
-  every line: Int {
-    (statement.charges + statement.credits).count(entry => entry.line == line)
-      == source.rows.count(row => row.line == line and not moves_nothing(source, row))
-  }
-}
-
-pub spec fn moves_nothing(source: Sheet, row: Row) -> Bool {
-  (debit, credit) = (source.column(debit_headings), source.column(credit_headings))
-  if row.cell(debit) != "" and row.cell(credit) != "" {
-    return money.parse(row.cell(debit)) is some(out)
-      and money.parse(row.cell(credit)) is some(back)
-      and (out == back or out == -back)
-  }
-
-  column = if row.cell(debit) != "" {
-    debit
-  } else {
-    credit else debit else source.column(amount_headings)
-  }
-
-  money.parse(row.cell(column)) == 0
-}
-
-// A row that's passed over as 0 has money only where it was read, or as a balance.
-pub spec fn overlooks_no_money(source: Sheet) -> Bool {
-  every row in source.rows {
-    if moves_nothing(source, row) { has_no_other_money(source, row) }
-  }
-}
-
-pub spec fn has_no_other_money(source: Sheet, row: Row) -> Bool {
-  every column, heading in source.headings {
-    if money.is_sum(row.cell(column)) returns true {
-      is_balance(heading)
-        or column == source.column(debit_headings)
-        or column == source.column(credit_headings)
-        or column == source.column(description_headings)
-    }
-  }
-}
-
 fn is_balance(heading: Str) -> Bool {
   unicode.split_where(heading, c => not unicode.is_letter(c)).has("balance")
 }
@@ -115,20 +115,25 @@ fn read_sheet(source: Sheet, hints: Hints) -> Statement {
   claim if succeeds { skips_nothing(result, source) and overlooks_no_money(source) }
 
   file = source.file
-  source.check_titles(row => is_transaction(source, row))
+  money_columns = MoneyColumns(source)
+  source.check_titles(row => is_transaction(source, row, money_columns))
   _ = source.required_column(description_headings)
   description_columns = description_headings.filter_map(heading => source.column([heading]))
   card_column = source.column(card_headings)
   currency_column = source.column(["currency"])
   row_dates = read_dates(source, hints.order)
-  outflows = read_outflows(source, hints.sign)
-  check_reversals(source)
-  check_marked_credits(source, outflows)
+  layout = Layout(source, money_columns)
+  outflows = read_outflows(source, layout, hints.sign)
+  match layout {
+    :two_columns(_, _) => check_reversals(source, layout.columns())
+    :headed(_, _) => {}
+    :marked(_, _) | :signed(_) => check_marked_credits(source, outflows)
+  }
 
   var statement = Statement {
     file,
     headings: source.headings,
-    currency_symbols: currency_symbols(source),
+    currency_symbols: currency_symbols(source, currency_column, layout),
   }
 
   for at, row in source.rows {
@@ -160,13 +165,9 @@ fn description_in(row: Row, columns: [Size]) -> Text {
   row.cell(columns.first_where(column => row.cell(column) != "")).words().list().join(" ")
 }
 
-fn is_transaction(source: Sheet, row: Row) -> Bool {
+fn is_transaction(source: Sheet, row: Row, columns: MoneyColumns) -> Bool {
   date = row.cell(source.column(date_headings))
-  amounts = [
-    source.column(amount_headings),
-    source.column(debit_headings),
-    source.column(credit_headings),
-  ]
+  amounts = [columns.amount, columns.debit, columns.credit]
   dates.Order.all.any(order => dates.parse(date, order) is not none)
     and amounts.any(column => money.parse(row.cell(column)) is not none)
 }
@@ -186,7 +187,8 @@ fn read_dates(source: Sheet, hint: dates.Order?) -> List<Date> {
 }
 
 // Returns the money that left the card on each row, which is negative for a credit.
-fn read_outflows(source: Sheet, hint: Sign?) -> List<Money> {
+fn read_outflows(source: Sheet, layout: Layout, hint: Sign?) -> List<Money> {
+  proved require layout.is_of(source)
   claim if succeeds {
     result.size == source.rows.size
       and every at, row in source.rows { (result[at] == 0) == moves_nothing(source, row) }
@@ -194,15 +196,6 @@ fn read_outflows(source: Sheet, hint: Sign?) -> List<Money> {
 
   claim if succeeds { overlooks_no_money(source) }
 
-  (debit, credit) = (source.column(debit_headings), source.column(credit_headings))
-  is_signed = debit is none and credit is none
-  column: Size? = if is_signed {
-    source.required_column(amount_headings)
-  } else {
-    debit else credit
-  }
-
-  direction = if is_signed { direction_column(source) } else { none }
   var amounts = List<Money>()
   for row in source.rows {
     invariant every done, amount in amounts {
@@ -210,25 +203,15 @@ fn read_outflows(source: Sheet, hint: Sign?) -> List<Money> {
         and (amount != 0 or has_no_other_money(source, source.rows[done]))
     }
 
-    amounts.push(
-      if debit is not none and credit is not none {
-        read_difference(source, row, debit, credit)
-      } else if direction is not none {
-        amount = read_money(source, row, column).abs()
-        if direction_in(row, direction) == :debit { amount } else { -amount }
-      } else {
-        read_money(source, row, column)
-      }
-    )
-
-    if amounts.last() == 0 { check_unread_money(source, row) }
+    amounts.push(read_amount(source, row, layout))
+    if amounts.last() == 0 { check_unread_money(source, row, layout) }
   }
 
-  if debit is not none or direction is not none or amounts.is_empty() { return amounts }
-  sign: Sign = if credit is not none {
-    :negative
-  } else {
-    sign_of_charges(source.file, amounts, hint)
+  if amounts.is_empty() { return amounts }
+  sign: Sign = match layout {
+    :two_columns(_, _) | :marked(_, _) => :positive
+    :headed(_, of_charges) => of_charges
+    :signed(_) => sign_of_charges(source.file, amounts, hint)
   }
 
   match sign {
@@ -237,18 +220,27 @@ fn read_outflows(source: Sheet, hint: Sign?) -> List<Money> {
   }
 }
 
+fn read_amount(source: Sheet, row: Row, layout: Layout) -> Money {
+  match layout {
+    :two_columns(debit, credit) => read_difference(source, row, debit, credit)
+    :marked(column, marks) => {
+      amount = read_money(source, row, column).abs()
+      if direction_in(row, marks) == :debit { amount } else { -amount }
+    }
+    :headed(column, _) | :signed(column) => read_money(source, row, column)
+  }
+}
+
 // Some banks fill unused cells with 0.00, so a row whose money is under an unknown heading comes
 // to 0.
-fn check_unread_money(source: Sheet, row: Row) {
+fn check_unread_money(source: Sheet, row: Row, layout: Layout) {
+  proved require layout.is_of(source) and moves_nothing(source, row)
   claim if succeeds { has_no_other_money(source, row) }
 
-  known = [
-    source.column(debit_headings),
-    source.column(credit_headings),
-    source.column(description_headings),
-  ]
+  (read, description) = (layout.columns(), source.column(description_headings))
   for column, heading in source.headings {
-    if not money.is_sum(row.cell(column)) or known.has(column) or is_balance(heading) { continue }
+    if read.has(column) or column == description { continue }
+    if not money.is_sum(row.cell(column)) or is_balance(heading) { continue }
     problem = "this row comes to 0, but {row.cell(column)} under \"{heading}\" isn't read"
     remedy = "head charges Debit and credits Credit, or delete that column if it's neither"
     fail source.mistake(row, "{problem}; {remedy}")
@@ -263,10 +255,8 @@ fn read_difference(source: Sheet, row: Row, debit: Size?, credit: Size?) -> Mone
 
 // With both a Debit and a Credit, banks write either with either sign, so the sign is ignored. That
 // would turn a reversal into a second charge.
-fn check_reversals(source: Sheet) {
-  (some(debit), some(credit)) =
-    (source.column(debit_headings), source.column(credit_headings)) else return
-  for column in [debit, credit] {
+fn check_reversals(source: Sheet, columns: [Size]) {
+  for column in columns {
     (first, other) = opposite_signs(source, column) else continue
     problem = "{other.cell(column)} has the other sign than {first.cell(column)} above it"
     fail source.mistake(other, "{problem}; put a reversal in the other column")
@@ -308,8 +298,7 @@ fn has_both_marks(source: Sheet, column: Size) -> Bool {
 }
 
 // Finds a column that calls every row a debit or a credit, except perhaps those of 0.
-fn direction_column(source: Sheet) -> Size? {
-  amount = source.column(amount_headings)
+fn direction_column(source: Sheet, amount: Size) -> Size? {
   complete = marking_columns(source).filter(
     column => source.rows.all(
       row => direction_in(row, column) is not none or money.parse(row.cell(amount)) == 0
@@ -330,7 +319,6 @@ fn direction_column(source: Sheet) -> Size? {
 
 // A statement with one Amount may mark its credits only by a word, which the signs then overlook.
 fn check_marked_credits(source: Sheet, outflows: [Money]) {
-  if source.column(debit_headings + credit_headings) is not none { return }
   if outflows.any(outflow => outflow < 0) { return }
   for column in marking_columns(source) {
     // Unless the column marks debits too, C may be for cleared.
@@ -383,12 +371,10 @@ fn read_money(source: Sheet, row: Row, column: Size?) -> Money {
   amount
 }
 
-fn currency_symbols(source: Sheet) -> Set<Text> {
-  currency = source.column(["currency"])
+fn currency_symbols(source: Sheet, currency: Size?, layout: Layout) -> Set<Text> {
   var symbols =
     Set.of(source.rows.filter_map(row => money.symbol_for(row.cell(currency).upper_ascii())))
-  for headings in [debit_headings + credit_headings + amount_headings, credit_headings] {
-    column = source.column(headings)
+  for column in layout.columns() {
     symbols.extend(source.rows.filter_map(row => money.currency_symbol(row.cell(column))))
   }
 

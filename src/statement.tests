@@ -81,7 +81,7 @@ test "a credit card's charges aren't read as credits" {
 }
 
 // The ways that banks tell a charge of 5 from a credit of 2, and whether each has to be read.
-table Layout    | headings: Str           | charge: Str      | credit: Str       | is_read: Bool {
+table Export    | headings: Str           | charge: Str      | credit: Str       | is_read: Bool {
   two_columns   | "Debit,Credit"          | "5,"             | ",2"              | true
   signed_debit  | "Debit,Credit"          | "-5,0"           | "0,2"             | true
   signed_credit | "Debit,Credit"          | "5,"             | ",-2"             | true
@@ -100,7 +100,7 @@ table Layout    | headings: Str           | charge: Str      | credit: Str      
 }
 
 test "in any layout, charges and credits are told apart or the statement is refused" {
-  layout = each(Layout.all)
+  layout = each(Export.all)
   var rows = List.filled(10, "2026-01-01,A,{layout.charge}")
   rows.insert(each(0, 5, 10), "2026-01-01,A,{layout.credit}")
   text = "Date,Payee,{layout.headings}\n{rows.join("\n")}"
