@@ -293,9 +293,17 @@ fn marking_columns(source: Sheet) -> List<Size> {
   columns
 }
 
-fn has_both_marks(source: Sheet, column: Size) -> Bool {
-  Direction.all.all(direction => source.rows.any(row => direction_in(row, column) == direction))
+// A column that may mark rows, and whether it has both kinds of mark.
+data Marks { column: Size, has_both: Bool }
+
+fn Marks.new(source: Sheet, column: Size) -> Marks {
+  has_both =
+    Direction.all.all(direction => source.rows.any(row => direction_in(row, column) == direction))
+  Marks { column, has_both }
 }
+
+// One letter is a mark only in a column that has both kinds, since C may be for cleared.
+fn Marks.is_trusted_on(self, row: Row) -> Bool { @has_both or row.cell(@column).size > 1 }
 
 // Finds a column that calls every row a debit or a credit, except perhaps those of 0.
 fn direction_column(source: Sheet, amount: Size) -> Size? {
@@ -305,13 +313,14 @@ fn direction_column(source: Sheet, amount: Size) -> Size? {
     )
   )
 
-  if complete.first_where(column => has_both_marks(source, column)) is some(found) { return found }
+  candidates = complete.map(column => Marks(source, column))
+  if candidates.first_where(marks => marks.has_both) is some(found) { return found.column }
 
-  // One mark throughout means something else if the signs differ, or if it's C for cleared.
-  for column in complete {
-    marked = source.rows.filter(row => direction_in(row, column) is not none)
-    is_spelled_out = marked.size > 0 and marked.all(row => row.cell(column).size > 1)
-    if is_spelled_out and opposite_signs(source, amount) is none { return column }
+  // One mark throughout means something else if the signs differ.
+  for marks in candidates {
+    marked = source.rows.filter(row => direction_in(row, marks.column) is not none)
+    is_trusted = marked.size > 0 and marked.all(row => marks.is_trusted_on(row))
+    if is_trusted and opposite_signs(source, amount) is none { return marks.column }
   }
 
   none
@@ -321,11 +330,10 @@ fn direction_column(source: Sheet, amount: Size) -> Size? {
 fn check_marked_credits(source: Sheet, outflows: [Money]) {
   if outflows.any(outflow => outflow < 0) { return }
   for column in marking_columns(source) {
-    // Unless the column marks debits too, C may be for cleared.
-    has_both = has_both_marks(source, column)
+    marks = Marks(source, column)
     for at, row in source.rows {
       mark = row.cell(column)
-      is_credit = direction_in(row, column) == :credit and (has_both or mark.size > 1)
+      is_credit = direction_in(row, column) == :credit and marks.is_trusted_on(row)
       if outflows[at] > 0 and (is_credit or mark.lower_ascii() is "refund" | "return") {
         remedy = "mark every row Debit or Credit there"
         fail source.mistake(row, "\"{mark}\" has the sign of a charge; {remedy}")
