@@ -1,46 +1,8 @@
 // These tests read what the report tells the executor, given a list and a statement.
-import ./audit
-import ./decisions
-import ./fixtures { day }
-import ./ledger
-import ./report
-import ./statement { Hints }
-
-// `lines` go in a statement that covers 2026, and `rows` in the decisions.
-fn report_on(list: Str, lines: Str, rows: Str = "") -> Text {
-  today = day("2027-01-05")
-  card =
-    "Date,Description,Debit\n2026-01-02,CORNER GROCER,41.20\n{lines}2026-12-30,CITY PARKING,3.00\n"
-  book = ledger.merge([statement.parse("card.csv", card, Hints { order: none, sign: none })], today)
-  listed = accounts.parse("accounts.csv", list, today)
-  decided =
-    decisions.parse("decided.csv", "date,description,amount,is,account\n{rows}", listed, book)
-  report.write(audit.conduct(listed, book, today, decided), book, today, false)
-}
-
-fn section(printed: Str, title: Str) -> List<Text> {
-  (_, rest) = printed.cut_text("\n{title}\n")
-  (body, _) = (rest else panic("every report has every section")).cut_text("\n\n")
-  body.lines().map(line => copy line.trim())
-}
-
-// Returns each account's instruction, in the order of the list.
-fn instructions(printed: Str) -> List<Text> {
-  section(printed, "WHAT TO DO WITH EACH ACCOUNT").map(line => {
-    (_, rest) = line.cut_text("  ")
-    copy (rest else panic("an instruction follows the name")).trim()
-  })
-}
-
-fn told(list: Str, lines: Str, rows: Str = "") -> List<Text> {
-  instructions(report_on(list, lines, rows))
-}
-
-const close_it = "Close it."
-const keep_it = "Keep it open and paid until its family files are saved."
-
-fn wait_for(name: Str) -> Text {
-  "Wait: {name} has unsaved family files, and may depend on it."
+import ./fixtures { Month, Months }
+import ./samples {
+  already_cancelled, charged, check_it, close_it, instructions, keep_it, lines_under, monthly,
+  quarters, report_on, stop_it, subscriptions, told, wait_for,
 }
 
 test "one charge shows what unsaved files depend on" {
@@ -85,13 +47,6 @@ table Holder   | title: Str      | row: Str                 | description: Str {
   by_billed_as | "Family photos" | "Family photos,Zenfolio" | "ZENFOLIO"
 }
 
-// Returns statement lines for a charge in each of these months of 2026.
-fn monthly(description: Str, months: [Int], amount: Str = "9.99") -> Text {
-  months.map(month => "2026-{month.zero_pad(2)}-08,{description},{amount}\n").join("")
-}
-
-type Month = Int where 1 <= it <= 12
-type Months = Set<Month> where it.size > 0
 type Billers = Set<Biller> where it.size <= 2
 
 test "exactly those who bill for unsaved files wait, however often they charge" (
@@ -193,8 +148,8 @@ test "Office's brand doesn't make a Microsoft Store series its own" {
     "name,price,cancelled\nOffice 365,9.99,2026-10-20\n",
     monthly("MICROSOFT STORE", [10, 11, 12]),
   )
-  expect section(printed, "UNKNOWN SUBSCRIPTIONS")[0] == "MICROSOFT STORE: 9.99 monthly"
-  expect section(printed, "CHARGES AFTER CANCELLATION") == ["None."]
+  expect lines_under("UNKNOWN SUBSCRIPTIONS", printed)[0] == "MICROSOFT STORE: 9.99 monthly"
+  expect lines_under("CHARGES AFTER CANCELLATION", printed) == ["None."]
 }
 
 test "`via` can name an account, and the storefront that pays for that" {
@@ -202,10 +157,6 @@ test "`via` can name an account, and the storefront that pays for that" {
   expect told(list, monthly("PAYPAL *CREATIVE CLOUD", [10, 11, 12]))
     == [keep_it, wait_for("Lightroom"), wait_for("Lightroom")]
 }
-
-const already_cancelled = "Already cancelled."
-const stop_it = "It's cancelled but still billing. Tell the service to stop."
-const check_it = "It's cancelled, but may still be billing. Check its later charges."
 
 test "a later charge to check isn't passed over as already cancelled" {
   norton = "2026-03-09,NORTON *AP1234567,94.99\n"
@@ -245,10 +196,10 @@ test "a cancelled account's instruction agrees with its refund and its renewals"
     billed.map((line, months) => monthly(line.description, months.keys(), line.amount)).join("")
   printed = report_on(list, lines)
 
-  has_later_check = section(printed, "CHARGES AFTER CANCELLATION").any(
+  has_later_check = lines_under("CHARGES AFTER CANCELLATION", printed).any(
     row => row.contains("check:") and not row.contains("a credit") and not row.starts_with(ends)
   )
-  renewals = section(printed, "NEXT RENEWALS").filter(row => row.contains("  Calm"))
+  renewals = lines_under("NEXT RENEWALS", printed).filter(row => row.contains("  Calm"))
   expected = if renewals.any(row => not row.contains("(by the list")) {
     stop_it
   } else if has_later_check or not renewals.is_empty() {
@@ -456,8 +407,8 @@ test "a name at another price isn't enough for a refund, unless `paid on` agrees
       + monthly("HULU", months, "10.99")
       + monthly("NETFLIX", months, "17.99"),
   )
-  expect section(printed, "CHARGES AFTER CANCELLATION").last() == "Total to claim: 32.97"
-  expect section(printed, "SUBSCRIPTIONS THAT MAY BE ON THE LIST")
+  expect lines_under("CHARGES AFTER CANCELLATION", printed).last() == "Total to claim: 32.97"
+  expect lines_under("SUBSCRIPTIONS THAT MAY BE ON THE LIST", printed)
     == ["MAX FITNESS CLUB (perhaps Max): 40.00 monthly", "4 charges from 2026-09-08 to 2026-12-08"]
   expect instructions(printed) == [check_it, stop_it, close_it]
 }
@@ -508,7 +459,7 @@ test "a lone charge that's a purchase, or another account's, makes none wait" {
 
   printed = report_on(list, "{line}\n", line + each(",purchase", ",charge,SmugMug"))
   expect instructions(printed) == [keep_it, close_it, close_it]
-  expect section(printed, "ACCOUNTS WITH NO VISIBLE PAYMENT")[0].starts_with("Flickr ")
+  expect lines_under("ACCOUNTS WITH NO VISIBLE PAYMENT", printed)[0].starts_with("Flickr ")
 }
 
 test "a biller that's given its service's charge still waits for the files" {
@@ -533,7 +484,7 @@ test "a refund is shown under its own account alone, last on its day, even if it
   list = "name,cancelled\nHulu,2026-11-30\nCalm,2026-12-01\n"
   lines = "2026-11-06,HULU,9\n2026-12-06,HULU,9\n2026-12-09,HULU,-9\n2026-12-09,CALM,5\n"
   printed = report_on(list, lines, "2026-12-09,HULU,9,refund,Calm")
-  expect section(printed, "CHARGES AFTER CANCELLATION") == [
+  expect lines_under("CHARGES AFTER CANCELLATION", printed) == [
     "Hulu, cancelled as of 2026-11-30: claim 9.00",
     "2026-12-06  9.00  HULU  card.csv:4  claim",
     "Calm, cancelled as of 2026-12-01: claim 0.00",
@@ -556,22 +507,6 @@ test "the order of the decisions makes no difference" {
   printed = report_on(list, lines, rows.join("\n"))
   expect printed.contains("deducted 11.00")
   expect report_on(list, lines, rows.reversed().join("\n")) == printed
-}
-
-// Gives a statement's line for each of these days of 2026.
-fn charged(days: Str, rest: Str) -> Text {
-  days.words().map(date => "2026-{date},{rest}\n").join("")
-}
-
-const quarters = "02-10 05-10 08-10 11-10"
-
-// Returns each subscription's heading, whichever section it's in.
-fn subscriptions(list: Str, lines: Str, rows: Str = "") -> List<Text> {
-  report_on(list, lines, rows)
-    .lines()
-    .filter(line => line.trim_suffix(", ended").words().last() is some("monthly" | "quarterly"))
-    .map(line => copy line.trim())
-    .sorted()
 }
 
 test "a quarterly series is its account's, however its charges are worded" {
@@ -682,7 +617,7 @@ test "a quarterly series has the charges that are decided to be its own, and no 
 
 test "one charge of a quarterly account is no subscription, and gives no renewal" {
   printed = report_on("name,every\nBeano,quarter\n", charged("11-10", "BEANO,20"))
-  expect section(printed, each("SUBSCRIPTIONS ON THE LIST", "NEXT RENEWALS")) == ["None."]
+  expect lines_under(each("SUBSCRIPTIONS ON THE LIST", "NEXT RENEWALS"), printed) == ["None."]
 }
 
 test "a quarterly account doesn't go on into its namesake's charges" {
@@ -765,7 +700,7 @@ test "a first word counts for nothing in a charge that's decided, or names anoth
   line = "2026-03-06,{description},9"
   printed = report_on(list, "{line}\n", if verdict == "" { "" } else { "{line},{verdict}" })
   expect instructions(printed) == [keep_it, already_cancelled, close_it]
-  expect section(printed, "ACCOUNTS WITH NO VISIBLE PAYMENT")[0].starts_with("Adobe Lightroom ")
+  expect lines_under("ACCOUNTS WITH NO VISIBLE PAYMENT", printed)[0].starts_with("Adobe Lightroom ")
 }
 
 test "a storefront isn't the merchant of a charge that it only bills" {

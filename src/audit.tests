@@ -1,11 +1,6 @@
+import ./cadence { Cadence }
 import ./fixtures { apple, day, entry, repeated }
-import ./statement { Statement }
-import ./cadence
-
-fn audited(listed: [Account], charges: [Entry], credits: [Entry] = []) -> Audit {
-  today = day("2026-12-31")
-  conduct(listed, ledger.merge([Statement { file: "card.csv", charges, credits }], today), today)
-}
+import ./samples { Sample }
 
 fn all_year(description: Str) -> List<Entry> {
   repeated(:monthly, 12, "2026-01-05", description, 10)
@@ -19,7 +14,7 @@ test "unsaved files come before closing, even if billing goes on after cancellat
     cancelled,
     Account { ..account, family_files: :saved },
     Account { ..cancelled, family_files: :saved },
-  ].map(each => audited([each], all_year("DROPBOX")).findings[0].advice)
+  ].map(each => Sample([each], all_year("DROPBOX")).audit().findings[0].advice)
   expect advised == [:save_files, :save_files, :close, :stop_billing]
 }
 
@@ -36,7 +31,7 @@ test "an account waits if unsaved files share its login or are billed through it
     Account { name: "Calm", via: "Apple" },
     Account { name: holder, family_files: :unsaved },
   ]
-  expect audited(listed, all_year(description)).findings.map(each => each.advice)
+  expect Sample(listed, all_year(description)).audit().findings.map(each => each.advice)
     == [:wait_for(holder), :close, :save_files]
 }
 
@@ -44,7 +39,7 @@ test "a refund leaves out purchases, and series that aren't surely the account's
   ends = day("2026-10-05")
   listed = [Account { name: "Amazon", ends }, Account { name: "Calm", via: "Apple", ends }]
   purchase = entry("2026-11-20", "AMAZON MKTP", 63)
-  found = audited(listed, all_year("AMAZON PRIME") + all_year(apple) + [purchase])
+  found = Sample(listed, all_year("AMAZON PRIME") + all_year(apple) + [purchase]).audit()
   expect found.refund_total() == 20
   expect found.findings[0].lone_charges == [purchase]
 }
@@ -53,19 +48,22 @@ test "one credit isn't set against two accounts" {
   calm = Account { name: "Calm", via: "Apple", price: 10, ends: day("2026-11-30") }
   chess = Account { ..calm, name: "Chess", paid_on: day("2026-01-05") }
   charges = all_year(apple) + repeated(:monthly, 12, "2026-01-20", apple, 10)
-  expect audited([calm, chess], charges, [entry("2026-12-28", apple, 10)]).refund_total() == 10
+  expect Sample([calm, chess], charges, [entry("2026-12-28", apple, 10)]).audit().refund_total()
+    == 10
 }
 
 test "a renewal is expected until a cancellation takes effect, or if it's ignored" {
   (ends, renews) =
     each(("2026-12-04", true), ("2026-12-05", false), ("2027-01-05", false), ("2027-01-06", true))
-  found = audited([Account { name: "Hulu", ends: day(ends) }], all_year("HULU"))
+  found = Sample([Account { name: "Hulu", ends: day(ends) }], all_year("HULU")).audit()
   expect (found.subscriptions[0].renewal is not none) == renews
 }
 
 test "one charge of a yearly account gives a date to watch, but no subscription" {
-  found =
-    audited([Account { name: "Norton", cadence: :yearly }], [entry("2026-03-01", "NORTON", 90)])
+  found = Sample(
+    [Account { name: "Norton", cadence: :yearly }],
+    [entry("2026-03-01", "NORTON", 90)],
+  ).audit()
   expect found.subscriptions.is_empty()
   expect found.findings[0].listed_renewal?.date == day("2027-03-01")
 }
@@ -76,7 +74,8 @@ test "what's left out of a refund is given as a doubt" {
   charges = all_year("HULU")
     + all_year(apple)
     + [entry("2026-11-20", "HULU", 63), entry("2026-02-20", "HULU", 70)]
-  found = audited(listed, charges, [entry("2026-12-20", "HULU", 4), entry("2026-12-20", "SHOP", 4)])
+  found = Sample(listed, charges, [entry("2026-12-20", "HULU", 4), entry("2026-12-20", "SHOP", 4)])
+    .audit()
   expect found.doubts(0).map(doubt => doubt.1) == [:on_the_day, :in_no_series, :unmatched_credit]
   expect found.doubts(1).map(doubt => doubt.1) == [:unsure_owner, :unsure_owner]
   expect found.refund_total() == 10
@@ -86,14 +85,15 @@ test "a service that follows a cancelled one isn't in its refund" {
   listed = [Account { name: "Adobe Photoshop", ends: day("2026-09-30") }]
   charges = repeated(:monthly, 5, "2026-05-08", "ADOBE PHOTOSHOP", 22.99)
     + repeated(:monthly, 3, "2026-10-10", "ADOBE STOCK", 29.99)
-  expect audited(listed, charges).refund_total() == 0
+  expect Sample(listed, charges).audit().refund_total() == 0
 }
 
-type Month = Int where 2 <= it <= 10
+// How many months of a year the first of two series has. Each needs at least two.
+type Share = Int where 2 <= it <= 10
 type Shift = Int where 0 <= it <= 9
 
 test "each of two services with one first word is owed only its own charges" (
-  months: Month,
+  months: Share,
   days_later: Shift,
   rise: Shift,
 ) {
@@ -105,11 +105,11 @@ test "each of two services with one first word is owed only its own charges" (
 
   listed = names.map(name => Account { name, ends: day("2026-01-31") })
   start = "2026-{(months + 1).zero_pad(2)}-1{days_later}"
-  found = audited(
+  found = Sample(
     listed[..each(1, 2)],
     repeated(:monthly, months, "2026-01-10", names[0], 20)
       + repeated(:monthly, 12 - months, start, names[1], Money(20 + rise)),
-  )
+  ).audit()
 
   for at, finding in found.findings {
     owed = (finding.refund?.owed else panic("it's cancelled")).map(debt => debt.charge)
@@ -124,19 +124,19 @@ test "a refund follows a name that's cut short, or that `billed as` gives" {
   charges = repeated(:monthly, 9, "2026-01-05", "PLANET FITNESS", 10)
     + repeated(:monthly, 3, "2026-10-05", reworded, 10)
   listed = [Account { name: "Planet Fitness", billed_as, ends: day("2026-08-31") }]
-  expect audited(listed, charges).refund_total() == 40
+  expect Sample(listed, charges).audit().refund_total() == 40
 }
 
 test "a charge that the bank reversed isn't claimed" {
   listed = [Account { name: "Hulu", ends: day("2026-11-30") }]
-  found = audited(listed, all_year("HULU"), [entry("2026-12-20", "REVERSAL HULU", 10)])
+  found = Sample(listed, all_year("HULU"), [entry("2026-12-20", "REVERSAL HULU", 10)]).audit()
   expect found.refund_total() == 0
 }
 
 test "a credit that names a cancelled account is deducted or shown" (before: Text, is_whole: Bool) {
   listed = [Account { name: "Hulu", ends: day("2026-11-30") }]
   credit = entry("2026-12-20", "{before} HULU", if is_whole { 10 } else { 4 })
-  found = audited(listed, all_year("HULU"), [credit])
+  found = Sample(listed, all_year("HULU"), [credit]).audit()
   is_shown = found.doubts(0).has((credit, :unmatched_credit))
   expect found.refund_total() == if is_shown { 10 } else { 0 }
 }
@@ -155,7 +155,7 @@ type Periods = Int where -2 <= it <= 2
 // The second account starts some periods after the first one's last charge, or before it.
 test "no series has two accounts' charges, however one follows the other" (
   pair: Pair,
-  cadences: [cadence.Cadence; 2],
+  cadences: [Cadence; 2],
   counts: [Count; 2],
   gap: Periods,
   days_later: Shift,
@@ -174,13 +174,13 @@ test "no series has two accounts' charges, however one follows the other" (
   start = cadences[0].after(first[first.size - 1].date, gap)?.plus_days(days_later)
     else panic("that's within the calendar")
   second = repeated(cadences[1], counts[1], "{start}", names[1].cut('(').0, prices[1])
-  for found in audited(listed, first + second).subscriptions {
+  for found in Sample(listed, first + second).audit().subscriptions {
     expect not prices.all(price => found.series.charges.any(charge => charge.amount == price))
   }
 }
 
 test "a change to a namesake's price is followed while that one bills too" (
-  cadence: cadence.Cadence,
+  cadence: Cadence,
   before: Count,
   after: Count,
   days_apart: Periods,
@@ -195,7 +195,7 @@ test "a change to a namesake's price is followed while that one bills too" (
   })
 
   for edit charge in own[..4 + before] { charge.amount = 20 }
-  found = audited([home, flat], own + beside)
+  found = Sample([home, flat], own + beside).audit()
   expect found.subscriptions_of(0).map(each => each.series.charges.size) == [own.size]
   expect found.subscriptions_of(1).map(each => each.series.charges.size) == [beside.size]
 }
@@ -220,7 +220,7 @@ test "a namesake's series has to be billing when the price changes, or to start 
   charges = repeated(:monthly, 6, "2026-01-05", "HULU", 20)
     + repeated(:monthly, changed, "2026-07-05", "HULU", 22)
     + repeated(:monthly, count, from, "HULU", 22)
-  expect audited([home, Account { name: "Hulu (flat)", price: 22 }], charges).refund_total()
+  expect Sample([home, Account { name: "Hulu (flat)", price: 22 }], charges).audit().refund_total()
     == Money(total)
 }
 
@@ -228,7 +228,7 @@ test "a change to another account's name isn't followed, though that one bills a
   listed = [Account { name: "Sky Go", ends: day("2026-06-30") }, Account { name: "Sky TV" }]
   charges = repeated(:monthly, 6, "2026-01-20", "SKY GO", 10)
     + repeated(:monthly, 6, "2026-07-20", "SKY TV", 10)
-  expect audited(listed, charges + all_year("SKY TV")).refund_total() == 0
+  expect Sample(listed, charges + all_year("SKY TV")).audit().refund_total() == 0
 }
 
 test "a namesake's series doesn't vouch for the taking of its own renewal" {
@@ -239,8 +239,8 @@ test "a namesake's series doesn't vouch for the taking of its own renewal" {
     ends: day("2026-06-30"),
   }
 
-  home = Account { name: "Box (home)", price: 50, cadence: each(cadence.Cadence.quarterly, none) }
+  home = Account { name: "Box (home)", price: 50, cadence: each(Cadence.quarterly, none) }
   charges = repeated(:monthly, 6, "2026-01-05", "BOX", 20)
     + repeated(:quarterly, 8, "2025-01-06", "BOX", 50)
-  expect audited([work, home], charges).refund_total() == 0
+  expect Sample([work, home], charges).audit().refund_total() == 0
 }

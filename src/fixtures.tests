@@ -5,6 +5,9 @@ import ./money { Amount }
 import ./series { Series }
 import ./statement { Entry }
 
+pub type Month = Int where 1 <= it <= 12
+pub type Months = Set<Month> where it.size > 0
+
 pub fn day(text: Str) -> Date { Date.parse(text) else panic("tests use real dates") }
 
 pub fn entry(date: Str, description: Str, amount: Amount, card: Text? = none) -> Entry {
