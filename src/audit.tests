@@ -1,10 +1,6 @@
 import ./cadence { Cadence }
-import ./fixtures { apple, day, entry, repeated }
+import ./fixtures { all_year, apple, day, entry, repeated }
 import ./samples { Sample }
-
-fn all_year(description: Str) -> List<Entry> {
-  repeated(:monthly, 12, "2026-01-05", description, 10)
-}
 
 test "unsaved files come before closing, even if billing goes on after cancellation" {
   account = Account { name: "Dropbox", family_files: :unsaved }
@@ -16,23 +12,6 @@ test "unsaved files come before closing, even if billing goes on after cancellat
     Account { ..cancelled, family_files: :saved },
   ].map(each => Sample([each], all_year("DROPBOX")).audit().findings[0].advice)
   expect advised == [:save_files, :save_files, :close, :stop_billing]
-}
-
-test "an account waits if unsaved files share its login or are billed through it" {
-  (name, holder, description) = each(
-    ("Apple ID", "iCloud", apple),
-    ("Gmail", "Google Photos", "SHOP"),
-    ("PayPal", "Flickr", "PAYPAL *FLICKR"),
-    ("Adobe Acrobat", "Adobe Lightroom", "SHOP"),
-  )
-
-  listed = [
-    Account { name },
-    Account { name: "Calm", via: "Apple" },
-    Account { name: holder, family_files: :unsaved },
-  ]
-  expect Sample(listed, all_year(description)).audit().findings.map(each => each.advice)
-    == [:wait_for(holder), :close, :save_files]
 }
 
 test "a refund leaves out purchases, and series that aren't surely the account's" {

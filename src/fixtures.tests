@@ -28,6 +28,10 @@ pub fn repeated(
   })
 }
 
+pub fn all_year(description: Str) -> List<Entry> {
+  repeated(:monthly, 12, "2026-01-05", description, 10)
+}
+
 pub const apple = "APPLE.COM/BILL 866-712-7753 CA"
 
 pub fn series_of(cadence: Cadence, charges: [Entry]) -> Series {

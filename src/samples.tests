@@ -97,3 +97,14 @@ pub const check_it = "It's cancelled, but may still be billing. Check its later 
 pub fn wait_for(name: Str) -> Text {
   "Wait: {name} has unsaved family files, and may depend on it."
 }
+
+// Those who may bill for a service: how each is listed, and what it adds to a description.
+pub table Biller | row: Str        | mark: Str {
+  paypal         | "PayPal,"       | "PAYPAL *"
+  google         | "Gmail,"        | "GOOGLE *"
+  paddle         | "Paddle,"       | "PADDLE.NET* "
+  patreon        | "Patreon,"      | "PATREON* "
+  klarna         | "Wallet,Klarna" | "KLARNA*"
+  direct_pay     | "Direct Pay,"   | "DIRECT PAY*"
+  numbered       | "123Pay,"       | "123PAY*"
+}
