@@ -1,7 +1,7 @@
 // These tests read which accounts are told to wait because unsaved files need them directly.
 import ./fixtures { Months, all_year, apple }
 import ./samples {
-  Biller, Sample, close_it, instructions, keep_it, monthly, report_on, told, wait_for,
+  Biller, Sample, close_it, instructions, keep_it, lines_under, monthly, report_on, told, wait_for,
 }
 
 // By a shared brand
@@ -66,6 +66,15 @@ test "exactly the accounts of the same brand wait for unsaved files" {
 }
 
 expect told("name,family files\nOneDrive,yes\nOffice Depot,\n", "") == [keep_it, close_it]
+
+test "Office's brand doesn't make a Microsoft Store series its own" {
+  printed = report_on(
+    "name,price,cancelled\nOffice 365,9.99,2026-10-20\n",
+    monthly("MICROSOFT STORE", [10, 11, 12]),
+  )
+  expect lines_under("UNKNOWN SUBSCRIPTIONS", printed)[0] == "MICROSOFT STORE: 9.99 monthly"
+  expect lines_under("CHARGES AFTER CANCELLATION", printed) == ["None."]
+}
 
 test "an account waits by the brand that it's billed as" {
   list = "name,billed as,family files\nGoogle Photos,,yes\nStorage plan,Google One,\nCalm,GOOGLE *CALM,\n"

@@ -8,6 +8,9 @@ import ./statement { Entry }
 pub type Month = Int where 1 <= it <= 12
 pub type Months = Set<Month> where it.size > 0
 
+// A small change to a day or a price.
+pub type Shift = Int where 0 <= it <= 9
+
 pub fn day(text: Str) -> Date { Date.parse(text) else panic("tests use real dates") }
 
 pub fn entry(date: Str, description: Str, amount: Amount, card: Text? = none) -> Entry {

@@ -1,5 +1,6 @@
 import ./fixtures { apple, day, repeated, series_of }
 import ./money { Amount }
+import ./samples { charged, quarters, report_on, subscriptions }
 
 fn monthly(description: Str, amount: Amount, from: Str = "2026-01-05") -> Series {
   series_of(:monthly, repeated(:monthly, 4, from, description, amount))
@@ -225,4 +226,79 @@ test "a decided series is its account's best fit" {
   hulu = [Account { name: "Hulu" }]
   (from, owners) = each(("2026-01-20", "Hulu, Hulu?"), ("2026-06-20", "Hulu, Hulu"))
   expect owners_of(hulu, [monthly("HULU", 8), monthly("HULU", 18, from)], first: 0) == owners
+}
+
+// Quarterly series, as the report shows them
+
+test "a quarterly series is its account's, however its charges are worded" {
+  (before, after) = each(("WHICH MAGAZINE", "WHICH ONLINE"), ("WHICH", "APPLE.COM/BILL"))
+  lines = charged("02-10 05-10", "{before},30") + charged("08-10 11-10", "{after},30")
+  list = "name,via,price,every,cancelled\nWhich,Apple,30,quarter,2026-06-01\n"
+  expect subscriptions(list, lines) == ["Which: 30.00 quarterly"]
+  expect report_on(list, lines).contains("Total to claim: 60.00")
+}
+
+test "a quarterly series is its account's, though another series has its name and price" {
+  lines = charged(quarters, each("FLICKR,25", "APPLE.COM/BILL,9"))
+    + charged("10-25 11-25 12-25", "FLICKR PRINTS,9")
+  expect subscriptions("name,via,price,every\nFlickr,Apple,9,quarter\n", lines)
+    .any(line => line.starts_with("Flickr: ") and line.ends_with(" quarterly"))
+}
+
+test "a storefront's quarterly series doesn't need the `paid on` date" {
+  (name, via) = each(("Flickr", "Apple"), ("iCloud", ""))
+  list = "name,via,price,every,paid on\n{name},{via},25,quarter,2025-11-10\n"
+  expect subscriptions(list, charged(quarters, "APPLE.COM/BILL,25")) == ["{name}: 25.00 quarterly"]
+}
+
+test "a quarterly refund needs the same evidence as any other" {
+  (row, line) = each(
+    ("Max,,9,", "MAX FITNESS CLUB,25"),
+    ("Flickr,Apple,25,", "APPLE.COM/BILL,25"),
+    ("iCloud,,25,2026-01-03", "APPLE.COM/BILL,25"),
+  )
+
+  list = "name,via,price,paid on,every,cancelled\n{row},quarter,2026-02-01\n"
+  printed = report_on(list, charged(quarters, line))
+  expect printed.contains("Total to claim: 0.00") and printed.count("may be another account's") == 4
+  decision = "2026-05-10,{line},charge,{row.cut(',').0}"
+  expect report_on(list, charged(quarters, line), decision).contains("Total to claim: 100.00")
+}
+
+test "a tie for a quarterly series isn't guessed" {
+  list = "name,via,price,every\nFlickr,Apple,25,quarter\nCalm,Apple,25,{each("quarter", "")}\n"
+  expect subscriptions(list, charged(quarters, "APPLE.COM/BILL,25"))
+    == ["APPLE.COM/BILL (perhaps Flickr or Calm): 25.00 quarterly"]
+}
+
+test "an account that ties for a quarterly series keeps its own, and its `every` settles it" {
+  list = "name,every\nDropbox (work),quarter\nDropbox (home),"
+  lines = charged(quarters, "DROPBOX,60") + charged("10-25 11-25 12-25", "DROPBOX,9")
+  home = "Dropbox (home): 9.00 monthly"
+  expect subscriptions(list, lines)
+    == ["DROPBOX (perhaps Dropbox (work) or Dropbox (home)): 60.00 quarterly", home]
+  expect subscriptions("{list}month", lines) == [home, "Dropbox (work): 60.00 quarterly"]
+}
+
+test "a date or a decision settles two quarterly accounts at one price" {
+  date = each("2026-05-10", "2026-08-25")
+  (paid_on, rows) = each((date, ""), ("", "{date},APPLE.COM/BILL,25,charge,Calm"))
+  (flickr, calm) = ("Flickr,Apple,25,quarter,\n", "Calm,Apple,25,quarter,{paid_on}\n")
+  list = "name,via,price,every,paid on\n" + each(flickr + calm, calm + flickr)
+  lines = charged("{quarters} 05-25 08-25 11-25", "APPLE.COM/BILL,25")
+  expect subscriptions(list, lines, rows) == ["Calm: 25.00 quarterly", "Flickr: 25.00 quarterly"]
+  count = if date == "2026-05-10" { 4 } else { 3 }
+  expect report_on(list, lines, rows).contains("Calm: 25.00 quarterly\n    {count} charges")
+}
+
+test "one account isn't given two quarterly series on a guess" {
+  list = "name,price,every\nBeano (Ann),21,quarter\nBeano (Bob),,quarter\n"
+  expect subscriptions(list, charged("{quarters} 08-25 11-25", "BEANO,21"))
+    == List.filled(2, "BEANO (perhaps Beano (Ann)): 21.00 quarterly")
+}
+
+test "`quarter` doesn't beat a longer name" {
+  list = "name,every\nWine Club,quarter\nOld Town Wine Club,\n"
+  expect subscriptions(list, charged(quarters, "OLD TOWN WINE CLUB,50"))
+    == ["OLD TOWN WINE CLUB (perhaps Wine Club or Old Town Wine Club): 50.00 quarterly"]
 }

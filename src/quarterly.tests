@@ -1,5 +1,5 @@
 import ./fixtures { entry, repeated }
-import ./money { Amount, Money }
+import ./samples { charged, lines_under, quarters, report_on, subscriptions }
 
 const to_no_account = [Pointer {}; 10]
 
@@ -137,4 +137,44 @@ test "the order of the accounts decides nothing, and no charge is in two sets" (
   expect sets == sets_in(charges, pointers, pools.reversed())
   expect Set.of(sets.flat_map(set => set)).size == sets.sum(set => set.size)
   expect sets.all(set => pools.any(pool => set.all(at => pool.charges.has(at))))
+}
+
+// Which charges are in an account's pool, as the report shows
+
+test "one charge of a quarterly account is no subscription, and gives no renewal" {
+  printed = report_on("name,every\nBeano,quarter\n", charged("11-10", "BEANO,20"))
+  expect lines_under(each("SUBSCRIPTIONS ON THE LIST", "NEXT RENEWALS"), printed) == ["None."]
+}
+
+test "quarterly accounts each get their own series, though one's name is in the other's" {
+  (short, long) = ("Wine Club,quarter\n", "Old Town Wine Club,quarter\n")
+  (first, second) = each((quarters, "08-25 11-25"), ("08-25 11-25", quarters))
+  lines = charged(first, "WINE CLUB,89") + charged(second, "OLD TOWN WINE CLUB,50")
+  expect subscriptions("name,every\n" + each(short + long, long + short), lines)
+    == ["Old Town Wine Club: 50.00 quarterly", "Wine Club: 89.00 quarterly"]
+}
+
+test "a quarterly series has the charges that are decided to be its own, and no others" {
+  list = "name,every,cancelled\nBeano,quarter,2026-01-01\nDandy,,\n"
+  lines = charged("02-10 05-10 08-10", "BEANO,20") + charged("11-10", "DC THOMSON,20")
+  (row, total) = each(
+    ("", 60),
+    ("2026-11-10,DC THOMSON,20,charge,Beano", 80),
+    ("2026-05-10,BEANO,20,charge,Dandy", 40),
+    ("2026-05-10,BEANO,20,purchase", 40),
+  )
+
+  printed = report_on(list, lines, row)
+  expect printed.contains("Beano: 20.00 quarterly")
+    and printed.contains("{total / 20} charges from")
+  expect printed.contains("Total to claim: {total}.00")
+}
+
+test "a quarterly series crosses a new amount and wording only between two decided charges" {
+  list = "name,every\nBeano,quarter\n"
+  (first, second) = ("2026-08-10,BEANO,20", "2026-11-10,BEANO COMIC,25")
+  lines = "{first}\n{second}\n"
+  expect subscriptions(list, lines, each("", "{first},charge,Beano", "{second},charge,Beano")) == []
+  expect subscriptions(list, lines, "{first},charge,Beano\n{second},charge,Beano")
+    == ["Beano: 25.00 quarterly"]
 }
