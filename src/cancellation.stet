@@ -123,7 +123,13 @@ fn doubted_charges_of(estate: Estate, account: Size) -> List<(Entry, Doubt)> {
     }
 
     if not each.owner.may_be(account) { continue }
-    for charge in each.series.charges {
+    spec before = doubts
+    for done, charge in each.series.charges {
+      invariant every doubt in before { doubts.has(doubt) }
+      invariant if each.owner is :perhaps(_) {
+        every earlier in each.series.charges[..done] { doubts.has((earlier, :unsure_owner)) }
+      }
+
       if each.owner is :perhaps(_) {
         doubts.push((charge, :unsure_owner))
       } else if charge.date == end {

@@ -33,6 +33,11 @@ pub fn Party.new(account: Account) -> Party {
   claim has_brands_of(result.needs.brands, wording.tokens_of(account.via))
   claim has_brands_of(result.needs.brands, wording.tokens_of(account.billed_as))
   claim has_brands_of(result.billers.brands, wording.tokens_of(account.via))
+  claim result.clues.names.first() == wording.tokens_of(account.name.cut('(').0)
+  claim result.needs.cells.has(Wording(account.via))
+    and result.billers.cells.has(Wording(account.via))
+  claim result.needs.cells.has(Wording(account.billed_as))
+  claim if account.name.cut('(').1 is some(note) { result.needs.cells.has(Wording(note)) }
 
   note = account.name.cut('(').1 else ""
   biller = biller_in(account.billed_as)
@@ -120,6 +125,10 @@ pub fn Party.is_called(self, cell: Wording) -> Bool {
 fn Party.name(self) -> [Text] { @clues.names[0] }
 
 fn Party.is_among(self, references: References) -> Bool {
+  claim every cell in references.cells {
+    if @clues.names.first() is some(name) and cell.spells(name) returns true { result }
+  }
+
   @supports.has_any(references.brands) or references.cells.any(cell => @is_called(cell))
 }
 

@@ -10,7 +10,7 @@ import ./lone { LoneCharge }
 import ./renewals { Renewal }
 import ./series { times_in }
 import ./statement { Entry }
-import ./subscription { Subscription, heeds_cancellation, unless_cancelled }
+import ./subscription { Subscription, heeds_cancellation, is_due_before, unless_cancelled }
 
 // One account of the list, with those of its charges that are in no series.
 pub type Holding {
@@ -85,6 +85,11 @@ pub fn Estate.is_given(self, charge: Entry, account: Size) -> Bool {
 // A yearly account's latest lone charge is taken for its plan, unless there are others in that
 // year, or a series of its own outlasts it.
 pub fn Estate.listed_renewal(self, account: Size) -> Renewal? {
+  claim if @holdings[account].account.ends is some(end) {
+    is_due_before(result, end)
+      or (lone.latest(@holdings[account].lone_charges) is some(charge) and charge.date > end)
+  }
+
   if @holdings[account].account.cadence != :yearly { return none }
   charges = @holdings[account].lone_charges
   charge = try lone.latest(charges)

@@ -98,6 +98,10 @@ fn Layout.columns(self) -> List<Size> {
   }
 }
 
+fn Layout.is_debit_or_credit(self, column: Size) -> Bool {
+  self is :two_columns(_, _) | :headed(_, _) and @columns().has(column)
+}
+
 pub fn parse(file: Str, bytes: [u8], hints: Hints) -> Statement {
   claim if succeeds and as_sheet(file, bytes) returns source { skips_nothing(result, source) }
   claim if succeeds and as_sheet(file, bytes) returns source { overlooks_no_money(source) }
@@ -234,13 +238,16 @@ fn read_amount(source: Sheet, row: Row, layout: Layout) -> Money {
 // Some banks fill unused cells with 0.00, so a row whose money is under an unknown heading comes
 // to 0.
 fn check_unread_money(source: Sheet, row: Row, layout: Layout) {
-  proved require layout.is_of(source) and moves_nothing(source, row)
+  proved require layout.is_of(source)
   claim if succeeds { has_no_other_money(source, row) }
 
-  (read, description) = (layout.columns(), source.column(description_headings))
+  description = source.column(description_headings)
   for column, heading in source.headings {
-    if read.has(column) or column == description { continue }
-    if not money.is_sum(row.cell(column)) or is_balance(heading) { continue }
+    if not money.is_sum(row.cell(column)) { continue }
+    if layout.is_debit_or_credit(column) or column == description or is_balance(heading) {
+      continue
+    }
+
     problem = "this row comes to 0, but {row.cell(column)} under \"{heading}\" isn't read"
     remedy = "head charges Debit and credits Credit, or delete that column if it's neither"
     fail source.mistake(row, "{problem}; {remedy}")

@@ -55,6 +55,9 @@ fn needed_for_files(estate: Estate) -> List<Text?> {
         dependents[done] is not none or can_do_without(estate, at, done)
       }
 
+      proof dependence.no_need_is_missed(
+        each.account, holder.account, each.party, holder.party, charges,
+      )
       if dependents[other] is none
           and (further.has(other) or each.party.is_needed_by(holder.party, charges)) {
         dependents[other] = holder.account.name
@@ -142,6 +145,13 @@ fn payers_of(estate: Estate, account: Size) -> List<Size> {
   for other, each in estate.holdings {
     invariant every done in 0..other { found.has(done) or is_not_paid_by(estate, account, done) }
 
+    proof dependence.no_payer_is_missed(
+      each.account,
+      estate.holdings[account].account,
+      each.party,
+      paid,
+      charges,
+    )
     if each.party.is_payer_of(paid, charges)
         or possible.any(charge => each.party.is_named_before(paid, charge)) {
       found.push(other)

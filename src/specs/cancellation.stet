@@ -7,6 +7,7 @@ pub spec fn is_aftermath_of(estate: Estate, at: Size, after: Aftermath) -> Bool 
     and deducts_its_own(after.refund, at, estate.book.credits, estate.decided)
     and if after.billing == :stopped and holding.account.ends is some(end) {
       (every each in after.doubted_charges { each.0.date <= end })
+        and (if estate.listed_renewal(at) returns renewal { is_due_before(renewal, end) })
         and has_stopped(
           at, end, holding.lone_charges, after.refund, estate.subscriptions, estate.decided,
         )

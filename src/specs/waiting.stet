@@ -10,7 +10,7 @@ pub spec fn can_spare(
   account: Account,
 ) -> Bool {
   if holder.family_files != :unsaved { return true }
-  (if dependence.row_shows_need(account, holder) returns is_linked { not is_linked })
+  (if dependence.row_shows_need(account, holder) returns is_needed { not is_needed })
     and every charge: Entry {
       if is_shown_for(at, lone_charges, subscriptions, charge)
           and dependence.charge_shows_need(account, holder, charge) returns pays {
