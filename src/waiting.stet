@@ -3,7 +3,7 @@
 // Waiting travels in two ways, and each reaches accounts that the other misses.
 // - `needed_by_via_chain` starts only from the files' `via`. The executor has said that the files
 //   rest on those accounts, so whatever they need waits too, even by a shared brand, and even if
-//   they're cancelled. If Album's `via` leads to Storage (Adobe), then Adobe Acrobat waits.
+//   they're cancelled. If Album's `via` leads to Storage (iCloud), then iTunes waits.
 // - `passed_to_payers` starts from any account that's told to wait, such as an Office 365 that
 //   waits for OneDrive. It takes only payers, or else waiting would spread through each payer's
 //   brand.

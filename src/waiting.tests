@@ -46,6 +46,13 @@ test "whoever pays for the files' `via` waits too" {
     == [keep_it, wait_for("Lightroom"), wait_for("Lightroom")]
 }
 
+test "only the files' `via` passes waiting on by a brand, or through an account that's over" {
+  (row, other) = each(("Storage (iCloud)", "iTunes"), ("Storage,PayPal,,2026-01-01", "PayPal"))
+  list = "name,via,family files,cancelled\n{other}\n{row}\n"
+  expect told(list + "Album,Storage,yes\n", "")[0] == wait_for("Album")
+  expect told(list + "Album,,yes\nAlbum Plus,Storage\n", "")[0] == close_it
+}
+
 // A place in a list of five accounts.
 type Place = Int where 0 <= it <= 4
 
