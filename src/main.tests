@@ -119,6 +119,18 @@ test "a decisions file that can't be read exits with 2" with scenarios {
     == failure(2, `"x": no such file or folder`)
 }
 
+const readme: Str = embed "../README.md"
+const first_accounts: Str = embed "../example/first/accounts.csv"
+const first_statement: Str = embed "../example/first/visa.csv"
+
+test "README.md shows its first run as it is" with scenarios {
+  printed = report_of(run_on(first_accounts, first_statement, today: "2027-01-02"))
+  for text in [first_accounts, first_statement, printed[..]] {
+    indented = text.lines().map(line => if line == "" { "" } else { "    {line}" })
+    expect readme.contains("\n\n{indented.join("\n")}\n\n")
+  }
+}
+
 const example_accounts: Str = embed "../example/accounts.csv"
 const example_statement: Str = embed "../example/visa.csv"
 const example_report: Str = embed "../example/report.txt"

@@ -1,0 +1,4 @@
+name,cancelled,family files
+Netflix,,
+Planet Fitness,2026-10-31,
+Dropbox,,yes
