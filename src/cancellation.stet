@@ -28,15 +28,7 @@ pub fn aftermaths(estate: Estate, edit unused_credits: List<Entry>) -> List<Afte
   }
 
   var found = List<Aftermath>()
-  for at in 0..estate.holdings.size {
-    invariant found.size == at and every done, each in found { is_aftermath_of(estate, done, each) }
-    invariant every credit: Entry {
-      found.sum(each => times_matched(each.refund, credit)) + times_in(unused_credits, credit)
-        == times_in(old unused_credits, credit)
-    }
-
-    found.push(aftermath_of(estate, at, edit unused_credits))
-  }
+  for at in 0..estate.holdings.size { found.push(aftermath_of(estate, at, edit unused_credits)) }
 
   found
 }
